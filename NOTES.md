@@ -1,0 +1,37 @@
+# Notes
+
+## Open questions
+The brief leaves these open. Each says what the app does today.
+
+- **Does a server hold one household, or many?** Many. Whoever starts a household is its organizer,
+  and nobody is in charge of the whole site. A person is in one household at a time.
+- **Whose due date breaks a tie between two stops?** The earliest among the errands that each stop
+  would add. If that ties too, the place whose name comes first is suggested.
+- **What if someone never says that they're back?** Claims don't expire. The organizer can end the
+  run for them.
+
+## Rules that must always hold
+Who may see and do what:
+
+- A visitor can create an account and sign in, and sees nothing else.
+- Someone with an account can start a household, or join one by an invitation. An invitation comes
+  from the organizer, lets in one person, and lasts a week.
+- Nobody outside a household can see or change its places, errands, runs or history.
+- A member sees all of their household's places, errands, runs and history. They add errands, and
+  go on runs of their own.
+- Only the organizer changes the list of places, invites people and removes them.
+- A household always has one organizer, who is a member of it.
+- Only the person who added an errand, or the organizer, can edit or delete it.
+
+Errands and runs:
+
+- Every errand has a due date and at least one place, and its places are on the household's list.
+- An errand is on only one person's run at a time. Nobody can take it from them.
+- You claim errands only for yourself, and only those that one of your stops covers.
+- Nobody can edit or delete an errand while it's on a run.
+- Only the person who claimed an errand can tick it off. Only they or the organizer can release it.
+- When a run ends, what was ticked off is recorded as done, and the rest goes back on the list. No
+  errand is lost, and none stays claimed.
+- The suggested stop is the one that covers the most unclaimed errands that the planned stops
+  don't. A tie goes to the earliest due date.
+- Nobody is sent to a stop that they're already making, or to one where there's nothing to do.
