@@ -1,0 +1,24 @@
+// What someone sees if they have an account and no household.
+import ../../src/households
+import ./layout { Field }
+
+pub view StartHousehold() {
+  <h1>"Who do you share errands with?"</h1>
+  <form class="card" key={1} on.submit={await Server.households.start(form)}>
+    <p>
+      "Start a household, and you'll be its organizer. You keep its list of places, and invite the others."
+    </p>
+    <Field
+      label="Household name"
+      name="name"
+      required
+      placeholder="14 Elm Street"
+      autocomplete="off"
+    />
+    <button class="primary">"Start the household"</button>
+  </form>
+  <p class="muted">
+    "Has someone already started yours? Ask them for an invitation link, and open it."
+  </p>
+  <p><button class="link" on.click={Server.sign_out("/")}>"Sign out"</button></p>
+}

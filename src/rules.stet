@@ -1,0 +1,27 @@
+// What each of the rules in `State.rules` means. Each compares the State before a change with the
+// State after it. `user_id` is whoever made the change.
+import ./state { State }
+
+// ## Households
+
+pub fn names_are_own(before: State, after: State, user_id: Str) -> Bool {
+  after.names.all_changes(before.names, (id, _, _) => id == user_id)
+}
+
+pub fn organizer_keeps_household(before: State, after: State, user_id: Str) -> Bool {
+  after.households.all_changes(before.households, (id, was, _) => {
+    if was is none { after.is_organizer(user_id, id) } else { before.is_organizer(user_id, id) }
+  })
+}
+
+// This could be broken by changing either the household or the organizer's membership.
+pub fn organizer_is_member(before: State, after: State) -> Bool {
+  after.households.all_changes(before.households, (id, _, now) => {
+    household = now else return true
+    after.is_member(household.organizer_id, id)
+  })
+    and after.memberships.all_changes(before.memberships, (id, was, _) => {
+      left = was else return true
+      after.is_member(id, left.household_id) or not after.is_organizer(id, left.household_id)
+    })
+}
