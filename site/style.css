@@ -41,3 +41,7 @@ main { overflow-wrap: anywhere }
 .sign-in-again > .row { order: -1 }
 .sign-in-again::backdrop { background: var(--background) }
 fieldset[name=code] { display: contents }
+
+/* The household */
+
+.invitation-link { padding: .5rem .75rem; background: var(--card); user-select: all }

@@ -2,7 +2,7 @@
 // test the user themselves.
 import calls
 import server/backend { User }
-import ./state { Household, State }
+import ./state { Household, Invitation, State }
 
 // A caller who is in a household. Only this module can make one, so an export can't skip the test.
 pub check Member {
@@ -18,6 +18,13 @@ pub fn member(db: State, user: User) -> Member {
   Member { id: user.id, household_id, is_organizer: db.is_organizer(user.id, household_id) }
 }
 
+// `task` finishes the sentence "Only the organizer can…".
+pub fn organizer(db: State, user: User, task: Str) -> Member {
+  me = member(db, user)
+  if not me.is_organizer { fail calls.forbidden("Only the organizer can {task}.") }
+  me
+}
+
 // ## The household
 
 pub fn household(db: State, me: Member) -> Household {
@@ -26,4 +33,16 @@ pub fn household(db: State, me: Member) -> Household {
 
 pub fn member_ids(db: State, me: Member) -> List<Text> {
   db.memberships.all_with_key(it => it.household, me.household_id).keys()
+}
+
+// By id. Only the organizer sees any.
+pub fn invitations(db: State, me: Member) -> List<(Text, Invitation)> {
+  if not me.is_organizer { return [] }
+  db.invitations.all_with_key(it => it.household, me.household_id).to_list()
+}
+
+// Whoever has an invitation's link may see it and use it, until it expires.
+pub fn open_invitation(db: State, id: Str, now: Moment) -> Invitation {
+  if db.invitations.get(id) is some(invitation) and now < invitation.expires { return invitation }
+  fail calls.not_found("That invitation has expired or been used. Ask for a new link.")
 }

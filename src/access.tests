@@ -1,7 +1,8 @@
 import server/access_test { Customer }
 import server/scenarios
 import ./account { joined }
-import ./households { organizer }
+import ./households { founder }
+import ./invitations { housemate }
 import ./main { play }
 
 with scenarios
@@ -12,12 +13,19 @@ test "each route keeps households apart" {
   access_test.run(play, set_up_household, [
     :shared("/_calls/account/join"),
     :shared("/_calls/reset/*"),
+
+    // An invitation's code works for whoever has it.
+    :shared_input("/_calls/invitations/preview", "code"),
+    :shared_input("/_calls/invitations/accept", "code"),
   ])
 }
 
 // This is called for each of two households, on one server.
 fn set_up_household(name: Str) -> Customer {
-  (head, signed_out) = (organizer(name), joined("old-{name}"))
+  (head, signed_out) = (founder(name), joined("old-{name}"))
   expect signed_out.post("/_calls/sign_out", "").status() == 204
-  Customer { people: [head], refused: [(signed_out, "/_calls/account/my_name")] }
+  member = housemate(head, "mate-{name}")
+  code = head.send(Server.invitations.create("guest-{name}"))
+  _ = member.send(Server.invitations.preview(code))
+  Customer { people: [head, member], refused: [(signed_out, "/_calls/account/my_name")] }
 }

@@ -6,7 +6,7 @@ import ./main { play }
 with scenarios
 
 // Returns someone who has just created an account and started a household.
-pub fn organizer(name: Str) -> TestClient {
+pub fn founder(name: Str) -> TestClient {
   client = joined(name)
   client.send(Server.households.start("{name}'s house"))
   client
@@ -25,7 +25,7 @@ test "a newcomer starts a household, and is its organizer" with test_tabs {
 
 test "nobody starts a second household, and only a member sees one" {
   play(() => {
-    expect organizer("Ann").send(Server.households.start("Another")) fails e
+    expect founder("Ann").send(Server.households.start("Another")) fails e
       and e.message == "You're already in a household."
     expect joined("Mal").send(Server.households.mine()) fails e and e.kind is :forbidden
     expect anonymous().send(Server.households.mine()) fails e and e.kind is :signed_out

@@ -25,3 +25,26 @@ pub fn organizer_is_member(before: State, after: State) -> Bool {
       after.is_member(id, left.household_id) or not after.is_organizer(id, left.household_id)
     })
 }
+
+pub fn organizer_invites(before: State, after: State, user_id: Str) -> Bool {
+  after.invitations.all_changes(before.invitations, (_, _, now) => {
+    invitation = now else return true
+    before.is_organizer(user_id, invitation.household_id)
+  })
+}
+
+pub fn joining_takes_invitation(before: State, after: State, user_id: Str, at: Moment) -> Bool {
+  after.memberships.all_changes(before.memberships, (id, _, now) => {
+    membership = now else return true
+    if id != user_id { return false }
+
+    // Only someone who is starting the household needs none.
+    invitation_id =
+      membership.invitation_id else return not before.households.has(membership.household_id)
+
+    before.invitations.get(invitation_id) is some(invitation)
+      and invitation.household_id == membership.household_id
+      and at < invitation.expires
+      and not after.invitations.has(invitation_id)
+  })
+}

@@ -14,7 +14,8 @@ pub type HouseholdName = Text
 
 pub data Household { name: HouseholdName, organizer_id: Text }
 
-pub data Membership { household_id: Text }
+// `invitation_id` is the one that let them in, or none if they started the household.
+pub data Membership { household_id: Text, invitation_id: Text? = none }
 
 pub data MembershipIndexes { household: store.Index<Text> }
 
@@ -24,12 +25,26 @@ pub MembershipIndexes is store.Indexes<Text, Membership> {
   }
 }
 
+// `guest_name` only reminds the organizer whom they gave the link to.
+pub data Invitation { household_id: Text, guest_name: UserName, expires: Moment }
+
+pub data InvitationIndexes { household: store.Index<Text> }
+
+pub InvitationIndexes is store.Indexes<Text, Invitation> {
+  fn add_keys(edit self, _id: Text, invitation: Invitation) {
+    @household.add(invitation.household_id)
+  }
+}
+
 pub type State {
   // These two are by user id, so a person is in at most one household.
   pub names: store.Table<Text, UserName> = store.Table(),
   pub memberships: store.Table<Text, Membership, store.InMemory, MembershipIndexes> = store.Table(),
 
   pub households: store.Table<Text, Household> = store.Table(),
+
+  // An invitation's id is the hash of the code in its link. The code itself isn't saved.
+  pub invitations: store.Table<Text, Invitation, store.InMemory, InvitationIndexes> = store.Table(),
 }
 
 pub State is store.Tables
@@ -63,7 +78,7 @@ pub State is saved_state.Stored {
   // also has the prover show that no mutation ever breaks that rule. rules.stet spells them out.
   fn rules(before: State, after: State, edit tx: saved_state.Tx) {
     // A new table won't compile until it's listed here, as a reminder to give it a rule.
-    State { names: _, memberships: _, households: _ } = after
+    State { names: _, memberships: _, households: _, invitations: _ } = after
 
     kept_names = tx.keeps_rule(
       "nobody sets someone else's name",
@@ -82,5 +97,17 @@ pub State is saved_state.Stored {
       rules.organizer_is_member(before, after),
     )
     proved require kept_organizer
+
+    kept_inviting = tx.keeps_rule(
+      "only the organizer invites people",
+      rules.organizer_invites(before, after, tx.user_id),
+    )
+    proved require kept_inviting
+
+    kept_joining = tx.keeps_rule(
+      "joining a household uses up an invitation that hasn't expired",
+      rules.joining_takes_invitation(before, after, tx.user_id, tx.now),
+    )
+    proved require kept_joining
   }
 }

@@ -11,7 +11,13 @@ fn sample_state() -> State {
   }
 
   db.memberships.insert("mal", Membership { household_id: "oak" })
+  db.invitations.insert("open", invitation_lasting(1h))
+  db.invitations.insert("expired", invitation_lasting(0s))
   db
+}
+
+fn invitation_lasting(time_left: Duration) -> Invitation {
+  Invitation { household_id: "elm", guest_name: "Di", expires: Moment.epoch() + time_left }
 }
 
 // Returns the first rule that `user_id` would break by making this edit to the sample.
@@ -40,4 +46,25 @@ test "a household's organizer is one of its members" {
   given_away = Household { name: "Elm Street", organizer_id: "mal" }
   expect broken_by("ann", db => db.households.put("elm", given_away)) == rule
   expect broken_by("ann", db => db.memberships.remove("ann")) == rule
+}
+
+test "only the organizer invites people" {
+  expect broken_by("ann", db => db.invitations.put("new", invitation_lasting(1h))) is none
+  expect broken_by(each("bo", "mal"), db => db.invitations.put("new", invitation_lasting(1h)))
+    == "only the organizer invites people"
+}
+
+fn let_di_in(edit db: State, household_id: Str, invitation_id: Text?, uses_it_up: Bool = true) {
+  db.memberships.put("di", Membership { household_id, invitation_id })
+  if uses_it_up and invitation_id is some(id) { db.invitations.remove(id) }
+}
+
+test "joining a household uses up an invitation that hasn't expired" {
+  rule = "joining a household uses up an invitation that hasn't expired"
+  expect broken_by("di", db => let_di_in(edit db, "elm", "open")) is none
+  expect broken_by("di", db => let_di_in(edit db, "elm", none)) == rule
+  expect broken_by("di", db => let_di_in(edit db, "elm", "expired")) == rule
+  expect broken_by("di", db => let_di_in(edit db, "oak", "open")) == rule
+  expect broken_by("di", db => let_di_in(edit db, "elm", "open", uses_it_up: false)) == rule
+  expect broken_by("ann", db => let_di_in(edit db, "elm", "open")) == rule
 }

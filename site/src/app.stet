@@ -4,6 +4,7 @@ import site
 import ./layout { Doorstep }
 import ./account_screen
 import ./household_screen
+import ./join_screen
 import ./reset_screens
 import ./sign_in { Welcome }
 import ./start_household { StartHousehold }

@@ -1,6 +1,7 @@
 // Who is in the household.
 import avatar { Avatar }
 import ../../src/households { Person }
+import ./invitations_section { Invitations }
 import ./layout { Shell }
 
 view HouseholdScreen() at "/" in Shell {
@@ -16,6 +17,7 @@ view HouseholdScreen() at "/" in Shell {
   <ul class="list panel people">
     for person in @household.people { <PersonRow person={person}/> }
   </ul>
+  if @household.may_manage { <Invitations/> }
 }
 
 view PersonRow(person: Person) {

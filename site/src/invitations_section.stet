@@ -1,0 +1,94 @@
+// Where the organizer makes invitation links, and withdraws those that haven't been used.
+import browser { window }
+import icons { Icon }
+import locale
+import widgets/toasts
+import ../../src/invitations { GuestName, Invitation }
+
+data NewLink { guest_name: Text, address: Text }
+
+pub view Invitations() {
+  live unused = Server.invitations.list()
+  var link: NewLink? = none
+
+  fn invite(guest_name: GuestName) {
+    code = await Server.invitations.create(guest_name)
+
+    // A browser doesn't send what follows the # to any server, so the code stays out of logs.
+    @link = NewLink { guest_name, address: "{window.location.origin}/join#{code}" }
+  }
+
+  <section>
+    <h2>"Invite someone"</h2>
+    <form
+      class="row short-form"
+      key={1}
+      on.submit={
+        await invite(form)
+        form.reset()
+      }
+    >
+      <div>
+        <input
+          name="guest_name"
+          aria-label="Their name"
+          placeholder="Their name"
+          required
+          autocomplete="off"
+        />
+      </div>
+      <button class="primary">"Make a link"</button>
+    </form>
+    if @link is some(link) { <LinkToSend link={link}/> }
+    if @unused is some(unused) and not unused.is_empty() {
+      <ul class="list panel invitations">
+        for invitation in unused {
+          <InvitationRow invitation={invitation} on.withdraw={@link = none}/>
+        }
+      </ul>
+    }
+  </section>
+}
+
+view LinkToSend(link: NewLink) {
+  fn copy_link() {
+    if await Clipboard.write(link.address) {
+      toasts.show("The link is copied.", kind: :success)
+    } else {
+      toasts.show(
+        "Your browser wouldn't copy it. Select the link and copy it by hand.",
+        kind: :error,
+      )
+    }
+  }
+
+  <div class="slip stack" role="status">
+    <p>
+      "Send this link to {link.guest_name}. It works once, for a week, and won't be shown again."
+    </p>
+    <code class="invitation-link">{link.address}</code>
+    <p>
+      <button on.click={await copy_link()}><Icon name={icons.clipboard}/>"Copy the link"</button>
+    </p>
+  </div>
+}
+
+view InvitationRow(invitation: Invitation, on.withdraw) {
+  <li>
+    <Icon name={icons.mail}/>
+    <div>
+      {invitation.guest_name}
+      <small>"Unused. Valid until {locale.date_time(invitation.expires)}"</small>
+    </div>
+    <button
+      class="ghost small"
+      aria-label="Withdraw the invitation to {invitation.guest_name}"
+      on.click={
+        await Server.invitations.withdraw(invitation.id)
+        await on.withdraw()
+      }
+    >
+      "Withdraw"
+    </button>
+  </li>
+}

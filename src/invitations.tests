@@ -1,0 +1,91 @@
+import tasks
+import test_tabs { css, open_tab }
+import server/scenarios { TestClient, wait }
+import ./account { join_by_form, joined }
+import ./households { founder }
+import ./main { play }
+
+with scenarios
+
+// Returns someone who has created an account and joined the household that `head` organizes.
+pub fn housemate(head: TestClient, name: Str) -> TestClient {
+  guest = joined(name)
+  guest.send(Server.invitations.accept(head.send(Server.invitations.create(name))))
+  guest
+}
+
+const dead_link = "That invitation has expired or been used. Ask for a new link."
+
+test "a link takes a visitor through creating an account and into the household" with test_tabs {
+  play(() => {
+    ann = founder("Ann").open_tab("/")
+    ann.click("Household")
+    ann.type("Their name", "Bo")
+    ann.click("Make a link")
+    ann.click("Copy the link")
+    link = ann.copied() else never
+    address = "/join#{link.cut_text("/join#").1 else never}"
+
+    bo = open_tab(address, browser: "phone")
+    join_by_form(bo, "Bo")
+    expect bo.is_visible("Join Ann's house?")
+    bo.click("Join the household")
+    bo.click("Household")
+    expect bo.texts(css(".people .name")) == ["Ann", "Bo (you)"]
+    expect not bo.is_visible("Make a link")
+    bo.visit(address)
+    expect bo.is_visible(dead_link)
+  })
+}
+
+test "of three people who use one link at once, one gets in" {
+  play(() => {
+    ann = founder("Ann")
+    code = ann.send(Server.invitations.create("Bo"))
+    guests = ["Bo", "Cy", "Di"].map(name => joined(name))
+    replies = tasks.map_index(3, i => guests[i].post_call(Server.invitations.accept(code)))
+    expect replies.count(reply => reply.contains(dead_link)) == 2
+    expect ann.send(Server.households.mine()).people.size == 2
+  })
+}
+
+test "a link lasts for a week, unless it's withdrawn" with test_tabs {
+  play(() => {
+    (ann, bo) = (founder("Ann"), joined("Bo"))
+    (kept, withdrawn) =
+      (ann.send(Server.invitations.create("Bo")), ann.send(Server.invitations.create("Cy")))
+    tab = ann.open_tab("/")
+    tab.click("Household")
+    tab.click("Withdraw the invitation to Cy")
+    tab.close()
+    expect bo.send(Server.invitations.accept(withdrawn)) fails e and e.message == dead_link
+
+    wait(167h)
+    expect bo.send(Server.invitations.preview(kept)).organizer_name == "Ann"
+    wait(1h)
+    expect bo.send(Server.invitations.accept(kept)) fails e and e.message == dead_link
+  })
+}
+
+test "only the organizer makes, sees and withdraws invitations" {
+  play(() => {
+    ann = founder("Ann")
+    bo = housemate(ann, "Bo")
+    _ = ann.send(Server.invitations.create("Cy"))
+    withdrawing = Server.invitations.withdraw(ann.send(Server.invitations.list())[0].id)
+    expect bo.send(Server.invitations.list()).is_empty()
+    expect bo.send(Server.invitations.create("Mal")) fails e and e.kind is :forbidden
+    expect bo.send(withdrawing) fails e and e.kind is :forbidden
+    expect founder("Mal").send(withdrawing) fails e and e.kind is :not_found
+  })
+}
+
+test "someone who is already in a household can't use up a link" {
+  play(() => {
+    ann = founder("Ann")
+    accepting = Server.invitations.accept(ann.send(Server.invitations.create("Bo")))
+    expect ann.send(accepting) fails e and e.message.contains("already in this household")
+    expect founder("Mal").send(accepting) fails e and e.message.contains("only be in one")
+    joined("Bo").send(accepting)
+  })
+}
