@@ -45,3 +45,11 @@ fieldset[name=code] { display: contents }
 /* The household */
 
 .invitation-link { padding: .5rem .75rem; background: var(--card); user-select: all }
+
+/* Places */
+
+.places { display: grid; grid-template-columns: repeat(auto-fill, minmax(min(19rem, 100%), 1fr)); gap: .75rem; padding: 0; list-style: none }
+.places > li { display: flex; gap: .85rem; align-items: start; margin: 0; padding: 1rem }
+.places > li > div:first-of-type { display: grid; flex: 1; gap: .15rem; justify-items: start }
+.place-icon { flex: none; justify-content: center; width: 2.4rem; height: 2.4rem; padding: 0; border-radius: 50% }
+.place-icon svg { width: 1.15rem; height: 1.15rem }

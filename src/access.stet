@@ -2,20 +2,37 @@
 // test the user themselves.
 import calls
 import server/backend { User }
-import ./state { Household, Invitation, State }
+import server/private_rows { Private, Reader }
+import ./state { Household, Invitation, Place, RowKey, State }
 
 // A caller who is in a household. Only this module can make one, so an export can't skip the test.
 pub check Member {
   pub readonly id: Text,
   pub readonly household_id: Text,
   pub readonly is_organizer: Bool,
+  reader: Reader,
 }
 
 pub fn member(db: State, user: User) -> Member {
+  claim if succeeds {
+    db.memberships.get(user.id)?.household_id == result.reader.owner
+  }
+
   household_id = db.household_of(user.id)
     else fail calls.forbidden("You aren't in a household.").with_code("no_household")
 
-  Member { id: user.id, household_id, is_organizer: db.is_organizer(user.id, household_id) }
+  Member {
+    id: user.id,
+    household_id,
+    is_organizer: db.is_organizer(user.id, household_id),
+    reader: private_rows.read_as(household_id),
+  }
+}
+
+pub fn Member.key(self, id: Str) -> RowKey { (@household_id, id) }
+
+fn Member.open<T: Copy + Owned>(self, stored: Private<T>) -> T {
+  stored.read(@reader) else panic("a row is saved under the household that owns it")
 }
 
 // `task` finishes the sentence "Only the organizer can…".
@@ -45,4 +62,14 @@ pub fn invitations(db: State, me: Member) -> List<(Text, Invitation)> {
 pub fn open_invitation(db: State, id: Str, now: Moment) -> Invitation {
   if db.invitations.get(id) is some(invitation) and now < invitation.expires { return invitation }
   fail calls.not_found("That invitation has expired or been used. Ask for a new link.")
+}
+
+// ## Places
+
+pub fn places(db: State, me: Member) -> List<(Text, Place)> {
+  db.places.all().under(me.household_id).map(row => (row.key().1, me.open(row.value())))
+}
+
+pub fn place(db: State, me: Member, id: Str) -> Place {
+  me.open(db.places.get(me.key(id)) else fail calls.not_found("That place has been removed."))
 }

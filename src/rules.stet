@@ -48,3 +48,9 @@ pub fn joining_takes_invitation(before: State, after: State, user_id: Str, at: M
       and not after.invitations.has(invitation_id)
   })
 }
+
+// ## Places
+
+pub fn organizer_keeps_places(before: State, after: State, user_id: Str) -> Bool {
+  after.places.all_changes(before.places, (key, _, _) => before.is_organizer(user_id, key.0))
+}

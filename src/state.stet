@@ -1,6 +1,7 @@
 // What the server saves, and the rules that every change has to follow. Rows are held in memory,
 // and each change is synced to a log on disk before the reply is sent.
 import server/members
+import server/private_rows { Private }
 import server/saved_state
 import server/store
 import ./rules
@@ -36,6 +37,27 @@ pub InvitationIndexes is store.Indexes<Text, Invitation> {
   }
 }
 
+pub type PlaceName = Text
+  where not it.is_blank() and it.char_count() <= 40, "Name the place, in up to 40 characters."
+
+pub type Note = Text where it.char_count() <= 300, "Keep the note to 300 characters."
+
+pub type PlaceKind =
+  | groceries
+  | pharmacy
+  | post
+  | hardware
+  | library
+  | bank
+  | cleaner
+  | shop
+  | other
+
+pub data Place { name: PlaceName, kind: PlaceKind, note: Note }
+
+// The key of a row that belongs to a household. It's the household's id and then the row's.
+pub type RowKey = (Text, Text)
+
 pub type State {
   // These two are by user id, so a person is in at most one household.
   pub names: store.Table<Text, UserName> = store.Table(),
@@ -45,6 +67,9 @@ pub type State {
 
   // An invitation's id is the hash of the code in its link. The code itself isn't saved.
   pub invitations: store.Table<Text, Invitation, store.InMemory, InvitationIndexes> = store.Table(),
+
+  // A private row's owner is its household, and access.stet opens it only for that one's members.
+  pub places: store.Table<RowKey, Private<Place>> = store.Table(),
 }
 
 pub State is store.Tables
@@ -78,7 +103,7 @@ pub State is saved_state.Stored {
   // also has the prover show that no mutation ever breaks that rule. rules.stet spells them out.
   fn rules(before: State, after: State, edit tx: saved_state.Tx) {
     // A new table won't compile until it's listed here, as a reminder to give it a rule.
-    State { names: _, memberships: _, households: _, invitations: _ } = after
+    State { names: _, memberships: _, households: _, invitations: _, places: _ } = after
 
     kept_names = tx.keeps_rule(
       "nobody sets someone else's name",
@@ -109,5 +134,11 @@ pub State is saved_state.Stored {
       rules.joining_takes_invitation(before, after, tx.user_id, tx.now),
     )
     proved require kept_joining
+
+    kept_places = tx.keeps_rule(
+      "only the organizer changes the list of places",
+      rules.organizer_keeps_places(before, after, tx.user_id),
+    )
+    proved require kept_places
   }
 }

@@ -68,3 +68,13 @@ test "joining a household uses up an invitation that hasn't expired" {
   expect broken_by("di", db => let_di_in(edit db, "elm", "open", uses_it_up: false)) == rule
   expect broken_by("ann", db => let_di_in(edit db, "elm", "open")) == rule
 }
+
+fn pharmacy() -> Private<Place> {
+  Private("elm", Place { name: "Boots", kind: :pharmacy, note: "" })
+}
+
+test "only the organizer changes the list of places" {
+  expect broken_by("ann", db => db.places.put(("elm", "new"), pharmacy())) is none
+  expect broken_by(each("bo", "mal"), db => db.places.put(("elm", "new"), pharmacy()))
+    == "only the organizer changes the list of places"
+}

@@ -5,6 +5,7 @@ import ./layout { Doorstep }
 import ./account_screen
 import ./household_screen
 import ./join_screen
+import ./places_screen
 import ./reset_screens
 import ./sign_in { Welcome }
 import ./start_household { StartHousehold }

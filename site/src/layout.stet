@@ -36,6 +36,7 @@ pub view Shell(children: view()) in Layout {
     <header>
       <a class="brand" href="/"><Icon name={icons.signpost}/>"While You Are Out"</a>
       <nav>
+        <a href="/places" aria-current={current("places")}><Icon name={icons.map_pin}/>"Places"</a>
         <a href="/" aria-current={current("")}>
           <Icon name={icons.house}/>"Household"
         </a>

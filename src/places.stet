@@ -1,0 +1,69 @@
+// The household's list of places, which the organizer keeps.
+import calls { Edit, Seen }
+import text_search
+import unicode
+import server/backend { Tx, User }
+import server/private_rows { Private }
+import ./access { Member }
+import ./state { Note, PlaceName, State }
+
+pub type PlaceKind = state.PlaceKind
+
+pub data PlaceDetails { name: PlaceName, kind: PlaceKind = :groceries, note: Note = "" }
+pub data Place { key id: Text, details: PlaceDetails }
+
+const max_places = 50
+
+fn details_of(saved: state.Place) -> PlaceDetails {
+  PlaceDetails { name: saved.name, kind: saved.kind, note: saved.note }
+}
+
+pub fn by_name(db: State, me: Member) -> List<Place> {
+  access.places(db, me)
+    .map(((id, saved)) => Place { id, details: details_of(saved) })
+    .sorted_by(place => text_search.fold(unicode.trim(place.details.name)))
+}
+
+export query list(user: User, db: State) -> List<Place> { by_name(db, access.member(db, user)) }
+
+export mutation add(user: User, edit db: State, edit tx: Tx, details: PlaceDetails) -> Text {
+  me = access.organizer(db, user, "add a place")
+  if db.places.count_under(me.household_id) >= max_places {
+    fail calls.invalid("A household can have {max_places} places. Remove one first.")
+  }
+
+  id = tx.new_id()
+  save(edit db, me, id, details)
+  id
+}
+
+export mutation update(
+  user: User,
+  edit db: State,
+  id: Text,
+  change: Edit<PlaceDetails>,
+) -> PlaceDetails {
+  me = access.organizer(db, user, "edit a place")
+  details = change.over(details_of(access.place(db, me, id)))
+  save(edit db, me, id, details)
+  details
+}
+
+export mutation remove(user: User, edit db: State, seen: Seen<Place>) {
+  me = access.organizer(db, user, "remove a place")
+  id = seen.value.id
+  saved = access.place(db, me, id)
+  seen.check_unchanged(Place { id, details: details_of(saved) })
+  db.places.remove(me.key(id))
+}
+
+fn save(edit db: State, me: Member, id: Str, details: PlaceDetails) {
+  PlaceDetails { name, kind, note } = details
+  for (other_id, other) in access.places(db, me) {
+    if other_id != id and unicode.name_key(other.name) == unicode.name_key(name) {
+      fail calls.invalid("{other.name} is already on the list.", field: "name")
+    }
+  }
+
+  db.places.put(me.key(id), Private(me.household_id, state.Place { name, kind, note }))
+}
