@@ -3,7 +3,7 @@
 import calls
 import server/backend { User }
 import server/private_rows { Private, Reader }
-import ./state { Household, Invitation, Place, RowKey, State }
+import ./state { Errand, Household, Invitation, Place, RowKey, State }
 
 // A caller who is in a household. Only this module can make one, so an export can't skip the test.
 pub check Member {
@@ -72,4 +72,29 @@ pub fn places(db: State, me: Member) -> List<(Text, Place)> {
 
 pub fn place(db: State, me: Member, id: Str) -> Place {
   me.open(db.places.get(me.key(id)) else fail calls.not_found("That place has been removed."))
+}
+
+// ## Errands
+
+pub fn errands(db: State, me: Member) -> List<(Text, Errand)> {
+  db.errands.all().under(me.household_id).to_list().map(((key, stored)) => (key.1, me.open(stored)))
+}
+
+pub fn errand(db: State, me: Member, id: Str) -> Errand {
+  stored =
+    db.errands.get(me.key(id)) else fail calls.not_found("That errand has been done or deleted.")
+  me.open(stored)
+}
+
+// Returns why this member may not edit or delete the errand, or none if they may. The list asks
+// this too, so the page offers only what the server would allow.
+pub fn refusal_to_change(db: State, me: Member, saved: Errand) -> Text? {
+  if saved.author_id == me.id or me.is_organizer { return none }
+  "Only {db.name_of(saved.author_id)} or the organizer can change that errand."
+}
+
+pub fn errand_to_change(db: State, me: Member, id: Str) -> Errand {
+  saved = errand(db, me, id)
+  if refusal_to_change(db, me, saved) is some(reason) { fail calls.forbidden(reason) }
+  saved
 }

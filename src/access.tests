@@ -1,9 +1,12 @@
+import calls { Seen }
 import server/access_test { Customer }
 import server/scenarios
 import ./account { joined }
+import ./errands { add_errand }
 import ./households { founder }
 import ./invitations { housemate }
 import ./main { play }
+import ./places { add_place, place_named }
 
 with scenarios
 
@@ -27,5 +30,9 @@ fn set_up_household(name: Str) -> Customer {
   member = housemate(head, "mate-{name}")
   code = head.send(Server.invitations.create("guest-{name}"))
   _ = member.send(Server.invitations.preview(code))
+  shop = add_place(head, "shop-{name}")
+  _ = add_place(head, "unused-{name}")
+  head.send(Server.places.remove(Seen.of(place_named(head, "unused-{name}"))))
+  add_errand(member, "errand-{name}", [shop])
   Customer { people: [head, member], refused: [(signed_out, "/_calls/account/my_name")] }
 }

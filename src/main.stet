@@ -16,9 +16,9 @@ import ./access
 import ./routes
 import ./state { database }
 
-// A private row can only be opened through a Member of its household. This doesn't cover a copy of
-// what's in one.
-claim never uses private_rows.read_as except [access.member]
+// A private row can only be opened through a Member of its household, or by the rules. This doesn't
+// cover a copy of what's in one.
+claim never uses private_rows.read_as except [access.member, state.State.rules]
 
 fn main() {
   system.private_file_modes()  // so that this machine's other users can't read what it saves

@@ -54,6 +54,11 @@ export mutation remove(user: User, edit db: State, seen: Seen<Place>) {
   id = seen.value.id
   saved = access.place(db, me, id)
   seen.check_unchanged(Place { id, details: details_of(saved) })
+  if access.errands(db, me).first_where(((_, errand)) => errand.place_ids.has(id))
+      is some((_, errand)) {
+    fail calls.invalid("“{errand.title}” still lists {saved.name}. Change that errand first.")
+  }
+
   db.places.remove(me.key(id))
 }
 

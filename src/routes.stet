@@ -3,6 +3,7 @@ import server/backend
 import server/http
 import ./account
 import ./account_mail
+import ./errands
 import ./households
 import ./invitations
 import ./places
@@ -19,6 +20,7 @@ pub fn config() -> http.Config {
 // A file's add_routes serves its queries and mutations.
 pub fn add(edit router: backend.Router) {
   account.add_routes(edit router)
+  errands.add_routes(edit router)
   households.add_routes(edit router)
   invitations.add_routes(edit router)
   places.add_routes(edit router)

@@ -1,5 +1,6 @@
 // What each of the rules in `State.rules` means. Each compares the State before a change with the
-// State after it. `user_id` is whoever made the change.
+// State after it. `user_id` is whoever made the change, and `reader` opens their household's rows.
+import server/private_rows { Reader }
 import ./state { State }
 
 // ## Households
@@ -53,4 +54,31 @@ pub fn joining_takes_invitation(before: State, after: State, user_id: Str, at: M
 
 pub fn organizer_keeps_places(before: State, after: State, user_id: Str) -> Bool {
   after.places.all_changes(before.places, (key, _, _) => before.is_organizer(user_id, key.0))
+}
+
+// ## Errands
+
+pub fn authors_keep_errands(before: State, after: State, user_id: Str, reader: Reader) -> Bool {
+  after.errands.all_changes(before.errands, (key, was, now) => {
+    if not before.is_member(user_id, key.0) { return false }
+    stored = was else return now?.read(reader)?.author_id == user_id
+    errand = stored.read(reader) else return false
+    (errand.author_id == user_id or before.is_organizer(user_id, key.0))
+      and (now is none or now?.read(reader)?.author_id == errand.author_id)
+  })
+}
+
+// This could be broken by saving an errand, or by removing a place.
+pub fn errand_places_are_listed(before: State, after: State, reader: Reader) -> Bool {
+  after.errands.all_changes(before.errands, (key, _, now) => {
+    stored = now else return true
+    stored.read(reader) is some(errand)
+      and errand.place_ids.all(id => after.places.has((key.0, id)))
+  })
+    and after.places.all_changes(before.places, (key, _, now) => {
+      if now is not none { return true }
+      after.errands.all().under(key.0).values().all(stored => {
+        stored.read(reader) is some(errand) and not errand.place_ids.has(key.1)
+      })
+    })
 }

@@ -1,5 +1,6 @@
 // What the server saves, and the rules that every change has to follow. Rows are held in memory,
 // and each change is synced to a log on disk before the reply is sent.
+import time
 import server/members
 import server/private_rows { Private }
 import server/saved_state
@@ -55,6 +56,14 @@ pub type PlaceKind =
 
 pub data Place { name: PlaceName, kind: PlaceKind, note: Note }
 
+pub type Title = Text
+  where not it.is_blank() and it.char_count() <= 80, "Say what needs doing, in up to 80 characters."
+
+pub type PlaceIds = List<Text> where not it.is_empty(), "Choose at least one place."
+
+// An errand can be done at any one of its places.
+pub data Errand { title: Title, note: Note, due: time.Date, place_ids: PlaceIds, author_id: Text }
+
 // The key of a row that belongs to a household. It's the household's id and then the row's.
 pub type RowKey = (Text, Text)
 
@@ -70,6 +79,7 @@ pub type State {
 
   // A private row's owner is its household, and access.stet opens it only for that one's members.
   pub places: store.Table<RowKey, Private<Place>> = store.Table(),
+  pub errands: store.Table<RowKey, Private<Errand>> = store.Table(),
 }
 
 pub State is store.Tables
@@ -103,7 +113,8 @@ pub State is saved_state.Stored {
   // also has the prover show that no mutation ever breaks that rule. rules.stet spells them out.
   fn rules(before: State, after: State, edit tx: saved_state.Tx) {
     // A new table won't compile until it's listed here, as a reminder to give it a rule.
-    State { names: _, memberships: _, households: _, invitations: _, places: _ } = after
+    State { names: _, memberships: _, households: _, invitations: _, places: _, errands: _ } = after
+    reader = private_rows.read_as(before.household_of(tx.user_id) else "")
 
     kept_names = tx.keeps_rule(
       "nobody sets someone else's name",
@@ -140,5 +151,17 @@ pub State is saved_state.Stored {
       rules.organizer_keeps_places(before, after, tx.user_id),
     )
     proved require kept_places
+
+    kept_authors = tx.keeps_rule(
+      "a member adds errands in their own name, and only they or the organizer change them",
+      rules.authors_keep_errands(before, after, tx.user_id, reader),
+    )
+    proved require kept_authors
+
+    kept_listed = tx.keeps_rule(
+      "an errand's places are on the household's list",
+      rules.errand_places_are_listed(before, after, reader),
+    )
+    proved require kept_listed
   }
 }

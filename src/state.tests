@@ -13,6 +13,8 @@ fn sample_state() -> State {
   db.memberships.insert("mal", Membership { household_id: "oak" })
   db.invitations.insert("open", invitation_lasting(1h))
   db.invitations.insert("expired", invitation_lasting(0s))
+  for id in ["boots", "lloyds", "unused"] { db.places.insert(("elm", id), pharmacy()) }
+  db.errands.insert(("elm", "free"), errand_by("bo"))
   db
 }
 
@@ -77,4 +79,26 @@ test "only the organizer changes the list of places" {
   expect broken_by("ann", db => db.places.put(("elm", "new"), pharmacy())) is none
   expect broken_by(each("bo", "mal"), db => db.places.put(("elm", "new"), pharmacy()))
     == "only the organizer changes the list of places"
+}
+
+fn errand_by(author_id: Str, place_id: Str = "boots") -> Private<Errand> {
+  due = time.date(Moment.epoch())
+  Private("elm", Errand { title: "Aspirin", note: "", due, place_ids: [place_id], author_id })
+}
+
+test "a member adds errands in their own name, and only they or the organizer change them" {
+  rule = "a member adds errands in their own name, and only they or the organizer change them"
+  expect broken_by("cy", db => db.errands.put(("elm", "new"), errand_by("cy"))) is none
+  expect broken_by("cy", db => db.errands.put(("elm", "new"), errand_by("bo"))) == rule
+  expect broken_by("mal", db => db.errands.put(("elm", "new"), errand_by("mal"))) == rule
+  expect broken_by(each("ann", "bo"), db => db.errands.remove(("elm", "free"))) is none
+  expect broken_by("cy", db => db.errands.remove(("elm", "free"))) == rule
+  expect broken_by("ann", db => db.errands.put(("elm", "free"), errand_by("cy"))) == rule
+}
+
+test "an errand's places are on the household's list" {
+  rule = "an errand's places are on the household's list"
+  expect broken_by("bo", db => db.errands.put(("elm", "new"), errand_by("bo", "moon"))) == rule
+  expect broken_by("ann", db => db.places.remove(("elm", "boots"))) == rule
+  expect broken_by("ann", db => db.places.remove(("elm", "unused"))) is none
 }

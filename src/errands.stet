@@ -1,0 +1,80 @@
+// The household's open errands.
+import calls { Edit, Seen }
+import time
+import server/backend { Tx, User }
+import server/private_rows { Private }
+import ./access { Member }
+import ./state { Note, PlaceIds, State, Title }
+
+pub data ErrandDetails { title: Title, note: Note = "", due: time.Date, place_ids: PlaceIds }
+
+// An errand as someone saw it. The page passes this back in place of an id, so that nobody acts on
+// an errand that has changed since they read it.
+pub data Errand { key id: Text, details: ErrandDetails }
+
+// An errand, with the rest of what's shown for it.
+pub data ListedErrand { errand: Errand, author: Text, may_change: Bool }
+
+const max_errands = 500
+
+pub fn shown(id: Str, saved: state.Errand) -> Errand {
+  state.Errand { title, note, due, place_ids, .. } = saved
+  Errand { id, details: ErrandDetails { title, note, due, place_ids } }
+}
+
+// The soonest due come first, and those that share a day are in the order that they were added.
+export query list(user: User, db: State) -> List<ListedErrand> {
+  me = access.member(db, user)
+  access.errands(db, me)
+    .map(((id, saved)) => ListedErrand {
+      errand: shown(id, saved),
+      author: db.name_of(saved.author_id),
+      may_change: access.refusal_to_change(db, me, saved) is none,
+    })
+    .sorted_by(listed => listed.errand.details.due)
+}
+
+export mutation add(user: User, edit db: State, edit tx: Tx, details: ErrandDetails) {
+  me = access.member(db, user)
+  if db.errands.count_under(me.household_id) >= max_errands {
+    fail calls.invalid("The list is full, at {max_errands} errands. Do or delete some first.")
+  }
+
+  db.errands.insert(me.key(tx.new_id()), checked_row(db, me, details, me.id))
+}
+
+export mutation update(
+  user: User,
+  edit db: State,
+  id: Text,
+  change: Edit<ErrandDetails>,
+) -> ErrandDetails {
+  me = access.member(db, user)
+  saved = access.errand_to_change(db, me, id)
+  details = change.over(shown(id, saved).details)
+  db.errands.put(me.key(id), checked_row(db, me, details, saved.author_id))
+  details
+}
+
+export mutation delete(user: User, edit db: State, seen: Seen<Errand>) {
+  me = access.member(db, user)
+  id = seen.value.id
+  seen.check_unchanged(shown(id, access.errand_to_change(db, me, id)))
+  db.errands.remove(me.key(id))
+}
+
+fn checked_row(
+  db: State,
+  me: Member,
+  details: ErrandDetails,
+  author_id: Str,
+) -> Private<state.Errand> {
+  ErrandDetails { title, note, due, place_ids } = details
+  if not place_ids.all(place_id => db.places.has(me.key(place_id))) {
+    fail calls.invalid("One of those places has been removed. Choose the places again.")
+  }
+
+  if Set.of(place_ids).size < place_ids.size { fail calls.invalid("Choose each place only once.") }
+
+  Private(me.household_id, state.Errand { title, note, due, place_ids, author_id })
+}

@@ -1,0 +1,95 @@
+import server/scenarios { TestClient, kill, start }
+import ./households { founder }
+import ./invitations { housemate }
+import ./main { play }
+import ./places { add_place, place_named }
+
+with scenarios
+
+// A scene starts on Monday, March 1.
+pub fn day(days_from_start: Int) -> time.Date {
+  time.Date { year: 2027, month: 3, day: 1 }.plus_days(days_from_start) else never
+}
+
+pub fn add_errand(member: TestClient, title: Str, place_ids: List<Text>, due_in: Int = 3) {
+  member.send(Server.errands.add(ErrandDetails { title, due: day(due_in), place_ids }))
+}
+
+pub fn listed(member: TestClient, title: Str) -> ListedErrand {
+  member.send(Server.errands.list()).first_where(it => it.errand.details.title == title) else never
+}
+
+pub fn open_titles(member: TestClient) -> List<Text> {
+  member.send(Server.errands.list()).map(it => "{it.errand.details.title}")
+}
+
+test "errands are listed soonest first, even if their day has passed" {
+  play(() => {
+    ann = founder("Ann")
+    shop = add_place(ann, "Shop")
+    for (title, due_in) in [("Tea", 2), ("Cake", 900), ("Milk", -3), ("Eggs", 2)] {
+      add_errand(ann, title, [shop], due_in)
+    }
+
+    expect open_titles(housemate(ann, "Bo")) == ["Milk", "Tea", "Eggs", "Cake"]
+  })
+}
+
+test "only its author or the organizer can edit or delete an errand, and the list says so" {
+  play(() => {
+    ann = founder("Ann")
+    (bo, cy, shop) = (housemate(ann, "Bo"), housemate(ann, "Cy"), add_place(ann, "Shop"))
+    for (member, is_allowed) in [(copy ann, true), (copy bo, true), (cy, false)] {
+      add_errand(bo, "Milk", [shop])
+      ListedErrand { errand, may_change, .. } = listed(member, "Milk")
+      expect may_change == is_allowed
+
+      change = Edit.of(errand.details, ErrandDetails { ..errand.details, note: "Oat" })
+      expect is_allowed != (member.send(Server.errands.update(errand.id, change)) fails _)
+      expect listed(ann, "Milk").author == "Bo"
+      deleting = Server.errands.delete(Seen.of(listed(member, "Milk").errand))
+      expect is_allowed != (member.send(deleting) fails _)
+      expect is_allowed == open_titles(ann).is_empty()
+    }
+  })
+}
+
+test "an errand isn't edited or deleted from a screen that's out of date" {
+  play(() => {
+    ann = founder("Ann")
+    add_errand(ann, "Milk", [add_place(ann, "Shop")])
+    milk = listed(ann, "Milk").errand
+    [first, second] = ["Tea", "Cake"].map(title => {
+      Server.errands.update(milk.id, Edit.of(milk.details, ErrandDetails { ..milk.details, title }))
+    }) else never
+
+    _ = ann.send(first)
+    expect ann.send(second) fails e and e.code == "changed_elsewhere"
+    expect ann.send(Server.errands.delete(Seen.of(milk))) fails e and e.code == "changed_elsewhere"
+    expect open_titles(ann) == ["Tea"]
+  })
+}
+
+test "an errand's places are on the household's own list, and stay there" {
+  play(() => {
+    ann = founder("Ann")
+    (shop, foreign) = (add_place(ann, "Shop"), add_place(founder("Mal"), "Shop"))
+    expect add_errand(ann, "Milk", [shop, foreign]) fails e and e.message.contains("been removed")
+    expect add_errand(ann, "Milk", [shop, shop]) fails e and e.message.contains("only once")
+    add_errand(ann, "Milk", [shop])
+    expect ann.send(Server.places.remove(Seen.of(place_named(ann, "Shop")))) fails e
+      and e.message == "“Milk” still lists Shop. Change that errand first."
+  })
+}
+
+test "an errand is added once, even if it's sent again after the server is killed" {
+  play(() => {
+    ann = founder("Ann")
+    (shop, same_call) = (add_place(ann, "Shop"), ann.with_header("idempotency-key", "k1"))
+    add_errand(same_call, "Milk", [shop])
+    kill()
+    start([])
+    add_errand(same_call, "Milk", [shop])
+    expect open_titles(ann) == ["Milk"]
+  })
+}
