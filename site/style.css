@@ -53,3 +53,19 @@ fieldset[name=code] { display: contents }
 .places > li > div:first-of-type { display: grid; flex: 1; gap: .15rem; justify-items: start }
 .place-icon { flex: none; justify-content: center; width: 2.4rem; height: 2.4rem; padding: 0; border-radius: 50% }
 .place-icon svg { width: 1.15rem; height: 1.15rem }
+
+/* Errands */
+
+.filters { display: grid; grid-template-columns: 1fr 1fr; gap: .5rem; max-width: 28rem }
+.filters > * { width: 100%; min-width: 0 }
+.group { display: grid; gap: .5rem }
+.eyebrow { margin: 0; color: var(--muted-foreground); font: 700 .75rem/1.4 var(--font-sans); letter-spacing: .08em; text-transform: uppercase }
+.group-overdue .eyebrow { color: var(--destructive) }
+.errand { display: grid; flex: 1; gap: .2rem; min-width: 0; font-weight: 400 }
+.errand .note { color: var(--muted-foreground) }
+.facts { display: flex; flex-wrap: wrap; gap: .25rem .4rem; align-items: center; margin-top: .1rem; color: var(--muted-foreground); font-size: .82rem }
+.due-overdue { color: var(--destructive); font-weight: 600 }
+.due-today { color: var(--warning); font-weight: 600 }
+.place-picker { display: grid; gap: .35rem }
+.due-picker { display: flex; flex-wrap: wrap; gap: .5rem; align-items: end }
+.due-picker > :first-child { flex: 1 1 9rem }

@@ -1,4 +1,6 @@
-import server/scenarios { TestClient, kill, start }
+import test_tabs { css, open_blank_tab, role }
+import server/scenarios { TestClient, kill, start, wait }
+import ./account { sign_in_by_form }
 import ./households { founder }
 import ./invitations { housemate }
 import ./main { play }
@@ -91,5 +93,79 @@ test "an errand is added once, even if it's sent again after the server is kille
     start([])
     add_errand(same_call, "Milk", [shop])
     expect open_titles(ann) == ["Milk"]
+  })
+}
+
+// ## Through the page
+
+test "a member adds an errand for either of two places, edits it and deletes it" with test_tabs {
+  play(() => {
+    ann = founder("Ann")
+    for name in ["Boots", "Library", "Lloyds"] { _ = add_place(ann, name) }
+    tab = housemate(ann, "Bo").open_tab("/")
+    tab.click("Add an errand")
+    tab.type("What needs doing?", "Aspirin")
+    tab.click("Tomorrow")
+    tab.click("Add")
+    expect tab.is_visible("Choose at least one place.")
+
+    for name in ["Lloyds", "Boots"] {
+      tab.type("Where can it be done?", name)
+      tab.click(role(:option, name))
+    }
+
+    tab.click("Add")
+    expect tab.texts(css(".facts > *")) == ["Boots", "Lloyds", "Due tomorrow", "for Bo"]
+
+    tab.click("Options for Aspirin")
+    tab.click("Edit")
+    tab.type("Due", "2027-03-05")
+    tab.press_in("Where can it be done?", "backspace")
+    tab.click("Save")
+    expect tab.texts(css(".facts > *")) == ["Lloyds", "Due Friday", "for Bo"]
+
+    tab.click("Options for Aspirin")
+    tab.click("Delete")
+    tab.click("Delete")
+    expect tab.is_visible("Nothing needs doing. Put your feet up.")
+  })
+}
+
+test "errands are grouped by the reader's own date, which moves on at midnight" with test_tabs {
+  play(() => {
+    ann = founder("Ann")
+    shop = add_place(ann, "Shop")
+    for due_in in [-1, 0, 1, 7, 8, 400] { add_errand(ann, "Day {due_in}", [shop], due_in) }
+
+    // It's just after 11 at night there.
+    tab = open_blank_tab()
+    tab.set_time_zone("Pacific/Kiritimati")
+    tab.visit("/")
+    sign_in_by_form(tab, "Ann", "a-password")
+    expect tab.texts(css(".group-overdue strong")) == ["Day -1"]
+    expect tab.texts(css(".group-today strong")) == ["Day 0"]
+    expect tab.texts(css(".group-soon strong")) == ["Day 1", "Day 7"]
+    expect tab.texts(css(".group-later .due")) == ["Due Mar 9", "Due Apr 4, 2028"]
+
+    wait(61m)
+    expect tab.texts(css(".group-overdue .due")) == ["Due Feb 28", "Due yesterday"]
+    expect tab.texts(css(".group-today strong")) == ["Day 1"]
+  })
+}
+
+test "the list can be narrowed by a search and by a place" with test_tabs {
+  play(() => {
+    ann = founder("Ann")
+    (shop, market) = (add_place(ann, "Shop"), add_place(ann, "Market"))
+    add_errand(ann, "Oat milk", [shop])
+    add_errand(ann, "Goat milk", [shop, market])
+    add_errand(ann, "Leeks", [market])
+    tab = ann.open_tab("/")
+    tab.type("Place", "Market")
+    expect tab.texts(css(".errand strong")) == ["Goat milk", "Leeks"]
+    tab.type("Search", "MILK")
+    expect tab.texts(css(".errand strong")) == ["Goat milk"]
+    tab.type("Search", "caviar")
+    expect tab.is_visible("No errand matches that.")
   })
 }

@@ -14,7 +14,7 @@ pub fn founder(name: Str) -> TestClient {
 
 test "a newcomer starts a household, and is its organizer" with test_tabs {
   play(() => {
-    tab = open_tab("/")
+    tab = open_tab("/household")
     join_by_form(tab, "Ann")
     tab.type("Household name", "Elm Street")
     tab.click("Start the household")

@@ -3,6 +3,7 @@ import calls { CallError }
 import site
 import ./layout { Doorstep }
 import ./account_screen
+import ./errands_screen
 import ./household_screen
 import ./join_screen
 import ./places_screen
@@ -22,6 +23,6 @@ view ErrorPage(error: CallError) at else in Doorstep {
     <StartHousehold/>
   } else {
     <h1>{error.message}</h1>
-    <a href="/">"Go to your household"</a>
+    <a href="/">"Go to the errands"</a>
   }
 }

@@ -4,7 +4,7 @@ import ../../src/households { Person }
 import ./invitations_section { Invitations }
 import ./layout { Shell }
 
-view HouseholdScreen() at "/" in Shell {
+view HouseholdScreen() at "/household" in Shell {
   live household = await Server.households.mine()
 
   <title>"Household"</title>

@@ -36,8 +36,9 @@ pub view Shell(children: view()) in Layout {
     <header>
       <a class="brand" href="/"><Icon name={icons.signpost}/>"While You Are Out"</a>
       <nav>
+        <a href="/" aria-current={current("")}><Icon name={icons.list_todo}/>"Errands"</a>
         <a href="/places" aria-current={current("places")}><Icon name={icons.map_pin}/>"Places"</a>
-        <a href="/" aria-current={current("")}>
+        <a href="/household" aria-current={current("household")}>
           <Icon name={icons.house}/>"Household"
         </a>
       </nav>

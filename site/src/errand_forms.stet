@@ -1,0 +1,116 @@
+// The dialogs that add an errand and edit one.
+import editing { Draft }
+import text_search
+import widgets/combobox
+import widgets/dialog
+import widgets/toasts
+import ../../src/errands { Errand, ErrandDetails }
+import ../../src/places { Place }
+import ./due_dates
+import ./layout { Field }
+
+pub view NewErrandDialog(all_places: [Place], on.close) {
+  var draft = Draft<ErrandDetails>.blank().preset((edit new) => new.due.set(due_dates.today))
+
+  <dialog.AlertDialog aria-label="New errand" on.close={on.close()}>
+    <form
+      edits={edit @draft}
+      key={1}
+      on.submit={
+        await Server.errands.add(form)
+        toasts.show("It's on the list.", kind: :success)
+        on.close()
+      }
+    >
+      <h2>"New errand"</h2>
+      <ErrandFields errand={edit @draft} all_places={all_places}/>
+      <footer>
+        <button type="button" on.click={on.close()}>"Cancel"</button>
+        <button class="primary">"Add"</button>
+      </footer>
+    </form>
+  </dialog.AlertDialog>
+}
+
+pub view EditErrandDialog(errand: Errand, all_places: [Place], on.close) {
+  var draft = Draft.of(errand.details)
+
+  <dialog.AlertDialog aria-label="Edit errand" on.close={on.close()}>
+    <form
+      edits={edit @draft}
+      key={errand.id}
+      on.submit={
+        await Server.errands.update(errand.id, form)
+        on.close()
+      }
+    >
+      <h2>"Edit errand"</h2>
+      <ErrandFields errand={edit @draft} all_places={all_places}/>
+      <footer>
+        <button type="button" on.click={on.close()}>"Cancel"</button>
+        <button class="primary">"Save"</button>
+      </footer>
+    </form>
+  </dialog.AlertDialog>
+}
+
+table QuickDate | label: Str  | days_ahead: Int {
+  today         | "Today"     | 0
+  tomorrow      | "Tomorrow"  | 1
+  next_week     | "In a week" | 7
+}
+
+view ErrandFields(edit errand: Draft<ErrandDetails>, all_places: [Place]) {
+  var typed = ""
+  live options =
+    all_places.map(place => combobox.Option { value: place.id, label: place.details.name })
+  live chosen = @errand.place_ids.map(id => option_for(id.text(), @options))
+
+  <Field
+    label="What needs doing?"
+    value={edit @errand.title}
+    required
+    autofocus
+    autocomplete="off"
+  />
+  <div class="place-picker">
+    <label for="errand-places">"Where can it be done?"</label>
+    <combobox.MultiSelect
+      id="errand-places"
+      form-part={edit @errand.place_ids}
+      chosen={@chosen}
+      options={@options.filter(option => text_search.contains(option.label, @typed))}
+      no_options="No such place. The organizer can add it."
+      on.search={@typed = value}
+      on.change={@errand.place_ids.set(value.map(option => option.value))}
+    />
+    <small class="muted">"Choose every place that would do, such as both pharmacies."</small>
+  </div>
+  <div class="due-picker">
+    <Field label="Due" type="date" value={edit @errand.due} required/>
+    <div class="segmented">
+      for quick in QuickDate.all {
+        day = due_dates.today.plus_days(quick.days_ahead) else continue
+        <button
+          type="button"
+          aria-pressed={@errand.due.value() == day}
+          on.click={@errand.due.set(day)}
+        >
+          {quick.label}
+        </button>
+      }
+    </div>
+  </div>
+  <Field
+    label="Note"
+    value={edit @errand.note}
+    placeholder="A brand, a size, or where the ticket is"
+    autocomplete="off"
+  />
+}
+
+// The organizer may remove a chosen place while the form is open.
+fn option_for(id: Str, options: [combobox.Option]) -> combobox.Option {
+  options.first_where(option => option.value == id)
+    else combobox.Option { value: id, label: "A removed place" }
+}

@@ -1,0 +1,109 @@
+// The first screen, which has every open errand, the most urgent first.
+import calls
+import icons { Icon }
+import text_search
+import widgets/dialog
+import widgets/menus
+import ../../src/errands { ListedErrand }
+import ../../src/places { Place }
+import ./due_dates { Urgency }
+import ./errand_forms { EditErrandDialog, NewErrandDialog }
+import ./errand_text { ErrandText }
+import ./layout { Shell }
+
+view ErrandsScreen(edit search: Text = "", edit place_id: Text = "") at "/" in Shell {
+  live all_errands = await Server.errands.list()
+  live all_places = await Server.places.list()
+  live matching = @all_errands.filter(listed => is_match(listed, @search, @place_id))
+  var is_adding = false
+
+  <title>"Errands"</title>
+  <header>
+    <hgroup>
+      <h1>"Errands"</h1>
+      <p>"{@all_errands.size} to do"</p>
+    </hgroup>
+    if not @all_places.is_empty() {
+      <button class="primary" on.click={@is_adding = true}>
+        <Icon name={icons.plus}/>"Add an errand"
+      </button>
+    }
+  </header>
+  if @is_adding {
+    <NewErrandDialog all_places={@all_places} on.close={@is_adding = false}/>
+  }
+  if @all_places.is_empty() {
+    <div class="empty">
+      <Icon name={icons.map_pin}/>
+      <p>"Errands are done at places, so the organizer lists those first."</p>
+      <a class="button primary" href="/places">"Go to the places"</a>
+    </div>
+  } else if @all_errands.is_empty() {
+    <div class="empty">
+      <Icon name={icons.armchair}/><p>"Nothing needs doing. Put your feet up."</p>
+    </div>
+  } else {
+    <div class="filters">
+      <input type="search" aria-label="Search" placeholder="Search" value={edit @search}/>
+      <select aria-label="Place" value={edit @place_id}>
+        <option value="">"Every place"</option>
+        for place in @all_places { <option value={place.id}>{place.details.name}</option> }
+      </select>
+    </div>
+    <ByUrgency matching={@matching} all_places={@all_places}/>
+  }
+}
+
+fn is_match(listed: ListedErrand, search: Str, place_id: Str) -> Bool {
+  details = listed.errand.details
+  (place_id.is_empty() or details.place_ids.has(place_id))
+    and text_search.contains("{details.title} {details.note} {listed.author}", search)
+}
+
+view ByUrgency(matching: [ListedErrand], all_places: [Place]) {
+  if matching.is_empty() { <p class="empty">"No errand matches that."</p> }
+  for urgency in Urgency.all {
+    group = matching.filter(listed => due_dates.urgency(listed.errand.details.due) == urgency)
+    if group.is_empty() { continue }
+    <div class="group group-{urgency.name}">
+      <h2 class="eyebrow">{urgency.heading}</h2>
+      <ul class="list panel">
+        for listed in group key listed.errand.id {
+          <ErrandRow listed={listed} all_places={all_places}/>
+        }
+      </ul>
+    </div>
+  }
+}
+
+view ErrandRow(listed: ListedErrand, all_places: [Place]) {
+  live title = listed.errand.details.title
+  live decision = calls.deciding_on(listed.errand)
+  var is_editing = false
+
+  action delete() {
+    skip if running
+
+    if await dialog.confirm("Delete “{@title}”?", accept: "Delete", is_destructive: true) {
+      await Server.errands.delete(@decision.seen)
+    }
+  }
+
+  <li>
+    <ErrandText listed={listed} shown_places={all_places}/>
+    if listed.may_change {
+      <menus.Menu aria-label="Options for {@title}" class="ghost icon">
+        view label() { <Icon name={icons.ellipsis}/> }
+        <menus.MenuItem on.click={@is_editing = true}>"Edit"</menus.MenuItem>
+        <menus.MenuItem on.click={delete()}>"Delete"</menus.MenuItem>
+      </menus.Menu>
+    }
+    if @is_editing {
+      <EditErrandDialog
+        errand={listed.errand}
+        all_places={all_places}
+        on.close={@is_editing = false}
+      />
+    }
+  </li>
+}
