@@ -3,7 +3,7 @@
 import calls
 import server/backend { User }
 import server/private_rows { Private, Reader }
-import ./state { Errand, Household, Invitation, Place, RowKey, State }
+import ./state { Claim, Errand, Household, Invitation, Place, RowKey, Run, State }
 
 // A caller who is in a household. Only this module can make one, so an export can't skip the test.
 pub check Member {
@@ -88,13 +88,40 @@ pub fn errand(db: State, me: Member, id: Str) -> Errand {
 
 // Returns why this member may not edit or delete the errand, or none if they may. The list asks
 // this too, so the page offers only what the server would allow.
-pub fn refusal_to_change(db: State, me: Member, saved: Errand) -> Text? {
+pub fn refusal_to_change(db: State, me: Member, id: Str, saved: Errand) -> Text? {
+  if claim_on(db, me, id) is some(held) {
+    return "That errand is on {db.name_of(held.runner_id)}'s run, so it can't be changed now."
+  }
+
   if saved.author_id == me.id or me.is_organizer { return none }
   "Only {db.name_of(saved.author_id)} or the organizer can change that errand."
 }
 
 pub fn errand_to_change(db: State, me: Member, id: Str) -> Errand {
   saved = errand(db, me, id)
-  if refusal_to_change(db, me, saved) is some(reason) { fail calls.forbidden(reason) }
+  if refusal_to_change(db, me, id, saved) is some(reason) { fail calls.forbidden(reason) }
   saved
+}
+
+// ## Runs
+
+// By runner.
+pub fn runs(db: State, me: Member) -> List<(Text, Run)> {
+  db.runs.all().under(me.household_id).map(row => (row.key().1, row.value()))
+}
+
+pub fn own_run(db: State, me: Member) -> Run? { db.runs.get(me.key(me.id)) }
+
+pub fn claim_on(db: State, me: Member, errand_id: Str) -> Claim? {
+  db.claims.get(me.key(errand_id))
+}
+
+pub fn own_claim(db: State, me: Member, errand_id: Str) -> Claim {
+  if claim_on(db, me, errand_id) is some(held) and held.runner_id == me.id { return held }
+  fail calls.forbidden("That errand isn't on your run.")
+}
+
+// The keys of all of the household's errands that are on a run.
+pub fn claimed_keys(db: State, me: Member) -> List<RowKey> {
+  db.claims.all().under(me.household_id).keys()
 }

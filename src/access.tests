@@ -2,11 +2,12 @@ import calls { Seen }
 import server/access_test { Customer }
 import server/scenarios
 import ./account { joined }
-import ./errands { add_errand }
+import ./errands { add_errand, listed }
 import ./households { founder }
 import ./invitations { housemate }
 import ./main { play }
 import ./places { add_place, place_named }
+import ./runs { claiming }
 
 with scenarios
 
@@ -34,5 +35,8 @@ fn set_up_household(name: Str) -> Customer {
   _ = add_place(head, "unused-{name}")
   head.send(Server.places.remove(Seen.of(place_named(head, "unused-{name}"))))
   add_errand(member, "errand-{name}", [shop])
+  member.send(Server.runs.set_stop(shop, true))
+  member.send(claiming(member, ["errand-{name}"]))
+  member.send(Server.runs.release(listed(member, "errand-{name}").errand.id))
   Customer { people: [head, member], refused: [(signed_out, "/_calls/account/my_name")] }
 }

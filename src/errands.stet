@@ -12,8 +12,10 @@ pub data ErrandDetails { title: Title, note: Note = "", due: time.Date, place_id
 // an errand that has changed since they read it.
 pub data Errand { key id: Text, details: ErrandDetails }
 
+pub data Runner { name: Text, is_me: Bool }
+
 // An errand, with the rest of what's shown for it.
-pub data ListedErrand { errand: Errand, author: Text, may_change: Bool }
+pub data ListedErrand { errand: Errand, author: Text, runner: Runner?, may_change: Bool }
 
 const max_errands = 500
 
@@ -23,15 +25,24 @@ pub fn shown(id: Str, saved: state.Errand) -> Errand {
 }
 
 // The soonest due come first, and those that share a day are in the order that they were added.
-export query list(user: User, db: State) -> List<ListedErrand> {
-  me = access.member(db, user)
+pub fn by_due_date(db: State, me: Member) -> List<ListedErrand> {
   access.errands(db, me)
     .map(((id, saved)) => ListedErrand {
       errand: shown(id, saved),
       author: db.name_of(saved.author_id),
-      may_change: access.refusal_to_change(db, me, saved) is none,
+      runner: runner_of(db, me, id),
+      may_change: access.refusal_to_change(db, me, id, saved) is none,
     })
     .sorted_by(listed => listed.errand.details.due)
+}
+
+fn runner_of(db: State, me: Member, errand_id: Str) -> Runner? {
+  held = try access.claim_on(db, me, errand_id)
+  Runner { name: db.name_of(held.runner_id), is_me: held.runner_id == me.id }
+}
+
+export query list(user: User, db: State) -> List<ListedErrand> {
+  by_due_date(db, access.member(db, user))
 }
 
 export mutation add(user: User, edit db: State, edit tx: Tx, details: ErrandDetails) {

@@ -59,6 +59,12 @@ export mutation remove(user: User, edit db: State, seen: Seen<Place>) {
     fail calls.invalid("“{errand.title}” still lists {saved.name}. Change that errand first.")
   }
 
+  if access.runs(db, me).first_where(((_, run)) => run.stops.has(id)) is some((runner_id, _)) {
+    fail calls.invalid(
+      "{saved.name} is a stop on {db.name_of(runner_id)}'s run. Remove it once they're back."
+    )
+  }
+
   db.places.remove(me.key(id))
 }
 

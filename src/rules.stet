@@ -1,7 +1,7 @@
 // What each of the rules in `State.rules` means. Each compares the State before a change with the
 // State after it. `user_id` is whoever made the change, and `reader` opens their household's rows.
 import server/private_rows { Reader }
-import ./state { State }
+import ./state { RowKey, State }
 
 // ## Households
 
@@ -81,4 +81,52 @@ pub fn errand_places_are_listed(before: State, after: State, reader: Reader) -> 
         stored.read(reader) is some(errand) and not errand.place_ids.has(key.1)
       })
     })
+}
+
+// ## Runs
+
+pub fn claims_never_change_hands(before: State, after: State) -> Bool {
+  after.claims.all_changes(before.claims, (_, was, now) => {
+    was is none or now is none or was?.runner_id == now?.runner_id
+  })
+}
+
+pub fn runners_keep_runs(before: State, after: State, user_id: Str) -> Bool {
+  after.runs.all_changes(before.runs, (key, _, now) => {
+    (key.1 == user_id and before.is_member(user_id, key.0))
+      or (now is none and before.is_organizer(user_id, key.0))
+  })
+    and after.claims.all_changes(before.claims, (key, was, now) => {
+      if now is some(held) { return held.runner_id == user_id }
+      was?.runner_id == user_id or before.is_organizer(user_id, key.0)
+    })
+}
+
+// This could be broken by claiming an errand, or by dropping a stop or a whole run. So it also
+// means that a run which has ended leaves nothing claimed.
+pub fn stops_cover_claims(before: State, after: State, reader: Reader) -> Bool {
+  after.claims.all_changes(before.claims, (key, was, now) => {
+    held = now else return true
+    was is not none or is_on_the_way(after, key, held.runner_id, reader)
+  })
+    and after.runs.all_changes(before.runs, (run_key, _, _) => {
+      (household_id, runner_id) = run_key
+      after.claims.all().under(household_id).keys().all(key => {
+        after.claims.get(key)?.runner_id != runner_id
+          or is_on_the_way(after, key, runner_id, reader)
+      })
+    })
+}
+
+fn is_on_the_way(db: State, errand_key: RowKey, runner_id: Str, reader: Reader) -> Bool {
+  run = db.runs.get((errand_key.0, runner_id)) else return false
+  stored = db.errands.get(errand_key) else return false
+  stored.read(reader) is some(errand) and run.stops.any(stop => errand.place_ids.has(stop))
+}
+
+pub fn claimed_errands_are_fixed(before: State, after: State) -> Bool {
+  after.errands.all_changes(
+    before.errands,
+    (key, was, _) => was is none or not before.claims.has(key),
+  )
 }

@@ -64,6 +64,13 @@ pub type PlaceIds = List<Text> where not it.is_empty(), "Choose at least one pla
 // An errand can be done at any one of its places.
 pub data Errand { title: Title, note: Note, due: time.Date, place_ids: PlaceIds, author_id: Text }
 
+// Someone's trip, from their first planned stop until they're back. `stops` has the places' ids, in
+// the order that they'll be visited.
+pub data Run { stops: List<Text>, started: Moment }
+
+// Puts an errand on someone's run.
+pub data Claim { runner_id: Text }
+
 // The key of a row that belongs to a household. It's the household's id and then the row's.
 pub type RowKey = (Text, Text)
 
@@ -80,6 +87,12 @@ pub type State {
   // A private row's owner is its household, and access.stet opens it only for that one's members.
   pub places: store.Table<RowKey, Private<Place>> = store.Table(),
   pub errands: store.Table<RowKey, Private<Errand>> = store.Table(),
+
+  // By runner, so a person has at most one run.
+  pub runs: store.Table<RowKey, Run> = store.Table(),
+
+  // By errand, so there's no way to save an errand on two runs.
+  pub claims: store.Table<RowKey, Claim> = store.Table(),
 }
 
 pub State is store.Tables
@@ -113,7 +126,17 @@ pub State is saved_state.Stored {
   // also has the prover show that no mutation ever breaks that rule. rules.stet spells them out.
   fn rules(before: State, after: State, edit tx: saved_state.Tx) {
     // A new table won't compile until it's listed here, as a reminder to give it a rule.
-    State { names: _, memberships: _, households: _, invitations: _, places: _, errands: _ } = after
+    State {
+      names: _,
+      memberships: _,
+      households: _,
+      invitations: _,
+      places: _,
+      errands: _,
+      runs: _,
+      claims: _,
+    } = after
+
     reader = private_rows.read_as(before.household_of(tx.user_id) else "")
 
     kept_names = tx.keeps_rule(
@@ -163,5 +186,26 @@ pub State is saved_state.Stored {
       rules.errand_places_are_listed(before, after, reader),
     )
     proved require kept_listed
+
+    tx.guard_rule(
+      "nobody takes an errand from someone else's run",
+      rules.claims_never_change_hands(before, after),
+    )
+
+    tx.guard_rule(
+      "only its runner changes a run, though the organizer can end it",
+      rules.runners_keep_runs(before, after, tx.user_id),
+    )
+
+    tx.guard_rule(
+      "a claimed errand can be done at one of its runner's stops",
+      rules.stops_cover_claims(before, after, reader),
+    )
+
+    kept_fixed = tx.keeps_rule(
+      "an errand isn't edited or deleted while it's on a run",
+      rules.claimed_errands_are_fixed(before, after),
+    )
+    proved require kept_fixed
   }
 }

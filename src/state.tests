@@ -1,7 +1,8 @@
 // These tests break each rule in `State.rules` on purpose. The mutations never do, so nothing else
 // would notice if a rule were weakened or removed.
 
-// Ann organizes the household "elm", where Bo and Cy live too. Mal organizes "oak".
+// Ann organizes the household "elm", where Bo and Cy live too. Mal organizes "oak". Bo and Cy are
+// both going to Boots, and Cy has claimed one of the two errands there.
 fn sample_state() -> State {
   var db = State {}
   db.households.insert("elm", Household { name: "Elm Street", organizer_id: "ann" })
@@ -15,6 +16,9 @@ fn sample_state() -> State {
   db.invitations.insert("expired", invitation_lasting(0s))
   for id in ["boots", "lloyds", "unused"] { db.places.insert(("elm", id), pharmacy()) }
   db.errands.insert(("elm", "free"), errand_by("bo"))
+  db.errands.insert(("elm", "held"), errand_by("bo"))
+  for id in ["bo", "cy"] { db.runs.insert(("elm", id), run_to("boots")) }
+  db.claims.insert(("elm", "held"), Claim { runner_id: "cy" })
   db
 }
 
@@ -101,4 +105,37 @@ test "an errand's places are on the household's list" {
   expect broken_by("bo", db => db.errands.put(("elm", "new"), errand_by("bo", "moon"))) == rule
   expect broken_by("ann", db => db.places.remove(("elm", "boots"))) == rule
   expect broken_by("ann", db => db.places.remove(("elm", "unused"))) is none
+}
+
+fn run_to(place_id: Str) -> Run { Run { stops: [place_id], started: Moment.epoch() } }
+
+test "nobody takes an errand from someone else's run" {
+  expect broken_by("bo", db => db.claims.put(("elm", "held"), Claim { runner_id: "bo" }))
+    == "nobody takes an errand from someone else's run"
+}
+
+test "only its runner changes a run, though the organizer can end it" {
+  rule = "only its runner changes a run, though the organizer can end it"
+  expect broken_by("bo", db => db.claims.put(("elm", "free"), Claim { runner_id: "bo" })) is none
+  expect broken_by("ann", db => db.claims.put(("elm", "free"), Claim { runner_id: "bo" })) == rule
+  expect broken_by(each("ann", "cy"), db => db.claims.remove(("elm", "held"))) is none
+  expect broken_by(each("bo", "mal"), db => db.claims.remove(("elm", "held"))) == rule
+  expect broken_by("ann", db => db.runs.put(("elm", "bo"), run_to("lloyds"))) == rule
+  expect broken_by("mal", db => db.runs.put(("elm", "mal"), run_to("lloyds"))) == rule
+  expect broken_by(each("ann", "bo"), db => db.runs.remove(("elm", "bo"))) is none
+  expect broken_by("cy", db => db.runs.remove(("elm", "bo"))) == rule
+}
+
+test "a claimed errand can be done at one of its runner's stops" {
+  rule = "a claimed errand can be done at one of its runner's stops"
+  expect broken_by("ann", db => db.claims.put(("elm", "free"), Claim { runner_id: "ann" })) == rule
+  expect broken_by("bo", db => db.claims.put(("elm", "missing"), Claim { runner_id: "bo" })) == rule
+  expect broken_by("cy", db => db.runs.put(("elm", "cy"), run_to("lloyds"))) == rule
+  expect broken_by("cy", db => db.runs.remove(("elm", "cy"))) == rule
+}
+
+test "an errand isn't edited or deleted while it's on a run" {
+  rule = "an errand isn't edited or deleted while it's on a run"
+  expect broken_by("bo", db => db.errands.remove(("elm", "held"))) == rule
+  expect broken_by("bo", db => db.errands.put(("elm", "held"), errand_by("bo", "lloyds"))) == rule
 }

@@ -1,0 +1,62 @@
+// A member's own run, which is their planned stops and the errands that they've claimed.
+import calls { Seen }
+import server/backend { Tx, User }
+import ./access { Member }
+import ./errands { Errand }
+import ./state { Claim, Run, State }
+import ./suggestion { covers }
+
+// The first stop starts a run. Dropping a stop releases the errands that no other stop covers.
+export mutation set_stop(
+  user: User,
+  edit db: State,
+  edit tx: Tx,
+  place_id: Text,
+  is_planned: Bool,
+) {
+  me = access.member(db, user)
+  _ = access.place(db, me, place_id)
+  var run = access.own_run(db, me) else Run { stops: [], started: tx.now }
+  if run.stops.has(place_id) == is_planned { return }
+  if is_planned { run.stops.push(place_id) } else { run.stops.retain(id => id != place_id) }
+  save(edit db, me, run)
+}
+
+fn save(edit db: State, me: Member, run: Run) {
+  for key in access.claimed_keys(db, me) {
+    held = access.claim_on(db, me, key.1) else continue
+    if held.runner_id != me.id { continue }
+    errand = access.errand(db, me, key.1)
+    if covers(run.stops, errand.place_ids) { continue }
+    db.claims.remove(key)
+  }
+
+  if run.stops.is_empty() { db.runs.remove(me.key(me.id)) } else { db.runs.put(me.key(me.id), run) }
+}
+
+// Claims all of them, or else none.
+export mutation claim_errands(user: User, edit db: State, seen: Seen<List<Errand>>) {
+  me = access.member(db, user)
+  seen.check_unchanged(seen.value.map(it => errands.shown(it.id, access.errand(db, me, it.id))))
+  for wanted in seen.value { claim_one(edit db, me, wanted.id) }
+}
+
+fn claim_one(edit db: State, me: Member, errand_id: Str) {
+  errand = access.errand(db, me, errand_id)
+  if access.claim_on(db, me, errand_id) is some(held) {
+    if held.runner_id == me.id { return }
+    fail calls.invalid("{db.name_of(held.runner_id)} has already claimed “{errand.title}”.")
+  }
+
+  if not (access.own_run(db, me) is some(run) and covers(run.stops, errand.place_ids)) {
+    fail calls.invalid("“{errand.title}” can't be done at any of your stops.")
+  }
+
+  db.claims.insert(me.key(errand_id), Claim { runner_id: me.id })
+}
+
+export mutation release(user: User, edit db: State, errand_id: Text) {
+  me = access.member(db, user)
+  _ = access.own_claim(db, me, errand_id)
+  db.claims.remove(me.key(errand_id))
+}

@@ -1,0 +1,119 @@
+import calls { Edit, ExportCall }
+import tasks
+import server/scenarios { TestClient }
+import ./errands { add_errand, ErrandDetails, listed, ListedErrand }
+import ./households { founder }
+import ./invitations { housemate }
+import ./main { play }
+import ./places { add_place, place_named }
+
+with scenarios
+
+// A household whose organizer is Ann, and the ids of its places.
+pub data Street {
+  ann: TestClient,
+  bo: TestClient,
+  cy: TestClient,
+  boots: Text,
+  lloyds: Text,
+  library: Text,
+  shop: Text,
+}
+
+pub fn elm_street() -> Street {
+  ann = founder("Ann")
+  (boots, lloyds) = (add_place(ann, "Boots"), add_place(ann, "Lloyds"))
+  (library, shop) = (add_place(ann, "Library"), add_place(ann, "Shop"))
+  add_errand(ann, "Aspirin", [boots, lloyds], due_in: 2)
+  add_errand(ann, "Bandages", [boots, lloyds, shop], due_in: 3)
+  add_errand(ann, "Books", [library], due_in: 5)
+  add_errand(ann, "Milk", [shop], due_in: 4)
+  Street { bo: housemate(ann, "Bo"), cy: housemate(ann, "Cy"), ann, boots, lloyds, library, shop }
+}
+
+pub fn claiming(runner: TestClient, titles: [Str]) -> ExportCall<()> {
+  Server.runs.claim_errands(Seen.of(titles.map(title => listed(runner, title).errand)))
+}
+
+pub fn head_out(runner: TestClient, place_id: Str, titles: [Str]) {
+  runner.send(Server.runs.set_stop(place_id, true))
+  runner.send(claiming(runner, titles))
+}
+
+// Each claimed errand and its runner, as in "Milk: Bo".
+pub fn who_has_what(member: TestClient) -> List<Text> {
+  member.send(Server.errands.list())
+    .filter_map(it => it.runner.map(runner => "{it.errand.details.title}: {runner.name}"))
+}
+
+test "an errand is on one run at a time, and is free again once its runner releases it" {
+  play(() => {
+    Street { ann, bo, cy, boots, lloyds, .. } = elm_street()
+    head_out(bo, boots, ["Bandages"])
+    expect head_out(cy, lloyds, ["Aspirin", "Bandages"]) fails e
+      and e.message == "Bo has already claimed “Bandages”."
+    releasing = Server.runs.release(listed(bo, "Bandages").errand.id)
+    expect cy.send(releasing) fails e and e.message == "That errand isn't on your run."
+    expect who_has_what(ann) == ["Bandages: Bo"]
+
+    bo.send(releasing)
+    head_out(cy, lloyds, ["Aspirin", "Bandages"])
+    expect who_has_what(ann) == ["Aspirin: Cy", "Bandages: Cy"]
+  })
+}
+
+test "of three people who claim the same errands at once, one gets them all" {
+  play(() => {
+    Street { ann, bo, cy, boots, .. } = elm_street()
+    call = claiming(ann, ["Aspirin", "Bandages"])
+    runners = [copy ann, bo, cy]
+    for runner in runners { runner.send(Server.runs.set_stop(boots, true)) }
+    replies = simulate(only: [], () => tasks.map_index(3, i => runners[i].post_call(call)))
+    expect replies.count(reply => reply.contains("has already claimed")) == 2
+    winner = ["Ann", "Bo", "Cy"][replies.find_where(reply => reply.status() == 200) else never]
+    expect who_has_what(ann) == ["Aspirin: {winner}", "Bandages: {winner}"]
+  })
+}
+
+test "nobody claims an errand that's off their route, or that has changed since they read it" {
+  play(() => {
+    Street { ann, bo, boots, .. } = elm_street()
+    expect bo.send(claiming(bo, ["Milk"])) fails e and e.message.contains("any of your stops")
+    expect head_out(bo, boots, ["Milk"]) fails e and e.message.contains("any of your stops")
+
+    (call, aspirin) = (claiming(bo, ["Aspirin"]), listed(ann, "Aspirin").errand)
+    change = Edit.of(aspirin.details, ErrandDetails { ..aspirin.details, note: "A crate" })
+    _ = ann.send(Server.errands.update(aspirin.id, change))
+    expect bo.send(call) fails e and e.code == "changed_elsewhere"
+    ann.send(Server.errands.delete(Seen.of(listed(ann, "Aspirin").errand)))
+    expect bo.send(call) fails e and e.message == "That errand has been done or deleted."
+  })
+}
+
+test "dropping a stop releases just the runner's errands that no other stop covers" {
+  play(() => {
+    Street { bo, cy, boots, library, shop, .. } = elm_street()
+    head_out(bo, boots, ["Aspirin", "Bandages"])
+    head_out(bo, shop, ["Milk"])
+    head_out(cy, library, ["Books"])
+    bo.send(Server.runs.set_stop(boots, false))
+    expect who_has_what(bo) == ["Bandages: Bo", "Milk: Bo", "Books: Cy"]
+  })
+}
+
+test "not even the organizer changes a claimed errand, or removes a planned stop" {
+  play(() => {
+    Street { ann, bo, shop, .. } = elm_street()
+    head_out(bo, shop, ["Milk"])
+    ListedErrand { errand: milk, may_change, .. } = listed(ann, "Milk")
+    change = Edit.of(milk.details, ErrandDetails { ..milk.details, note: "Oat" })
+    reason = "That errand is on Bo's run, so it can't be changed now."
+    expect not may_change
+    expect ann.send(Server.errands.update(milk.id, change)) fails e and e.message == reason
+    expect ann.send(Server.errands.delete(Seen.of(milk))) fails e and e.message == reason
+
+    head_out(bo, add_place(ann, "Park"), [])
+    expect ann.send(Server.places.remove(Seen.of(place_named(ann, "Park")))) fails e
+      and e.message.starts_with("Park is a stop on Bo's run.")
+  })
+}
