@@ -69,3 +69,27 @@ fieldset[name=code] { display: contents }
 .place-picker { display: grid; gap: .35rem }
 .due-picker { display: flex; flex-wrap: wrap; gap: .5rem; align-items: end }
 .due-picker > :first-child { flex: 1 1 9rem }
+.badge.runner { flex: none; max-width: 40%; background: var(--slip); color: var(--slip-ink) }
+
+/* A run */
+
+.run { display: grid; grid-template-columns: minmax(0, 1fr); gap: 1.5rem 2rem; align-items: start }
+.choices { display: flex; flex-flow: row wrap; gap: .4rem; padding: 0; border: 0 }
+.choices legend { margin-bottom: .75rem; padding: .4rem 0 }
+.choice { display: flex; gap: .5rem; align-items: center; min-height: 2.6rem; padding: .3rem .7rem; border: 1px solid var(--border); border-radius: var(--radius); background: var(--card); cursor: pointer }
+.choice input { margin: 0 }
+.choice:has(:checked) { border-color: var(--ring); background: var(--selected) }
+.titled { display: flex; gap: .75rem; align-items: center }
+.titled h3 { margin: 0; font-size: 1.15rem; line-height: 1.2 }
+.titled small { color: var(--muted-foreground) }
+.slip .eyebrow { color: var(--slip-ink) }
+.slip .place-icon { background: var(--card) }
+.ruled { padding: 0; border-top: 1px solid var(--slip-line); list-style: none }
+.ruled li { display: flex; gap: 1rem; justify-content: space-between; align-items: baseline; margin: 0; padding-block: .4rem; border-bottom: 1px solid var(--slip-line) }
+.ruled .due { flex: none; font-size: .82rem }
+.route > .row { min-height: 1.9rem }
+.stop > .titled { padding-block: .75rem; border-bottom: 1px solid var(--border) }
+
+@media (min-width: 50rem) {
+  .run { grid-template-columns: 22rem minmax(0, 1fr) }
+}

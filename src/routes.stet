@@ -7,6 +7,7 @@ import ./errands
 import ./households
 import ./invitations
 import ./places
+import ./plan
 import ./reset
 import ./runs
 import ./state { database }
@@ -25,6 +26,7 @@ pub fn add(edit router: backend.Router) {
   households.add_routes(edit router)
   invitations.add_routes(edit router)
   places.add_routes(edit router)
+  plan.add_routes(edit router)
   reset.add_routes(edit router)
   runs.add_routes(edit router)
   backend.add_sign_out(edit router, database)

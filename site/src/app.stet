@@ -8,6 +8,7 @@ import ./household_screen
 import ./join_screen
 import ./places_screen
 import ./reset_screens
+import ./run_screen
 import ./sign_in { Welcome }
 import ./start_household { StartHousehold }
 

@@ -1,11 +1,11 @@
 // An errand's words, which look the same in every list.
-import ../../src/errands { ListedErrand }
+import ../../src/errands { ListedErrand, Runner }
 import ../../src/places { Place }
 import ./due_dates { DueDate }
 import ./place_icon { PlaceBadge }
 
-// Of the errand's places, this shows those that are among `shown_places`.
-pub view ErrandText(listed: ListedErrand, shown_places: [Place]) {
+// Of the errand's places, this shows those that are among `shown_places`, each after `prefix`.
+pub view ErrandText(listed: ListedErrand, shown_places: [Place], prefix: Str = "") {
   live details = listed.errand.details
 
   <span class="errand">
@@ -13,10 +13,16 @@ pub view ErrandText(listed: ListedErrand, shown_places: [Place]) {
     if not @details.note.is_blank() { <span class="note">{@details.note}</span> }
     <span class="facts">
       for place in shown_places if @details.place_ids.has(place.id) {
-        <PlaceBadge name={place.details.name} kind={place.details.kind}/>
+        <PlaceBadge name="{prefix}{place.details.name}" kind={place.details.kind}/>
       }
       <DueDate due={@details.due}/>
       <span class="author">"for {listed.author}"</span>
     </span>
+  </span>
+}
+
+pub view RunnerBadge(runner: Runner) {
+  <span class="badge runner">
+    if runner.is_me { "Your run" } else { "{runner.name}'s run" }
   </span>
 }

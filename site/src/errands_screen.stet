@@ -8,7 +8,7 @@ import ../../src/errands { ListedErrand }
 import ../../src/places { Place }
 import ./due_dates { Urgency }
 import ./errand_forms { EditErrandDialog, NewErrandDialog }
-import ./errand_text { ErrandText }
+import ./errand_text { ErrandText, RunnerBadge }
 import ./layout { Shell }
 
 view ErrandsScreen(edit search: Text = "", edit place_id: Text = "") at "/" in Shell {
@@ -91,6 +91,7 @@ view ErrandRow(listed: ListedErrand, all_places: [Place]) {
 
   <li>
     <ErrandText listed={listed} shown_places={all_places}/>
+    if listed.runner is some(runner) { <RunnerBadge runner={runner}/> }
     if listed.may_change {
       <menus.Menu aria-label="Options for {@title}" class="ghost icon">
         view label() { <Icon name={icons.ellipsis}/> }

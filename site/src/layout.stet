@@ -37,6 +37,7 @@ pub view Shell(children: view()) in Layout {
       <a class="brand" href="/"><Icon name={icons.signpost}/>"While You Are Out"</a>
       <nav>
         <a href="/" aria-current={current("")}><Icon name={icons.list_todo}/>"Errands"</a>
+        <a href="/run" aria-current={current("run")}><Icon name={icons.route}/>"Your run"</a>
         <a href="/places" aria-current={current("places")}><Icon name={icons.map_pin}/>"Places"</a>
         <a href="/household" aria-current={current("household")}>
           <Icon name={icons.house}/>"Household"

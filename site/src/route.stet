@@ -1,0 +1,89 @@
+// A run's stops in order, with the errands that can be done at each.
+import calls
+import icons { Icon }
+import ../../src/errands { Errand, ListedErrand }
+import ../../src/places { Place }
+import ../../src/plan { Plan, Stop }
+import ../../src/runs
+import ./errand_text { ErrandText, RunnerBadge }
+import ./place_icon { PlaceIcon }
+
+pub view Route(my_plan: Plan) {
+  live covered = my_plan.stops.flat_map(stop => stop.errands)
+  live unclaimed = @covered.filter(listed => listed.runner is none).map(listed => listed.errand)
+
+  <div class="stack route">
+    if my_plan.stops.is_empty() {
+      <div class="empty">
+        <Icon name={icons.route}/><p>"Tick a stop to see what you could get done there."</p>
+      </div>
+    } else {
+      <div class="row">
+        <h2 class="eyebrow">"{@covered.size.with_noun("errand", "errands")} on your way"</h2>
+        if @unclaimed.size > 1 { <ClaimAll unclaimed={@unclaimed}/> }
+      </div>
+      for stop in my_plan.stops key stop.place.id {
+        <StopCard stop={stop} all_stops={my_plan.stops}/>
+      }
+    }
+  </div>
+}
+
+// The person's own ticks keep changing this list, so `calls.deciding_on` would stop every press.
+// The server still refuses an errand that isn't as it's shown.
+view ClaimAll(unclaimed: List<Errand>) {
+  <button class="small end" on.click={await Server.runs.claim_errands(calls.Seen.of(unclaimed))}>
+    "Claim all {unclaimed.size}"
+  </button>
+}
+
+view StopCard(stop: Stop, all_stops: [Stop]) {
+  live details = stop.place.details
+  live other_stops = all_stops.map(other => other.place).filter(place => place.id != stop.place.id)
+
+  <div class="panel stop">
+    <div class="titled">
+      <PlaceIcon kind={@details.kind}/>
+      <div>
+        <h3>{@details.name}</h3>
+        if not @details.note.is_blank() { <small>{@details.note}</small> }
+      </div>
+    </div>
+    <ul class="list">
+      for listed in stop.errands key listed.errand.id {
+        <RouteErrand listed={listed} other_stops={@other_stops}/>
+      }
+      if stop.errands.is_empty() { <li class="muted">"This stop adds no errands."</li> }
+    </ul>
+  </div>
+}
+
+view RouteErrand(listed: ListedErrand, other_stops: [Place]) {
+  live errand = listed.errand
+  live just_this: List<Errand> = [@errand]
+  live decision = calls.deciding_on(@just_this)
+
+  <li tabindex="-1">
+    <ErrandText listed={listed} shown_places={other_stops} prefix="or "/>
+    if listed.runner is some(runner) {
+      <RunnerBadge runner={runner}/>
+      if runner.is_me {
+        <button
+          class="ghost small"
+          aria-label="Release {@errand.details.title}"
+          on.click={await Server.runs.release(@errand.id)}
+        >
+          "Release"
+        </button>
+      }
+    } else {
+      <button
+        class="small"
+        aria-label="Claim {@errand.details.title}"
+        on.click={await Server.runs.claim_errands(@decision.seen)}
+      >
+        "Claim"
+      </button>
+    }
+  </li>
+}

@@ -1,0 +1,124 @@
+// Where someone who is heading out ticks their stops, and is offered one more.
+import icons { Icon }
+import locale
+import widgets/dialog
+import ../../src/errands { ListedErrand }
+import ../../src/plan { Choice, Plan, Stop }
+import ../../src/runs
+import ./due_dates { DueDate }
+import ./layout { Shell }
+import ./place_icon { PlaceIcon }
+import ./route { Route }
+
+view RunScreen() at "/run" in Shell {
+  live my_plan = await Server.plan.mine()
+
+  <title>"Your run"</title>
+  <header>
+    <hgroup>
+      <h1>"Your run"</h1>
+      <p>"Tick the places you're already going, and claim what you'll do there."</p>
+    </hgroup>
+  </header>
+  if @my_plan.choices.is_empty() {
+    <div class="empty">
+      <p>"There's nowhere to go until the organizer lists some places."</p>
+      <a class="button" href="/places">"Go to the places"</a>
+    </div>
+  } else {
+    <div class="run">
+      <div class="stack planning">
+        <fieldset class="choices">
+          <legend class="eyebrow">"Where are you going?"</legend>
+          for choice in @my_plan.choices key choice.place.id {
+            <StopChoice choice={choice} my_plan={@my_plan}/>
+          }
+        </fieldset>
+        if @my_plan.extra_stop is some(stop) {
+          <ExtraStop key={stop.place.id} stop={stop} is_first={@my_plan.stops.is_empty()}/>
+        } else {
+          <p class="alert success">"No other stop would clear any more errands."</p>
+        }
+      </div>
+      <Route my_plan={@my_plan}/>
+    </div>
+  }
+}
+
+view StopChoice(choice: Choice, my_plan: Plan) {
+  live place = choice.place
+  live is_planned = Server.runs.set_stop.pending_for(@place.id)?.is_planned else choice.is_planned
+
+  action drop() {
+    skip if running
+
+    titles = claimed_only_at(@place.id, my_plan).map(it => "“{it.errand.details.title}”")
+    detail = "{locale.list(titles)} will go back on the list."
+    if titles.is_empty()
+        or await dialog.confirm("Skip {@place.details.name}?", detail: detail, accept: "Skip it") {
+      await Server.runs.set_stop(@place.id, false)
+    }
+  }
+
+  <label class="choice">
+    <input
+      type="checkbox"
+      aria-label={@place.details.name}
+      checked={@is_planned}
+      on.change={if checked { Server.runs.set_stop(@place.id, true) } else { drop() }}
+    />
+    <span>{@place.details.name}</span>
+    if choice.waiting > 0 {
+      <span class="badge waiting">
+        "{choice.waiting}" <span class="sr-only">" unclaimed"</span>
+      </span>
+    }
+  </label>
+}
+
+// The errands that dropping this stop would release.
+fn claimed_only_at(place_id: Str, my_plan: Plan) -> List<ListedErrand> {
+  others = my_plan.stops.filter(stop => stop.place.id != place_id)
+  my_plan.stops.flat_map(stop => stop.errands).filter(listed => {
+    listed.runner?.is_me == true
+      and not others.any(stop => listed.errand.details.place_ids.has(stop.place.id))
+  })
+}
+
+view ExtraStop(stop: Stop, is_first: Bool) {
+  live details = stop.place.details
+  live count = stop.errands.size
+
+  <aside class="slip stack extra-stop" aria-label="Suggested stop">
+    <h2 class="eyebrow">
+      if is_first { "Best place to start" } else { "While you are out" }
+    </h2>
+    <div class="titled">
+      <PlaceIcon kind={@details.kind}/>
+      <div>
+        <h3>{@details.name}</h3>
+        <small>
+          if is_first {
+            "would clear {@count.with_noun("errand", "errands")}"
+          } else {
+            "would clear {@count.with_noun("more errand", "more errands")}"
+          }
+        </small>
+      </div>
+    </div>
+    <ul class="ruled">
+      for listed in stop.errands key listed.errand.id {
+        <li>
+          <span class="title">{listed.errand.details.title}</span>
+          <DueDate due={listed.errand.details.due}/>
+        </li>
+      }
+    </ul>
+    <button
+      aria-label="Add this stop: {@details.name}"
+      on.click={await Server.runs.set_stop(stop.place.id, true)}
+    >
+      <Icon name={icons.plus}/>"Add this stop"
+    </button>
+  </aside>
+}

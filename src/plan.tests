@@ -1,0 +1,101 @@
+import test_tabs { BrowserTab, css, role }
+import server/scenarios { becomes_true, wait }
+import ./errands { add_errand }
+import ./main { play }
+import ./runs { elm_street, head_out, Street, who_has_what }
+
+with scenarios, test_tabs
+
+// The suggested place, what it would clear, and then those errands.
+fn suggested(tab: BrowserTab) -> List<Text> { tab.texts(css(".extra-stop :is(h3, small, .title)")) }
+
+// Each stop, followed by its errands.
+fn route_shown(tab: BrowserTab) -> List<Text> { tab.texts(css(".stop :is(h3, strong)")) }
+
+test "each ticked stop shows what it covers, and the suggestion follows" {
+  play(() => {
+    tab = elm_street().bo.open_tab("/run")
+    expect suggested(tab) == ["Boots", "would clear 2 errands", "Aspirin", "Bandages"]
+
+    // The library and the shop then add one errand each, and the milk is due first.
+    tab.click(role(:checkbox, "Lloyds"))
+    expect route_shown(tab) == ["Lloyds", "Aspirin", "Bandages"]
+    expect suggested(tab) == ["Shop", "would clear 1 more errand", "Milk"]
+
+    tab.click("Add this stop: Shop")
+    expect route_shown(tab) == ["Lloyds", "Aspirin", "Bandages", "Shop", "Milk"]
+    expect tab.is_visible("3 errands on your way")
+      and tab.texts(css(".facts .badge")) == ["or Shop"]
+
+    tab.click("Add this stop: Library")
+    expect tab.is_visible("No other stop would clear any more errands.")
+  })
+}
+
+test "the counts and the suggestion follow what other people claim and add" {
+  play(() => {
+    Street { ann, bo, cy, boots, library, .. } = elm_street()
+    tab = bo.open_tab("/run")
+    expect tab.texts(css(".waiting"))
+      == ["2 unclaimed", "1 unclaimed", "2 unclaimed", "2 unclaimed"]
+
+    head_out(cy, boots, ["Aspirin"])
+    expect becomes_true(
+      2s,
+      () => suggested(tab) == ["Shop", "would clear 2 errands", "Bandages", "Milk"],
+    )
+    expect tab.texts(css(".waiting"))
+      == ["1 unclaimed", "1 unclaimed", "1 unclaimed", "2 unclaimed"]
+
+    add_errand(ann, "Pay the fine", [library], due_in: -1)
+    expect becomes_true(2s, () => suggested(tab)[0] == "Library")
+    expect tab.texts(css(".extra-stop .due")) == ["Due yesterday", "Due Saturday"]
+  })
+}
+
+test "a runner claims and releases errands, and is asked before a dropped stop releases any" {
+  play(() => {
+    Street { ann, bo, .. } = elm_street()
+    tab = bo.open_tab("/run")
+    for name in ["Boots", "Library", "Shop"] { tab.click(role(:checkbox, name)) }
+    tab.click("Claim Milk")
+    tab.click("Claim all 3")
+    tab.click("Release Books")
+    expect who_has_what(ann) == ["Aspirin: Bo", "Bandages: Bo", "Milk: Bo"]
+
+    tab.click(role(:checkbox, "Boots"))
+    expect tab.is_visible("“Aspirin” will go back on the list.")
+    tab.click("Cancel")
+    expect tab.is_checked(role(:checkbox, "Boots"))
+    tab.click(role(:checkbox, "Boots"))
+    tab.click("Skip it")
+    expect route_shown(tab) == ["Library", "Books", "Shop", "Bandages", "Milk"]
+    expect ann.open_tab("/").texts(css(".errand strong, .runner"))
+      == ["Aspirin", "Bandages", "Bo's run", "Milk", "Bo's run", "Books"]
+  })
+}
+
+test "of two people who both see an errand as free, the second is told who has it" {
+  play(() => {
+    Street { bo, cy, shop, .. } = elm_street()
+    tab = bo.open_tab("/run")
+    tab.click(role(:checkbox, "Shop"))
+    tab.set_network(:late_request(1s))
+    tab.click("Claim Milk")
+    head_out(cy, shop, ["Milk"])
+    expect becomes_true(5s, () => tab.is_visible("Cy has already claimed “Milk”."))
+    expect tab.is_visible("Cy's run") and not tab.is_visible("Release Milk")
+  })
+}
+
+test "a claim gets through a bad connection" {
+  play(() => {
+    bo = elm_street().bo
+    tab = bo.open_tab("/run")
+    tab.click(role(:checkbox, "Shop"))
+    tab.set_network(each(:lost_request(1), :lost_reply(1), :repeat(5s)))
+    tab.click("Claim Milk")
+    wait(20s)
+    expect who_has_what(bo) == ["Milk: Bo"] and tab.is_visible("Release Milk")
+  })
+}
