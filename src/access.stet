@@ -125,3 +125,14 @@ pub fn own_claim(db: State, me: Member, errand_id: Str) -> Claim {
 pub fn claimed_keys(db: State, me: Member) -> List<RowKey> {
   db.claims.all().under(me.household_id).keys()
 }
+
+// The organizer may end anyone's run, so that a forgotten one doesn't hold its errands for good.
+pub fn may_end_run(me: Member, runner_id: Str) -> Bool { runner_id == me.id or me.is_organizer }
+
+pub fn run_to_end(db: State, me: Member, runner_id: Str) -> Run {
+  if not may_end_run(me, runner_id) {
+    fail calls.forbidden("Only the organizer can end someone else's run.")
+  }
+
+  db.runs.get(me.key(runner_id)) else fail calls.not_found("That run has already ended.")
+}

@@ -2,12 +2,13 @@ import calls { Seen }
 import server/access_test { Customer }
 import server/scenarios
 import ./account { joined }
-import ./errands { add_errand, listed }
+import ./errands { add_errand }
 import ./households { founder }
 import ./invitations { housemate }
 import ./main { play }
+import ./outings { ending, tick_off }
 import ./places { add_place, place_named }
-import ./runs { claiming }
+import ./runs { head_out }
 
 with scenarios
 
@@ -35,8 +36,10 @@ fn set_up_household(name: Str) -> Customer {
   _ = add_place(head, "unused-{name}")
   head.send(Server.places.remove(Seen.of(place_named(head, "unused-{name}"))))
   add_errand(member, "errand-{name}", [shop])
-  member.send(Server.runs.set_stop(shop, true))
-  member.send(claiming(member, ["errand-{name}"]))
-  member.send(Server.runs.release(listed(member, "errand-{name}").errand.id))
+  add_errand(member, "done-{name}", [shop])
+  head_out(member, shop, ["done-{name}"])
+  tick_off(member, "done-{name}")
+  member.send(ending(member, "mate-{name}"))
+  head_out(member, shop, ["errand-{name}"])
   Customer { people: [head, member], refused: [(signed_out, "/_calls/account/my_name")] }
 }

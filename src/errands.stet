@@ -12,7 +12,7 @@ pub data ErrandDetails { title: Title, note: Note = "", due: time.Date, place_id
 // an errand that has changed since they read it.
 pub data Errand { key id: Text, details: ErrandDetails }
 
-pub data Runner { name: Text, is_me: Bool }
+pub data Runner { name: Text, is_me: Bool, has_done_it: Bool }
 
 // An errand, with the rest of what's shown for it.
 pub data ListedErrand { errand: Errand, author: Text, runner: Runner?, may_change: Bool }
@@ -38,7 +38,11 @@ pub fn by_due_date(db: State, me: Member) -> List<ListedErrand> {
 
 fn runner_of(db: State, me: Member, errand_id: Str) -> Runner? {
   held = try access.claim_on(db, me, errand_id)
-  Runner { name: db.name_of(held.runner_id), is_me: held.runner_id == me.id }
+  Runner {
+    name: db.name_of(held.runner_id),
+    is_me: held.runner_id == me.id,
+    has_done_it: held.is_done,
+  }
 }
 
 export query list(user: User, db: State) -> List<ListedErrand> {

@@ -6,6 +6,7 @@ import ./account_mail
 import ./errands
 import ./households
 import ./invitations
+import ./outings
 import ./places
 import ./plan
 import ./reset
@@ -25,6 +26,7 @@ pub fn add(edit router: backend.Router) {
   errands.add_routes(edit router)
   households.add_routes(edit router)
   invitations.add_routes(edit router)
+  outings.add_routes(edit router)
   places.add_routes(edit router)
   plan.add_routes(edit router)
   reset.add_routes(edit router)

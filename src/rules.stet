@@ -61,6 +61,7 @@ pub fn organizer_keeps_places(before: State, after: State, user_id: Str) -> Bool
 pub fn authors_keep_errands(before: State, after: State, user_id: Str, reader: Reader) -> Bool {
   after.errands.all_changes(before.errands, (key, was, now) => {
     if not before.is_member(user_id, key.0) { return false }
+    if is_ticked_off(before, key) { return now is none }  // It goes when its run ends.
     stored = was else return now?.read(reader)?.author_id == user_id
     errand = stored.read(reader) else return false
     (errand.author_id == user_id or before.is_organizer(user_id, key.0))
@@ -127,6 +128,23 @@ fn is_on_the_way(db: State, errand_key: RowKey, runner_id: Str, reader: Reader) 
 pub fn claimed_errands_are_fixed(before: State, after: State) -> Bool {
   after.errands.all_changes(
     before.errands,
-    (key, was, _) => was is none or not before.claims.has(key),
+    (key, was, _) => was is none
+      or not before.claims.has(key)
+      or (is_ticked_off(before, key) and not after.claims.has(key)),
   )
+}
+
+fn is_ticked_off(db: State, errand_key: RowKey) -> Bool {
+  db.claims.get(errand_key) is some(held) and held.is_done
+}
+
+pub fn ticks_become_history(before: State, after: State, at: Moment) -> Bool {
+  after.claims.all_changes(before.claims, (key, _, now) => {
+    if now is not none or not is_ticked_off(before, key) { return true }
+    after.history.has((key.0, at, key.1)) and not after.errands.has(key)
+  })
+    and after.history.all_changes(before.history, (key, _, now) => {
+      errand_key = (key.0, key.2)
+      now is not none and is_ticked_off(before, errand_key) and not after.claims.has(errand_key)
+    })
 }

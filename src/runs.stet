@@ -28,6 +28,10 @@ fn save(edit db: State, me: Member, run: Run) {
     if held.runner_id != me.id { continue }
     errand = access.errand(db, me, key.1)
     if covers(run.stops, errand.place_ids) { continue }
+    if held.is_done {
+      fail calls.invalid("You've ticked off “{errand.title}” at that stop, so it has to stay.")
+    }
+
     db.claims.remove(key)
   }
 
@@ -57,6 +61,15 @@ fn claim_one(edit db: State, me: Member, errand_id: Str) {
 
 export mutation release(user: User, edit db: State, errand_id: Text) {
   me = access.member(db, user)
-  _ = access.own_claim(db, me, errand_id)
+  if access.own_claim(db, me, errand_id).is_done {
+    fail calls.invalid("You've ticked that errand off. Untick it if it still needs doing.")
+  }
+
   db.claims.remove(me.key(errand_id))
+}
+
+// A tick can be taken back until the run ends.
+export mutation set_done(user: User, edit db: State, errand_id: Text, is_done: Bool) {
+  me = access.member(db, user)
+  db.claims.put(me.key(errand_id), Claim { ..access.own_claim(db, me, errand_id), is_done })
 }

@@ -69,7 +69,10 @@ pub data Errand { title: Title, note: Note, due: time.Date, place_ids: PlaceIds,
 pub data Run { stops: List<Text>, started: Moment }
 
 // Puts an errand on someone's run.
-pub data Claim { runner_id: Text }
+pub data Claim { runner_id: Text, is_done: Bool = false }
+
+// The record of an errand that was done.
+pub data DoneErrand { errand: Errand, runner_id: Text }
 
 // The key of a row that belongs to a household. It's the household's id and then the row's.
 pub type RowKey = (Text, Text)
@@ -93,6 +96,9 @@ pub type State {
 
   // By errand, so there's no way to save an errand on two runs.
   pub claims: store.Table<RowKey, Claim> = store.Table(),
+
+  // By household, by the time that the run ended, and then by errand.
+  pub history: store.Table<(Text, Moment, Text), Private<DoneErrand>> = store.Table(),
 }
 
 pub State is store.Tables
@@ -135,6 +141,7 @@ pub State is saved_state.Stored {
       errands: _,
       runs: _,
       claims: _,
+      history: _,
     } = after
 
     reader = private_rows.read_as(before.household_of(tx.user_id) else "")
@@ -207,5 +214,10 @@ pub State is saved_state.Stored {
       rules.claimed_errands_are_fixed(before, after),
     )
     proved require kept_fixed
+
+    tx.guard_rule(
+      "just what was ticked off is recorded as done, and leaves the list",
+      rules.ticks_become_history(before, after, tx.now),
+    )
   }
 }

@@ -2,7 +2,7 @@
 // would notice if a rule were weakened or removed.
 
 // Ann organizes the household "elm", where Bo and Cy live too. Mal organizes "oak". Bo and Cy are
-// both going to Boots, and Cy has claimed one of the two errands there.
+// both going to Boots, and Cy has claimed two of the three errands there, and ticked one off.
 fn sample_state() -> State {
   var db = State {}
   db.households.insert("elm", Household { name: "Elm Street", organizer_id: "ann" })
@@ -19,6 +19,8 @@ fn sample_state() -> State {
   db.errands.insert(("elm", "held"), errand_by("bo"))
   for id in ["bo", "cy"] { db.runs.insert(("elm", id), run_to("boots")) }
   db.claims.insert(("elm", "held"), Claim { runner_id: "cy" })
+  db.errands.insert(("elm", "ticked"), errand_by("bo"))
+  db.claims.insert(("elm", "ticked"), Claim { runner_id: "cy", is_done: true })
   db
 }
 
@@ -138,4 +140,28 @@ test "an errand isn't edited or deleted while it's on a run" {
   rule = "an errand isn't edited or deleted while it's on a run"
   expect broken_by("bo", db => db.errands.remove(("elm", "held"))) == rule
   expect broken_by("bo", db => db.errands.put(("elm", "held"), errand_by("bo", "lloyds"))) == rule
+}
+
+fn record_as_done(edit db: State, id: Str) {
+  errand = errand_by("bo").read(private_rows.read_as("elm")) else never
+  db.history.put(("elm", Moment.epoch(), id), Private("elm", DoneErrand {
+    errand,
+    runner_id: "cy",
+  }))
+
+  db.claims.remove(("elm", id))
+}
+
+test "just what was ticked off is recorded as done, and leaves the list" {
+  rule = "just what was ticked off is recorded as done, and leaves the list"
+  expect broken_by("cy", db => {
+    record_as_done(edit db, "ticked")
+    db.errands.remove(("elm", "ticked"))
+  }) is none
+
+  expect broken_by("cy", db => record_as_done(edit db, each("ticked", "held"))) == rule
+  expect broken_by("cy", db => {
+    db.claims.remove(("elm", "ticked"))
+    db.errands.remove(("elm", "ticked"))
+  }) == rule
 }
