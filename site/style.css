@@ -56,6 +56,12 @@ fieldset[name=code] { display: contents }
 
 /* Errands */
 
+.board { display: grid; grid-template-columns: minmax(0, 1fr); gap: 0 2rem; align-items: start }
+.board > .stack { --gap: 1.25rem }
+.who-is-out { display: grid; gap: .75rem }
+.who-is-out:has(.outing) { margin-bottom: 1.25rem }
+.outing, .who-is-out > .card { --gap: .65rem }
+.outing .stops { --gap: .35rem }
 .filters { display: grid; grid-template-columns: 1fr 1fr; gap: .5rem; max-width: 28rem }
 .filters > * { width: 100%; min-width: 0 }
 .group { display: grid; gap: .5rem }
@@ -69,7 +75,8 @@ fieldset[name=code] { display: contents }
 .place-picker { display: grid; gap: .35rem }
 .due-picker { display: flex; flex-wrap: wrap; gap: .5rem; align-items: end }
 .due-picker > :first-child { flex: 1 1 9rem }
-.badge.runner { flex: none; max-width: 40%; background: var(--slip); color: var(--slip-ink) }
+.runner { flex: none; max-width: 40% }
+.runner:not(.success) { background: var(--slip); color: var(--slip-ink) }
 
 /* A run */
 
@@ -89,7 +96,15 @@ fieldset[name=code] { display: contents }
 .ruled .due { flex: none; font-size: .82rem }
 .route > .row { min-height: 1.9rem }
 .stop > .titled { padding-block: .75rem; border-bottom: 1px solid var(--border) }
+.tick { display: flex; flex: 1; gap: .9rem; align-items: center; min-width: 0; cursor: pointer }
+.tick input { flex: none; width: 1.4rem; height: 1.4rem; margin: 0 }
+.tick:has(:checked) strong { color: var(--muted-foreground); text-decoration: line-through }
+.tally { display: grid; flex: 1; gap: .3rem; font-size: .88rem }
+.tally progress { width: 100%; max-width: 16rem }
+.coming-back { display: flex; gap: 1rem; align-items: center; padding: .75rem 1rem }
 
 @media (min-width: 50rem) {
+  .board { grid-template-columns: minmax(0, 1fr) 19rem }
+  .who-is-out { order: 1 }
   .run { grid-template-columns: 22rem minmax(0, 1fr) }
 }

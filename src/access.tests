@@ -36,6 +36,8 @@ fn set_up_household(name: Str) -> Customer {
   _ = add_place(head, "unused-{name}")
   head.send(Server.places.remove(Seen.of(place_named(head, "unused-{name}"))))
   add_errand(member, "errand-{name}", [shop])
+  _ = add_place(head, "annex-{name}")
+  add_errand(head, "free-{name}", [shop], due_in: 0)
   add_errand(member, "done-{name}", [shop])
   head_out(member, shop, ["done-{name}"])
   tick_off(member, "done-{name}")

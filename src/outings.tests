@@ -1,5 +1,6 @@
 import calls { ExportCall }
-import server/scenarios { TestClient, kill, start, wait }
+import test_tabs { css }
+import server/scenarios { TestClient, becomes_true, kill, start, wait }
 import ./errands { listed, open_titles }
 import ./main { play }
 import ./runs { elm_street, head_out, Street, who_has_what }
@@ -71,5 +72,73 @@ test "a screen that's out of date can't end a run that has grown, or a later one
     wait(1m)
     head_out(bo, shop, ["Milk"])
     expect bo.send(stale) fails e and e.code == "changed_elsewhere"
+  })
+}
+
+// ## Through the page
+
+test "a runner ticks one errand off in the shop, and another on coming back" with test_tabs {
+  play(() => {
+    Street { bo, boots, shop, .. } = elm_street()
+    head_out(bo, boots, ["Aspirin", "Bandages"])
+    head_out(bo, shop, ["Milk"])
+    tab = bo.open_tab("/run")
+    tab.click("Done: Milk")
+    expect tab.is_visible("1 of 3 done") and not tab.is_visible("Release Milk")
+    tab.click("I'm back")
+    expect tab.is_visible("1 done, 2 back on the list.")
+    tab.click(css("dialog label", text: "Aspirin"))
+
+    tab.set_network(each(:ok, :lost_reply(1)))
+    tab.click("Finish the run")
+    expect becomes_true(5s, () => tab.is_visible("Your run is over. 2 done, 1 back on the list."))
+    expect tab.texts(css(".errand strong")) == ["Bandages", "Books"]
+    expect tab.is_visible("2 waiting, 0 on a run")
+  })
+}
+
+test "a tick shows at once, and goes back if it can't be saved" with test_tabs {
+  play(() => {
+    Street { bo, shop, .. } = elm_street()
+    head_out(bo, shop, ["Milk"])
+    tab = bo.open_tab("/run")
+    tab.set_network(:offline)
+    tab.click("Done: Milk")
+    expect tab.is_checked("Done: Milk")
+    wait(1m)
+    expect not tab.is_checked("Done: Milk") and tab.has_text(css("body"), "can't be reached")
+  })
+}
+
+test "those at home see who is out, and add an errand at one of their stops" with test_tabs {
+  play(() => {
+    Street { bo, cy, boots, shop, .. } = elm_street()
+    head_out(bo, shop, ["Bandages", "Milk"])
+    head_out(bo, boots, ["Aspirin"])
+    tick_off(bo, "Milk")
+    (phone, home) = (bo.open_tab("/run"), cy.open_tab("/"))
+    expect home.texts(css(".outing :is(h2, button, .tally)"))
+      == ["While Bo is out", "Shop", "Boots", "1 of 3 done"]
+    expect home.is_visible("1 waiting, 3 on a run")
+    expect home.texts(css(".runner")) == ["Bo's run", "Bo's run", "Done by Bo"]
+
+    home.click("Add an errand at Shop")
+    home.type("What needs doing?", "Limes")
+    home.click("Add")
+    expect becomes_true(2s, () => phone.is_visible("Claim Limes"))
+  })
+}
+
+test "the organizer ends a run that was forgotten" with test_tabs {
+  play(() => {
+    Street { ann, bo, shop, .. } = elm_street()
+    head_out(bo, shop, ["Milk"])
+    wait(72h)
+    tab = ann.open_tab("/")
+    expect tab.is_visible("Started 3 days ago")
+    tab.click("End the run for Bo")
+    expect tab.is_visible("0 done, 1 back on the list.")
+    tab.click("End it")
+    expect tab.is_visible("4 waiting, 0 on a run") and tab.count(css(".outing")) == 0
   })
 }

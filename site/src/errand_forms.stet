@@ -9,8 +9,12 @@ import ../../src/places { Place }
 import ./due_dates
 import ./layout { Field }
 
-pub view NewErrandDialog(all_places: [Place], on.close) {
-  var draft = Draft<ErrandDetails>.blank().preset((edit new) => new.due.set(due_dates.today))
+// The form begins with `place_ids` chosen.
+pub view NewErrandDialog(all_places: [Place], place_ids: List<Text>, on.close) {
+  var draft = Draft<ErrandDetails>.blank().preset((edit new) => {
+    new.due.set(due_dates.today)
+    for id in place_ids { new.place_ids.push(Draft.of(id)) }
+  })
 
   <dialog.AlertDialog aria-label="New errand" on.close={on.close()}>
     <form

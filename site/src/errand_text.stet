@@ -22,7 +22,13 @@ pub view ErrandText(listed: ListedErrand, shown_places: [Place], prefix: Str = "
 }
 
 pub view RunnerBadge(runner: Runner) {
-  <span class="badge runner">
-    if runner.is_me { "Your run" } else { "{runner.name}'s run" }
-  </span>
+  if runner.has_done_it {
+    <span class="badge success runner">
+      "Done by " if runner.is_me { "you" } else { {runner.name} }
+    </span>
+  } else {
+    <span class="badge runner">
+      if runner.is_me { "Your run" } else { "{runner.name}'s run" }
+    </span>
+  }
 }

@@ -10,27 +10,33 @@ import ./due_dates { Urgency }
 import ./errand_forms { EditErrandDialog, NewErrandDialog }
 import ./errand_text { ErrandText, RunnerBadge }
 import ./layout { Shell }
+import ../../src/outings
+import ./who_is_out
 
 view ErrandsScreen(edit search: Text = "", edit place_id: Text = "") at "/" in Shell {
   live all_errands = await Server.errands.list()
   live all_places = await Server.places.list()
+  live under_way = await Server.outings.list()
   live matching = @all_errands.filter(listed => is_match(listed, @search, @place_id))
-  var is_adding = false
+  live unclaimed = @all_errands.count(listed => listed.runner is none)
+
+  // While an errand is being added, this has the places that its form began with.
+  var adding_at: List<Text>? = none
 
   <title>"Errands"</title>
   <header>
     <hgroup>
       <h1>"Errands"</h1>
-      <p>"{@all_errands.size} to do"</p>
+      <p>"{@unclaimed} waiting, {@all_errands.size - @unclaimed} on a run"</p>
     </hgroup>
     if not @all_places.is_empty() {
-      <button class="primary" on.click={@is_adding = true}>
+      <button class="primary" on.click={@adding_at = []}>
         <Icon name={icons.plus}/>"Add an errand"
       </button>
     }
   </header>
-  if @is_adding {
-    <NewErrandDialog all_places={@all_places} on.close={@is_adding = false}/>
+  if @adding_at is some(place_ids) {
+    <NewErrandDialog all_places={@all_places} place_ids={place_ids} on.close={@adding_at = none}/>
   }
   if @all_places.is_empty() {
     <div class="empty">
@@ -38,20 +44,35 @@ view ErrandsScreen(edit search: Text = "", edit place_id: Text = "") at "/" in S
       <p>"Errands are done at places, so the organizer lists those first."</p>
       <a class="button primary" href="/places">"Go to the places"</a>
     </div>
-  } else if @all_errands.is_empty() {
-    <div class="empty">
-      <Icon name={icons.armchair}/><p>"Nothing needs doing. Put your feet up."</p>
-    </div>
   } else {
-    <div class="filters">
-      <input type="search" aria-label="Search" placeholder="Search" value={edit @search}/>
-      <select aria-label="Place" value={edit @place_id}>
-        <option value="">"Every place"</option>
-        for place in @all_places { <option value={place.id}>{place.details.name}</option> }
-      </select>
+    <div class="board">
+      <who_is_out.WhoIsOut
+        under_way={@under_way}
+        all_places={@all_places}
+        on.add={@adding_at = [value]}
+      />
+      <div class="stack">
+        if @all_errands.is_empty() {
+          <div class="empty">
+            <Icon name={icons.armchair}/><p>"Nothing needs doing. Put your feet up."</p>
+          </div>
+        } else {
+          <Filters search={edit @search} place_id={edit @place_id} all_places={@all_places}/>
+          <ByUrgency matching={@matching} all_places={@all_places}/>
+        }
+      </div>
     </div>
-    <ByUrgency matching={@matching} all_places={@all_places}/>
   }
+}
+
+view Filters(edit search: Text, edit place_id: Text, all_places: [Place]) {
+  <div class="filters">
+    <input type="search" aria-label="Search" placeholder="Search" value={edit @search}/>
+    <select aria-label="Place" value={edit @place_id}>
+      <option value="">"Every place"</option>
+      for place in all_places { <option value={place.id}>{place.details.name}</option> }
+    </select>
+  </div>
 }
 
 fn is_match(listed: ListedErrand, search: Str, place_id: Str) -> Bool {

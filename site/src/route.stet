@@ -2,13 +2,15 @@
 import calls
 import icons { Icon }
 import ../../src/errands { Errand, ListedErrand }
+import ../../src/outings { Tally }
 import ../../src/places { Place }
 import ../../src/plan { Plan, Stop }
 import ../../src/runs
+import ./coming_back { ComingBack, TickBox }
 import ./errand_text { ErrandText, RunnerBadge }
 import ./place_icon { PlaceIcon }
 
-pub view Route(my_plan: Plan) {
+pub view Route(my_plan: Plan, tally: Tally?) {
   live covered = my_plan.stops.flat_map(stop => stop.errands)
   live unclaimed = @covered.filter(listed => listed.runner is none).map(listed => listed.errand)
 
@@ -25,6 +27,9 @@ pub view Route(my_plan: Plan) {
       for stop in my_plan.stops key stop.place.id {
         <StopCard stop={stop} all_stops={my_plan.stops}/>
       }
+    }
+    if tally is some(so_far) {
+      <ComingBack tally={so_far} claimed={@covered.filter(listed => listed.runner?.is_me == true)}/>
     }
   </div>
 }
@@ -64,26 +69,31 @@ view RouteErrand(listed: ListedErrand, other_stops: [Place]) {
   live decision = calls.deciding_on(@just_this)
 
   <li tabindex="-1">
-    <ErrandText listed={listed} shown_places={other_stops} prefix="or "/>
-    if listed.runner is some(runner) {
-      <RunnerBadge runner={runner}/>
-      if runner.is_me {
-        <button
-          class="ghost small"
-          aria-label="Release {@errand.details.title}"
-          on.click={await Server.runs.release(@errand.id)}
-        >
-          "Release"
-        </button>
-      }
+    if listed.runner?.is_me == true {
+      <label class="tick">
+        <TickBox listed={listed}/>
+        <ErrandText listed={listed} shown_places={other_stops} prefix="or "/>
+      </label>
     } else {
-      <button
+      <ErrandText listed={listed} shown_places={other_stops} prefix="or "/>
+    }
+    match listed.runner {
+      none => <button
         class="small"
         aria-label="Claim {@errand.details.title}"
         on.click={await Server.runs.claim_errands(@decision.seen)}
       >
         "Claim"
       </button>
+      some(runner) if not runner.is_me => <RunnerBadge runner={runner}/>
+      some(runner) if not runner.has_done_it => <button
+        class="ghost small"
+        aria-label="Release {@errand.details.title}"
+        on.click={await Server.runs.release(@errand.id)}
+      >
+        "Release"
+      </button>
+      else => {}
     }
   </li>
 }

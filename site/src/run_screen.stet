@@ -3,6 +3,7 @@ import icons { Icon }
 import locale
 import widgets/dialog
 import ../../src/errands { ListedErrand }
+import ../../src/outings
 import ../../src/plan { Choice, Plan, Stop }
 import ../../src/runs
 import ./due_dates { DueDate }
@@ -12,6 +13,7 @@ import ./route { Route }
 
 view RunScreen() at "/run" in Shell {
   live my_plan = await Server.plan.mine()
+  live under_way = await Server.outings.list()
 
   <title>"Your run"</title>
   <header>
@@ -40,7 +42,7 @@ view RunScreen() at "/run" in Shell {
           <p class="alert success">"No other stop would clear any more errands."</p>
         }
       </div>
-      <Route my_plan={@my_plan}/>
+      <Route my_plan={@my_plan} tally={@under_way.first_where(outing => outing.is_mine)?.tally}/>
     </div>
   }
 }
