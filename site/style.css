@@ -15,7 +15,8 @@
 
 main { overflow-wrap: anywhere }
 .brand { font-family: var(--font-heading) }
-.brand svg { color: var(--slip-ink) }
+.brand svg { background: var(--slip); color: var(--slip-ink) }
+.card { border-radius: var(--radius) }
 .short-form { max-width: 26rem }
 
 /* A list on a card of its own. */
@@ -23,6 +24,8 @@ main { overflow-wrap: anywhere }
 
 /* A page from the pink pad. */
 .slip { padding: 1rem 1.25rem; border-top: 3px dotted var(--slip-line); border-radius: 2px 2px var(--radius) var(--radius); background: var(--slip) }
+.slip button:not(.primary, .link) { background: var(--card); box-shadow: 0 0 0 1px var(--slip-line) }
+.slip button:not(.primary, .link):hover { box-shadow: 0 0 0 1px var(--slip-ink) }
 
 /* Signing in */
 
@@ -72,19 +75,23 @@ fieldset[name=code] { display: contents }
 .facts { display: flex; flex-wrap: wrap; gap: .25rem .4rem; align-items: center; margin-top: .1rem; color: var(--muted-foreground); font-size: .82rem }
 .due-overdue { color: var(--destructive); font-weight: 600 }
 .due-today { color: var(--warning); font-weight: 600 }
+.group-ticked .due, .tick:has(:checked) .due { color: inherit; font-weight: inherit }
+.author::before { content: "·"; margin-inline-end: .4rem }
 .place-picker { display: grid; gap: .35rem }
 .due-picker { display: flex; flex-wrap: wrap; gap: .5rem; align-items: end }
 .due-picker > :first-child { flex: 1 1 9rem }
-.runner { flex: none; max-width: 40% }
+.runner { flex: none; align-self: center; max-width: 40% }
 .runner:not(.success) { background: var(--slip); color: var(--slip-ink) }
 
 /* A run */
 
 .run { display: grid; grid-template-columns: minmax(0, 1fr); gap: 1.5rem 2rem; align-items: start }
-.choices { display: flex; flex-flow: row wrap; gap: .4rem; padding: 0; border: 0 }
+.unfold { display: none; width: 100% }
+.choices { display: grid; grid-template-columns: repeat(2, minmax(0, 1fr)); gap: .4rem; padding: 0; border: 0 }
 .choices legend { margin-bottom: .75rem; padding: .4rem 0 }
-.choice { display: flex; gap: .5rem; align-items: center; min-height: 2.6rem; padding: .3rem .7rem; border: 1px solid var(--border); border-radius: var(--radius); background: var(--card); cursor: pointer }
-.choice input { margin: 0 }
+.choice { display: flex; gap: .5rem; align-items: center; min-height: 3rem; padding: .3rem .6rem; font-size: .88rem; line-height: 1.2; border: 1px solid var(--border); border-radius: var(--radius); background: var(--card); cursor: pointer }
+.choice input { flex: none; margin: 0 }
+.choice .waiting { flex: none; align-self: center; margin-inline-start: auto }
 .choice:has(:checked) { border-color: var(--ring); background: var(--selected) }
 .titled { display: flex; gap: .75rem; align-items: center }
 .titled h3 { margin: 0; font-size: 1.15rem; line-height: 1.2 }
@@ -106,5 +113,14 @@ fieldset[name=code] { display: contents }
 @media (min-width: 50rem) {
   .board { grid-template-columns: minmax(0, 1fr) 19rem }
   .who-is-out { order: 1 }
-  .run { grid-template-columns: 22rem minmax(0, 1fr) }
+  .run { grid-template: "picker back" min-content "picker route" auto "advice route" 1fr / 23rem minmax(0, 1fr); row-gap: 0 }
+  .stop-picker { grid-area: picker; margin-bottom: 1.25rem }
+  .advice { grid-area: advice }
+  .route { grid-area: route }
+  .coming-back { grid-area: back; margin-bottom: 1rem }
+}
+
+@media not (min-width: 50rem) {
+  .folded .unfold { display: flex }
+  .folded .choices { display: none }
 }

@@ -121,6 +121,7 @@ test "those at home see who is out, and add an errand at one of their stops" wit
       == ["While Bo is out", "Shop", "Boots", "1 of 3 done"]
     expect home.is_visible("1 waiting, 3 on a run")
     expect home.texts(css(".runner")) == ["Bo's run", "Bo's run", "Done by Bo"]
+    expect home.texts(css(".group-ticked strong")) == ["Milk"]
 
     home.click("Add an errand at Shop")
     home.type("What needs doing?", "Limes")

@@ -11,7 +11,7 @@ import ./errand_forms { EditErrandDialog, NewErrandDialog }
 import ./errand_text { ErrandText, RunnerBadge }
 import ./layout { Shell }
 import ../../src/outings
-import ./who_is_out
+import ./who_is_out { WhoIsOut }
 
 view ErrandsScreen(edit search: Text = "", edit place_id: Text = "") at "/" in Shell {
   live all_errands = await Server.errands.list()
@@ -46,11 +46,7 @@ view ErrandsScreen(edit search: Text = "", edit place_id: Text = "") at "/" in S
     </div>
   } else {
     <div class="board">
-      <who_is_out.WhoIsOut
-        under_way={@under_way}
-        all_places={@all_places}
-        on.add={@adding_at = [value]}
-      />
+      <WhoIsOut under_way={@under_way} all_places={@all_places} on.add={@adding_at = [value]}/>
       <div class="stack">
         if @all_errands.is_empty() {
           <div class="empty">
@@ -81,15 +77,30 @@ fn is_match(listed: ListedErrand, search: Str, place_id: Str) -> Bool {
     and text_search.contains("{details.title} {details.note} {listed.author}", search)
 }
 
+// An errand stays listed until its run ends, but once it's ticked off it's no longer urgent.
 view ByUrgency(matching: [ListedErrand], all_places: [Place]) {
+  live to_do = matching.filter(listed => listed.runner?.has_done_it != true)
+  live ticked = matching.filter(listed => listed.runner?.has_done_it == true)
+
   if matching.is_empty() { <p class="empty">"No errand matches that."</p> }
   for urgency in Urgency.all {
-    group = matching.filter(listed => due_dates.urgency(listed.errand.details.due) == urgency)
-    if group.is_empty() { continue }
-    <div class="group group-{urgency.name}">
-      <h2 class="eyebrow">{urgency.heading}</h2>
+    rows = @to_do.filter(listed => due_dates.urgency(listed.errand.details.due) == urgency)
+    <Group
+      class="group-{urgency.name}"
+      heading={urgency.heading}
+      rows={rows}
+      all_places={all_places}
+    />
+  }
+  <Group class="group-ticked" heading="Just ticked off" rows={@ticked} all_places={all_places}/>
+}
+
+view Group(heading: Str, rows: [ListedErrand], all_places: [Place], ...div) {
+  if not rows.is_empty() {
+    <div class="group" ...>
+      <h2 class="eyebrow">{heading}</h2>
       <ul class="list panel">
-        for listed in group key listed.errand.id {
+        for listed in rows key listed.errand.id {
           <ErrandRow listed={listed} all_places={all_places}/>
         }
       </ul>

@@ -2,15 +2,14 @@
 import calls
 import icons { Icon }
 import ../../src/errands { Errand, ListedErrand }
-import ../../src/outings { Tally }
 import ../../src/places { Place }
 import ../../src/plan { Plan, Stop }
 import ../../src/runs
-import ./coming_back { ComingBack, TickBox }
+import ./coming_back { TickBox }
 import ./errand_text { ErrandText, RunnerBadge }
 import ./place_icon { PlaceIcon }
 
-pub view Route(my_plan: Plan, tally: Tally?) {
+pub view Route(my_plan: Plan) {
   live covered = my_plan.stops.flat_map(stop => stop.errands)
   live unclaimed = @covered.filter(listed => listed.runner is none).map(listed => listed.errand)
 
@@ -28,9 +27,6 @@ pub view Route(my_plan: Plan, tally: Tally?) {
         <StopCard stop={stop} all_stops={my_plan.stops}/>
       }
     }
-    if tally is some(so_far) {
-      <ComingBack tally={so_far} claimed={@covered.filter(listed => listed.runner?.is_me == true)}/>
-    }
   </div>
 }
 
@@ -38,7 +34,7 @@ pub view Route(my_plan: Plan, tally: Tally?) {
 // The server still refuses an errand that isn't as it's shown.
 view ClaimAll(unclaimed: List<Errand>) {
   <button class="small end" on.click={await Server.runs.claim_errands(calls.Seen.of(unclaimed))}>
-    "Claim all {unclaimed.size}"
+    if unclaimed.size == 2 { "Claim both" } else { "Claim all {unclaimed.size}" }
   </button>
 }
 

@@ -6,6 +6,7 @@ import ../../src/errands { ListedErrand }
 import ../../src/outings
 import ../../src/plan { Choice, Plan, Stop }
 import ../../src/runs
+import ./coming_back { ComingBack }
 import ./due_dates { DueDate }
 import ./layout { Shell }
 import ./place_icon { PlaceIcon }
@@ -14,6 +15,7 @@ import ./route { Route }
 view RunScreen() at "/run" in Shell {
   live my_plan = await Server.plan.mine()
   live under_way = await Server.outings.list()
+  live claimed = claimed_by_me(@my_plan)
 
   <title>"Your run"</title>
   <header>
@@ -29,22 +31,41 @@ view RunScreen() at "/run" in Shell {
     </div>
   } else {
     <div class="run">
-      <div class="stack planning">
-        <fieldset class="choices">
-          <legend class="eyebrow">"Where are you going?"</legend>
-          for choice in @my_plan.choices key choice.place.id {
-            <StopChoice choice={choice} my_plan={@my_plan}/>
-          }
-        </fieldset>
+      <StopPicker my_plan={@my_plan} starts_folded={not @claimed.is_empty()}/>
+      <Route my_plan={@my_plan}/>
+      <div class="advice">
         if @my_plan.extra_stop is some(stop) {
           <ExtraStop key={stop.place.id} stop={stop} is_first={@my_plan.stops.is_empty()}/>
         } else {
           <p class="alert success">"No other stop would clear any more errands."</p>
         }
       </div>
-      <Route my_plan={@my_plan} tally={@under_way.first_where(outing => outing.is_mine)?.tally}/>
+      if @under_way.first_where(outing => outing.is_mine) is some(mine) {
+        <ComingBack tally={mine.tally} claimed={@claimed}/>
+      }
     </div>
   }
+}
+
+fn claimed_by_me(my_plan: Plan) -> List<ListedErrand> {
+  my_plan.stops.flat_map(stop => stop.errands).filter(listed => listed.runner?.is_me == true)
+}
+
+// Someone who opens this on a phone in a shop wants their errands first, so there it starts folded.
+view StopPicker(my_plan: Plan, starts_folded: Bool) {
+  var is_folded = starts_folded
+
+  <div class="stop-picker" class.folded={@is_folded}>
+    <button class="unfold" on.click={@is_folded = false}>
+      <Icon name={icons.map_pin}/>"Change your stops"
+    </button>
+    <fieldset class="choices">
+      <legend class="eyebrow">"Where are you going?"</legend>
+      for choice in my_plan.choices key choice.place.id {
+        <StopChoice choice={choice} my_plan={my_plan}/>
+      }
+    </fieldset>
+  </div>
 }
 
 view StopChoice(choice: Choice, my_plan: Plan) {
@@ -80,11 +101,9 @@ view StopChoice(choice: Choice, my_plan: Plan) {
 
 // The errands that dropping this stop would release.
 fn claimed_only_at(place_id: Str, my_plan: Plan) -> List<ListedErrand> {
-  others = my_plan.stops.filter(stop => stop.place.id != place_id)
-  my_plan.stops.flat_map(stop => stop.errands).filter(listed => {
-    listed.runner?.is_me == true
-      and not others.any(stop => listed.errand.details.place_ids.has(stop.place.id))
-  })
+  others = my_plan.stops.map(stop => stop.place.id).filter(id => id != place_id)
+  claimed_by_me(my_plan)
+    .filter(listed => not others.any(id => listed.errand.details.place_ids.has(id)))
 }
 
 view ExtraStop(stop: Stop, is_first: Bool) {
@@ -93,7 +112,7 @@ view ExtraStop(stop: Stop, is_first: Bool) {
 
   <aside class="slip stack extra-stop" aria-label="Suggested stop">
     <h2 class="eyebrow">
-      if is_first { "Best place to start" } else { "While you are out" }
+      if is_first { "Best place to start" } else { "While you are out: one more stop" }
     </h2>
     <div class="titled">
       <PlaceIcon kind={@details.kind}/>
