@@ -102,7 +102,11 @@ fieldset[name=code] { display: contents }
 .ruled li { display: flex; gap: 1rem; justify-content: space-between; align-items: baseline; margin: 0; padding-block: .4rem; border-bottom: 1px solid var(--slip-line) }
 .ruled .due { flex: none; font-size: .82rem }
 .route > .row { min-height: 1.9rem }
-.stop > .titled { padding-block: .75rem; border-bottom: 1px solid var(--border) }
+.stops-in-order { gap: .75rem }
+.stops-in-order > li { position: relative; padding: 0 1rem }
+.stops-in-order > li > button { position: absolute; inset-block-start: 1rem; inset-inline-end: .75rem }
+.stop { flex: 1; min-width: 0 }
+.stop > .titled { padding-block: .75rem; padding-inline-end: 2.5rem; border-bottom: 1px solid var(--border) }
 .tick { display: flex; flex: 1; gap: .9rem; align-items: center; min-width: 0; cursor: pointer }
 .tick input { flex: none; width: 1.4rem; height: 1.4rem; margin: 0 }
 .tick:has(:checked) strong { color: var(--muted-foreground); text-decoration: line-through }

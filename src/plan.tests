@@ -99,3 +99,17 @@ test "a claim gets through a bad connection" {
     expect who_has_what(bo) == ["Milk: Bo"] and tab.is_visible("Release Milk")
   })
 }
+
+test "moving a stop to the front brings along the errands that it shares" {
+  play(() => {
+    Street { bo, boots, shop, .. } = elm_street()
+    for id in [boots, shop] { head_out(bo, id, []) }
+    tab = bo.open_tab("/run")
+    expect route_shown(tab) == ["Boots", "Aspirin", "Bandages", "Shop", "Milk"]
+    tab.press_in("Move Shop", "space")
+    tab.press("up")
+    tab.press("space")
+    tab.reload()
+    expect route_shown(tab) == ["Shop", "Bandages", "Milk", "Boots", "Aspirin"]
+  })
+}

@@ -1,6 +1,7 @@
 // A member's own run, which is their planned stops and the errands that they've claimed.
 import calls { Seen }
 import server/backend { Tx, User }
+import ../share/stop_order
 import ./access { Member }
 import ./errands { Errand }
 import ./state { Claim, Run, State }
@@ -19,6 +20,15 @@ export mutation set_stop(
   var run = access.own_run(db, me) else Run { stops: [], started: tx.now }
   if run.stops.has(place_id) == is_planned { return }
   if is_planned { run.stops.push(place_id) } else { run.stops.retain(id => id != place_id) }
+  save(edit db, me, run)
+}
+
+// Puts a stop just before another, or else last.
+export mutation move_stop(user: User, edit db: State, place_id: Text, before_id: Text?) {
+  me = access.member(db, user)
+  var run = access.own_run(db, me) else fail calls.not_found("That run has already ended.")
+  if not run.stops.has(place_id) { fail calls.not_found("That's no longer one of your stops.") }
+  run.stops = stop_order.moved(run.stops, place_id, before_id)
   save(edit db, me, run)
 }
 

@@ -1,6 +1,8 @@
 // A run's stops in order, with the errands that can be done at each.
 import calls
 import icons { Icon }
+import extra/sortable { Sortable }
+import ../../share/stop_order
 import ../../src/errands { Errand, ListedErrand }
 import ../../src/places { Place }
 import ../../src/plan { Plan, Stop }
@@ -23,11 +25,33 @@ pub view Route(my_plan: Plan) {
         <h2 class="eyebrow">"{@covered.size.with_noun("errand", "errands")} on your way"</h2>
         if @unclaimed.size > 1 { <ClaimAll unclaimed={@unclaimed}/> }
       </div>
-      for stop in my_plan.stops key stop.place.id {
-        <StopCard stop={stop} all_stops={my_plan.stops}/>
-      }
+      <Stops stops={my_plan.stops}/>
     }
   </div>
+}
+
+view Stops(stops: [Stop]) {
+  // A dropped stop stays where it was put while the move is being saved.
+  live in_order = {
+    var ids = stops.map(stop => stop.place.id)
+    for call in Server.runs.move_stop.pending {
+      ids = stop_order.moved(ids, call.args.place_id, call.args.before_id)
+    }
+
+    stops.sorted_by(stop => ids.find(stop.place.id) else panic("a move keeps every stop"))
+  }
+
+  <Sortable
+    items={@in_order}
+    id={stop => stop.place.id}
+    name={stop => stop.place.details.name}
+    label="Your stops"
+    by_handle_only={true}
+    class="stops-in-order"
+    on.move={Server.runs.move_stop(value.id, value.before)}
+  >
+    view row(stop) { <StopCard stop={stop} all_stops={stops}/> }
+  </Sortable>
 }
 
 // The person's own ticks keep changing this list, so `calls.deciding_on` would stop every press.
@@ -42,7 +66,7 @@ view StopCard(stop: Stop, all_stops: [Stop]) {
   live details = stop.place.details
   live other_stops = all_stops.map(other => other.place).filter(place => place.id != stop.place.id)
 
-  <div class="panel stop">
+  <div class="stop">
     <div class="titled">
       <PlaceIcon kind={@details.kind}/>
       <div>
