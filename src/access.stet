@@ -3,7 +3,9 @@
 import calls
 import server/backend { User }
 import server/private_rows { Private, Reader }
-import ./state { Claim, Errand, Household, Invitation, Place, RowKey, Run, State }
+import ./state {
+  Claim, DoneErrand, Errand, HistoryKey, Household, Invitation, Place, RowKey, Run, State,
+}
 
 // A caller who is in a household. Only this module can make one, so an export can't skip the test.
 pub check Member {
@@ -101,6 +103,14 @@ pub fn errand_to_change(db: State, me: Member, id: Str) -> Errand {
   saved = errand(db, me, id)
   if refusal_to_change(db, me, id, saved) is some(reason) { fail calls.forbidden(reason) }
   saved
+}
+
+pub fn newest_done(db: State, me: Member, count: Int) -> List<(HistoryKey, DoneErrand)> {
+  db.history.all()
+    .under(me.household_id)
+    .reversed()
+    .limit(count)
+    .map(row => (row.key(), me.open(row.value())))
 }
 
 // ## Runs

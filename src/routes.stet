@@ -4,6 +4,7 @@ import server/http
 import ./account
 import ./account_mail
 import ./errands
+import ./history
 import ./households
 import ./invitations
 import ./outings
@@ -24,6 +25,7 @@ pub fn config() -> http.Config {
 pub fn add(edit router: backend.Router) {
   account.add_routes(edit router)
   errands.add_routes(edit router)
+  history.add_routes(edit router)
   households.add_routes(edit router)
   invitations.add_routes(edit router)
   outings.add_routes(edit router)

@@ -77,6 +77,9 @@ pub data DoneErrand { errand: Errand, runner_id: Text }
 // The key of a row that belongs to a household. It's the household's id and then the row's.
 pub type RowKey = (Text, Text)
 
+// The household, the time that the run ended, and the errand.
+pub type HistoryKey = (Text, Moment, Text)
+
 pub type State {
   // These two are by user id, so a person is in at most one household.
   pub names: store.Table<Text, UserName> = store.Table(),
@@ -97,8 +100,7 @@ pub type State {
   // By errand, so there's no way to save an errand on two runs.
   pub claims: store.Table<RowKey, Claim> = store.Table(),
 
-  // By household, by the time that the run ended, and then by errand.
-  pub history: store.Table<(Text, Moment, Text), Private<DoneErrand>> = store.Table(),
+  pub history: store.Table<HistoryKey, Private<DoneErrand>> = store.Table(),
 }
 
 pub State is store.Tables

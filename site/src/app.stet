@@ -4,6 +4,7 @@ import site
 import ./layout { Doorstep }
 import ./account_screen
 import ./errands_screen
+import ./history_screen
 import ./household_screen
 import ./join_screen
 import ./places_screen

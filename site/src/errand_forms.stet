@@ -9,11 +9,15 @@ import ../../src/places { Place }
 import ./due_dates
 import ./layout { Field }
 
-// The form begins with `place_ids` chosen.
-pub view NewErrandDialog(all_places: [Place], place_ids: List<Text>, on.close) {
+// What a new errand's form begins with.
+pub data Prefill { title: Text = "", note: Text = "", place_ids: List<Text> = [] }
+
+pub view NewErrandDialog(all_places: [Place], prefill: Prefill, on.close) {
   var draft = Draft<ErrandDetails>.blank().preset((edit new) => {
     new.due.set(due_dates.today)
-    for id in place_ids { new.place_ids.push(Draft.of(id)) }
+    editing.enter(edit new.title, prefill.title)
+    editing.enter(edit new.note, prefill.note)
+    for id in prefill.place_ids { new.place_ids.push(Draft.of(id)) }
   })
 
   <dialog.AlertDialog aria-label="New errand" on.close={on.close()}>

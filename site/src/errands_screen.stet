@@ -7,7 +7,7 @@ import widgets/menus
 import ../../src/errands { ListedErrand }
 import ../../src/places { Place }
 import ./due_dates { Urgency }
-import ./errand_forms { EditErrandDialog, NewErrandDialog }
+import ./errand_forms { EditErrandDialog, NewErrandDialog, Prefill }
 import ./errand_text { ErrandText, RunnerBadge }
 import ./layout { Shell }
 import ../../src/outings
@@ -19,9 +19,7 @@ view ErrandsScreen(edit search: Text = "", edit place_id: Text = "") at "/" in S
   live under_way = await Server.outings.list()
   live matching = @all_errands.filter(listed => is_match(listed, @search, @place_id))
   live unclaimed = @all_errands.count(listed => listed.runner is none)
-
-  // While an errand is being added, this has the places that its form began with.
-  var adding_at: List<Text>? = none
+  var adding: Prefill? = none
 
   <title>"Errands"</title>
   <header>
@@ -30,13 +28,13 @@ view ErrandsScreen(edit search: Text = "", edit place_id: Text = "") at "/" in S
       <p>"{@unclaimed} waiting, {@all_errands.size - @unclaimed} on a run"</p>
     </hgroup>
     if not @all_places.is_empty() {
-      <button class="primary" on.click={@adding_at = []}>
+      <button class="primary" on.click={@adding = Prefill {}}>
         <Icon name={icons.plus}/>"Add an errand"
       </button>
     }
   </header>
-  if @adding_at is some(place_ids) {
-    <NewErrandDialog all_places={@all_places} place_ids={place_ids} on.close={@adding_at = none}/>
+  if @adding is some(prefill) {
+    <NewErrandDialog all_places={@all_places} prefill={prefill} on.close={@adding = none}/>
   }
   if @all_places.is_empty() {
     <div class="empty">
@@ -46,7 +44,11 @@ view ErrandsScreen(edit search: Text = "", edit place_id: Text = "") at "/" in S
     </div>
   } else {
     <div class="board">
-      <WhoIsOut under_way={@under_way} all_places={@all_places} on.add={@adding_at = [value]}/>
+      <WhoIsOut
+        under_way={@under_way}
+        all_places={@all_places}
+        on.add={@adding = Prefill { place_ids: [value] }}
+      />
       <div class="stack">
         if @all_errands.is_empty() {
           <div class="empty">

@@ -38,6 +38,7 @@ pub view Shell(children: view()) in Layout {
       <nav>
         <a href="/" aria-current={current("")}><Icon name={icons.list_todo}/>"Errands"</a>
         <a href="/run" aria-current={current("run")}><Icon name={icons.route}/>"Your run"</a>
+        <a href="/done" aria-current={current("done")}><Icon name={icons.check_check}/>"Done"</a>
         <a href="/places" aria-current={current("places")}><Icon name={icons.map_pin}/>"Places"</a>
         <a href="/household" aria-current={current("household")}>
           <Icon name={icons.house}/>"Household"

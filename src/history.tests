@@ -1,0 +1,47 @@
+import calls { Seen }
+import test_tabs { css }
+import server/scenarios { wait }
+import ./errands { day, listed, open_titles }
+import ./main { play }
+import ./outings { ending, tick_off }
+import ./places { place_named }
+import ./runs { elm_street, head_out, Street, who_has_what }
+
+with scenarios
+
+test "the history says who did what and when, and an errand can be added again" with test_tabs {
+  play(() => {
+    Street { ann, bo, cy, boots, shop, .. } = elm_street()
+    head_out(bo, boots, ["Aspirin", "Bandages"])
+    tick_off(bo, "Aspirin")
+    bo.send(ending(bo, "Bo"))
+    wait(24h)
+    head_out(cy, shop, ["Bandages"])
+    tick_off(cy, "Bandages")
+    ann.send(ending(ann, "Cy"))
+    ann.send(Server.places.remove(Seen.of(place_named(ann, "Lloyds"))))
+
+    tab = bo.open_tab("/done")
+    expect tab.texts(css("tbody td:not(:last-child)"))
+      == ["Bandages", "Cy", "Ann", "Mar 2, 2027", "Aspirin", "Bo", "Ann", "Mar 1, 2027"]
+    tab.click("Add again: Aspirin")
+    tab.click("Add")
+    again = listed(ann, "Aspirin")
+    expect again.author == "Bo" and again.errand.details.due == day(1)
+    expect again.errand.details.place_ids == [boots]
+  })
+}
+
+test "a run is recorded once, even if the server crashes or its disk fails as it ends" {
+  set_time_limit(2m)
+  play(() => {
+    Street { ann, bo, boots, .. } = elm_street()
+    head_out(bo, boots, ["Aspirin", "Bandages"])
+    tick_off(bo, "Aspirin")
+    (same_call, finishing) = (bo.with_header("idempotency-key", "k1"), ending(bo, "Bo"))
+    _ = simulate(() => same_call.post_call(finishing))
+    same_call.send(finishing)
+    expect ann.send(Server.history.recent()).errands.map(done => done.title) == ["Aspirin"]
+    expect open_titles(ann) == ["Bandages", "Milk", "Books"] and who_has_what(ann).is_empty()
+  })
+}
