@@ -54,6 +54,12 @@ pub fn member_ids(db: State, me: Member) -> List<Text> {
   db.memberships.all_with_key(it => it.household, me.household_id).keys()
 }
 
+pub fn check_is_housemate(db: State, me: Member, person_id: Str) {
+  if not db.is_member(person_id, me.household_id) {
+    fail calls.not_found("That person isn't in your household.")
+  }
+}
+
 // By id. Only the organizer sees any.
 pub fn invitations(db: State, me: Member) -> List<(Text, Invitation)> {
   if not me.is_organizer { return [] }

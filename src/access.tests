@@ -3,7 +3,7 @@ import server/access_test { Customer }
 import server/scenarios
 import ./account { joined }
 import ./errands { add_errand }
-import ./households { founder }
+import ./households { founder, id_of }
 import ./invitations { housemate }
 import ./main { play }
 import ./outings { ending, tick_off }
@@ -43,5 +43,17 @@ fn set_up_household(name: Str) -> Customer {
   tick_off(member, "done-{name}")
   member.send(ending(member, "mate-{name}"))
   head_out(member, shop, ["errand-{name}"])
-  Customer { people: [head, member], refused: [(signed_out, "/_calls/account/my_name")] }
+  leaver = housemate(head, "left-{name}")
+  Customer {
+    people: [copy head, copy member],
+    refused: [(signed_out, "/_calls/account/my_name"), (member, only_for_the_organizer)],
+    leavers: [(copy leaver, head.new_call(Server.households.remove_person(id_of(leaver))))],
+  }
 }
+
+// What a member may use is listed after `except`, so a route that's added later has to refuse them.
+const only_for_the_organizer = """
+  /_calls/households/* /_calls/invitations/* /_calls/places/* except
+  /_calls/households/mine /_calls/households/leave /_calls/places/list
+  /_calls/invitations/list /_calls/invitations/preview
+  """

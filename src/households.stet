@@ -1,8 +1,9 @@
 // A household and the people in it.
-import calls
+import calls { Edit }
 import unicode
 import server/backend { Tx, User }
-import ./access
+import ./access { Member }
+import ./outings
 import ./state { Membership, State }
 
 pub type HouseholdName = state.HouseholdName
@@ -32,4 +33,70 @@ export mutation start(user: User, edit db: State, edit tx: Tx, name: HouseholdNa
   household_id = tx.new_id()
   db.households.insert(household_id, state.Household { name, organizer_id: user.id })
   db.memberships.insert(user.id, Membership { household_id })
+}
+
+export mutation rename(user: User, edit db: State, change: Edit<HouseholdName>) -> HouseholdName {
+  me = access.organizer(db, user, "rename the household")
+  var household = access.household(db, me)
+  household.name = change.over(household.name)
+  db.households.put(me.household_id, household)
+  household.name
+}
+
+export mutation hand_over(user: User, edit db: State, person_id: Text) {
+  me = access.organizer(db, user, "choose a new organizer")
+  access.check_is_housemate(db, me, person_id)
+  db.households.put(me.household_id, state.Household {
+    ..access.household(db, me),
+    organizer_id: person_id,
+  })
+
+  // Otherwise the old organizer could keep a link, and get back in after being removed.
+  withdraw_invitations(edit db, me)
+}
+
+export mutation remove_person(user: User, edit db: State, edit tx: Tx, person_id: Text) {
+  me = access.organizer(db, user, "remove someone")
+  access.check_is_housemate(db, me, person_id)
+  move_out(edit db, edit tx, me, person_id)
+}
+
+export mutation leave(user: User, edit db: State, edit tx: Tx) {
+  me = access.member(db, user)
+  move_out(edit db, edit tx, me, me.id)
+}
+
+// The errands that they added stay, since the household may still want them done.
+fn move_out(edit db: State, edit tx: Tx, me: Member, person_id: Str) {
+  if db.is_organizer(person_id, me.household_id) {
+    fail calls.invalid("A household needs its organizer. Make someone else the organizer first.")
+  }
+
+  outings.end_run(edit db, me, person_id, tx.now)
+  db.memberships.remove(person_id)
+  tx.withhold_stored_responses(person_id)
+}
+
+// Deletes a household whose organizer is the only one left, with all that's in it.
+export mutation close(user: User, edit db: State) {
+  me = access.organizer(db, user, "close the household")
+  id = me.household_id
+  if access.member_ids(db, me).size > 1 {
+    fail calls.invalid("Other people are in this household, so it can't be closed.")
+  }
+
+  if db.runs.count_under(id) > 0 or db.claims.count_under(id) > 0 {
+    fail calls.invalid("Finish your run first.")
+  }
+
+  _ = db.errands.remove_range(:under(id))
+  _ = db.places.remove_range(:under(id))
+  _ = db.history.remove_range(:under(id))
+  withdraw_invitations(edit db, me)
+  db.memberships.remove(me.id)
+  db.households.remove(id)
+}
+
+fn withdraw_invitations(edit db: State, me: Member) {
+  for (id, _) in access.invitations(db, me) { db.invitations.remove(id) }
 }

@@ -1,7 +1,12 @@
 import test_tabs { css, open_tab }
-import server/scenarios { TestClient, anonymous }
+import server/scenarios { TestClient, anonymous, becomes_true }
 import ./account { join_by_form, joined }
+import ./errands { add_errand, open_titles }
+import ./invitations { housemate }
 import ./main { play }
+import ./outings { ending, tick_off }
+import ./places { add_place }
+import ./runs { elm_street, head_out, Street, who_has_what }
 
 with scenarios
 
@@ -29,5 +34,84 @@ test "nobody starts a second household, and only a member sees one" {
       and e.message == "You're already in a household."
     expect joined("Mal").send(Server.households.mine()) fails e and e.kind is :forbidden
     expect anonymous().send(Server.households.mine()) fails e and e.kind is :signed_out
+  })
+}
+
+pub fn id_of(member: TestClient) -> Text {
+  (member.send(Server.households.mine()).people.first_where(person => person.is_me) else never).id
+}
+
+test "removing someone ends their run, and takes the household off their screen" with test_tabs {
+  play(() => {
+    Street { ann, bo, shop, .. } = elm_street()
+    head_out(bo, shop, ["Bandages", "Milk"])
+    tick_off(bo, "Milk")
+    (phone, tab) = (bo.open_tab("/run"), ann.open_tab("/household"))
+    tab.click("Options for Bo")
+    tab.click("Remove")
+    tab.click("Remove")
+    expect tab.texts(css(".people .name")) == ["Ann (you)", "Cy"]
+    expect open_titles(ann) == ["Aspirin", "Bandages", "Books"] and who_has_what(ann).is_empty()
+    expect becomes_true(5s, () => phone.is_visible("Start the household"))
+    expect open_titles(bo) fails e and e.kind is :forbidden
+  })
+}
+
+test "the organizer renames the household, hands it over, and only then may leave" with test_tabs {
+  play(() => {
+    ann = founder("Ann")
+    (bo, spare_code) = (housemate(ann, "Bo"), ann.send(Server.invitations.create("Spare")))
+    expect ann.send(Server.households.leave()) fails e and e.message.contains("needs its organizer")
+    expect ann.send(Server.households.close()) fails e and e.message.contains("Other people")
+
+    tab = ann.open_tab("/household")
+    tab.type("Household name", "Bo's place")
+    tab.click("Rename")
+    tab.click("Options for Bo")
+    tab.click("Make organizer")
+    tab.click("Hand over")
+    tab.click("Leave the household")
+    tab.click("Leave")
+    expect tab.is_visible("Start the household")
+    expect ann.send(Server.invitations.accept(spare_code)) fails e and e.kind is :not_found
+
+    Household { name, people, may_manage } = bo.send(Server.households.mine())
+    expect name == "Bo's place" and people.size == 1 and may_manage
+  })
+}
+
+test "a member can't do the organizer's jobs, and an organizer can't reach another household" {
+  play(() => {
+    (ann, mal) = (founder("Ann"), founder("Mal"))
+    bo = housemate(ann, "Bo")
+    for call in [
+      Server.households.hand_over(id_of(bo)),
+      Server.households.remove_person(id_of(ann)),
+    ] {
+      expect bo.send(call) fails e and e.kind is :forbidden
+      expect mal.send(call) fails e and e.kind is :not_found
+    }
+
+    expect bo.send(Server.households.close()) fails e and e.kind is :forbidden
+    expect bo.send(Server.households.rename(Edit.of("Ann's house", "Mine"))) fails e
+      and e.kind is :forbidden
+  })
+}
+
+test "the last one left closes the household, which leaves the neighbors' alone" with test_tabs {
+  play(() => {
+    Street { ann, bo, cy, shop, .. } = elm_street()
+    neighbor = founder("Di")
+    add_errand(neighbor, "Tea", [add_place(neighbor, "Shop")])
+    for member in [bo, cy] { member.send(Server.households.leave()) }
+    head_out(ann, shop, ["Milk"])
+    tick_off(ann, "Milk")
+    expect ann.send(Server.households.close()) fails e and e.message == "Finish your run first."
+    ann.send(ending(ann, "Ann"))
+
+    tab = ann.open_tab("/household")
+    tab.click("Close the household")
+    tab.click("Delete everything")
+    expect tab.is_visible("Start the household") and open_titles(neighbor) == ["Tea"]
   })
 }

@@ -50,6 +50,14 @@ pub fn joining_takes_invitation(before: State, after: State, user_id: Str, at: M
   })
 }
 
+pub fn leaving_is_allowed(before: State, after: State, user_id: Str) -> Bool {
+  after.memberships.all_changes(before.memberships, (id, was, _) => {
+    left = was else return true
+    (id == user_id or before.is_organizer(user_id, left.household_id))
+      and not after.runs.has((left.household_id, id))
+  })
+}
+
 // ## Places
 
 pub fn organizer_keeps_places(before: State, after: State, user_id: Str) -> Bool {
@@ -144,7 +152,8 @@ pub fn ticks_become_history(before: State, after: State, at: Moment) -> Bool {
     after.history.has((key.0, at, key.1)) and not after.errands.has(key)
   })
     and after.history.all_changes(before.history, (key, _, now) => {
+      if now is none { return not after.households.has(key.0) }
       errand_key = (key.0, key.2)
-      now is not none and is_ticked_off(before, errand_key) and not after.claims.has(errand_key)
+      is_ticked_off(before, errand_key) and not after.claims.has(errand_key)
     })
 }

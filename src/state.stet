@@ -178,6 +178,11 @@ pub State is saved_state.Stored {
     )
     proved require kept_joining
 
+    tx.guard_rule(
+      "only the organizer removes someone else, and nobody leaves with a run under way",
+      rules.leaving_is_allowed(before, after, tx.user_id),
+    )
+
     kept_places = tx.keeps_rule(
       "only the organizer changes the list of places",
       rules.organizer_keeps_places(before, after, tx.user_id),

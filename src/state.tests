@@ -1,13 +1,13 @@
 // These tests break each rule in `State.rules` on purpose. The mutations never do, so nothing else
 // would notice if a rule were weakened or removed.
 
-// Ann organizes the household "elm", where Bo and Cy live too. Mal organizes "oak". Bo and Cy are
+// Ann organizes the household "elm", where Bo, Cy and Ed live. Mal organizes "oak". Bo and Cy are
 // both going to Boots, and Cy has claimed two of the three errands there, and ticked one off.
 fn sample_state() -> State {
   var db = State {}
   db.households.insert("elm", Household { name: "Elm Street", organizer_id: "ann" })
   db.households.insert("oak", Household { name: "Oak Lane", organizer_id: "mal" })
-  for id in ["ann", "bo", "cy"] {
+  for id in ["ann", "bo", "cy", "ed"] {
     db.memberships.insert(id, Membership { household_id: "elm" })
   }
 
@@ -75,6 +75,13 @@ test "joining a household uses up an invitation that hasn't expired" {
   expect broken_by("di", db => let_di_in(edit db, "oak", "open")) == rule
   expect broken_by("di", db => let_di_in(edit db, "elm", "open", uses_it_up: false)) == rule
   expect broken_by("ann", db => let_di_in(edit db, "elm", "open")) == rule
+}
+
+test "only the organizer removes someone else, and nobody leaves with a run under way" {
+  rule = "only the organizer removes someone else, and nobody leaves with a run under way"
+  expect broken_by(each("ann", "ed"), db => db.memberships.remove("ed")) is none
+  expect broken_by(each("bo", "mal"), db => db.memberships.remove("ed")) == rule
+  expect broken_by("bo", db => db.memberships.remove("bo")) == rule
 }
 
 fn pharmacy() -> Private<Place> {
