@@ -1,6 +1,8 @@
 import calls { Seen }
 import server/access_test { Customer }
-import server/scenarios
+import server/request_search
+import server/scenarios { anonymous, Reply, TestClient }
+import server/two_worlds
 import ./account { joined }
 import ./errands { add_errand }
 import ./households { founder, id_of }
@@ -8,7 +10,7 @@ import ./invitations { housemate }
 import ./main { play }
 import ./outings { ending, tick_off }
 import ./places { add_place, place_named }
-import ./runs { head_out }
+import ./runs { claiming, elm_street, head_out, Street }
 
 with scenarios
 
@@ -22,28 +24,49 @@ test "each route keeps households apart" {
     // An invitation's code works for whoever has it.
     :shared_input("/_calls/invitations/preview", "code"),
     :shared_input("/_calls/invitations/accept", "code"),
+
+    // These take no arguments, and shut their caller out. households.tests has scenes for them.
+    :untested("/_calls/households/leave"),
+    :untested("/_calls/households/close"),
   ])
+}
+
+// This plays a scene twice, changing only what Elm Street writes and does, and fails if any route
+// then sends an outsider something different.
+test "no outsider can tell what a household needs, or where its people are going" {
+  set_time_limit(5m)
+  two_worlds.run(play, worlds => {
+    Street { ann, bo, cy, boots, library, .. } = elm_street()
+    cy.send(Server.households.leave())
+    outsiders = [cy, founder("Mal"), anonymous()]
+    _ = worlds.secretly_either(
+      owner: ann,
+      outsiders: outsiders,
+      () => go_and_get(bo, "Hair dye", boots),
+      () => go_and_get(bo, "A novel", library),
+    )
+  })
+}
+
+fn go_and_get(runner: TestClient, title: Str, place_id: Str) -> Reply {
+  add_errand(runner, title, [place_id])
+  runner.send(Server.runs.set_stop(place_id, true))
+  runner.post_call(claiming(runner, [title]))
+}
+
+test "no generated request breaks a rule, panics or gets a 500" (seed: request_search.Seed) {
+  set_time_limit(10m)
+  request_search.run(play, seed, set_up_household, requests: 300)
 }
 
 // This is called for each of two households, on one server.
 fn set_up_household(name: Str) -> Customer {
   (head, signed_out) = (founder(name), joined("old-{name}"))
   expect signed_out.post("/_calls/sign_out", "").status() == 204
-  member = housemate(head, "mate-{name}")
+  (member, leaver) = (housemate(head, "mate-{name}"), housemate(head, "left-{name}"))
   code = head.send(Server.invitations.create("guest-{name}"))
   _ = member.send(Server.invitations.preview(code))
-  shop = add_place(head, "shop-{name}")
-  _ = add_place(head, "unused-{name}")
-  head.send(Server.places.remove(Seen.of(place_named(head, "unused-{name}"))))
-  add_errand(member, "errand-{name}", [shop])
-  _ = add_place(head, "annex-{name}")
-  add_errand(head, "free-{name}", [shop], due_in: 0)
-  add_errand(member, "done-{name}", [shop])
-  head_out(member, shop, ["done-{name}"])
-  tick_off(member, "done-{name}")
-  member.send(ending(member, "mate-{name}"))
-  head_out(member, shop, ["errand-{name}"])
-  leaver = housemate(head, "left-{name}")
+  fill_in(name, head, member)
   Customer {
     people: [copy head, copy member],
     refused: [(signed_out, "/_calls/account/my_name"), (member, only_for_the_organizer)],
@@ -51,9 +74,22 @@ fn set_up_household(name: Str) -> Customer {
   }
 }
 
+// Leaves the household with a place to spare, and errands that are free, claimed and done.
+fn fill_in(name: Str, head: TestClient, member: TestClient) {
+  shop = add_place(head, "shop-{name}")
+  for place in ["annex", "removed"] { _ = add_place(head, "{place}-{name}") }
+  head.send(Server.places.remove(Seen.of(place_named(head, "removed-{name}"))))
+
+  for title in ["free", "claimed", "done"] { add_errand(member, "{title}-{name}", [shop]) }
+  head_out(member, shop, ["done-{name}"])
+  tick_off(member, "done-{name}")
+  member.send(ending(member, "mate-{name}"))
+  head_out(member, shop, ["claimed-{name}"])
+}
+
 // What a member may use is listed after `except`, so a route that's added later has to refuse them.
 const only_for_the_organizer = """
   /_calls/households/* /_calls/invitations/* /_calls/places/* except
-  /_calls/households/mine /_calls/households/leave /_calls/places/list
-  /_calls/invitations/list /_calls/invitations/preview
+  /_calls/households/mine /_calls/households/start /_calls/households/leave /_calls/places/list
+  /_calls/invitations/list /_calls/invitations/preview /_calls/invitations/accept
   """
