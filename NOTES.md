@@ -31,7 +31,7 @@ Errands and runs:
 - Nobody can edit or delete an errand while it's on a run.
 - Only the person who claimed an errand can tick it off. Only they or the organizer can release it.
 - When a run ends, what was ticked off is recorded as done, and the rest goes back on the list. No
-  errand is lost, and none stays claimed.
+  errand is lost, and none stays claimed. One that's done leaves the list, unless it repeats.
 - The suggested stop is the one that covers the most unclaimed errands that the planned stops
   don't. A tie goes to the earliest due date.
 - Nobody is sent to a stop that they're already making, or to one where there's nothing to do.

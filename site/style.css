@@ -76,7 +76,7 @@ fieldset[name=code] { display: contents }
 .due-overdue { color: var(--destructive); font-weight: 600 }
 .due-today { color: var(--warning); font-weight: 600 }
 .group-ticked .due, .tick:has(:checked) .due { color: inherit; font-weight: inherit }
-.author::before { content: "·"; margin-inline-end: .4rem }
+.author::before, .repeat::before { content: "·"; margin-inline-end: .4rem }
 .place-picker { display: grid; gap: .35rem }
 .due-picker { display: flex; flex-wrap: wrap; gap: .5rem; align-items: end }
 .due-picker > :first-child { flex: 1 1 9rem }

@@ -4,9 +4,16 @@ import time
 import server/backend { Tx, User }
 import server/private_rows { Private }
 import ./access { Member }
+import ./repeats { Repeat }
 import ./state { Note, PlaceIds, State, Title }
 
-pub data ErrandDetails { title: Title, note: Note = "", due: time.Date, place_ids: PlaceIds }
+pub data ErrandDetails {
+  title: Title,
+  note: Note = "",
+  due: time.Date,
+  repeat: Repeat = :once,
+  place_ids: PlaceIds,
+}
 
 // An errand as someone saw it. The page passes this back in place of an id, so that nobody acts on
 // an errand that has changed since they read it.
@@ -20,8 +27,8 @@ pub data ListedErrand { errand: Errand, author: Text, runner: Runner?, may_chang
 const max_errands = 500
 
 pub fn shown(id: Str, saved: state.Errand) -> Errand {
-  state.Errand { title, note, due, place_ids, .. } = saved
-  Errand { id, details: ErrandDetails { title, note, due, place_ids } }
+  state.Errand { title, note, due, repeat, place_ids, .. } = saved
+  Errand { id, details: ErrandDetails { title, note, due, repeat, place_ids } }
 }
 
 // The soonest due come first, and those that share a day are in the order that they were added.
@@ -84,12 +91,12 @@ fn checked_row(
   details: ErrandDetails,
   author_id: Str,
 ) -> Private<state.Errand> {
-  ErrandDetails { title, note, due, place_ids } = details
+  ErrandDetails { title, note, due, repeat, place_ids } = details
   if not place_ids.all(place_id => db.places.has(me.key(place_id))) {
     fail calls.invalid("One of those places has been removed. Choose the places again.")
   }
 
   if Set.of(place_ids).size < place_ids.size { fail calls.invalid("Choose each place only once.") }
 
-  Private(me.household_id, state.Errand { title, note, due, place_ids, author_id })
+  Private(me.household_id, state.Errand { title, note, due, repeat, place_ids, author_id })
 }

@@ -1,9 +1,11 @@
 // The runs that are under way, as the whole household sees them, and what happens when one ends.
 import calls { Seen }
+import time
 import server/backend { Tx, User }
 import server/private_rows { Private }
 import ./access { Member }
-import ./state { DoneErrand, Run, State }
+import ./repeats
+import ./state { DoneErrand, Errand, Run, State }
 
 // What ending a run would do. The page passes back the one that it showed, so a screen that's out
 // of date can't release an errand that it didn't show, or end a later run.
@@ -65,5 +67,9 @@ fn record_done(edit db: State, me: Member, errand_id: Str, runner_id: Str, now: 
   errand = access.errand(db, me, errand_id)
   record = Private(me.household_id, DoneErrand { errand, runner_id })
   db.history.put((me.household_id, now, errand_id), record)
-  db.errands.remove(me.key(errand_id))
+  match repeats.next_due(errand.repeat, errand.due, time.date(now)) {
+    some(due) =>
+      db.errands.put(me.key(errand_id), Private(me.household_id, Errand { ..errand, due }))
+    none => db.errands.remove(me.key(errand_id))
+  }
 }

@@ -4,6 +4,7 @@ import server/scenarios { TestClient, becomes_true, kill, start, wait }
 import ./errands { listed, open_titles }
 import ./main { play }
 import ./runs { elm_street, head_out, Street, who_has_what }
+import ./history
 
 with scenarios
 
@@ -141,5 +142,25 @@ test "the organizer ends a run that was forgotten" with test_tabs {
     expect tab.is_visible("0 done, 1 back on the list.")
     tab.click("End it")
     expect tab.is_visible("4 waiting, 0 on a run") and tab.count(css(".outing")) == 0
+  })
+}
+
+test "a weekly errand comes back unclaimed for next week, once it's done" with test_tabs {
+  play(() => {
+    Street { ann, bo, shop, .. } = elm_street()
+    tab = ann.open_tab("/?search=milk")
+    tab.click("Options for Milk")
+    tab.click("Edit")
+    tab.type("How often?", "every week")
+    tab.click("Save")
+    head_out(bo, shop, ["Milk"])
+    tick_off(bo, "Milk")
+    bo.send(ending(bo, "Bo"))
+    expect becomes_true(
+      2s,
+      () => tab.texts(css(".facts > *, .runner"))
+        == ["Shop", "Due Mar 12", "every week", "for Ann"],
+    )
+    expect ann.send(Server.history.recent()).errands.size == 1
   })
 }

@@ -1,7 +1,7 @@
 // What each of the rules in `State.rules` means. Each compares the State before a change with the
 // State after it. `user_id` is whoever made the change, and `reader` opens their household's rows.
 import server/private_rows { Reader }
-import ./state { RowKey, State }
+import ./state { Errand, RowKey, State }
 
 // ## Households
 
@@ -69,7 +69,7 @@ pub fn organizer_keeps_places(before: State, after: State, user_id: Str) -> Bool
 pub fn authors_keep_errands(before: State, after: State, user_id: Str, reader: Reader) -> Bool {
   after.errands.all_changes(before.errands, (key, was, now) => {
     if not before.is_member(user_id, key.0) { return false }
-    if is_ticked_off(before, key) { return now is none }  // It goes when its run ends.
+    if is_ticked_off(before, key) { return true }  // `ticks_become_history` covers this.
     stored = was else return now?.read(reader)?.author_id == user_id
     errand = stored.read(reader) else return false
     (errand.author_id == user_id or before.is_organizer(user_id, key.0))
@@ -146,14 +146,25 @@ fn is_ticked_off(db: State, errand_key: RowKey) -> Bool {
   db.claims.get(errand_key) is some(held) and held.is_done
 }
 
-pub fn ticks_become_history(before: State, after: State, at: Moment) -> Bool {
+pub fn ticks_become_history(before: State, after: State, at: Moment, reader: Reader) -> Bool {
   after.claims.all_changes(before.claims, (key, _, now) => {
     if now is not none or not is_ticked_off(before, key) { return true }
-    after.history.has((key.0, at, key.1)) and not after.errands.has(key)
+    after.history.has((key.0, at, key.1))
+      and (not after.errands.has(key) or has_come_around_again(before, after, key, reader))
   })
     and after.history.all_changes(before.history, (key, _, now) => {
       if now is none { return not after.households.has(key.0) }
       errand_key = (key.0, key.2)
       is_ticked_off(before, errand_key) and not after.claims.has(errand_key)
     })
+}
+
+fn has_come_around_again(before: State, after: State, key: RowKey, reader: Reader) -> Bool {
+  (some(stored_before), some(stored_after)) =
+    (before.errands.get(key), after.errands.get(key)) else return false
+  stored_before.read(reader) is some(was)
+    and stored_after.read(reader) is some(now)
+    and was.repeat != :once
+    and now.due > was.due
+    and now == Errand { ..was, due: now.due }
 }

@@ -5,6 +5,7 @@ import server/members
 import server/private_rows { Private }
 import server/saved_state
 import server/store
+import ./repeats { Repeat }
 import ./rules
 
 // A form shows the message that follows each `where`.
@@ -62,7 +63,14 @@ pub type Title = Text
 pub type PlaceIds = List<Text> where not it.is_empty(), "Choose at least one place."
 
 // An errand can be done at any one of its places.
-pub data Errand { title: Title, note: Note, due: time.Date, place_ids: PlaceIds, author_id: Text }
+pub data Errand {
+  title: Title,
+  note: Note,
+  due: time.Date,
+  repeat: Repeat = :once,
+  place_ids: PlaceIds,
+  author_id: Text,
+}
 
 // Someone's trip, from their first planned stop until they're back. `stops` has the places' ids, in
 // the order that they'll be visited.
@@ -223,8 +231,8 @@ pub State is saved_state.Stored {
     proved require kept_fixed
 
     tx.guard_rule(
-      "just what was ticked off is recorded as done, and leaves the list",
-      rules.ticks_become_history(before, after, tx.now),
+      "just what was ticked off is recorded as done, and then leaves the list unless it repeats",
+      rules.ticks_become_history(before, after, tx.now, reader),
     )
   }
 }

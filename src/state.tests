@@ -159,8 +159,8 @@ fn record_as_done(edit db: State, id: Str) {
   db.claims.remove(("elm", id))
 }
 
-test "just what was ticked off is recorded as done, and leaves the list" {
-  rule = "just what was ticked off is recorded as done, and leaves the list"
+test "just what was ticked off is recorded as done, and then leaves the list unless it repeats" {
+  rule = "just what was ticked off is recorded as done, and then leaves the list unless it repeats"
   expect broken_by("cy", db => {
     record_as_done(edit db, "ticked")
     db.errands.remove(("elm", "ticked"))

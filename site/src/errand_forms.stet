@@ -6,7 +6,9 @@ import widgets/dialog
 import widgets/toasts
 import ../../src/errands { Errand, ErrandDetails }
 import ../../src/places { Place }
+import ../../src/repeats { Repeat }
 import ./due_dates
+import ./errand_text { repeat_label }
 import ./layout { Field }
 
 // What a new errand's form begins with.
@@ -109,6 +111,14 @@ view ErrandFields(edit errand: Draft<ErrandDetails>, all_places: [Place]) {
       }
     </div>
   </div>
+  <label>
+    "How often?"
+    <select value={edit @errand.repeat}>
+      for repeat in Repeat.all {
+        <option value={repeat.name}>{repeat_label(repeat)}</option>
+      }
+    </select>
+  </label>
   <Field
     label="Note"
     value={edit @errand.note}

@@ -1,8 +1,16 @@
 // An errand's words, which look the same in every list.
 import ../../src/errands { ListedErrand, Runner }
 import ../../src/places { Place }
+import ../../src/repeats { Repeat }
 import ./due_dates { DueDate }
 import ./place_icon { PlaceBadge }
+
+pub table repeat_label(repeat: Repeat) -> Str {
+  :once            => "just once"
+  :weekly          => "every week"
+  :every_two_weeks => "every two weeks"
+  :monthly         => "every month"
+}
 
 // Of the errand's places, this shows those that are among `shown_places`, each after `prefix`.
 pub view ErrandText(listed: ListedErrand, shown_places: [Place], prefix: Str = "") {
@@ -16,6 +24,9 @@ pub view ErrandText(listed: ListedErrand, shown_places: [Place], prefix: Str = "
         <PlaceBadge name="{prefix}{place.details.name}" kind={place.details.kind}/>
       }
       <DueDate due={@details.due}/>
+      if @details.repeat != :once {
+        <span class="repeat">{repeat_label(@details.repeat)}</span>
+      }
       <span class="author">"for {listed.author}"</span>
     </span>
   </span>
