@@ -13,7 +13,7 @@ pub check Member {
   pub readonly household_id: Text,
   pub readonly is_organizer: Bool,
   reader: Reader,
-}
+} where @reader.owner == @household_id
 
 pub fn member(db: State, user: User) -> Member {
   claim if succeeds {
@@ -139,7 +139,11 @@ pub fn own_claim(db: State, me: Member, errand_id: Str) -> Claim {
 
 // The keys of all of the household's errands that are on a run.
 pub fn claimed_keys(db: State, me: Member) -> List<RowKey> {
-  db.claims.all().under(me.household_id).keys()
+  db.claims.keys_in(:under(me.household_id))
+}
+
+pub fn claimed_errand(db: State, me: Member, key: RowKey) -> Errand {
+  me.open(db.errands.get(key) else panic("an errand isn't deleted while it's on a run"))
 }
 
 // The organizer may end anyone's run, so that a forgotten one doesn't hold its errands for good.
@@ -151,4 +155,13 @@ pub fn run_to_end(db: State, me: Member, runner_id: Str) -> Run {
   }
 
   db.runs.get(me.key(runner_id)) else fail calls.not_found("That run has already ended.")
+}
+
+// `claimed_errand`, as a proof can call it.
+pub spec fn Member.errand_at(self, db: State, key: RowKey) -> Errand? {
+  if db.errands.row(key) is some(stored) and stored.read(@reader) is some(saved) {
+    some(saved)
+  } else {
+    none
+  }
 }

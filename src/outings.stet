@@ -5,7 +5,8 @@ import server/backend { Tx, User }
 import server/private_rows { Private }
 import ./access { Member }
 import ./repeats
-import ./state { DoneErrand, Errand, Run, State }
+import ./run_proofs
+import ./state { DoneErrand, Errand, RowKey, Run, State }
 
 // What ending a run would do. The page passes back the one that it showed, so a screen that's out
 // of date can't release an errand that it didn't show, or end a later run.
@@ -53,23 +54,34 @@ export mutation finish(user: User, edit db: State, edit tx: Tx, seen: Seen<Tally
 
 // Records what was ticked off as done, and releases the rest.
 pub fn end_run(edit db: State, me: Member, runner_id: Str, now: Moment) {
-  for key in access.claimed_keys(db, me) {
-    held = access.claim_on(db, me, key.1) else continue
+  keys = access.claimed_keys(db, me)
+  for checked, key in keys {
+    invariant every i in 0..checked { db.claims.row(keys[i])?.runner_id != runner_id }
+    invariant run_proofs.claims_are_only_removed(db, old db)
+    invariant run_proofs.only_done_errands_changed(db, old db, me)
+    invariant run_proofs.only_done_errands_were_recorded(db, old db)
+
+    held = db.claims.get(key) else continue
     if held.runner_id != runner_id { continue }
-    db.claims.remove(me.key(key.1))
-    if held.is_done { record_done(edit db, me, key.1, runner_id, now) }
+    db.claims.remove(key)
+    if held.is_done { record_done(edit db, me, key, runner_id, now) }
   }
 
   db.runs.remove(me.key(runner_id))
 }
 
-fn record_done(edit db: State, me: Member, errand_id: Str, runner_id: Str, now: Moment) {
-  errand = access.errand(db, me, errand_id)
-  record = Private(me.household_id, DoneErrand { errand, runner_id })
-  db.history.put((me.household_id, now, errand_id), record)
+fn record_done(edit db: State, me: Member, key: RowKey, runner_id: Str, now: Moment) {
+  proved require key.0 == me.household_id
+  claim if succeeds {
+    db.errands.row(key) is none or run_proofs.has_repeated(db, old db, me, key)
+  }
+
+  (household_id, errand_id) = key
+  errand = access.claimed_errand(db, me, key)
+  record = Private(household_id, DoneErrand { errand, runner_id })
+  db.history.put((household_id, now, errand_id), record)
   match repeats.next_due(errand.repeat, errand.due, time.date(now)) {
-    some(due) =>
-      db.errands.put(me.key(errand_id), Private(me.household_id, Errand { ..errand, due }))
-    none => db.errands.remove(me.key(errand_id))
+    some(due) => db.errands.put(key, Private(household_id, Errand { ..errand, due }))
+    none => db.errands.remove(key)
   }
 }

@@ -6,6 +6,8 @@ pub type Repeat = once | weekly | every_two_weeks | monthly
 // Returns the first date on the errand's schedule that's after both `due` and `done_on`. So doing
 // it early doesn't move the schedule, and doing it late doesn't bring it back overdue.
 pub fn next_due(repeat: Repeat, due: Date, done_on: Date) -> Date? {
+  claim if result is some(next) { repeat != :once and next > due and next > done_on }
+
   match repeat {
     :once => none
     :weekly => next_by_days(7, due, done_on)

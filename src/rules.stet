@@ -1,22 +1,24 @@
 // What each of the rules in `State.rules` means. Each compares the State before a change with the
 // State after it. `user_id` is whoever made the change, and `reader` opens their household's rows.
+//
+// They're `inline` so that the prover can follow them through the mutations' loops.
 import server/private_rows { Reader }
 import ./state { Errand, RowKey, State }
 
 // ## Households
 
-pub fn names_are_own(before: State, after: State, user_id: Str) -> Bool {
+pub inline fn names_are_own(before: State, after: State, user_id: Str) -> Bool {
   after.names.all_changes(before.names, (id, _, _) => id == user_id)
 }
 
-pub fn organizer_keeps_household(before: State, after: State, user_id: Str) -> Bool {
+pub inline fn organizer_keeps_household(before: State, after: State, user_id: Str) -> Bool {
   after.households.all_changes(before.households, (id, was, _) => {
     if was is none { after.is_organizer(user_id, id) } else { before.is_organizer(user_id, id) }
   })
 }
 
 // This could be broken by changing either the household or the organizer's membership.
-pub fn organizer_is_member(before: State, after: State) -> Bool {
+pub inline fn organizer_is_member(before: State, after: State) -> Bool {
   after.households.all_changes(before.households, (id, _, now) => {
     household = now else return true
     after.is_member(household.organizer_id, id)
@@ -27,14 +29,19 @@ pub fn organizer_is_member(before: State, after: State) -> Bool {
     })
 }
 
-pub fn organizer_invites(before: State, after: State, user_id: Str) -> Bool {
+pub inline fn organizer_invites(before: State, after: State, user_id: Str) -> Bool {
   after.invitations.all_changes(before.invitations, (_, _, now) => {
     invitation = now else return true
     before.is_organizer(user_id, invitation.household_id)
   })
 }
 
-pub fn joining_takes_invitation(before: State, after: State, user_id: Str, at: Moment) -> Bool {
+pub inline fn joining_takes_invitation(
+  before: State,
+  after: State,
+  user_id: Str,
+  at: Moment,
+) -> Bool {
   after.memberships.all_changes(before.memberships, (id, _, now) => {
     membership = now else return true
     if id != user_id { return false }
@@ -50,7 +57,7 @@ pub fn joining_takes_invitation(before: State, after: State, user_id: Str, at: M
   })
 }
 
-pub fn leaving_is_allowed(before: State, after: State, user_id: Str) -> Bool {
+pub inline fn leaving_is_allowed(before: State, after: State, user_id: Str) -> Bool {
   after.memberships.all_changes(before.memberships, (id, was, _) => {
     left = was else return true
     (id == user_id or before.is_organizer(user_id, left.household_id))
@@ -60,16 +67,22 @@ pub fn leaving_is_allowed(before: State, after: State, user_id: Str) -> Bool {
 
 // ## Places
 
-pub fn organizer_keeps_places(before: State, after: State, user_id: Str) -> Bool {
+pub inline fn organizer_keeps_places(before: State, after: State, user_id: Str) -> Bool {
   after.places.all_changes(before.places, (key, _, _) => before.is_organizer(user_id, key.0))
 }
 
 // ## Errands
 
-pub fn authors_keep_errands(before: State, after: State, user_id: Str, reader: Reader) -> Bool {
+pub inline fn authors_keep_errands(
+  before: State,
+  after: State,
+  user_id: Str,
+  reader: Reader,
+) -> Bool {
   after.errands.all_changes(before.errands, (key, was, now) => {
     if not before.is_member(user_id, key.0) { return false }
-    if is_ticked_off(before, key) { return true }  // `ticks_become_history` covers this.
+    if is_ticked_off(before, key) { return true }  // `done_errands_move_on` covers this.
+    if now is none and before.is_organizer(user_id, key.0) { return true }
     stored = was else return now?.read(reader)?.author_id == user_id
     errand = stored.read(reader) else return false
     (errand.author_id == user_id or before.is_organizer(user_id, key.0))
@@ -78,11 +91,17 @@ pub fn authors_keep_errands(before: State, after: State, user_id: Str, reader: R
 }
 
 // This could be broken by saving an errand, or by removing a place.
-pub fn errand_places_are_listed(before: State, after: State, reader: Reader) -> Bool {
-  after.errands.all_changes(before.errands, (key, _, now) => {
+pub inline fn errand_places_are_listed(before: State, after: State, reader: Reader) -> Bool {
+  after.errands.all_changes(before.errands, (key, was, now) => {
     stored = now else return true
-    stored.read(reader) is some(errand)
-      and errand.place_ids.all(id => after.places.has((key.0, id)))
+    errand = stored.read(reader) else return false
+    if was is some(stored_before)
+        and stored_before.read(reader) is some(previous)
+        and previous.place_ids == errand.place_ids {
+      return true
+    }
+
+    errand.place_ids.all(id => after.places.has((key.0, id)))
   })
     and after.places.all_changes(before.places, (key, _, now) => {
       if now is not none { return true }
@@ -94,13 +113,13 @@ pub fn errand_places_are_listed(before: State, after: State, reader: Reader) -> 
 
 // ## Runs
 
-pub fn claims_never_change_hands(before: State, after: State) -> Bool {
+pub inline fn claims_never_change_hands(before: State, after: State) -> Bool {
   after.claims.all_changes(before.claims, (_, was, now) => {
     was is none or now is none or was?.runner_id == now?.runner_id
   })
 }
 
-pub fn runners_keep_runs(before: State, after: State, user_id: Str) -> Bool {
+pub inline fn runners_keep_runs(before: State, after: State, user_id: Str) -> Bool {
   after.runs.all_changes(before.runs, (key, _, now) => {
     (key.1 == user_id and before.is_member(user_id, key.0))
       or (now is none and before.is_organizer(user_id, key.0))
@@ -113,14 +132,14 @@ pub fn runners_keep_runs(before: State, after: State, user_id: Str) -> Bool {
 
 // This could be broken by claiming an errand, or by dropping a stop or a whole run. So it also
 // means that a run which has ended leaves nothing claimed.
-pub fn stops_cover_claims(before: State, after: State, reader: Reader) -> Bool {
+pub inline fn stops_cover_claims(before: State, after: State, reader: Reader) -> Bool {
   after.claims.all_changes(before.claims, (key, was, now) => {
     held = now else return true
     was is not none or is_on_the_way(after, key, held.runner_id, reader)
   })
     and after.runs.all_changes(before.runs, (run_key, _, _) => {
       (household_id, runner_id) = run_key
-      after.claims.all().under(household_id).keys().all(key => {
+      after.claims.keys_in(:under(household_id)).all(key => {
         after.claims.get(key)?.runner_id != runner_id
           or is_on_the_way(after, key, runner_id, reader)
       })
@@ -133,7 +152,7 @@ fn is_on_the_way(db: State, errand_key: RowKey, runner_id: Str, reader: Reader) 
   stored.read(reader) is some(errand) and run.stops.any(stop => errand.place_ids.has(stop))
 }
 
-pub fn claimed_errands_are_fixed(before: State, after: State) -> Bool {
+pub inline fn claimed_errands_are_fixed(before: State, after: State) -> Bool {
   after.errands.all_changes(
     before.errands,
     (key, was, _) => was is none
@@ -146,17 +165,22 @@ fn is_ticked_off(db: State, errand_key: RowKey) -> Bool {
   db.claims.get(errand_key) is some(held) and held.is_done
 }
 
-pub fn ticks_become_history(before: State, after: State, at: Moment, reader: Reader) -> Bool {
+pub inline fn ticks_become_history(before: State, after: State, at: Moment) -> Bool {
   after.claims.all_changes(before.claims, (key, _, now) => {
-    if now is not none or not is_ticked_off(before, key) { return true }
-    after.history.has((key.0, at, key.1))
-      and (not after.errands.has(key) or has_come_around_again(before, after, key, reader))
+    now is not none or not is_ticked_off(before, key) or after.history.has((key.0, at, key.1))
   })
     and after.history.all_changes(before.history, (key, _, now) => {
       if now is none { return not after.households.has(key.0) }
       errand_key = (key.0, key.2)
       is_ticked_off(before, errand_key) and not after.claims.has(errand_key)
     })
+}
+
+pub inline fn done_errands_move_on(before: State, after: State, reader: Reader) -> Bool {
+  after.claims.all_changes(before.claims, (key, _, now) => {
+    if now is not none or not is_ticked_off(before, key) { return true }
+    not after.errands.has(key) or has_come_around_again(before, after, key, reader)
+  })
 }
 
 fn has_come_around_again(before: State, after: State, key: RowKey, reader: Reader) -> Bool {

@@ -4,7 +4,8 @@ import server/backend { Tx, User }
 import ../share/stop_order
 import ./access { Member }
 import ./errands { Errand }
-import ./state { Claim, Run, State }
+import ./run_proofs
+import ./state { Claim, RowKey, Run, State }
 import ./suggestion { covers }
 
 // The first stop starts a run. Dropping a stop releases the errands that no other stop covers.
@@ -33,10 +34,18 @@ export mutation move_stop(user: User, edit db: State, place_id: Text, before_id:
 }
 
 fn save(edit db: State, me: Member, run: Run) {
-  for key in access.claimed_keys(db, me) {
-    held = access.claim_on(db, me, key.1) else continue
+  keys = access.claimed_keys(db, me)
+  for checked, key in keys {
+    invariant every i in 0..checked {
+      db.claims.row(keys[i])?.runner_id != me.id
+        or run_proofs.is_covered(db, me, keys[i], run.stops)
+    }
+
+    invariant run_proofs.claims_are_only_removed(db, old db)
+
+    held = db.claims.get(key) else continue
     if held.runner_id != me.id { continue }
-    errand = access.errand(db, me, key.1)
+    errand = access.claimed_errand(db, me, key)
     if covers(run.stops, errand.place_ids) { continue }
     if held.is_done {
       fail calls.invalid("You've ticked off “{errand.title}” at that stop, so it has to stay.")
@@ -56,6 +65,14 @@ export mutation claim_errands(user: User, edit db: State, seen: Seen<List<Errand
 }
 
 fn claim_one(edit db: State, me: Member, errand_id: Str) {
+  // The rules would all hold if every claim were refused, so this says that a fair one never is.
+  spec key = me.key(errand_id)
+  claim if (old db).claims.row(key) is none
+      and (old db).runs.row(me.key(me.id)) is some(planned)
+      and run_proofs.is_covered(old db, me, key, planned.stops) {
+    succeeds and db.claims.row(key)?.runner_id == me.id
+  }
+
   errand = access.errand(db, me, errand_id)
   if access.claim_on(db, me, errand_id) is some(held) {
     if held.runner_id == me.id { return }

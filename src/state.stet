@@ -119,11 +119,17 @@ pub fn State.name_of(self, user_id: Str) -> Text {
 
 pub fn State.household_of(self, user_id: Str) -> Text? { @memberships.get(user_id)?.household_id }
 
+// The rules and the mutations both call these two, so only their claims would notice a slip in
+// them.
 pub fn State.is_member(self, user_id: Str, household_id: Str) -> Bool {
+  claim result == (@memberships.row(user_id)?.household_id == household_id)
+
   @memberships.get(user_id) is some(membership) and membership.household_id == household_id
 }
 
 pub fn State.is_organizer(self, user_id: Str, household_id: Str) -> Bool {
+  claim result == (@households.row(household_id)?.organizer_id == user_id)
+
   @households.get(household_id) is some(household) and household.organizer_id == user_id
 }
 
@@ -186,10 +192,11 @@ pub State is saved_state.Stored {
     )
     proved require kept_joining
 
-    tx.guard_rule(
+    kept_leaving = tx.keeps_rule(
       "only the organizer removes someone else, and nobody leaves with a run under way",
       rules.leaving_is_allowed(before, after, tx.user_id),
     )
+    proved require kept_leaving
 
     kept_places = tx.keeps_rule(
       "only the organizer changes the list of places",
@@ -209,20 +216,23 @@ pub State is saved_state.Stored {
     )
     proved require kept_listed
 
-    tx.guard_rule(
+    kept_exclusive = tx.keeps_rule(
       "nobody takes an errand from someone else's run",
       rules.claims_never_change_hands(before, after),
     )
+    proved require kept_exclusive
 
-    tx.guard_rule(
+    kept_own_runs = tx.keeps_rule(
       "only its runner changes a run, though the organizer can end it",
       rules.runners_keep_runs(before, after, tx.user_id),
     )
+    proved require kept_own_runs
 
-    tx.guard_rule(
+    kept_covered = tx.keeps_rule(
       "a claimed errand can be done at one of its runner's stops",
       rules.stops_cover_claims(before, after, reader),
     )
+    proved require kept_covered
 
     kept_fixed = tx.keeps_rule(
       "an errand isn't edited or deleted while it's on a run",
@@ -230,9 +240,16 @@ pub State is saved_state.Stored {
     )
     proved require kept_fixed
 
-    tx.guard_rule(
-      "just what was ticked off is recorded as done, and then leaves the list unless it repeats",
-      rules.ticks_become_history(before, after, tx.now, reader),
+    kept_history = tx.keeps_rule(
+      "just what was ticked off is recorded as done",
+      rules.ticks_become_history(before, after, tx.now),
     )
+    proved require kept_history
+
+    kept_moving_on = tx.keeps_rule(
+      "an errand that's done leaves the list, or else repeats at a later date",
+      rules.done_errands_move_on(before, after, reader),
+    )
+    proved require kept_moving_on
   }
 }

@@ -159,16 +159,21 @@ fn record_as_done(edit db: State, id: Str) {
   db.claims.remove(("elm", id))
 }
 
-test "just what was ticked off is recorded as done, and then leaves the list unless it repeats" {
-  rule = "just what was ticked off is recorded as done, and then leaves the list unless it repeats"
+test "just what was ticked off is recorded as done" {
+  rule = "just what was ticked off is recorded as done"
   expect broken_by("cy", db => {
     record_as_done(edit db, "ticked")
     db.errands.remove(("elm", "ticked"))
   }) is none
 
-  expect broken_by("cy", db => record_as_done(edit db, each("ticked", "held"))) == rule
+  expect broken_by("cy", db => record_as_done(edit db, "held")) == rule
   expect broken_by("cy", db => {
     db.claims.remove(("elm", "ticked"))
     db.errands.remove(("elm", "ticked"))
   }) == rule
+}
+
+test "an errand that's done leaves the list, or else repeats at a later date" {
+  expect broken_by("cy", db => record_as_done(edit db, "ticked"))
+    == "an errand that's done leaves the list, or else repeats at a later date"
 }

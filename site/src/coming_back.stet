@@ -83,6 +83,7 @@ view FinishDialog(tally: Tally, claimed: [ListedErrand], on.close) {
 }
 
 fn finish(tally: Tally) {
+  // allow(unchecked-edit): the runner changes the tally themselves, by the boxes in the dialog.
   await Server.outings.finish(calls.Seen.of(tally))
   toasts.show("Your run is over. {outcome(tally)}", kind: :success)
   router.push("/")

@@ -54,9 +54,8 @@ view Stops(stops: [Stop]) {
   </Sortable>
 }
 
-// The person's own ticks keep changing this list, so `calls.deciding_on` would stop every press.
-// The server still refuses an errand that isn't as it's shown.
 view ClaimAll(unclaimed: List<Errand>) {
+  // allow(unchecked-edit): the person's own ticks and claims keep changing this list as they watch.
   <button class="small end" on.click={await Server.runs.claim_errands(calls.Seen.of(unclaimed))}>
     if unclaimed.size == 2 { "Claim both" } else { "Claim all {unclaimed.size}" }
   </button>

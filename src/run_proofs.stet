@@ -1,0 +1,43 @@
+// What stays true while a loop takes errands off a run. The proofs of `State.rules` need these
+// facts, and none of this ever runs. `was` is the State from before the loop.
+import ./access { Member }
+import ./state { Errand, HistoryKey, RowKey, State }
+
+pub spec fn is_covered(db: State, me: Member, key: RowKey, stops: [Text]) -> Bool {
+  me.errand_at(db, key) is some(errand) and stops.any(stop => errand.place_ids.has(stop))
+}
+
+pub spec fn claims_are_only_removed(db: State, was: State) -> Bool {
+  every key: RowKey {
+    db.claims.row(key) is none or identical(db.claims.row(key), was.claims.row(key))
+  }
+}
+
+pub spec fn only_done_errands_changed(db: State, was: State, me: Member) -> Bool {
+  every key: RowKey {
+    if is_done(db, was, key) {
+      db.errands.row(key) is none or has_repeated(db, was, me, key)
+    } else {
+      identical(db.errands.row(key), was.errands.row(key))
+    }
+  }
+}
+
+pub spec fn only_done_errands_were_recorded(db: State, was: State) -> Bool {
+  every key: HistoryKey {
+    identical(db.history.row(key), was.history.row(key))
+      or (db.history.row(key) is not none and is_done(db, was, (key.0, key.2)))
+  }
+}
+
+spec fn is_done(db: State, was: State, key: RowKey) -> Bool {
+  was.claims.row(key) is some(held) and held.is_done and db.claims.row(key) is none
+}
+
+pub spec fn has_repeated(db: State, was: State, me: Member, key: RowKey) -> Bool {
+  me.errand_at(was, key) is some(previous)
+    and me.errand_at(db, key) is some(next)
+    and previous.repeat != :once
+    and next.due > previous.due
+    and identical(next, Errand { ..previous, due: next.due })
+}
