@@ -17,6 +17,7 @@ main { overflow-wrap: anywhere }
 .brand { font-family: var(--font-heading) }
 .brand svg { background: var(--slip); color: var(--slip-ink) }
 .card { border-radius: var(--radius) }
+dialog form > :is(p, ul) { margin-block: 0 }
 .short-form { max-width: 26rem }
 
 /* A list on a card of its own. */
@@ -30,13 +31,15 @@ main { overflow-wrap: anywhere }
 /* Signing in */
 
 .doorstep { max-width: 32rem; padding-top: 10vh }
-.doorstep:has(.welcome) { max-width: 58rem }
-.welcome { display: grid; grid-template-columns: repeat(auto-fit, minmax(min(20rem, 100%), 1fr)); gap: 2rem; align-items: center }
+.doorstep:has(.welcome) { max-width: none; padding: 0 }
+.problem { margin: 10vh 1rem; text-align: center }
+.welcome { width: 100%; max-width: 56rem; margin-inline: auto; padding: clamp(1.5rem, 10vw - 1rem, 16vh) 1.25rem; display: grid; grid-template-columns: repeat(auto-fit, minmax(min(20rem, 100%), 1fr)); gap: 2rem; align-items: center }
 .welcome .slip { padding: 2rem; rotate: -1.5deg; box-shadow: 0 10px 24px -14px #0006 }
 .welcome h1 { color: var(--slip-ink); font-size: 2rem }
 .welcome ol { padding: 0; list-style-position: inside }
 .welcome li { margin: 0; padding-block: .7rem; border-top: 1px solid var(--slip-line) }
 .welcome li::marker { color: var(--slip-ink); font-weight: 700 }
+.sign-in button { width: 100% }
 .sign-in { width: 100%; max-width: 24rem; margin-inline: auto }
 .signed-out { visibility: hidden }
 .sign-in-again { width: 26rem; border: 0; background: none; box-shadow: none }
@@ -47,6 +50,10 @@ fieldset[name=code] { display: contents }
 
 /* The household */
 
+main section { border-top: 1px solid var(--border) }
+.people > li { gap: .75rem; align-items: center }
+.people > li > * { align-self: center; margin: 0 }
+main:has(.people) > * { max-width: 44rem }
 .invitation-link { padding: .5rem .75rem; background: var(--card); user-select: all }
 
 /* Places */
@@ -54,6 +61,7 @@ fieldset[name=code] { display: contents }
 .places { display: grid; grid-template-columns: repeat(auto-fill, minmax(min(19rem, 100%), 1fr)); gap: .75rem; padding: 0; list-style: none }
 .places > li { display: flex; gap: .85rem; align-items: start; margin: 0; padding: 1rem }
 .places > li > div:first-of-type { display: grid; flex: 1; gap: .15rem; justify-items: start }
+.places small { color: var(--muted-foreground) }
 .place-icon { flex: none; justify-content: center; width: 2.4rem; height: 2.4rem; padding: 0; border-radius: 50% }
 .place-icon svg { width: 1.15rem; height: 1.15rem }
 
@@ -76,7 +84,7 @@ fieldset[name=code] { display: contents }
 .due-overdue { color: var(--destructive); font-weight: 600 }
 .due-today { color: var(--warning); font-weight: 600 }
 .group-ticked .due, .tick:has(:checked) .due { color: inherit; font-weight: inherit }
-.author::before, .repeat::before { content: "·"; margin-inline-end: .4rem }
+.author::before, .repeat::before { content: "·"; margin-inline: .35rem }
 .place-picker { display: grid; gap: .35rem }
 .due-picker { display: flex; flex-wrap: wrap; gap: .5rem; align-items: end }
 .due-picker > :first-child { flex: 1 1 9rem }

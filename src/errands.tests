@@ -115,14 +115,16 @@ test "a member adds an errand for either of two places, edits it and deletes it"
     }
 
     tab.click("Add")
-    expect tab.texts(css(".facts > *")) == ["Boots", "Lloyds", "Due tomorrow", "for Bo"]
+    expect tab.texts(css(".facts :is(.badge, .due, .repeat, .author)"))
+      == ["Boots", "Lloyds", "Due tomorrow", "for Bo"]
 
     tab.click("Options for Aspirin")
     tab.click("Edit")
     tab.type("Due", "2027-03-05")
     tab.press_in("Where can it be done?", "backspace")
     tab.click("Save")
-    expect tab.texts(css(".facts > *")) == ["Lloyds", "Due Friday", "for Bo"]
+    expect tab.texts(css(".facts :is(.badge, .due, .repeat, .author)"))
+      == ["Lloyds", "Due Friday", "for Bo"]
 
     tab.click("Options for Aspirin")
     tab.click("Delete")
@@ -167,5 +169,32 @@ test "the list can be narrowed by a search and by a place" with test_tabs {
     expect tab.texts(css(".errand strong")) == ["Goat milk"]
     tab.type("Search", "caviar")
     expect tab.is_visible("No errand matches that.")
+  })
+}
+
+test "two people edit one errand, and both changes are kept" with test_tabs {
+  play(() => {
+    ann = founder("Ann")
+    bo = housemate(ann, "Bo")
+    add_errand(bo, "Milk", [add_place(ann, "Shop")])
+    (first, second) = (ann.open_tab("/"), bo.open_tab("/"))
+    for tab in [first, second] {
+      tab.click("Options for Milk")
+      tab.click("Edit")
+    }
+
+    // The new date moves the errand to another group, behind Bo's open form.
+    second.type("Note", "Oat")
+    first.click(role(:button, "Today"))
+    first.click("Save")
+    wait(2s)
+    expect first.count(css("dialog")) == 0 and second.value("Note") == "Oat"
+
+    // The first press only points out what has changed.
+    second.click("Save")
+    wait(1s)
+    second.click("Save")
+    saved = listed(ann, "Milk").errand.details
+    expect saved.note == "Oat" and saved.due == day(0)
   })
 }

@@ -15,11 +15,16 @@ const max_invitations = 20
 
 // ## For the organizer
 
-pub data Invitation { key id: Text, guest_name: Text, expires: Moment }
+pub data Invitation { key id: Text, guest_name: Text, expires: Moment, is_expired: Bool }
 
-export query list(user: User, db: State) -> List<Invitation> {
+export query list(user: User, db: State, now: Now) -> List<Invitation> {
   access.invitations(db, access.member(db, user))
-    .map(((id, saved)) => Invitation { id, guest_name: saved.guest_name, expires: saved.expires })
+    .map(((id, saved)) => Invitation {
+      id,
+      guest_name: saved.guest_name,
+      expires: saved.expires,
+      is_expired: saved.expires <= now,
+    })
     .sorted_by(invitation => invitation.expires)
 }
 

@@ -64,6 +64,7 @@ test "a link lasts for a week, unless it's withdrawn" with test_tabs {
     expect bo.send(Server.invitations.preview(kept)).organizer_name == "Ann"
     wait(1h)
     expect bo.send(Server.invitations.accept(kept)) fails e and e.message == dead_link
+    expect ann.open_tab("/household").texts(css(".invitations small")) == ["Expired"]
   })
 }
 

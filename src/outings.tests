@@ -158,7 +158,7 @@ test "a weekly errand comes back unclaimed for next week, once it's done" with t
     bo.send(ending(bo, "Bo"))
     expect becomes_true(
       2s,
-      () => tab.texts(css(".facts > *, .runner"))
+      () => tab.texts(css(".facts :is(.badge, .due, .repeat, .author), .runner"))
         == ["Shop", "Due Mar 12", "every week", "for Ann"],
     )
     expect ann.send(Server.history.recent()).errands.size == 1

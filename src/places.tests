@@ -3,6 +3,7 @@ import server/scenarios { TestClient }
 import ./households { founder }
 import ./invitations { housemate }
 import ./main { play }
+import ./runs { elm_street }
 
 with scenarios
 
@@ -63,5 +64,17 @@ test "a member sees the places, and can't change them" with test_tabs {
     expect add_place(bo, "Arcade") fails e and e.message == "Only the organizer can add a place."
     expect bo.send(Server.places.update(id, renaming)) fails e and e.kind is :forbidden
     expect bo.send(Server.places.remove(Seen.of(library))) fails e and e.kind is :forbidden
+  })
+}
+
+test "each place counts its errands, and links to them" with test_tabs {
+  play(() => {
+    ann = elm_street().ann
+    _ = add_place(ann, "Zoo")
+    tab = ann.open_tab("/places")
+    expect tab.texts(css(".errand-count"))
+      == ["2 errands", "1 errand", "2 errands", "2 errands", "No errands"]
+    tab.click("1 errand")
+    expect tab.texts(css(".errand strong")) == ["Books"]
   })
 }

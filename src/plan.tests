@@ -75,6 +75,18 @@ test "a runner claims and releases errands, and is asked before a dropped stop r
   })
 }
 
+test "a stop stays if an errand was ticked off there, and the runner is told why" {
+  play(() => {
+    Street { bo, shop, .. } = elm_street()
+    head_out(bo, shop, ["Milk"])
+    tab = bo.open_tab("/run")
+    tab.click("Done: Milk")
+    tab.click(role(:checkbox, "Shop"))
+    expect tab.is_visible("You've ticked off “Milk” at that stop, so it has to stay.")
+    expect tab.is_checked(role(:checkbox, "Shop"))
+  })
+}
+
 test "of two people who both see an errand as free, the second is told who has it" {
   play(() => {
     Street { bo, cy, shop, .. } = elm_street()

@@ -24,7 +24,6 @@ view ErrorPage(error: CallError) at else in Doorstep {
   } else if error.code == "no_household" {
     <StartHousehold/>
   } else {
-    <h1>{error.message}</h1>
-    <a href="/">"Go to the errands"</a>
+    <div class="problem"><h1>{error.message}</h1><p><a href="/">"Go to the errands"</a></p></div>
   }
 }

@@ -23,11 +23,13 @@ pub view ErrandText(listed: ListedErrand, shown_places: [Place], prefix: Str = "
       for place in shown_places if @details.place_ids.has(place.id) {
         <PlaceBadge name="{prefix}{place.details.name}" kind={place.details.kind}/>
       }
-      <DueDate due={@details.due}/>
-      if @details.repeat != :once {
-        <span class="repeat">{repeat_label(@details.repeat)}</span>
-      }
-      <span class="author">"for {listed.author}"</span>
+      <span>
+        <DueDate due={@details.due}/>
+        if @details.repeat != :once {
+          <span class="repeat">{repeat_label(@details.repeat)}</span>
+        }
+        <span class="author">"for {listed.author}"</span>
+      </span>
     </span>
   </span>
 }

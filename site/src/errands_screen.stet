@@ -1,14 +1,10 @@
 // The first screen, which has every open errand, the most urgent first.
-import calls
 import icons { Icon }
 import text_search
-import widgets/dialog
-import widgets/menus
 import ../../src/errands { ListedErrand }
 import ../../src/places { Place }
-import ./due_dates { Urgency }
 import ./errand_forms { EditErrandDialog, NewErrandDialog, Prefill }
-import ./errand_text { ErrandText, RunnerBadge }
+import ./errand_list { ByUrgency }
 import ./layout { Shell }
 import ../../src/outings
 import ./who_is_out { WhoIsOut }
@@ -20,6 +16,9 @@ view ErrandsScreen(edit search: Text = "", edit place_id: Text = "") at "/" in S
   live matching = @all_errands.filter(listed => is_match(listed, @search, @place_id))
   live unclaimed = @all_errands.count(listed => listed.runner is none)
   var adding: Prefill? = none
+
+  // The editor is drawn here and not in its row, which someone else's change may move.
+  var editing_id: Text? = none
 
   <title>"Errands"</title>
   <header>
@@ -35,6 +34,14 @@ view ErrandsScreen(edit search: Text = "", edit place_id: Text = "") at "/" in S
   </header>
   if @adding is some(prefill) {
     <NewErrandDialog all_places={@all_places} prefill={prefill} on.close={@adding = none}/>
+  }
+  if @all_errands.first_where(listed => listed.errand.id == @editing_id) is some(listed) {
+    <EditErrandDialog
+      key={listed.errand.id}
+      errand={listed.errand}
+      all_places={@all_places}
+      on.close={@editing_id = none}
+    />
   }
   if @all_places.is_empty() {
     <div class="empty">
@@ -56,7 +63,7 @@ view ErrandsScreen(edit search: Text = "", edit place_id: Text = "") at "/" in S
           </div>
         } else {
           <Filters search={edit @search} place_id={edit @place_id} all_places={@all_places}/>
-          <ByUrgency matching={@matching} all_places={@all_places}/>
+          <ByUrgency matching={@matching} on.open={@editing_id = value} all_places={@all_places}/>
         }
       </div>
     </div>
@@ -77,68 +84,4 @@ fn is_match(listed: ListedErrand, search: Str, place_id: Str) -> Bool {
   details = listed.errand.details
   (place_id.is_empty() or details.place_ids.has(place_id))
     and text_search.contains("{details.title} {details.note} {listed.author}", search)
-}
-
-// An errand stays listed until its run ends, but once it's ticked off it's no longer urgent.
-view ByUrgency(matching: [ListedErrand], all_places: [Place]) {
-  live to_do = matching.filter(listed => listed.runner?.has_done_it != true)
-  live ticked = matching.filter(listed => listed.runner?.has_done_it == true)
-
-  if matching.is_empty() { <p class="empty">"No errand matches that."</p> }
-  for urgency in Urgency.all {
-    rows = @to_do.filter(listed => due_dates.urgency(listed.errand.details.due) == urgency)
-    <Group
-      class="group-{urgency.name}"
-      heading={urgency.heading}
-      rows={rows}
-      all_places={all_places}
-    />
-  }
-  <Group class="group-ticked" heading="Just ticked off" rows={@ticked} all_places={all_places}/>
-}
-
-view Group(heading: Str, rows: [ListedErrand], all_places: [Place], ...div) {
-  if not rows.is_empty() {
-    <div class="group" ...>
-      <h2 class="eyebrow">{heading}</h2>
-      <ul class="list panel">
-        for listed in rows key listed.errand.id {
-          <ErrandRow listed={listed} all_places={all_places}/>
-        }
-      </ul>
-    </div>
-  }
-}
-
-view ErrandRow(listed: ListedErrand, all_places: [Place]) {
-  live title = listed.errand.details.title
-  live decision = calls.deciding_on(listed.errand)
-  var is_editing = false
-
-  action delete() {
-    skip if running
-
-    if await dialog.confirm("Delete “{@title}”?", accept: "Delete", is_destructive: true) {
-      await Server.errands.delete(@decision.seen)
-    }
-  }
-
-  <li>
-    <ErrandText listed={listed} shown_places={all_places}/>
-    if listed.runner is some(runner) { <RunnerBadge runner={runner}/> }
-    if listed.may_change {
-      <menus.Menu aria-label="Options for {@title}" class="ghost icon">
-        view label() { <Icon name={icons.ellipsis}/> }
-        <menus.MenuItem on.click={@is_editing = true}>"Edit"</menus.MenuItem>
-        <menus.MenuItem on.click={delete()}>"Delete"</menus.MenuItem>
-      </menus.Menu>
-    }
-    if @is_editing {
-      <EditErrandDialog
-        errand={listed.errand}
-        all_places={all_places}
-        on.close={@is_editing = false}
-      />
-    }
-  </li>
 }

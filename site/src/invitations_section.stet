@@ -43,7 +43,10 @@ pub view Invitations() {
     if @unused is some(unused) and not unused.is_empty() {
       <ul class="list panel invitations">
         for invitation in unused {
-          <InvitationRow invitation={invitation} on.withdraw={@link = none}/>
+          <InvitationRow
+            invitation={invitation}
+            on.withdraw={if @link?.guest_name == invitation.guest_name { @link = none }}
+          />
         }
       </ul>
     }
@@ -78,7 +81,13 @@ view InvitationRow(invitation: Invitation, on.withdraw) {
     <Icon name={icons.mail}/>
     <div>
       {invitation.guest_name}
-      <small>"Unused. Valid until {locale.date_time(invitation.expires)}"</small>
+      <small>
+        if invitation.is_expired {
+          "Expired"
+        } else {
+          "Valid until {locale.date_time(invitation.expires)}"
+        }
+      </small>
     </div>
     <button
       class="ghost small"

@@ -22,7 +22,7 @@ view Layout(children: view()) {
   if Server.session_ended { <title>"Sign in again"</title> }
 }
 
-// Goes around the screens that someone sees before they're in a household.
+// Goes around the screens that a mailed link or an invitation opens.
 pub view Doorstep(children: view()) in Layout { <main class="flow doorstep">children()</main> }
 
 // Goes around a member's screens.

@@ -3,6 +3,7 @@ import calls
 import icons { Icon }
 import widgets/dialog
 import widgets/menus
+import ../../src/errands
 import ../../src/households
 import ../../src/places { Place }
 import ./layout { Shell }
@@ -12,6 +13,7 @@ import ./place_icon { kind_label, PlaceIcon }
 view PlacesScreen() at "/places" in Shell {
   live household = await Server.households.mine()
   live all_places = await Server.places.list()
+  live all_errands = await Server.errands.list()
   var is_adding = false
 
   <title>"Places"</title>
@@ -34,12 +36,13 @@ view PlacesScreen() at "/places" in Shell {
   }
   <ul class="places">
     for place in @all_places {
-      <PlaceCard place={place} may_change={@household.may_manage}/>
+      errand_count = @all_errands.count(listed => listed.errand.details.place_ids.has(place.id))
+      <PlaceCard place={place} errand_count={errand_count} may_change={@household.may_manage}/>
     }
   </ul>
 }
 
-view PlaceCard(place: Place, may_change: Bool) {
+view PlaceCard(place: Place, errand_count: Int, may_change: Bool) {
   live details = place.details
   live decision = calls.deciding_on(place)
   var is_editing = false
@@ -59,6 +62,13 @@ view PlaceCard(place: Place, may_change: Bool) {
       <small>
         if @details.note.is_blank() { {kind_label(@details.kind)} } else { {@details.note} }
       </small>
+      if errand_count == 0 {
+        <span class="muted errand-count">"No errands"</span>
+      } else {
+        <a class="errand-count" href="/?place_id={place.id}">
+          {errand_count.with_noun("errand", "errands")}
+        </a>
+      }
     </div>
     if may_change {
       <menus.Menu aria-label="Options for {@details.name}" class="ghost icon">

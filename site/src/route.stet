@@ -17,7 +17,7 @@ pub view Route(my_plan: Plan) {
 
   <div class="stack route">
     if my_plan.stops.is_empty() {
-      <div class="empty">
+      <div class="empty wide-only">
         <Icon name={icons.route}/><p>"Tick a stop to see what you could get done there."</p>
       </div>
     } else {

@@ -75,12 +75,21 @@ view StopChoice(choice: Choice, my_plan: Plan) {
   action drop() {
     skip if running
 
-    titles = claimed_only_at(@place.id, my_plan).map(it => "“{it.errand.details.title}”")
-    detail = "{locale.list(titles)} will go back on the list."
-    if titles.is_empty()
-        or await dialog.confirm("Skip {@place.details.name}?", detail: detail, accept: "Skip it") {
-      await Server.runs.set_stop(@place.id, false)
+    // If one of them is ticked off, the server refuses and says why, so there's nothing to ask.
+    stranded = claimed_only_at(@place.id, my_plan)
+    if not stranded.is_empty() and stranded.all(listed => listed.runner?.has_done_it == false) {
+      titles = locale.list(stranded.map(listed => "“{listed.errand.details.title}”"))
+      detail = "{titles} will go back on the list."
+      if not await dialog.confirm(
+        "Skip {@place.details.name}?",
+        detail: detail,
+        accept: "Skip it",
+      ) {
+        return
+      }
     }
+
+    await Server.runs.set_stop(@place.id, false)
   }
 
   <label class="choice">

@@ -1,5 +1,6 @@
 // Signing in and joining. Either one loads the page afresh, at the same address.
 import calls
+import router
 import ../../src/account
 import ./layout { Field }
 
@@ -24,8 +25,13 @@ view SignInForm() {
 
   <div class="card stack sign-in">
     <h2>
-      if @is_joining { "Create your account" } else { "Welcome back" }
+      if @is_joining { "Create your account" } else { "Welcome" }
     </h2>
+    if router.segments() == ["join"] {
+      <p class="alert primary">
+        "You've been invited to a household. Create an account, or sign in, to join it."
+      </p>
+    }
     if @is_joining {
       <JoinForm/>
     } else {

@@ -20,5 +20,4 @@ pub view StartHousehold() {
   <p class="muted">
     "Has someone already started yours? Ask them for an invitation link, and open it."
   </p>
-  <p><button class="link" on.click={Server.sign_out("/")}>"Sign out"</button></p>
 }
