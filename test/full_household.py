@@ -1,0 +1,96 @@
+#!/usr/bin/env python3
+"""Fills a household to every limit on the built server, and does all its errands in one run."""
+import json, os, re, subprocess, time, urllib.error, urllib.request, uuid
+
+URL = os.environ["URL"]
+cookie = ""
+
+
+def call(path, **arguments):
+    global cookie
+    headers = {"content-type": "application/json", "origin": URL, "cookie": cookie,
+               "idempotency-key": str(uuid.uuid4())}
+    body = json.dumps(arguments, ensure_ascii=False, separators=(",", ":")).encode()
+    try:
+        reply = urllib.request.urlopen(urllib.request.Request(f"{URL}/_calls/{path}", body, headers))
+    except urllib.error.HTTPError as error:
+        raise RuntimeError(f"{path} got {error.code}: {error.read().decode()}") from None
+    cookie = reply.headers.get("set-cookie", cookie).split(";")[0]
+    return json.loads(reply.read() or "null")
+
+
+def expect_refusal(words, path, **arguments):
+    try:
+        call(path, **arguments)
+    except RuntimeError as error:
+        assert words in str(error), error
+    else:
+        raise AssertionError(f"{path} wasn't refused")
+
+
+def wait_for(attempt):
+    for _ in range(300):
+        try:
+            if result := attempt():
+                return result
+        except OSError:
+            pass
+        time.sleep(0.1)
+    raise TimeoutError(open("server.log").read())
+
+
+def join():
+    account = dict(name="Ann", email="ann@example.com", password="a-long-password")
+    call("account/join", **account)
+    code = wait_for(lambda: re.search(r"mail: +(\w+-\w+-\w+)\n", open("server.log").read()))
+    call("account/join", code=code[1], **account)
+
+
+def fill_household():
+    call("households/start", name="Elm Street")
+    for _ in range(20):
+        call("invitations/create", guest_name="Bo")
+    expect_refusal("20 unused", "invitations/create", guest_name="Bo")
+
+    place_ids = [call("places/add", details={"name": f"Place {n:02}"}) for n in range(50)]
+    expect_refusal("50 places", "places/add", details={"name": "One too many"})
+
+    errand = dict(title="🛒" * 80, note="🛒" * 300, due="2027-03-01", repeat="weekly",
+                  place_ids=place_ids)
+    for _ in range(500):
+        call("errands/add", details=errand)
+    expect_refusal("500 errands", "errands/add", details=errand)
+    return place_ids
+
+
+def run(place_ids, errands):
+    for place_id in place_ids:
+        call("runs/set_stop", place_id=place_id, is_planned=True)
+    call("runs/claim_errands", seen=errands)
+    call("runs/move_stop", place_id=place_ids[0])
+    assert len(call("plan/mine")["stops"][0]["errands"]) == 500
+    for errand in errands:
+        call("runs/set_done", errand_id=errand["id"], is_done=True)
+    call("outings/finish", seen=call("outings/list")[0]["tally"])
+
+
+log = open("server.log", "w")
+server = subprocess.Popen([os.environ["PROGRAM"]], stdout=log, stderr=log,
+                          env={**os.environ, "SMTP": "log"})
+try:
+    wait_for(lambda: urllib.request.urlopen(f"{URL}/healthz"))
+    join()
+    place_ids = fill_household()
+    errands = [listed["errand"] for listed in call("plan/mine")["extra_stop"]["errands"]]
+    run(place_ids, errands)
+    history = call("history/recent")
+    assert len(history["errands"]) == 500 and not history["has_more"]
+
+    run(place_ids[:1], [call("errands/list")[0]["errand"]])
+    history = call("history/recent")
+    assert len(history["errands"]) == 500 and history["has_more"]
+    assert history["errands"][0]["id"].startswith(errands[0]["id"])
+    call("households/close")
+finally:
+    server.terminate()
+    server.wait()
