@@ -35,3 +35,24 @@ Errands and runs:
 - The suggested stop is the one that covers the most unclaimed errands that the planned stops
   don't. A tie goes to the earliest due date.
 - Nobody is sent to a stop that they're already making, or to one where there's nothing to do.
+
+## Other rules
+- A run starts when its first stop is ticked, and the household sees it from then on. Unticking the
+  last stop ends it.
+- Unticking a stop releases the errands that no other stop covers. It's refused if one of them has
+  been ticked off.
+- A tick can be taken back until the run ends. A ticked errand has to be unticked to be released.
+- "Claim all" claims every errand that it counted, or none if one has been taken or changed.
+- An errand that several of your stops cover is listed at the first of them.
+- With no stops ticked, the suggestion is the best place to start.
+- A due date may be in the past. "Today" and "overdue" go by the date on the reader's device.
+- A repeating errand comes back on the first day of its schedule that's after both its due date and
+  the day, in UTC, that its run ended. A monthly one that meets a shorter month moves to that
+  month's last day, and goes on from that date.
+- Two places can't share a name. A place can't be removed while an errand or a run lists it.
+- When someone leaves or is removed, their run ends. The errands that they added stay, and so does
+  their name in the history.
+- The organizer has to hand over before leaving, which withdraws all unused invitations. An
+  organizer who is alone, and not on a run, can close the household, which deletes all that's in it.
+- A household can have 50 places, 500 open errands and 20 unused invitations, counting expired ones.
+  The Done screen shows the latest 500 errands.
