@@ -1,5 +1,5 @@
 import test_tabs { css, open_tab }
-import server/scenarios { TestClient, anonymous, becomes_true }
+import server/scenarios { TestClient, anonymous, becomes_true, stored_rows }
 import ./account { join_by_form, joined }
 import ./errands { add_errand, open_titles }
 import ./invitations { housemate }
@@ -113,5 +113,7 @@ test "the last one left closes the household, which leaves the neighbors' alone"
     tab.click("Close the household")
     tab.click("Delete everything")
     expect tab.is_visible("Start the household") and open_titles(neighbor) == ["Tea"]
+    tables = ["households", "places", "errands", "history"]
+    expect tables.map(name => stored_rows(name).size) == [1, 1, 1, 0]
   })
 }

@@ -98,6 +98,22 @@ test "a runner ticks one errand off in the shop, and another on coming back" wit
   })
 }
 
+test "two people at the same stop each see their own share" with test_tabs {
+  play(() => {
+    Street { ann, bo, boots, library, shop, .. } = elm_street()
+    head_out(ann, library, ["Books"])
+    for id in [boots, copy shop] { head_out(ann, id, []) }
+    head_out(bo, shop, ["Milk"])
+    tick_off(bo, "Milk")
+    tab = ann.open_tab("/run")
+    expect tab.is_visible("0 of 1 done") and tab.is_visible("Done by Bo")
+    tab.click("Claim both")
+    tab.click("I'm back")
+    expect tab.texts(css("dialog li")) == ["Books", "Aspirin", "Bandages"]
+    expect tab.is_visible("0 done, 3 back on the list.")
+  })
+}
+
 test "a tick shows at once, and goes back if it can't be saved" with test_tabs {
   play(() => {
     Street { bo, shop, .. } = elm_street()
