@@ -51,14 +51,19 @@ fn Model.apply(edit self, person: Int, action: Action) -> Bool {
       true
     }
     :drop_stop(place) => @drop_stop(person, place)
-    :take_on(errand) =>
-      @is_on_the_way(person, errand) and @change(errand, :waiting, :claimed(person))
+    :take_on(errand) => @take_on(person, errand)
     :release(errand) =>
       @statuses[errand] != :waiting and @change(errand, :claimed(person), :waiting)
     :tick(errand) => @change(errand, :claimed(person), :ticked(person))
     :untick(errand) => @change(errand, :ticked(person), :claimed(person))
     :come_back => @come_back(person)
   }
+}
+
+// Claiming an errand that's already yours changes nothing, even if you've ticked it off.
+fn Model.take_on(edit self, person: Int, errand: Int) -> Bool {
+  if @statuses[errand] == :ticked(person) { return true }
+  @is_on_the_way(person, errand) and @change(errand, :waiting, :claimed(person))
 }
 
 fn Model.drop_stop(edit self, person: Int, place: Int) -> Bool {

@@ -49,11 +49,12 @@ test "only the runner ticks an errand off, and only they or the organizer end th
   })
 }
 
-test "a tick isn't lost by releasing its errand or dropping its stop" {
+test "a tick isn't lost by claiming its errand again, releasing it or dropping its stop" {
   play(() => {
     Street { bo, shop, .. } = elm_street()
     head_out(bo, shop, ["Bandages", "Milk"])
     tick_off(bo, "Milk")
+    head_out(bo, shop, ["Milk"])
     expect bo.send(Server.runs.release(listed(bo, "Milk").errand.id)) fails e
       and e.message.contains("Untick it")
     expect bo.send(Server.runs.set_stop(shop, false)) fails e and e.message.contains("“Milk”")
