@@ -48,7 +48,8 @@ Errands and runs:
 - A due date may be in the past. "Today" and "overdue" go by the date on the reader's device.
 - A repeating errand comes back on the first day of its schedule that's after both its due date and
   the day, in UTC, that its run ended. A monthly one that meets a shorter month moves to that
-  month's last day, and goes on from that date.
+  month's last day, and goes on from that date. The calendar ends on 9999-12-31, so an errand that
+  would come back later comes back on that day.
 - Two places can't share a name. A place can't be removed while an errand or a run lists it.
 - When someone leaves or is removed, their run ends. The errands that they added stay, and so does
   their name in the history.

@@ -58,7 +58,7 @@ pub fn end_run(edit db: State, me: Member, runner_id: Str, now: Moment) {
   for checked, key in keys {
     invariant every i in 0..checked { db.claims.row(keys[i])?.runner_id != runner_id }
     invariant run_proofs.claims_are_only_removed(db, old db)
-    invariant run_proofs.only_done_errands_changed(db, old db, me)
+    invariant run_proofs.only_done_errands_changed(db, old db, me, now)
     invariant run_proofs.only_done_errands_were_recorded(db, old db)
 
     held = db.claims.get(key) else continue
@@ -72,9 +72,7 @@ pub fn end_run(edit db: State, me: Member, runner_id: Str, now: Moment) {
 
 fn record_done(edit db: State, me: Member, key: RowKey, runner_id: Str, now: Moment) {
   proved require key.0 == me.household_id
-  claim if succeeds {
-    db.errands.row(key) is none or run_proofs.has_repeated(db, old db, me, key)
-  }
+  claim if succeeds { run_proofs.has_moved_on(db, old db, me, key, now) }
 
   (household_id, errand_id) = key
   errand = access.claimed_errand(db, me, key)

@@ -1,7 +1,7 @@
 import calls { ExportCall }
 import test_tabs { css }
 import server/scenarios { TestClient, becomes_true, kill, start, wait }
-import ./errands { listed, open_titles }
+import ./errands { ErrandDetails, listed, open_titles }
 import ./main { play }
 import ./runs { elm_street, head_out, Street, who_has_what }
 import ./history
@@ -74,6 +74,24 @@ test "a screen that's out of date can't end a run that has grown, or a later one
     wait(1m)
     head_out(bo, shop, ["Milk"])
     expect bo.send(stale) fails e and e.code == "changed_elsewhere"
+  })
+}
+
+test "a repeating errand isn't lost if it's due on the calendar's last day" {
+  play(() => {
+    Street { bo, shop, .. } = elm_street()
+    details = ErrandDetails {
+      title: "Someday",
+      due: repeats.last_day,
+      repeat: :weekly,
+      place_ids: [shop],
+    }
+
+    bo.send(Server.errands.add(details))
+    head_out(bo, shop, ["Someday"])
+    tick_off(bo, "Someday")
+    bo.send(ending(bo, "Bo"))
+    expect open_titles(bo).has("Someday") and listed(bo, "Someday").errand.details == details
   })
 }
 

@@ -3,17 +3,44 @@ import time { Date }
 
 pub type Repeat = once | weekly | every_two_weeks | monthly
 
-// Returns the first date on the errand's schedule that's after both `due` and `done_on`. So doing
-// it early doesn't move the schedule, and doing it late doesn't bring it back overdue.
-pub fn next_due(repeat: Repeat, due: Date, done_on: Date) -> Date? {
-  claim if result is some(next) { repeat != :once and next > due and next > done_on }
+// No Date is later than this one.
+pub const last_day = Date { year: 9999, month: 12, day: 31 }
 
-  match repeat {
-    :once => none
+// Whether `day` is on the errand's schedule, and is after both `due` and `done_on`.
+spec fn may_come_back_on(day: Date, repeat: Repeat, due: Date, done_on: Date) -> Bool {
+  days_apart = time.epoch_day(day) - time.epoch_day(due)
+  day > due and day > done_on and match repeat {
+    :once => false
+    :weekly => days_apart % 7 == 0
+    :every_two_weeks => days_apart % 14 == 0
+    :monthly => day.day == min(due.day, time.month_length(day.year, day.month))
+  }
+}
+
+// Doing an errand early doesn't move its schedule, and doing it late doesn't bring it back overdue.
+pub fn next_due(repeat: Repeat, due: Date, done_on: Date) -> Date? {
+  // An errand that repeats always comes back.
+  claim (result is none) == (repeat == :once)
+
+  // It does so on the first day that it may, or on the calendar's last day if there's no such day.
+  claim if result is some(next) {
+    may_come_back_on(next, repeat, due, done_on) or next == last_day
+  }
+
+  claim if result is some(next) {
+    every day: Date {
+      if may_come_back_on(day, repeat, due, done_on) { next <= day }
+    }
+  }
+
+  on_schedule = match repeat {
+    :once => return none
     :weekly => next_by_days(7, due, done_on)
     :every_two_weeks => next_by_days(14, due, done_on)
     :monthly => next_by_months(due, done_on)
   }
+
+  on_schedule else last_day
 }
 
 fn next_by_days(interval: Int, due: Date, done_on: Date) -> Date? {

@@ -16,6 +16,20 @@ test "a month that's too short gives its last day" {
   expect next(:monthly, "2027-01-31", "2027-01-31") == "2027-02-28"
 }
 
+test "an errand whose schedule runs off the calendar comes back on the last day" {
+  expect next(
+    each(Repeat.weekly, :every_two_weeks, :monthly),
+    each("9999-12-28", "9999-12-31"),
+    "2027-03-01",
+  ) == "9999-12-31"
+}
+
 test "an errand never comes back already due" (repeat: Repeat, due: Date, done_on: Date) {
-  if next_due(repeat, due, done_on) is some(day) { expect day > due and day > done_on }
+  if next_due(repeat, due, done_on) is some(day) {
+    if due == last_day or done_on == last_day {
+      expect day == last_day
+    } else {
+      expect day > due and day > done_on
+    }
+  }
 }

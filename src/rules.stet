@@ -2,7 +2,9 @@
 // State after it. `user_id` is whoever made the change, and `reader` opens their household's rows.
 //
 // They're `inline` so that the prover can follow them through the mutations' loops.
+import time
 import server/private_rows { Reader }
+import ./repeats
 import ./state { Errand, RowKey, State }
 
 // ## Households
@@ -176,19 +178,19 @@ pub inline fn ticks_become_history(before: State, after: State, at: Moment) -> B
     })
 }
 
-pub inline fn done_errands_move_on(before: State, after: State, reader: Reader) -> Bool {
+pub inline fn done_errands_move_on(before: State, after: State, reader: Reader, at: Moment) -> Bool {
   after.claims.all_changes(before.claims, (key, _, now) => {
     if now is not none or not is_ticked_off(before, key) { return true }
-    not after.errands.has(key) or has_come_around_again(before, after, key, reader)
+    done = errand_at(before, key, reader) else return false
+    if done.repeat == :once { return not after.errands.has(key) }
+    errand_at(after, key, reader) is some(next)
+      and next == Errand { ..done, due: next.due }
+      and next.due == repeats.next_due(done.repeat, done.due, time.date(at))
+      and (next.due > done.due or done.due == repeats.last_day)
   })
 }
 
-fn has_come_around_again(before: State, after: State, key: RowKey, reader: Reader) -> Bool {
-  (some(stored_before), some(stored_after)) =
-    (before.errands.get(key), after.errands.get(key)) else return false
-  stored_before.read(reader) is some(was)
-    and stored_after.read(reader) is some(now)
-    and was.repeat != :once
-    and now.due > was.due
-    and now == Errand { ..was, due: now.due }
+fn errand_at(db: State, key: RowKey, reader: Reader) -> Errand? {
+  stored = try db.errands.get(key)
+  copy try stored.read(reader)
 }

@@ -1,6 +1,8 @@
 // What stays true while a loop takes errands off a run. The proofs of `State.rules` need these
 // facts, and none of this ever runs. `was` is the State from before the loop.
+import time
 import ./access { Member }
+import ./repeats
 import ./state { Errand, HistoryKey, RowKey, State }
 
 pub spec fn is_covered(db: State, me: Member, key: RowKey, stops: [Text]) -> Bool {
@@ -13,10 +15,10 @@ pub spec fn claims_are_only_removed(db: State, was: State) -> Bool {
   }
 }
 
-pub spec fn only_done_errands_changed(db: State, was: State, me: Member) -> Bool {
+pub spec fn only_done_errands_changed(db: State, was: State, me: Member, now: Moment) -> Bool {
   every key: RowKey {
     if is_done(db, was, key) {
-      db.errands.row(key) is none or has_repeated(db, was, me, key)
+      has_moved_on(db, was, me, key, now)
     } else {
       identical(db.errands.row(key), was.errands.row(key))
     }
@@ -34,10 +36,10 @@ spec fn is_done(db: State, was: State, key: RowKey) -> Bool {
   was.claims.row(key) is some(held) and held.is_done and db.claims.row(key) is none
 }
 
-pub spec fn has_repeated(db: State, was: State, me: Member, key: RowKey) -> Bool {
-  me.errand_at(was, key) is some(previous)
-    and me.errand_at(db, key) is some(next)
-    and previous.repeat != :once
-    and next.due > previous.due
-    and identical(next, Errand { ..previous, due: next.due })
+pub spec fn has_moved_on(db: State, was: State, me: Member, key: RowKey, now: Moment) -> Bool {
+  done = me.errand_at(was, key) else return false
+  match repeats.next_due(done.repeat, done.due, time.date(now)) {
+    some(due) => identical(me.errand_at(db, key), some(Errand { ..done, due }))
+    none => db.errands.row(key) is none
+  }
 }

@@ -247,8 +247,8 @@ pub State is saved_state.Stored {
     proved require kept_history
 
     kept_moving_on = tx.keeps_rule(
-      "an errand that's done leaves the list, or else repeats at a later date",
-      rules.done_errands_move_on(before, after, reader),
+      "an errand that's done leaves the list, or if it repeats, comes back on its next date",
+      rules.done_errands_move_on(before, after, reader, tx.now),
     )
     proved require kept_moving_on
   }

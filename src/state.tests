@@ -2,7 +2,7 @@
 // would notice if a rule were weakened or removed.
 
 // Ann organizes the household "elm", where Bo, Cy and Ed live. Mal organizes "oak". Bo and Cy are
-// both going to Boots, and Cy has claimed two of the three errands there, and ticked one off.
+// both going to Boots, and Cy has claimed three of the four errands there, and ticked two off.
 fn sample_state() -> State {
   var db = State {}
   db.households.insert("elm", Household { name: "Elm Street", organizer_id: "ann" })
@@ -21,6 +21,8 @@ fn sample_state() -> State {
   db.claims.insert(("elm", "held"), Claim { runner_id: "cy" })
   db.errands.insert(("elm", "ticked"), errand_by("bo"))
   db.claims.insert(("elm", "ticked"), Claim { runner_id: "cy", is_done: true })
+  db.errands.insert(("elm", "weekly"), weekly_errand(day: 1))
+  db.claims.insert(("elm", "weekly"), Claim { runner_id: "cy", is_done: true })
   db
 }
 
@@ -149,8 +151,10 @@ test "an errand isn't edited or deleted while it's on a run" {
   expect broken_by("bo", db => db.errands.put(("elm", "held"), errand_by("bo", "lloyds"))) == rule
 }
 
+fn opened(stored: Private<Errand>) -> Errand { stored.read(private_rows.read_as("elm")) else never }
+
 fn record_as_done(edit db: State, id: Str) {
-  errand = errand_by("bo").read(private_rows.read_as("elm")) else never
+  errand = opened(db.errands.get(("elm", id)) else never)
   db.history.put(("elm", Moment.epoch(), id), Private("elm", DoneErrand {
     errand,
     runner_id: "cy",
@@ -173,7 +177,30 @@ test "just what was ticked off is recorded as done" {
   }) == rule
 }
 
-test "an errand that's done leaves the list, or else repeats at a later date" {
-  expect broken_by("cy", db => record_as_done(edit db, "ticked"))
-    == "an errand that's done leaves the list, or else repeats at a later date"
+// `day` is in January 1970. These tests' changes are made on the first.
+fn weekly_errand(day: time.Day, note: Note = "") -> Private<Errand> {
+  due = time.Date { year: 1970, month: 1, day }
+  Private("elm", Errand { ..opened(errand_by("bo")), due, note, repeat: :weekly })
+}
+
+// Cy records the errand as done, and leaves `next` in its place on the list.
+fn broken_by_doing(id: Str, next: Private<Errand>?) -> Text? {
+  broken_by("cy", db => {
+    record_as_done(edit db, id)
+    if next is some(row) {
+      db.errands.put(("elm", id), row)
+    } else {
+      db.errands.remove(("elm", id))
+    }
+  })
+}
+
+test "an errand that's done leaves the list, or if it repeats, comes back on its next date" {
+  rule = "an errand that's done leaves the list, or if it repeats, comes back on its next date"
+  expect broken_by_doing("ticked", none) is none
+  expect broken_by_doing("ticked", errand_by("bo")) == rule
+  expect broken_by_doing("weekly", weekly_errand(day: 8)) is none
+  expect broken_by_doing("weekly", none) == rule
+  expect broken_by_doing("weekly", weekly_errand(day: each(1, 2, 15))) == rule
+  expect broken_by_doing("weekly", weekly_errand(day: 8, note: "A crate")) == rule
 }
