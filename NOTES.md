@@ -50,6 +50,8 @@ Errands and runs:
   the day, in UTC, that its run ended. A monthly one that meets a shorter month moves to that
   month's last day, and goes on from that date. The calendar ends on 9999-12-31, so an errand that
   would come back later comes back on that day.
+- A run can't end while that would give an errand two records at the same moment, which takes a
+  clock that has been set back. The runner is asked to try again in a minute.
 - Two places can't share a name. A place can't be removed while an errand or a run lists it.
 - When someone leaves or is removed, their run ends. The errands that they added stay, and so does
   their name in the history.

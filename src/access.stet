@@ -165,3 +165,11 @@ pub spec fn Member.errand_at(self, db: State, key: RowKey) -> Errand? {
     none
   }
 }
+
+pub spec fn Member.record_at(self, db: State, key: HistoryKey) -> DoneErrand? {
+  if db.history.row(key) is some(stored) and stored.read(@reader) is some(saved) {
+    some(saved)
+  } else {
+    none
+  }
+}

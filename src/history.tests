@@ -1,7 +1,7 @@
 import calls { Seen }
 import test_tabs { css }
-import server/scenarios { wait }
-import ./errands { day, listed, open_titles }
+import server/scenarios { TestClient, move_clock, wait }
+import ./errands { day, ErrandDetails, listed, open_titles }
 import ./main { play }
 import ./outings { ending, tick_off }
 import ./places { place_named }
@@ -44,4 +44,31 @@ test "a run is recorded once, even if the server crashes or its disk fails as it
     expect ann.send(Server.history.recent()).errands.map(done => done.title) == ["Aspirin"]
     expect open_titles(ann) == ["Bandages", "Milk", "Books"] and who_has_what(ann).is_empty()
   })
+}
+
+// The store's clock stands still while the machine's catches up, so both runs end at one moment.
+test "doing an errand again doesn't replace its record, even if the clock has been set back" {
+  play(() => {
+    Street { bo, shop, .. } = elm_street()
+    bo.send(Server.errands.add(ErrandDetails {
+      title: "Bread",
+      due: day(0),
+      repeat: :weekly,
+      place_ids: [shop],
+    }))
+
+    move_clock(-50s)
+    fetch_bread(bo, shop)
+    expect fetch_bread(bo, shop) fails e and e.message.contains("Try again in a minute.")
+
+    wait(1m)
+    bo.send(ending(bo, "Bo"))
+    expect bo.send(Server.history.recent()).errands.map(done => done.title) == ["Bread", "Bread"]
+  })
+}
+
+fn fetch_bread(bo: TestClient, shop: Str) {
+  head_out(bo, shop, ["Bread"])
+  tick_off(bo, "Bread")
+  bo.send(ending(bo, "Bo"))
 }

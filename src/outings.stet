@@ -59,7 +59,7 @@ pub fn end_run(edit db: State, me: Member, runner_id: Str, now: Moment) {
     invariant every i in 0..checked { db.claims.row(keys[i])?.runner_id != runner_id }
     invariant run_proofs.claims_are_only_removed(db, old db)
     invariant run_proofs.only_done_errands_changed(db, old db, me, now)
-    invariant run_proofs.only_done_errands_were_recorded(db, old db)
+    invariant run_proofs.just_done_errands_were_recorded(db, old db, me, now)
 
     held = db.claims.get(key) else continue
     if held.runner_id != runner_id { continue }
@@ -73,11 +73,19 @@ pub fn end_run(edit db: State, me: Member, runner_id: Str, now: Moment) {
 fn record_done(edit db: State, me: Member, key: RowKey, runner_id: Str, now: Moment) {
   proved require key.0 == me.household_id
   claim if succeeds { run_proofs.has_moved_on(db, old db, me, key, now) }
+  claim if succeeds { run_proofs.is_recorded(db, old db, me, key, runner_id, now) }
 
   (household_id, errand_id) = key
   errand = access.claimed_errand(db, me, key)
-  record = Private(household_id, DoneErrand { errand, runner_id })
-  db.history.put((household_id, now, errand_id), record)
+  history_key = (household_id, now, errand_id)
+
+  // Two runs can end at the same moment, since time stands still while a clock that was set back
+  // catches up.
+  if db.history.has(history_key) {
+    fail calls.invalid("“{errand.title}” was only just recorded as done. Try again in a minute.")
+  }
+
+  db.history.insert(history_key, Private(household_id, DoneErrand { errand, runner_id }))
   match repeats.next_due(errand.repeat, errand.due, time.date(now)) {
     some(due) => db.errands.put(key, Private(household_id, Errand { ..errand, due }))
     none => db.errands.remove(key)

@@ -167,18 +167,41 @@ fn is_ticked_off(db: State, errand_key: RowKey) -> Bool {
   db.claims.get(errand_key) is some(held) and held.is_done
 }
 
-pub inline fn ticks_become_history(before: State, after: State, at: Moment) -> Bool {
+pub inline fn ticks_become_history(
+  before: State,
+  after: State,
+  reader: Reader,
+  at: Moment,
+) -> Bool {
   after.claims.all_changes(before.claims, (key, _, now) => {
-    now is not none or not is_ticked_off(before, key) or after.history.has((key.0, at, key.1))
+    now is not none
+      or not is_ticked_off(before, key)
+      or (after.history.has((key.0, at, key.1)) and not before.history.has((key.0, at, key.1)))
   })
     and after.history.all_changes(before.history, (key, _, now) => {
-      if now is none { return not after.households.has(key.0) }
+      stored = now else return true
       errand_key = (key.0, key.2)
-      is_ticked_off(before, errand_key) and not after.claims.has(errand_key)
+      key.1 == at
+        and is_ticked_off(before, errand_key)
+        and not after.claims.has(errand_key)
+        and stored.read(reader) is some(record)
+        and record.errand == errand_at(before, errand_key, reader)
+        and record.runner_id == before.claims.get(errand_key)?.runner_id
     })
 }
 
-pub inline fn done_errands_move_on(before: State, after: State, reader: Reader, at: Moment) -> Bool {
+pub inline fn history_is_kept(before: State, after: State) -> Bool {
+  after.history.all_changes(before.history, (key, was, now) => {
+    was is none or (now is none and not after.households.has(key.0))
+  })
+}
+
+pub inline fn done_errands_move_on(
+  before: State,
+  after: State,
+  reader: Reader,
+  at: Moment,
+) -> Bool {
   after.claims.all_changes(before.claims, (key, _, now) => {
     if now is not none or not is_ticked_off(before, key) { return true }
     done = errand_at(before, key, reader) else return false

@@ -25,11 +25,35 @@ pub spec fn only_done_errands_changed(db: State, was: State, me: Member, now: Mo
   }
 }
 
-pub spec fn only_done_errands_were_recorded(db: State, was: State) -> Bool {
+pub spec fn just_done_errands_were_recorded(
+  db: State,
+  was: State,
+  me: Member,
+  now: Moment,
+) -> Bool {
   every key: HistoryKey {
-    identical(db.history.row(key), was.history.row(key))
-      or (db.history.row(key) is not none and is_done(db, was, (key.0, key.2)))
+    (key.1 == now and is_done(db, was, (key.0, key.2)))
+      or identical(db.history.row(key), was.history.row(key))
   }
+    and every key: RowKey {
+      if is_done(db, was, key) and was.claims.row(key) is some(held) {
+        is_recorded(db, was, me, key, held.runner_id, now)
+      }
+    }
+}
+
+pub spec fn is_recorded(
+  db: State,
+  was: State,
+  me: Member,
+  key: RowKey,
+  runner_id: Str,
+  now: Moment,
+) -> Bool {
+  was.history.row((key.0, now, key.1)) is none
+    and me.record_at(db, (key.0, now, key.1)) is some(record)
+    and identical(some(record.errand), me.errand_at(was, key))
+    and record.runner_id == runner_id
 }
 
 spec fn is_done(db: State, was: State, key: RowKey) -> Bool {

@@ -241,10 +241,16 @@ pub State is saved_state.Stored {
     proved require kept_fixed
 
     kept_history = tx.keeps_rule(
-      "just what was ticked off is recorded as done",
-      rules.ticks_become_history(before, after, tx.now),
+      "a record of what was done stays as it is until the household closes",
+      rules.history_is_kept(before, after),
     )
     proved require kept_history
+
+    kept_recording = tx.keeps_rule(
+      "just what was ticked off is recorded as done, with its runner and the time",
+      rules.ticks_become_history(before, after, reader, tx.now),
+    )
+    proved require kept_recording
 
     kept_moving_on = tx.keeps_rule(
       "an errand that's done leaves the list, or if it repeats, comes back on its next date",

@@ -23,6 +23,7 @@ fn sample_state() -> State {
   db.claims.insert(("elm", "ticked"), Claim { runner_id: "cy", is_done: true })
   db.errands.insert(("elm", "weekly"), weekly_errand(day: 1))
   db.claims.insert(("elm", "weekly"), Claim { runner_id: "cy", is_done: true })
+  db.history.insert(last_week, record_of(errand_by("bo")))
   db
 }
 
@@ -153,22 +154,38 @@ test "an errand isn't edited or deleted while it's on a run" {
 
 fn opened(stored: Private<Errand>) -> Errand { stored.read(private_rows.read_as("elm")) else never }
 
-fn record_as_done(edit db: State, id: Str) {
-  errand = opened(db.errands.get(("elm", id)) else never)
-  db.history.put(("elm", Moment.epoch(), id), Private("elm", DoneErrand {
-    errand,
-    runner_id: "cy",
-  }))
+fn record_of(errand: Private<Errand>, runner_id: Str = "cy") -> Private<DoneErrand> {
+  Private("elm", DoneErrand { errand: opened(errand), runner_id })
+}
 
+fn record_as_done(edit db: State, id: Str) {
+  db.history.put(("elm", Moment.epoch(), id), record_of(db.errands.get(("elm", id)) else never))
   db.claims.remove(("elm", id))
 }
 
-test "just what was ticked off is recorded as done" {
-  rule = "just what was ticked off is recorded as done"
-  expect broken_by("cy", db => {
+const last_week: HistoryKey = ("elm", Moment.epoch() - 24h * 7, "weekly")
+
+test "a record of what was done stays as it is until the household closes" {
+  rule = "a record of what was done stays as it is until the household closes"
+  expect broken_by("ann", db => db.history.remove(last_week)) == rule
+  expect broken_by("cy", db => db.history.put(last_week, record_of(errand_by("cy")))) == rule
+}
+
+// Ann takes the errand that Cy ticked off from the run and the list, and saves this record of it.
+fn broken_by_recording(record: Private<DoneErrand>, at: Moment = Moment.epoch()) -> Text? {
+  broken_by("ann", db => {
     record_as_done(edit db, "ticked")
     db.errands.remove(("elm", "ticked"))
-  }) is none
+    db.history.put(("elm", at, "ticked"), record)
+  })
+}
+
+test "just what was ticked off is recorded as done, with its runner and the time" {
+  rule = "just what was ticked off is recorded as done, with its runner and the time"
+  expect broken_by_recording(record_of(errand_by("bo"))) is none
+  expect broken_by_recording(record_of(errand_by("bo"), runner_id: "ann")) == rule
+  expect broken_by_recording(record_of(errand_by("bo", "lloyds"))) == rule
+  expect broken_by_recording(record_of(errand_by("bo")), at: Moment.epoch() + 1h) == rule
 
   expect broken_by("cy", db => record_as_done(edit db, "held")) == rule
   expect broken_by("cy", db => {
