@@ -27,6 +27,7 @@ Errands and runs:
 
 - Every errand has a due date and at least one place, and its places are on the household's list.
 - An errand is on only one person's run at a time. Nobody can take it from them.
+- A run has at least one stop. Its stops are on the household's list, and none comes twice.
 - You claim errands only for yourself, and only those that one of your stops covers.
 - Nobody can edit or delete an errand while it's on a run.
 - Only the person who claimed an errand can tick it off. Only they or the organizer can release it.

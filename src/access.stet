@@ -3,6 +3,7 @@
 import calls
 import server/backend { User }
 import server/private_rows { Private, Reader }
+import server/store { Table }
 import ./state {
   Claim, DoneErrand, Errand, HistoryKey, Household, Invitation, Place, RowKey, Run, State,
 }
@@ -35,6 +36,19 @@ pub fn Member.key(self, id: Str) -> RowKey { (@household_id, id) }
 
 fn Member.open<T: Copy + Owned>(self, stored: Private<T>) -> T {
   stored.read(@reader) else panic("a row is saved under the household that owns it")
+}
+
+// A household's rows, in the order of their keys.
+pub spec fn rows_of<V: Copy + Owned>(table: Table<RowKey, V>, household_id: Str) -> [(RowKey, V)] {
+  table.entries().filter(row => row.0.0 == household_id)
+}
+
+fn Member.own_rows<V: Copy + Owned>(self, table: Table<RowKey, V>) -> List<(RowKey, V)> {
+  claim identical(result, rows_of(table, @household_id))
+
+  rows = table.all().under(@household_id).to_list()
+  proof same_members_sorted(rows, rows_of(table, @household_id), (a, b) => a.0 < b.0)
+  rows
 }
 
 // `task` finishes the sentence "Only the organizer can…".
@@ -75,7 +89,7 @@ pub fn open_invitation(db: State, id: Str, now: Moment) -> Invitation {
 // ## Places
 
 pub fn places(db: State, me: Member) -> List<(Text, Place)> {
-  db.places.all().under(me.household_id).map(row => (row.key().1, me.open(row.value())))
+  me.own_rows(db.places).map(((key, stored)) => (key.1, me.open(stored)))
 }
 
 pub fn place(db: State, me: Member, id: Str) -> Place {
@@ -85,7 +99,7 @@ pub fn place(db: State, me: Member, id: Str) -> Place {
 // ## Errands
 
 pub fn errands(db: State, me: Member) -> List<(Text, Errand)> {
-  db.errands.all().under(me.household_id).to_list().map(((key, stored)) => (key.1, me.open(stored)))
+  me.own_rows(db.errands).map(((key, stored)) => (key.1, me.open(stored)))
 }
 
 pub fn errand(db: State, me: Member, id: Str) -> Errand {
@@ -123,7 +137,7 @@ pub fn newest_done(db: State, me: Member, count: Int) -> List<(HistoryKey, DoneE
 
 // By runner.
 pub fn runs(db: State, me: Member) -> List<(Text, Run)> {
-  db.runs.all().under(me.household_id).map(row => (row.key().1, row.value()))
+  me.own_rows(db.runs).map(((key, run)) => (key.1, run))
 }
 
 pub fn own_run(db: State, me: Member) -> Run? { db.runs.get(me.key(me.id)) }

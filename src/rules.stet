@@ -5,7 +5,7 @@
 import time
 import server/private_rows { Reader }
 import ./repeats
-import ./state { Errand, RowKey, State }
+import ./state { Errand, RowKey, Run, State }
 
 // ## Households
 
@@ -114,6 +114,32 @@ pub inline fn errand_places_are_listed(before: State, after: State, reader: Read
 }
 
 // ## Runs
+
+// This could be broken by saving a run, or by removing a place.
+pub inline fn stops_are_listed(before: State, after: State) -> Bool {
+  after.runs.all_changes(before.runs, (key, _, now) => {
+    run = now else return true
+    has_listed_stops(after, key.0, run)
+  })
+    and after.places.all_changes(before.places, (key, _, now) => {
+      now is not none or after.runs.all().under(key.0).values().all(run => not run.stops.has(key.1))
+    })
+}
+
+// What `stops_are_listed` keeps true of all runs, and not just of those that a change touches.
+pub spec fn all_stops_are_listed(db: State) -> Bool {
+  every key: RowKey {
+    if db.runs.row(key) is some(run) { has_listed_stops(db, key.0, run) }
+  }
+}
+
+fn has_listed_stops(db: State, household_id: Str, run: Run) -> Bool {
+  not run.stops.is_empty()
+    and run.stops.all(id => db.places.has((household_id, id)))
+    and every i in 0..run.stops.size {
+      every j in 0..i { run.stops[i] != run.stops[j] }
+    }
+}
 
 pub inline fn claims_never_change_hands(before: State, after: State) -> Bool {
   after.claims.all_changes(before.claims, (_, was, now) => {

@@ -257,5 +257,25 @@ pub State is saved_state.Stored {
       rules.done_errands_move_on(before, after, reader, tx.now),
     )
     proved require kept_moving_on
+
+    // No mutation is ever stopped by the guard in `invariants`.
+    if not tx.skips_proof {
+      proved require if rules.all_stops_are_listed(before) { rules.all_stops_are_listed(after) }
+    }
+  }
+
+  // This runs after every change too, and on all the saved rows when a new release starts. So a
+  // proof can rely on it for any row.
+  fn invariants(before: State, after: State, edit checks: saved_state.Checks) {
+    checks.guard_rule(
+      "a run has stops, which are on the household's list, and none of them twice",
+      rules.stops_are_listed(before, after),
+    )
+
+    proved require if rules.all_stops_are_listed(before) and checks.have_passed() {
+      rules.all_stops_are_listed(after)
+    }
   }
 }
+
+pub proof fn a_new_server_has_no_unlisted_stops() { claim rules.all_stops_are_listed(State {}) }

@@ -14,10 +14,11 @@ fn sample_state() -> State {
   db.memberships.insert("mal", Membership { household_id: "oak" })
   db.invitations.insert("open", invitation_lasting(1h))
   db.invitations.insert("expired", invitation_lasting(0s))
-  for id in ["boots", "lloyds", "unused"] { db.places.insert(("elm", id), pharmacy()) }
+  for id in ["boots", "lloyds", "park", "unused"] { db.places.insert(("elm", id), pharmacy()) }
   db.errands.insert(("elm", "free"), errand_by("bo"))
   db.errands.insert(("elm", "held"), errand_by("bo"))
-  for id in ["bo", "cy"] { db.runs.insert(("elm", id), run_to("boots")) }
+  send_bo_to(edit db, ["boots", "park"])
+  db.runs.insert(("elm", "cy"), run_to("boots"))
   db.claims.insert(("elm", "held"), Claim { runner_id: "cy" })
   db.errands.insert(("elm", "ticked"), errand_by("bo"))
   db.claims.insert(("elm", "ticked"), Claim { runner_id: "cy", is_done: true })
@@ -120,6 +121,19 @@ test "an errand's places are on the household's list" {
 }
 
 fn run_to(place_id: Str) -> Run { Run { stops: [place_id], started: Moment.epoch() } }
+
+fn send_bo_to(edit db: State, stops: List<Text>) {
+  db.runs.put(("elm", "bo"), Run { stops, started: Moment.epoch() })
+}
+
+test "a run has stops, which are on the household's list, and none of them twice" {
+  rule = "a run has stops, which are on the household's list, and none of them twice"
+  expect broken_by("bo", db => send_bo_to(edit db, ["lloyds", "boots"])) is none
+  expect broken_by("bo", db => send_bo_to(edit db, [])) == rule
+  expect broken_by("bo", db => send_bo_to(edit db, ["boots", "moon"])) == rule
+  expect broken_by("bo", db => send_bo_to(edit db, ["boots", "lloyds", "boots"])) == rule
+  expect broken_by("ann", db => db.places.remove(("elm", "park"))) == rule
+}
 
 test "nobody takes an errand from someone else's run" {
   expect broken_by("bo", db => db.claims.put(("elm", "held"), Claim { runner_id: "bo" }))
