@@ -40,6 +40,18 @@ fn Member.open<T: Copy + Owned>(self, stored: Private<T>) -> T {
 
 // A household's rows, in the order of their keys.
 pub spec fn rows_of<V: Copy + Owned>(table: Table<RowKey, V>, household_id: Str) -> [(RowKey, V)] {
+  claim every (key, value) in result {
+    key.0 == household_id and identical(table.row(key), some(value))
+  }
+
+  claim every id: Text {
+    if table.row((household_id, id)) is not none {
+      any row in result { row.0 == (household_id, id) }
+    }
+  }
+
+  claim result.strictly_sorted((a, b) => a.0 < b.0)
+
   table.entries().filter(row => row.0.0 == household_id)
 }
 

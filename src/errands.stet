@@ -4,8 +4,10 @@ import time
 import server/backend { Tx, User }
 import server/private_rows { Private }
 import ./access { Member }
+import ./plan_proofs
 import ./repeats { Repeat }
 import ./state { Note, PlaceIds, State, Title }
+import ./suggestion { Need }
 
 pub data ErrandDetails {
   title: Title,
@@ -33,14 +35,28 @@ pub fn shown(id: Str, saved: state.Errand) -> Errand {
 
 // The soonest due come first, and those that share a day are in the order that they were added.
 pub fn by_due_date(db: State, me: Member) -> List<ListedErrand> {
-  access.errands(db, me)
-    .map(((id, saved)) => ListedErrand {
-      errand: shown(id, saved),
-      author: db.name_of(saved.author_id),
-      runner: runner_of(db, me, id),
-      may_change: access.refusal_to_change(db, me, id, saved) is none,
-    })
-    .sorted_by(listed => listed.errand.details.due)
+  // It has each of the household's errands once, with its date, its places and whether it's
+  // claimed.
+  spec needs = plan_proofs.saved_needs(db, me.household_id)
+  claim is_permutation(result.map(as_need), needs)
+
+  var open = access.errands(db, me).map(((id, saved)) => ListedErrand {
+    errand: shown(id, saved),
+    author: db.name_of(saved.author_id),
+    runner: runner_of(db, me, id),
+    may_change: access.refusal_to_change(db, me, id, saved) is none,
+  })
+
+  spec unsorted = open
+  prove identical(unsorted.map(as_need), needs)
+  open.sort_by(listed => listed.errand.details.due)
+  proof permutation_map(open, unsorted, as_need)
+  open
+}
+
+pub fn as_need(listed: ListedErrand) -> Need {
+  Errand { id, details } = listed.errand
+  Need { id, due: details.due, place_ids: details.place_ids, is_claimed: listed.runner is not none }
 }
 
 fn runner_of(db: State, me: Member, errand_id: Str) -> Runner? {

@@ -2,8 +2,10 @@
 // consider.
 import server/backend { User }
 import ./access
-import ./errands { ListedErrand }
+import ./errands { as_need, ListedErrand }
 import ./places { Place }
+import ./plan_proofs { ids_at, is_route, is_suggestion }
+import ./rules
 import ./state { State }
 import ./suggestion { covers, Need }
 
@@ -16,10 +18,49 @@ pub data Stop { place: Place, errands: List<ListedErrand> }
 pub data Plan { choices: List<Choice>, stops: List<Stop>, extra_stop: Stop? }
 
 export query mine(user: User, db: State) -> Plan {
+  spec household_id = db.memberships.row(user.id)?.household_id else ""
+  spec planned = db.runs.row((household_id, user.id))?.stops else []
+  spec place_ids = plan_proofs.saved_place_ids(db, household_id)
+  spec needs = plan_proofs.saved_needs(db, household_id)
+
+  claim succeeds == (db.memberships.row(user.id) is not none)
+
+  // The route and the suggestion follow from the caller's own stops and the household's saved rows.
+  claim if succeeds { is_route(result.stops, planned, needs) }
+  claim if succeeds { is_suggestion(result.extra_stop, place_ids, planned, needs) }
+
+  // No errand that's on the way is left out or shown twice, and none is shown that isn't.
+  claim if succeeds {
+    every need in needs {
+      result.stops.sum(stop => ids_at(stop).count_of(need.id))
+        == if planned.any(id => need.place_ids.has(id)) { 1 } else { 0 }
+    }
+  }
+
+  // Nobody is sent where they're already going, or for nothing.
+  claim if succeeds and result.extra_stop is some(extra) {
+    not planned.has(extra.place.id) and not extra.errands.is_empty()
+  }
+
+  // `with_id` never panics on rows that the store can hold.
+  claim before with_id(among, id) {
+    if rules.all_stops_are_listed(db) { among.any(place => place.id == id) }
+  }
+
   me = access.member(db, user)
   (all_places, open) = (places.by_name(db, me), errands.by_due_date(db, me))
   stop_ids = access.own_run(db, me)?.stops else []
-  Plan {
+  spec sorted_ids = all_places.map(place => place.id)
+  prove is_permutation(sorted_ids, place_ids)
+  prove if rules.all_stops_are_listed(db) {
+    every id in stop_ids { place_ids.has(id) }
+  }
+
+  prove if rules.all_stops_are_listed(db) {
+    every id in stop_ids { sorted_ids.has(id) }
+  }
+
+  plan = Plan {
     choices: all_places.map(place => Choice {
       place,
       is_planned: stop_ids.has(place.id),
@@ -28,34 +69,66 @@ export query mine(user: User, db: State) -> Plan {
     stops: route(stop_ids, all_places, open),
     extra_stop: extra_stop(stop_ids, all_places, open),
   }
+
+  spec sorted = open.map(as_need)
+  proof plan_proofs.route_ignores_order(plan.stops, planned, sorted, needs)
+  proof plan_proofs.route_has_each_once(plan.stops, planned, needs)
+  proof plan_proofs.suggestion_ignores_order(
+    plan.extra_stop, planned, sorted_ids, sorted, place_ids, needs,
+  )
+  plan
 }
 
 fn route(stop_ids: [Text], all_places: [Place], open: [ListedErrand]) -> List<Stop> {
-  var stops = List<Stop>()
-  for position, id in stop_ids {
-    here = open.filter(listed => {
-      place_ids = listed.errand.details.place_ids
-      place_ids.has(id) and not covers(stop_ids[..position], place_ids)
-    })
+  claim is_route(result, stop_ids, open.map(as_need))
 
-    stops.push(Stop { place: with_id(all_places, id), errands: here })
-  }
+  List.filled_by(stop_ids.size, position => stop_at(position, stop_ids, all_places, open))
+}
 
-  stops
+fn stop_at(position: Int, stop_ids: [Text], all_places: [Place], open: [ListedErrand]) -> Stop {
+  require 0 <= position < stop_ids.size
+  claim plan_proofs.is_stop_at(result, position, stop_ids, open.map(as_need))
+
+  id = stop_ids[position]
+  here = open.filter(listed => {
+    place_ids = listed.errand.details.place_ids
+    place_ids.has(id) and not covers(stop_ids[..position], place_ids)
+  })
+
+  prove identical(
+    here,
+    open.filter(listed => plan_proofs.is_first_stop_for(as_need(listed), position, stop_ids)),
+  )
+  prove identical(
+    here.map(as_need),
+    open.map(as_need).filter(need => plan_proofs.is_first_stop_for(need, position, stop_ids)),
+  )
+  prove here.map(as_need).map(need => need.id) == here.map(listed => listed.errand.id)
+  Stop { place: with_id(all_places, id), errands: here }
 }
 
 fn extra_stop(stop_ids: [Text], all_places: [Place], open: [ListedErrand]) -> Stop? {
+  spec needs = open.map(as_need)
+  proved require needs.all_distinct(need => need.id)
+  claim is_suggestion(result, all_places.map(place => place.id), stop_ids, needs)
+
   best =
     try suggestion.best_extra_stop(all_places.map(place => place.id), stop_ids, open.map(as_need))
-  Stop {
-    place: with_id(all_places, best.place_id),
-    errands: open.filter(listed => best.errand_ids.has(listed.errand.id)),
+  added = open.filter(listed => best.errand_ids.has(listed.errand.id))
+  prove every need in needs {
+    best.errand_ids.has(need.id) == suggestion.would_add(best.place_id, stop_ids, need)
   }
-}
 
-fn as_need(listed: ListedErrand) -> Need {
-  errands.Errand { id, details } = listed.errand
-  Need { id, due: details.due, place_ids: details.place_ids, is_claimed: listed.runner is not none }
+  prove identical(
+    added,
+    open.filter(listed => suggestion.would_add(best.place_id, stop_ids, as_need(listed))),
+  )
+  prove identical(
+    added.map(as_need),
+    needs.filter(need => suggestion.would_add(best.place_id, stop_ids, need)),
+  )
+  prove added.map(as_need).map(need => need.id) == added.map(listed => listed.errand.id)
+  Stop { place: with_id(all_places, best.place_id), errands: added }
 }
 
 fn with_id(all_places: [Place], id: Str) -> Place {

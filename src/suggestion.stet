@@ -16,13 +16,13 @@ pub fn covers(stops: [Text], place_ids: [Text]) -> Bool {
 
 // The brief's words, for the claims: an unclaimed errand that this place covers, and that the
 // planned stops don't.
-spec fn would_add(place_id: Str, stops: [Text], need: Need) -> Bool {
+pub spec fn would_add(place_id: Str, stops: [Text], need: Need) -> Bool {
   not need.is_claimed
     and need.place_ids.has(place_id)
     and every stop in stops { not need.place_ids.has(stop) }
 }
 
-spec fn gain(place_id: Str, stops: [Text], needs: [Need]) -> Int {
+pub spec fn gain(place_id: Str, stops: [Text], needs: [Need]) -> Int {
   needs.count(need => would_add(place_id, stops, need))
 }
 

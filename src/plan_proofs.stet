@@ -1,0 +1,167 @@
+// The words that the claims of `plan.mine` are written in. They read the saved rows directly, and
+// call none of the code that gathers a plan, so that a slip there can't change them too.
+import server/private_rows { Private }
+import ./access { rows_of }
+import ./plan { Stop }
+import ./state { Errand, RowKey, State }
+import ./suggestion { gain, Need, would_add }
+
+pub spec fn saved_place_ids(db: State, household_id: Str) -> [Text] {
+  claim every id: Text {
+    result.has(id) == (db.places.row((household_id, id)) is not none)
+  }
+
+  rows_of(db.places, household_id).map(row => row.0.1)
+}
+
+pub spec fn saved_needs(db: State, household_id: Str) -> [Need] {
+  claim result.all_distinct(need => need.id)
+
+  prove rows_of(db.errands, household_id).strictly_sorted((a, b) => a.0 < b.0)
+  prove rows_of(db.errands, household_id).all_distinct(row => row.0)
+  prove rows_of(db.errands, household_id).all_distinct(row => row.0.1)
+
+  rows_of(db.errands, household_id).map(row => saved_need(db, row.0, row.1))
+}
+
+pub spec fn saved_need(db: State, key: RowKey, stored: Private<Errand>) -> Need {
+  errand = stored.read(private_rows.read_as(stored.owner)) else never
+  Need {
+    id: key.1,
+    due: errand.due,
+    place_ids: errand.place_ids,
+    is_claimed: db.claims.row(key) is not none,
+  }
+}
+
+pub spec fn ids_at(stop: Stop) -> [Text] { stop.errands.map(listed => listed.errand.id) }
+
+pub spec fn is_first_stop_for(need: Need, position: Int, stop_ids: [Text]) -> Bool {
+  0 <= position < stop_ids.size
+    and need.place_ids.has(stop_ids[position])
+    and every earlier in stop_ids[..position] { not need.place_ids.has(earlier) }
+}
+
+// The stops are in order, and each has just the errands for which it's the first.
+pub spec fn is_route(route: [Stop], stop_ids: [Text], needs: [Need]) -> Bool {
+  route.size == stop_ids.size and every i, stop in route { is_stop_at(stop, i, stop_ids, needs) }
+}
+
+pub spec fn is_stop_at(stop: Stop, position: Int, stop_ids: [Text], needs: [Need]) -> Bool {
+  here = needs.filter(need => is_first_stop_for(need, position, stop_ids))
+  stop.place.id == stop_ids.get(position)
+    and is_permutation(ids_at(stop), here.map(need => need.id))
+}
+
+// There's a suggestion whenever some place would add anything.
+pub spec fn is_suggestion(
+  extra: Stop?,
+  place_ids: [Text],
+  stop_ids: [Text],
+  needs: [Need],
+) -> Bool {
+  match extra {
+    some(stop) => is_best_stop(stop, place_ids, stop_ids, needs)
+    none => every id in place_ids { gain(id, stop_ids, needs) == 0 }
+  }
+}
+
+// It's a listed place, which is shown with just the errands that it would add. No place would add
+// more, and none that would add as many has one that's due sooner.
+spec fn is_best_stop(extra: Stop, place_ids: [Text], stop_ids: [Text], needs: [Need]) -> Bool {
+  best = extra.place.id
+  place_ids.has(best)
+    and is_permutation(
+      ids_at(extra),
+      needs.filter(need => would_add(best, stop_ids, need)).map(need => need.id),
+    )
+    and every id in place_ids { gain(id, stop_ids, needs) <= gain(best, stop_ids, needs) }
+    and any first in needs {
+      would_add(best, stop_ids, first) and every id in place_ids {
+        if gain(id, stop_ids, needs) == gain(best, stop_ids, needs) {
+          every need in needs {
+            if would_add(id, stop_ids, need) { first.due <= need.due }
+          }
+        }
+      }
+    }
+}
+
+// ## Lemmas
+
+pub proof fn route_ignores_order(route: [Stop], stop_ids: [Text], sorted: [Need], needs: [Need]) {
+  require is_permutation(sorted, needs), is_route(route, stop_ids, sorted)
+  claim is_route(route, stop_ids, needs)
+
+  prove every i, stop in route { is_stop_at(stop, i, stop_ids, needs) } by {
+    ids_ignore_order(ids_at(stop), sorted, needs, need => is_first_stop_for(need, i, stop_ids))
+  }
+}
+
+proof fn ids_ignore_order(ids: [Text], sorted: [Need], needs: [Need], is_wanted: fn(Need) -> Bool) {
+  require is_permutation(sorted, needs)
+  require is_permutation(ids, sorted.filter(is_wanted).map(need => need.id))
+  claim is_permutation(ids, needs.filter(is_wanted).map(need => need.id))
+
+  permutation_filter(sorted, needs, is_wanted)
+  permutation_map(sorted.filter(is_wanted), needs.filter(is_wanted), need => need.id)
+}
+
+pub proof fn route_has_each_once(route: [Stop], stop_ids: [Text], needs: [Need]) {
+  require needs.all_distinct(need => need.id), is_route(route, stop_ids, needs)
+  claim every need in needs {
+    route.sum(stop => ids_at(stop).count_of(need.id))
+      == if stop_ids.any(id => need.place_ids.has(id)) { 1 } else { 0 }
+  } by {
+    start_has_it_once(route, stop_ids, needs, need, route.size)
+  }
+}
+
+proof fn start_has_it_once(route: [Stop], stop_ids: [Text], needs: [Need], need: Need, size: Int) {
+  require needs.all_distinct(it => it.id), is_route(route, stop_ids, needs)
+  require needs.has(need), 0 <= size <= route.size
+  claim route[..size].sum(stop => ids_at(stop).count_of(need.id))
+    == if stop_ids[..size].any(id => need.place_ids.has(id)) { 1 } else { 0 }
+
+  if size > 0 {
+    start_has_it_once(route, stop_ids, needs, need, size - 1)
+    listed_once(
+      ids_at(route[size - 1]),
+      needs,
+      need,
+      it => is_first_stop_for(it, size - 1, stop_ids),
+    )
+  }
+}
+
+proof fn listed_once(ids: [Text], needs: [Need], need: Need, is_wanted: fn(Need) -> Bool) {
+  require needs.all_distinct(it => it.id), needs.has(need)
+  require is_permutation(ids, needs.filter(is_wanted).map(it => it.id))
+  claim ids.count_of(need.id) == if is_wanted(need) { 1 } else { 0 }
+
+  spec wanted = needs.filter(is_wanted).map(it => it.id)
+  prove wanted.all_distinct(id => id)
+  prove wanted.has(need.id) == is_wanted(need)
+  permutation_count_of(ids, wanted, need.id)
+}
+
+pub proof fn suggestion_ignores_order(
+  extra: Stop?,
+  stop_ids: [Text],
+  sorted_ids: [Text],
+  sorted: [Need],
+  place_ids: [Text],
+  needs: [Need],
+) {
+  require is_permutation(sorted_ids, place_ids), is_permutation(sorted, needs)
+  require is_suggestion(extra, sorted_ids, stop_ids, sorted)
+  claim is_suggestion(extra, place_ids, stop_ids, needs)
+
+  prove every id: Text { gain(id, stop_ids, sorted) == gain(id, stop_ids, needs) }
+
+  permutation_has_same_items(sorted, needs)
+  permutation_has_same_items(sorted_ids, place_ids)
+  if extra is some(stop) {
+    ids_ignore_order(ids_at(stop), sorted, needs, need => would_add(stop.place.id, stop_ids, need))
+  }
+}
