@@ -77,6 +77,12 @@ pub fn household(db: State, me: Member) -> Household {
 }
 
 pub fn member_ids(db: State, me: Member) -> List<Text> {
+  claim every id: Text {
+    result.has(id) == (db.memberships.row(id)?.household_id == me.household_id)
+  }
+
+  claim result.strictly_sorted((a, b) => a < b)
+
   db.memberships.all_with_key(it => it.household, me.household_id).keys()
 }
 
@@ -88,8 +94,16 @@ pub fn check_is_housemate(db: State, me: Member, person_id: Str) {
 
 // By id. Only the organizer sees any.
 pub fn invitations(db: State, me: Member) -> List<(Text, Invitation)> {
+  claim identical(result, if me.is_organizer { invitations_of(db, me.household_id) } else { [] })
+
   if not me.is_organizer { return [] }
-  db.invitations.all_with_key(it => it.household, me.household_id).to_list()
+  rows = db.invitations.all_with_key(it => it.household, me.household_id).to_list()
+  proof same_members_sorted(rows, invitations_of(db, me.household_id), (a, b) => a.0 < b.0)
+  rows
+}
+
+pub spec fn invitations_of(db: State, household_id: Str) -> [(Text, Invitation)] {
+  db.invitations.entries().filter(row => row.1.household_id == household_id)
 }
 
 // Whoever has an invitation's link may see it and use it, until it expires.
@@ -138,11 +152,29 @@ pub fn errand_to_change(db: State, me: Member, id: Str) -> Errand {
 }
 
 pub fn newest_done(db: State, me: Member, count: Int) -> List<(HistoryKey, DoneErrand)> {
-  db.history.all()
-    .under(me.household_id)
-    .reversed()
-    .limit(count)
-    .map(row => (row.key(), me.open(row.value())))
+  proved require 0 <= count <= 1_000_000
+  claim result.size == min(count, db.history.count_in(:under(me.household_id)))
+  claim are_newest(result.map(row => row.0), db, me.household_id)
+  claim every (key, record) in result { identical(me.record_at(db, key), some(record)) }
+
+  rows = db.history.all().under(me.household_id).reversed().limit(count).to_list()
+  prove are_newest(rows.map(row => row.0), db, me.household_id)
+  records = rows.map(((key, stored)) => (key, me.open(stored)))
+  prove records.map(row => row.0) == rows.map(row => row.0)
+  records
+}
+
+// Whether `keys` go back through the household's history from its end, and skip nothing.
+pub spec fn are_newest(keys: [HistoryKey], db: State, household_id: Str) -> Bool {
+  keys.strictly_sorted((a, b) => a > b)
+    and every key in keys { key.0 == household_id and db.history.row(key) is not none }
+    and every key in keys {
+      every later: HistoryKey {
+        if later.0 == household_id and later > key and db.history.row(later) is not none {
+          keys.has(later)
+        }
+      }
+    }
 }
 
 // ## Runs
@@ -161,6 +193,11 @@ pub fn claim_on(db: State, me: Member, errand_id: Str) -> Claim? {
 pub fn own_claim(db: State, me: Member, errand_id: Str) -> Claim {
   if claim_on(db, me, errand_id) is some(held) and held.runner_id == me.id { return held }
   fail calls.forbidden("That errand isn't on your run.")
+}
+
+// By errand.
+pub fn claims(db: State, me: Member) -> List<(Text, Claim)> {
+  me.own_rows(db.claims).map(((key, held)) => (key.1, held))
 }
 
 // The keys of all of the household's errands that are on a run.

@@ -40,18 +40,21 @@ pub fn by_due_date(db: State, me: Member) -> List<ListedErrand> {
   spec needs = plan_proofs.saved_needs(db, me.household_id)
   claim is_permutation(result.map(as_need), needs)
 
-  var open = access.errands(db, me).map(((id, saved)) => ListedErrand {
+  unsorted = oldest_first(db, me)
+  spec before = unsorted
+  prove identical(unsorted.map(as_need), needs)
+  sorted = unsorted.sorted_by(listed => listed.errand.details.due)
+  proof permutation_map(sorted, before, as_need)
+  sorted
+}
+
+pub fn oldest_first(db: State, me: Member) -> List<ListedErrand> {
+  access.errands(db, me).map(((id, saved)) => ListedErrand {
     errand: shown(id, saved),
     author: db.name_of(saved.author_id),
     runner: runner_of(db, me, id),
     may_change: access.refusal_to_change(db, me, id, saved) is none,
   })
-
-  spec unsorted = open
-  prove identical(unsorted.map(as_need), needs)
-  open.sort_by(listed => listed.errand.details.due)
-  proof permutation_map(open, unsorted, as_need)
-  open
 }
 
 pub fn as_need(listed: ListedErrand) -> Need {

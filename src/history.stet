@@ -19,7 +19,7 @@ pub PastErrand is fields.Fields
 // `has_more` says that there are older errands than these.
 pub data History { errands: List<PastErrand>, has_more: Bool }
 
-const max_shown = 500
+pub const max_shown = 500
 
 export query recent(user: User, db: State) -> History {
   me = access.member(db, user)

@@ -91,4 +91,4 @@ export mutation accept(user: User, edit db: State, edit tx: Tx, code: Text) {
   })
 }
 
-fn id_for(code: Str) -> Text { codec.hex(sha256.sha256(code)) }
+pub fn id_for(code: Str) -> Text { codec.hex(sha256.sha256(code)) }

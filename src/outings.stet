@@ -35,14 +35,13 @@ export query list(user: User, db: State) -> List<Outing> {
 }
 
 fn tally_of(db: State, me: Member, runner_id: Str, run: Run) -> Tally {
-  var tally = Tally { runner_id, started: run.started }
-  for (_, id) in access.claimed_keys(db, me) {
-    if access.claim_on(db, me, id) is some(held) and held.runner_id == runner_id {
-      if held.is_done { tally.done_ids.push(id) } else { tally.undone_ids.push(id) }
-    }
+  theirs = access.claims(db, me).filter(((_, held)) => held.runner_id == runner_id)
+  Tally {
+    runner_id,
+    started: run.started,
+    done_ids: theirs.filter(((_, held)) => held.is_done).map(((id, _)) => id),
+    undone_ids: theirs.filter(((_, held)) => not held.is_done).map(((id, _)) => id),
   }
-
-  tally
 }
 
 export mutation finish(user: User, edit db: State, edit tx: Tx, seen: Seen<Tally>) {
