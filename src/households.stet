@@ -98,5 +98,22 @@ export mutation close(user: User, edit db: State) {
 }
 
 fn withdraw_invitations(edit db: State, me: Member) {
-  for (id, _) in access.invitations(db, me) { db.invitations.remove(id) }
+  claim every id: Text {
+    if me.is_organizer and (old db).invitations.row(id)?.household_id == me.household_id {
+      db.invitations.row(id) is none
+    } else {
+      identical(db.invitations.row(id), (old db).invitations.row(id))
+    }
+  }
+
+  unused = access.invitations(db, me)
+  for withdrawn, (id, _) in unused {
+    invariant every i in 0..withdrawn { db.invitations.row(unused[i].0) is none }
+    invariant every other: Text {
+      (me.is_organizer and (old db).invitations.row(other)?.household_id == me.household_id)
+        or identical(db.invitations.row(other), (old db).invitations.row(other))
+    }
+
+    db.invitations.remove(id)
+  }
 }

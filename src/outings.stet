@@ -56,7 +56,7 @@ pub fn end_run(edit db: State, me: Member, runner_id: Str, now: Moment) {
   keys = access.claimed_keys(db, me)
   for checked, key in keys {
     invariant every i in 0..checked { db.claims.row(keys[i])?.runner_id != runner_id }
-    invariant run_proofs.claims_are_only_removed(db, old db)
+    invariant run_proofs.claims_are_only_removed(db, old db, me)
     invariant run_proofs.only_done_errands_changed(db, old db, me, now)
     invariant run_proofs.just_done_errands_were_recorded(db, old db, me, now)
 

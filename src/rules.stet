@@ -67,6 +67,43 @@ pub inline fn leaving_is_allowed(before: State, after: State, user_id: Str) -> B
   })
 }
 
+pub inline fn invitations_last_a_week(
+  before: State,
+  after: State,
+  user_id: Str,
+  at: Moment,
+) -> Bool {
+  after.invitations.all_changes(before.invitations, (id, was, now) => {
+    if now is some(invitation) { return invitation.expires == at + 168h }
+    gone = was else return true
+    before.is_organizer(user_id, gone.household_id)
+      or after.memberships.get(user_id)?.invitation_id == id
+  })
+}
+
+pub inline fn closing_leaves_nothing(before: State, after: State) -> Bool {
+  after.households.all_changes(before.households, (id, _, now) => {
+    now is not none
+      or (after.places.count_under(id) == 0
+        and after.errands.count_under(id) == 0
+        and after.runs.count_under(id) == 0
+        and after.claims.count_under(id) == 0
+        and after.history.count_under(id) == 0
+        and after.memberships.all_with_key(it => it.household, id).keys().is_empty()
+        and after.invitations.all_with_key(it => it.household, id).keys().is_empty())
+  })
+}
+
+// The other rules each say who may make one kind of change. This holds whatever they allow.
+pub inline fn outsiders_change_nothing(before: State, after: State, user_id: Str) -> Bool {
+  own = before.memberships.get(user_id)?.household_id
+  after.places.all_changes(before.places, (key, _, _) => key.0 == own)
+    and after.errands.all_changes(before.errands, (key, _, _) => key.0 == own)
+    and after.runs.all_changes(before.runs, (key, _, _) => key.0 == own)
+    and after.claims.all_changes(before.claims, (key, _, _) => key.0 == own)
+    and after.history.all_changes(before.history, (key, _, _) => key.0 == own)
+}
+
 // ## Places
 
 pub inline fn organizer_keeps_places(before: State, after: State, user_id: Str) -> Bool {

@@ -9,9 +9,10 @@ pub spec fn is_covered(db: State, me: Member, key: RowKey, stops: [Text]) -> Boo
   me.errand_at(db, key) is some(errand) and stops.any(stop => errand.place_ids.has(stop))
 }
 
-pub spec fn claims_are_only_removed(db: State, was: State) -> Bool {
+pub spec fn claims_are_only_removed(db: State, was: State, me: Member) -> Bool {
   every key: RowKey {
-    db.claims.row(key) is none or identical(db.claims.row(key), was.claims.row(key))
+    (db.claims.row(key) is none and key.0 == me.household_id)
+      or identical(db.claims.row(key), was.claims.row(key))
   }
 }
 

@@ -41,7 +41,7 @@ fn save(edit db: State, me: Member, run: Run) {
         or run_proofs.is_covered(db, me, keys[i], run.stops)
     }
 
-    invariant run_proofs.claims_are_only_removed(db, old db)
+    invariant run_proofs.claims_are_only_removed(db, old db, me)
 
     held = db.claims.get(key) else continue
     if held.runner_id != me.id { continue }

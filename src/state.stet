@@ -198,6 +198,18 @@ pub State is saved_state.Stored {
     )
     proved require kept_leaving
 
+    kept_week = tx.keeps_rule(
+      "an invitation lasts a week, unless it's used or the organizer withdraws it",
+      rules.invitations_last_a_week(before, after, tx.user_id, tx.now),
+    )
+    proved require kept_week
+
+    kept_closing = tx.keeps_rule(
+      "a household that's closed leaves nothing behind",
+      rules.closing_leaves_nothing(before, after),
+    )
+    proved require kept_closing
+
     kept_places = tx.keeps_rule(
       "only the organizer changes the list of places",
       rules.organizer_keeps_places(before, after, tx.user_id),
@@ -257,6 +269,12 @@ pub State is saved_state.Stored {
       rules.done_errands_move_on(before, after, reader, tx.now),
     )
     proved require kept_moving_on
+
+    kept_apart = tx.keeps_rule(
+      "nobody outside a household changes its places, errands, runs or history",
+      rules.outsiders_change_nothing(before, after, tx.user_id),
+    )
+    proved require kept_apart
 
     // No mutation is ever stopped by the guard in `invariants`.
     if not tx.skips_proof {

@@ -61,8 +61,8 @@ test "a household's organizer is one of its members" {
 }
 
 test "only the organizer invites people" {
-  expect broken_by("ann", db => db.invitations.put("new", invitation_lasting(1h))) is none
-  expect broken_by(each("bo", "mal"), db => db.invitations.put("new", invitation_lasting(1h)))
+  expect broken_by("ann", db => db.invitations.put("new", invitation_lasting(168h))) is none
+  expect broken_by(each("bo", "mal"), db => db.invitations.put("new", invitation_lasting(168h)))
     == "only the organizer invites people"
 }
 
@@ -86,6 +86,37 @@ test "only the organizer removes someone else, and nobody leaves with a run unde
   expect broken_by(each("ann", "ed"), db => db.memberships.remove("ed")) is none
   expect broken_by(each("bo", "mal"), db => db.memberships.remove("ed")) == rule
   expect broken_by("bo", db => db.memberships.remove("bo")) == rule
+}
+
+test "an invitation lasts a week, unless it's used or the organizer withdraws it" {
+  rule = "an invitation lasts a week, unless it's used or the organizer withdraws it"
+  too_short_or_long = invitation_lasting(each(167h, 169h))
+  expect broken_by("ann", db => db.invitations.put("new", too_short_or_long)) == rule
+  expect broken_by("ann", db => db.invitations.remove("open")) is none
+  expect broken_by(each("bo", "mal"), db => db.invitations.remove("open")) == rule
+}
+
+fn close_elm(edit db: State, forgotten: Str) {
+  if forgotten != "places" { _ = db.places.remove_range(:under("elm")) }
+  if forgotten != "errands" { _ = db.errands.remove_range(:under("elm")) }
+  if forgotten != "runs" { _ = db.runs.remove_range(:under("elm")) }
+  if forgotten != "claims" { _ = db.claims.remove_range(:under("elm")) }
+  if forgotten != "history" { _ = db.history.remove_range(:under("elm")) }
+  if forgotten != "ed" { db.memberships.remove("ed") }
+  if forgotten != "invitation" { db.invitations.remove("open") }
+  for id in ["ann", "bo", "cy"] { db.memberships.remove(id) }
+  db.invitations.remove("expired")
+  db.households.remove("elm")
+}
+
+test "a household that's closed leaves nothing behind" {
+  forgotten = each("nothing", "places", "errands", "runs", "claims", "history", "ed", "invitation")
+  before = sample_state()
+  var after = copy before
+  close_elm(edit after, forgotten)
+  expect rules.closing_leaves_nothing(before, after) == (forgotten == "nothing")
+  expect broken_by("ann", db => db.households.remove("elm"))
+    == "a household that's closed leaves nothing behind"
 }
 
 fn pharmacy() -> Private<Place> {
@@ -234,4 +265,20 @@ test "an errand that's done leaves the list, or if it repeats, comes back on its
   expect broken_by_doing("weekly", none) == rule
   expect broken_by_doing("weekly", weekly_errand(day: each(1, 2, 15))) == rule
   expect broken_by_doing("weekly", weekly_errand(day: 8, note: "A crate")) == rule
+}
+
+// Other rules would stop most of these first, so this tries the one rule alone.
+test "nobody outside a household changes its places, errands, runs or history" {
+  before = sample_state()
+  var after = copy before
+  match each("places", "errands", "runs", "claims", "history") {
+    "places" => after.places.remove(("elm", "unused"))
+    "errands" => after.errands.remove(("elm", "free"))
+    "runs" => after.runs.remove(("elm", "bo"))
+    "claims" => after.claims.remove(("elm", "held"))
+    else => after.history.remove(last_week)
+  }
+
+  expect rules.outsiders_change_nothing(before, after, "ann")
+  expect not rules.outsiders_change_nothing(before, after, each("mal", "di", ""))
 }
