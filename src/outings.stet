@@ -45,6 +45,14 @@ fn tally_of(db: State, me: Member, runner_id: Str, run: Run) -> Tally {
 }
 
 export mutation finish(user: User, edit db: State, edit tx: Tx, seen: Seen<Tally>) {
+  // It ends the run that was asked for, and touches nobody else's.
+  claim if succeeds {
+    run_proofs.key_for(old db, user.id, seen.value.runner_id) is some(key)
+      and db.runs.row(key) is none
+      and db.runs.differs_only_at((old db).runs, key)
+      and run_proofs.kept_others_claims(db, old db, seen.value.runner_id)
+  }
+
   me = access.member(db, user)
   runner_id = seen.value.runner_id
   seen.check_unchanged(tally_of(db, me, runner_id, access.run_to_end(db, me, runner_id)))
@@ -57,6 +65,7 @@ pub fn end_run(edit db: State, me: Member, runner_id: Str, now: Moment) {
   for checked, key in keys {
     invariant every i in 0..checked { db.claims.row(keys[i])?.runner_id != runner_id }
     invariant run_proofs.claims_are_only_removed(db, old db, me)
+    invariant run_proofs.kept_others_claims(db, old db, runner_id)
     invariant run_proofs.only_done_errands_changed(db, old db, me, now)
     invariant run_proofs.just_done_errands_were_recorded(db, old db, me, now)
 

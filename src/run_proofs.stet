@@ -1,9 +1,20 @@
-// What stays true while a loop takes errands off a run. The proofs of `State.rules` need these
-// facts, and none of this ever runs. `was` is the State from before the loop.
+// The words that the claims about runs are written in. Most say what stays true while a loop takes
+// errands off a run, and there `was` is the State from before the loop. None of this ever runs.
 import time
 import ./access { Member }
 import ./repeats
 import ./state { Errand, HistoryKey, RowKey, State }
+
+// The key that `id` has in this person's household.
+pub spec fn key_for(db: State, user_id: Str, id: Str) -> RowKey? {
+  membership = try db.memberships.row(user_id)
+  (membership.household_id, id)
+}
+
+pub spec fn stops_of(db: State, user_id: Str) -> [Text] {
+  key = key_for(db, user_id, user_id) else return []
+  db.runs.row(key)?.stops else []
+}
 
 pub spec fn is_covered(db: State, me: Member, key: RowKey, stops: [Text]) -> Bool {
   me.errand_at(db, key) is some(errand) and stops.any(stop => errand.place_ids.has(stop))
@@ -13,6 +24,22 @@ pub spec fn claims_are_only_removed(db: State, was: State, me: Member) -> Bool {
   every key: RowKey {
     (db.claims.row(key) is none and key.0 == me.household_id)
       or identical(db.claims.row(key), was.claims.row(key))
+  }
+}
+
+pub spec fn kept_covered_claims(db: State, was: State, me: Member, stops: [Text]) -> Bool {
+  every key: RowKey {
+    if was.claims.row(key)?.runner_id != me.id or is_covered(was, me, key, stops) {
+      identical(db.claims.row(key), was.claims.row(key))
+    }
+  }
+}
+
+pub spec fn kept_others_claims(db: State, was: State, runner_id: Str) -> Bool {
+  every key: RowKey {
+    if was.claims.row(key)?.runner_id != runner_id {
+      identical(db.claims.row(key), was.claims.row(key))
+    }
   }
 }
 

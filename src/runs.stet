@@ -4,7 +4,7 @@ import server/backend { Tx, User }
 import ../share/stop_order
 import ./access { Member }
 import ./errands { Errand }
-import ./run_proofs
+import ./run_proofs { key_for, stops_of }
 import ./state { Claim, RowKey, Run, State }
 import ./suggestion { covers }
 
@@ -16,6 +16,13 @@ export mutation set_stop(
   place_id: Text,
   is_planned: Bool,
 ) {
+  claim if succeeds {
+    every id: Text {
+      stops_of(db, user.id).has(id)
+        == if id == place_id { is_planned } else { stops_of(old db, user.id).has(id) }
+    }
+  }
+
   me = access.member(db, user)
   _ = access.place(db, me, place_id)
   var run = access.own_run(db, me) else Run { stops: [], started: tx.now }
@@ -34,6 +41,9 @@ export mutation move_stop(user: User, edit db: State, place_id: Text, before_id:
 }
 
 fn save(edit db: State, me: Member, run: Run) {
+  // It releases nobody else's errands, and none that's still on the way.
+  claim run_proofs.kept_covered_claims(db, old db, me, run.stops)
+
   keys = access.claimed_keys(db, me)
   for checked, key in keys {
     invariant every i in 0..checked {
@@ -42,6 +52,7 @@ fn save(edit db: State, me: Member, run: Run) {
     }
 
     invariant run_proofs.claims_are_only_removed(db, old db, me)
+    invariant run_proofs.kept_covered_claims(db, old db, me, run.stops)
 
     held = db.claims.get(key) else continue
     if held.runner_id != me.id { continue }
@@ -87,6 +98,13 @@ fn claim_one(edit db: State, me: Member, errand_id: Str) {
 }
 
 export mutation release(user: User, edit db: State, errand_id: Text) {
+  claim if key_for(old db, user.id, errand_id) is some(key)
+      and (old db).claims.row(key) == Claim { runner_id: user.id, is_done: false } {
+    succeeds and db.claims.row(key) is none
+  } else {
+    fails
+  }
+
   me = access.member(db, user)
   if access.own_claim(db, me, errand_id).is_done {
     fail calls.invalid("You've ticked that errand off. Untick it if it still needs doing.")
@@ -97,6 +115,13 @@ export mutation release(user: User, edit db: State, errand_id: Text) {
 
 // A tick can be taken back until the run ends.
 export mutation set_done(user: User, edit db: State, errand_id: Text, is_done: Bool) {
+  claim if key_for(old db, user.id, errand_id) is some(key)
+      and (old db).claims.row(key)?.runner_id == user.id {
+    succeeds and db.claims.row(key) == Claim { runner_id: user.id, is_done }
+  } else {
+    fails
+  }
+
   me = access.member(db, user)
   db.claims.put(me.key(errand_id), Claim { ..access.own_claim(db, me, errand_id), is_done })
 }
