@@ -1,161 +1,243 @@
-// Three people take generated steps on the real server, and on a plain model of the brief. After
-// each step, the two have to agree on whether it was refused, and on all that its taker then sees.
-import calls { Seen }
-import server/scenarios { TestClient }
-import ./errands { Errand, ListedErrand }
+// Three people take generated steps on the real server, and on the model in plain_household.tests.
+// After each request, the two have to agree on whether it was refused, and on what its sender sees.
+import calls { Edit, Seen }
+import time
+import server/scenarios { Reply, TestClient, kill, start, wait }
+import ./errands { day, Errand, ErrandDetails, ListedErrand }
 import ./history
 import ./main { play }
-import ./outings
+import ./outings { Tally }
+import ./households { id_of }
+import ./plain_household { Entry, Job, Model, names, Person, Place, Request, Screens, Stop, Trip }
 import ./plan
+import ./repeats { Repeat }
 import ./runs { elm_street }
 
-type Person = Int where 0 <= it < 3
-type Index = Int where 0 <= it < 4
+with scenarios
+
+// ## The server and the model, side by side
+
+data Twins {
+  model: Model = Model {},
+  clients: List<TestClient>,
+  person_ids: List<Text>,
+  place_ids: List<Text>,
+
+  // Each of the model's errands, as the server last listed it.
+  last_seen: Map<Text, Errand> = Map(),
+}
+
+fn new_twins() -> Twins {
+  street = elm_street()
+  clients: List<TestClient> = [copy street.ann, copy street.bo, copy street.cy]
+  var twins = Twins {
+    person_ids: clients.map(client => id_of(client)),
+    clients,
+    place_ids: [street.boots, street.library, street.lloyds, street.shop],
+  }
+
+  twins.compare(0)
+  twins
+}
+
+// Returns whether the request was accepted.
+fn Twins.ask(edit self, person: Person, request: Request) -> Bool {
+  status = @post(@clients[person], request).status()
+  is_accepted = @model.accepts(person, request)
+  expect if is_accepted { status == 200 } else { 400 <= status < 500 }
+  @compare(person)
+  is_accepted
+}
+
+fn Twins.post(self, client: TestClient, request: Request) -> Reply {
+  client.post_call(match request {
+    :add(job) => Server.errands.add(@details(job))
+    :change(errand, job) => {
+      Errand { id, details } = @errand(errand)
+      return client.post_call(Server.errands.update(id, Edit.of(details, @details(job))))
+    }
+    :delete(errand) => Server.errands.delete(Seen.of(@errand(errand)))
+    :set_stop(place, is_planned) => Server.runs.set_stop(@place_ids[place], is_planned)
+    :move_stop(place, before) =>
+      Server.runs.move_stop(@place_ids[place], before.map(it => @place_ids[it]))
+    :take_on(wanted) => Server.runs.claim_errands(Seen.of(wanted.map(errand => @errand(errand))))
+    :release(errand) => Server.runs.release(@errand(errand).id)
+    :set_done(errand, is_done) => Server.runs.set_done(@errand(errand).id, is_done)
+    :end_run(runner) => Server.outings.finish(Seen.of(@tally(runner)))
+  })
+}
+
+fn Twins.errand(self, errand: Int) -> Errand { @last_seen[@model.errands[errand].job.title] }
+
+fn Twins.details(self, job: Job) -> ErrandDetails {
+  Job { title, due, places, repeat } = job
+  ErrandDetails { title, due, repeat, place_ids: places.map(place => @place_ids[place]) }
+}
+
+fn Twins.tally(self, runner: Person) -> Tally {
+  out = @clients[@model.organizer].send(Server.outings.list())
+  out.first_where(outing => outing.runner == names[runner])?.tally
+    else Tally { runner_id: @person_ids[runner], started: Moment.epoch() }
+}
+
+fn Twins.compare(edit self, person: Person) {
+  client = @clients[person]
+  (open, my_plan) = (client.send(Server.errands.list()), client.send(Server.plan.mine()))
+  shown = Screens {
+    errands: open.map(listed => @as_entry(listed)),
+    changeable: titles(open.filter(listed => listed.may_change)),
+    waiting_by_place: my_plan.choices.map(choice => choice.waiting),
+    route: my_plan.stops.map(stop => @as_stop(stop)),
+    extra_stop: my_plan.extra_stop.map(stop => @as_stop(stop)),
+    trips: client.send(Server.outings.list())
+      .map(outing => @as_trip(outing))
+      .sorted_by(trip => trip.runner),
+    history: client.send(Server.history.recent()).errands
+      .map(done => "{done.title} for {done.author} by {done.runner} on {time.date(done.done_at)}"),
+  }
+
+  expect shown == @model.screens(person)
+  for listed in open { @last_seen[listed.errand.details.title] = listed.errand }
+}
+
+fn named(name: Str) -> Person { names.find(name) else never }
+
+fn titles(open: [ListedErrand]) -> List<Text> { open.map(it => "{it.errand.details.title}") }
+
+fn Twins.place(self, id: Str) -> Place { @place_ids.find(id) else never }
+
+fn Twins.as_entry(self, listed: ListedErrand) -> Entry {
+  ErrandDetails { title, due, repeat, place_ids, .. } = listed.errand.details
+  Entry {
+    job: Job { title, due, repeat, places: place_ids.map(id => @place(id)) },
+    author: named(listed.author),
+    status: match listed.runner {
+      none => :waiting
+      some(runner) if runner.has_done_it => :ticked(named(runner.name))
+      some(runner) => :claimed(named(runner.name))
+    },
+  }
+}
+
+fn Twins.as_stop(self, stop: plan.Stop) -> Stop {
+  Stop { place: @place(stop.place.id), titles: titles(stop.errands) }
+}
+
+fn Twins.as_trip(self, outing: outings.Outing) -> Trip {
+  Trip {
+    runner: named(outing.runner),
+    stops: outing.stop_ids.map(id => @place(id)),
+    done: outing.tally.done_ids.size,
+    undone: outing.tally.undone_ids.size,
+    may_end: outing.may_end,
+  }
+}
+
+// ## Generated steps
+
+// There are few dates, so that they often tie. The first and last end a long month.
+table Due  | days: Int {
+  long_ago | -29
+  today    | 0
+  soon     | 3
+  later    | 30
+}
+
+data Wish { due: Due, place: Place, other_place: Place, repeat: Repeat }
+
+// Counts back from the newest errand, and wraps around.
+type Pick = Int where 0 <= it < 8
 
 type Action =
-  | plan_stop(Index)
-  | drop_stop(Index)
-  | take_on(Index)
-  | release(Index)
-  | tick(Index)
-  | untick(Index)
+  | add(Wish)
+  | change(Pick, Wish)
+  | delete(Pick)
+  | set_stop(Place, Bool)
+  | move_stop(Place, Place?)
+  | take_on(Pick, Pick?)
+  | take_on_all
+  | release(Pick)
+  | set_done(Pick, Bool)
+  | fetch(Pick)
   | come_back
+  | end_run(Person)
+  | sleep
+  | crash
 
-// These are Elm Street's people, its places by name, and its errands by due date.
-const names: List<Text> = ["Ann", "Bo", "Cy"]
-const place_names: List<Text> = ["Boots", "Library", "Lloyds", "Shop"]
-const places_of_errand: List<List<Int>> = [[0, 2], [0, 2, 3], [3], [1]]
-
-type Status = waiting | claimed(Int) | ticked(Int) | done
-
-data Model {
-  stops: List<List<Int>> = [[], [], []],
-  statuses: List<Status> = List.filled(4, Status.waiting),
+fn Wish.as_job(self, title: Str) -> Job {
+  places: List<Place> = if @place == @other_place { [@place] } else { [@place, @other_place] }
+  Job { title, due: day(@due.days), places, repeat: @repeat }
 }
 
-fn Model.is_on_the_way(self, person: Int, errand: Int) -> Bool {
-  places_of_errand[errand].any(place => @stops[person].has(place))
-}
+fn picked(model: Model, pick: Pick) -> Int { model.errands.size - 1 - pick % model.errands.size }
 
-fn Model.change(edit self, errand: Int, from: Status, to: Status) -> Bool {
-  if @statuses[errand] != from and @statuses[errand] != to { return false }
-  @statuses[errand] = to
-  true
-}
-
-// Returns false if the step is refused.
-fn Model.apply(edit self, person: Int, action: Action) -> Bool {
+fn requests(model: Model, person: Person, action: Action) -> List<Request> {
   match action {
-    :plan_stop(place) => {
-      @stops[person].push(place)
-      true
+    :add(wish) => [:add(wish.as_job("Errand {model.errands.size}"))]
+    :change(pick, wish) => {
+      errand = picked(model, pick)
+      [:change(errand, wish.as_job(model.errands[errand].job.title))]
     }
-    :drop_stop(place) => @drop_stop(person, place)
-    :take_on(errand) => @take_on(person, errand)
-    :release(errand) =>
-      @statuses[errand] != :waiting and @change(errand, :claimed(person), :waiting)
-    :tick(errand) => @change(errand, :claimed(person), :ticked(person))
-    :untick(errand) => @change(errand, :ticked(person), :claimed(person))
-    :come_back => @come_back(person)
-  }
-}
+    :delete(pick) => [:delete(picked(model, pick))]
+    :set_stop(place, is_planned) => [:set_stop(place, is_planned)]
+    :move_stop(place, before) => [:move_stop(place, before)]
+    :take_on(pick, none) => [:take_on([picked(model, pick)])]
+    :take_on(pick, some(other)) => [:take_on([picked(model, pick), picked(model, other)])]
+    :take_on_all => {
+      var wanted = List<Int>()
+      for errand, entry in model.errands {
+        if entry.status == :waiting and model.first_stop_for(person, entry) is not none {
+          wanted.push(errand)
+        }
+      }
 
-// Claiming an errand that's already yours changes nothing, even if you've ticked it off.
-fn Model.take_on(edit self, person: Int, errand: Int) -> Bool {
-  if @statuses[errand] == :ticked(person) { return true }
-  @is_on_the_way(person, errand) and @change(errand, :waiting, :claimed(person))
-}
-
-fn Model.drop_stop(edit self, person: Int, place: Int) -> Bool {
-  var next = copy self
-  next.stops[person].retain(stop => stop != place)
-  for errand in 0..4 {
-    if next.is_on_the_way(person, errand) { continue }
-    if next.statuses[errand] == :ticked(person) { return false }
-    _ = next.change(errand, :claimed(person), :waiting)
-  }
-
-  self = next
-  true
-}
-
-fn Model.come_back(edit self, person: Int) -> Bool {
-  if @stops[person].is_empty() { return false }
-  @stops[person].clear()
-  for errand in 0..4 {
-    _ = @change(errand, :ticked(person), :done)
-    _ = @change(errand, :claimed(person), :waiting)
-  }
-
-  true
-}
-
-fn Model.suggested(self, person: Int) -> Text? {
-  var ranking = List<(Int, Int, Text)>()
-  for place, name in place_names {
-    added = [0, 1, 2, 3].filter(errand => {
-      @statuses[errand] == :waiting
-        and places_of_errand[errand].has(place)
-        and not @is_on_the_way(person, errand)
-    })
-
-    if not added.is_empty() { ranking.push((-added.size, added[0], name)) }
-  }
-
-  ranking.min().map(best => best.2)
-}
-
-// Returns false if the server refuses.
-fn perform(client: TestClient, action: Action, place_ids: [Text], all_errands: [Errand]) -> Bool {
-  call = match action {
-    :plan_stop(place) => Server.runs.set_stop(place_ids[place], true)
-    :drop_stop(place) => Server.runs.set_stop(place_ids[place], false)
-    :take_on(errand) => Server.runs.claim_errands(Seen<List<Errand>>.of([all_errands[errand]]))
-    :release(errand) => Server.runs.release(all_errands[errand].id)
-    :tick(errand) => Server.runs.set_done(all_errands[errand].id, true)
-    :untick(errand) => Server.runs.set_done(all_errands[errand].id, false)
-    :come_back => {
-      mine = client.send(Server.outings.list()).first_where(it => it.is_mine) else return false
-      Server.outings.finish(Seen.of(mine.tally))
+      [:take_on(wanted)]
     }
+    :release(pick) => [:release(picked(model, pick))]
+    :set_done(pick, is_done) => [:set_done(picked(model, pick), is_done)]
+
+    // Chance alone would seldom take one errand this far.
+    :fetch(pick) => {
+      errand = picked(model, pick)
+      [
+        :set_stop(model.errands[errand].job.places[0], true),
+        :take_on([errand]),
+        :set_done(errand, true),
+      ]
+    }
+    :come_back => [:end_run(person)]
+    :end_run(runner) => [:end_run(runner)]
+    :sleep | :crash => []
   }
-
-  status = client.post_call(call).status()
-  expect status < 500
-  status == 200
-}
-
-fn status_shown(open: [ListedErrand], id: Str) -> Status {
-  listed = open.first_where(it => it.errand.id == id) else return :done
-  runner = listed.runner else return :waiting
-  person = names.find(runner.name) else never
-  if runner.has_done_it { :ticked(person) } else { :claimed(person) }
 }
 
 // Most steps would be refused if nobody were out yet.
-const opening: List<(Person, Action)> = [
-  (0, :plan_stop(0)), (1, :plan_stop(3)), (1, :plan_stop(2)), (0, :take_on(0)), (1, :take_on(1)),
-  (1, :tick(1)),
+const opening: List<(Person, Request)> = [
+  (2, :add(Job { title: "Bread", due: day(-29), places: [3], repeat: :monthly })),
+  (0, :set_stop(0, true)),
+  (1, :set_stop(3, true)),
+  (1, :set_stop(2, true)),
+  (0, :take_on([0])),
+  (1, :take_on([1, 4])),
+  (1, :set_done(1, true)),
 ]
 
-test "the server agrees with the model" (steps: List<(Person, Action)>) with scenarios {
-  set_time_limit(5m)
+test "the server agrees with the model" (steps: List<(Person, Action)>) {
+  set_time_limit(10m)
   play(() => {
-    street = elm_street()
-    clients = [copy street.ann, copy street.bo, copy street.cy]
-    place_ids = [street.boots, street.library, street.lloyds, street.shop]
-    all_errands = street.ann.send(Server.errands.list()).map(listed => listed.errand)
-    var model = Model {}
-    for (person, action) in opening + steps {
-      client = clients[person]
-      expect perform(client, action, place_ids, all_errands) == model.apply(person, action)
-      open = client.send(Server.errands.list())
-      expect all_errands.map(errand => status_shown(open, errand.id)) == model.statuses
-      expect client.send(Server.plan.mine()).extra_stop.map(stop => "{stop.place.details.name}")
-        == model.suggested(person)
+    var twins = new_twins()
+    for (person, request) in opening { expect twins.ask(person, request) }
+    for (person, action) in steps {
+      for request in requests(twins.model, person, action) { _ = twins.ask(person, request) }
+      if action is :sleep {
+        wait(24h)
+        twins.model.today = twins.model.today.plus_days(1) else never
+      } else if action is :crash {
+        kill()
+        start([])
+      }
     }
 
-    expect street.ann.send(Server.history.recent()).errands.size
-      == model.statuses.count(it => it == :done)
+    for person in 0..3 { twins.compare(person) }
   })
 }

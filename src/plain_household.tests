@@ -1,0 +1,209 @@
+// A plain model of one household, which model.tests compares the server with. It's written from
+// SPEC.md and NOTES.md, and calls none of the server's code.
+import time { Date }
+import ./errands { day }
+import ./repeats { Repeat }
+
+// These are Elm Street's people, and its places by name.
+pub const names: List<Text> = ["Ann", "Bo", "Cy"]
+pub const place_names: List<Text> = ["Boots", "Library", "Lloyds", "Shop"]
+
+pub type Person = Int where 0 <= it < 3
+pub type Place = Int where 0 <= it < 4
+
+pub data Job { title: Text, due: Date, places: List<Place>, repeat: Repeat = :once }
+
+// An errand goes by its position in `Model.errands`.
+pub type Request =
+  | add(Job)
+  | change(errand: Int, to: Job)
+  | delete(errand: Int)
+  | set_stop(place: Place, is_planned: Bool)
+  | move_stop(place: Place, before: Place?)
+  | take_on(errands: List<Int>)
+  | release(errand: Int)
+  | set_done(errand: Int, is_done: Bool)
+  | end_run(runner: Person)
+
+pub type Status = waiting | claimed(Person) | ticked(Person) | gone
+
+pub data Entry { job: Job, author: Person = 0, status: Status = :waiting }
+
+pub data Model {
+  today: Date = day(0),
+  organizer: Person = 0,
+  stops: List<List<Place>> = [[], [], []],
+  history: List<Text> = [],
+
+  // Every errand that there has ever been, in the order that they were added.
+  errands: List<Entry> = [
+    Entry { job: Job { title: "Aspirin", due: day(2), places: [0, 2] } },
+    Entry { job: Job { title: "Bandages", due: day(3), places: [0, 2, 3] } },
+    Entry { job: Job { title: "Books", due: day(5), places: [1] } },
+    Entry { job: Job { title: "Milk", due: day(4), places: [3] } },
+  ],
+}
+
+// ## What a request does
+
+type Refused {}
+
+fn only_if(is_allowed: Bool) {
+  if not is_allowed { fail Refused {} }
+}
+
+// Returns false, and changes nothing, if the request is refused.
+pub fn Model.accepts(edit self, person: Person, request: Request) -> Bool {
+  var next = copy self
+  next.apply(person, request) catch _ { return false }
+  self = next
+  true
+}
+
+fn Model.apply(edit self, person: Person, request: Request) {
+  match request {
+    :add(job) => @errands.push(Entry { job, author: person })
+    :change(errand, job) => {
+      only_if(@may_change(person, @errands[errand]))
+      @errands[errand].job = job
+    }
+    :delete(errand) => {
+      only_if(@may_change(person, @errands[errand]))
+      @errands[errand].status = :gone
+    }
+    :set_stop(place, true) => if not @stops[person].has(place) { @stops[person].push(place) }
+    :set_stop(place, false) => @drop_stop(person, place)
+    :move_stop(place, before) => {
+      only_if(@stops[person].has(place))
+      edit stops = @stops[person]
+      stops.retain(stop => stop != place)
+      position = stops.find_where(stop => stop == before) else stops.size
+      stops.insert(position, place)
+    }
+    :take_on(wanted) => for errand in wanted { @take_on(person, errand) }
+    :release(errand) => {
+      only_if(@errands[errand].status == :claimed(person))
+      @errands[errand].status = :waiting
+    }
+    :set_done(errand, is_done) => {
+      only_if(@errands[errand].runner() == person)
+      @errands[errand].status = if is_done { :ticked(person) } else { :claimed(person) }
+    }
+    :end_run(runner) => {
+      only_if((person == runner or person == @organizer) and not @stops[runner].is_empty())
+      @end_run(runner)
+    }
+  }
+}
+
+pub fn Entry.runner(self) -> Person? {
+  match @status {
+    :claimed(person) | :ticked(person) => person
+    else => none
+  }
+}
+
+fn Model.may_change(self, person: Person, entry: Entry) -> Bool {
+  entry.status == :waiting and (person == entry.author or person == @organizer)
+}
+
+pub fn Model.first_stop_for(self, person: Person, entry: Entry) -> Place? {
+  @stops[person].first_where(stop => entry.job.places.has(stop))
+}
+
+// Claiming an errand that's already yours changes nothing, even if you've ticked it off.
+fn Model.take_on(edit self, person: Person, errand: Int) {
+  entry = @errands[errand]
+  if entry.runner() == person { return }
+  only_if(entry.status == :waiting and @first_stop_for(person, entry) is not none)
+  @errands[errand].status = :claimed(person)
+}
+
+fn Model.drop_stop(edit self, person: Person, place: Place) {
+  @stops[person].retain(stop => stop != place)
+  for errand, entry in copy @errands {
+    if entry.runner() != person or @first_stop_for(person, entry) is not none { continue }
+    only_if(entry.status != :ticked(person))
+    @errands[errand].status = :waiting
+  }
+}
+
+fn Model.end_run(edit self, runner: Person) {
+  @stops[runner].clear()
+  for edit entry in @errands {
+    if entry.status == :claimed(runner) { entry.status = :waiting }
+    if entry.status != :ticked(runner) { continue }
+    @history.push("{entry.job.title} for {names[entry.author]} by {names[runner]} on {@today}")
+    entry.status = :gone
+    if next_date(entry.job, @today) is some(due) { (entry.status, entry.job.due) = (:waiting, due) }
+  }
+}
+
+fn next_date(job: Job, today: Date) -> Date? {
+  var times = 1
+  loop {
+    date = try match job.repeat {
+      :once => none
+      :weekly => job.due.plus_days(7 * times)
+      :every_two_weeks => job.due.plus_days(14 * times)
+      :monthly => job.due.plus_months(times)
+    }
+
+    if date > today { return date }
+    times += 1
+  }
+}
+
+// ## What a member sees
+
+pub data Stop { place: Place, titles: List<Text> }
+pub data Trip { runner: Person, stops: List<Place>, done: Int, undone: Int, may_end: Bool }
+
+pub data Screens {
+  errands: List<Entry>,
+  changeable: List<Text>,
+  waiting_by_place: List<Int>,
+  route: List<Stop>,
+  extra_stop: Stop?,
+  trips: List<Trip>,
+  history: List<Text>,
+}
+
+const people: List<Person> = [0, 1, 2]
+const places: List<Place> = [0, 1, 2, 3]
+
+fn titles(entries: [Entry]) -> List<Text> { entries.map(entry => entry.job.title) }
+
+pub fn Model.screens(self, person: Person) -> Screens {
+  open = @errands.filter(it => it.status != :gone).sorted_by(it => it.job.due)
+  waiting = open.filter(it => it.status == :waiting)
+  Screens {
+    errands: open,
+    changeable: titles(open.filter(it => @may_change(person, it))),
+    waiting_by_place: places.map(place => Int(waiting.count(it => it.job.places.has(place)))),
+    route: @stops[person].map(place => Stop {
+      place,
+      titles: titles(open.filter(it => @first_stop_for(person, it) == place)),
+    }),
+    extra_stop: best_stop(waiting.filter(it => @first_stop_for(person, it) is none)),
+    trips: people.filter(runner => not @stops[runner].is_empty()).map(runner => Trip {
+      runner,
+      stops: @stops[runner],
+      done: open.count(it => it.status == :ticked(runner)),
+      undone: open.count(it => it.status == :claimed(runner)),
+      may_end: person == runner or person == @organizer,
+    }),
+    history: @history.reversed(),
+  }
+}
+
+fn best_stop(uncovered: [Entry]) -> Stop? {
+  var ranking = List<(Int, Date, Place)>()
+  for place in places {
+    dates = uncovered.filter(it => it.job.places.has(place)).map(it => it.job.due)
+    if dates.min() is some(earliest) { ranking.push((-dates.size, earliest, place)) }
+  }
+
+  (_, _, best) = try ranking.min()
+  Stop { place: best, titles: titles(uncovered.filter(it => it.job.places.has(best))) }
+}
