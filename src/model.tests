@@ -3,6 +3,7 @@
 import calls { Edit, Seen }
 import time
 import server/scenarios { Reply, TestClient, kill, start, wait }
+import ./account { signed_in }
 import ./errands { day, Errand, ErrandDetails, ListedErrand }
 import ./history
 import ./main { play }
@@ -12,6 +13,8 @@ import ./plain_household { Entry, Job, Model, names, Person, Place, Request, Scr
 import ./plan
 import ./repeats { Repeat }
 import ./runs { elm_street }
+import ./invitations
+import ./places
 
 with scenarios
 
@@ -64,7 +67,21 @@ fn Twins.post(self, client: TestClient, request: Request) -> Reply {
     :release(errand) => Server.runs.release(@errand(errand).id)
     :set_done(errand, is_done) => Server.runs.set_done(@errand(errand).id, is_done)
     :end_run(runner) => Server.outings.finish(Seen.of(@tally(runner)))
+    :leave => Server.households.leave()
+    :remove(other) => Server.households.remove_person(@person_ids[other])
+    :invite(guest) => {
+      code = client.send(Server.invitations.create(names[guest])) catch _ { "a-guess" }
+      return @clients[guest].post_call(Server.invitations.accept(code))
+    }
+    :hand_over(other) => Server.households.hand_over(@person_ids[other])
   })
+}
+
+// Everyone signs in again, since enough of these would outlast a session.
+fn Twins.sleep(edit self) {
+  wait(72h, jumps: 3)
+  @model.today = @model.today.plus_days(3) else never
+  @clients = names.map(name => signed_in(name))
 }
 
 fn Twins.errand(self, errand: Int) -> Errand { @last_seen[@model.errands[errand].job.title] }
@@ -82,8 +99,15 @@ fn Twins.tally(self, runner: Person) -> Tally {
 
 fn Twins.compare(edit self, person: Person) {
   client = @clients[person]
+  if not @model.members.has(person) {
+    expect everything_shown(client).all(reply => reply.contains("no_household"))
+    @compare(@model.organizer)
+    return
+  }
+
   (open, my_plan) = (client.send(Server.errands.list()), client.send(Server.plan.mine()))
   shown = Screens {
+    members: client.send(Server.households.mine()).people.map(member => named(member.name)),
     errands: open.map(listed => @as_entry(listed)),
     changeable: titles(open.filter(listed => listed.may_change)),
     waiting_by_place: my_plan.choices.map(choice => choice.waiting),
@@ -98,6 +122,20 @@ fn Twins.compare(edit self, person: Person) {
 
   expect shown == @model.screens(person)
   for listed in open { @last_seen[listed.errand.details.title] = listed.errand }
+}
+
+fn everything_shown(client: TestClient) -> List<Text> {
+  replies = [
+    client.post_call(Server.households.mine()),
+    client.post_call(Server.invitations.list()),
+    client.post_call(Server.places.list()),
+    client.post_call(Server.errands.list()),
+    client.post_call(Server.plan.mine()),
+    client.post_call(Server.outings.list()),
+    client.post_call(Server.history.recent()),
+  ]
+
+  replies.map(reply => reply.body)
 }
 
 fn named(name: Str) -> Person { names.find(name) else never }
@@ -161,6 +199,10 @@ type Action =
   | fetch(Pick)
   | come_back
   | end_run(Person)
+  | leave
+  | remove(Person)
+  | invite(Person)
+  | hand_over(Person)
   | sleep
   | crash
 
@@ -207,6 +249,10 @@ fn requests(model: Model, person: Person, action: Action) -> List<Request> {
     }
     :come_back => [:end_run(person)]
     :end_run(runner) => [:end_run(runner)]
+    :leave => [:leave]
+    :remove(other) => [:remove(other)]
+    :invite(guest) => [:invite(guest)]
+    :hand_over(other) => [:hand_over(other)]
     :sleep | :crash => []
   }
 }
@@ -228,10 +274,13 @@ test "the server agrees with the model" (steps: List<(Person, Action)>) {
     var twins = new_twins()
     for (person, request) in opening { expect twins.ask(person, request) }
     for (person, action) in steps {
+      was_outside = not twins.model.members.has(person)
       for request in requests(twins.model, person, action) { _ = twins.ask(person, request) }
+
+      // Someone who has left tries one step from outside, and is then let back in.
+      if was_outside { _ = twins.ask(twins.model.organizer, :invite(person)) }
       if action is :sleep {
-        wait(24h)
-        twins.model.today = twins.model.today.plus_days(1) else never
+        twins.sleep()
       } else if action is :crash {
         kill()
         start([])

@@ -24,6 +24,10 @@ pub type Request =
   | release(errand: Int)
   | set_done(errand: Int, is_done: Bool)
   | end_run(runner: Person)
+  | leave
+  | remove(Person)
+  | invite(Person)
+  | hand_over(Person)
 
 pub type Status = waiting | claimed(Person) | ticked(Person) | gone
 
@@ -31,6 +35,7 @@ pub data Entry { job: Job, author: Person = 0, status: Status = :waiting }
 
 pub data Model {
   today: Date = day(0),
+  members: List<Person> = [0, 1, 2],
   organizer: Person = 0,
   stops: List<List<Place>> = [[], [], []],
   history: List<Text> = [],
@@ -61,6 +66,7 @@ pub fn Model.accepts(edit self, person: Person, request: Request) -> Bool {
 }
 
 fn Model.apply(edit self, person: Person, request: Request) {
+  only_if(@members.has(person))
   match request {
     :add(job) => @errands.push(Entry { job, author: person })
     :change(errand, job) => {
@@ -93,7 +99,28 @@ fn Model.apply(edit self, person: Person, request: Request) {
       only_if((person == runner or person == @organizer) and not @stops[runner].is_empty())
       @end_run(runner)
     }
+    :leave => @move_out(person)
+    :remove(other) => {
+      only_if(person == @organizer)
+      @move_out(other)
+    }
+
+    // The guest opens the link at once.
+    :invite(guest) => {
+      only_if(person == @organizer and not @members.has(guest))
+      @members.push(guest)
+    }
+    :hand_over(other) => {
+      only_if(person == @organizer and @members.has(other))
+      @organizer = other
+    }
   }
+}
+
+fn Model.move_out(edit self, person: Person) {
+  only_if(@members.has(person) and person != @organizer)
+  @end_run(person)
+  @members.retain(member => member != person)
 }
 
 pub fn Entry.runner(self) -> Person? {
@@ -160,6 +187,7 @@ pub data Stop { place: Place, titles: List<Text> }
 pub data Trip { runner: Person, stops: List<Place>, done: Int, undone: Int, may_end: Bool }
 
 pub data Screens {
+  members: List<Person>,
   errands: List<Entry>,
   changeable: List<Text>,
   waiting_by_place: List<Int>,
@@ -178,6 +206,7 @@ pub fn Model.screens(self, person: Person) -> Screens {
   open = @errands.filter(it => it.status != :gone).sorted_by(it => it.job.due)
   waiting = open.filter(it => it.status == :waiting)
   Screens {
+    members: @members.sorted_by(member => (member != @organizer, member)),
     errands: open,
     changeable: titles(open.filter(it => @may_change(person, it))),
     waiting_by_place: places.map(place => Int(waiting.count(it => it.job.places.has(place)))),
