@@ -1,16 +1,17 @@
-import calls { Seen }
+import calls { Edit, ExportCall, Seen }
 import server/access_test { Customer }
 import server/request_search
-import server/scenarios { anonymous, Reply, TestClient }
+import server/scenarios { anonymous, checkpoint, Reply, TestClient }
 import server/two_worlds
-import ./account { joined }
-import ./errands { add_errand }
+import ./account { joined, mailed_code }
+import ./errands { add_errand, day, ErrandDetails, listed }
 import ./households { founder, id_of }
 import ./invitations { housemate }
 import ./main { play }
 import ./outings { ending, tick_off }
 import ./places { add_place, place_named }
 import ./runs { claiming, elm_street, head_out, Street }
+import ./reset
 
 with scenarios
 
@@ -24,10 +25,6 @@ test "each route keeps households apart" {
     // An invitation's code works for whoever has it.
     :shared_input("/_calls/invitations/preview", "code"),
     :shared_input("/_calls/invitations/accept", "code"),
-
-    // These take no arguments, and shut their caller out. households.tests has scenes for them.
-    :untested("/_calls/households/leave"),
-    :untested("/_calls/households/close"),
   ])
 }
 
@@ -45,7 +42,40 @@ test "no outsider can tell what a household needs, or where its people are going
       () => go_and_get(bo, "Hair dye", boots),
       () => go_and_get(bo, "A novel", library),
     )
+
+    secret = ann.send(Server.errands.list()).first_where(it => it.runner is not none) else never
+    guess = ErrandDetails { title: "Hair dye", due: day(3), place_ids: [boots] }
+    pry(outsiders, id_of(bo), errands.Errand { id: secret.errand.id, details: guess })
   })
+}
+
+// Above, Bo is out in both worlds, so that test can't notice a count of runs or of done errands.
+test "no outsider can tell who is out, or what has been done" {
+  set_time_limit(5m)
+  two_worlds.run(play, worlds => {
+    Street { ann, bo, cy, boots, library, .. } = elm_street()
+    cy.send(Server.households.leave())
+    outsiders = [cy, founder("Mal"), anonymous()]
+    aspirin = listed(ann, "Aspirin").errand
+    _ = worlds.secretly(owner: ann, outsiders: outsiders, () => {
+      head_out(bo, library, ["Books"])
+      tick_off(bo, "Books")
+      bo.send(ending(bo, "Bo"))
+      bo.send(Server.runs.set_stop(boots, true))
+      bo.post_call(claiming(bo, ["Aspirin"]))
+    })
+
+    pry(outsiders, id_of(bo), aspirin)
+  })
+}
+
+// two_worlds can't make up these calls, so each outsider is handed real ids to try them with.
+fn pry(outsiders: [TestClient], bo_id: Str, errand: errands.Errand) {
+  for outsider in outsiders {
+    _ = outsider.post_call(moving(errand, errand.details.place_ids))
+    _ = outsider.post_call(Server.households.remove_person(bo_id))
+    reset_password(outsider, "Bo")
+  }
 }
 
 fn go_and_get(runner: TestClient, title: Str, place_id: Str) -> Reply {
@@ -67,24 +97,47 @@ fn set_up_household(name: Str) -> Customer {
   code = head.send(Server.invitations.create("guest-{name}"))
   _ = member.send(Server.invitations.preview(code))
   fill_in(name, head, member)
+
+  removing = head.new_call(Server.households.remove_person(id_of(leaver)))
+
+  // These shut their caller out, so spare people send them.
+  (quitter, loner) = (housemate(head, "quit-{name}"), founder("solo-{name}"))
+  reset_password(anonymous(), "old-{name}")
+  quitter.send(Server.households.leave())
+  loner.send(Server.households.close())
   Customer {
     people: [copy head, copy member],
     refused: [(signed_out, "/_calls/account/my_name"), (member, only_for_the_organizer)],
-    leavers: [(copy leaver, head.new_call(Server.households.remove_person(id_of(leaver))))],
+    leavers: [(leaver, removing)],
   }
 }
 
 // Leaves the household with a place to spare, and errands that are free, claimed and done.
 fn fill_in(name: Str, head: TestClient, member: TestClient) {
   shop = add_place(head, "shop-{name}")
+  market = add_place(head, "market-{name}")
   for place in ["annex", "removed"] { _ = add_place(head, "{place}-{name}") }
   head.send(Server.places.remove(Seen.of(place_named(head, "removed-{name}"))))
 
   for title in ["free", "claimed", "done"] { add_errand(member, "{title}-{name}", [shop]) }
+  _ = member.send(moving(listed(member, "free-{name}").errand, [shop, market]))
   head_out(member, shop, ["done-{name}"])
   tick_off(member, "done-{name}")
   member.send(ending(member, "mate-{name}"))
   head_out(member, shop, ["claimed-{name}"])
+}
+
+fn moving(errand: errands.Errand, place_ids: List<Text>) -> ExportCall<ErrandDetails> {
+  Server.errands.update(errand.id, Edit.of(errand.details, ErrandDetails {
+    ..errand.details,
+    place_ids,
+  }))
+}
+
+fn reset_password(client: TestClient, name: Str) {
+  since = checkpoint()
+  client.send(Server.reset.send_link("{name}@example.com"))
+  client.send(Server.reset.set_password(mailed_code(name, since), "another-password"))
 }
 
 // What a member may use is listed after `except`, so a route that's added later has to refuse them.
