@@ -1,4 +1,5 @@
 import calls { ExportCall }
+import tasks
 import test_tabs { css }
 import server/scenarios { TestClient, becomes_true, kill, start, wait }
 import ./errands { ErrandDetails, listed, open_titles }
@@ -46,6 +47,20 @@ test "only the runner ticks an errand off, and only they or the organizer end th
     ann.send(ending(ann, "Bo"))
     expect open_titles(ann) == ["Aspirin", "Bandages", "Books"] and who_has_what(ann).is_empty()
     expect bo.send(late) fails e and e.message == "That run has already ended."
+  })
+}
+
+test "a run that its runner and the organizer end at once is recorded once" {
+  play(() => {
+    Street { ann, bo, shop, .. } = elm_street()
+    head_out(bo, shop, ["Bandages", "Milk"])
+    tick_off(bo, "Milk")
+    endings = [copy ann, bo].map(member => member.new_call(ending(member, "Bo")))
+    replies = simulate(only: [], () => tasks.map(endings, call => call.send()))
+    expect replies.map(reply => reply.status()).sorted() == [200, 404]
+    expect ann.send(Server.history.recent()).errands.map(done => "{done.title}: {done.runner}")
+      == ["Milk: Bo"]
+    expect open_titles(ann) == ["Aspirin", "Bandages", "Books"] and who_has_what(ann).is_empty()
   })
 }
 

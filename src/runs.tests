@@ -6,6 +6,7 @@ import ./households { founder }
 import ./invitations { housemate }
 import ./main { play }
 import ./places { add_place, place_named }
+import ./plan
 
 with scenarios
 
@@ -72,6 +73,19 @@ test "of three people who claim the same errands at once, one gets them all" {
     expect replies.count(reply => reply.contains("has already claimed")) == 2
     winner = ["Ann", "Bo", "Cy"][replies.find_where(reply => reply.status() == 200) else never]
     expect who_has_what(ann) == ["Aspirin: {winner}", "Bandages: {winner}"]
+  })
+}
+
+test "if a place is removed just as someone plans to stop there, only one of the two happens" {
+  play(() => {
+    Street { ann, bo, .. } = elm_street()
+    planning = bo.new_call(Server.runs.set_stop(add_place(ann, "Park"), true))
+    removing = ann.new_call(Server.places.remove(Seen.of(place_named(ann, "Park"))))
+    replies =
+      simulate(only: [], () => tasks.map([copy planning, copy removing], call => call.send()))
+    expect replies.count(reply => reply.status() == 200) == 1
+    expect replies.all(reply => reply.status() < 500)
+    expect bo.send(Server.plan.mine()).stops.is_empty() == (replies[1].status() == 200)
   })
 }
 
