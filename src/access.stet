@@ -152,7 +152,7 @@ pub fn errand_to_change(db: State, me: Member, id: Str) -> Errand {
 }
 
 pub fn newest_done(db: State, me: Member, count: Int) -> List<(HistoryKey, DoneErrand)> {
-  proved require 0 <= count <= 1_000_000
+  proved require 0 <= count <= 1_000_000  // This keeps well within what one walk can give.
   claim result.size == min(count, db.history.count_in(:under(me.household_id)))
   claim are_newest(result.map(row => row.0), db, me.household_id)
   claim every (key, record) in result { identical(me.record_at(db, key), some(record)) }

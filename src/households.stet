@@ -44,6 +44,11 @@ export mutation rename(user: User, edit db: State, change: Edit<HouseholdName>) 
 }
 
 export mutation hand_over(user: User, edit db: State, person_id: Text) {
+  claim if succeeds and (old db).memberships.row(user.id) is some(own) {
+    db.households.row(own.household_id)?.organizer_id == person_id
+      and every id: Text { db.invitations.row(id)?.household_id != own.household_id }
+  }
+
   me = access.organizer(db, user, "choose a new organizer")
   access.check_is_housemate(db, me, person_id)
   db.households.put(me.household_id, state.Household {
