@@ -33,6 +33,8 @@ Errands and runs:
 - Only the person who claimed an errand can tick it off. Only they or the organizer can release it.
 - When a run ends, what was ticked off is recorded as done, and the rest goes back on the list. No
   errand is lost, and none stays claimed. One that's done leaves the list, unless it repeats.
+- The record of a done errand names whoever had claimed it, and never changes.
+- A run's route shows each errand that its stops cover exactly once.
 - The suggested stop is the one that covers the most unclaimed errands that the planned stops
   don't. A tie goes to the earliest due date.
 - Nobody is sent to a stop that they're already making, or to one where there's nothing to do.

@@ -11,24 +11,40 @@ Create an account, with the code that `stet run` prints in place of mailing it. 
 To read the code, start at src/state.stet and src/rules.stet, which have the data and its rules, then src/access.stet and src/suggestion.stet. The screens are in site/src/.
 
 ## What's proved
-No mutation can break these rules, and the server also checks them at every change. The proofs take Stet's store on trust.
+Every proof takes Stet's store on trust, and that signing in found the right person. None says anything of a call that panics, or of the page.
+
+No mutation can break these rules, and the server also checks them at every change (src/rules.stet).
 
 - An errand is on at most one run, and never passes straight from one person's to another's. It isn't edited or deleted while it's there.
+- A run has at least one stop. Its stops are on the household's list, and none comes twice. A new release checks this of the saved runs too, and won't start if it's false. The other rules only judge changes.
 - You claim and tick off errands only for yourself. A claimed errand can be done at one of its runner's stops, so a run that has ended leaves nothing claimed. Only the runner or the organizer releases it.
-- When a ticked errand leaves a run it's recorded as done, and no other errand is. It then leaves the list, or repeats at a later date. What the record says is only tested.
-- Only the organizer changes the places or the household, invites people or removes others. The organizer is always a member.
-- Joining someone's household uses up an invitation that hasn't expired. That a link lasts a week, and that only its code finds it, is only tested.
+- When a ticked errand leaves a run it's recorded as done, and no other errand is. The record has the errand as it was, whoever had claimed it, and the time. It stays as it is until the household closes.
+- An errand that's done leaves the list, unless it repeats. Then it always comes back, changed only in its date.
 - Apart from doing it, only its author or the organizer changes an errand. Its places are on the household's list.
+- Nobody outside a household changes its places, errands, runs or history.
+- Only the organizer changes the places or the household, invites people or removes others. The organizer is always a member.
+- Joining someone's household uses up an invitation that hasn't expired. One lasts a week, unless it's used or the organizer withdraws it. That only its code finds it is only tested.
+- A household that's closed leaves no places, errands, runs, history, members or invitations behind.
+
+These are proved of what the server answers:
+
+- **The route** has your own stops, in your order. Each of the household's errands that they cover is listed exactly once, at the first stop that covers it, and no other errand is (src/plan.stet).
+- **The suggested stop** is the household's place that adds the most unclaimed errands that your stops don't cover, and a tie goes to the earliest due date. It comes with just those errands. It's never a planned stop or one that adds nothing, and there's a suggestion whenever any stop would add something. This proof and the route's run from the saved rows to the ids in the reply. The names and details beside those ids, the order of a stop's errands, the counts by each place, and a tie that goes by name are only tested.
+- **No query tells you anything about another household.** Its reply or refusal is the same whatever the other households have saved (src/privacy.stet). The exception is an invitation's code, which shows its household's name and organizer until it expires. This covers the nine queries that there are today. It leaves out the names on people's accounts, how long a reply takes, when the page is told to refresh, and the counter in each id.
 
 These are proved of single functions:
 
-- Given the places, stops and errands, the suggested stop adds the most unclaimed errands that the planned stops don't cover, and a tie goes to the earliest due date. It's never a planned stop or one that adds nothing, and there's a suggestion whenever any stop would add something. Gathering those inputs and showing the answer are only tested.
+- A repeating errand's next date is the first on its schedule that's after both its due date and the day that it was done, or 9999-12-31 if the calendar has none.
+- You can always tick off or untick an errand on your run, and release one that isn't ticked.
 - The step that claims one errand never refuses a free one that's on your way. The checks before it, for a screen that's out of date, are only tested.
+- Ticking or unticking a stop adds or drops just that one. The step that saves your stops releases nobody else's errands, and none that they still cover.
+- Finishing a run ends it, and leaves other people's runs alone. Handing over makes that person the organizer, and withdraws every invitation.
 
 ## What's only tested
-- That nobody sees another household's data. Places, errands and history are private rows, which the compiler lets only src/access.stet and the rules open. Two tests also look for leaks in the routes, and their reports name the few that they can't try.
-- Everything on the page, the accounts, the limits, and the exact date on which an errand repeats.
-- People acting at once, screens that are out of date, lost replies, crashes and restarts. src/model.tests compares the server with a plain model, on generated steps.
+- That a mutation's reply or refusal gives away nothing about another household. Places, errands and history are private rows, which the compiler lets only src/access.stet and the rules open. src/access.tests tries all of the app's routes for leaks, as a neighbor, a visitor and someone who has left.
+- That the other fair requests are accepted, and save what was asked for. src/model.tests compares the server with a plain model, while three people take generated steps with errands, runs and membership. Its four places are fixed, and changing those has scenes of its own.
+- Everything on the page, the accounts and the limits, and that no request panics.
+- People acting at once, screens that are out of date, lost replies, crashes and restarts. Each race is tried in only a few orders.
 
 ## Stet's page parts
 The page uses the look, icons, avatar, dialog, toasts, menus and relative_time, MultiSelect for an errand's places, sortable for a run's stops, and data_table for the history. It leaves these:
