@@ -59,6 +59,13 @@ fn Member.own_rows<V: Copy + Owned>(self, table: Table<RowKey, V>) -> List<(RowK
   claim identical(result, rows_of(table, @household_id))
 
   rows = table.all().under(@household_id).to_list()
+  prove rows.map(row => row.0).strictly_sorted((a, b) => a < b)
+  prove rows.strictly_sorted((a, b) => a.0 < b.0)
+  prove every (key, value) in rows {
+    key.0 == @household_id and identical(table.row(key), some(value))
+  }
+
+  prove every (key, _) in rows_of(table, @household_id) { rows.map(row => row.0).has(key) }
   proof same_members_sorted(rows, rows_of(table, @household_id), (a, b) => a.0 < b.0)
   rows
 }

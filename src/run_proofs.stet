@@ -29,7 +29,8 @@ pub spec fn claims_are_only_removed(db: State, was: State, me: Member) -> Bool {
 
 pub spec fn kept_covered_claims(db: State, was: State, me: Member, stops: [Text]) -> Bool {
   every key: RowKey {
-    if was.claims.row(key)?.runner_id != me.id or is_covered(was, me, key, stops) {
+    if was.claims.row(key) is some(held)
+        and (held.runner_id != me.id or held.is_done or is_covered(was, me, key, stops)) {
       identical(db.claims.row(key), was.claims.row(key))
     }
   }

@@ -4,6 +4,7 @@ import server/backend { Tx, User }
 import ../share/stop_order
 import ./access { Member }
 import ./errands { Errand }
+import ./rules
 import ./run_proofs { key_for, stops_of }
 import ./state { Claim, RowKey, Run, State }
 import ./suggestion { covers }
@@ -28,6 +29,8 @@ export mutation set_stop(
   var run = access.own_run(db, me) else Run { stops: [], started: tx.now }
   if run.stops.has(place_id) == is_planned { return }
   if is_planned { run.stops.push(place_id) } else { run.stops.retain(id => id != place_id) }
+  prove if rules.all_stops_are_listed(db) { run.stops.all_distinct(id => id) }
+  prove if rules.all_stops_are_listed(db) { run.stops.all(id => db.places.has(me.key(id))) }
   save(edit db, me, run)
 }
 
@@ -41,8 +44,23 @@ export mutation move_stop(user: User, edit db: State, place_id: Text, before_id:
 }
 
 fn save(edit db: State, me: Member, run: Run) {
-  // It releases nobody else's errands, and none that's still on the way.
+  // It releases nobody else's errands, and none that's ticked off or still on the way.
   claim run_proofs.kept_covered_claims(db, old db, me, run.stops)
+
+  // The proofs of `State.rules` need the rest.
+  claim run_proofs.claims_are_only_removed(db, old db, me)
+  claim if succeeds {
+    db.runs.differs_only_at((old db).runs, me.key(me.id))
+      and identical(db.runs.row(me.key(me.id)), if run.stops.is_empty() { none } else { some(run) })
+  }
+
+  claim if succeeds {
+    every key: RowKey {
+      if key.0 == me.household_id and db.claims.row(key)?.runner_id == me.id {
+        run_proofs.is_covered(db, me, key, run.stops)
+      }
+    }
+  }
 
   keys = access.claimed_keys(db, me)
   for checked, key in keys {
