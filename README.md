@@ -11,7 +11,7 @@ Create an account, with the code that `stet run` prints in place of mailing it. 
 To read the code, start at src/state.stet and src/rules.stet, which have the data and its rules, then src/access.stet and src/suggestion.stet. The screens are in site/src/.
 
 ## What's proved
-Every proof takes Stet's store on trust, and that signing in found the right person. None says anything of a call that panics, or of the page.
+Every proof takes Stet's store on trust, and that signing in found the right person. They leave out the page, and calls that panic, except that looking up a planned stop's place is proved not to.
 
 No mutation can break these rules, and the server also checks them at every change (src/rules.stet).
 
@@ -37,7 +37,7 @@ These are proved of single functions:
 - A repeating errand's next date is the first on its schedule that's after both its due date and the day that it was done, or 9999-12-31 if the calendar has none.
 - You can always tick off or untick an errand on your run, and release one that isn't ticked.
 - The step that claims one errand never refuses a free one that's on your way. The checks before it, for a screen that's out of date, are only tested.
-- Ticking or unticking a stop adds or drops just that one. The step that saves your stops releases nobody else's errands, and none that they still cover.
+- Ticking or unticking a stop adds or drops just that one. The step that saves your stops releases nobody else's errands, and none that's ticked or that they still cover.
 - Finishing a run ends it, and leaves other people's runs alone. Handing over makes that person the organizer, and withdraws every invitation.
 
 ## What's only tested
