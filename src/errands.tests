@@ -5,6 +5,7 @@ import ./households { founder }
 import ./invitations { housemate }
 import ./main { play }
 import ./places { add_place, place_named }
+import ./runs { elm_street, Street }
 
 with scenarios
 
@@ -130,6 +131,23 @@ test "a member adds an errand for either of two places, edits it and deletes it"
     tab.click("Delete")
     tab.click("Delete")
     expect tab.is_visible("Nothing needs doing. Put your feet up.")
+  })
+}
+
+test "an errand's only place can be taken off, and another chosen" with test_tabs {
+  play(() => {
+    Street { ann, boots, .. } = elm_street()
+    tab = ann.open_tab("/")
+    tab.click("Options for Milk")
+    tab.click("Edit")
+    tab.press_in("Where can it be done?", "backspace")
+    tab.click("Save")
+    expect tab.is_visible("Choose at least one place.")
+
+    tab.type("Where can it be done?", "Boots")
+    tab.click(role(:option, "Boots"))
+    tab.click("Save")
+    expect listed(ann, "Milk").errand.details.place_ids == [boots]
   })
 }
 
