@@ -25,7 +25,7 @@ pub view TickBox(listed: ListedErrand) {
 
 pub view Progress(tally: Tally) {
   live done = tally.done_ids.size
-  live claimed = @done + tally.undone_ids.size
+  live claimed = tally.done_ids.size + tally.undone_ids.size
 
   <div class="tally">
     if @claimed == 0 {

@@ -92,7 +92,11 @@ view ErrandFields(edit errand: Draft<ErrandDetails>, all_places: [Place]) {
       options={@options.filter(option => text_search.contains(option.label, @typed))}
       no_options="No such place. The organizer can add it."
       on.search={@typed = value}
-      on.change={@errand.place_ids.set(value.map(option => option.value))}
+      on.change={
+        // The list may be empty for now, which `set` wouldn't take.
+        @errand.place_ids.clear()
+        for option in value { @errand.place_ids.push(Draft.of(option.value)) }
+      }
     />
     <small class="muted">"Choose every place that would do, such as both pharmacies."</small>
   </div>
