@@ -1,5 +1,5 @@
 import test_tabs { css, open_tab }
-import server/scenarios { TestClient, anonymous, becomes_true, stored_rows }
+import server/scenarios { TestClient, anonymous, becomes_true, stored_rows, wait }
 import ./account { join_by_form, joined }
 import ./errands { add_errand, open_titles }
 import ./invitations { housemate }
@@ -115,5 +115,25 @@ test "the last one left closes the household, which leaves the neighbors' alone"
     expect tab.is_visible("Start the household") and open_titles(neighbor) == ["Tea"]
     tables = ["households", "places", "errands", "history"]
     expect tables.map(name => stored_rows(name).size) == [1, 1, 1, 0]
+  })
+}
+
+test "a question about closing one household can't close the next" with test_tabs {
+  play(() => {
+    ann = founder("Ann")
+    tab = ann.open_tab("/household")
+    tab.click("Close the household")
+    tab.hide()
+
+    // She does it on her phone instead, and starts afresh.
+    ann.send(Server.households.close())
+    ann.send(Server.households.start("The new flat"))
+    add_errand(ann, "Tea", [add_place(ann, "Shop")])
+
+    tab.show()
+    wait(2s)
+    expect tab.is_visible("Close Ann's house?")
+    tab.click("Delete everything")
+    expect open_titles(ann) == ["Tea"]
   })
 }
