@@ -1,4 +1,4 @@
-import test_tabs { css, open_tab }
+import test_tabs { css, open_tab, role }
 import server/scenarios { TestClient, anonymous, becomes_true, stored_rows, wait }
 import ./account { join_by_form, joined }
 import ./errands { add_errand, open_titles }
@@ -7,6 +7,8 @@ import ./main { play }
 import ./outings { ending, tick_off }
 import ./places { add_place }
 import ./runs { elm_street, head_out, Street, who_has_what }
+import ./plan
+import ./history
 
 with scenarios
 
@@ -135,5 +137,83 @@ test "a question about closing one household can't close the next" with test_tab
     expect tab.is_visible("Close Ann's house?")
     tab.click("Delete everything")
     expect open_titles(ann) == ["Tea"]
+  })
+}
+
+pub fn everything_shown(client: TestClient) -> List<Text> {
+  replies = [
+    client.post_call(Server.households.mine()),
+    client.post_call(Server.invitations.list()),
+    client.post_call(Server.places.list()),
+    client.post_call(Server.errands.list()),
+    client.post_call(Server.plan.mine()),
+    client.post_call(Server.outings.list()),
+    client.post_call(Server.history.recent()),
+  ]
+
+  replies.map(reply => reply.body)
+}
+
+// Every question that the page asks before it acts.
+type Question = close | leave | hand_over | remove_person | remove_place | delete | end_run | skip
+
+// The screen, and what's pressed there to be asked it.
+fn way_to(question: Question) -> (Text, List<Text>) {
+  match question {
+    :close => ("/household", ["Close the household"])
+    :leave => ("/household", ["Leave the household"])
+    :hand_over => ("/household", ["Options for Bo", "Make organizer"])
+    :remove_person => ("/household", ["Options for Bo", "Remove"])
+    :remove_place => ("/places", ["Options for Park", "Remove"])
+    :delete => ("/", ["Options for Tea", "Delete"])
+    :end_run => ("/", ["End the run for Bo"])
+    :skip => ("/run", [role(:checkbox, "Shop")])
+  }
+}
+
+// Puts Ann in a new household where she can be asked the question. They all have the same name.
+fn move_in(ann: TestClient, mate: TestClient, question: Question) {
+  (head, guest) = if question == :leave { (mate, ann) } else { (ann, mate) }
+  head.send(Server.households.start("Home"))
+  (shop, _) = (add_place(head, "Shop"), add_place(head, "Park"))
+  if question != :close {
+    guest.send(Server.invitations.accept(head.send(Server.invitations.create("Guest"))))
+    head_out(mate, shop, [])
+  }
+
+  for title in ["Milk", "Tea"] { add_errand(ann, title, [shop]) }
+  if question == :skip { head_out(ann, shop, ["Milk"]) }
+}
+
+test "no answer to a question about one household changes another" with test_tabs {
+  play(() => {
+    question = Question.all[each(0..Question.all.size)]
+    (ann, bo) = (joined("Ann"), joined("Bo"))
+    move_in(ann, bo, question)
+    (address, presses) = way_to(question)
+    tab = ann.open_tab(address)
+    for target in presses { tab.click(target) }
+    yes = css("dialog button:nth-of-type(2)")
+    expect tab.is_visible(yes)
+    tab.set_network(:offline)
+
+    if question == :leave {
+      ann.send(Server.households.leave())
+    } else {
+      if question != :close { bo.send(Server.households.leave()) }
+      if question == :skip { ann.send(ending(ann, "Ann")) }
+      ann.send(Server.households.close())
+    }
+
+    move_in(ann, joined("Cy"), question)
+    untouched = everything_shown(ann)
+
+    // She says yes before the page has caught up, or after, unless that has withdrawn the question.
+    if each(false, true) { tab.set_network(:ok) }
+    wait(10s)
+    if tab.is_visible(yes) { tab.click(yes) }
+    tab.set_network(:ok)
+    wait(20s)
+    expect everything_shown(ann) == untouched
   })
 }

@@ -8,13 +8,12 @@ import ./errands { day, Errand, ErrandDetails, ListedErrand }
 import ./history
 import ./main { play }
 import ./outings { Tally }
-import ./households { id_of }
+import ./households { everything_shown, id_of }
 import ./plain_household { Entry, Job, Model, names, Person, Place, Request, Screens, Stop, Trip }
 import ./plan
 import ./repeats { Repeat }
 import ./runs { elm_street }
 import ./invitations
-import ./places
 
 with scenarios
 
@@ -122,20 +121,6 @@ fn Twins.compare(edit self, person: Person) {
 
   expect shown == @model.screens(person)
   for listed in open { @last_seen[listed.errand.details.title] = listed.errand }
-}
-
-fn everything_shown(client: TestClient) -> List<Text> {
-  replies = [
-    client.post_call(Server.households.mine()),
-    client.post_call(Server.invitations.list()),
-    client.post_call(Server.places.list()),
-    client.post_call(Server.errands.list()),
-    client.post_call(Server.plan.mine()),
-    client.post_call(Server.outings.list()),
-    client.post_call(Server.history.recent()),
-  ]
-
-  replies.map(reply => reply.body)
 }
 
 fn named(name: Str) -> Person { names.find(name) else never }
