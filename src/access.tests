@@ -5,7 +5,7 @@ import server/scenarios { anonymous, checkpoint, Reply, TestClient }
 import server/two_worlds
 import ./account { joined, mailed_code }
 import ./errands { add_errand, day, ErrandDetails, listed }
-import ./households { founder, id_of }
+import ./households { closing, founder, id_of, leaving }
 import ./invitations { housemate }
 import ./main { play }
 import ./outings { ending, tick_off }
@@ -34,7 +34,7 @@ test "no outsider can tell what a household needs, or where its people are going
   set_time_limit(5m)
   two_worlds.run(play, worlds => {
     Street { ann, bo, cy, boots, library, .. } = elm_street()
-    cy.send(Server.households.leave())
+    cy.send(leaving(cy))
     outsiders = [cy, founder("Mal"), anonymous()]
     _ = worlds.secretly_either(
       owner: ann,
@@ -45,7 +45,7 @@ test "no outsider can tell what a household needs, or where its people are going
 
     secret = ann.send(Server.errands.list()).first_where(it => it.runner is not none) else never
     guess = ErrandDetails { title: "Hair dye", due: day(3), place_ids: [boots] }
-    pry(outsiders, id_of(bo), errands.Errand { id: secret.errand.id, details: guess })
+    pry(outsiders, bo, errands.Errand { id: secret.errand.id, details: guess })
   })
 }
 
@@ -54,7 +54,7 @@ test "no outsider can tell who is out, or what has been done" {
   set_time_limit(5m)
   two_worlds.run(play, worlds => {
     Street { ann, bo, cy, boots, library, .. } = elm_street()
-    cy.send(Server.households.leave())
+    cy.send(leaving(cy))
     outsiders = [cy, founder("Mal"), anonymous()]
     aspirin = listed(ann, "Aspirin").errand
     _ = worlds.secretly(owner: ann, outsiders: outsiders, () => {
@@ -65,16 +65,22 @@ test "no outsider can tell who is out, or what has been done" {
       bo.post_call(claiming(bo, ["Aspirin"]))
     })
 
-    pry(outsiders, id_of(bo), aspirin)
+    pry(outsiders, bo, aspirin)
   })
 }
 
 // two_worlds can't make up these calls, so each outsider is handed real ids to try them with.
-fn pry(outsiders: [TestClient], bo_id: Str, errand: errands.Errand) {
+fn pry(outsiders: [TestClient], bo: TestClient, errand: errands.Errand) {
+  about_members = [Server.households.remove_person(id_of(bo)), leaving(bo), closing(bo)]
   for outsider in outsiders {
     _ = outsider.post_call(moving(errand, errand.details.place_ids))
-    _ = outsider.post_call(Server.households.remove_person(bo_id))
+    for call in about_members { _ = outsider.post_call(call) }
     reset_password(outsider, "Bo")
+
+    own = outsider.send(Server.households.mine()) catch _ { continue }
+    _ = outsider.send(Server.households.rename(Edit.of(own.name, "Ann's house")))
+    outsider.send(closing(outsider))
+    outsider.send(Server.households.start(own.name))
   }
 }
 
@@ -94,19 +100,20 @@ fn set_up_household(name: Str) -> Customer {
   (head, signed_out) = (founder(name), joined("old-{name}"))
   expect signed_out.post("/_calls/sign_out", "").status() == 204
   (member, leaver) = (housemate(head, "mate-{name}"), housemate(head, "left-{name}"))
+  member.send(leaving(member))
+  member.send(Server.invitations.accept(head.send(Server.invitations.create("mate-{name}"))))
   code = head.send(Server.invitations.create("guest-{name}"))
   _ = member.send(Server.invitations.preview(code))
   fill_in(name, head, member)
 
   removing = head.new_call(Server.households.remove_person(id_of(leaver)))
-
-  // These shut their caller out, so spare people send them.
-  (quitter, loner) = (housemate(head, "quit-{name}"), founder("solo-{name}"))
   reset_password(anonymous(), "old-{name}")
-  quitter.send(Server.households.leave())
-  loner.send(Server.households.close())
+
+  // Only an organizer who is alone can close a household.
+  loner = founder("solo-{name}")
+  loner.send(closing(loner))
   Customer {
-    people: [copy head, copy member],
+    people: [copy head, copy member, loner],
     refused: [(signed_out, "/_calls/account/my_name"), (member, only_for_the_organizer)],
     leavers: [(leaver, removing)],
   }

@@ -1,5 +1,5 @@
 // A household and the people in it.
-import calls { Edit }
+import calls { Edit, Seen }
 import unicode
 import server/backend { Tx, User }
 import ./access { Member }
@@ -11,10 +11,11 @@ pub type HouseholdName = state.HouseholdName
 pub data Person { key id: Text, name: Text, is_organizer: Bool, is_me: Bool }
 
 // The organizer comes first in `people`, and then the rest by name.
-pub data Household { name: HouseholdName, people: List<Person>, may_manage: Bool }
+pub data Household { id: Text, name: HouseholdName, people: List<Person>, may_manage: Bool }
 
-export query mine(user: User, db: State) -> Household {
-  me = access.member(db, user)
+export query mine(user: User, db: State) -> Household { shown(db, access.member(db, user)) }
+
+fn shown(db: State, me: Member) -> Household {
   saved = access.household(db, me)
   var people = access.member_ids(db, me).map(id => Person {
     id,
@@ -24,7 +25,7 @@ export query mine(user: User, db: State) -> Household {
   })
 
   people.sort_by(person => (not person.is_organizer, unicode.name_key(person.name)))
-  Household { name: saved.name, people, may_manage: me.is_organizer }
+  Household { id: me.household_id, name: saved.name, people, may_manage: me.is_organizer }
 }
 
 export mutation start(user: User, edit db: State, edit tx: Tx, name: HouseholdName) {
@@ -66,8 +67,16 @@ export mutation remove_person(user: User, edit db: State, edit tx: Tx, person_id
   move_out(edit db, edit tx, me, person_id)
 }
 
-export mutation leave(user: User, edit db: State, edit tx: Tx) {
+export mutation leave(user: User, edit db: State, edit tx: Tx, seen: Seen<Household>) {
+  // It takes only the caller out, and only of the household that they meant.
+  claim if succeeds {
+    (old db).memberships.row(user.id)?.household_id == seen.value.id
+      and db.memberships.row(user.id) is none
+      and db.memberships.differs_only_at((old db).memberships, user.id)
+  }
+
   me = access.member(db, user)
+  seen.check_unchanged(shown(db, me))
   move_out(edit db, edit tx, me, me.id)
 }
 
@@ -83,8 +92,15 @@ fn move_out(edit db: State, edit tx: Tx, me: Member, person_id: Str) {
 }
 
 // Deletes a household whose organizer is the only one left, with all that's in it.
-export mutation close(user: User, edit db: State) {
+export mutation close(user: User, edit db: State, seen: Seen<Household>) {
+  // It closes the household that was meant, and no other.
+  claim if succeeds {
+    db.households.row(seen.value.id) is none
+      and db.households.differs_only_at((old db).households, seen.value.id)
+  }
+
   me = access.organizer(db, user, "close the household")
+  seen.check_unchanged(shown(db, me))
   id = me.household_id
   if access.member_ids(db, me).size > 1 {
     fail calls.invalid("Other people are in this household, so it can't be closed.")

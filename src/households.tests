@@ -1,3 +1,4 @@
+import calls { ExportCall }
 import test_tabs { css, open_tab, role }
 import server/scenarios { TestClient, anonymous, becomes_true, stored_rows, wait }
 import ./account { join_by_form, joined }
@@ -43,6 +44,15 @@ pub fn id_of(member: TestClient) -> Text {
   (member.send(Server.households.mine()).people.first_where(person => person.is_me) else never).id
 }
 
+// The calls that leave and close the household that `viewer` is in now.
+pub fn leaving(viewer: TestClient) -> ExportCall<()> {
+  Server.households.leave(Seen.of(viewer.send(Server.households.mine())))
+}
+
+pub fn closing(viewer: TestClient) -> ExportCall<()> {
+  Server.households.close(Seen.of(viewer.send(Server.households.mine())))
+}
+
 test "removing someone ends their run, and takes the household off their screen" with test_tabs {
   play(() => {
     Street { ann, bo, shop, .. } = elm_street()
@@ -63,8 +73,8 @@ test "the organizer renames the household, hands it over, and only then may leav
   play(() => {
     ann = founder("Ann")
     (bo, spare_code) = (housemate(ann, "Bo"), ann.send(Server.invitations.create("Spare")))
-    expect ann.send(Server.households.leave()) fails e and e.message.contains("needs its organizer")
-    expect ann.send(Server.households.close()) fails e and e.message.contains("Other people")
+    expect ann.send(leaving(ann)) fails e and e.message.contains("needs its organizer")
+    expect ann.send(closing(ann)) fails e and e.message.contains("Other people")
 
     tab = ann.open_tab("/household")
     tab.type("Household name", "Bo's place")
@@ -77,7 +87,7 @@ test "the organizer renames the household, hands it over, and only then may leav
     expect tab.is_visible("Start the household")
     expect ann.send(Server.invitations.accept(spare_code)) fails e and e.kind is :not_found
 
-    Household { name, people, may_manage } = bo.send(Server.households.mine())
+    Household { name, people, may_manage, .. } = bo.send(Server.households.mine())
     expect name == "Bo's place" and people.size == 1 and may_manage
   })
 }
@@ -94,7 +104,7 @@ test "a member can't do the organizer's jobs, and an organizer can't reach anoth
       expect mal.send(call) fails e and e.kind is :not_found
     }
 
-    expect bo.send(Server.households.close()) fails e and e.kind is :forbidden
+    expect bo.send(closing(bo)) fails e and e.kind is :forbidden
     expect bo.send(Server.households.rename(Edit.of("Ann's house", "Mine"))) fails e
       and e.kind is :forbidden
   })
@@ -105,10 +115,10 @@ test "the last one left closes the household, which leaves the neighbors' alone"
     Street { ann, bo, cy, shop, .. } = elm_street()
     neighbor = founder("Di")
     add_errand(neighbor, "Tea", [add_place(neighbor, "Shop")])
-    for member in [bo, cy] { member.send(Server.households.leave()) }
+    for member in [bo, cy] { member.send(leaving(member)) }
     head_out(ann, shop, ["Milk"])
     tick_off(ann, "Milk")
-    expect ann.send(Server.households.close()) fails e and e.message == "Finish your run first."
+    expect ann.send(closing(ann)) fails e and e.message == "Finish your run first."
     ann.send(ending(ann, "Ann"))
 
     tab = ann.open_tab("/household")
@@ -128,7 +138,7 @@ test "a question about closing one household can't close the next" with test_tab
     tab.hide()
 
     // She does it on her phone instead, and starts afresh.
-    ann.send(Server.households.close())
+    ann.send(closing(ann))
     ann.send(Server.households.start("The new flat"))
     add_errand(ann, "Tea", [add_place(ann, "Shop")])
 
@@ -198,11 +208,11 @@ test "no answer to a question about one household changes another" with test_tab
     tab.set_network(:offline)
 
     if question == :leave {
-      ann.send(Server.households.leave())
+      ann.send(leaving(ann))
     } else {
-      if question != :close { bo.send(Server.households.leave()) }
+      if question != :close { bo.send(leaving(bo)) }
       if question == :skip { ann.send(ending(ann, "Ann")) }
-      ann.send(Server.households.close())
+      ann.send(closing(ann))
     }
 
     move_in(ann, joined("Cy"), question)

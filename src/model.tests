@@ -8,7 +8,7 @@ import ./errands { day, Errand, ErrandDetails, ListedErrand }
 import ./history
 import ./main { play }
 import ./outings { Tally }
-import ./households { everything_shown, id_of }
+import ./households { everything_shown, id_of, leaving }
 import ./plain_household { Entry, Job, Model, names, Person, Place, Request, Screens, Stop, Trip }
 import ./plan
 import ./repeats { Repeat }
@@ -66,7 +66,7 @@ fn Twins.post(self, client: TestClient, request: Request) -> Reply {
     :release(errand) => Server.runs.release(@errand(errand).id)
     :set_done(errand, is_done) => Server.runs.set_done(@errand(errand).id, is_done)
     :end_run(runner) => Server.outings.finish(Seen.of(@tally(runner)))
-    :leave => Server.households.leave()
+    :leave => leaving(@clients[@model.organizer])
     :remove(other) => Server.households.remove_person(@person_ids[other])
     :invite(guest) => {
       code = client.send(Server.invitations.create(names[guest])) catch _ { "a-guess" }

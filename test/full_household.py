@@ -90,7 +90,7 @@ try:
     history = call("history/recent")
     assert len(history["errands"]) == 500 and history["has_more"]
     assert history["errands"][0]["id"].startswith(errands[0]["id"])
-    call("households/close")
+    call("households/close", seen=call("households/mine"))
 finally:
     server.terminate()
     server.wait()

@@ -1,5 +1,6 @@
 // Who is in the household.
 import avatar { Avatar }
+import calls
 import editing { Draft }
 import icons { Icon }
 import widgets/dialog
@@ -90,6 +91,8 @@ view RenameForm(name: HouseholdName) {
 }
 
 view WayOut(household: Household) {
+  live decision = calls.deciding_on(household)
+
   fn leave() {
     detail = "If you're on a run, it ends. You'll need a new invitation to come back."
     if await dialog.confirm(
@@ -98,7 +101,7 @@ view WayOut(household: Household) {
       accept: "Leave",
       is_destructive: true,
     ) {
-      await Server.households.leave()
+      await Server.households.leave(@decision.seen)
     }
   }
 
@@ -110,7 +113,7 @@ view WayOut(household: Household) {
       accept: "Delete everything",
       is_destructive: true,
     ) {
-      await Server.households.close()
+      await Server.households.close(@decision.seen)
     }
   }
 
