@@ -68,6 +68,18 @@ test "a link lasts for a week, unless it's withdrawn" with test_tabs {
   })
 }
 
+test "withdrawing the link that Bo lost leaves his new one on the screen" with test_tabs {
+  play(() => {
+    ann = founder("Ann")
+    _ = ann.send(Server.invitations.create("Bo"))
+    tab = ann.open_tab("/household")
+    tab.type("Their name", "Bo")
+    tab.click("Make a link")
+    tab.click(css(".invitations li:first-child button"))
+    expect tab.count(css(".invitations li")) == 1 and tab.is_visible("Copy the link")
+  })
+}
+
 test "only the organizer makes, sees and withdraws invitations" {
   play(() => {
     ann = founder("Ann")
