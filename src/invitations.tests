@@ -80,6 +80,39 @@ test "withdrawing the link that Bo lost leaves his new one on the screen" with t
   })
 }
 
+type Guest = bo | cy
+type Step = make(Guest) | withdraw(row: u8)
+
+fn still_works(client: TestClient, link: Str) -> Bool {
+  client.post_call(Server.invitations.preview(link.cut('#').1 else never)).status() == 200
+}
+
+test "each new link stays on the screen until it's withdrawn" (steps: List<Step>) with test_tabs {
+  play(() => {
+    ann = founder("Ann")
+    tab = ann.open_tab("/household")
+    var links = List<Text>()
+    for step in steps {
+      rows = tab.count(css(".invitations li"))
+      match step {
+        :make(guest) => {
+          tab.type("Their name", guest.name)
+          tab.click("Make a link")
+        }
+        :withdraw(row) => if rows > 0 {
+          tab.click(css(".invitations li:nth-child({row % rows + 1}) button"))
+        }
+      }
+
+      wait(1s)
+      shown = tab.texts(css(".invitation-link"))
+      links += shown.filter(link => not links.has(link))
+      expect shown == links.filter(link => still_works(ann, link))
+      expect shown.size == ann.send(Server.invitations.list()).size
+    }
+  })
+}
+
 test "only the organizer makes, sees and withdraws invitations" {
   play(() => {
     ann = founder("Ann")
