@@ -1,10 +1,10 @@
 // The links by which people join a household. The organizer passes one on however they like.
 import calls
 import codec
-import sha256
 import client/new_token { NewToken }
 import server/auth
 import server/backend { After, Now, ShownOnce, Tx, User }
+import ../share/invitation_code { id_for }
 import ./access
 import ./state { Membership, State }
 
@@ -90,5 +90,3 @@ export mutation accept(user: User, edit db: State, edit tx: Tx, code: Text) {
     invitation_id: id,
   })
 }
-
-pub fn id_for(code: Str) -> Text { codec.hex(sha256.sha256(code)) }

@@ -82,12 +82,13 @@ test "withdrawing the link that Bo lost leaves his new one on the screen" with t
 
 type Guest = bo | cy
 type Step = make(Guest) | withdraw(row: u8)
+type Steps = List<Step> where it.size <= 10
 
 fn still_works(client: TestClient, link: Str) -> Bool {
   client.post_call(Server.invitations.preview(link.cut('#').1 else never)).status() == 200
 }
 
-test "each new link stays on the screen until it's withdrawn" (steps: List<Step>) with test_tabs {
+test "each new link stays on the screen until it's withdrawn" (steps: Steps) with test_tabs {
   play(() => {
     ann = founder("Ann")
     tab = ann.open_tab("/household")

@@ -4,6 +4,7 @@
 // caller's household and any rows at all for the others. Add one for each new query.
 import server/backend { Now, User }
 import server/store { Table }
+import ../share/invitation_code
 import ./access { are_newest, rows_of }
 import ./account
 import ./errands
@@ -187,7 +188,7 @@ pub fn account_my_name(user: User, a: State, b: State) -> ProofOnly<Bool> fails 
 // and until that expires, on its household's name and organizer.
 pub fn invitations_preview(user: User, a: State, b: State, now: Now, code: Text) -> ProofOnly<Bool>
     fails nothing {
-  spec id = invitations.id_for(code)
+  spec id = invitation_code.id_for(code)
   proved require identical(a.names, b.names),
     identical(a.invitations.row(id), b.invitations.row(id))
   proved require if a.invitations.row(id) is some(invitation) and now < invitation.expires {

@@ -3,19 +3,21 @@ import browser { window }
 import icons { Icon }
 import locale
 import widgets/toasts
+import ../../share/invitation_code
 import ../../src/invitations { GuestName, Invitation }
 
-data NewLink { guest_name: Text, address: Text }
+data NewLink { key id: Text, guest_name: Text, address: Text }
 
 pub view Invitations() {
   live unused = Server.invitations.list()
-  var link: NewLink? = none
+  var links: List<NewLink> = []
 
   fn invite(guest_name: GuestName) {
     code = await Server.invitations.create(guest_name)
 
     // A browser doesn't send what follows the # to any server, so the code stays out of logs.
-    @link = NewLink { guest_name, address: "{window.location.origin}/join#{code}" }
+    address: Text = "{window.location.origin}/join#{code}"
+    @links.push(NewLink { id: invitation_code.id_for(code), guest_name, address })
   }
 
   <section>
@@ -39,13 +41,13 @@ pub view Invitations() {
       </div>
       <button class="primary">"Make a link"</button>
     </form>
-    if @link is some(link) { <LinkToSend link={link}/> }
+    for link in @links { <LinkToSend link={link}/> }
     if @unused is some(unused) and not unused.is_empty() {
       <ul class="list panel invitations">
         for invitation in unused {
           <InvitationRow
             invitation={invitation}
-            on.withdraw={if @link?.guest_name == invitation.guest_name { @link = none }}
+            on.withdraw={@links.retain(link => link.id != invitation.id)}
           />
         }
       </ul>
