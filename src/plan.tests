@@ -112,6 +112,18 @@ test "a claim gets through a bad connection" {
   })
 }
 
+test "on a slow connection, a runner is still asked before an errand's last stop goes" {
+  play(() => {
+    Street { bo, boots, lloyds, .. } = elm_street()
+    head_out(bo, boots, ["Aspirin"])
+    head_out(bo, lloyds, [])
+    tab = bo.open_tab("/run")
+    tab.set_network(:offline)
+    for name in ["Boots", "Lloyds"] { tab.click(role(:checkbox, name)) }
+    expect tab.is_visible("“Aspirin” will go back on the list.")
+  })
+}
+
 test "moving a stop to the front brings along the errands that it shares" {
   play(() => {
     Street { bo, boots, shop, .. } = elm_street()
