@@ -124,6 +124,36 @@ test "on a slow connection, a runner is still asked before an errand's last stop
   })
 }
 
+test "unsaved presses all count, and release just what was asked about" {
+  play(() => {
+    Street { bo, boots, lloyds, .. } = elm_street()
+    head_out(bo, boots, ["Aspirin"])
+    head_out(bo, lloyds, [])
+    tab = bo.open_tab("/run")
+    tab.set_network(:offline)
+    tab.click("Claim Bandages")
+
+    boxes = ["Boots", "Lloyds", "Shop"].map(name => role(:checkbox, name))
+    var ticks: List<Bool> = [true, true, false], questions = List<Text>()
+    for _ in 0..3 {
+      box = each(0..3)
+      tab.click(boxes[box])
+      ticks[box] = not ticks[box]
+      questions += tab.texts(css("dialog"))
+      if tab.is_visible("Skip it") { tab.click("Skip it") }
+      wait(1s)
+    }
+
+    tab.set_network(:ok)
+    wait(20s)
+    expect boxes.map(box => tab.is_checked(box)) == ticks
+    for title in ["Aspirin", "Bandages"] {
+      is_released = not who_has_what(bo).has("{title}: Bo")
+      expect is_released == questions.any(question => question.contains(title))
+    }
+  })
+}
+
 test "moving a stop to the front brings along the errands that it shares" {
   play(() => {
     Street { bo, boots, shop, .. } = elm_street()
