@@ -10,16 +10,17 @@ import ../../src/runs
 
 // The box shows a tick at once, since the signal in a shop is often poor. If the tick can't be
 // saved, it goes back.
-pub view TickBox(listed: ListedErrand) {
-  live id = listed.errand.id
-  live is_done =
-    Server.runs.set_done.pending_for(@id)?.is_done else (listed.runner?.has_done_it == true)
+pub fn is_ticked(listed: ListedErrand) -> Bool {
+  saved = listed.runner?.has_done_it == true
+  Server.runs.set_done.pending_for(listed.errand.id)?.is_done else saved
+}
 
+pub view TickBox(listed: ListedErrand) {
   <input
     type="checkbox"
     aria-label="Done: {listed.errand.details.title}"
-    checked={@is_done}
-    on.change={Server.runs.set_done(@id, checked)}
+    checked={is_ticked(listed)}
+    on.change={Server.runs.set_done(listed.errand.id, checked)}
   />
 }
 

@@ -6,7 +6,7 @@ import ../../src/errands { ListedErrand }
 import ../../src/outings
 import ../../src/plan { Choice, Plan, Stop }
 import ../../src/runs
-import ./coming_back { ComingBack }
+import ./coming_back { ComingBack, is_ticked }
 import ./due_dates { DueDate }
 import ./layout { Shell }
 import ./place_icon { PlaceIcon }
@@ -70,14 +70,13 @@ view StopPicker(my_plan: Plan, starts_folded: Bool) {
 
 view StopChoice(choice: Choice, my_plan: Plan) {
   live place = choice.place
-  live is_planned = Server.runs.set_stop.pending_for(@place.id)?.is_planned else choice.is_planned
 
   action drop() {
     skip if running
 
     // If one of them is ticked off, the server refuses and says why, so there's nothing to ask.
     stranded = claimed_only_at(@place.id, my_plan)
-    if not stranded.is_empty() and stranded.all(listed => listed.runner?.has_done_it == false) {
+    if not stranded.is_empty() and not stranded.any(listed => is_ticked(listed)) {
       titles = locale.list(stranded.map(listed => "“{listed.errand.details.title}”"))
       detail = "{titles} will go back on the list."
       if not await dialog.confirm(
@@ -89,14 +88,14 @@ view StopChoice(choice: Choice, my_plan: Plan) {
       }
     }
 
-    await Server.runs.set_stop(@place.id, false)
+    Server.runs.set_stop(@place.id, false)
   }
 
   <label class="choice">
     <input
       type="checkbox"
       aria-label={@place.details.name}
-      checked={@is_planned}
+      checked={is_planned(choice)}
       on.change={if checked { Server.runs.set_stop(@place.id, true) } else { drop() }}
     />
     <span>{@place.details.name}</span>
@@ -108,11 +107,23 @@ view StopChoice(choice: Choice, my_plan: Plan) {
   </label>
 }
 
-// The errands that dropping this stop would release.
+fn is_planned(choice: Choice) -> Bool {
+  Server.runs.set_stop.pending_for(choice.place.id)?.is_planned else choice.is_planned
+}
+
+// The errands that dropping this stop would release, once the calls before it have been saved.
 fn claimed_only_at(place_id: Str, my_plan: Plan) -> List<ListedErrand> {
-  others = my_plan.stops.map(stop => stop.place.id).filter(id => id != place_id)
-  claimed_by_me(my_plan)
-    .filter(listed => not others.any(id => listed.errand.details.place_ids.has(id)))
+  others = my_plan.choices
+    .filter(choice => choice.place.id != place_id and is_planned(choice))
+    .map(choice => choice.place.id)
+
+  being_claimed = Server.runs.claim_errands.pending.flat_map(call => call.args.seen.value)
+  my_plan.stops.flat_map(stop => stop.errands).filter(listed => {
+    place_ids = listed.errand.details.place_ids
+    (listed.runner?.is_me == true or being_claimed.has(listed.errand))
+      and place_ids.has(place_id)
+      and not others.any(id => place_ids.has(id))
+  })
 }
 
 view ExtraStop(stop: Stop, is_first: Bool) {
