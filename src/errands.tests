@@ -190,6 +190,16 @@ test "the list can be narrowed by a search and by a place" with test_tabs {
   })
 }
 
+test "the errands come back if the place that they're narrowed to is removed" with test_tabs {
+  play(() => {
+    Street { ann, bo, .. } = elm_street()
+    tab = bo.open_tab("/?place_id={add_place(ann, "Zoo")}")
+    ann.send(Server.places.remove(Seen.of(place_named(ann, "Zoo"))))
+    wait(2s)
+    expect tab.texts(css(".errand strong")) == ["Aspirin", "Bandages", "Milk", "Books"]
+  })
+}
+
 test "two people edit one errand, and both changes are kept" with test_tabs {
   play(() => {
     ann = founder("Ann")
