@@ -200,6 +200,25 @@ test "the errands come back if the place that they're narrowed to is removed" wi
   })
 }
 
+test "whatever its address, the list is narrowed only as its Place box says" with test_tabs {
+  play(() => {
+    Street { ann, shop, .. } = elm_street()
+    (zoo, foreign) = (add_place(ann, "Zoo"), add_place(founder("Mal"), "Shop"))
+    ids: List<Text> = ["", shop, zoo, foreign, "junk"]
+    tab = ann.open_tab("/?place_id={ids[each(0..ids.size)]}")
+    if each(false, true) {
+      ann.send(Server.places.remove(Seen.of(place_named(ann, "Zoo"))))
+    }
+
+    wait(2s)
+
+    chosen = tab.value("Place")
+    expect tab.texts(css(".errand strong")) == open_titles(ann).filter(title => {
+      chosen.is_empty() or listed(ann, title).errand.details.place_ids.has(chosen)
+    })
+  })
+}
+
 test "two people edit one errand, and both changes are kept" with test_tabs {
   play(() => {
     ann = founder("Ann")
