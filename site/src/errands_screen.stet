@@ -72,6 +72,13 @@ view ErrandsScreen(edit search: Text = "", edit place_id: Text = "") at "/" in S
 }
 
 view Filters(edit search: Text, edit place_id: Text, all_places: [Place]) {
+  // The address may name a place that has been removed.
+  task forget_unlisted_place {
+    run while not @place_id.is_empty() and not all_places.any(place => place.id == @place_id)
+
+    @place_id = ""
+  }
+
   <div class="filters">
     <input type="search" aria-label="Search" placeholder="Search" value={edit @search}/>
     <select aria-label="Place" value={edit @place_id}>
