@@ -63,6 +63,17 @@ def fill_household():
     return place_ids
 
 
+def flood_of(item):
+    """As many copies as fit in one request."""
+    return [item] * (1_900_000 // (len(json.dumps(item, separators=(",", ":"))) + 1))
+
+
+def send_long_lists(errand):
+    """The server has to refuse each for what it says, and not run out of memory."""
+    stub = dict(id=errand["id"], details=dict(title="a", due="2027-03-01", place_ids=[""]))
+    expect_refusal("got 400", "runs/claim_errands", seen=flood_of(stub))
+
+
 def run(place_ids, errands):
     for place_id in place_ids:
         call("runs/set_stop", place_id=place_id, is_planned=True)
@@ -76,12 +87,13 @@ def run(place_ids, errands):
 
 log = open("server.log", "w")
 server = subprocess.Popen([os.environ["PROGRAM"]], stdout=log, stderr=log,
-                          env={**os.environ, "SMTP": "log"})
+                          env={**os.environ, "SMTP": "log", "STET_MEMORY": "128M"})
 try:
     wait_for(lambda: urllib.request.urlopen(f"{URL}/healthz"))
     join()
     place_ids = fill_household()
     errands = [listed["errand"] for listed in call("plan/mine")["extra_stop"]["errands"]]
+    send_long_lists(errands[0])
     run(place_ids, errands)
     history = call("history/recent")
     assert len(history["errands"]) == 500 and not history["has_more"]
