@@ -71,7 +71,23 @@ def flood_of(item):
 def send_long_lists(errand):
     """The server has to refuse each for what it says, and not run out of memory."""
     stub = dict(id=errand["id"], details=dict(title="a", due="2027-03-01", place_ids=[""]))
-    expect_refusal("got 400", "runs/claim_errands", seen=flood_of(stub))
+    expect_refusal("has changed", "runs/claim_errands", seen=flood_of(stub))
+    expect_refusal("any of your stops", "runs/claim_errands", seen=flood_of(errand))
+
+    place_id = errand["details"]["place_ids"][0]
+    details = {**errand["details"], "place_ids": flood_of(place_id)}
+    expect_refusal("only once", "errands/add", details=details)
+    expect_refusal("has changed", "errands/delete", seen={**errand, "details": details})
+
+    call("runs/set_stop", place_id=place_id, is_planned=True)
+    tally = call("outings/list")[0]["tally"]
+    for ids in ["done_ids", "undone_ids"]:
+        expect_refusal("has changed", "outings/finish", seen={**tally, ids: flood_of(errand["id"])})
+
+    household = call("households/mine")
+    household["people"] = flood_of(household["people"][0])
+    for path in ["households/leave", "households/close"]:
+        expect_refusal("has changed", path, seen=household)
 
 
 def run(place_ids, errands):
