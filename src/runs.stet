@@ -89,7 +89,12 @@ fn save(edit db: State, me: Member, run: Run) {
 // Claims all of them, or else none.
 export mutation claim_errands(user: User, edit db: State, seen: Seen<List<Errand>>) {
   me = access.member(db, user)
-  seen.check_unchanged(seen.value.map(it => errands.shown(it.id, access.errand(db, me, it.id))))
+
+  // These are compared one at a time, since a short request can name a large errand many times.
+  for wanted in seen.value {
+    Seen.of(wanted).check_unchanged(errands.shown(wanted.id, access.errand(db, me, wanted.id)))
+  }
+
   for wanted in seen.value { claim_one(edit db, me, wanted.id) }
 }
 

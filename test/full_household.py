@@ -57,6 +57,8 @@ def fill_household():
 
     errand = dict(title="🛒" * 80, note="🛒" * 300, due="2027-03-01", repeat="weekly",
                   place_ids=place_ids)
+    expect_refusal("only once", "errands/add",
+                   details={**errand, "place_ids": flood_of(place_ids[0])})
     for _ in range(500):
         call("errands/add", details=errand)
     expect_refusal("500 errands", "errands/add", details=errand)
@@ -76,7 +78,6 @@ def send_long_lists(errand):
 
     place_id = errand["details"]["place_ids"][0]
     details = {**errand["details"], "place_ids": flood_of(place_id)}
-    expect_refusal("only once", "errands/add", details=details)
     expect_refusal("has changed", "errands/delete", seen={**errand, "details": details})
 
     call("runs/set_stop", place_id=place_id, is_planned=True)
