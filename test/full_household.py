@@ -46,7 +46,7 @@ def join():
     call("account/join", code=code[1], **account)
 
 
-def fill_household():
+def fill_household(letter):
     call("households/start", name="Elm Street")
     for _ in range(20):
         call("invitations/create", guest_name="Bo")
@@ -55,7 +55,7 @@ def fill_household():
     place_ids = [call("places/add", details={"name": f"Place {n:02}"}) for n in range(50)]
     expect_refusal("50 places", "places/add", details={"name": "One too many"})
 
-    errand = dict(title="🛒" * 80, note="🛒" * 300, due="2027-03-01", repeat="weekly",
+    errand = dict(title=letter * 80, note=letter * 300, due="2027-03-01", repeat="weekly",
                   place_ids=place_ids)
     expect_refusal("only once", "errands/add",
                    details={**errand, "place_ids": flood_of(place_ids[0])})
@@ -108,7 +108,7 @@ server = subprocess.Popen([os.environ["PROGRAM"]], stdout=log, stderr=log,
 try:
     wait_for(lambda: urllib.request.urlopen(f"{URL}/healthz"))
     join()
-    place_ids = fill_household()
+    place_ids = fill_household("🛒")
     errands = [listed["errand"] for listed in call("plan/mine")["extra_stop"]["errands"]]
     send_long_lists(errands[0])
     run(place_ids, errands)
@@ -120,6 +120,10 @@ try:
     assert len(history["errands"]) == 500 and history["has_more"]
     assert history["errands"][0]["id"].startswith(errands[0]["id"])
     call("households/close", seen=call("households/mine"))
+
+    # An emoji takes the most room to save, and a control character takes the most to send.
+    place_ids = fill_household("\x01")
+    run(place_ids[:1], [listed["errand"] for listed in call("errands/list")])
 finally:
     server.terminate()
     server.wait()
