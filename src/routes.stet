@@ -17,6 +17,7 @@ import ./state { database }
 // To keep one user from filling the server, add `calls_per_tenant` (`stet doc OVERLOAD`).
 pub fn config() -> http.Config {
   http.Config {
+    max_body: 2_200_000,    // "Claim all" sends back up to 500 errands, of up to 4.2 KB each.
     logged_params: ["id"],  // The log shows each mutation's id, so it mustn't be a secret.
   }
 }
