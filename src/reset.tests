@@ -1,6 +1,6 @@
 import test_tabs { open_tab }
-import server/scenarios { anonymous, checkpoint }
-import ./account { joined, mailed_code, sign_in_by_form }
+import server/scenarios { anonymous, checkpoint, wait }
+import ./account { joined, mailed_code, sign_in_by_form, signed_in }
 import ./main { play }
 
 test "a mailed link replaces a forgotten password, and works once" with scenarios, test_tabs {
@@ -20,5 +20,22 @@ test "a mailed link replaces a forgotten password, and works once" with scenario
     expect tab.is_visible("Sign out")
     expect old_session.send(Server.account.my_name()) fails e and e.kind is :signed_out
     expect anonymous().send(Server.reset.set_password(code, "a-third-password")) fails _
+  })
+}
+
+test "a wrong or expired link, or a short password, changes nothing" with scenarios {
+  play(() => {
+    (ann, since) = (joined("ann"), checkpoint())
+    anonymous().send(Server.reset.send_link("ann@example.com"))
+    var code = mailed_code("ann", since), password = "another-password"
+    match each("empty", "wrong", "expired", "short") {
+      "empty" => code = ""
+      "wrong" => code += "0"
+      "expired" => wait(61m)
+      else => password = "short"
+    }
+
+    expect 400 <= anonymous().post_call(Server.reset.set_password(code, password)).status() < 500
+    for client in [ann, signed_in("ann")] { expect client.send(Server.account.my_name()) == "ann" }
   })
 }
