@@ -116,6 +116,15 @@ export mutation close(user: User, edit db: State, seen: Seen<Household>) {
   withdraw_invitations(edit db, me)
   db.memberships.remove(me.id)
   db.households.remove(id)
+  proof nobody_is_listed(db, id)
+}
+
+// The rule about closing asks the indexes, where the code's claims are about rows.
+proof fn nobody_is_listed(db: State, household_id: Str) {
+  require every id: Text { db.memberships.row(id)?.household_id != household_id }
+  require every id: Text { db.invitations.row(id)?.household_id != household_id }
+  claim db.memberships.all_with_key(it => it.household, household_id).keys().is_empty()
+  claim db.invitations.all_with_key(it => it.household, household_id).keys().is_empty()
 }
 
 fn withdraw_invitations(edit db: State, me: Member) {
