@@ -8,7 +8,16 @@ The brief leaves these open. Each says what the app does today.
 - **Whose due date breaks a tie between two stops?** The earliest among the errands that each stop
   would add. If that ties too, the place whose name comes first is suggested.
 - **What if someone never says that they're back?** Claims don't expire. The organizer can end the
-  run for them.
+  run for them. Nobody else can end the organizer's own, or take over from one who has gone for good.
+- **How much history is kept, and who may sign up?** All of it, in memory, and anyone. So one account
+  can use up a small server's memory in minutes, and the server then refuses other households'
+  larger requests too. Keeping just the 500 that are shown would bound a household, but would delete
+  records. Only closing sign-up would bound the server. Settle this before the app is public.
+- **Should a monthly errand go back to the 31st after a short month?** It doesn't: January 31 is
+  followed by February 28, and then the 28th for good. Going back means saving the intended day.
+- **Whose day decides when a repeating errand comes back?** UTC's. So Monday's weekly errand, done
+  late on Sunday evening in California, skips the next day's turn. Using the household's own day
+  means giving each household a time zone.
 
 ## Rules that must always hold
 Who may see and do what:
@@ -60,5 +69,8 @@ Errands and runs:
   their name in the history.
 - The organizer has to hand over before leaving, which withdraws all unused invitations. An
   organizer who is alone, and not on a run, can close the household, which deletes all that's in it.
+- Leaving or closing is refused once if the household, its name or its people aren't as they were
+  shown.
+- A new invitation's link stays on the screen until it's withdrawn there, or the screen is left.
 - A household can have 50 places, 500 open errands and 20 unused invitations, counting expired ones.
   The Done screen shows the latest 500 errands.

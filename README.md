@@ -11,7 +11,7 @@ Create an account, with the code that `stet run` prints in place of mailing it. 
 To read the code, start at src/state.stet and src/rules.stet, which have the data and its rules, then src/access.stet and src/suggestion.stet. The screens are in site/src/.
 
 ## What's proved
-Every proof takes Stet's store on trust, and that signing in found the right person. They leave out the page, and calls that panic, except that looking up a planned stop's place is proved not to.
+Every proof takes Stet's store on trust, and that signing in found the right person. They leave out calls that panic, except that looking up a planned stop's place is proved not to. Of the page, it's only proved that its own code never overflows, indexes out of range or breaks a type's `where`.
 
 No mutation can break these rules, and the server also checks them at every change (src/rules.stet).
 
@@ -24,7 +24,7 @@ No mutation can break these rules, and the server also checks them at every chan
 - Nobody outside a household changes its places, errands, runs or history.
 - Only the organizer changes the places or the household, invites people or removes others. The organizer is always a member.
 - Joining someone's household uses up an invitation that hasn't expired. One lasts a week, unless it's used or the organizer withdraws it. That only its code finds it is only tested.
-- A household that's closed leaves no places, errands, runs, history, members or invitations behind.
+- A household that's closed leaves no places, errands, runs, history, members or invitations behind. That's about the app's tables. The store keeps its replies to people's changes for a day, in case one is sent again.
 
 These are proved of what the server answers:
 
@@ -39,11 +39,12 @@ These are proved of single functions:
 - The step that claims one errand never refuses a free one that's on your way. The checks before it, for a screen that's out of date, are only tested.
 - Ticking or unticking a stop adds or drops just that one. The step that saves your stops releases nobody else's errands, and none that's ticked or that they still cover.
 - Finishing a run ends it, and leaves other people's runs alone. Handing over makes that person the organizer, and withdraws every invitation.
+- Closing removes the household that the request names, and no other. Leaving takes out only the caller, and only from the household that's named. That the page names the one that it asked about is only tested.
 
 ## What's only tested
 - That a mutation's reply or refusal gives away nothing about another household. Places, errands and history are private rows, which the compiler lets only src/access.stet and the rules open. src/access.tests tries all of the app's routes for leaks, as a neighbor, a visitor and someone who has left.
-- That the other fair requests are accepted, and save what was asked for. src/model.tests compares the server with a plain model, while three people take generated steps with errands, runs and membership. Its four places are fixed, and changing those has scenes of its own.
-- Everything on the page, the accounts and the limits, and that no request panics.
+- That the other fair requests are accepted, and save just what was asked for. The rules only say who may make a change, so they'd let a slip delete the wrong errand or remove the wrong person for the organizer. src/model.tests compares the server with a plain model, while three people take generated steps with errands, runs and membership. Its four places are fixed, and changing those has scenes of its own.
+- Everything else on the page, the accounts and the limits, and that no request panics.
 - People acting at once, screens that are out of date, lost replies, crashes and restarts. Each race is tried in only a few orders.
 
 ## Stet's page parts
