@@ -66,7 +66,7 @@ fn Twins.post(self, client: TestClient, request: Request) -> Reply {
     :release(errand) => Server.runs.release(@errand(errand).id)
     :set_done(errand, is_done) => Server.runs.set_done(@errand(errand).id, is_done)
     :end_run(runner) => Server.outings.finish(Seen.of(@tally(runner)))
-    :leave => leaving(@clients[@model.organizer])
+    :leave => leaving(client) catch _ { leaving(@clients[@model.organizer]) }
     :remove(other) => Server.households.remove_person(@person_ids[other])
     :invite(guest) => {
       code = client.send(Server.invitations.create(names[guest])) catch _ { "a-guess" }
