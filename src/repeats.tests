@@ -1,3 +1,12 @@
+import server/scenarios { TestClient, kill, start, wait }
+import ./account { signed_in }
+import ./errands { ErrandDetails, listed }
+import ./households { founder }
+import ./main { play }
+import ./outings { ending, tick_off }
+import ./places { add_place }
+import ./runs { head_out }
+
 fn next(repeat: Repeat, due: Str, done_on: Str) -> Text? {
   next_due(repeat, Date.parse(due) else never, Date.parse(done_on) else never).map(day => "{day}")
 }
@@ -32,4 +41,56 @@ test "an errand never comes back already due" (repeat: Repeat, due: Date, done_o
       expect day > due and day > done_on
     }
   }
+}
+
+// ## On the server
+
+fn date(text: Str) -> Date { Date.parse(text) else never }
+
+// The errand is called "Rent".
+fn add_repeating(member: TestClient, repeat: Repeat, due: Date) {
+  place_ids = [add_place(member, "Bank")]
+  member.send(Server.errands.add(ErrandDetails { title: "Rent", due, repeat, place_ids }))
+}
+
+fn only_errand(member: TestClient) -> errands.Errand {
+  [only] = member.send(Server.errands.list()) else never
+  only.errand
+}
+
+fn fetch(runner: TestClient) {
+  details = only_errand(runner).details
+  head_out(runner, details.place_ids[0], [details.title])
+  tick_off(runner, details.title)
+}
+
+// Ann does the errand at noon on that day, and this returns the date that it comes back for.
+fn do_on(day: Date) -> Date {
+  wait(day.start_of_day() + 12h - Clock.now(), jumps: 3)
+  ann = signed_in("Ann")
+  fetch(ann)
+  ann.send(ending(ann, "Ann"))
+  only_errand(ann).details.due
+}
+
+test "a monthly errand returns to its day after a short month" with scenarios {
+  play(() => {
+    dates = each(
+      "2029-01-31 2029-02-28 2029-03-31 2029-04-30 2029-05-31",
+      "2028-01-30 2028-02-29 2028-03-30",
+    )
+      .words()
+      .list()
+      .map(word => date(word))
+
+    add_repeating(founder("Ann"), :monthly, dates[0])
+    restarts = each(false, true)
+    for i in 1..dates.size {
+      expect do_on(dates[i - 1]) == dates[i]
+      if restarts {
+        kill()
+        start([])
+      }
+    }
+  })
 }
