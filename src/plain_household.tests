@@ -40,6 +40,9 @@ pub data Model {
   stops: List<List<Place>> = [[], [], []],
   history: List<Text> = [],
 
+  // The date that each errand was last given by a person, by title. Its months count from there.
+  chosen_dates: Map<Text, Date> = Map(),
+
   // Every errand that there has ever been, in the order that they were added.
   errands: List<Entry> = [
     Entry { job: Job { title: "Aspirin", due: day(2), places: [0, 2] } },
@@ -68,9 +71,14 @@ pub fn Model.accepts(edit self, person: Person, request: Request) -> Bool {
 fn Model.apply(edit self, person: Person, request: Request) {
   only_if(@members.has(person))
   match request {
-    :add(job) => @errands.push(Entry { job, author: person })
+    :add(job) => {
+      @errands.push(Entry { job, author: person })
+      @chosen_dates[job.title] = job.due
+    }
     :change(errand, job) => {
       only_if(@may_change(person, @errands[errand]))
+      was = @errands[errand].job
+      if job.due != was.due or was.repeat != :monthly { @chosen_dates[job.title] = job.due }
       @errands[errand].job = job
     }
     :delete(errand) => {
@@ -162,21 +170,23 @@ fn Model.end_run(edit self, runner: Person) {
     if entry.status != :ticked(runner) { continue }
     @history.push("{entry.job.title} for {names[entry.author]} by {names[runner]} on {@today}")
     entry.status = :gone
-    if next_date(entry.job, @today) is some(due) { (entry.status, entry.job.due) = (:waiting, due) }
+    if next_date(entry.job, @chosen_dates, @today) is some(due) {
+      (entry.status, entry.job.due) = (:waiting, due)
+    }
   }
 }
 
-fn next_date(job: Job, today: Date) -> Date? {
+fn next_date(job: Job, chosen_dates: Map<Text, Date>, today: Date) -> Date? {
   var times = 1
   loop {
     date = try match job.repeat {
       :once => none
       :weekly => job.due.plus_days(7 * times)
       :every_two_weeks => job.due.plus_days(14 * times)
-      :monthly => job.due.plus_months(times)
+      :monthly => chosen_dates[job.title].plus_months(times)
     }
 
-    if date > today { return date }
+    if date > job.due and date > today { return date }
     times += 1
   }
 }

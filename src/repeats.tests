@@ -1,3 +1,4 @@
+import calls { Edit }
 import server/scenarios { TestClient, kill, start, wait }
 import ./account { signed_in }
 import ./errands { ErrandDetails, listed }
@@ -90,6 +91,63 @@ test "a monthly errand returns to its day after a short month" with scenarios {
       if restarts {
         kill()
         start([])
+      }
+    }
+  })
+}
+
+fn change_errand(member: TestClient, change: fn(edit ErrandDetails)) {
+  errand = only_errand(member)
+  var details = copy errand.details
+  change(edit details)
+  _ = member.send(Server.errands.update(errand.id, Edit.of(errand.details, details)))
+}
+
+// These days are at the end of January, in a leap year.
+type LateDay = Int where 27 <= it <= 31
+type Step = do_it | retitle | move_by(Nudge) | set_repeat(Repeat)
+type Nudge = Int where -2 <= it <= 2
+
+// The first day after `due` that's the chosen one, or the last of a month that doesn't have it.
+fn next_with_day(chosen: Int, due: Date) -> Date {
+  var day = due
+  loop {
+    day = day.plus_days(1) else never
+    if day.day == chosen or (day.day < chosen and day.plus_days(1)?.day == 1) { return day }
+  }
+}
+
+// Ann does the errand early each time, so only its own date matters.
+test "a monthly errand comes back on the day that was last chosen, whatever else is done to it" (
+  first: LateDay,
+  turns: [Step; 6],
+) with scenarios {
+  set_time_limit(5m)
+  play(() => {
+    ann = founder("Ann")
+    add_repeating(ann, :monthly, Date.of(2028, 1, first) else never)
+    var chosen: Int = first
+    for step in [Step.do_it] + turns[..] + [Step.set_repeat(:monthly), :do_it] {
+      ErrandDetails { due, repeat, .. } = only_errand(ann).details
+      match step {
+        :retitle => change_errand(ann, details => { details.title = "Rent for {due}" })
+        :move_by(days) => {
+          moved = due.plus_days(days) else never
+          change_errand(ann, details => { details.due = moved })
+          if moved != due { chosen = moved.day }
+        }
+        :set_repeat(new) => {
+          change_errand(ann, details => { details.repeat = new })
+          if repeat != :monthly { chosen = due.day }
+        }
+        :do_it => {
+          if repeat == :once { continue }
+          fetch(ann)
+          ann.send(ending(ann, "Ann"))
+          if repeat == :monthly {
+            expect only_errand(ann).details.due == next_with_day(chosen, due)
+          }
+        }
       }
     }
   })
