@@ -13,8 +13,6 @@ The brief leaves these open. Each says what the app does today.
   can use up a small server's memory in minutes, and the server then refuses other households'
   larger requests too. Keeping just the 500 that are shown would bound a household, but would delete
   records. Only closing sign-up would bound the server. Settle this before the app is public.
-- **Should a monthly errand go back to the 31st after a short month?** It doesn't: January 31 is
-  followed by February 28, and then the 28th for good. Going back means saving the intended day.
 - **Whose day decides when a repeating errand comes back?** UTC's. So Monday's weekly errand, done
   late on Sunday evening in California, skips the next day's turn. Using the household's own day
   means giving each household a time zone.
@@ -42,6 +40,12 @@ Errands and runs:
 - Only the person who claimed an errand can tick it off. Only they or the organizer can release it.
 - When a run ends, what was ticked off is recorded as done, and the rest goes back on the list. No
   errand is lost, and none stays claimed. One that's done leaves the list, unless it repeats.
+- A repeating errand comes back on the first day of its chosen schedule that's after both its due
+  date and the day, in UTC, that its run ended. The calendar ends on 9999-12-31, so an errand that
+  would come back later comes back on that day.
+- A monthly errand keeps the day of the month that was chosen for it, and uses a month's last day
+  only where that month is too short. Changing its due date, or making it monthly, chooses the day
+  anew from the date saved. No other edit does.
 - The record of a done errand names whoever had claimed it, and never changes.
 - A run's route shows each errand that its stops cover exactly once.
 - The suggested stop is the one that covers the most unclaimed errands that the planned stops
@@ -58,10 +62,7 @@ Errands and runs:
 - An errand that several of your stops cover is listed at the first of them.
 - With no stops ticked, the suggestion is the best place to start.
 - A due date may be in the past. "Today" and "overdue" go by the date on the reader's device.
-- A repeating errand comes back on the first day of its schedule that's after both its due date and
-  the day, in UTC, that its run ended. A monthly one that meets a shorter month moves to that
-  month's last day, and goes on from that date. The calendar ends on 9999-12-31, so an errand that
-  would come back later comes back on that day.
+- A monthly errand that was saved with no chosen day has its due date's.
 - A run can't end while that would give an errand two records at the same moment, which takes a
   clock that has been set back. The runner is asked to try again in a minute.
 - Two places can't share a name. A place can't be removed while an errand or a run lists it.

@@ -81,7 +81,7 @@ export mutation add(user: User, edit db: State, edit tx: Tx, details: ErrandDeta
     fail calls.invalid("The list is full, at {max_errands} errands. Do or delete some first.")
   }
 
-  db.errands.insert(me.key(tx.new_id()), checked_row(db, me, details, me.id))
+  db.errands.insert(me.key(tx.new_id()), checked_row(db, me, details, details.due.day, me.id))
 }
 
 export mutation update(
@@ -93,7 +93,9 @@ export mutation update(
   me = access.member(db, user)
   saved = access.errand_to_change(db, me, id)
   details = change.over(shown(id, saved).details)
-  db.errands.put(me.key(id), checked_row(db, me, details, saved.author_id))
+  has_same_schedule = details.due == saved.due and details.repeat == saved.repeat
+  chosen_day = if has_same_schedule { saved.chosen_day } else { details.due.day }
+  db.errands.put(me.key(id), checked_row(db, me, details, chosen_day, saved.author_id))
   details
 }
 
@@ -108,6 +110,7 @@ fn checked_row(
   db: State,
   me: Member,
   details: ErrandDetails,
+  chosen_day: time.Day,
   author_id: Str,
 ) -> Private<state.Errand> {
   ErrandDetails { title, note, due, repeat, place_ids } = details
@@ -117,5 +120,13 @@ fn checked_row(
 
   if Set.of(place_ids).size < place_ids.size { fail calls.invalid("Choose each place only once.") }
 
-  Private(me.household_id, state.Errand { title, note, due, repeat, place_ids, author_id })
+  Private(me.household_id, state.Errand {
+    title,
+    note,
+    due,
+    repeat,
+    chosen_day,
+    place_ids,
+    author_id,
+  })
 }

@@ -94,7 +94,7 @@ fn record_done(edit db: State, me: Member, key: RowKey, runner_id: Str, now: Mom
   }
 
   db.history.insert(history_key, Private(household_id, DoneErrand { errand, runner_id }))
-  match repeats.next_due(errand.repeat, errand.due, time.date(now)) {
+  match repeats.next_due(errand.repeat, errand.due, errand.chosen_day, time.date(now)) {
     some(due) => db.errands.put(key, Private(household_id, Errand { ..errand, due }))
     none => db.errands.remove(key)
   }

@@ -1,5 +1,5 @@
 // When an errand that repeats is next due.
-import time { Date }
+import time { Date, Day }
 
 pub type Repeat = once | weekly | every_two_weeks | monthly
 
@@ -7,29 +7,35 @@ pub type Repeat = once | weekly | every_two_weeks | monthly
 pub const last_day = Date { year: 9999, month: 12, day: 31 }
 
 // Whether `day` is on the errand's schedule, and is after both `due` and `done_on`.
-spec fn may_come_back_on(day: Date, repeat: Repeat, due: Date, done_on: Date) -> Bool {
+spec fn may_come_back_on(
+  day: Date,
+  repeat: Repeat,
+  due: Date,
+  chosen_day: Day,
+  done_on: Date,
+) -> Bool {
   days_apart = time.epoch_day(day) - time.epoch_day(due)
   day > due and day > done_on and match repeat {
     :once => false
     :weekly => days_apart % 7 == 0
     :every_two_weeks => days_apart % 14 == 0
-    :monthly => day.day == min(due.day, time.month_length(day.year, day.month))
+    :monthly => day.day == min(chosen_day, time.month_length(day.year, day.month))
   }
 }
 
 // Doing an errand early doesn't move its schedule, and doing it late doesn't bring it back overdue.
-pub fn next_due(repeat: Repeat, due: Date, done_on: Date) -> Date? {
+pub fn next_due(repeat: Repeat, due: Date, chosen_day: Day, done_on: Date) -> Date? {
   // An errand that repeats always comes back.
   claim (result is none) == (repeat == :once)
 
   // It does so on the first day that it may, or on the calendar's last day if there's no such day.
   claim if result is some(next) {
-    may_come_back_on(next, repeat, due, done_on) or next == last_day
+    may_come_back_on(next, repeat, due, chosen_day, done_on) or next == last_day
   }
 
   claim if result is some(next) {
     every day: Date {
-      if may_come_back_on(day, repeat, due, done_on) { next <= day }
+      if may_come_back_on(day, repeat, due, chosen_day, done_on) { next <= day }
     }
   }
 
@@ -37,7 +43,7 @@ pub fn next_due(repeat: Repeat, due: Date, done_on: Date) -> Date? {
     :once => return none
     :weekly => next_by_days(7, due, done_on)
     :every_two_weeks => next_by_days(14, due, done_on)
-    :monthly => next_by_months(due, done_on)
+    :monthly => next_by_months(chosen_day, max(due, done_on))
   }
 
   on_schedule else last_day
@@ -48,8 +54,7 @@ fn next_by_days(interval: Int, due: Date, done_on: Date) -> Date? {
   due.plus_days((days_late / interval + 1) * interval)
 }
 
-fn next_by_months(due: Date, done_on: Date) -> Date? {
-  months = max(1, (Int(done_on.year) - due.year) * 12 + done_on.month - due.month)
-  nearest = try due.plus_months(months)
-  if nearest > done_on { nearest } else { due.plus_months(months + 1) }
+fn next_by_months(chosen_day: Day, after: Date) -> Date? {
+  in_same_month = after.with_day(chosen_day)
+  if in_same_month > after { in_same_month } else { after.plus_months(1)?.with_day(chosen_day) }
 }

@@ -1,15 +1,17 @@
 import calls { Edit }
 import server/scenarios { TestClient, kill, start, wait }
 import ./account { signed_in }
-import ./errands { ErrandDetails, listed }
+import ./errands { ErrandDetails }
 import ./households { founder }
 import ./main { play }
 import ./outings { ending, tick_off }
 import ./places { add_place }
 import ./runs { head_out }
 
+fn date(text: Str) -> Date { Date.parse(text) else never }
+
 fn next(repeat: Repeat, due: Str, done_on: Str) -> Text? {
-  next_due(repeat, Date.parse(due) else never, Date.parse(done_on) else never).map(day => "{day}")
+  next_due(repeat, date(due), date(due).day, date(done_on)).map(day => "{day}")
 }
 
 test "an errand keeps to its schedule, whether it's done early, on time or late" {
@@ -34,8 +36,13 @@ test "an errand whose schedule runs off the calendar comes back on the last day"
   ) == "9999-12-31"
 }
 
-test "an errand never comes back already due" (repeat: Repeat, due: Date, done_on: Date) {
-  if next_due(repeat, due, done_on) is some(day) {
+test "an errand never comes back already due" (
+  repeat: Repeat,
+  due: Date,
+  chosen_day: Day,
+  done_on: Date,
+) {
+  if next_due(repeat, due, chosen_day, done_on) is some(day) {
     if due == last_day or done_on == last_day {
       expect day == last_day
     } else {
@@ -45,8 +52,6 @@ test "an errand never comes back already due" (repeat: Repeat, due: Date, done_o
 }
 
 // ## On the server
-
-fn date(text: Str) -> Date { Date.parse(text) else never }
 
 // The errand is called "Rent".
 fn add_repeating(member: TestClient, repeat: Repeat, due: Date) {
@@ -101,6 +106,32 @@ fn change_errand(member: TestClient, change: fn(edit ErrandDetails)) {
   var details = copy errand.details
   change(edit details)
   _ = member.send(Server.errands.update(errand.id, Edit.of(errand.details, details)))
+}
+
+test "an errand in a short month keeps its day, unless it's given a new date" with scenarios {
+  play(() => {
+    add_repeating(founder("Ann"), :monthly, date("2029-01-31"))
+    expect do_on(date("2029-01-31")) == date("2029-02-28")
+    (title, due, done_on, back_on) = each(
+      ("The rent", "2029-02-28", "2029-02-28", "2029-03-31"),
+      ("Rent", "2029-02-27", "2029-02-27", "2029-03-27"),
+      ("Rent", "2029-02-28", "2029-03-30", "2029-03-31"),
+      ("Rent", "2029-02-28", "2029-03-31", "2029-04-30"),
+    )
+
+    change_errand(signed_in("Ann"), details => {
+      (details.title, details.due) = (title, date(due))
+    })
+
+    expect do_on(date(done_on)) == date(back_on)
+  })
+}
+
+test "an errand that's added for the last day of February keeps to the 28th" with scenarios {
+  play(() => {
+    add_repeating(founder("Ann"), :monthly, date("2029-02-28"))
+    expect do_on(date("2029-02-28")) == date("2029-03-28")
+  })
 }
 
 // These days are at the end of January, in a leap year.

@@ -150,6 +150,19 @@ pub inline fn errand_places_are_listed(before: State, after: State, reader: Read
     })
 }
 
+pub inline fn monthly_errands_keep_their_day(before: State, after: State, reader: Reader) -> Bool {
+  after.errands.all_changes(before.errands, (key, _, now) => {
+    if now is none or is_ticked_off(before, key) { return true }  // See `done_errands_move_on`.
+    errand = errand_at(after, key, reader) else return false
+    if errand.repeat != :monthly { return true }
+    if errand_at(before, key, reader) is some(was) and was.repeat == :monthly and was.due == errand.due {
+      errand.chosen_day == was.chosen_day
+    } else {
+      errand.chosen_day == errand.due.day
+    }
+  })
+}
+
 // ## Runs
 
 // This could be broken by saving a run, or by removing a place.
@@ -271,7 +284,7 @@ pub inline fn done_errands_move_on(
     if done.repeat == :once { return not after.errands.has(key) }
     errand_at(after, key, reader) is some(next)
       and next == Errand { ..done, due: next.due }
-      and next.due == repeats.next_due(done.repeat, done.due, time.date(at))
+      and next.due == repeats.next_due(done.repeat, done.due, done.chosen_day, time.date(at))
       and (next.due > done.due or done.due == repeats.last_day)
   })
 }

@@ -91,7 +91,7 @@ spec fn is_done(db: State, was: State, key: RowKey) -> Bool {
 
 pub spec fn has_moved_on(db: State, was: State, me: Member, key: RowKey, now: Moment) -> Bool {
   done = me.errand_at(was, key) else return false
-  match repeats.next_due(done.repeat, done.due, time.date(now)) {
+  match repeats.next_due(done.repeat, done.due, done.chosen_day, time.date(now)) {
     some(due) => identical(me.errand_at(db, key), some(Errand { ..done, due }))
     none => db.errands.row(key) is none
   }

@@ -62,8 +62,29 @@ pub type Title = Text
 
 pub type PlaceIds = List<Text> where not it.is_empty(), "Choose at least one place."
 
-// An errand can be done at any one of its places.
+// An errand can be done at any one of its places. A monthly one comes back on `chosen_day`, which
+// is later than its due date's day while it's in a month that's too short.
 pub data Errand {
+  title: Title,
+  note: Note,
+  due: time.Date,
+  repeat: Repeat = :once,
+  chosen_day: time.Day,
+  place_ids: PlaceIds,
+  author_id: Text,
+}
+
+pub Errand is store.Row {
+  version = 2
+
+  fn upgrade(take old: ErrandV1) -> Errand {
+    ErrandV1 { title, note, due, repeat, place_ids, author_id } = take old
+    Errand { title, note, due, repeat, chosen_day: due.day, place_ids, author_id }
+  }
+}
+
+// An errand as it was saved before it had a `chosen_day`.
+data ErrandV1 {
   title: Title,
   note: Note,
   due: time.Date,
@@ -71,6 +92,8 @@ pub data Errand {
   place_ids: PlaceIds,
   author_id: Text,
 }
+
+pub ErrandV1 is store.Row
 
 // Someone's trip, from their first planned stop until they're back. `stops` has the places' ids, in
 // the order that they'll be visited.
@@ -227,6 +250,12 @@ pub State is saved_state.Stored {
       rules.errand_places_are_listed(before, after, reader),
     )
     proved require kept_listed
+
+    kept_day = tx.keeps_rule(
+      "a monthly errand keeps its day, until its date is changed or it's made monthly",
+      rules.monthly_errands_keep_their_day(before, after, reader),
+    )
+    proved require kept_day
 
     kept_exclusive = tx.keeps_rule(
       "nobody takes an errand from someone else's run",

@@ -24,6 +24,7 @@ fn sample_state() -> State {
   db.claims.insert(("elm", "ticked"), Claim { runner_id: "cy", is_done: true })
   db.errands.insert(("elm", "weekly"), weekly_errand(day: 1))
   db.claims.insert(("elm", "weekly"), Claim { runner_id: "cy", is_done: true })
+  db.errands.insert(("elm", "rent"), rent(day: 28, chosen_day: 31))
   db.history.insert(last_week, record_of(errand_by("bo")))
   db
 }
@@ -131,7 +132,14 @@ test "only the organizer changes the list of places" {
 
 fn errand_by(author_id: Str, place_id: Str = "boots") -> Private<Errand> {
   due = time.date(Moment.epoch())
-  Private("elm", Errand { title: "Aspirin", note: "", due, place_ids: [place_id], author_id })
+  Private("elm", Errand {
+    title: "Aspirin",
+    note: "",
+    due,
+    chosen_day: due.day,
+    place_ids: [place_id],
+    author_id,
+  })
 }
 
 test "a member adds errands in their own name, and only they or the organizer change them" {
@@ -149,6 +157,24 @@ test "an errand's places are on the household's list" {
   expect broken_by("bo", db => db.errands.put(("elm", "new"), errand_by("bo", "moon"))) == rule
   expect broken_by("ann", db => db.places.remove(("elm", "boots"))) == rule
   expect broken_by("ann", db => db.places.remove(("elm", "unused"))) is none
+}
+
+// `day` is in February.
+fn rent(day: time.Day, chosen_day: time.Day, note: Note = "") -> Private<Errand> {
+  due = time.Date.of(1970, 2, day) else never
+  Private("elm", Errand { ..opened(errand_by("bo")), due, chosen_day, note, repeat: :monthly })
+}
+
+test "a monthly errand keeps its day, until its date is changed or it's made monthly" {
+  rule = "a monthly errand keeps its day, until its date is changed or it's made monthly"
+  expect broken_by("bo", db => db.errands.put(("elm", "rent"), rent(28, 31, note: "Cash"))) is none
+  expect broken_by("bo", db => db.errands.put(("elm", "rent"), rent(28, 28, note: "Cash"))) == rule
+  expect broken_by("bo", db => db.errands.put(("elm", "rent"), rent(27, 27))) is none
+  expect broken_by("bo", db => db.errands.put(("elm", "rent"), rent(27, 31))) == rule
+
+  id = each("new", "free")
+  expect broken_by("bo", db => db.errands.put(("elm", id), rent(28, 28))) is none
+  expect broken_by("bo", db => db.errands.put(("elm", id), rent(28, 31))) == rule
 }
 
 fn run_to(place_id: Str) -> Run { Run { stops: [place_id], started: Moment.epoch() } }
