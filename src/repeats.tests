@@ -1,6 +1,7 @@
 import calls { Edit }
+import test_tabs { open_blank_tab }
 import server/scenarios { TestClient, kill, start, wait }
-import ./account { signed_in }
+import ./account { joined, sign_in_by_form, signed_in }
 import ./errands { ErrandDetails }
 import ./households { founder }
 import ./main { play }
@@ -70,9 +71,13 @@ fn fetch(runner: TestClient) {
   tick_off(runner, details.title)
 }
 
-// Ann does the errand at noon on that day, and this returns the date that it comes back for.
-fn do_on(day: Date) -> Date {
-  wait(day.start_of_day() + 12h - Clock.now(), jumps: 3)
+fn wait_until(then: Moment) { wait(then - Clock.now(), jumps: 3) }
+
+fn do_on(day: Date) -> Date { do_at(day.start_of_day() + 12h) }
+
+// Ann does the errand then, and this returns the date that it comes back for.
+fn do_at(then: Moment) -> Date {
+  wait_until(then)
   ann = signed_in("Ann")
   fetch(ann)
   ann.send(ending(ann, "Ann"))
@@ -181,5 +186,34 @@ test "a monthly errand comes back on the day that was last chosen, whatever else
         }
       }
     }
+  })
+}
+
+// ## The household's own day
+
+fn moment(text: Str) -> Moment { time.parse(text) else never }
+
+fn founder_in(zone: Str) -> TestClient {
+  (ann, tab) = (joined("Ann"), open_blank_tab())
+  tab.set_time_zone(zone)
+  tab.visit("/")
+  sign_in_by_form(tab, "Ann", "a-password")
+  tab.type("Household name", "Elm Street")
+  tab.click("Start the household")
+  tab.close()
+  ann
+}
+
+test "Monday's errand, done on Sunday night in California, is back on Monday"
+    with scenarios, test_tabs {
+  play(() => {
+    (due, ends, back_on) = each(
+      ("2027-03-01", "2027-03-08T04:00:00Z", "2027-03-08"),
+      ("2027-07-05", "2027-07-12T06:59:00Z", "2027-07-12"),
+      ("2027-07-05", "2027-07-12T07:00:00Z", "2027-07-19"),
+    )
+
+    add_repeating(founder_in("America/Los_Angeles"), :weekly, date(due))
+    expect do_at(moment(ends)) == date(back_on)
   })
 }
