@@ -3,7 +3,8 @@ import test_tabs { open_blank_tab }
 import server/scenarios { TestClient, kill, start, wait }
 import ./account { joined, sign_in_by_form, signed_in }
 import ./errands { ErrandDetails }
-import ./households { founder }
+import ./households { founder, id_of, leaving }
+import ./invitations { housemate }
 import ./main { play }
 import ./outings { ending, tick_off }
 import ./places { add_place }
@@ -215,5 +216,46 @@ test "Monday's errand, done on Sunday night in California, is back on Monday"
 
     add_repeating(founder_in("America/Los_Angeles"), :weekly, date(due))
     expect do_at(moment(ends)) == date(back_on)
+  })
+}
+
+// How far ahead of UTC each one's clocks are on March 8, 2027.
+table Home    | zone: Str             | minutes_ahead: Int {
+  honolulu    | "Pacific/Honolulu"    | -600
+  los_angeles | "America/Los_Angeles" | -480
+  london      | "Europe/London"       | 0
+  kolkata     | "Asia/Calcutta"       | 330
+  auckland    | "Pacific/Auckland"    | 780
+}
+
+type Ending = by_runner | by_organizer | leaves | is_removed
+type MinutesPastMidnight = Int where -900 <= it <= 900
+
+test "however a run ends, its errand is next due after the day that it is at home" (
+  home: Home,
+  way: Ending,
+  minutes: MinutesPastMidnight,
+) with scenarios, test_tabs {
+  set_time_limit(5m)
+  play(() => {
+    (repeat, due, turn_after) = each(
+      (Repeat.weekly, "2027-03-01", "2027-03-15"),
+      (Repeat.every_two_weeks, "2027-02-22", "2027-03-22"),
+      (Repeat.monthly, "2027-02-08", "2027-04-08"),
+    )
+
+    ann = founder_in(home.zone)
+    bo = housemate(ann, "Bo")
+    add_repeating(ann, repeat, date(due))
+    fetch(bo)
+    wait_until(date("2027-03-08").start_of_day() + 1m * (minutes - home.minutes_ahead))
+    match way {
+      :by_runner => bo.send(ending(bo, "Bo"))
+      :by_organizer => ann.send(ending(ann, "Bo"))
+      :leaves => bo.send(leaving(bo))
+      :is_removed => ann.send(Server.households.remove_person(id_of(bo)))
+    }
+
+    expect only_errand(ann).details.due == date(if minutes < 0 { "2027-03-08" } else { turn_after })
   })
 }

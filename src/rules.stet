@@ -155,7 +155,9 @@ pub inline fn monthly_errands_keep_their_day(before: State, after: State, reader
     if now is none or is_ticked_off(before, key) { return true }  // See `done_errands_move_on`.
     errand = errand_at(after, key, reader) else return false
     if errand.repeat != :monthly { return true }
-    if errand_at(before, key, reader) is some(was) and was.repeat == :monthly and was.due == errand.due {
+    if errand_at(before, key, reader) is some(was)
+        and was.repeat == :monthly
+        and was.due == errand.due {
       errand.chosen_day == was.chosen_day
     } else {
       errand.chosen_day == errand.due.day
