@@ -13,9 +13,6 @@ The brief leaves these open. Each says what the app does today.
   can use up a small server's memory in minutes, and the server then refuses other households'
   larger requests too. Keeping just the 500 that are shown would bound a household, but would delete
   records. Only closing sign-up would bound the server. Settle this before the app is public.
-- **Whose day decides when a repeating errand comes back?** UTC's. So Monday's weekly errand, done
-  late on Sunday evening in California, skips the next day's turn. Using the household's own day
-  means giving each household a time zone.
 
 ## Rules that must always hold
 Who may see and do what:
@@ -41,8 +38,10 @@ Errands and runs:
 - When a run ends, what was ticked off is recorded as done, and the rest goes back on the list. No
   errand is lost, and none stays claimed. One that's done leaves the list, unless it repeats.
 - A repeating errand comes back on the first day of its chosen schedule that's after both its due
-  date and the day, in UTC, that its run ended. The calendar ends on 9999-12-31, so an errand that
-  would come back later comes back on that day.
+  date and the household's date when its run ended, however it ended. The calendar ends on
+  9999-12-31, so an errand that would come back later comes back on that day.
+- A household has a time zone, by a known name such as America/Los_Angeles. Its date is the date in
+  that zone, summer time included.
 - A monthly errand keeps the day of the month that was chosen for it, and uses a month's last day
   only where that month is too short. Changing its due date, or making it monthly, chooses the day
   anew from the date saved. No other edit does.
@@ -62,7 +61,10 @@ Errands and runs:
 - An errand that several of your stops cover is listed at the first of them.
 - With no stops ticked, the suggestion is the best place to start.
 - A due date may be in the past. "Today" and "overdue" go by the date on the reader's device.
-- A monthly errand that was saved with no chosen day has its due date's.
+- A new household takes the zone of the device that starts it, or UTC if the device names none, or
+  one that the server doesn't know.
+- A household that was saved with no time zone has UTC, and a monthly errand that was saved with no
+  chosen day has its due date's.
 - A run can't end while that would give an errand two records at the same moment, which takes a
   clock that has been set back. The runner is asked to try again in a minute.
 - Two places can't share a name. A place can't be removed while an errand or a run lists it.

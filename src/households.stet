@@ -4,7 +4,7 @@ import unicode
 import server/backend { Tx, User }
 import ./access { Member }
 import ./outings
-import ./state { Membership, State }
+import ./state { is_time_zone, Membership, State }
 
 pub type HouseholdName = state.HouseholdName
 
@@ -28,11 +28,19 @@ fn shown(db: State, me: Member) -> Household {
   Household { id: me.household_id, name: saved.name, people, may_manage: me.is_organizer }
 }
 
-export mutation start(user: User, edit db: State, edit tx: Tx, name: HouseholdName) {
+// `device_zone` is the name of the caller's time zone, if their device knows it.
+export mutation start(
+  user: User,
+  edit db: State,
+  edit tx: Tx,
+  name: HouseholdName,
+  device_zone: Text? = none,
+) {
   if db.memberships.has(user.id) { fail calls.invalid("You're already in a household.") }
 
   household_id = tx.new_id()
-  db.households.insert(household_id, state.Household { name, organizer_id: user.id })
+  time_zone = if device_zone is some(zone) and is_time_zone(zone) { zone } else { "UTC" }
+  db.households.insert(household_id, state.Household { name, organizer_id: user.id, time_zone })
   db.memberships.insert(user.id, Membership { household_id })
 }
 

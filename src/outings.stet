@@ -1,6 +1,5 @@
 // The runs that are under way, as the whole household sees them, and what happens when one ends.
 import calls { Seen }
-import time
 import server/backend { Tx, User }
 import server/private_rows { Private }
 import ./access { Member }
@@ -94,7 +93,8 @@ fn record_done(edit db: State, me: Member, key: RowKey, runner_id: Str, now: Mom
   }
 
   db.history.insert(history_key, Private(household_id, DoneErrand { errand, runner_id }))
-  match repeats.next_due(errand.repeat, errand.due, errand.chosen_day, time.date(now)) {
+  today = access.household(db, me).date_at(now)
+  match repeats.next_due(errand.repeat, errand.due, errand.chosen_day, today) {
     some(due) => db.errands.put(key, Private(household_id, Errand { ..errand, due }))
     none => db.errands.remove(key)
   }

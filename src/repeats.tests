@@ -235,7 +235,7 @@ test "however a run ends, its errand is next due after the day that it is at hom
   home: Home,
   way: Ending,
   minutes: MinutesPastMidnight,
-) with scenarios, test_tabs {
+) with scenarios {
   set_time_limit(5m)
   play(() => {
     (repeat, due, turn_after) = each(
@@ -244,7 +244,8 @@ test "however a run ends, its errand is next due after the day that it is at hom
       (Repeat.monthly, "2027-02-08", "2027-04-08"),
     )
 
-    ann = founder_in(home.zone)
+    ann = joined("Ann")
+    ann.send(Server.households.start("Elm Street", home.zone))
     bo = housemate(ann, "Bo")
     add_repeating(ann, repeat, date(due))
     fetch(bo)

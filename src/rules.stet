@@ -2,10 +2,9 @@
 // State after it. `user_id` is whoever made the change, and `reader` opens their household's rows.
 //
 // They're `inline` so that the prover can follow them through the mutations' loops.
-import time
 import server/private_rows { Reader }
 import ./repeats
-import ./state { Errand, RowKey, Run, State }
+import ./state { Errand, is_time_zone, RowKey, Run, State }
 
 // ## Households
 
@@ -17,6 +16,10 @@ pub inline fn organizer_keeps_household(before: State, after: State, user_id: St
   after.households.all_changes(before.households, (id, was, _) => {
     if was is none { after.is_organizer(user_id, id) } else { before.is_organizer(user_id, id) }
   })
+}
+
+pub inline fn time_zones_are_known(before: State, after: State) -> Bool {
+  after.households.all_new_values(before.households, it => it.time_zone, name => is_time_zone(name))
 }
 
 // This could be broken by changing either the household or the organizer's membership.
@@ -284,9 +287,11 @@ pub inline fn done_errands_move_on(
     if now is not none or not is_ticked_off(before, key) { return true }
     done = errand_at(before, key, reader) else return false
     if done.repeat == :once { return not after.errands.has(key) }
+    household = before.households.get(key.0) else return false
     errand_at(after, key, reader) is some(next)
       and next == Errand { ..done, due: next.due }
-      and next.due == repeats.next_due(done.repeat, done.due, done.chosen_day, time.date(at))
+      and next.due
+        == repeats.next_due(done.repeat, done.due, done.chosen_day, household.date_at(at))
       and (next.due > done.due or done.due == repeats.last_day)
   })
 }

@@ -1,6 +1,5 @@
 // The words that the claims about runs are written in. Most say what stays true while a loop takes
 // errands off a run, and there `was` is the State from before the loop. None of this ever runs.
-import time
 import ./access { Member }
 import ./repeats
 import ./state { Errand, HistoryKey, RowKey, State }
@@ -91,7 +90,8 @@ spec fn is_done(db: State, was: State, key: RowKey) -> Bool {
 
 pub spec fn has_moved_on(db: State, was: State, me: Member, key: RowKey, now: Moment) -> Bool {
   done = me.errand_at(was, key) else return false
-  match repeats.next_due(done.repeat, done.due, done.chosen_day, time.date(now)) {
+  household = was.households.row(key.0) else return false
+  match repeats.next_due(done.repeat, done.due, done.chosen_day, household.date_at(now)) {
     some(due) => identical(me.errand_at(db, key), some(Errand { ..done, due }))
     none => db.errands.row(key) is none
   }

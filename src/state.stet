@@ -1,6 +1,7 @@
 // What the server saves, and the rules that every change has to follow. Rows are held in memory,
 // and each change is synced to a log on disk before the reply is sent.
 import time
+import tzdata
 import server/members
 import server/private_rows { Private }
 import server/saved_state
@@ -15,7 +16,16 @@ pub type UserName = Text
 pub type HouseholdName = Text
   where not it.is_blank() and it.char_count() <= 60, "Enter a name of up to 60 characters."
 
-pub data Household { name: HouseholdName, organizer_id: Text }
+// `time_zone` is a name such as America/Los_Angeles.
+pub data Household { name: HouseholdName, organizer_id: Text, time_zone: Text = "UTC" }
+
+pub fn is_time_zone(name: Str) -> Bool { tzdata.load(name) is not none }
+
+// The date on the household's own calendar.
+pub fn Household.date_at(self, at: Moment) -> time.Date {
+  zone = tzdata.load(@time_zone) else panic("only a known time zone is saved")
+  zone.to_local(at).date
+}
 
 // `invitation_id` is the one that let them in, or none if they started the household.
 pub data Membership { household_id: Text, invitation_id: Text? = none }
@@ -196,6 +206,12 @@ pub State is saved_state.Stored {
       rules.organizer_keeps_household(before, after, tx.user_id),
     )
     proved require kept_households
+
+    kept_zone = tx.keeps_rule(
+      "a household's time zone is a known one",
+      rules.time_zones_are_known(before, after),
+    )
+    proved require kept_zone
 
     kept_organizer = tx.keeps_rule(
       "a household's organizer is one of its members",

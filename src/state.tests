@@ -54,6 +54,16 @@ test "only its organizer changes a household" {
     == "only its organizer changes a household"
 }
 
+fn elm_in(time_zone: Str) -> Household {
+  Household { name: "Elm Street", organizer_id: "ann", time_zone }
+}
+
+test "a household's time zone is a known one" {
+  expect broken_by("ann", db => db.households.put("elm", elm_in("Pacific/Auckland"))) is none
+  expect broken_by("ann", db => db.households.put("elm", elm_in(each("Mars/Olympus", ""))))
+    == "a household's time zone is a known one"
+}
+
 test "a household's organizer is one of its members" {
   rule = "a household's organizer is one of its members"
   given_away = Household { name: "Elm Street", organizer_id: "mal" }
@@ -291,6 +301,18 @@ test "an errand that's done leaves the list, or if it repeats, comes back on its
   expect broken_by_doing("weekly", none) == rule
   expect broken_by_doing("weekly", weekly_errand(day: each(1, 2, 15))) == rule
   expect broken_by_doing("weekly", weekly_errand(day: 8, note: "A crate")) == rule
+}
+
+test "the next date goes by the household's own day" {
+  // It's January 8 in UTC, and still the 7th in Honolulu.
+  at = Moment.epoch() + 24h * 7
+  var before = sample_state()
+  before.households.put("elm", elm_in("Pacific/Honolulu"))
+  var after = copy before
+  after.claims.remove(("elm", "weekly"))
+  day: time.Day = each(8, 15)
+  after.errands.put(("elm", "weekly"), weekly_errand(day))
+  expect rules.done_errands_move_on(before, after, private_rows.read_as("elm"), at) == (day == 8)
 }
 
 // Other rules would stop most of these first, so this tries the one rule alone.

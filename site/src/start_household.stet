@@ -1,10 +1,11 @@
 // What someone sees if they have an account and no household.
-import ../../src/households
+import locale
+import ../../src/households { HouseholdName }
 import ./layout { Field }
 
 pub view StartHousehold() {
   <h1>"Who do you share errands with?"</h1>
-  <form class="card" key={1} on.submit={await Server.households.start(form)}>
+  <form class="card" key={1} on.submit={await start(form)}>
     <p>
       "Start a household, and you'll be its organizer. You keep its list of places, and invite the others."
     </p>
@@ -21,3 +22,5 @@ pub view StartHousehold() {
     "Has someone already started yours? Ask them for an invitation link, and open it."
   </p>
 }
+
+fn start(name: HouseholdName) { await Server.households.start(name, locale.zone_name()) }
