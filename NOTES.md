@@ -21,9 +21,9 @@ Who may see and do what:
 - Someone with an account can start a household, or join one by an invitation. An invitation comes
   from the organizer, lets in one person, and lasts a week.
 - Nobody outside a household can see or change its places, errands, runs or history.
-- A member sees all of their household's places, errands, runs and history. They add errands, and
-  go on runs of their own.
-- Only the organizer changes the list of places, invites people and removes them.
+- A member sees all of their household's places, errands, runs and history, and its time zone. They
+  add errands, and go on runs of their own.
+- Only the organizer changes the list of places and the time zone, invites people and removes them.
 - A household always has one organizer, who is a member of it.
 - Only the person who added an errand, or the organizer, can edit or delete it.
 
@@ -41,7 +41,7 @@ Errands and runs:
   date and the household's date when its run ended, however it ended. The calendar ends on
   9999-12-31, so an errand that would come back later comes back on that day.
 - A household has a time zone, by a known name such as America/Los_Angeles. Its date is the date in
-  that zone, summer time included.
+  that zone, summer time included. Changing it moves no due date, and alters no record.
 - A monthly errand keeps the day of the month that was chosen for it, and uses a month's last day
   only where that month is too short. Changing its due date, or making it monthly, chooses the day
   anew from the date saved. No other edit does.

@@ -5,7 +5,7 @@ import server/scenarios { anonymous, checkpoint, Reply, TestClient }
 import server/two_worlds
 import ./account { joined, mailed_code }
 import ./errands { add_errand, day, ErrandDetails, listed }
-import ./households { closing, founder, id_of, leaving }
+import ./households { closing, founder, id_of, leaving, set_zone }
 import ./invitations { housemate }
 import ./main { play }
 import ./outings { ending, tick_off }
@@ -79,6 +79,7 @@ fn pry(outsiders: [TestClient], bo: TestClient, errand: errands.Errand) {
 
     own = outsider.send(Server.households.mine()) catch _ { continue }
     _ = outsider.send(Server.households.rename(Edit.of(own.name, "Ann's house")))
+    set_zone(outsider, "Europe/Paris")
     outsider.send(closing(outsider))
     outsider.send(Server.households.start(own.name))
   }
@@ -112,6 +113,7 @@ fn set_up_household(name: Str) -> Customer {
   // Only an organizer who is alone can close a household.
   loner = founder("solo-{name}")
   loner.send(closing(loner))
+  set_zone(head, "Europe/Oslo")
   Customer {
     people: [copy head, copy member, loner],
     refused: [(signed_out, "/_calls/account/my_name"), (member, only_for_the_organizer)],
@@ -152,4 +154,5 @@ const only_for_the_organizer = """
   /_calls/households/* /_calls/invitations/* /_calls/places/* except
   /_calls/households/mine /_calls/households/start /_calls/households/leave /_calls/places/list
   /_calls/invitations/list /_calls/invitations/preview /_calls/invitations/accept
+  /_calls/households/time_zone
   """

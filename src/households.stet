@@ -39,8 +39,13 @@ export mutation start(
   if db.memberships.has(user.id) { fail calls.invalid("You're already in a household.") }
 
   household_id = tx.new_id()
-  time_zone = if device_zone is some(zone) and is_time_zone(zone) { zone } else { "UTC" }
-  db.households.insert(household_id, state.Household { name, organizer_id: user.id, time_zone })
+  zone = if device_zone is some(named) and is_time_zone(named) { named } else { "UTC" }
+  db.households.insert(household_id, state.Household {
+    name,
+    organizer_id: user.id,
+    time_zone: zone,
+  })
+
   db.memberships.insert(user.id, Membership { household_id })
 }
 
@@ -50,6 +55,26 @@ export mutation rename(user: User, edit db: State, change: Edit<HouseholdName>) 
   household.name = change.over(household.name)
   db.households.put(me.household_id, household)
   household.name
+}
+
+// This isn't part of `Household`, where a change to it would stop someone who is leaving.
+export query time_zone(user: User, db: State) -> Text {
+  access.household(db, access.member(db, user)).time_zone
+}
+
+export mutation set_time_zone(user: User, edit db: State, change: Edit<Text>) -> Text {
+  // It moves no due date, and alters no record.
+  claim identical(db.errands, (old db).errands) and identical(db.history, (old db).history)
+
+  me = access.organizer(db, user, "change the time zone")
+  var household = access.household(db, me)
+  household.time_zone = change.over(household.time_zone)
+  if not is_time_zone(household.time_zone) {
+    fail calls.invalid("Choose a time zone from the list, such as America/Los_Angeles.")
+  }
+
+  db.households.put(me.household_id, household)
+  household.time_zone
 }
 
 export mutation hand_over(user: User, edit db: State, person_id: Text) {

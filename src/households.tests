@@ -110,6 +110,42 @@ test "a member can't do the organizer's jobs, and an organizer can't reach anoth
   })
 }
 
+pub fn set_zone(member: TestClient, zone: Str) {
+  saved = member.send(Server.households.time_zone())
+  _ = member.send(Server.households.set_time_zone(Edit.of(saved, zone)))
+}
+
+test "a household has UTC if its device's zone isn't known" {
+  play(() => {
+    ann = joined("Ann")
+    ann.send(Server.households.start("Home", each(none, some("Etc/Unknown"), some(""))))
+    expect ann.send(Server.households.time_zone()) == "UTC"
+  })
+}
+
+test "everyone sees the time zone, and only the organizer changes it, to a known one"
+    with test_tabs {
+  play(() => {
+    Street { ann, bo, .. } = elm_street()
+    (tab, phone) = (ann.open_tab("/household"), bo.open_tab("/household"))
+    expect phone.texts(css(".time-zone strong")) == ["UTC"] and not phone.is_visible("Change zone")
+    expect set_zone(bo, "Pacific/Auckland") fails e and e.kind is :forbidden
+
+    tab.type("Time zone", "Mars/Olympus")
+    tab.click("Change zone")
+    expect tab.is_visible("Choose a time zone from the list, such as America/Los_Angeles.")
+    expect tab.texts(css(".time-zone strong")) == ["UTC"]
+
+    tab.type("Time zone", "los angeles")
+    tab.click(role(:option, "America/Los_Angeles"))
+    tab.click("Change zone")
+    expect becomes_true(2s, () => phone.texts(css(".time-zone strong")) == ["America/Los_Angeles"])
+
+    stale = Server.households.set_time_zone(Edit.of("UTC", "Europe/Oslo"))
+    expect ann.send(stale) fails e and e.code == "changed_elsewhere"
+  })
+}
+
 test "the last one left closes the household, which leaves the neighbors' alone" with test_tabs {
   play(() => {
     Street { ann, bo, cy, shop, .. } = elm_street()
@@ -153,6 +189,7 @@ test "a question about closing one household can't close the next" with test_tab
 pub fn everything_shown(client: TestClient) -> List<Text> {
   replies = [
     client.post_call(Server.households.mine()),
+    client.post_call(Server.households.time_zone()),
     client.post_call(Server.invitations.list()),
     client.post_call(Server.places.list()),
     client.post_call(Server.errands.list()),

@@ -9,7 +9,9 @@ import ./history
 import ./main { play }
 import ./outings { Tally }
 import ./households { everything_shown, id_of, leaving }
-import ./plain_household { Entry, Job, Model, names, Person, Place, Request, Screens, Stop, Trip }
+import ./plain_household {
+  Entry, Job, Model, names, Person, Place, Request, Screens, Stop, Trip, Zone,
+}
 import ./plan
 import ./repeats { Repeat }
 import ./runs { elm_street }
@@ -73,13 +75,17 @@ fn Twins.post(self, client: TestClient, request: Request) -> Reply {
       return @clients[guest].post_call(Server.invitations.accept(code))
     }
     :hand_over(other) => Server.households.hand_over(@person_ids[other])
+    :set_zone(zone) => {
+      change = Edit.of(Text(@model.zone.zone_name), zone.zone_name)
+      return client.post_call(Server.households.set_time_zone(change))
+    }
   })
 }
 
 // Everyone signs in again, since enough of these would outlast a session.
-fn Twins.sleep(edit self) {
-  wait(72h, jumps: 3)
-  @model.today = @model.today.plus_days(3) else never
+fn Twins.sleep(edit self, length: Duration) {
+  wait(length, jumps: 3)
+  @model.now += length
   @clients = names.map(name => signed_in(name))
 }
 
@@ -107,6 +113,7 @@ fn Twins.compare(edit self, person: Person) {
   (open, my_plan) = (client.send(Server.errands.list()), client.send(Server.plan.mine()))
   shown = Screens {
     members: client.send(Server.households.mine()).people.map(member => named(member.name)),
+    zone_name: client.send(Server.households.time_zone()),
     errands: open.map(listed => @as_entry(listed)),
     changeable: titles(open.filter(listed => listed.may_change)),
     waiting_by_place: my_plan.choices.map(choice => choice.waiting),
@@ -188,6 +195,8 @@ type Action =
   | remove(Person)
   | invite(Person)
   | hand_over(Person)
+  | set_zone(Zone)
+  | nap
   | sleep
   | crash
 
@@ -238,7 +247,8 @@ fn requests(model: Model, person: Person, action: Action) -> List<Request> {
     :remove(other) => [:remove(other)]
     :invite(guest) => [:invite(guest)]
     :hand_over(other) => [:hand_over(other)]
-    :sleep | :crash => []
+    :set_zone(zone) => [:set_zone(zone)]
+    :nap | :sleep | :crash => []
   }
 }
 
@@ -264,8 +274,10 @@ test "the server agrees with the model" (steps: List<(Person, Action)>) {
 
       // Someone who has left tries one step from outside, and is then let back in.
       if was_outside { _ = twins.ask(twins.model.organizer, :invite(person)) }
-      if action is :sleep {
-        twins.sleep()
+      if action is :nap {
+        twins.sleep(12h)
+      } else if action is :sleep {
+        twins.sleep(72h)
       } else if action is :crash {
         kill()
         start([])

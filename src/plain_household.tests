@@ -8,6 +8,14 @@ import ./repeats { Repeat }
 pub const names: List<Text> = ["Ann", "Bo", "Cy"]
 pub const place_names: List<Text> = ["Boots", "Library", "Lloyds", "Shop"]
 
+// None of these has summer time, and the last isn't a real one.
+pub table Zone | zone_name: Str     | hours_ahead: Int? {
+  utc          | "UTC"              | 0
+  honolulu     | "Pacific/Honolulu" | -10
+  tokyo        | "Asia/Tokyo"       | 9
+  mars         | "Mars/Olympus"     | none
+}
+
 pub type Person = Int where 0 <= it < 3
 pub type Place = Int where 0 <= it < 4
 
@@ -28,13 +36,15 @@ pub type Request =
   | remove(Person)
   | invite(Person)
   | hand_over(Person)
+  | set_zone(Zone)
 
 pub type Status = waiting | claimed(Person) | ticked(Person) | gone
 
 pub data Entry { job: Job, author: Person = 0, status: Status = :waiting }
 
 pub data Model {
-  today: Date = day(0),
+  now: Moment = day(0).start_of_day() + 9h,
+  zone: Zone = :utc,
   members: List<Person> = [0, 1, 2],
   organizer: Person = 0,
   stops: List<List<Place>> = [[], [], []],
@@ -122,6 +132,10 @@ fn Model.apply(edit self, person: Person, request: Request) {
       only_if(person == @organizer and @members.has(other))
       @organizer = other
     }
+    :set_zone(zone) => {
+      only_if(person == @organizer and zone.hours_ahead is not none)
+      @zone = zone
+    }
   }
 }
 
@@ -165,12 +179,15 @@ fn Model.drop_stop(edit self, person: Person, place: Place) {
 
 fn Model.end_run(edit self, runner: Person) {
   @stops[runner].clear()
+  today = time.date(@now + 1h * (@zone.hours_ahead else never))
   for edit entry in @errands {
     if entry.status == :claimed(runner) { entry.status = :waiting }
     if entry.status != :ticked(runner) { continue }
-    @history.push("{entry.job.title} for {names[entry.author]} by {names[runner]} on {@today}")
+    @history.push(
+      "{entry.job.title} for {names[entry.author]} by {names[runner]} on {time.date(@now)}"
+    )
     entry.status = :gone
-    if next_date(entry.job, @chosen_dates, @today) is some(due) {
+    if next_date(entry.job, @chosen_dates, today) is some(due) {
       (entry.status, entry.job.due) = (:waiting, due)
     }
   }
@@ -198,6 +215,7 @@ pub data Trip { runner: Person, stops: List<Place>, done: Int, undone: Int, may_
 
 pub data Screens {
   members: List<Person>,
+  zone_name: Text,
   errands: List<Entry>,
   changeable: List<Text>,
   waiting_by_place: List<Int>,
@@ -217,6 +235,7 @@ pub fn Model.screens(self, person: Person) -> Screens {
   waiting = open.filter(it => it.status == :waiting)
   Screens {
     members: @members.sorted_by(member => (member != @organizer, member)),
+    zone_name: @zone.zone_name,
     errands: open,
     changeable: titles(open.filter(it => @may_change(person, it))),
     waiting_by_place: places.map(place => Int(waiting.count(it => it.job.places.has(place)))),

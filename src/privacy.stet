@@ -127,6 +127,13 @@ pub fn households_mine(user: User, a: State, b: State) -> ProofOnly<Bool> fails 
   are_alike(() => households.mine(user, a), () => households.mine(user, b))
 }
 
+pub fn households_time_zone(user: User, a: State, b: State) -> ProofOnly<Bool> fails nothing {
+  proved require agree_for(user, a, b)
+  claim result
+
+  are_alike(() => households.time_zone(user, a), () => households.time_zone(user, b))
+}
+
 pub fn invitations_list(user: User, a: State, b: State, now: Now) -> ProofOnly<Bool> fails nothing {
   proved require agree_for(user, a, b)
   claim result

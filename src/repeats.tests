@@ -1,9 +1,9 @@
 import calls { Edit }
-import test_tabs { open_blank_tab }
+import test_tabs { css, open_blank_tab }
 import server/scenarios { TestClient, kill, start, wait }
 import ./account { joined, sign_in_by_form, signed_in }
 import ./errands { ErrandDetails }
-import ./households { founder, id_of, leaving }
+import ./households { founder, id_of, leaving, set_zone }
 import ./invitations { housemate }
 import ./main { play }
 import ./outings { ending, tick_off }
@@ -197,10 +197,11 @@ fn moment(text: Str) -> Moment { time.parse(text) else never }
 fn founder_in(zone: Str) -> TestClient {
   (ann, tab) = (joined("Ann"), open_blank_tab())
   tab.set_time_zone(zone)
-  tab.visit("/")
+  tab.visit("/household")
   sign_in_by_form(tab, "Ann", "a-password")
   tab.type("Household name", "Elm Street")
   tab.click("Start the household")
+  expect tab.texts(css(".time-zone strong")) == [zone]
   tab.close()
   ann
 }
@@ -216,6 +217,20 @@ test "Monday's errand, done on Sunday night in California, is back on Monday"
 
     add_repeating(founder_in("America/Los_Angeles"), :weekly, date(due))
     expect do_at(moment(ends)) == date(back_on)
+  })
+}
+
+test "a new time zone moves no date, and counts for a run that's under way" with scenarios {
+  play(() => {
+    ann = founder("Ann")
+    bo = housemate(ann, "Bo")
+    add_repeating(ann, :weekly, date("2027-03-01"))
+    fetch(bo)
+    set_zone(ann, "Pacific/Auckland")
+    expect only_errand(ann).details.due == date("2027-03-01")
+    wait_until(moment("2027-03-07T20:00:00Z"))
+    bo.send(leaving(bo))
+    expect only_errand(ann).details.due == date("2027-03-15")
   })
 }
 

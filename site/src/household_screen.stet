@@ -8,9 +8,11 @@ import widgets/menus
 import ../../src/households { Household, HouseholdName, Person }
 import ./invitations_section { Invitations }
 import ./layout { Shell }
+import ./time_zone_form { TimeZoneForm }
 
 view HouseholdScreen() at "/household" in Shell {
   live household = await Server.households.mine()
+  live time_zone = await Server.households.time_zone()
 
   <title>"Household"</title>
   <header>
@@ -28,6 +30,11 @@ view HouseholdScreen() at "/household" in Shell {
   <section>
     <h2>"Settings"</h2>
     if @household.may_manage { <RenameForm name={@household.name}/> }
+    <p class="time-zone">
+      "The household's time zone is " <strong>{@time_zone}</strong>
+      ". A repeating errand goes by the date there."
+    </p>
+    if @household.may_manage { <TimeZoneForm time_zone={@time_zone}/> }
     <WayOut household={@household}/>
   </section>
 }
