@@ -1,30 +1,23 @@
 # Notes
 
 ## Open questions
-The brief leaves these open. Each says what the app does today.
-
-- **Does a server hold one household, or many?** Many. Whoever starts a household is its organizer,
-  and nobody is in charge of the whole site. A person is in one household at a time.
-- **Whose due date breaks a tie between two stops?** The earliest among the errands that each stop
-  would add. If that ties too, the place whose name comes first is suggested.
-- **What if someone never says that they're back?** Claims don't expire. The organizer can end the
-  run for them. Nobody else can end the organizer's own, or take over from one who has gone for good.
-- **How much history is kept, and who may sign up?** All of it, in memory, and anyone. So one account
-  can use up a small server's memory in minutes, and the server then refuses other households'
-  larger requests too. Keeping just the 500 that are shown would bound a household, but would delete
-  records. Only closing sign-up would bound the server. Settle this before the app is public.
+None.
 
 ## Rules that must always hold
 Who may see and do what:
 
+- A server holds many households, and nobody is in charge of the whole site. A person is in one
+  household at a time.
 - A visitor can create an account and sign in, and sees nothing else.
 - Someone with an account can start a household, or join one by an invitation. An invitation comes
   from the organizer, lets in one person, and lasts a week.
+- While FOUNDERS lists anyone, no other account can start a household.
 - Nobody outside a household can see or change its places, errands, runs or history.
 - A member sees all of their household's places, errands, runs and history, and its time zone. They
   add errands, and go on runs of their own.
 - Only the organizer changes the list of places and the time zone, invites people and removes them.
-- A household always has one organizer, who is a member of it.
+- A household always has one organizer, who is a member of it. That's whoever started it, until they
+  hand over. Nobody can take the role unasked.
 - Only the person who added an errand, or the organizer, can edit or delete it.
 
 Errands and runs:
@@ -34,7 +27,11 @@ Errands and runs:
 - A run has at least one stop. Its stops are on the household's list, and none comes twice.
 - You claim errands only for yourself, and only those that one of your stops covers.
 - Nobody can edit or delete an errand while it's on a run.
-- Only the person who claimed an errand can tick it off. Only they or the organizer can release it.
+- Only the person who claimed an errand can tick it off. Nobody but them or the organizer frees it,
+  except a housemate ending a run that's at least 24 hours old.
+- From 24 hours after a run started, any member may end the whole of it. Before then, only the
+  runner or the organizer may. Changing stops doesn't restart the 24 hours, and nothing expires by
+  itself.
 - When a run ends, what was ticked off is recorded as done, and the rest goes back on the list. No
   errand is lost, and none stays claimed. One that's done leaves the list, unless it repeats.
 - A repeating errand comes back on the first day of its chosen schedule that's after both its due
@@ -48,7 +45,8 @@ Errands and runs:
 - The record of a done errand names whoever had claimed it, and never changes.
 - A run's route shows each errand that its stops cover exactly once.
 - The suggested stop is the one that covers the most unclaimed errands that the planned stops
-  don't. A tie goes to the earliest due date.
+  don't. A tie goes to the earliest due date among the errands that each stop would add, and then
+  to the place whose name comes first.
 - Nobody is sent to a stop that they're already making, or to one where there's nothing to do.
 
 ## Other rules
@@ -67,6 +65,12 @@ Errands and runs:
   chosen day has its due date's.
 - A run can't end while that would give an errand two records at the same moment, which takes a
   clock that has been set back. The runner is asked to try again in a minute.
+- The button that ends someone's day-old run appears without a reload, and goes by the server's
+  clock.
+- FOUNDERS is read when the server starts. If it has only commas and spaces, it lists nobody, and
+  anyone may start a household. An account that it leaves out is told to ask for an invitation, and
+  isn't shown the list. They can still join a household and be made its organizer, but if they close
+  it, they can't start another.
 - Two places can't share a name. A place can't be removed while an errand or a run lists it.
 - When someone leaves or is removed, their run ends. The errands that they added stay, and so does
   their name in the history.
@@ -76,4 +80,4 @@ Errands and runs:
   shown.
 - A new invitation's link stays on the screen until it's withdrawn there, or the screen is left.
 - A household can have 50 places, 500 open errands and 20 unused invitations, counting expired ones.
-  The Done screen shows the latest 500 errands.
+  All history is kept, and the Done screen shows the latest 500 errands.
