@@ -66,7 +66,7 @@ Errands and runs:
 - A run can't end while that would give an errand two records at the same moment, which takes a
   clock that has been set back. The runner is asked to try again in a minute.
 - The button that ends someone's day-old run appears without a reload, and goes by the server's
-  clock.
+  clock. Its question is withdrawn once the page hears that the run has ended.
 - FOUNDERS is read when the server starts. If it has only commas and spaces, it lists nobody, and
   anyone may start a household. An account that it leaves out is told to ask for an invitation, and
   isn't shown the list. They can still join a household and be made its organizer, but if they close

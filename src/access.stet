@@ -216,15 +216,22 @@ pub fn claimed_errand(db: State, me: Member, key: RowKey) -> Errand {
   me.open(db.errands.get(key) else panic("an errand isn't deleted while it's on a run"))
 }
 
-// The organizer may end anyone's run, so that a forgotten one doesn't hold its errands for good.
-pub fn may_end_run(me: Member, runner_id: Str) -> Bool { runner_id == me.id or me.is_organizer }
+// The organizer may end anyone's run, and after a day so may any member, so that a forgotten one
+// doesn't hold its errands for good.
+pub fn may_end_run(me: Member, runner_id: Str, run: Run, now: Moment) -> Bool {
+  runner_id == me.id or me.is_organizer or now >= run.started + 24h
+}
 
-pub fn run_to_end(db: State, me: Member, runner_id: Str) -> Run {
-  if not may_end_run(me, runner_id) {
-    fail calls.forbidden("Only the organizer can end someone else's run.")
+pub fn run_to_end(db: State, me: Member, runner_id: Str, now: Moment) -> Run {
+  // The rules would all hold if a housemate were always refused, so this says that they aren't.
+  claim if db.runs.row(me.key(runner_id)) is some(saved) and now >= saved.started + 24h { succeeds }
+
+  run = db.runs.get(me.key(runner_id)) else fail calls.not_found("That run has already ended.")
+  if not may_end_run(me, runner_id, run, now) {
+    fail calls.forbidden("Only the organizer can end someone else's run in its first 24 hours.")
   }
 
-  db.runs.get(me.key(runner_id)) else fail calls.not_found("That run has already ended.")
+  run
 }
 
 // `claimed_errand`, as a proof can call it.

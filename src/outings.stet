@@ -1,6 +1,6 @@
 // The runs that are under way, as the whole household sees them, and what happens when one ends.
 import calls { Seen }
-import server/backend { Tx, User }
+import server/backend { Now, Tx, User }
 import server/private_rows { Private }
 import ./access { Member }
 import ./repeats
@@ -18,8 +18,8 @@ pub data Tally {
 
 pub data Outing { runner: Text, is_mine: Bool, stop_ids: List<Text>, tally: Tally, may_end: Bool }
 
-// The newest come first.
-export query list(user: User, db: State) -> List<Outing> {
+// The newest come first. Since this takes `now`, a page that follows it sees `may_end` change.
+export query list(user: User, db: State, now: Now) -> List<Outing> {
   me = access.member(db, user)
   access.runs(db, me)
     .map(((runner_id, run)) => Outing {
@@ -27,7 +27,7 @@ export query list(user: User, db: State) -> List<Outing> {
       is_mine: runner_id == me.id,
       stop_ids: run.stops,
       tally: tally_of(db, me, runner_id, run),
-      may_end: access.may_end_run(me, runner_id),
+      may_end: access.may_end_run(me, runner_id, run, now),
     })
     .sorted_by(outing => outing.tally.started)
     .reversed()
@@ -54,7 +54,8 @@ export mutation finish(user: User, edit db: State, edit tx: Tx, seen: Seen<Tally
 
   me = access.member(db, user)
   runner_id = seen.value.runner_id
-  seen.check_unchanged(tally_of(db, me, runner_id, access.run_to_end(db, me, runner_id)))
+  run = access.run_to_end(db, me, runner_id, tx.now)
+  seen.check_unchanged(tally_of(db, me, runner_id, run))
   end_run(edit db, me, runner_id, tx.now)
 }
 

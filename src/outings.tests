@@ -1,10 +1,11 @@
 import calls { ExportCall }
 import tasks
 import test_tabs { css }
-import server/scenarios { TestClient, becomes_true, kill, start, wait }
+import server/scenarios { TestClient, becomes_true, kill, move_clock, start, wait }
 import ./errands { ErrandDetails, listed, open_titles }
+import ./households { everything_shown, founder }
 import ./main { play }
-import ./runs { elm_street, head_out, Street, who_has_what }
+import ./runs { claiming, elm_street, head_out, Street, who_has_what }
 import ./history
 
 with scenarios
@@ -34,7 +35,7 @@ test "coming back clears what was ticked off, releases the rest, and leaves othe
   })
 }
 
-test "only the runner ticks an errand off, and only they or the organizer end the run" {
+test "only the runner ticks an errand off, and only they or the organizer end a new run" {
   play(() => {
     Street { ann, bo, cy, shop, .. } = elm_street()
     head_out(bo, shop, ["Milk", "Bandages"])
@@ -47,6 +48,21 @@ test "only the runner ticks an errand off, and only they or the organizer end th
     ann.send(ending(ann, "Bo"))
     expect open_titles(ann) == ["Aspirin", "Bandages", "Books"] and who_has_what(ann).is_empty()
     expect bo.send(late) fails e and e.message == "That run has already ended."
+  })
+}
+
+test "a day-old run that two housemates end at once is recorded once" {
+  play(() => {
+    Street { ann, bo, cy, shop, .. } = elm_street()
+    head_out(ann, shop, ["Bandages", "Milk"])
+    tick_off(ann, "Milk")
+    wait(24h)
+    endings = [bo, cy].map(member => member.new_call(ending(member, "Ann")))
+    replies = simulate(only: [], () => tasks.map(endings, call => call.send()))
+    expect replies.map(reply => reply.status()).sorted() == [200, 404]
+    expect ann.send(Server.history.recent()).errands.map(done => "{done.title}: {done.runner}")
+      == ["Milk: Ann"]
+    expect open_titles(ann) == ["Aspirin", "Bandages", "Books"] and who_has_what(ann).is_empty()
   })
 }
 
@@ -192,6 +208,72 @@ test "the organizer ends a run that was forgotten" with test_tabs {
     expect tab.is_visible("0 done, 1 back on the list.")
     tab.click("End it")
     expect tab.is_visible("4 waiting, 0 on a run") and tab.count(css(".outing")) == 0
+  })
+}
+
+test "from 24 hours on, a member can end the organizer's run, and do no more" with test_tabs {
+  play(() => {
+    Street { ann, bo, boots, shop, .. } = elm_street()
+    head_out(ann, boots, ["Aspirin", "Bandages"])
+    day_on = ann.send(Server.outings.list())[0].tally.started + 24h
+    tick_off(ann, "Aspirin")
+    wait(9h)
+    head_out(ann, shop, [])
+
+    wait(day_on - 1m - Clock.now())
+    tab = bo.open_tab("/")
+    expect tab.is_visible("While Ann is out") and not tab.is_visible("End the run for Ann")
+    expect bo.send(ending(bo, "Ann")) fails e and e.kind is :forbidden
+
+    wait(day_on - Clock.now())
+    expect becomes_true(3s, () => tab.is_visible("End the run for Ann"))
+    expect tick_off(bo, "Bandages") fails e and e.kind is :forbidden
+    expect bo.send(Server.runs.release(listed(bo, "Bandages").errand.id)) fails e
+      and e.kind is :forbidden
+    expect head_out(bo, shop, ["Bandages"]) fails e
+      and e.message.contains("Ann has already claimed")
+    expect founder("Mal").send(ending(bo, "Ann")) fails e and e.kind is :not_found
+
+    tab.click("End the run for Ann")
+    expect tab.is_visible("End Ann's run?") and tab.is_visible("1 done, 1 back on the list.")
+    tab.click("End it")
+    expect bo.send(Server.history.recent()).errands.map(done => "{done.title}: {done.runner}")
+      == ["Aspirin: Ann"]
+    bo.send(claiming(bo, ["Bandages"]))
+    expect who_has_what(bo) == ["Bandages: Bo"]
+  })
+}
+
+test "a question about a day-old run can't end its runner's next one" with test_tabs {
+  play(() => {
+    Street { ann, bo, shop, .. } = elm_street()
+    head_out(ann, shop, ["Milk"])
+    wait(24h)
+    (tab, stale) = (bo.open_tab("/"), ending(bo, "Ann"))
+    tab.click("End the run for Ann")
+    tab.set_network(:offline)
+    wait(2s)
+    ann.send(ending(ann, "Ann"))
+    head_out(ann, shop, ["Milk"])
+
+    // By then the new run may be a day old too.
+    (age, catches_up) = (each(1m, 24h), each(false, true))
+    move_clock(age)
+    untouched = everything_shown(ann)
+    expect bo.send(stale) fails _
+    if catches_up { tab.set_network(:ok) }
+    wait(20s)
+    if catches_up and age < 24h {
+      // The question has gone with the button that asked it.
+      expect not tab.is_visible("End it")
+    } else {
+      tab.click("End it")
+      tab.set_network(:ok)
+      wait(10s)
+      expect tab.has_text(css("#notices"), if age < 24h { "24 hours" } else { "has changed" })
+    }
+
+    expect everything_shown(ann) == untouched and who_has_what(ann) == ["Milk: Ann"]
   })
 }
 

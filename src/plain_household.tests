@@ -48,6 +48,7 @@ pub data Model {
   members: List<Person> = [0, 1, 2],
   organizer: Person = 0,
   stops: List<List<Place>> = [[], [], []],
+  left_at: Map<Person, Moment> = Map(),
   history: List<Text> = [],
 
   // The date that each errand was last given by a person, by title. Its months count from there.
@@ -95,7 +96,10 @@ fn Model.apply(edit self, person: Person, request: Request) {
       only_if(@may_change(person, @errands[errand]))
       @errands[errand].status = :gone
     }
-    :set_stop(place, true) => if not @stops[person].has(place) { @stops[person].push(place) }
+    :set_stop(place, true) => {
+      if @stops[person].is_empty() { @left_at[person] = @now }
+      if not @stops[person].has(place) { @stops[person].push(place) }
+    }
     :set_stop(place, false) => @drop_stop(person, place)
     :move_stop(place, before) => {
       only_if(@stops[person].has(place))
@@ -114,7 +118,7 @@ fn Model.apply(edit self, person: Person, request: Request) {
       @errands[errand].status = if is_done { :ticked(person) } else { :claimed(person) }
     }
     :end_run(runner) => {
-      only_if((person == runner or person == @organizer) and not @stops[runner].is_empty())
+      only_if(not @stops[runner].is_empty() and @may_end(person, runner))
       @end_run(runner)
     }
     :leave => @move_out(person)
@@ -154,6 +158,10 @@ pub fn Entry.runner(self) -> Person? {
 
 fn Model.may_change(self, person: Person, entry: Entry) -> Bool {
   entry.status == :waiting and (person == entry.author or person == @organizer)
+}
+
+fn Model.may_end(self, person: Person, runner: Person) -> Bool {
+  person == runner or person == @organizer or @now - @left_at[runner] >= 24h
 }
 
 pub fn Model.first_stop_for(self, person: Person, entry: Entry) -> Place? {
@@ -249,7 +257,7 @@ pub fn Model.screens(self, person: Person) -> Screens {
       stops: @stops[runner],
       done: open.count(it => it.status == :ticked(runner)),
       undone: open.count(it => it.status == :claimed(runner)),
-      may_end: person == runner or person == @organizer,
+      may_end: @may_end(person, runner),
     }),
     history: @history.reversed(),
   }

@@ -107,12 +107,12 @@ pub fn plan_mine(user: User, a: State, b: State) -> ProofOnly<Bool> fails nothin
   are_alike(() => plan.mine(user, a), () => plan.mine(user, b))
 }
 
-pub fn outings_list(user: User, a: State, b: State) -> ProofOnly<Bool> fails nothing {
+pub fn outings_list(user: User, a: State, b: State, now: Now) -> ProofOnly<Bool> fails nothing {
   proved require agree_for(user, a, b)
   claim result
 
   proof same_walks(user, a, b)
-  are_alike(() => outings.list(user, a), () => outings.list(user, b))
+  are_alike(() => outings.list(user, a, now), () => outings.list(user, b, now))
 }
 
 pub fn households_mine(user: User, a: State, b: State) -> ProofOnly<Bool> fails nothing {

@@ -243,7 +243,7 @@ table Home    | zone: Str             | minutes_ahead: Int {
   auckland    | "Pacific/Auckland"    | 780
 }
 
-type Ending = by_runner | by_organizer | leaves | is_removed
+type Ending = by_runner | by_organizer | by_housemate | leaves | is_removed
 type MinutesPastMidnight = Int where -900 <= it <= 900
 
 test "however a run ends, its errand is next due after the day that it is at home" (
@@ -268,6 +268,7 @@ test "however a run ends, its errand is next due after the day that it is at hom
     match way {
       :by_runner => bo.send(ending(bo, "Bo"))
       :by_organizer => ann.send(ending(ann, "Bo"))
+      :by_housemate => housemate(ann, "Cy").send(ending(ann, "Bo"))
       :leaves => bo.send(leaving(bo))
       :is_removed => ann.send(Server.households.remove_person(id_of(bo)))
     }

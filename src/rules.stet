@@ -202,15 +202,40 @@ pub inline fn claims_never_change_hands(before: State, after: State) -> Bool {
   })
 }
 
-pub inline fn runners_keep_runs(before: State, after: State, user_id: Str) -> Bool {
+pub inline fn runners_keep_runs(before: State, after: State, user_id: Str, at: Moment) -> Bool {
   after.runs.all_changes(before.runs, (key, _, now) => {
     (key.1 == user_id and before.is_member(user_id, key.0))
       or (now is none and before.is_organizer(user_id, key.0))
+      or ends_day_old_run(before, after, key, user_id, at)
   })
     and after.claims.all_changes(before.claims, (key, was, now) => {
       if now is some(held) { return held.runner_id == user_id }
-      was?.runner_id == user_id or before.is_organizer(user_id, key.0)
+      freed = was else return true
+      freed.runner_id == user_id
+        or before.is_organizer(user_id, key.0)
+        or ends_day_old_run(before, after, (key.0, freed.runner_id), user_id, at)
     })
+}
+
+fn ends_day_old_run(
+  before: State,
+  after: State,
+  run_key: RowKey,
+  user_id: Str,
+  at: Moment,
+) -> Bool {
+  before.is_member(user_id, run_key.0)
+    and before.runs.get(run_key) is some(run)
+    and at >= run.started + 24h
+    and not after.runs.has(run_key)
+}
+
+// Otherwise a run could look a day old too soon, or never.
+pub inline fn runs_keep_their_start(before: State, after: State, at: Moment) -> Bool {
+  after.runs.all_changes(before.runs, (_, was, now) => {
+    run = now else return true
+    run.started == (was?.started else at)
+  })
 }
 
 // This could be broken by claiming an errand, or by dropping a stop or a whole run. So it also

@@ -280,10 +280,16 @@ pub State is saved_state.Stored {
     proved require kept_exclusive
 
     kept_own_runs = tx.keeps_rule(
-      "only its runner changes a run, though the organizer can end it",
-      rules.runners_keep_runs(before, after, tx.user_id),
+      "only its runner changes a run, though the organizer can end it, as can a housemate after a day",
+      rules.runners_keep_runs(before, after, tx.user_id, tx.now),
     )
     proved require kept_own_runs
+
+    kept_start = tx.keeps_rule(
+      "a run keeps the time at which it really started",
+      rules.runs_keep_their_start(before, after, tx.now),
+    )
+    proved require kept_start
 
     kept_covered = tx.keeps_rule(
       "a claimed errand can be done at one of its runner's stops",

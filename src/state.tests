@@ -34,9 +34,9 @@ fn invitation_lasting(time_left: Duration) -> Invitation {
 }
 
 // Returns the first rule that `user_id` would break by making this edit to the sample.
-fn broken_by(user_id: Str, make_edit: fn(edit State)) -> Text? {
+fn broken_by(user_id: Str, make_edit: fn(edit State), at: Moment = Moment.epoch()) -> Text? {
   before = sample_state()
-  var after = copy before, tx = saved_state.fake_tx(user_id, Moment.epoch())
+  var after = copy before, tx = saved_state.fake_tx(user_id, at)
   make_edit(edit after)
   saved_state.run_rules(before, after, edit tx)
   tx.broken_rule.map(rule => "{rule.text()}")
@@ -207,8 +207,9 @@ test "nobody takes an errand from someone else's run" {
     == "nobody takes an errand from someone else's run"
 }
 
-test "only its runner changes a run, though the organizer can end it" {
-  rule = "only its runner changes a run, though the organizer can end it"
+test "only its runner changes a run, though the organizer can end it, as can a housemate after a day" {
+  rule =
+    "only its runner changes a run, though the organizer can end it, as can a housemate after a day"
   expect broken_by("bo", db => db.claims.put(("elm", "free"), Claim { runner_id: "bo" })) is none
   expect broken_by("ann", db => db.claims.put(("elm", "free"), Claim { runner_id: "bo" })) == rule
   expect broken_by(each("ann", "cy"), db => db.claims.remove(("elm", "held"))) is none
@@ -217,6 +218,29 @@ test "only its runner changes a run, though the organizer can end it" {
   expect broken_by("mal", db => db.runs.put(("elm", "mal"), run_to("lloyds"))) == rule
   expect broken_by(each("ann", "bo"), db => db.runs.remove(("elm", "bo"))) is none
   expect broken_by("cy", db => db.runs.remove(("elm", "bo"))) == rule
+}
+
+test "a day-old run can be ended by a housemate, who can do nothing else to it" {
+  rule =
+    "only its runner changes a run, though the organizer can end it, as can a housemate after a day"
+  day_on = Moment.epoch() + 24h
+  expect broken_by("ed", db => db.runs.remove(("elm", "bo")), at: day_on) is none
+  expect broken_by("ed", db => db.runs.remove(("elm", "bo")), at: day_on - 1ms) == rule
+  expect broken_by("mal", db => db.runs.remove(("elm", "bo")), at: day_on) == rule
+  expect broken_by("ed", db => send_bo_to(edit db, ["boots"]), at: day_on) == rule
+  expect broken_by("ed", db => db.claims.remove(("elm", "held")), at: day_on) == rule
+  ticked = Claim { runner_id: "cy", is_done: true }
+  expect broken_by("ed", db => db.claims.put(("elm", "held"), ticked), at: day_on) == rule
+}
+
+test "a run keeps the time at which it really started" {
+  rule = "a run keeps the time at which it really started"
+  later = Moment.epoch() + 1h
+  (older, newer) = (run_to("boots"), Run { ..run_to("boots"), started: later })
+  expect broken_by("bo", db => db.runs.put(("elm", "bo"), older), at: later) is none
+  expect broken_by("bo", db => db.runs.put(("elm", "bo"), newer), at: later) == rule
+  expect broken_by("ed", db => db.runs.put(("elm", "ed"), newer), at: later) is none
+  expect broken_by("ed", db => db.runs.put(("elm", "ed"), older), at: later) == rule
 }
 
 test "a claimed errand can be done at one of its runner's stops" {
