@@ -2,6 +2,7 @@
 // test the user themselves.
 import calls
 import server/backend { User }
+import server/members { Members }
 import server/private_rows { Private, Reader }
 import server/store { Table }
 import ./state {
@@ -78,6 +79,11 @@ pub fn organizer(db: State, user: User, task: Str) -> Member {
 }
 
 // ## The household
+
+// `by_name` ignores capitals just as signing in does, and finds only a confirmed address.
+pub fn may_start_household(db: State, accounts: Members, user: User) -> Bool {
+  db.founders.is_empty() or db.founders.any(address => accounts.by_name(address)?.id == user.id)
+}
 
 pub fn household(db: State, me: Member) -> Household {
   db.households.get(me.household_id) else panic("a household stays until its last member leaves")

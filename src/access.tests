@@ -154,5 +154,5 @@ const only_for_the_organizer = """
   /_calls/households/* /_calls/invitations/* /_calls/places/* except
   /_calls/households/mine /_calls/households/start /_calls/households/leave /_calls/places/list
   /_calls/invitations/list /_calls/invitations/preview /_calls/invitations/accept
-  /_calls/households/time_zone
+  /_calls/households/time_zone /_calls/households/may_start
   """

@@ -2,9 +2,10 @@
 import calls { Edit, Seen }
 import unicode
 import server/backend { Tx, User }
+import server/http
 import ./access { Member }
 import ./outings
-import ./state { is_time_zone, Membership, State }
+import ./state { database, is_time_zone, Membership, State }
 
 pub type HouseholdName = state.HouseholdName
 
@@ -28,6 +29,12 @@ fn shown(db: State, me: Member) -> Household {
   Household { id: me.household_id, name: saved.name, people, may_manage: me.is_organizer }
 }
 
+// The accounts aren't part of the State, so this can't take `db`.
+export query may_start(user: User, request: http.Request) -> Bool {
+  accounts = database.members()
+  database.read(request, db => access.may_start_household(db, accounts, user))
+}
+
 // `device_zone` is the name of the caller's time zone, if their device knows it.
 export mutation start(
   user: User,
@@ -37,6 +44,9 @@ export mutation start(
   device_zone: Text? = none,
 ) {
   if db.memberships.has(user.id) { fail calls.invalid("You're already in a household.") }
+  if not access.may_start_household(db, tx.members, user) {
+    fail calls.forbidden("This account can't start a household here. Ask for an invitation to one.")
+  }
 
   household_id = tx.new_id()
   zone = if device_zone is some(named) and is_time_zone(named) { named } else { "UTC" }

@@ -1,7 +1,7 @@
 import calls { ExportCall }
 import test_tabs { css, open_tab, role }
-import server/scenarios { TestClient, anonymous, becomes_true, stored_rows, wait }
-import ./account { join_by_form, joined }
+import server/scenarios { TestClient, anonymous, becomes_true, start, stored_rows, wait }
+import ./account { join_by_form, joined, signed_in }
 import ./errands { add_errand, open_titles }
 import ./invitations { housemate }
 import ./main { play }
@@ -37,6 +37,57 @@ test "nobody starts a second household, and only a member sees one" {
       and e.message == "You're already in a household."
     expect joined("Mal").send(Server.households.mine()) fails e and e.kind is :forbidden
     expect anonymous().send(Server.households.mine()) fails e and e.kind is :signed_out
+  })
+}
+
+test "only a founder starts a household, but anyone can join one and be its organizer"
+    with test_tabs {
+  play(() => {
+    start(["FOUNDERS=First@Example.com, second@example.com"])
+    first = joined("first")
+    desk = first.open_tab("/")
+    desk.type("Household name", "Elm Street")
+    desk.click("Start the household")
+
+    _ = joined("third")
+    third = signed_in("third")
+    tab = third.open_tab("/")
+    expect tab.has_text(css("main"), "for an invitation") and tab.count(css("form")) == 0
+    refusal = third.post_call(Server.households.start("Mine"))
+    expect refusal.status() == 403 and refusal.contains("Ask for an invitation")
+    expect not refusal.contains("@") and not tab.screen().contains("@")
+
+    third.send(Server.invitations.accept(first.send(Server.invitations.create("Third"))))
+    add_errand(third, "Tea", [add_place(first, "Shop")])
+    first.send(Server.households.hand_over(id_of(third)))
+    expect third.send(Server.households.mine()).may_manage and open_titles(first) == ["Tea"]
+
+    // Having been an organizer doesn't make them a founder.
+    first.send(leaving(first))
+    third.send(closing(third))
+    expect third.send(Server.households.start("Mine")) fails e and e.kind is :forbidden
+  })
+}
+
+test "FOUNDERS is read at each start, and leaves the households that there are alone" {
+  play(() => {
+    start(["FOUNDERS=ann@example.com"])
+    (ann, bo) = (founder("Ann"), joined("Bo"))
+    (setting, lets_bo_start) = each(
+      ("", true),
+      ("  ", true),
+      (" , ", true),
+      ("cy@example.com ,  BO@EXAMPLE.COM ,", true),
+      ("cy@example.com", false),
+      ("jimbo@example.com,bo@example.com.au,bo", false),
+      ("cy@example.com bo@example.com", false),
+    )
+
+    start(["FOUNDERS={setting}"])
+    expect bo.send(Server.households.may_start()) == lets_bo_start
+    expect lets_bo_start != (bo.send(Server.households.start("Bo's house")) fails _)
+    _ = housemate(ann, "Di")
+    set_zone(ann, "Europe/Oslo")
   })
 }
 

@@ -1,5 +1,5 @@
 // Starts the server, which embeds the built page. Its settings are HOST, PORT, HOSTS, DATA,
-// STET_BEHIND_PROXY and those in mail_settings.stet.
+// STET_BEHIND_PROXY, FOUNDERS and those in mail_settings.stet.
 
 import cores
 import settings
@@ -11,6 +11,7 @@ import server/config
 import server/earlier_pages
 import server/http
 import server/private_rows
+import server/rules { no_caller }
 import server/saved_state
 import ./access
 import ./privacy  // so that a release proves it
@@ -25,9 +26,15 @@ fn main() {
   system.private_file_modes()  // so that this machine's other users can't read what it saves
   host = settings.host("HOST") else "127.0.0.1"
   port = settings.port("PORT") else 8080
+  founders = settings.list("FOUNDERS") else []
   routes.config().validate(host)  // so that a bad setting stops it before it upgrades the data
   var page = built_page.load()
   with saved_state.Store = database.open(state.store_options) {
+    database.change(no_caller(), (db, tx) => {
+      tx.allow_when_full()  // The list may be someone's answer to a server that's been filled.
+      db.founders = founders
+    })
+
     // After a deploy, a returning visitor then downloads only what has changed in the scripts.
     earlier_pages.remember(edit page, database.upload_folder().path)
 

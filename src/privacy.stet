@@ -3,6 +3,7 @@
 // Each function runs one query on two States, `a` and `b`, which have the same rows for the
 // caller's household and any rows at all for the others. Add one for each new query.
 import server/backend { Now, User }
+import server/members { Members }
 import server/store { Table }
 import ../share/invitation_code
 import ./access { are_newest, rows_of }
@@ -132,6 +133,19 @@ pub fn households_time_zone(user: User, a: State, b: State) -> ProofOnly<Bool> f
   claim result
 
   are_alike(() => households.time_zone(user, a), () => households.time_zone(user, b))
+}
+
+// This query uses a port, so only the function that gives its answer can be run here. That depends
+// on no household's data at all.
+pub fn households_may_start(user: User, a: State, b: State, accounts: Members) -> ProofOnly<Bool>
+    fails nothing {
+  proved require identical(a.founders, b.founders)
+  claim result
+
+  are_alike(
+    () => access.may_start_household(a, accounts, user),
+    () => access.may_start_household(b, accounts, user),
+  )
 }
 
 pub fn invitations_list(user: User, a: State, b: State, now: Now) -> ProofOnly<Bool> fails nothing {

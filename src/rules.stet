@@ -2,6 +2,7 @@
 // State after it. `user_id` is whoever made the change, and `reader` opens their household's rows.
 //
 // They're `inline` so that the prover can follow them through the mutations' loops.
+import server/members { Members }
 import server/private_rows { Reader }
 import ./repeats
 import ./state { Errand, is_time_zone, RowKey, Run, State }
@@ -16,6 +17,21 @@ pub inline fn organizer_keeps_household(before: State, after: State, user_id: St
   after.households.all_changes(before.households, (id, was, _) => {
     if was is none { after.is_organizer(user_id, id) } else { before.is_organizer(user_id, id) }
   })
+}
+
+// Nobody who is signed in can change the list, either.
+pub inline fn founders_start_households(
+  before: State,
+  after: State,
+  user_id: Str,
+  accounts: Members,
+) -> Bool {
+  (after.founders == before.founders or user_id.is_empty())
+    and after.households.all_changes(before.households, (_, was, _) => {
+      was is not none
+        or before.founders.is_empty()
+        or before.founders.any(address => accounts.by_name(address)?.id == user_id)
+    })
 }
 
 pub inline fn time_zones_are_known(before: State, after: State) -> Bool {

@@ -142,6 +142,10 @@ pub type State {
   pub claims: store.Table<RowKey, Claim> = store.Table(),
 
   pub history: store.Table<HistoryKey, Private<DoneErrand>> = store.Table(),
+
+  // The addresses in the setting FOUNDERS. Each start saves them here, where the rules can see
+  // them.
+  pub founders: List<Text> = [],
 }
 
 pub State is store.Tables
@@ -191,6 +195,7 @@ pub State is saved_state.Stored {
       runs: _,
       claims: _,
       history: _,
+      founders: _,
     } = after
 
     reader = private_rows.read_as(before.household_of(tx.user_id) else "")
@@ -206,6 +211,12 @@ pub State is saved_state.Stored {
       rules.organizer_keeps_household(before, after, tx.user_id),
     )
     proved require kept_households
+
+    kept_founders = tx.keeps_rule(
+      "while there's a list of founders, no other account starts a household",
+      rules.founders_start_households(before, after, tx.user_id, tx.members),
+    )
+    proved require kept_founders
 
     kept_zone = tx.keeps_rule(
       "a household's time zone is a known one",

@@ -54,6 +54,22 @@ test "only its organizer changes a household" {
     == "only its organizer changes a household"
 }
 
+// No account has an address here, so households.tests has the founders who are let through.
+test "while there's a list of founders, no other account starts a household" {
+  rule = "while there's a list of founders, no other account starts a household"
+  expect broken_by("ann", db => { db.founders = ["ann@example.com"] }) == rule
+
+  var before = sample_state()
+  is_limited = each(false, true)
+  if is_limited { before.founders = ["ann@example.com"] }
+  var after = copy before, tx = saved_state.fake_tx("di", Moment.epoch())
+  after.households.put("ash", Household { name: "Ash Road", organizer_id: "di" })
+  let_di_in(edit after, "ash", none)
+  saved_state.run_rules(before, after, edit tx)
+  expect tx.broken_rule.map(broken => "{broken.text()}")
+    == if is_limited { some(rule) } else { none }
+}
+
 fn elm_in(time_zone: Str) -> Household {
   Household { name: "Elm Street", organizer_id: "ann", time_zone }
 }
