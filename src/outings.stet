@@ -1,5 +1,6 @@
 // The runs that are under way, as the whole household sees them, and what happens when one ends.
 import calls { Seen }
+import time
 import server/backend { Now, Tx, User }
 import server/private_rows { Private }
 import ./access { Member }
@@ -61,26 +62,54 @@ export mutation finish(user: User, edit db: State, edit tx: Tx, seen: Seen<Tally
 
 // Records what was ticked off as done, and releases the rest.
 pub fn end_run(edit db: State, me: Member, runner_id: Str, now: Moment) {
+  // The proofs of `State.rules` need these.
+  claim run_proofs.claims_are_only_removed(db, old db, me)
+  claim run_proofs.kept_others_claims(db, old db, runner_id)
+  claim if succeeds {
+    (old db).households.row(me.household_id) is some(household)
+      and run_proofs.only_done_errands_changed(db, old db, me, household.date_at(now))
+  }
+
+  claim if succeeds {
+    run_proofs.just_done_errands_were_recorded(db, old db, me, now)
+  }
+
+  claim if succeeds {
+    db.runs.row(me.key(runner_id)) is none
+      and db.runs.differs_only_at((old db).runs, me.key(runner_id))
+      and every key: RowKey {
+        key.0 != me.household_id or db.claims.row(key)?.runner_id != runner_id
+      }
+  }
+
+  today = access.household(db, me).date_at(now)
   keys = access.claimed_keys(db, me)
   for checked, key in keys {
     invariant every i in 0..checked { db.claims.row(keys[i])?.runner_id != runner_id }
     invariant run_proofs.claims_are_only_removed(db, old db, me)
     invariant run_proofs.kept_others_claims(db, old db, runner_id)
-    invariant run_proofs.only_done_errands_changed(db, old db, me, now)
+    invariant run_proofs.only_done_errands_changed(db, old db, me, today)
     invariant run_proofs.just_done_errands_were_recorded(db, old db, me, now)
 
     held = db.claims.get(key) else continue
     if held.runner_id != runner_id { continue }
     db.claims.remove(key)
-    if held.is_done { record_done(edit db, me, key, runner_id, now) }
+    if held.is_done { record_done(edit db, me, key, runner_id, now, today) }
   }
 
   db.runs.remove(me.key(runner_id))
 }
 
-fn record_done(edit db: State, me: Member, key: RowKey, runner_id: Str, now: Moment) {
+fn record_done(
+  edit db: State,
+  me: Member,
+  key: RowKey,
+  runner_id: Str,
+  now: Moment,
+  today: time.Date,
+) {
   proved require key.0 == me.household_id
-  claim if succeeds { run_proofs.has_moved_on(db, old db, me, key, now) }
+  claim if succeeds { run_proofs.has_moved_on(db, old db, me, key, today) }
   claim if succeeds { run_proofs.is_recorded(db, old db, me, key, runner_id, now) }
 
   (household_id, errand_id) = key
@@ -94,7 +123,6 @@ fn record_done(edit db: State, me: Member, key: RowKey, runner_id: Str, now: Mom
   }
 
   db.history.insert(history_key, Private(household_id, DoneErrand { errand, runner_id }))
-  today = access.household(db, me).date_at(now)
   match repeats.next_due(errand.repeat, errand.due, errand.chosen_day, today) {
     some(due) => db.errands.put(key, Private(household_id, Errand { ..errand, due }))
     none => db.errands.remove(key)

@@ -327,12 +327,12 @@ pub inline fn done_errands_move_on(
   after.claims.all_changes(before.claims, (key, _, now) => {
     if now is not none or not is_ticked_off(before, key) { return true }
     done = errand_at(before, key, reader) else return false
-    if done.repeat == :once { return not after.errands.has(key) }
     household = before.households.get(key.0) else return false
+    today = household.date_at(at)
+    if done.repeat == :once { return not after.errands.has(key) }
     errand_at(after, key, reader) is some(next)
       and next == Errand { ..done, due: next.due }
-      and next.due
-        == repeats.next_due(done.repeat, done.due, done.chosen_day, household.date_at(at))
+      and next.due == repeats.next_due(done.repeat, done.due, done.chosen_day, today)
       and (next.due > done.due or done.due == repeats.last_day)
   })
 }

@@ -1,5 +1,6 @@
 // The words that the claims about runs are written in. Most say what stays true while a loop takes
 // errands off a run, and there `was` is the State from before the loop. None of this ever runs.
+import time { Date }
 import ./access { Member }
 import ./repeats
 import ./state { Errand, HistoryKey, RowKey, State }
@@ -43,10 +44,10 @@ pub spec fn kept_others_claims(db: State, was: State, runner_id: Str) -> Bool {
   }
 }
 
-pub spec fn only_done_errands_changed(db: State, was: State, me: Member, now: Moment) -> Bool {
+pub spec fn only_done_errands_changed(db: State, was: State, me: Member, today: Date) -> Bool {
   every key: RowKey {
     if is_done(db, was, key) {
-      has_moved_on(db, was, me, key, now)
+      has_moved_on(db, was, me, key, today)
     } else {
       identical(db.errands.row(key), was.errands.row(key))
     }
@@ -88,10 +89,9 @@ spec fn is_done(db: State, was: State, key: RowKey) -> Bool {
   was.claims.row(key) is some(held) and held.is_done and db.claims.row(key) is none
 }
 
-pub spec fn has_moved_on(db: State, was: State, me: Member, key: RowKey, now: Moment) -> Bool {
+pub spec fn has_moved_on(db: State, was: State, me: Member, key: RowKey, today: Date) -> Bool {
   done = me.errand_at(was, key) else return false
-  household = was.households.row(key.0) else return false
-  match repeats.next_due(done.repeat, done.due, done.chosen_day, household.date_at(now)) {
+  match repeats.next_due(done.repeat, done.due, done.chosen_day, today) {
     some(due) => identical(me.errand_at(db, key), some(Errand { ..done, due }))
     none => db.errands.row(key) is none
   }

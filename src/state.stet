@@ -19,7 +19,8 @@ pub type HouseholdName = Text
 // `time_zone` is a name such as America/Los_Angeles.
 pub data Household { name: HouseholdName, organizer_id: Text, time_zone: Text = "UTC" }
 
-pub fn is_time_zone(name: Str) -> Bool { tzdata.load(name) is not none }
+// UTC is in the database too, but the prover can't look it up.
+pub fn is_time_zone(name: Str) -> Bool { name == "UTC" or tzdata.load(name) is not none }
 
 // The date on the household's own calendar.
 pub fn Household.date_at(self, at: Moment) -> time.Date {
