@@ -47,7 +47,11 @@ def join():
 
 
 def fill_household(letter):
-    call("households/start", name="Elm Street")
+    long_name = "A" * 1_900_000
+    call("households/start", name="Elm Street", device_zone=long_name)
+    expect_refusal("Choose a time zone", "households/set_time_zone",
+                   change=dict(was="UTC", now=long_name))
+    call("households/set_time_zone", change=dict(was="UTC", now="America/Los_Angeles"))
     for _ in range(20):
         call("invitations/create", guest_name="Bo")
     expect_refusal("20 unused", "invitations/create", guest_name="Bo")
@@ -104,7 +108,8 @@ def run(place_ids, errands):
 
 log = open("server.log", "w")
 server = subprocess.Popen([os.environ["PROGRAM"]], stdout=log, stderr=log,
-                          env={**os.environ, "SMTP": "log", "STET_MEMORY": "128M"})
+                          env={**os.environ, "SMTP": "log", "STET_MEMORY": "128M",
+                               "FOUNDERS": "bo@example.com, Ann@Example.com"})
 try:
     wait_for(lambda: urllib.request.urlopen(f"{URL}/healthz"))
     join()
