@@ -17,12 +17,15 @@ No mutation can break these rules, and the server also checks them at every chan
 
 - An errand is on at most one run, and never passes straight from one person's to another's. It isn't edited or deleted while it's there.
 - A run has at least one stop. Its stops are on the household's list, and none comes twice. A new release checks this of the saved runs too, and won't start if it's false. The other rules only judge changes.
-- You claim and tick off errands only for yourself. A claimed errand can be done at one of its runner's stops, so a run that has ended leaves nothing claimed. Only the runner or the organizer releases it.
+- You claim and tick off errands only for yourself. A claimed errand can be done at one of its runner's stops, so a run that has ended leaves nothing claimed. Nobody but the runner or the organizer frees it, except a housemate who ends the whole run when it's at least 24 hours old.
+- A run's start time is when it began, and never changes.
 - When a ticked errand leaves a run it's recorded as done, and no other errand is. The record has the errand as it was, whoever had claimed it, and the time. It stays as it is until the household closes.
-- An errand that's done leaves the list, unless it repeats. Then it always comes back, changed only in its date.
+- An errand that's done leaves the list, unless it repeats. Then it always comes back, changed only in its date, which is the next one after the household's own day. Finding that day from the time zone is only tested.
+- A monthly errand's day is chosen from its date when it's added, given a new date or made monthly, and nothing else changes it.
 - Apart from doing it, only its author or the organizer changes an errand. Its places are on the household's list.
 - Nobody outside a household changes its places, errands, runs or history.
-- Only the organizer changes the places or the household, invites people or removes others. The organizer is always a member.
+- Only the organizer changes the places or the household, invites people or removes others. The organizer is always a member, and a time zone that's saved is a known one.
+- While the server has a list of founders, no other account starts a household, and nobody who is signed in changes the list. Reading it from FOUNDERS, how an address is matched, and that a founder is let through are only tested.
 - Joining someone's household uses up an invitation that hasn't expired. One lasts a week, unless it's used or the organizer withdraws it. That only its code finds it is only tested.
 - A household that's closed leaves no places, errands, runs, history, members or invitations behind. That's about the app's tables. The store keeps its replies to people's changes for a day, in case one is sent again.
 
@@ -30,11 +33,13 @@ These are proved of what the server answers:
 
 - **The route** has your own stops, in your order. Each of the household's errands that they cover is listed exactly once, at the first stop that covers it, and no other errand is (src/plan.stet).
 - **The suggested stop** is the household's place that adds the most unclaimed errands that your stops don't cover, and a tie goes to the earliest due date. It comes with just those errands. It's never a planned stop or one that adds nothing, and there's a suggestion whenever any stop would add something. This proof and the route's run from the saved rows to the ids in the reply. The names and details beside those ids, the order of a stop's errands, the counts by each place, and a tie that goes by name are only tested.
-- **No query tells you anything about another household.** Its reply or refusal is the same whatever the other households have saved (src/privacy.stet). The exception is an invitation's code, which shows its household's name and organizer until it expires. This covers the nine queries that there are today. It leaves out the names on people's accounts, how long a reply takes, when the page is told to refresh, and the counter in each id.
+- **No query tells you anything about another household.** Its reply or refusal is the same whatever the other households have saved (src/privacy.stet). The exception is an invitation's code, which shows its household's name and organizer until it expires. This covers the eleven queries that there are today, though of the one that says whether you may start a household, it covers just the function that decides. It leaves out the names on people's accounts, how long a reply takes, when the page is told to refresh, and the counter in each id.
 
 These are proved of single functions:
 
-- A repeating errand's next date is the first on its schedule that's after both its due date and the day that it was done, or 9999-12-31 if the calendar has none.
+- A repeating errand's next date is the first on its schedule that's after both its due date and the day that it was done, or 9999-12-31 if the calendar has none. A monthly schedule is the chosen day, or the last day of a month that's too short.
+- The step that decides who may end a run never refuses a member once it's 24 hours old.
+- Changing the time zone changes no errand and no record.
 - You can always tick off or untick an errand on your run, and release one that isn't ticked.
 - The step that claims one errand never refuses a free one that's on your way. The checks before it, for a screen that's out of date, are only tested.
 - Ticking or unticking a stop adds or drops just that one. The step that saves your stops releases nobody else's errands, and none that's ticked or that they still cover.
@@ -43,12 +48,13 @@ These are proved of single functions:
 
 ## What's only tested
 - That a mutation's reply or refusal gives away nothing about another household. Places, errands and history are private rows, which the compiler lets only src/access.stet and the rules open. src/access.tests tries all of the app's routes for leaks, as a neighbor, a visitor and someone who has left.
-- That the other fair requests are accepted, and save just what was asked for. The rules only say who may make a change, so they'd let a slip delete the wrong errand or remove the wrong person for the organizer. src/model.tests compares the server with a plain model, while three people take generated steps with errands, runs and membership. Its four places are fixed, and changing those has scenes of its own.
+- That the other fair requests are accepted, and save just what was asked for. The rules only say who may make a change, so they'd let a slip delete the wrong errand or remove the wrong person for the organizer. src/model.tests compares the server with a plain model, while three people take generated steps with errands, runs, membership and the time zone. Its four places are fixed, and changing those has scenes of its own.
 - Everything else on the page, the accounts and the limits, and that no request panics.
+- That the first release's data still opens. src/old_data.tests starts on a folder that it saved.
 - People acting at once, screens that are out of date, lost replies, crashes and restarts. Each race is tried in only a few orders.
 
 ## Stet's page parts
-The page uses the look, icons, avatar, dialog, toasts, menus and relative_time, MultiSelect for an errand's places, sortable for a run's stops, and data_table for the history. It leaves these:
+The page uses the look, icons, avatar, dialog, toasts, menus and relative_time, MultiSelect for an errand's places, Combobox for the time zone, sortable for a run's stops, and data_table for the history. It leaves these:
 
 - data_table for the open errands, which are a to-do list with notes and badges, and have no columns.
 - MultiSelect for a run's stops, since the brief has people tick them, and each shows how many errands wait there.
@@ -58,9 +64,17 @@ The page uses the look, icons, avatar, dialog, toasts, menus and relative_time, 
 Stet's pages are experimental, and `stet doc KNOWN.pages` lists their known bugs.
 
 For a hosting service, run `stet release --verify --target x86_64-linux-gnu` and then `stet deploy docker`, which adds a Dockerfile and out/backup. Ship everything in out/, and give it these settings. `stet doc DEPLOY BACKUPS` has the rest.
+- **Set FOUNDERS before strangers can reach the server.** It lists the email addresses of the accounts that may start a household, separated by commas, as in `FOUNDERS=ann@example.com,bo@example.com`. Capitals and spaces around an address don't matter. It's read at each start. If it's unset or blank, anyone may start one, and a single account can then use up a small server's memory in a minute.
 - HOST=0.0.0.0 serves other machines, and PORT is 8080 by default. HOSTS lists the names that people call it by, separated by commas, such as notes.example.com or a router's nas.lan or nas.fritz.box. The server refuses any other, apart from an address or a local name such as localhost.
 - STET_BEHIND_PROXY=https says that a proxy in front of it handles TLS. With no proxy, as on a local network, set it to `none`. Passwords and cookies then travel unencrypted.
 - DATA is the folder that it saves in, which has to be on a disk that lasts. After the first start, set DATA_THERE=1, so that it won't start empty if that disk is missing. Back it up with `out/backup --from FOLDER --to NEW_FOLDER`, and never with cp.
 - SMTP is the mail relay's HOST:PORT, and SMTP_LOGIN is user:password@HOST if it needs a login. MAIL_FROM is the sender's address, and SITE_URL is where a mail's links lead. The server starts without these, but nobody can then create an account. To try a build on your own machine, SMTP=log prints each mail.
 
-Anyone who can reach the server can create an account and start a household of their own.
+FOUNDERS only limits who starts a household. It doesn't bound the server's memory:
+
+- Anyone who can reach the server can still create accounts, and each takes some room, as do the stored replies to its requests.
+- All history is kept, in memory. Any member of any household can add to it without limit, until other households' requests fail.
+- An organizer can invite any number of people, and hand the household over to any of them.
+- Households that were started before you set it stay, whoever started them.
+
+Back up DATA before you upgrade from the release that had no time zones, since that one can't start on what this one saves.
