@@ -9,9 +9,9 @@ Who may see and do what:
 - A server holds many households, and nobody is in charge of the whole site. A person is in one
   household at a time.
 - A visitor can create an account and sign in, and sees nothing else.
-- Someone with an account can start a household, or join one by an invitation. An invitation comes
-  from the organizer, lets in one person, and lasts a week.
-- While FOUNDERS lists anyone, no other account can start a household.
+- Someone with an account can join a household by an invitation. An invitation comes from the
+  organizer, lets in one person, and lasts a week.
+- They can also start one, but while FOUNDERS lists anyone, no other account can.
 - Nobody outside a household can see or change its places, errands, runs or history.
 - A member sees all of their household's places, errands, runs and history, and its time zone. They
   add errands, and go on runs of their own.
@@ -67,10 +67,11 @@ Errands and runs:
   clock that has been set back. The runner is asked to try again in a minute.
 - The button that ends someone's day-old run appears without a reload, and goes by the server's
   clock. Its question is withdrawn once the page hears that the run has ended.
-- FOUNDERS is read when the server starts. If it has only commas and spaces, it lists nobody, and
-  anyone may start a household. An account that it leaves out is told to ask for an invitation, and
-  isn't shown the list. They can still join a household and be made its organizer, but if they close
-  it, they can't start another.
+- If FOUNDERS has only commas and spaces, it lists nobody, and anyone may start a household.
+- The server saves FOUNDERS with its data as it starts. If the list has changed and can't be saved,
+  as on a full disk, it doesn't start.
+- An account that FOUNDERS leaves out is told to ask for an invitation, and isn't shown the list.
+  They can still be made a household's organizer, but if they close it, they can't start another.
 - Two places can't share a name. A place can't be removed while an errand or a run lists it.
 - When someone leaves or is removed, their run ends. The errands that they added stay, and so does
   their name in the history.
