@@ -56,7 +56,7 @@ test "a day-old run that two housemates end at once is recorded once" {
     Street { ann, bo, cy, shop, .. } = elm_street()
     head_out(ann, shop, ["Bandages", "Milk"])
     tick_off(ann, "Milk")
-    wait(24h)
+    move_clock(24h)
     endings = [bo, cy].map(member => member.new_call(ending(member, "Ann")))
     replies = simulate(only: [], () => tasks.map(endings, call => call.send()))
     expect replies.map(reply => reply.status()).sorted() == [200, 404]
