@@ -15,7 +15,8 @@ Who may see and do what:
 - Nobody outside a household can see or change its places, errands, runs or history.
 - A member sees all of their household's places, errands, runs and history, and its time zone. They
   add errands, and go on runs of their own.
-- Only the organizer changes the list of places and the time zone, invites people and removes them.
+- Only the organizer changes the list of places, their hours and the time zone, invites people and
+  removes them.
 - A household always has one organizer, who is a member of it. That's whoever started it, until they
   hand over. Nobody can take the role unasked.
 - Only the person who added an errand, or the organizer, can edit or delete it.
@@ -37,17 +38,30 @@ Errands and runs:
 - A repeating errand comes back on the first day of its chosen schedule that's after both its due
   date and the household's date when its run ended, however it ended. The calendar ends on
   9999-12-31, so an errand that would come back later comes back on that day.
-- A household has a time zone, by a known name such as America/Los_Angeles. Its date is the date in
-  that zone, summer time included. Changing it moves no due date, and alters no record.
+- An errand may have a ready date, which is never after its due date. It's ready from the start of
+  that day, or always if it has none.
+- A repeating errand comes back ready 0 to 30 days before it's due, and 2 unless that's changed. If
+  the day after its run ended is later, it's ready from then. So short of the calendar's end, it
+  never comes back ready on the day that its run ended.
+- A household has a time zone, by a known name such as America/Los_Angeles. Its date and time are
+  those in that zone by the server's clock, summer time included. Changing it moves no due date or
+  ready date, and alters no record.
+- A place with no hours is always open. Otherwise each day of the week is closed, or has one opening
+  time and a later closing time, up to 24:00. It's *closed for today* on a closed day, or from its
+  closing time on, and not if it opens later today.
 - A monthly errand keeps the day of the month that was chosen for it, and uses a month's last day
   only where that month is too short. Changing its due date, or making it monthly, chooses the day
   anew from the date saved. No other edit does.
 - The record of a done errand names whoever had claimed it, and never changes.
 - A run's route shows each errand that its stops cover exactly once.
-- The suggested stop is the one that covers the most unclaimed errands that the planned stops
-  don't. A tie goes to the earliest due date among the errands that each stop would add, and then
-  to the place whose name comes first.
-- Nobody is sent to a stop that they're already making, or to one where there's nothing to do.
+- The suggested stop is the one that covers the most ready, unclaimed errands that the planned stops
+  don't, where a stop that's closed for today covers nothing. A tie goes to the earliest due date
+  among the errands that each stop would add, and then to the place whose name comes first.
+- Nobody is sent to a stop that they're already making, that's closed for today, that they've turned
+  down, or where there's nothing ready to do.
+- "Not today" turns a place down for that person alone, until the household's date changes, they
+  leave or they start over.
+- No clock, opening hours or "Not today" ever changes a run's stops, claims or ticks.
 
 ## Other rules
 - A run starts when its first stop is ticked, and the household sees it from then on. Unticking the
@@ -55,14 +69,31 @@ Errands and runs:
 - Unticking a stop releases the errands that no other stop covers. It's refused if one of them has
   been ticked off.
 - A tick can be taken back until the run ends. A ticked errand has to be unticked to be released.
-- "Claim all" claims every errand that it counted, or none if one has been taken or changed.
-- An errand that several of your stops cover is listed at the first of them.
-- With no stops ticked, the suggestion is the best place to start.
+- "Claim all" counts the free errands that are ready, at stops that aren't closed for today. It
+  claims every one that it counted, even if its stop has closed since the screen was drawn, or none
+  if one has been taken or changed. Any free errand on the route can be claimed singly.
+- An errand that several of your stops cover is listed at the first of them that isn't closed for
+  today, or at the first if all are. A place that's closed or turned down can still be ticked.
+- With no stops ticked, the suggestion is the best place to start. With any, a phone also names it
+  and its count above the route.
+- If there's no suggestion, but a place that isn't planned would add errands, the screen says that
+  such places are closed, turned down or some of each. One that's both counts as closed, since
+  "Start over" wouldn't bring it back.
+- "Start over" is offered whenever you've turned down a place today, and clears all of yours. A
+  change of time zone that changes the household's date clears everyone's.
+- Unclaimed errands that aren't ready go last on the list, under "Not ready yet", and don't count as
+  waiting. Wherever an errand isn't ready, it shows its ready date, as a date and never as
+  "tomorrow".
+- The run screen says "Opens 10:00", "Open until 17:00" or "Closed for today" by each place that has
+  hours. Hours are typed and shown on the 24-hour clock. They go by the wall clock, so an hour that
+  repeats when summer time ends counts twice.
+- Open screens follow the household's date and time without a reload.
 - A due date may be in the past. "Today" and "overdue" go by the date on the reader's device.
 - A new household takes the zone of the device that starts it, or UTC if the device names none, or
   one that the server doesn't know.
 - A household that was saved with no time zone has UTC, and a monthly errand that was saved with no
-  chosen day has its due date's.
+  chosen day has its due date's. An errand that was saved before there were ready dates has none,
+  and comes back 2 days before it's due. A place that was saved before there were hours has none.
 - A run can't end while that would give an errand two records at the same moment, which takes a
   clock that has been set back. The runner is asked to try again in a minute.
 - The button that ends someone's day-old run appears without a reload, and goes by the server's
