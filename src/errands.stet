@@ -13,6 +13,7 @@ pub data ErrandDetails {
   title: Title,
   note: Note = "",
   due: time.Date,
+  ready_from: time.Date? = none,
   repeat: Repeat = :once,
   place_ids: PlaceIds,
 }
@@ -29,8 +30,8 @@ pub data ListedErrand { errand: Errand, author: Text, runner: Runner?, may_chang
 const max_errands = 500
 
 pub fn shown(id: Str, saved: state.Errand) -> Errand {
-  state.Errand { title, note, due, repeat, place_ids, .. } = saved
-  Errand { id, details: ErrandDetails { title, note, due, repeat, place_ids } }
+  state.Errand { title, note, due, ready_from, repeat, place_ids, .. } = saved
+  Errand { id, details: ErrandDetails { title, note, due, ready_from, repeat, place_ids } }
 }
 
 // The soonest due come first, and those that share a day are in the order that they were added.
@@ -113,7 +114,11 @@ fn checked_row(
   chosen_day: time.Day,
   author_id: Str,
 ) -> Private<state.Errand> {
-  ErrandDetails { title, note, due, repeat, place_ids } = details
+  ErrandDetails { title, note, due, ready_from, repeat, place_ids } = details
+  if ready_from is some(ready) and ready > due {
+    fail calls.invalid("The ready date can't be after the due date.", field: "ready_from")
+  }
+
   if not place_ids.all(place_id => db.places.has(me.key(place_id))) {
     fail calls.invalid("One of those places has been removed. Choose the places again.")
   }
@@ -124,6 +129,7 @@ fn checked_row(
     title,
     note,
     due,
+    ready_from,
     repeat,
     chosen_day,
     place_ids,

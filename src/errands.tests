@@ -18,6 +18,13 @@ pub fn add_errand(member: TestClient, title: Str, place_ids: List<Text>, due_in:
   member.send(Server.errands.add(ErrandDetails { title, due: day(due_in), place_ids }))
 }
 
+pub fn change_details(member: TestClient, title: Str, change: fn(edit ErrandDetails)) {
+  errand = listed(member, title).errand
+  var details = copy errand.details
+  change(edit details)
+  _ = member.send(Server.errands.update(errand.id, Edit.of(errand.details, details)))
+}
+
 pub fn listed(member: TestClient, title: Str) -> ListedErrand {
   member.send(Server.errands.list()).first_where(it => it.errand.details.title == title) else never
 }
@@ -97,7 +104,53 @@ test "an errand is added once, even if it's sent again after the server is kille
   })
 }
 
+test "a ready date can be the due date, and no later" {
+  play(() => {
+    ann = founder("Ann")
+    place_ids = [add_place(ann, "Cleaner")]
+    suit = ErrandDetails { title: "Suit", due: day(5), ready_from: day(3), place_ids }
+    reason = "The ready date can't be after the due date."
+    expect ann.send(Server.errands.add(ErrandDetails { ..suit, ready_from: day(6) })) fails e
+      and e.message == reason
+
+    ann.send(Server.errands.add(suit))
+    expect change_details(ann, "Suit", details => { details.due = day(2) }) fails e
+      and e.message == reason
+    expect change_details(ann, "Suit", details => { details.ready_from = day(6) }) fails e
+      and e.message == reason
+    expect change_details(housemate(ann, "Bo"), "Suit", details => {
+      details.ready_from = none
+    }) fails e and e.kind is :forbidden
+
+    expect listed(ann, "Suit").errand.details == suit
+
+    change_details(ann, "Suit", details => { details.ready_from = day(5) })
+    expect listed(ann, "Suit").errand.details.ready_from == day(5)
+  })
+}
+
 // ## Through the page
+
+test "a ready date is set and cleared in the form, which says if it's too late" with test_tabs {
+  play(() => {
+    ann = elm_street().ann
+    tab = ann.open_tab("/")
+    tab.click("Options for Milk")
+    tab.click("Edit")
+    tab.type("Ready from", "2027-03-06")
+    tab.click("Save")
+    expect tab.texts(css(".field-error")) == ["The ready date can't be after the due date."]
+    tab.type("Ready from", "2027-03-03")
+    tab.click("Save")
+    expect listed(ann, "Milk").errand.details.ready_from == day(2)
+
+    tab.click("Options for Milk")
+    tab.click("Edit")
+    tab.type("Ready from", "")
+    tab.click("Save")
+    expect listed(ann, "Milk").errand.details.ready_from is none
+  })
+}
 
 test "a member adds an errand for either of two places, edits it and deletes it" with test_tabs {
   play(() => {

@@ -184,6 +184,14 @@ pub inline fn monthly_errands_keep_their_day(before: State, after: State, reader
   })
 }
 
+pub inline fn errands_are_ready_in_time(before: State, after: State, reader: Reader) -> Bool {
+  after.errands.all_changes(before.errands, (key, _, now) => {
+    if now is none { return true }
+    errand = errand_at(after, key, reader) else return false
+    (errand.ready_from else errand.due) <= errand.due
+  })
+}
+
 // ## Runs
 
 // This could be broken by saving a run, or by removing a place.

@@ -79,6 +79,7 @@ pub data Errand {
   title: Title,
   note: Note,
   due: time.Date,
+  ready_from: time.Date? = none,
   repeat: Repeat = :once,
   chosen_day: time.Day,
   place_ids: PlaceIds,
@@ -284,6 +285,12 @@ pub State is saved_state.Stored {
       rules.monthly_errands_keep_their_day(before, after, reader),
     )
     proved require kept_day
+
+    kept_ready = tx.keeps_rule(
+      "an errand's ready date isn't after its due date",
+      rules.errands_are_ready_in_time(before, after, reader),
+    )
+    proved require kept_ready
 
     kept_exclusive = tx.keeps_rule(
       "nobody takes an errand from someone else's run",

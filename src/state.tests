@@ -203,6 +203,14 @@ test "a monthly errand keeps its day, until its date is changed or it's made mon
   expect broken_by("bo", db => db.errands.put(("elm", id), rent(28, 31))) == rule
 }
 
+test "an errand's ready date isn't after its due date" {
+  (id, days_late) = (each("new", "free"), each(-1, 0, 1))
+  errand = opened(errand_by("bo"))
+  row = Private("elm", Errand { ..errand, ready_from: errand.due.plus_days(days_late) })
+  expect broken_by("bo", db => db.errands.put(("elm", id), row))
+    == if days_late > 0 { some("an errand's ready date isn't after its due date") } else { none }
+}
+
 fn run_to(place_id: Str) -> Run { Run { stops: [place_id], started: Moment.epoch() } }
 
 fn send_bo_to(edit db: State, stops: List<Text>) {

@@ -115,6 +115,10 @@ view ErrandFields(edit errand: Draft<ErrandDetails>, all_places: [Place]) {
       }
     </div>
   </div>
+  <div>
+    <Field label="Ready from" type="date" value={edit @errand.ready_from}/>
+    <small class="muted">"Leave it blank if it can be done any time."</small>
+  </div>
   <label>
     "How often?"
     <select value={edit @errand.repeat}>
