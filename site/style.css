@@ -84,7 +84,8 @@ main:has(.people) > * { max-width: 44rem }
 .due-overdue { color: var(--destructive); font-weight: 600 }
 .due-today { color: var(--warning); font-weight: 600 }
 .group-ticked .due, .tick:has(:checked) .due { color: inherit; font-weight: inherit }
-.author::before, .repeat::before { content: "·"; margin-inline: .35rem }
+.ready { color: var(--foreground) }
+.author::before, .repeat::before, .ready::after { content: "·"; margin-inline: .35rem }
 .place-picker { display: grid; gap: .35rem }
 .due-picker { display: flex; flex-wrap: wrap; gap: .5rem; align-items: end }
 .due-picker > :first-child { flex: 1 1 9rem }

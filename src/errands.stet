@@ -1,7 +1,7 @@
 // The household's open errands.
 import calls { Edit, Seen }
 import time
-import server/backend { Tx, User }
+import server/backend { Now, Tx, User }
 import server/private_rows { Private }
 import ./access { Member }
 import ./plan_proofs
@@ -25,7 +25,13 @@ pub data Errand { key id: Text, details: ErrandDetails }
 pub data Runner { name: Text, is_me: Bool, has_done_it: Bool }
 
 // An errand, with the rest of what's shown for it.
-pub data ListedErrand { errand: Errand, author: Text, runner: Runner?, may_change: Bool }
+pub data ListedErrand {
+  errand: Errand,
+  author: Text,
+  runner: Runner?,
+  is_ready: Bool,
+  may_change: Bool,
+}
 
 const max_errands = 500
 
@@ -35,13 +41,13 @@ pub fn shown(id: Str, saved: state.Errand) -> Errand {
 }
 
 // The soonest due come first, and those that share a day are in the order that they were added.
-pub fn by_due_date(db: State, me: Member) -> List<ListedErrand> {
-  // It has each of the household's errands once, with its date, its places and whether it's
-  // claimed.
-  spec needs = plan_proofs.saved_needs(db, me.household_id)
+pub fn by_due_date(db: State, me: Member, today: time.Date) -> List<ListedErrand> {
+  // It has each of the household's errands once, with its date, its places, and whether it's ready
+  // or claimed.
+  spec needs = plan_proofs.saved_needs(db, me.household_id, today)
   claim is_permutation(result.map(as_need), needs)
 
-  unsorted = oldest_first(db, me)
+  unsorted = oldest_first(db, me, today)
   spec before = unsorted
   prove identical(unsorted.map(as_need), needs)
   sorted = unsorted.sorted_by(listed => listed.errand.details.due)
@@ -49,18 +55,25 @@ pub fn by_due_date(db: State, me: Member) -> List<ListedErrand> {
   sorted
 }
 
-pub fn oldest_first(db: State, me: Member) -> List<ListedErrand> {
+pub fn oldest_first(db: State, me: Member, today: time.Date) -> List<ListedErrand> {
   access.errands(db, me).map(((id, saved)) => ListedErrand {
     errand: shown(id, saved),
     author: db.name_of(saved.author_id),
     runner: runner_of(db, me, id),
+    is_ready: (saved.ready_from else today) <= today,
     may_change: access.refusal_to_change(db, me, id, saved) is none,
   })
 }
 
 pub fn as_need(listed: ListedErrand) -> Need {
   Errand { id, details } = listed.errand
-  Need { id, due: details.due, place_ids: details.place_ids, is_claimed: listed.runner is not none }
+  Need {
+    id,
+    due: details.due,
+    place_ids: details.place_ids,
+    is_ready: listed.is_ready,
+    is_claimed: listed.runner is not none,
+  }
 }
 
 fn runner_of(db: State, me: Member, errand_id: Str) -> Runner? {
@@ -72,8 +85,10 @@ fn runner_of(db: State, me: Member, errand_id: Str) -> Runner? {
   }
 }
 
-export query list(user: User, db: State) -> List<ListedErrand> {
-  by_due_date(db, access.member(db, user))
+// Since this takes `now`, a page that follows it sees an errand become ready.
+export query list(user: User, db: State, now: Now) -> List<ListedErrand> {
+  me = access.member(db, user)
+  by_due_date(db, me, access.household(db, me).date_at(now))
 }
 
 export mutation add(user: User, edit db: State, edit tx: Tx, details: ErrandDetails) {

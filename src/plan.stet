@@ -1,6 +1,6 @@
 // What someone who is heading out sees: the errands at each of their stops, and one more to
 // consider.
-import server/backend { User }
+import server/backend { Now, User }
 import ./access
 import ./errands { as_need, ListedErrand }
 import ./places { Place }
@@ -9,7 +9,7 @@ import ./rules
 import ./state { State }
 import ./suggestion { covers, Need }
 
-// A place to tick, and how many unclaimed errands can be done there.
+// A place to tick, and how many ready, unclaimed errands can be done there.
 pub data Choice { place: Place, is_planned: Bool, waiting: Int }
 
 // An errand that several stops cover is listed only at the first of them.
@@ -17,11 +17,13 @@ pub data Stop { place: Place, errands: List<ListedErrand> }
 
 pub data Plan { choices: List<Choice>, stops: List<Stop>, extra_stop: Stop? }
 
-export query mine(user: User, db: State) -> Plan {
+// Since this takes `now`, a page that follows it sees the household's date change.
+export query mine(user: User, db: State, now: Now) -> Plan {
   spec household_id = db.memberships.row(user.id)?.household_id else ""
   spec planned = db.runs.row((household_id, user.id))?.stops else []
   spec place_ids = plan_proofs.saved_place_ids(db, household_id)
-  spec needs = plan_proofs.saved_needs(db, household_id)
+  spec day = (db.households.row(household_id) else never).date_at(now)
+  spec needs = plan_proofs.saved_needs(db, household_id, day)
 
   claim succeeds == (db.memberships.row(user.id) is not none)
 
@@ -48,7 +50,8 @@ export query mine(user: User, db: State) -> Plan {
   }
 
   me = access.member(db, user)
-  (all_places, open) = (places.by_name(db, me), errands.by_due_date(db, me))
+  today = access.household(db, me).date_at(now)
+  (all_places, open) = (places.by_name(db, me), errands.by_due_date(db, me, today))
   stop_ids = access.own_run(db, me)?.stops else []
   spec sorted_ids = all_places.map(place => place.id)
   prove is_permutation(sorted_ids, place_ids)
@@ -64,7 +67,9 @@ export query mine(user: User, db: State) -> Plan {
     choices: all_places.map(place => Choice {
       place,
       is_planned: stop_ids.has(place.id),
-      waiting: open.count(it => it.runner is none and it.errand.details.place_ids.has(place.id)),
+      waiting: open.count(
+        it => it.is_ready and it.runner is none and it.errand.details.place_ids.has(place.id)
+      ),
     }),
     stops: route(stop_ids, all_places, open),
     extra_stop: extra_stop(stop_ids, all_places, open),

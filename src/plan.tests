@@ -1,7 +1,11 @@
-import test_tabs { BrowserTab, css, role }
+import test_tabs { BrowserTab, css, open_blank_tab, role }
+import time
 import server/scenarios { becomes_true, wait }
-import ./errands { add_errand }
+import ./account { sign_in_by_form }
+import ./errands { add_errand, change_details, day }
+import ./households { founder, set_zone }
 import ./main { play }
+import ./places { add_place }
 import ./runs { elm_street, head_out, Street, who_has_what }
 
 with scenarios, test_tabs
@@ -11,6 +15,8 @@ fn suggested(tab: BrowserTab) -> List<Text> { tab.texts(css(".extra-stop :is(h3,
 
 // Each stop, followed by its errands.
 fn route_shown(tab: BrowserTab) -> List<Text> { tab.texts(css(".stop :is(h3, strong)")) }
+
+fn wait_until(then: Str) { wait((time.parse(then) else never) - Clock.now(), jumps: 3) }
 
 test "each ticked stop shows what it covers, and the suggestion follows" {
   play(() => {
@@ -165,5 +171,58 @@ test "moving a stop to the front brings along the errands that it shares" {
     tab.press("space")
     tab.reload()
     expect route_shown(tab) == ["Shop", "Bandages", "Milk", "Boots", "Aspirin"]
+  })
+}
+
+// ## Ready dates
+
+test "an errand is ready from midnight at home, whatever the device's zone" {
+  play(() => {
+    ann = founder("Ann")
+    set_zone(ann, "America/Los_Angeles")
+    add_errand(ann, "Suit", [add_place(ann, "Cleaner")], due_in: 5)
+    change_details(ann, "Suit", details => { details.ready_from = day(3) })
+
+    wait_until("2027-03-04T07:59:00Z")
+    tab = open_blank_tab()
+    tab.set_time_zone(each("Pacific/Auckland", "Pacific/Honolulu"))
+    tab.visit("/run")
+    sign_in_by_form(tab, "Ann", "a-password")
+    list = ann.open_tab("/")
+    expect tab.is_visible("No other stop would clear any more errands.")
+    expect tab.texts(css(".waiting")).is_empty() and list.is_visible("0 waiting, 0 on a run")
+    expect list.texts(css(".group :is(h2, strong, .ready)"))
+      == ["Not ready yet", "Suit", "Ready from Mar 4"]
+
+    wait_until("2027-03-04T08:00:03Z")
+    expect suggested(tab) == ["Cleaner", "would clear 1 errand", "Suit"]
+    expect tab.texts(css(".waiting")) == ["1 unclaimed"]
+      and list.is_visible("1 waiting, 0 on a run")
+    expect list.texts(css(".group :is(h2, strong, .ready)")) == ["In the next 7 days", "Suit"]
+  })
+}
+
+test "an errand that isn't ready goes last, until someone claims it singly" {
+  play(() => {
+    Street { ann, bo, boots, shop, .. } = elm_street()
+    for title in ["Aspirin", "Bandages"] {
+      change_details(ann, title, details => { details.ready_from = day(1) })
+    }
+
+    head_out(bo, shop, ["Milk"])
+    head_out(bo, boots, [])
+    (tab, list) = (bo.open_tab("/run"), ann.open_tab("/"))
+    expect tab.texts(css(".stop :is(strong, .ready)"))
+      == ["Bandages", "Ready from Mar 2", "Milk", "Aspirin", "Ready from Mar 2"]
+    expect not tab.is_visible("Claim both")
+
+    tab.click("Claim Bandages")
+    tab.click("Done: Milk")
+    wait(2s)
+    expect list.is_visible("1 waiting, 2 on a run")
+    expect list.texts(css(".group :is(h2, strong)")) == [
+      "In the next 7 days", "Bandages", "Books", "Just ticked off", "Milk", "Not ready yet",
+      "Aspirin",
+    ]
   })
 }

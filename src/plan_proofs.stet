@@ -1,5 +1,6 @@
 // The words that the claims of `plan.mine` are written in. They read the saved rows directly, and
 // call none of the code that gathers a plan, so that a slip there can't change them too.
+import time { Date }
 import server/private_rows { Private }
 import ./access { rows_of }
 import ./plan { Stop }
@@ -14,22 +15,23 @@ pub spec fn saved_place_ids(db: State, household_id: Str) -> [Text] {
   rows_of(db.places, household_id).map(row => row.0.1)
 }
 
-pub spec fn saved_needs(db: State, household_id: Str) -> [Need] {
+pub spec fn saved_needs(db: State, household_id: Str, today: Date) -> [Need] {
   claim result.all_distinct(need => need.id)
 
   prove rows_of(db.errands, household_id).strictly_sorted((a, b) => a.0 < b.0)
   prove rows_of(db.errands, household_id).all_distinct(row => row.0)
   prove rows_of(db.errands, household_id).all_distinct(row => row.0.1)
 
-  rows_of(db.errands, household_id).map(row => saved_need(db, row.0, row.1))
+  rows_of(db.errands, household_id).map(row => saved_need(db, row.0, row.1, today))
 }
 
-pub spec fn saved_need(db: State, key: RowKey, stored: Private<Errand>) -> Need {
+pub spec fn saved_need(db: State, key: RowKey, stored: Private<Errand>, today: Date) -> Need {
   errand = stored.read(private_rows.read_as(stored.owner)) else never
   Need {
     id: key.1,
     due: errand.due,
     place_ids: errand.place_ids,
+    is_ready: not (errand.ready_from is some(ready) and today < ready),
     is_claimed: db.claims.row(key) is not none,
   }
 }

@@ -83,15 +83,15 @@ pub fn places_list(user: User, a: State, b: State) -> ProofOnly<Bool> fails noth
   are_alike(() => places.list(user, a), () => places.list(user, b))
 }
 
-pub fn errands_list(user: User, a: State, b: State) -> ProofOnly<Bool> fails nothing {
+pub fn errands_list(user: User, a: State, b: State, now: Now) -> ProofOnly<Bool> fails nothing {
   proved require agree_for(user, a, b)
   claim result
 
   proof same_walks(user, a, b)
-  are_alike(() => errands.list(user, a), () => errands.list(user, b))
+  are_alike(() => errands.list(user, a, now), () => errands.list(user, b, now))
 }
 
-pub fn plan_mine(user: User, a: State, b: State) -> ProofOnly<Bool> fails nothing {
+pub fn plan_mine(user: User, a: State, b: State, now: Now) -> ProofOnly<Bool> fails nothing {
   proved require agree_for(user, a, b)
   claim result
 
@@ -99,13 +99,14 @@ pub fn plan_mine(user: User, a: State, b: State) -> ProofOnly<Bool> fails nothin
   if outcome(() => access.member(a, user)) is :replied(me) {
     (places_a, places_b) = (places.by_name(a, me), places.by_name(b, me))
     prove identical(places_a, places_b)
-    (saved_a, saved_b) = (errands.oldest_first(a, me), errands.oldest_first(b, me))
+    today = access.household(a, me).date_at(now)
+    (saved_a, saved_b) = (errands.oldest_first(a, me, today), errands.oldest_first(b, me, today))
     prove identical(saved_a, saved_b)
-    (errands_a, errands_b) = (errands.by_due_date(a, me), errands.by_due_date(b, me))
+    (errands_a, errands_b) = (errands.by_due_date(a, me, today), errands.by_due_date(b, me, today))
     prove identical(errands_a, errands_b)
   }
 
-  are_alike(() => plan.mine(user, a), () => plan.mine(user, b))
+  are_alike(() => plan.mine(user, a, now), () => plan.mine(user, b, now))
 }
 
 pub fn outings_list(user: User, a: State, b: State, now: Now) -> ProofOnly<Bool> fails nothing {

@@ -2,7 +2,7 @@
 import time
 
 // All that the choice needs to know about an errand.
-pub data Need { id: Text, due: time.Date, place_ids: List<Text>, is_claimed: Bool }
+pub data Need { id: Text, due: time.Date, place_ids: List<Text>, is_ready: Bool, is_claimed: Bool }
 
 // `errand_ids` are those that the stop would add, and `first_due` is the earliest of their dates.
 pub data Suggestion { place_id: Text, errand_ids: List<Text>, first_due: time.Date }
@@ -14,10 +14,11 @@ pub fn covers(stops: [Text], place_ids: [Text]) -> Bool {
   stops.any(stop => place_ids.has(stop))
 }
 
-// The brief's words, for the claims: an unclaimed errand that this place covers, and that the
-// planned stops don't.
+// The rule's words, for the claims: a ready, unclaimed errand that this place covers, and that
+// `stops` don't.
 pub spec fn would_add(place_id: Str, stops: [Text], need: Need) -> Bool {
-  not need.is_claimed
+  need.is_ready
+    and not need.is_claimed
     and need.place_ids.has(place_id)
     and every stop in stops { not need.place_ids.has(stop) }
 }
@@ -78,7 +79,10 @@ fn extra_stop(place_id: Str, stops: [Text], needs: [Need]) -> Suggestion? {
   }
 
   added = needs.filter(need => {
-    not need.is_claimed and need.place_ids.has(place_id) and not covers(stops, need.place_ids)
+    need.is_ready
+      and not need.is_claimed
+      and need.place_ids.has(place_id)
+      and not covers(stops, need.place_ids)
   })
 
   first = try added.min_by(need => need.due)

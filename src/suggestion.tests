@@ -3,7 +3,7 @@ const town: List<Text> = ["bank", "boots", "lloyds", "shop"]
 fn need(id: Str, day: Int, place_ids: List<Text>, is_claimed: Bool = false) -> Need {
   // The days run across a new year, where comparing only part of a date would go wrong.
   due = time.Date { year: 2027, month: 12, day: 30 }.plus_days(day) else never
-  Need { id, due, place_ids, is_claimed }
+  Need { id, due, place_ids, is_ready: true, is_claimed }
 }
 
 fn suggested(stops: [Text], needs: [Need]) -> Text? {
@@ -39,6 +39,12 @@ test "a tie goes to the earliest date among the errands that each stop would add
   ]
 
   expect suggested(["boots"], needs) == "shop"
+}
+
+test "an errand that isn't ready doesn't count, or break a tie" {
+  early = Need { ..need("early", 0, ["bank"]), is_ready: false }
+  expect suggested([], [copy early]) is none
+  expect suggested([], [early, need("a", 2, ["bank"]), need("b", 1, ["shop"])]) == "shop"
 }
 
 test "a tie on the date too goes to the place that's listed first" {

@@ -41,8 +41,12 @@ pub fn day_name(due: time.Date) -> Text {
     0 => "today"
     1 => "tomorrow"
     2..=6 => locale.date(due, :weekday)
-    else => locale.date(due, if due.year == @today.year { :month_and_day } else { :medium })
+    else => calendar_name(due)
   }
+}
+
+pub fn calendar_name(day: time.Date) -> Text {
+  locale.date(day, if day.year == @today.year { :month_and_day } else { :medium })
 }
 
 pub view DueDate(due: time.Date) {

@@ -10,7 +10,7 @@ import ./errand_text { ErrandText, RunnerBadge }
 
 // An errand stays listed until its run ends, but once it's ticked off it's no longer urgent.
 pub view ByUrgency(matching: [ListedErrand], all_places: [Place], on.open: Text) {
-  live to_do = matching.filter(listed => listed.runner?.has_done_it != true)
+  live to_do = matching.filter(listed => listed.runner?.has_done_it != true and not is_early(listed))
   live ticked = matching.filter(listed => listed.runner?.has_done_it == true)
 
   if matching.is_empty() { <p class="empty">"No errand matches that."</p> }
@@ -31,7 +31,17 @@ pub view ByUrgency(matching: [ListedErrand], all_places: [Place], on.open: Text)
     on.open={on.open(value)}
     all_places={all_places}
   />
+  <Group
+    class="group-not-ready"
+    heading="Not ready yet"
+    rows={matching.filter(listed => is_early(listed))}
+    on.open={on.open(value)}
+    all_places={all_places}
+  />
 }
+
+// One that someone has claimed is being done, ready or not.
+fn is_early(listed: ListedErrand) -> Bool { not listed.is_ready and listed.runner is none }
 
 view Group(heading: Str, rows: [ListedErrand], all_places: [Place], on.open: Text, ...div) {
   if not rows.is_empty() {

@@ -2,7 +2,7 @@
 import ../../src/errands { ListedErrand, Runner }
 import ../../src/places { Place }
 import ../../src/repeats { Repeat }
-import ./due_dates { DueDate }
+import ./due_dates { calendar_name, DueDate }
 import ./place_icon { PlaceBadge }
 
 pub table repeat_label(repeat: Repeat) -> Str {
@@ -24,6 +24,10 @@ pub view ErrandText(listed: ListedErrand, shown_places: [Place], prefix: Str = "
         <PlaceBadge name="{prefix}{place.details.name}" kind={place.details.kind}/>
       }
       <span>
+        // This never says "today", since the device's day may not be the household's.
+        if not listed.is_ready and @details.ready_from is some(day) {
+          <span class="ready">"Ready from {calendar_name(day)}"</span>
+        }
         <DueDate due={@details.due}/>
         if @details.repeat != :once {
           <span class="repeat">{repeat_label(@details.repeat)}</span>

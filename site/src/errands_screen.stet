@@ -14,7 +14,7 @@ view ErrandsScreen(edit search: Text = "", edit place_id: Text = "") at "/" in S
   live all_places = await Server.places.list()
   live under_way = await Server.outings.list()
   live matching = @all_errands.filter(listed => is_match(listed, @search, @place_id))
-  live unclaimed = @all_errands.count(listed => listed.runner is none)
+  live waiting = @all_errands.count(listed => listed.is_ready and listed.runner is none)
   live claimed = @all_errands.count(listed => listed.runner is not none)
   var adding: Prefill? = none
 
@@ -25,7 +25,7 @@ view ErrandsScreen(edit search: Text = "", edit place_id: Text = "") at "/" in S
   <header>
     <hgroup>
       <h1>"Errands"</h1>
-      <p>"{@unclaimed} waiting, {@claimed} on a run"</p>
+      <p>"{@waiting} waiting, {@claimed} on a run"</p>
     </hgroup>
     if not @all_places.is_empty() {
       <button class="primary" on.click={@adding = Prefill {}}>
