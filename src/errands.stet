@@ -5,7 +5,7 @@ import server/backend { Now, Tx, User }
 import server/private_rows { Private }
 import ./access { Member }
 import ./plan_proofs
-import ./repeats { Repeat }
+import ./repeats { DaysBefore, Repeat }
 import ./state { Note, PlaceIds, State, Title }
 import ./suggestion { Need }
 
@@ -15,6 +15,7 @@ pub data ErrandDetails {
   due: time.Date,
   ready_from: time.Date? = none,
   repeat: Repeat = :once,
+  days_before: DaysBefore = 2,
   place_ids: PlaceIds,
 }
 
@@ -36,8 +37,11 @@ pub data ListedErrand {
 const max_errands = 500
 
 pub fn shown(id: Str, saved: state.Errand) -> Errand {
-  state.Errand { title, note, due, ready_from, repeat, place_ids, .. } = saved
-  Errand { id, details: ErrandDetails { title, note, due, ready_from, repeat, place_ids } }
+  state.Errand { title, note, due, ready_from, repeat, days_before, place_ids, .. } = saved
+  Errand {
+    id,
+    details: ErrandDetails { title, note, due, ready_from, repeat, days_before, place_ids },
+  }
 }
 
 // The soonest due come first, and those that share a day are in the order that they were added.
@@ -129,7 +133,7 @@ fn checked_row(
   chosen_day: time.Day,
   author_id: Str,
 ) -> Private<state.Errand> {
-  ErrandDetails { title, note, due, ready_from, repeat, place_ids } = details
+  ErrandDetails { title, note, due, ready_from, repeat, days_before, place_ids } = details
   if ready_from is some(ready) and ready > due {
     fail calls.invalid("The ready date can't be after the due date.", field: "ready_from")
   }
@@ -146,6 +150,7 @@ fn checked_row(
     due,
     ready_from,
     repeat,
+    days_before,
     chosen_day,
     place_ids,
     author_id,

@@ -13,7 +13,7 @@ import ./plain_household {
   Entry, Job, Model, names, Person, Place, Request, Screens, Stop, Trip, Zone,
 }
 import ./plan
-import ./repeats { Repeat }
+import ./repeats { DaysBefore, Repeat }
 import ./runs { elm_street }
 import ./invitations
 
@@ -92,8 +92,15 @@ fn Twins.sleep(edit self, length: Duration) {
 fn Twins.errand(self, errand: Int) -> Errand { @last_seen[@model.errands[errand].job.title] }
 
 fn Twins.details(self, job: Job) -> ErrandDetails {
-  Job { title, due, places, repeat } = job
-  ErrandDetails { title, due, repeat, place_ids: places.map(place => @place_ids[place]) }
+  Job { title, due, ready_from, places, repeat, days_before } = job
+  ErrandDetails {
+    title,
+    due,
+    ready_from,
+    repeat,
+    days_before,
+    place_ids: places.map(place => @place_ids[place]),
+  }
 }
 
 fn Twins.tally(self, runner: Person) -> Tally {
@@ -115,6 +122,7 @@ fn Twins.compare(edit self, person: Person) {
     members: client.send(Server.households.mine()).people.map(member => named(member.name)),
     zone_name: client.send(Server.households.time_zone()),
     errands: open.map(listed => @as_entry(listed)),
+    ready: titles(open.filter(listed => listed.is_ready)),
     changeable: titles(open.filter(listed => listed.may_change)),
     waiting_by_place: my_plan.choices.map(choice => choice.waiting),
     route: my_plan.stops.map(stop => @as_stop(stop)),
@@ -137,9 +145,17 @@ fn titles(open: [ListedErrand]) -> List<Text> { open.map(it => "{it.errand.detai
 fn Twins.place(self, id: Str) -> Place { @place_ids.find(id) else never }
 
 fn Twins.as_entry(self, listed: ListedErrand) -> Entry {
-  ErrandDetails { title, due, repeat, place_ids, .. } = listed.errand.details
+  ErrandDetails { title, due, ready_from, repeat, days_before, place_ids, .. } =
+    listed.errand.details
   Entry {
-    job: Job { title, due, repeat, places: place_ids.map(id => @place(id)) },
+    job: Job {
+      title,
+      due,
+      ready_from,
+      repeat,
+      days_before,
+      places: place_ids.map(id => @place(id)),
+    },
     author: named(listed.author),
     status: match listed.runner {
       none => :waiting
@@ -173,7 +189,14 @@ table Due  | days: Int {
   later    | 30
 }
 
-data Wish { due: Due, place: Place, other_place: Place, repeat: Repeat }
+data Wish {
+  due: Due,
+  ready: Due?,
+  place: Place,
+  other_place: Place,
+  repeat: Repeat,
+  days_before: DaysBefore,
+}
 
 // Counts back from the newest errand, and wraps around.
 type Pick = Int where 0 <= it < 8
@@ -202,7 +225,8 @@ type Action =
 
 fn Wish.as_job(self, title: Str) -> Job {
   places: List<Place> = if @place == @other_place { [@place] } else { [@place, @other_place] }
-  Job { title, due: day(@due.days), places, repeat: @repeat }
+  ready_from = @ready.map(ready => day(ready.days))
+  Job { title, due: day(@due.days), ready_from, places, repeat: @repeat, days_before: @days_before }
 }
 
 fn picked(model: Model, pick: Pick) -> Int { model.errands.size - 1 - pick % model.errands.size }

@@ -124,7 +124,10 @@ fn record_done(
 
   db.history.insert(history_key, Private(household_id, DoneErrand { errand, runner_id }))
   match repeats.next_due(errand.repeat, errand.due, errand.chosen_day, today) {
-    some(due) => db.errands.put(key, Private(household_id, Errand { ..errand, due }))
+    some(due) => {
+      ready_from = repeats.next_ready(due, errand.days_before, today)
+      db.errands.put(key, Private(household_id, Errand { ..errand, due, ready_from }))
+    }
     none => db.errands.remove(key)
   }
 }

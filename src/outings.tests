@@ -122,7 +122,9 @@ test "a repeating errand isn't lost if it's due on the calendar's last day" {
     head_out(bo, shop, ["Someday"])
     tick_off(bo, "Someday")
     bo.send(ending(bo, "Bo"))
-    expect open_titles(bo).has("Someday") and listed(bo, "Someday").errand.details == details
+    expect open_titles(bo).has("Someday")
+      and listed(bo, "Someday").errand.details
+        == ErrandDetails { ..details, ready_from: repeats.last_day.plus_days(-2) }
   })
 }
 

@@ -2,7 +2,7 @@
 // SPEC.md and NOTES.md, and calls none of the server's code.
 import time { Date }
 import ./errands { day }
-import ./repeats { Repeat }
+import ./repeats { DaysBefore, Repeat }
 
 // These are Elm Street's people, and its places by name.
 pub const names: List<Text> = ["Ann", "Bo", "Cy"]
@@ -19,7 +19,7 @@ pub table Zone | zone_name: Str     | hours_ahead: Int? {
 pub type Person = Int where 0 <= it < 3
 pub type Place = Int where 0 <= it < 4
 
-pub data Job { title: Text, due: Date, places: List<Place>, repeat: Repeat = :once }
+pub data Job { title: Text, due: Date, ready_from: Date? = none, places: List<Place>, repeat: Repeat = :once, days_before: DaysBefore = 2 }
 
 // An errand goes by its position in `Model.errands`.
 pub type Request =
@@ -83,11 +83,12 @@ fn Model.apply(edit self, person: Person, request: Request) {
   only_if(@members.has(person))
   match request {
     :add(job) => {
+      only_if(job.is_ready_on(job.due))
       @errands.push(Entry { job, author: person })
       @chosen_dates[job.title] = job.due
     }
     :change(errand, job) => {
-      only_if(@may_change(person, @errands[errand]))
+      only_if(@may_change(person, @errands[errand]) and job.is_ready_on(job.due))
       was = @errands[errand].job
       if job.due != was.due or was.repeat != :monthly { @chosen_dates[job.title] = job.due }
       @errands[errand].job = job
@@ -149,6 +150,17 @@ fn Model.move_out(edit self, person: Person) {
   @members.retain(member => member != person)
 }
 
+fn Model.at_home(self) -> Moment { @now + 1h * (@zone.hours_ahead else never) }
+
+pub fn Model.today(self) -> Date { time.date(@at_home()) }
+
+pub fn Job.is_ready_on(self, date: Date) -> Bool {
+  match @ready_from {
+    none => true
+    some(first) => date >= first
+  }
+}
+
 pub fn Entry.runner(self) -> Person? {
   match @status {
     :claimed(person) | :ticked(person) => person
@@ -187,7 +199,7 @@ fn Model.drop_stop(edit self, person: Person, place: Place) {
 
 fn Model.end_run(edit self, runner: Person) {
   @stops[runner].clear()
-  today = time.date(@now + 1h * (@zone.hours_ahead else never))
+  today = @today()
   for edit entry in @errands {
     if entry.status == :claimed(runner) { entry.status = :waiting }
     if entry.status != :ticked(runner) { continue }
@@ -196,7 +208,10 @@ fn Model.end_run(edit self, runner: Person) {
     )
     entry.status = :gone
     if next_date(entry.job, @chosen_dates, today) is some(due) {
+      earlier = due.plus_days(-entry.job.days_before) else never
+      tomorrow = today.plus_days(1) else never
       (entry.status, entry.job.due) = (:waiting, due)
+      entry.job.ready_from = min(max(earlier, tomorrow), due)
     }
   }
 }
@@ -225,6 +240,7 @@ pub data Screens {
   members: List<Person>,
   zone_name: Text,
   errands: List<Entry>,
+  ready: List<Text>,
   changeable: List<Text>,
   waiting_by_place: List<Int>,
   route: List<Stop>,
@@ -240,11 +256,13 @@ fn titles(entries: [Entry]) -> List<Text> { entries.map(entry => entry.job.title
 
 pub fn Model.screens(self, person: Person) -> Screens {
   open = @errands.filter(it => it.status != :gone).sorted_by(it => it.job.due)
-  waiting = open.filter(it => it.status == :waiting)
+  ready = open.filter(it => it.job.is_ready_on(@today()))
+  waiting = ready.filter(it => it.status == :waiting)
   Screens {
     members: @members.sorted_by(member => (member != @organizer, member)),
     zone_name: @zone.zone_name,
     errands: open,
+    ready: titles(ready),
     changeable: titles(open.filter(it => @may_change(person, it))),
     waiting_by_place: places.map(place => Int(waiting.count(it => it.job.places.has(place)))),
     route: @stops[person].map(place => Stop {

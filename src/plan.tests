@@ -1,10 +1,12 @@
 import test_tabs { BrowserTab, css, open_blank_tab, role }
 import time
-import server/scenarios { becomes_true, wait }
+import server/scenarios { TestClient, becomes_true, wait }
 import ./account { sign_in_by_form }
-import ./errands { add_errand, change_details, day }
+import ./errands { add_errand, change_details, day, ErrandDetails, listed }
 import ./households { founder, set_zone }
+import ./invitations { housemate }
 import ./main { play }
+import ./outings { ending, tick_off }
 import ./places { add_place }
 import ./runs { elm_street, head_out, Street, who_has_what }
 
@@ -224,5 +226,61 @@ test "an errand that isn't ready goes last, until someone claims it singly" {
       "In the next 7 days", "Bandages", "Books", "Just ticked off", "Milk", "Not ready yet",
       "Aspirin",
     ]
+  })
+}
+
+fn add_weekly(member: TestClient, title: Str, place_id: Str, due_in: Int, ready_from: time.Date?) {
+  member.send(Server.errands.add(ErrandDetails {
+    title,
+    due: day(due_in),
+    ready_from,
+    repeat: :weekly,
+    place_ids: [place_id],
+  }))
+}
+
+test "after the weekly shop, the next runner is sent for the prescription, and not for more milk" {
+  play(() => {
+    ann = founder("Ann")
+    (bo, shop) = (housemate(ann, "Bo"), add_place(ann, "Shop"))
+    _ = add_place(ann, "Post Office")
+    add_errand(ann, "Prescription", [add_place(ann, "Chemist")], due_in: -1)
+    for title in ["Milk", "Bread"] {
+      add_weekly(ann, title, shop, 0, none)
+      head_out(ann, shop, [title])
+      tick_off(ann, title)
+    }
+
+    ann.send(ending(ann, "Ann"))
+    tab = bo.open_tab("/")
+    expect tab.is_visible("1 waiting, 0 on a run")
+    expect tab.texts(css(".group-not-ready :is(strong, .ready, .due)"))
+      == ["Milk", "Ready from Mar 6", "Due Mar 8", "Bread", "Ready from Mar 6", "Due Mar 8"]
+
+    tab.visit("/run")
+    tab.click(role(:checkbox, "Post Office"))
+    expect tab.texts(css(".choice > span")) == ["Chemist", "1 unclaimed", "Post Office", "Shop"]
+    wait_until("2027-03-05T23:59:00Z")
+    expect suggested(tab) == ["Chemist", "would clear 1 more errand", "Prescription"]
+    wait_until("2027-03-06T00:00:03Z")
+    expect suggested(tab) == ["Shop", "would clear 2 more errands", "Milk", "Bread"]
+  })
+}
+
+test "claiming all leaves an errand that isn't ready, which can still be done early" {
+  play(() => {
+    ann = founder("Ann")
+    (bo, shop) = (housemate(ann, "Bo"), add_place(ann, "Shop"))
+    for title in ["Eggs", "Limes"] { add_errand(ann, title, [shop]) }
+    add_weekly(ann, "Milk", shop, 7, day(5))
+    tab = bo.open_tab("/run")
+    tab.click(role(:checkbox, "Shop"))
+    expect route_shown(tab) == ["Shop", "Eggs", "Limes", "Milk"]
+    tab.click("Claim both")
+    expect who_has_what(ann) == ["Eggs: Bo", "Limes: Bo"]
+
+    for target in ["Claim Milk", "Done: Milk", "I'm back", "Finish the run"] { tab.click(target) }
+    milk = listed(ann, "Milk").errand.details
+    expect milk.due == day(14) and milk.ready_from == day(12)
   })
 }

@@ -1,7 +1,10 @@
-// When an errand that repeats is next due.
+// When an errand that repeats is next due, and when it's ready.
 import time { Date, Day }
 
 pub type Repeat = once | weekly | every_two_weeks | monthly
+
+// How long before it's due an errand comes back.
+pub type DaysBefore = Int where 0 <= it <= 30, "Enter a number of days from 0 to 30."
 
 // No Date is later than this one.
 pub const last_day = Date { year: 9999, month: 12, day: 31 }
@@ -57,4 +60,18 @@ fn next_by_days(interval: Int, due: Date, done_on: Date) -> Date? {
 fn next_by_months(chosen_day: Day, after: Date) -> Date? {
   in_same_month = after.with_day(chosen_day)
   if in_same_month > after { in_same_month } else { after.plus_months(1)?.with_day(chosen_day) }
+}
+
+// The ready date of an errand that has come back for `due`.
+pub fn next_ready(due: Date, days_before: DaysBefore, done_on: Date) -> Date {
+  spec wanted = max(time.epoch_day(due) - days_before, time.epoch_day(done_on) + 1)
+  claim time.epoch_day(result) == min(wanted, time.epoch_day(due))
+
+  // It can always be done on time, and nobody is sent back for it on the day that it was done.
+  claim result <= due
+  claim if due > done_on { result > done_on }
+
+  days_left = time.days_between(done_on, due)
+  if days_left <= 0 { return due }
+  due.plus_days(-min(days_before, days_left - 1)) else panic("it's between two dates")
 }

@@ -53,6 +53,21 @@ test "an errand never comes back already due" (
   }
 }
 
+test "an errand comes back ready early, but not until the day after it's done" {
+  (days_before, done_on, ready_on): (DaysBefore, Str, Str) = each(
+    (2, "2027-03-01", "2027-03-06"),
+    (2, "2027-03-05", "2027-03-06"),
+    (2, "2027-03-06", "2027-03-07"),
+    (2, "2027-03-07", "2027-03-08"),
+    (0, "2027-03-01", "2027-03-08"),
+    (30, "2027-03-01", "2027-03-02"),
+    (30, "2026-12-01", "2027-02-06"),
+  )
+
+  expect next_ready(date("2027-03-08"), days_before, date(done_on)) == date(ready_on)
+  expect next_ready(last_day, days_before, last_day) == last_day
+}
+
 // ## On the server
 
 // The errand is called "Rent".
@@ -140,6 +155,60 @@ test "an errand that's added for the last day of February keeps to the 28th" wit
   })
 }
 
+fn due_and_ready(member: TestClient) -> Text {
+  ErrandDetails { due, ready_from, .. } = only_errand(member).details
+  "due {due}, ready {ready_from else never}"
+}
+
+test "an errand that's done the day before its next date is ready only then" with scenarios {
+  play(() => {
+    ann = founder("Ann")
+    bo = housemate(ann, "Bo")
+    add_repeating(ann, :weekly, date("2027-03-08"))
+    fetch(bo)
+    wait_until(moment("2027-03-14T12:00:00Z"))
+    ann.send(Server.households.remove_person(id_of(bo)))
+    expect due_and_ready(ann) == "due 2027-03-15, ready 2027-03-15"
+    _ = do_on(date("2027-03-15"))
+    expect due_and_ready(signed_in("Ann")) == "due 2027-03-22, ready 2027-03-20"
+  })
+}
+
+test "a monthly errand keeps its day when only its ready date is edited" with scenarios {
+  play(() => {
+    ann = founder("Ann")
+    add_repeating(ann, :monthly, date("2029-01-31"))
+    change_errand(ann, details => { details.days_before = 5 })
+    _ = do_on(date("2029-01-31"))
+    expect due_and_ready(signed_in("Ann")) == "due 2029-02-28, ready 2029-02-23"
+    change_errand(signed_in("Ann"), details => { details.ready_from = date("2029-02-10") })
+    _ = do_on(date("2029-02-28"))
+    expect due_and_ready(signed_in("Ann")) == "due 2029-03-31, ready 2029-03-26"
+  })
+}
+
+test "a repeat comes back 2 days before, or as many as are typed, up to 30"
+    with scenarios, test_tabs {
+  play(() => {
+    ann = founder("Ann")
+    add_repeating(ann, :weekly, date("2027-03-08"))
+    (tab, field) = (ann.open_tab("/"), "Comes back how many days before it's due?")
+    tab.click("Options for Rent")
+    tab.click("Edit")
+    expect tab.value(field) == "2"
+    tab.type(field, each("31", "-1"))
+    tab.click("Save")
+    expect tab.is_visible("Enter a number of days from 0 to 30.")
+
+    is_once = each(false, true)
+    if is_once { tab.type("How often?", "just once") } else { tab.type(field, "30") }
+    expect tab.is_visible(field) != is_once
+    tab.click("Save")
+    expect tab.count(css("dialog")) == 0
+    expect only_errand(ann).details.days_before == if is_once { 2 } else { 30 }
+  })
+}
+
 // These days are at the end of January, in a leap year.
 type LateDay = Int where 27 <= it <= 31
 type Step = do_it | retitle | move_by(Nudge) | set_repeat(Repeat)
@@ -170,7 +239,11 @@ test "a monthly errand comes back on the day that was last chosen, whatever else
         :retitle => change_errand(ann, details => { details.title = "Rent for {due}" })
         :move_by(days) => {
           moved = due.plus_days(days) else never
-          change_errand(ann, details => { details.due = moved })
+          change_errand(ann, details => {
+            details.due = moved
+            details.ready_from = details.ready_from.map(ready => min(ready, moved))
+          })
+
           if moved != due { chosen = moved.day }
         }
         :set_repeat(new) => {
@@ -273,6 +346,8 @@ test "however a run ends, its errand is next due after the day that it is at hom
       :is_removed => ann.send(Server.households.remove_person(id_of(bo)))
     }
 
-    expect only_errand(ann).details.due == date(if minutes < 0 { "2027-03-08" } else { turn_after })
+    ErrandDetails { due: next, ready_from, .. } = only_errand(ann).details
+    expect next == date(if minutes < 0 { "2027-03-08" } else { turn_after })
+    expect ready_from == next.plus_days(if minutes < 0 { 0 } else { -2 })
   })
 }

@@ -339,9 +339,12 @@ pub inline fn done_errands_move_on(
     today = household.date_at(at)
     if done.repeat == :once { return not after.errands.has(key) }
     errand_at(after, key, reader) is some(next)
-      and next == Errand { ..done, due: next.due }
+      and next == Errand { ..done, due: next.due, ready_from: next.ready_from }
       and next.due == repeats.next_due(done.repeat, done.due, done.chosen_day, today)
       and (next.due > done.due or done.due == repeats.last_day)
+      and next.ready_from is some(ready)
+      and ready == repeats.next_ready(next.due, done.days_before, today)
+      and (ready > today or today == repeats.last_day)
   })
 }
 

@@ -92,7 +92,10 @@ spec fn is_done(db: State, was: State, key: RowKey) -> Bool {
 pub spec fn has_moved_on(db: State, was: State, me: Member, key: RowKey, today: Date) -> Bool {
   done = me.errand_at(was, key) else return false
   match repeats.next_due(done.repeat, done.due, done.chosen_day, today) {
-    some(due) => identical(me.errand_at(db, key), some(Errand { ..done, due }))
+    some(due) => {
+      ready_from = repeats.next_ready(due, done.days_before, today)
+      identical(me.errand_at(db, key), some(Errand { ..done, due, ready_from }))
+    }
     none => db.errands.row(key) is none
   }
 }

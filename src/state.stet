@@ -6,7 +6,7 @@ import server/members
 import server/private_rows { Private }
 import server/saved_state
 import server/store
-import ./repeats { Repeat }
+import ./repeats { DaysBefore, Repeat }
 import ./rules
 
 // A form shows the message that follows each `where`.
@@ -81,6 +81,7 @@ pub data Errand {
   due: time.Date,
   ready_from: time.Date? = none,
   repeat: Repeat = :once,
+  days_before: DaysBefore = 2,
   chosen_day: time.Day,
   place_ids: PlaceIds,
   author_id: Text,

@@ -324,9 +324,10 @@ test "just what was ticked off is recorded as done, with its runner and the time
 }
 
 // `day` is in January 1970. These tests' changes are made on the first.
-fn weekly_errand(day: time.Day, note: Note = "") -> Private<Errand> {
+fn weekly_errand(day: time.Day, ready_on: Int? = none, note: Note = "") -> Private<Errand> {
   due = time.Date { year: 1970, month: 1, day }
-  Private("elm", Errand { ..opened(errand_by("bo")), due, note, repeat: :weekly })
+  ready_from = ready_on.map(it => due.with_day(it))
+  Private("elm", Errand { ..opened(errand_by("bo")), due, ready_from, note, repeat: :weekly })
 }
 
 // Cy records the errand as done, and leaves `next` in its place on the list.
@@ -345,10 +346,14 @@ test "an errand that's done leaves the list, or if it repeats, comes back on its
   rule = "an errand that's done leaves the list, or if it repeats, comes back on its next date"
   expect broken_by_doing("ticked", none) is none
   expect broken_by_doing("ticked", errand_by("bo")) == rule
-  expect broken_by_doing("weekly", weekly_errand(day: 8)) is none
+  expect broken_by_doing("weekly", weekly_errand(day: 8, ready_on: 6)) is none
   expect broken_by_doing("weekly", none) == rule
-  expect broken_by_doing("weekly", weekly_errand(day: each(1, 2, 15))) == rule
-  expect broken_by_doing("weekly", weekly_errand(day: 8, note: "A crate")) == rule
+  expect broken_by_doing("weekly", weekly_errand(day: 8, ready_on: 6, note: "A crate")) == rule
+
+  (day, ready_on): (time.Day, Int) = each((1, 1), (2, 2), (15, 13))
+  expect broken_by_doing("weekly", weekly_errand(day, ready_on)) == rule
+  wrong_day = each(none, some(1), some(5), some(7))
+  expect broken_by_doing("weekly", weekly_errand(day: 8, ready_on: wrong_day)) == rule
 }
 
 test "the next date goes by the household's own day" {
@@ -358,8 +363,8 @@ test "the next date goes by the household's own day" {
   before.households.put("elm", elm_in("Pacific/Honolulu"))
   var after = copy before
   after.claims.remove(("elm", "weekly"))
-  day: time.Day = each(8, 15)
-  after.errands.put(("elm", "weekly"), weekly_errand(day))
+  (day, ready_on): (time.Day, Int) = each((8, 8), (15, 13))
+  after.errands.put(("elm", "weekly"), weekly_errand(day, ready_on))
   expect rules.done_errands_move_on(before, after, private_rows.read_as("elm"), at) == (day == 8)
 }
 

@@ -76,6 +76,13 @@ view ErrandFields(edit errand: Draft<ErrandDetails>, all_places: [Place]) {
     all_places.map(place => combobox.Option { value: place.id, label: place.details.name })
   live chosen = @errand.place_ids.map(id => option_for(id.text(), @options))
 
+  // A field that's hidden would still stop the form.
+  fn forget_invalid_days() {
+    if @errand.repeat.value() == :once and @errand.days_before.value() is none {
+      @errand.days_before.set(2)
+    }
+  }
+
   <Field
     label="What needs doing?"
     value={edit @errand.title}
@@ -121,12 +128,20 @@ view ErrandFields(edit errand: Draft<ErrandDetails>, all_places: [Place]) {
   </div>
   <label>
     "How often?"
-    <select value={edit @errand.repeat}>
+    <select value={edit @errand.repeat} on.change={forget_invalid_days()}>
       for repeat in Repeat.all {
         <option value={repeat.name}>{repeat_label(repeat)}</option>
       }
     </select>
   </label>
+  if @errand.repeat.value() != :once {
+    <Field
+      label="Comes back how many days before it's due?"
+      inputmode="numeric"
+      value={edit @errand.days_before}
+      autocomplete="off"
+    />
+  }
   <Field
     label="Note"
     value={edit @errand.note}
