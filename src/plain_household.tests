@@ -19,7 +19,14 @@ pub table Zone | zone_name: Str     | hours_ahead: Int? {
 pub type Person = Int where 0 <= it < 3
 pub type Place = Int where 0 <= it < 4
 
-pub data Job { title: Text, due: Date, ready_from: Date? = none, places: List<Place>, repeat: Repeat = :once, days_before: DaysBefore = 2 }
+pub data Job {
+  title: Text,
+  due: Date,
+  ready_from: Date? = none,
+  places: List<Place>,
+  repeat: Repeat = :once,
+  days_before: DaysBefore = 2,
+}
 
 // An errand goes by its position in `Model.errands`.
 pub type Request =

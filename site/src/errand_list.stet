@@ -10,7 +10,8 @@ import ./errand_text { ErrandText, RunnerBadge }
 
 // An errand stays listed until its run ends, but once it's ticked off it's no longer urgent.
 pub view ByUrgency(matching: [ListedErrand], all_places: [Place], on.open: Text) {
-  live to_do = matching.filter(listed => listed.runner?.has_done_it != true and not is_early(listed))
+  live to_do =
+    matching.filter(listed => listed.runner?.has_done_it != true and not is_early(listed))
   live ticked = matching.filter(listed => listed.runner?.has_done_it == true)
 
   if matching.is_empty() { <p class="empty">"No errand matches that."</p> }

@@ -13,7 +13,9 @@ import ./place_icon { PlaceIcon }
 
 pub view Route(my_plan: Plan) {
   live covered = my_plan.stops.flat_map(stop => stop.errands)
-  live unclaimed = @covered.filter(listed => listed.is_ready and listed.runner is none).map(listed => listed.errand)
+  live unclaimed = @covered
+    .filter(listed => listed.is_ready and listed.runner is none)
+    .map(listed => listed.errand)
 
   <div class="stack route">
     if my_plan.stops.is_empty() {
