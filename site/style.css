@@ -61,7 +61,14 @@ main:has(.people) > * { max-width: 44rem }
 .places { display: grid; grid-template-columns: repeat(auto-fill, minmax(min(19rem, 100%), 1fr)); gap: .75rem; padding: 0; list-style: none }
 .places > li { display: flex; gap: .85rem; align-items: start; margin: 0; padding: 1rem }
 .places > li > div:first-of-type { display: grid; flex: 1; gap: .15rem; justify-items: start }
-.places small { color: var(--muted-foreground) }
+.places small:not(.field-error) { color: var(--muted-foreground) }
+.hours { display: grid; grid-template-columns: auto auto; gap: 0 .75rem; margin: .2rem 0; font-size: .85rem; font-variant-numeric: tabular-nums }
+.hours > * { margin: 0 }
+.week { display: grid; gap: .4rem }
+.week > button { justify-self: start }
+.day { display: grid; grid-template-columns: minmax(7.5rem, 1fr) repeat(2, minmax(0, 5.5rem)); gap: .2rem .5rem; align-items: center; min-height: 2.25rem }
+.day > input { width: 100%; min-width: 0 }
+.day > .field-error { grid-column: 1 / -1; order: 1 }
 .place-icon { flex: none; justify-content: center; width: 2.4rem; height: 2.4rem; padding: 0; border-radius: 50% }
 .place-icon svg { width: 1.15rem; height: 1.15rem }
 

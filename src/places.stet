@@ -4,18 +4,25 @@ import text_search
 import unicode
 import server/backend { Tx, User }
 import server/private_rows { Private }
+import ../share/opening_hours { Week }
 import ./access { Member }
 import ./state { Note, PlaceName, State }
 
 pub type PlaceKind = state.PlaceKind
 
-pub data PlaceDetails { name: PlaceName, kind: PlaceKind = :groceries, note: Note = "" }
+pub data PlaceDetails {
+  name: PlaceName,
+  kind: PlaceKind = :groceries,
+  note: Note = "",
+  hours: Week? = none,
+}
+
 pub data Place { key id: Text, details: PlaceDetails }
 
 const max_places = 50
 
 fn details_of(saved: state.Place) -> PlaceDetails {
-  PlaceDetails { name: saved.name, kind: saved.kind, note: saved.note }
+  PlaceDetails { name: saved.name, kind: saved.kind, note: saved.note, hours: saved.hours }
 }
 
 pub fn by_name(db: State, me: Member) -> List<Place> {
@@ -69,12 +76,12 @@ export mutation remove(user: User, edit db: State, seen: Seen<Place>) {
 }
 
 fn save(edit db: State, me: Member, id: Str, details: PlaceDetails) {
-  PlaceDetails { name, kind, note } = details
+  PlaceDetails { name, kind, note, hours } = details
   for (other_id, other) in access.places(db, me) {
     if other_id != id and unicode.name_key(other.name) == unicode.name_key(name) {
       fail calls.invalid("{other.name} is already on the list.", field: "name")
     }
   }
 
-  db.places.put(me.key(id), Private(me.household_id, state.Place { name, kind, note }))
+  db.places.put(me.key(id), Private(me.household_id, state.Place { name, kind, note, hours }))
 }

@@ -1,9 +1,10 @@
 import test_tabs { css }
-import server/scenarios { TestClient }
+import server/scenarios { TestClient, wait }
+import ../share/opening_hours { ClockTime, Times }
 import ./households { founder }
 import ./invitations { housemate }
 import ./main { play }
-import ./runs { elm_street }
+import ./runs { elm_street, Street }
 
 with scenarios
 
@@ -14,6 +15,17 @@ pub fn add_place(head: TestClient, name: Str) -> Text {
 pub fn place_named(member: TestClient, name: Str) -> Place {
   member.send(Server.places.list()).first_where(place => place.details.name == name) else never
 }
+
+pub fn times(opens: Str, closes: Str) -> Times {
+  Times { opens: ClockTime.read(opens) else never, closes: ClockTime.read(closes) else never }
+}
+
+pub fn set_hours(member: TestClient, name: Str, hours: Week?) {
+  Place { id, details } = place_named(member, name)
+  _ = member.send(Server.places.update(id, Edit.of(details, PlaceDetails { ..details, hours })))
+}
+
+pub fn all_week(opens: Str, closes: Str) -> Week { List.filled(7, some(times(opens, closes))) }
 
 test "the organizer adds, edits and removes places, which are listed by name" with test_tabs {
   play(() => {
@@ -63,6 +75,7 @@ test "a member sees the places, and can't change them" with test_tabs {
     renaming = Edit.of(library.details, PlaceDetails { name: "Arcade" })
     expect add_place(bo, "Arcade") fails e and e.message == "Only the organizer can add a place."
     expect bo.send(Server.places.update(id, renaming)) fails e and e.kind is :forbidden
+    expect set_hours(bo, "Library", all_week("10:00", "17:00")) fails e and e.kind is :forbidden
     expect bo.send(Server.places.remove(Seen.of(library))) fails e and e.kind is :forbidden
   })
 }
@@ -76,5 +89,64 @@ test "each place counts its errands, and links to them" with test_tabs {
       == ["2 errands", "1 errand", "2 errands", "2 errands", "No errands"]
     tab.click("1 errand")
     expect tab.texts(css(".errand strong")) == ["Books"]
+  })
+}
+
+test "the organizer fills a week with one set of times, which every member sees" with test_tabs {
+  play(() => {
+    Street { ann, bo, .. } = elm_street()
+    (tab, phone) = (ann.open_tab("/places"), bo.open_tab("/places"))
+    for target in ["Options for Library", "Edit", "It has opening hours", "Friday"] {
+      tab.click(target)
+    }
+
+    tab.type("Opens on Monday", "10:00")
+    tab.click("Use Monday's times all week")
+    tab.click("Tuesday")
+    tab.type("Opens on Sunday", "0:00")
+    tab.type("Closes on Sunday", "24:00")
+    tab.click("Save")
+    wait(2s)
+    expect phone.texts(css(".hours > *"))
+      == ["Mon", "10:00–17:00", "Tue", "Closed", "Wed–Sat", "10:00–17:00", "Sun", "00:00–24:00"]
+
+    for target in [
+      "Options for Library",
+      "Edit",
+      "Monday",
+      "Use Wednesday's times all week",
+      "Save",
+    ] {
+      tab.click(target)
+    }
+
+    expect tab.texts(css(".hours > *")) == ["Mon–Sun", "10:00–17:00"]
+
+    for target in ["Options for Library", "Edit", "It has opening hours", "Save"] {
+      tab.click(target)
+    }
+
+    expect place_named(bo, "Library").details.hours is none
+  })
+}
+
+test "a day's closing time is after its opening time, and no later than 24:00" with test_tabs {
+  play(() => {
+    (opens, closes, reason) = each(
+      ("17:00", "10:00", "has to be later"),
+      ("10:00", "10:00", "has to be later"),
+      ("10:00", "24:01", "from 00:00 to 24:00"),
+    )
+
+    ann = founder("Ann")
+    tab = ann.open_tab("/places")
+    tab.click("Add a place")
+    tab.type("Name", "Library")
+    tab.click("It has opening hours")
+    tab.type("Opens on Friday", opens)
+    tab.type("Closes on Friday", closes)
+    tab.click("Add")
+    expect tab.has_text(css(".week .field-error"), reason)
+    expect ann.send(Server.places.list()).is_empty()
   })
 }

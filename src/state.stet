@@ -6,6 +6,7 @@ import server/members
 import server/private_rows { Private }
 import server/saved_state
 import server/store
+import ../share/opening_hours { Week }
 import ./repeats { DaysBefore, Repeat }
 import ./rules
 
@@ -66,7 +67,8 @@ pub type PlaceKind =
   | shop
   | other
 
-pub data Place { name: PlaceName, kind: PlaceKind, note: Note }
+// A place with no hours is always open.
+pub data Place { name: PlaceName, kind: PlaceKind, note: Note, hours: Week? = none }
 
 pub type Title = Text
   where not it.is_blank() and it.char_count() <= 80, "Say what needs doing, in up to 80 characters."

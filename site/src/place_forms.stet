@@ -2,6 +2,7 @@
 import editing { Draft }
 import widgets/dialog
 import ../../src/places { Place, PlaceDetails, PlaceKind }
+import ./hours { HoursFields }
 import ./layout { Field }
 import ./place_icon { kind_label }
 
@@ -60,7 +61,8 @@ view PlaceFields(edit place: Draft<PlaceDetails>) {
   <Field
     label="Good to know"
     value={edit @place.note}
-    placeholder="Opening hours, or where to park"
+    placeholder="Where to park, or who to ask for"
     autocomplete="off"
   />
+  <HoursFields hours={edit @place.hours}/>
 }

@@ -6,6 +6,7 @@ import widgets/menus
 import ../../src/errands
 import ../../src/households
 import ../../src/places { Place }
+import ./hours { WeekHours }
 import ./layout { Shell }
 import ./place_forms { EditPlaceDialog, NewPlaceDialog }
 import ./place_icon { kind_label, PlaceIcon }
@@ -62,6 +63,7 @@ view PlaceCard(place: Place, errand_count: Int, may_change: Bool) {
       <small>
         if @details.note.is_blank() { {kind_label(@details.kind)} } else { {@details.note} }
       </small>
+      if @details.hours is some(week) { <WeekHours week={week}/> }
       if errand_count == 0 {
         <span class="muted errand-count">"No errands"</span>
       } else {
