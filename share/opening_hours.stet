@@ -25,6 +25,28 @@ pub data Times { opens: ClockTime, closes: ClockTime }
 // From Monday to Sunday. A day that's none is closed.
 pub type Week = List<Times?> where it.size == 7, "Give the hours for all seven days."
 
+// How a place stands for the rest of today.
+pub type Opening = always_open | opens(ClockTime) | open_until(ClockTime) | closed_for_today
+
+pub fn opening_at(hours: Week?, date: time.Date, clock: time.TimeOfDay) -> Opening {
+  claim (result == :closed_for_today) == is_closed_for_today(hours, date, clock)
+
+  week = hours else return :always_open
+  times = week[date.weekday() - 1] else return :closed_for_today
+  minute = clock.hour * 60 + clock.minute
+  if minute < times.opens.minute { return :opens(times.opens) }
+  if minute < times.closes.minute { :open_until(times.closes) } else { :closed_for_today }
+}
+
+// The rule's words, for the claims: on a closed day, or from its closing time on.
+pub spec fn is_closed_for_today(hours: Week?, date: time.Date, clock: time.TimeOfDay) -> Bool {
+  hours is some(week) and match week[date.weekday() - 1] {
+    none => true
+    some(times) =>
+      (clock.hour, clock.minute) >= (times.closes.minute / 60, times.closes.minute % 60)
+  }
+}
+
 test "a time is read back as it's printed" (clock: ClockTime) {
   expect ClockTime.read("{clock}") == clock
 }
@@ -33,3 +55,24 @@ expect ClockTime.read("9:05") == ClockTime { minute: 545 }
 
 expect ClockTime.read(each("", "9", ":30", "9:5", "9:60", "24:01", "25:00", "-1:00", "9:00:30"))
   is none
+
+test "a place opens at its opening time, and is closed from its closing time on" {
+  (ten, midnight) = (ClockTime { minute: 600 }, ClockTime { minute: 1440 })
+  var week: List<Times?> = List.filled(7, none)
+  week[0] = Times { opens: ClockTime { minute: 0 }, closes: ten }
+  week[6] = Times { opens: ten, closes: midnight }
+
+  // March 1 is a Monday.
+  (day, clock, opening) = each(
+    (1, "00:00", Opening.open_until(ten)),
+    (1, "09:59:59.999", Opening.open_until(ten)),
+    (1, "10:00", Opening.closed_for_today),
+    (2, "00:00", Opening.closed_for_today),
+    (7, "09:59:59.999", Opening.opens(ten)),
+    (7, "10:00", Opening.open_until(midnight)),
+    (7, "23:59:59.999", Opening.open_until(midnight)),
+  )
+
+  (date, at) = (time.Date.of(2027, 3, day) else never, time.TimeOfDay.parse(clock) else never)
+  expect opening_at(week, date, at) == opening and opening_at(none, date, at) == :always_open
+}

@@ -109,6 +109,8 @@ main:has(.people) > * { max-width: 44rem }
 .choice input { flex: none; margin: 0 }
 .choice .waiting { flex: none; align-self: center; margin-inline-start: auto }
 .choice:has(:checked) { border-color: var(--ring); background: var(--selected) }
+.opening { display: block; margin-top: .15rem; color: var(--muted-foreground); font-size: .8rem; font-weight: 400 }
+.opening.closed { color: var(--destructive) }
 .titled { display: flex; gap: .75rem; align-items: center }
 .titled h3 { margin: 0; font-size: 1.15rem; line-height: 1.2 }
 .titled small { color: var(--muted-foreground) }

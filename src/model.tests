@@ -3,6 +3,7 @@
 import calls { Edit, Seen }
 import time
 import server/scenarios { Reply, TestClient, kill, start, wait }
+import ../share/opening_hours { Week }
 import ./account { signed_in }
 import ./errands { day, Errand, ErrandDetails, ListedErrand }
 import ./history
@@ -10,8 +11,9 @@ import ./main { play }
 import ./outings { Tally }
 import ./households { everything_shown, id_of, leaving }
 import ./plain_household {
-  Entry, Job, Model, names, Person, Place, Request, Screens, Stop, Trip, Zone,
+  Entry, Hours, Job, Model, names, Person, Place, place_names, Request, Screens, Stop, Trip, Zone,
 }
+import ./places { place_named, PlaceDetails, times }
 import ./plan
 import ./repeats { DaysBefore, Repeat }
 import ./runs { elm_street }
@@ -79,7 +81,17 @@ fn Twins.post(self, client: TestClient, request: Request) -> Reply {
       change = Edit.of(Text(@model.zone.zone_name), zone.zone_name)
       return client.post_call(Server.households.set_time_zone(change))
     }
+    :set_hours(place, hours) => {
+      saved = place_named(@clients[@model.organizer], place_names[place])
+      wanted = PlaceDetails { ..saved.details, hours: hours.map(it => as_week(it)) }
+      return client.post_call(Server.places.update(saved.id, Edit.of(saved.details, wanted)))
+    }
   })
+}
+
+fn as_week(hours: Hours) -> Week {
+  open = times("{hours.opens}:00", "{hours.closes}:00")
+  List.filled_by(7, i => if i + 1 == hours.shut_on { none } else { some(open) })
 }
 
 // Everyone signs in again, since enough of these would outlast a session.
@@ -126,7 +138,11 @@ fn Twins.compare(edit self, person: Person) {
     changeable: titles(open.filter(listed => listed.may_change)),
     waiting_by_place: my_plan.choices.map(choice => choice.waiting),
     route: my_plan.stops.map(stop => @as_stop(stop)),
+    closed: my_plan.choices
+      .filter(it => it.opening == :closed_for_today)
+      .map(it => @place(it.place.id)),
     extra_stop: my_plan.extra_stop.map(stop => @as_stop(stop)),
+    misses_closed: my_plan.obstacles.closed,
     trips: client.send(Server.outings.list())
       .map(outing => @as_trip(outing))
       .sorted_by(trip => trip.runner),
@@ -219,6 +235,7 @@ type Action =
   | invite(Person)
   | hand_over(Person)
   | set_zone(Zone)
+  | set_hours(Place, Hours?)
   | nap
   | sleep
   | crash
@@ -246,7 +263,9 @@ fn requests(model: Model, person: Person, action: Action) -> List<Request> {
     :take_on_all => {
       var wanted = List<Int>()
       for errand, entry in model.errands {
-        if entry.status == :waiting and model.first_stop_for(person, entry) is not none {
+        if entry.status == :waiting
+            and entry.job.is_ready_on(model.today())
+            and model.open_stop_for(person, entry) is not none {
           wanted.push(errand)
         }
       }
@@ -272,6 +291,7 @@ fn requests(model: Model, person: Person, action: Action) -> List<Request> {
     :invite(guest) => [:invite(guest)]
     :hand_over(other) => [:hand_over(other)]
     :set_zone(zone) => [:set_zone(zone)]
+    :set_hours(place, hours) => [:set_hours(place, hours)]
     :nap | :sleep | :crash => []
   }
 }
@@ -285,6 +305,8 @@ const opening: List<(Person, Request)> = [
   (0, :take_on([0])),
   (1, :take_on([1, 4])),
   (1, :set_done(1, true)),
+  (0, :set_hours(1, :mornings)),
+  (0, :set_hours(3, :not_mondays)),
 ]
 
 test "the server agrees with the model" (steps: List<(Person, Action)>) {

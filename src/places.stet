@@ -2,10 +2,12 @@
 import calls { Edit, Seen }
 import text_search
 import unicode
+import zone { LocalTime }
 import server/backend { Tx, User }
 import server/private_rows { Private }
-import ../share/opening_hours { Week }
+import ../share/opening_hours { Opening, opening_at, Week }
 import ./access { Member }
+import ./plan_proofs
 import ./state { Note, PlaceName, State }
 
 pub type PlaceKind = state.PlaceKind
@@ -29,6 +31,19 @@ pub fn by_name(db: State, me: Member) -> List<Place> {
   access.places(db, me)
     .map(((id, saved)) => Place { id, details: details_of(saved) })
     .sorted_by(place => text_search.fold(unicode.trim(place.details.name)))
+}
+
+pub fn opening(place: Place, local: LocalTime) -> Opening {
+  opening_at(place.details.hours, local.date, local.time)
+}
+
+// The ids of the places that are closed for today.
+pub fn closed_ids(db: State, me: Member, local: LocalTime) -> List<Text> {
+  claim result == plan_proofs.saved_closed_ids(db, me.household_id, local)
+
+  access.places(db, me)
+    .filter(((_, saved)) => opening_at(saved.hours, local.date, local.time) == :closed_for_today)
+    .map(((id, _)) => id)
 }
 
 export query list(user: User, db: State) -> List<Place> { by_name(db, access.member(db, user)) }

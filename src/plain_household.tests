@@ -19,6 +19,14 @@ pub table Zone | zone_name: Str     | hours_ahead: Int? {
 pub type Person = Int where 0 <= it < 3
 pub type Place = Int where 0 <= it < 4
 
+// The same times on each day that it's open. Naps end just after 9 and 21 in UTC.
+pub table Hours | opens: Int | closes: Int | shut_on: Int? {
+  mornings      | 6          | 12          | none
+  evenings      | 19         | 24          | none
+  not_mondays   | 0          | 24          | 1
+  until_nine    | 8          | 9           | 4
+}
+
 pub data Job {
   title: Text,
   due: Date,
@@ -44,6 +52,7 @@ pub type Request =
   | invite(Person)
   | hand_over(Person)
   | set_zone(Zone)
+  | set_hours(Place, Hours?)
 
 pub type Status = waiting | claimed(Person) | ticked(Person) | gone
 
@@ -55,6 +64,7 @@ pub data Model {
   members: List<Person> = [0, 1, 2],
   organizer: Person = 0,
   stops: List<List<Place>> = [[], [], []],
+  hours: List<Hours?> = [none, none, none, none],
   left_at: Map<Person, Moment> = Map(),
   history: List<Text> = [],
 
@@ -148,6 +158,10 @@ fn Model.apply(edit self, person: Person, request: Request) {
       only_if(person == @organizer and zone.hours_ahead is not none)
       @zone = zone
     }
+    :set_hours(place, hours) => {
+      only_if(person == @organizer)
+      @hours[place] = hours
+    }
   }
 }
 
@@ -183,7 +197,17 @@ fn Model.may_end(self, person: Person, runner: Person) -> Bool {
   person == runner or person == @organizer or @now - @left_at[runner] >= 24h
 }
 
-pub fn Model.first_stop_for(self, person: Person, entry: Entry) -> Place? {
+fn Model.is_closed(self, place: Place) -> Bool {
+  hours = @hours[place] else return false
+  hours.shut_on == @today().weekday() or time.time_of_day(@at_home()).hour >= hours.closes
+}
+
+pub fn Model.open_stop_for(self, person: Person, entry: Entry) -> Place? {
+  @stops[person].first_where(stop => entry.job.places.has(stop) and not @is_closed(stop))
+}
+
+fn Model.first_stop_for(self, person: Person, entry: Entry) -> Place? {
+  if @open_stop_for(person, entry) is some(stop) { return stop }
   @stops[person].first_where(stop => entry.job.places.has(stop))
 }
 
@@ -251,7 +275,9 @@ pub data Screens {
   changeable: List<Text>,
   waiting_by_place: List<Int>,
   route: List<Stop>,
+  closed: List<Place>,
   extra_stop: Stop?,
+  misses_closed: Bool,
   trips: List<Trip>,
   history: List<Text>,
 }
@@ -265,6 +291,11 @@ pub fn Model.screens(self, person: Person) -> Screens {
   open = @errands.filter(it => it.status != :gone).sorted_by(it => it.job.due)
   ready = open.filter(it => it.job.is_ready_on(@today()))
   waiting = ready.filter(it => it.status == :waiting)
+  uncovered = waiting.filter(it => @open_stop_for(person, it) is none)
+  useful = places.filter(place => {
+    not @stops[person].has(place) and uncovered.any(it => it.job.places.has(place))
+  })
+
   Screens {
     members: @members.sorted_by(member => (member != @organizer, member)),
     zone_name: @zone.zone_name,
@@ -276,7 +307,9 @@ pub fn Model.screens(self, person: Person) -> Screens {
       place,
       titles: titles(open.filter(it => @first_stop_for(person, it) == place)),
     }),
-    extra_stop: best_stop(waiting.filter(it => @first_stop_for(person, it) is none)),
+    closed: places.filter(place => @is_closed(place)),
+    extra_stop: best_stop(useful.filter(place => not @is_closed(place)), uncovered),
+    misses_closed: useful.any(place => @is_closed(place)),
     trips: people.filter(runner => not @stops[runner].is_empty()).map(runner => Trip {
       runner,
       stops: @stops[runner],
@@ -288,9 +321,9 @@ pub fn Model.screens(self, person: Person) -> Screens {
   }
 }
 
-fn best_stop(uncovered: [Entry]) -> Stop? {
+fn best_stop(among: [Place], uncovered: [Entry]) -> Stop? {
   var ranking = List<(Int, Date, Place)>()
-  for place in places {
+  for place in among {
     dates = uncovered.filter(it => it.job.places.has(place)).map(it => it.job.due)
     if dates.min() is some(earliest) { ranking.push((-dates.size, earliest, place)) }
   }

@@ -1,6 +1,8 @@
 // What someone who is heading out sees: the errands at each of their stops, and one more to
 // consider.
+import zone { LocalTime }
 import server/backend { Now, User }
+import ../share/opening_hours { Opening }
 import ./access
 import ./errands { as_need, ListedErrand }
 import ./places { Place }
@@ -10,26 +12,33 @@ import ./state { State }
 import ./suggestion { covers, Need }
 
 // A place to tick, and how many ready, unclaimed errands can be done there.
-pub data Choice { place: Place, is_planned: Bool, waiting: Int }
+pub data Choice { place: Place, opening: Opening, is_planned: Bool, waiting: Int }
 
-// An errand that several stops cover is listed only at the first of them.
-pub data Stop { place: Place, errands: List<ListedErrand> }
+// An errand that several stops cover is listed only at the first of them that isn't closed for
+// today, or at the first if all are.
+pub data Stop { place: Place, opening: Opening, errands: List<ListedErrand> }
 
-pub data Plan { choices: List<Choice>, stops: List<Stop>, extra_stop: Stop? }
+// What keeps places that would add errands from being suggested.
+pub data Obstacles { closed: Bool }
 
-// Since this takes `now`, a page that follows it sees the household's date change.
+pub data Plan { choices: List<Choice>, stops: List<Stop>, extra_stop: Stop?, obstacles: Obstacles }
+
+// Since this takes `now`, a page that follows it sees errands become ready and places close.
 export query mine(user: User, db: State, now: Now) -> Plan {
   spec household_id = db.memberships.row(user.id)?.household_id else ""
   spec planned = db.runs.row((household_id, user.id))?.stops else []
   spec place_ids = plan_proofs.saved_place_ids(db, household_id)
-  spec day = (db.households.row(household_id) else never).date_at(now)
-  spec needs = plan_proofs.saved_needs(db, household_id, day)
+  spec at_home = (db.households.row(household_id) else never).time_at(now)
+  spec needs = plan_proofs.saved_needs(db, household_id, at_home.date)
+  spec closed = plan_proofs.saved_closed_ids(db, household_id, at_home)
+  spec covering = planned.filter(id => not closed.has(id))
+  spec allowed = place_ids.filter(id => not planned.has(id) and not closed.has(id))
 
   claim succeeds == (db.memberships.row(user.id) is not none)
 
   // The route and the suggestion follow from the caller's own stops and the household's saved rows.
-  claim if succeeds { is_route(result.stops, planned, needs) }
-  claim if succeeds { is_suggestion(result.extra_stop, place_ids, planned, needs) }
+  claim if succeeds { is_route(result.stops, planned, closed, needs) }
+  claim if succeeds { is_suggestion(result.extra_stop, allowed, covering, needs) }
 
   // No errand that's on the way is left out or shown twice, and none is shown that isn't.
   claim if succeeds {
@@ -50,8 +59,9 @@ export query mine(user: User, db: State, now: Now) -> Plan {
   }
 
   me = access.member(db, user)
-  today = access.household(db, me).date_at(now)
-  (all_places, open) = (places.by_name(db, me), errands.by_due_date(db, me, today))
+  local = access.household(db, me).time_at(now)
+  (all_places, open) = (places.by_name(db, me), errands.by_due_date(db, me, local.date))
+  closed_ids = places.closed_ids(db, me, local)
   stop_ids = access.own_run(db, me)?.stops else []
   spec sorted_ids = all_places.map(place => place.id)
   prove is_permutation(sorted_ids, place_ids)
@@ -63,62 +73,100 @@ export query mine(user: User, db: State, now: Now) -> Plan {
     every id in stop_ids { sorted_ids.has(id) }
   }
 
+  open_stops = stop_ids.filter(id => not closed_ids.has(id))
+  unplanned = all_places.map(place => place.id).filter(id => not stop_ids.has(id))
+  candidates = unplanned.filter(id => not closed_ids.has(id))
+  helpful = suggestion.helpful(unplanned, open_stops, open.map(as_need))
   plan = Plan {
     choices: all_places.map(place => Choice {
       place,
+      opening: places.opening(place, local),
       is_planned: stop_ids.has(place.id),
       waiting: open.count(
         it => it.is_ready and it.runner is none and it.errand.details.place_ids.has(place.id)
       ),
     }),
-    stops: route(stop_ids, all_places, open),
-    extra_stop: extra_stop(stop_ids, all_places, open),
+    stops: route(stop_ids, closed_ids, all_places, open, local),
+    extra_stop: extra_stop(candidates, open_stops, all_places, open, local),
+    obstacles: Obstacles { closed: helpful.any(id => closed_ids.has(id)) },
   }
 
   spec sorted = open.map(as_need)
-  proof plan_proofs.route_ignores_order(plan.stops, planned, sorted, needs)
-  proof plan_proofs.route_has_each_once(plan.stops, planned, needs)
+  proof plan_proofs.route_ignores_order(plan.stops, planned, closed, sorted, needs)
+  proof plan_proofs.route_has_each_once(plan.stops, planned, closed, needs)
   proof plan_proofs.suggestion_ignores_order(
-    plan.extra_stop, planned, sorted_ids, sorted, place_ids, needs,
+    plan.extra_stop, covering, candidates, sorted, allowed, needs,
   )
   plan
 }
 
-fn route(stop_ids: [Text], all_places: [Place], open: [ListedErrand]) -> List<Stop> {
-  claim is_route(result, stop_ids, open.map(as_need))
+fn route(
+  stop_ids: [Text],
+  closed_ids: [Text],
+  all_places: [Place],
+  open: [ListedErrand],
+  local: LocalTime,
+) -> List<Stop> {
+  claim is_route(result, stop_ids, closed_ids, open.map(as_need))
 
-  List.filled_by(stop_ids.size, position => stop_at(position, stop_ids, all_places, open))
+  List.filled_by(
+    stop_ids.size,
+    position => stop_at(position, stop_ids, closed_ids, all_places, open, local),
+  )
 }
 
-fn stop_at(position: Int, stop_ids: [Text], all_places: [Place], open: [ListedErrand]) -> Stop {
+fn stop_at(
+  position: Int,
+  stop_ids: [Text],
+  closed_ids: [Text],
+  all_places: [Place],
+  open: [ListedErrand],
+  local: LocalTime,
+) -> Stop {
   require 0 <= position < stop_ids.size
-  claim plan_proofs.is_stop_at(result, position, stop_ids, open.map(as_need))
+  claim plan_proofs.is_stop_at(result, position, stop_ids, closed_ids, open.map(as_need))
 
+  // The stops that come ahead of this one, for an errand that both cover.
   id = stop_ids[position]
+  ahead = if closed_ids.has(id) {
+    stop_ids[..position] + stop_ids.filter(other => not closed_ids.has(other))
+  } else {
+    stop_ids[..position].filter(other => not closed_ids.has(other))
+  }
+
   here = open.filter(listed => {
     place_ids = listed.errand.details.place_ids
-    place_ids.has(id) and not covers(stop_ids[..position], place_ids)
+    place_ids.has(id) and not covers(ahead, place_ids)
   })
 
   prove identical(
     here,
-    open.filter(listed => plan_proofs.is_first_stop_for(as_need(listed), position, stop_ids)),
+    open.filter(
+      listed => plan_proofs.is_first_stop_for(as_need(listed), position, stop_ids, closed_ids)
+    ),
   )
   prove identical(
     here.map(as_need),
-    open.map(as_need).filter(need => plan_proofs.is_first_stop_for(need, position, stop_ids)),
+    open.map(as_need)
+      .filter(need => plan_proofs.is_first_stop_for(need, position, stop_ids, closed_ids)),
   )
   prove here.map(as_need).map(need => need.id) == here.map(listed => listed.errand.id)
-  Stop { place: with_id(all_places, id), errands: here }
+  place = with_id(all_places, id)
+  Stop { opening: places.opening(place, local), place, errands: here }
 }
 
-fn extra_stop(stop_ids: [Text], all_places: [Place], open: [ListedErrand]) -> Stop? {
+fn extra_stop(
+  candidates: [Text],
+  stop_ids: [Text],
+  all_places: [Place],
+  open: [ListedErrand],
+  local: LocalTime,
+) -> Stop? {
   spec needs = open.map(as_need)
   proved require needs.all_distinct(need => need.id)
-  claim is_suggestion(result, all_places.map(place => place.id), stop_ids, needs)
+  claim is_suggestion(result, candidates, stop_ids, needs)
 
-  best =
-    try suggestion.best_extra_stop(all_places.map(place => place.id), stop_ids, open.map(as_need))
+  best = try suggestion.best_extra_stop(candidates, stop_ids, open.map(as_need))
   added = open.filter(listed => best.errand_ids.has(listed.errand.id))
   prove every need in needs {
     best.errand_ids.has(need.id) == suggestion.would_add(best.place_id, stop_ids, need)
@@ -133,7 +181,8 @@ fn extra_stop(stop_ids: [Text], all_places: [Place], open: [ListedErrand]) -> St
     needs.filter(need => suggestion.would_add(best.place_id, stop_ids, need)),
   )
   prove added.map(as_need).map(need => need.id) == added.map(listed => listed.errand.id)
-  Stop { place: with_id(all_places, best.place_id), errands: added }
+  place = with_id(all_places, best.place_id)
+  Stop { opening: places.opening(place, local), place, errands: added }
 }
 
 fn with_id(all_places: [Place], id: Str) -> Place {

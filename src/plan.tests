@@ -1,13 +1,13 @@
 import test_tabs { BrowserTab, css, open_blank_tab, role }
 import time
 import server/scenarios { TestClient, becomes_true, wait }
-import ./account { sign_in_by_form }
+import ./account { sign_in_by_form, signed_in }
 import ./errands { add_errand, change_details, day, ErrandDetails, listed }
 import ./households { founder, set_zone }
 import ./invitations { housemate }
 import ./main { play }
 import ./outings { ending, tick_off }
-import ./places { add_place }
+import ./places { add_place, all_week, set_hours }
 import ./runs { elm_street, head_out, Street, who_has_what }
 
 with scenarios, test_tabs
@@ -18,7 +18,7 @@ fn suggested(tab: BrowserTab) -> List<Text> { tab.texts(css(".extra-stop :is(h3,
 // Each stop, followed by its errands.
 fn route_shown(tab: BrowserTab) -> List<Text> { tab.texts(css(".stop :is(h3, strong)")) }
 
-fn wait_until(then: Str) { wait((time.parse(then) else never) - Clock.now(), jumps: 3) }
+fn wait_until(then: Str) { wait((time.parse(then) else never) - Clock.now()) }
 
 test "each ticked stop shows what it covers, and the suggestion follows" {
   play(() => {
@@ -282,5 +282,85 @@ test "claiming all leaves an errand that isn't ready, which can still be done ea
     for target in ["Claim Milk", "Done: Milk", "I'm back", "Finish the run"] { tab.click(target) }
     milk = listed(ann, "Milk").errand.details
     expect milk.due == day(14) and milk.ready_from == day(12)
+  })
+}
+
+// ## Opening hours
+
+test "a place is suggested until it closes at home, and not on its closed day" {
+  set_time_limit(2m)
+  play(() => {
+    ann = founder("Ann")
+    set_zone(ann, "Europe/London")
+    library = add_place(ann, "Library")
+    for title in ["Books", "Fine"] { add_errand(ann, title, [library]) }
+    add_errand(ann, "Milk", [add_place(ann, "Shop")])
+    var week = all_week("10:00", "17:00")
+    week[1] = none
+    set_hours(ann, "Library", week)
+
+    wait_until("2027-07-05T06:00:00Z")
+    tab = signed_in("Ann").open_tab("/run")
+    for (then, place, note) in [
+      ("2027-07-05T07:00:03Z", "Library", "Opens 10:00"),
+      ("2027-07-05T15:59:57Z", "Library", "Open until 17:00"),
+      ("2027-07-05T16:00:03Z", "Shop", "Closed for today"),
+      ("2027-07-05T23:00:03Z", "Shop", "Closed for today"),
+      ("2027-07-06T12:00:00Z", "Shop", "Closed for today"),
+      ("2027-07-06T22:59:57Z", "Shop", "Closed for today"),
+      ("2027-07-06T23:00:03Z", "Library", "Opens 10:00"),
+    ] {
+      wait_until(then)
+      expect suggested(tab)[0] == place and tab.texts(css(".choice .opening")) == [note]
+      expect tab.texts(css(".extra-stop .opening")).has(note) == (place == "Library")
+    }
+  })
+}
+
+test "when a stop closes, another is suggested, and the run stays as it was" {
+  play(() => {
+    ann = founder("Ann")
+    (bo, boots, lloyds) = (housemate(ann, "Bo"), add_place(ann, "Boots"), add_place(ann, "Lloyds"))
+    set_hours(ann, "Boots", all_week("09:00", "18:00"))
+    set_hours(ann, "Lloyds", all_week("09:00", "22:00"))
+    add_errand(ann, "Aspirin", [boots, lloyds])
+    add_errand(ann, "Bandages", [boots])
+    head_out(bo, boots, ["Bandages"])
+    tab = bo.open_tab("/run")
+    wait_until("2027-03-01T17:59:00Z")
+    expect tab.is_visible("No other stop would clear any more errands.")
+
+    wait_until("2027-03-01T18:00:03Z")
+    expect tab.texts(css(".stop .opening")) == ["Closed for today"]
+    expect suggested(tab) == ["Lloyds", "would clear 1 more errand", "Aspirin"]
+    expect route_shown(tab) == ["Boots", "Aspirin", "Bandages"]
+    tab.click("Add this stop: Lloyds")
+    expect route_shown(tab) == ["Boots", "Bandages", "Lloyds", "Aspirin"]
+    tab.click("Done: Bandages")
+    expect who_has_what(ann) == ["Bandages: Bo"] and tab.is_visible("1 of 1 done")
+
+    wait_until("2027-03-01T22:00:03Z")
+    expect route_shown(tab) == ["Boots", "Aspirin", "Bandages", "Lloyds"]
+    expect tab.is_visible("1 of 1 done")
+  })
+}
+
+test "a closed place can be ticked, but its errands are only claimed singly" {
+  play(() => {
+    Street { ann, bo, .. } = elm_street()
+    for name in ["Boots", "Lloyds", "Library"] { set_hours(ann, name, all_week("06:00", "09:00")) }
+    tab = bo.open_tab("/run")
+    for name in ["Boots", "Shop"] { tab.click(role(:checkbox, name)) }
+    expect tab.texts(css(".advice"))
+      == ["Nothing is suggested, since every place that would help is closed for today."]
+    expect route_shown(tab) == ["Boots", "Aspirin", "Shop", "Bandages", "Milk"]
+    tab.click("Claim both")
+    expect who_has_what(ann) == ["Bandages: Bo", "Milk: Bo"]
+    tab.click("Claim Aspirin")
+    expect who_has_what(ann) == ["Aspirin: Bo", "Bandages: Bo", "Milk: Bo"]
+
+    // Lloyds is closed too, but it would add nothing.
+    tab.click(role(:checkbox, "Library"))
+    expect tab.is_visible("No other stop would clear any more errands.")
   })
 }

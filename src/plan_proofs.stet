@@ -1,10 +1,12 @@
 // The words that the claims of `plan.mine` are written in. They read the saved rows directly, and
 // call none of the code that gathers a plan, so that a slip there can't change them too.
 import time { Date }
+import zone { LocalTime }
 import server/private_rows { Private }
+import ../share/opening_hours { is_closed_for_today }
 import ./access { rows_of }
 import ./plan { Stop }
-import ./state { Errand, RowKey, State }
+import ./state { Errand, Place, RowKey, State }
 import ./suggestion { gain, Need, would_add }
 
 pub spec fn saved_place_ids(db: State, household_id: Str) -> [Text] {
@@ -13,6 +15,15 @@ pub spec fn saved_place_ids(db: State, household_id: Str) -> [Text] {
   }
 
   rows_of(db.places, household_id).map(row => row.0.1)
+}
+
+pub spec fn saved_closed_ids(db: State, household_id: Str, local: LocalTime) -> [Text] {
+  rows_of(db.places, household_id).filter(row => is_closed(row.1, local)).map(row => row.0.1)
+}
+
+pub spec fn is_closed(stored: Private<Place>, local: LocalTime) -> Bool {
+  place = stored.read(private_rows.read_as(stored.owner)) else never
+  is_closed_for_today(place.hours, local.date, local.time)
 }
 
 pub spec fn saved_needs(db: State, household_id: Str, today: Date) -> [Need] {
@@ -38,19 +49,34 @@ pub spec fn saved_need(db: State, key: RowKey, stored: Private<Errand>, today: D
 
 pub spec fn ids_at(stop: Stop) -> [Text] { stop.errands.map(listed => listed.errand.id) }
 
-pub spec fn is_first_stop_for(need: Need, position: Int, stop_ids: [Text]) -> Bool {
+// Whether the errand may be listed at this stop: one that covers it and isn't closed for today, or
+// any that covers it if all of those are.
+spec fn suits(need: Need, id: Text, stop_ids: [Text], closed: [Text]) -> Bool {
+  need.place_ids.has(id)
+    and (not closed.has(id)
+      or every other in stop_ids { closed.has(other) or not need.place_ids.has(other) })
+}
+
+pub spec fn is_first_stop_for(need: Need, position: Int, stop_ids: [Text], closed: [Text]) -> Bool {
   0 <= position < stop_ids.size
-    and need.place_ids.has(stop_ids[position])
-    and every earlier in stop_ids[..position] { not need.place_ids.has(earlier) }
+    and suits(need, stop_ids[position], stop_ids, closed)
+    and every earlier in stop_ids[..position] { not suits(need, earlier, stop_ids, closed) }
 }
 
 // The stops are in order, and each has just the errands for which it's the first.
-pub spec fn is_route(route: [Stop], stop_ids: [Text], needs: [Need]) -> Bool {
-  route.size == stop_ids.size and every i, stop in route { is_stop_at(stop, i, stop_ids, needs) }
+pub spec fn is_route(route: [Stop], stop_ids: [Text], closed: [Text], needs: [Need]) -> Bool {
+  route.size == stop_ids.size
+    and every i, stop in route { is_stop_at(stop, i, stop_ids, closed, needs) }
 }
 
-pub spec fn is_stop_at(stop: Stop, position: Int, stop_ids: [Text], needs: [Need]) -> Bool {
-  here = needs.filter(need => is_first_stop_for(need, position, stop_ids))
+pub spec fn is_stop_at(
+  stop: Stop,
+  position: Int,
+  stop_ids: [Text],
+  closed: [Text],
+  needs: [Need],
+) -> Bool {
+  here = needs.filter(need => is_first_stop_for(need, position, stop_ids, closed))
   stop.place.id == stop_ids.get(position)
     and is_permutation(ids_at(stop), here.map(need => need.id))
 }
@@ -91,12 +117,23 @@ spec fn is_best_stop(extra: Stop, place_ids: [Text], stop_ids: [Text], needs: [N
 
 // ## Lemmas
 
-pub proof fn route_ignores_order(route: [Stop], stop_ids: [Text], sorted: [Need], needs: [Need]) {
-  require is_permutation(sorted, needs), is_route(route, stop_ids, sorted)
-  claim is_route(route, stop_ids, needs)
+pub proof fn route_ignores_order(
+  route: [Stop],
+  stop_ids: [Text],
+  closed: [Text],
+  sorted: [Need],
+  needs: [Need],
+) {
+  require is_permutation(sorted, needs), is_route(route, stop_ids, closed, sorted)
+  claim is_route(route, stop_ids, closed, needs)
 
-  prove every i, stop in route { is_stop_at(stop, i, stop_ids, needs) } by {
-    ids_ignore_order(ids_at(stop), sorted, needs, need => is_first_stop_for(need, i, stop_ids))
+  prove every i, stop in route { is_stop_at(stop, i, stop_ids, closed, needs) } by {
+    ids_ignore_order(
+      ids_at(stop),
+      sorted,
+      needs,
+      need => is_first_stop_for(need, i, stop_ids, closed),
+    )
   }
 }
 
@@ -109,29 +146,36 @@ proof fn ids_ignore_order(ids: [Text], sorted: [Need], needs: [Need], is_wanted:
   permutation_map(sorted.filter(is_wanted), needs.filter(is_wanted), need => need.id)
 }
 
-pub proof fn route_has_each_once(route: [Stop], stop_ids: [Text], needs: [Need]) {
-  require needs.all_distinct(need => need.id), is_route(route, stop_ids, needs)
+pub proof fn route_has_each_once(route: [Stop], stop_ids: [Text], closed: [Text], needs: [Need]) {
+  require needs.all_distinct(need => need.id), is_route(route, stop_ids, closed, needs)
   claim every need in needs {
     route.sum(stop => ids_at(stop).count_of(need.id))
       == if stop_ids.any(id => need.place_ids.has(id)) { 1 } else { 0 }
   } by {
-    start_has_it_once(route, stop_ids, needs, need, route.size)
+    start_has_it_once(route, stop_ids, closed, needs, need, route.size)
   }
 }
 
-proof fn start_has_it_once(route: [Stop], stop_ids: [Text], needs: [Need], need: Need, size: Int) {
-  require needs.all_distinct(it => it.id), is_route(route, stop_ids, needs)
+proof fn start_has_it_once(
+  route: [Stop],
+  stop_ids: [Text],
+  closed: [Text],
+  needs: [Need],
+  need: Need,
+  size: Int,
+) {
+  require needs.all_distinct(it => it.id), is_route(route, stop_ids, closed, needs)
   require needs.has(need), 0 <= size <= route.size
   claim route[..size].sum(stop => ids_at(stop).count_of(need.id))
-    == if stop_ids[..size].any(id => need.place_ids.has(id)) { 1 } else { 0 }
+    == if stop_ids[..size].any(id => suits(need, id, stop_ids, closed)) { 1 } else { 0 }
 
   if size > 0 {
-    start_has_it_once(route, stop_ids, needs, need, size - 1)
+    start_has_it_once(route, stop_ids, closed, needs, need, size - 1)
     listed_once(
       ids_at(route[size - 1]),
       needs,
       need,
-      it => is_first_stop_for(it, size - 1, stop_ids),
+      it => is_first_stop_for(it, size - 1, stop_ids, closed),
     )
   }
 }

@@ -2,6 +2,7 @@
 // and each change is synced to a log on disk before the reply is sent.
 import time
 import tzdata
+import zone { LocalTime }
 import server/members
 import server/private_rows { Private }
 import server/saved_state
@@ -23,11 +24,13 @@ pub data Household { name: HouseholdName, organizer_id: Text, time_zone: Text = 
 // UTC is in the database too, but the prover can't look it up.
 pub fn is_time_zone(name: Str) -> Bool { name == "UTC" or tzdata.load(name) is not none }
 
-// The date on the household's own calendar.
-pub fn Household.date_at(self, at: Moment) -> time.Date {
-  zone = tzdata.load(@time_zone) else panic("only a known time zone is saved")
-  zone.to_local(at).date
+// What the household's own calendar and clock show.
+pub fn Household.time_at(self, at: Moment) -> LocalTime {
+  home = tzdata.load(@time_zone) else panic("only a known time zone is saved")
+  home.to_local(at)
 }
+
+pub fn Household.date_at(self, at: Moment) -> time.Date { @time_at(at).date }
 
 // `invitation_id` is the one that let them in, or none if they started the household.
 pub data Membership { household_id: Text, invitation_id: Text? = none }

@@ -63,6 +63,18 @@ pub fn best_extra_stop(place_ids: [Text], stops: [Text], needs: [Need]) -> Sugge
     .min_by(option => (-option.errand_ids.size, option.first_due))
 }
 
+// Those of `place_ids` that would add anything.
+pub fn helpful(place_ids: [Text], stops: [Text], needs: [Need]) -> List<Text> {
+  claim every id: Text {
+    result.has(id) == (place_ids.has(id) and gain(id, stops, needs) > 0)
+  }
+
+  wanted = needs.filter(
+    need => need.is_ready and not need.is_claimed and not covers(stops, need.place_ids)
+  )
+  place_ids.filter(id => wanted.any(need => need.place_ids.has(id)))
+}
+
 // Returns none if the stop would add nothing.
 fn extra_stop(place_id: Str, stops: [Text], needs: [Need]) -> Suggestion? {
   claim (result?.errand_ids.size else 0) == gain(place_id, stops, needs)

@@ -1,6 +1,6 @@
 // A place's opening hours, as they're shown and as they're edited.
 import editing { Draft }
-import ../../share/opening_hours { ClockTime, Times, Week }
+import ../../share/opening_hours { ClockTime, Opening, Times, Week }
 
 const day_names: [Str; 7] = [
   "Monday", "Tuesday", "Wednesday", "Thursday", "Friday", "Saturday", "Sunday",
@@ -35,6 +35,15 @@ pub view WeekHours(week: Week) {
       <dd>{line.hours}</dd>
     }
   </dl>
+}
+
+pub view OpeningNote(opening: Opening) {
+  match opening {
+    :always_open => {}
+    :opens(at) => <span class="opening">"Opens {at}"</span>
+    :open_until(at) => <span class="opening">"Open until {at}"</span>
+    :closed_for_today => <span class="opening closed">"Closed for today"</span>
+  }
 }
 
 const nine_to_five = Times {

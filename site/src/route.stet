@@ -9,11 +9,14 @@ import ../../src/plan { Plan, Stop }
 import ../../src/runs
 import ./coming_back { TickBox }
 import ./errand_text { ErrandText, RunnerBadge }
+import ./hours { OpeningNote }
 import ./place_icon { PlaceIcon }
 
 pub view Route(my_plan: Plan) {
   live covered = my_plan.stops.flat_map(stop => stop.errands)
-  live unclaimed = @covered
+  live unclaimed = my_plan.stops
+    .filter(stop => stop.opening != :closed_for_today)
+    .flat_map(stop => stop.errands)
     .filter(listed => listed.is_ready and listed.runner is none)
     .map(listed => listed.errand)
 
@@ -72,6 +75,7 @@ view StopCard(stop: Stop, all_stops: [Stop]) {
       <PlaceIcon kind={@details.kind}/>
       <div>
         <h3>{@details.name}</h3>
+        <OpeningNote opening={stop.opening}/>
         if not @details.note.is_blank() { <small>{@details.note}</small> }
       </div>
     </div>

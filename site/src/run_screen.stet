@@ -8,6 +8,7 @@ import ../../src/plan { Choice, Plan, Stop }
 import ../../src/runs
 import ./coming_back { ComingBack, is_ticked }
 import ./due_dates { DueDate }
+import ./hours { OpeningNote }
 import ./layout { Shell }
 import ./place_icon { PlaceIcon }
 import ./route { Route }
@@ -36,6 +37,10 @@ view RunScreen() at "/run" in Shell {
       <div class="advice">
         if @my_plan.extra_stop is some(stop) {
           <ExtraStop key={stop.place.id} stop={stop} is_first={@my_plan.stops.is_empty()}/>
+        } else if @my_plan.obstacles.closed {
+          <p class="alert">
+            "Nothing is suggested, since every place that would help is closed for today."
+          </p>
         } else {
           <p class="alert success">"No other stop would clear any more errands."</p>
         }
@@ -98,7 +103,7 @@ view StopChoice(choice: Choice, my_plan: Plan) {
       checked={is_planned(choice)}
       on.change={if checked { Server.runs.set_stop(@place.id, true) } else { drop() }}
     />
-    <span>{@place.details.name}</span>
+    <span>{@place.details.name}<OpeningNote opening={choice.opening}/></span>
     if choice.waiting > 0 {
       <span class="badge waiting">
         "{choice.waiting}" <span class="sr-only">" unclaimed"</span>
@@ -138,6 +143,7 @@ view ExtraStop(stop: Stop, is_first: Bool) {
       <PlaceIcon kind={@details.kind}/>
       <div>
         <h3>{@details.name}</h3>
+        <OpeningNote opening={stop.opening}/>
         <small>
           if is_first {
             "would clear {@count.with_noun("errand", "errands")}"
