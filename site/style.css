@@ -119,6 +119,8 @@ main:has(.people) > * { max-width: 44rem }
 .ruled { padding: 0; border-top: 1px solid var(--slip-line); list-style: none }
 .ruled li { display: flex; gap: 1rem; justify-content: space-between; align-items: baseline; margin: 0; padding-block: .4rem; border-bottom: 1px solid var(--slip-line) }
 .ruled .due { flex: none; font-size: .82rem }
+.extra-stop > .row > :first-child { flex: 1 }
+.turned-down { justify-content: space-between; margin-top: .75rem; font-size: .88rem }
 .route > .row { min-height: 1.9rem }
 .stops-in-order { gap: .75rem }
 .stops-in-order > li { position: relative; padding: 0 1rem }

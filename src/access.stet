@@ -1,6 +1,7 @@
 // Who may see and do what. Queries and mutations get their rows from these functions, and don't
 // test the user themselves.
 import calls
+import time
 import server/backend { User }
 import server/members { Members }
 import server/private_rows { Private, Reader }
@@ -133,6 +134,15 @@ pub fn places(db: State, me: Member) -> List<(Text, Place)> {
 
 pub fn place(db: State, me: Member, id: Str) -> Place {
   me.open(db.places.get(me.key(id)) else fail calls.not_found("That place has been removed."))
+}
+
+// The ids of the places that this member has turned down today. Some may have been removed since.
+pub fn turned_down(db: State, me: Member, today: time.Date) -> List<Text> {
+  if db.turn_downs.get(me.key(me.id)) is some(own) and own.day == today {
+    own.place_ids
+  } else {
+    []
+  }
 }
 
 // ## Errands

@@ -8,6 +8,7 @@ import ./errands { add_errand, day, ErrandDetails, listed }
 import ./households { closing, founder, id_of, leaving, set_zone }
 import ./invitations { housemate }
 import ./main { play }
+import ./not_today { say_not_today }
 import ./outings { ending, tick_off }
 import ./places { add_place, place_named }
 import ./runs { claiming, elm_street, head_out, Street }
@@ -61,6 +62,7 @@ test "no outsider can tell who is out, or what has been done" {
       head_out(bo, library, ["Books"])
       tick_off(bo, "Books")
       bo.send(ending(bo, "Bo"))
+      say_not_today(bo, "Shop")
       bo.send(Server.runs.set_stop(boots, true))
       bo.post_call(claiming(bo, ["Aspirin"]))
     })
@@ -134,6 +136,7 @@ fn fill_in(name: Str, head: TestClient, member: TestClient) {
   tick_off(member, "done-{name}")
   member.send(ending(member, "mate-{name}"))
   head_out(member, shop, ["claimed-{name}"])
+  say_not_today(member, "market-{name}")
 }
 
 fn moving(errand: errands.Errand, place_ids: List<Text>) -> ExportCall<ErrandDetails> {

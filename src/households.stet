@@ -72,15 +72,21 @@ export query time_zone(user: User, db: State) -> Text {
   access.household(db, access.member(db, user)).time_zone
 }
 
-export mutation set_time_zone(user: User, edit db: State, change: Edit<Text>) -> Text {
-  // It moves no due date, and alters no record.
+export mutation set_time_zone(user: User, edit db: State, edit tx: Tx, change: Edit<Text>) -> Text {
+  // It moves no due date or ready date, and alters no record.
   claim identical(db.errands, (old db).errands) and identical(db.history, (old db).history)
 
   me = access.organizer(db, user, "change the time zone")
   var household = access.household(db, me)
+  date_was = household.date_at(tx.now)
   household.time_zone = change.over(household.time_zone)
   if not is_time_zone(household.time_zone) {
     fail calls.invalid("Choose a time zone from the list, such as America/Los_Angeles.")
+  }
+
+  // Otherwise what was turned down would come back when its date came round again.
+  if household.date_at(tx.now) != date_was {
+    _ = db.turn_downs.remove_range(:under(me.household_id))
   }
 
   db.households.put(me.household_id, household)
@@ -130,6 +136,7 @@ fn move_out(edit db: State, edit tx: Tx, me: Member, person_id: Str) {
   }
 
   outings.end_run(edit db, me, person_id, tx.now)
+  db.turn_downs.remove(me.key(person_id))
   db.memberships.remove(person_id)
   tx.withhold_stored_responses(person_id)
 }
@@ -155,6 +162,7 @@ export mutation close(user: User, edit db: State, seen: Seen<Household>) {
 
   _ = db.errands.remove_range(:under(id))
   _ = db.places.remove_range(:under(id))
+  _ = db.turn_downs.remove_range(:under(id))
   _ = db.history.remove_range(:under(id))
   withdraw_invitations(edit db, me)
   db.memberships.remove(me.id)

@@ -8,6 +8,7 @@ import ./account { signed_in }
 import ./errands { day, Errand, ErrandDetails, ListedErrand }
 import ./history
 import ./main { play }
+import ./not_today
 import ./outings { Tally }
 import ./households { everything_shown, id_of, leaving }
 import ./plain_household {
@@ -77,6 +78,8 @@ fn Twins.post(self, client: TestClient, request: Request) -> Reply {
       return @clients[guest].post_call(Server.invitations.accept(code))
     }
     :hand_over(other) => Server.households.hand_over(@person_ids[other])
+    :turn_down(place) => Server.not_today.turn_down(@place_ids[place])
+    :start_over => Server.not_today.start_over()
     :set_zone(zone) => {
       change = Edit.of(Text(@model.zone.zone_name), zone.zone_name)
       return client.post_call(Server.households.set_time_zone(change))
@@ -97,7 +100,7 @@ fn as_week(hours: Hours) -> Week {
 // Everyone signs in again, since enough of these would outlast a session.
 fn Twins.sleep(edit self, length: Duration) {
   wait(length, jumps: 3)
-  @model.now += length
+  @model.pass_time(length)
   @clients = names.map(name => signed_in(name))
 }
 
@@ -141,8 +144,10 @@ fn Twins.compare(edit self, person: Person) {
     closed: my_plan.choices
       .filter(it => it.opening == :closed_for_today)
       .map(it => @place(it.place.id)),
+    turned_down: my_plan.choices.filter(it => it.is_turned_down).map(it => @place(it.place.id)),
     extra_stop: my_plan.extra_stop.map(stop => @as_stop(stop)),
     misses_closed: my_plan.obstacles.closed,
+    misses_turned_down: my_plan.obstacles.turned_down,
     trips: client.send(Server.outings.list())
       .map(outing => @as_trip(outing))
       .sorted_by(trip => trip.runner),
@@ -236,6 +241,8 @@ type Action =
   | hand_over(Person)
   | set_zone(Zone)
   | set_hours(Place, Hours?)
+  | turn_down(Place)
+  | start_over
   | nap
   | sleep
   | crash
@@ -292,6 +299,8 @@ fn requests(model: Model, person: Person, action: Action) -> List<Request> {
     :hand_over(other) => [:hand_over(other)]
     :set_zone(zone) => [:set_zone(zone)]
     :set_hours(place, hours) => [:set_hours(place, hours)]
+    :turn_down(place) => [:turn_down(place)]
+    :start_over => [:start_over]
     :nap | :sleep | :crash => []
   }
 }
@@ -307,6 +316,7 @@ const opening: List<(Person, Request)> = [
   (1, :set_done(1, true)),
   (0, :set_hours(1, :mornings)),
   (0, :set_hours(3, :not_mondays)),
+  (2, :turn_down(1)),
 ]
 
 test "the server agrees with the model" (steps: List<(Person, Action)>) {

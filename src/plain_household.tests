@@ -53,6 +53,8 @@ pub type Request =
   | hand_over(Person)
   | set_zone(Zone)
   | set_hours(Place, Hours?)
+  | turn_down(Place)
+  | start_over
 
 pub type Status = waiting | claimed(Person) | ticked(Person) | gone
 
@@ -65,6 +67,7 @@ pub data Model {
   organizer: Person = 0,
   stops: List<List<Place>> = [[], [], []],
   hours: List<Hours?> = [none, none, none, none],
+  turned_down: List<List<Place>> = [[], [], []],
   left_at: Map<Person, Moment> = Map(),
   history: List<Text> = [],
 
@@ -92,8 +95,19 @@ fn only_if(is_allowed: Bool) {
 pub fn Model.accepts(edit self, person: Person, request: Request) -> Bool {
   var next = copy self
   next.apply(person, request) catch _ { return false }
+  next.notice_date(@today())
   self = next
   true
+}
+
+pub fn Model.pass_time(edit self, length: Duration) {
+  was = @today()
+  @now += length
+  @notice_date(was)
+}
+
+fn Model.notice_date(edit self, was: Date) {
+  if @today() != was { @turned_down = [[], [], []] }
 }
 
 fn Model.apply(edit self, person: Person, request: Request) {
@@ -162,12 +176,15 @@ fn Model.apply(edit self, person: Person, request: Request) {
       only_if(person == @organizer)
       @hours[place] = hours
     }
+    :turn_down(place) => @turned_down[person].push(place)
+    :start_over => @turned_down[person].clear()
   }
 }
 
 fn Model.move_out(edit self, person: Person) {
   only_if(@members.has(person) and person != @organizer)
   @end_run(person)
+  @turned_down[person].clear()
   @members.retain(member => member != person)
 }
 
@@ -276,8 +293,10 @@ pub data Screens {
   waiting_by_place: List<Int>,
   route: List<Stop>,
   closed: List<Place>,
+  turned_down: List<Place>,
   extra_stop: Stop?,
   misses_closed: Bool,
+  misses_turned_down: Bool,
   trips: List<Trip>,
   history: List<Text>,
 }
@@ -296,6 +315,7 @@ pub fn Model.screens(self, person: Person) -> Screens {
     not @stops[person].has(place) and uncovered.any(it => it.job.places.has(place))
   })
 
+  (unwanted, still_open) = (@turned_down[person], useful.filter(place => not @is_closed(place)))
   Screens {
     members: @members.sorted_by(member => (member != @organizer, member)),
     zone_name: @zone.zone_name,
@@ -308,8 +328,10 @@ pub fn Model.screens(self, person: Person) -> Screens {
       titles: titles(open.filter(it => @first_stop_for(person, it) == place)),
     }),
     closed: places.filter(place => @is_closed(place)),
-    extra_stop: best_stop(useful.filter(place => not @is_closed(place)), uncovered),
+    turned_down: places.filter(place => unwanted.has(place)),
+    extra_stop: best_stop(still_open.filter(place => not unwanted.has(place)), uncovered),
     misses_closed: useful.any(place => @is_closed(place)),
+    misses_turned_down: still_open.any(place => unwanted.has(place)),
     trips: people.filter(runner => not @stops[runner].is_empty()).map(runner => Trip {
       runner,
       stops: @stops[runner],

@@ -12,14 +12,21 @@ import ./state { State }
 import ./suggestion { covers, Need }
 
 // A place to tick, and how many ready, unclaimed errands can be done there.
-pub data Choice { place: Place, opening: Opening, is_planned: Bool, waiting: Int }
+pub data Choice {
+  place: Place,
+  opening: Opening,
+  is_planned: Bool,
+  is_turned_down: Bool,
+  waiting: Int,
+}
 
 // An errand that several stops cover is listed only at the first of them that isn't closed for
 // today, or at the first if all are.
 pub data Stop { place: Place, opening: Opening, errands: List<ListedErrand> }
 
-// What keeps places that would add errands from being suggested.
-pub data Obstacles { closed: Bool }
+// What keeps places that would add errands from being suggested. One that's both closed and turned
+// down counts as closed, since starting over wouldn't bring it back.
+pub data Obstacles { closed: Bool, turned_down: Bool }
 
 pub data Plan { choices: List<Choice>, stops: List<Stop>, extra_stop: Stop?, obstacles: Obstacles }
 
@@ -31,8 +38,10 @@ export query mine(user: User, db: State, now: Now) -> Plan {
   spec at_home = (db.households.row(household_id) else never).time_at(now)
   spec needs = plan_proofs.saved_needs(db, household_id, at_home.date)
   spec closed = plan_proofs.saved_closed_ids(db, household_id, at_home)
+  spec refused = plan_proofs.saved_turn_downs(db, (household_id, user.id), at_home.date)
   spec covering = planned.filter(id => not closed.has(id))
-  spec allowed = place_ids.filter(id => not planned.has(id) and not closed.has(id))
+  spec allowed =
+    place_ids.filter(id => not planned.has(id) and not closed.has(id) and not refused.has(id))
 
   claim succeeds == (db.memberships.row(user.id) is not none)
 
@@ -61,7 +70,8 @@ export query mine(user: User, db: State, now: Now) -> Plan {
   me = access.member(db, user)
   local = access.household(db, me).time_at(now)
   (all_places, open) = (places.by_name(db, me), errands.by_due_date(db, me, local.date))
-  closed_ids = places.closed_ids(db, me, local)
+  (closed_ids, turned_down) =
+    (places.closed_ids(db, me, local), access.turned_down(db, me, local.date))
   stop_ids = access.own_run(db, me)?.stops else []
   spec sorted_ids = all_places.map(place => place.id)
   prove is_permutation(sorted_ids, place_ids)
@@ -75,20 +85,24 @@ export query mine(user: User, db: State, now: Now) -> Plan {
 
   open_stops = stop_ids.filter(id => not closed_ids.has(id))
   unplanned = all_places.map(place => place.id).filter(id => not stop_ids.has(id))
-  candidates = unplanned.filter(id => not closed_ids.has(id))
+  candidates = unplanned.filter(id => not closed_ids.has(id) and not turned_down.has(id))
   helpful = suggestion.helpful(unplanned, open_stops, open.map(as_need))
   plan = Plan {
     choices: all_places.map(place => Choice {
       place,
       opening: places.opening(place, local),
       is_planned: stop_ids.has(place.id),
+      is_turned_down: turned_down.has(place.id),
       waiting: open.count(
         it => it.is_ready and it.runner is none and it.errand.details.place_ids.has(place.id)
       ),
     }),
     stops: route(stop_ids, closed_ids, all_places, open, local),
     extra_stop: extra_stop(candidates, open_stops, all_places, open, local),
-    obstacles: Obstacles { closed: helpful.any(id => closed_ids.has(id)) },
+    obstacles: Obstacles {
+      closed: helpful.any(id => closed_ids.has(id)),
+      turned_down: helpful.any(id => turned_down.has(id) and not closed_ids.has(id)),
+    },
   }
 
   spec sorted = open.map(as_need)

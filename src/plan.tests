@@ -13,12 +13,14 @@ import ./runs { elm_street, head_out, Street, who_has_what }
 with scenarios, test_tabs
 
 // The suggested place, what it would clear, and then those errands.
-fn suggested(tab: BrowserTab) -> List<Text> { tab.texts(css(".extra-stop :is(h3, small, .title)")) }
+pub fn suggested(tab: BrowserTab) -> List<Text> {
+  tab.texts(css(".extra-stop :is(h3, small, .title)"))
+}
 
 // Each stop, followed by its errands.
 fn route_shown(tab: BrowserTab) -> List<Text> { tab.texts(css(".stop :is(h3, strong)")) }
 
-fn wait_until(then: Str) { wait((time.parse(then) else never) - Clock.now()) }
+pub fn wait_until(then: Str) { wait((time.parse(then) else never) - Clock.now()) }
 
 test "each ticked stop shows what it covers, and the suggestion follows" {
   play(() => {

@@ -26,6 +26,11 @@ pub spec fn is_closed(stored: Private<Place>, local: LocalTime) -> Bool {
   is_closed_for_today(place.hours, local.date, local.time)
 }
 
+pub spec fn saved_turn_downs(db: State, key: RowKey, today: Date) -> [Text] {
+  saved = db.turn_downs.row(key) else return []
+  if saved.day == today { saved.place_ids } else { [] }
+}
+
 pub spec fn saved_needs(db: State, household_id: Str, today: Date) -> [Need] {
   claim result.all_distinct(need => need.id)
 

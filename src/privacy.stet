@@ -30,6 +30,7 @@ spec fn agree_on(household_id: Str, a: State, b: State) -> Bool {
     and have_same_rows(a.errands, b.errands, household_id)
     and have_same_rows(a.runs, b.runs, household_id)
     and have_same_rows(a.claims, b.claims, household_id)
+    and have_same_rows(a.turn_downs, b.turn_downs, household_id)
     and have_same_history(a, b, household_id)
     and every id: Text {
       if a.memberships.row(id)?.household_id == household_id

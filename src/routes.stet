@@ -7,6 +7,7 @@ import ./errands
 import ./history
 import ./households
 import ./invitations
+import ./not_today
 import ./outings
 import ./places
 import ./plan
@@ -29,6 +30,7 @@ pub fn add(edit router: backend.Router) {
   history.add_routes(edit router)
   households.add_routes(edit router)
   invitations.add_routes(edit router)
+  not_today.add_routes(edit router)
   outings.add_routes(edit router)
   places.add_routes(edit router)
   plan.add_routes(edit router)

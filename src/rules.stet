@@ -107,6 +107,7 @@ pub inline fn closing_leaves_nothing(before: State, after: State) -> Bool {
         and after.errands.count_under(id) == 0
         and after.runs.count_under(id) == 0
         and after.claims.count_under(id) == 0
+        and after.turn_downs.count_under(id) == 0
         and after.history.count_under(id) == 0
         and after.memberships.all_with_key(it => it.household, id).keys().is_empty()
         and after.invitations.all_with_key(it => it.household, id).keys().is_empty())
@@ -120,6 +121,7 @@ pub inline fn outsiders_change_nothing(before: State, after: State, user_id: Str
     and after.errands.all_changes(before.errands, (key, _, _) => key.0 == own)
     and after.runs.all_changes(before.runs, (key, _, _) => key.0 == own)
     and after.claims.all_changes(before.claims, (key, _, _) => key.0 == own)
+    and after.turn_downs.all_changes(before.turn_downs, (key, _, _) => key.0 == own)
     and after.history.all_changes(before.history, (key, _, _) => key.0 == own)
 }
 
@@ -351,4 +353,32 @@ pub inline fn done_errands_move_on(
 fn errand_at(db: State, key: RowKey, reader: Reader) -> Errand? {
   stored = try db.errands.get(key)
   copy try stored.read(reader)
+}
+
+// ## Suggestions
+
+// The organizer clears other people's by removing them, or by moving the household to another zone.
+pub inline fn turn_downs_are_own(before: State, after: State, user_id: Str) -> Bool {
+  after.turn_downs.all_changes(before.turn_downs, (key, _, now) => {
+    (key.1 == user_id and before.is_member(user_id, key.0))
+      or (now is none
+        and before.is_organizer(user_id, key.0)
+        and (not after.is_member(key.1, key.0)
+          or after.households.get(key.0)?.time_zone != before.households.get(key.0)?.time_zone))
+  })
+    and after.memberships.all_changes(before.memberships, (id, was, _) => {
+      left = was else return true
+      not after.turn_downs.has((left.household_id, id))
+    })
+}
+
+// Someone who leaves loses both their run and what they'd turned down.
+pub inline fn advice_leaves_runs_alone(before: State, after: State) -> Bool {
+  (after.runs.all_changes(before.runs, (_, _, _) => false)
+      and after.claims.all_changes(before.claims, (_, _, _) => false))
+    or (after.places.all_changes(before.places, (_, _, _) => false)
+      and after.households.all_changes(before.households, (_, _, _) => false)
+      and after.turn_downs.all_changes(before.turn_downs, (key, _, now) => {
+        now is none and not after.is_member(key.1, key.0)
+      }))
 }

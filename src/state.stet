@@ -120,6 +120,9 @@ pub data Run { stops: List<Text>, started: Moment }
 // Puts an errand on someone's run.
 pub data Claim { runner_id: Text, is_done: Bool = false }
 
+// The places that someone said "Not today" to. They only count while it's `day` at home.
+pub data TurnDowns { day: time.Date, place_ids: List<Text> }
+
 // The record of an errand that was done.
 pub data DoneErrand { errand: Errand, runner_id: Text }
 
@@ -148,6 +151,9 @@ pub type State {
 
   // By errand, so there's no way to save an errand on two runs.
   pub claims: store.Table<RowKey, Claim> = store.Table(),
+
+  // By person, for the last day on which they turned anything down.
+  pub turn_downs: store.Table<RowKey, TurnDowns> = store.Table(),
 
   pub history: store.Table<HistoryKey, Private<DoneErrand>> = store.Table(),
 
@@ -202,6 +208,7 @@ pub State is saved_state.Stored {
       errands: _,
       runs: _,
       claims: _,
+      turn_downs: _,
       history: _,
       founders: _,
     } = after
@@ -345,6 +352,18 @@ pub State is saved_state.Stored {
       rules.done_errands_move_on(before, after, reader, tx.now),
     )
     proved require kept_moving_on
+
+    kept_turn_downs = tx.keeps_rule(
+      "you turn places down only for yourself, and that ends when you leave",
+      rules.turn_downs_are_own(before, after, tx.user_id),
+    )
+    proved require kept_turn_downs
+
+    kept_runs_still = tx.keeps_rule(
+      "no opening hours, time zone or “Not today” changes a run's stops, claims or ticks",
+      rules.advice_leaves_runs_alone(before, after),
+    )
+    proved require kept_runs_still
 
     kept_apart = tx.keeps_rule(
       "nobody outside a household changes its places, errands, runs or history",

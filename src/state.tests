@@ -25,6 +25,7 @@ fn sample_state() -> State {
   db.errands.insert(("elm", "weekly"), weekly_errand(day: 1))
   db.claims.insert(("elm", "weekly"), Claim { runner_id: "cy", is_done: true })
   db.errands.insert(("elm", "rent"), rent(day: 28, chosen_day: 31))
+  db.turn_downs.insert(("elm", "cy"), turning_down("park"))
   db.history.insert(last_week, record_of(errand_by("bo")))
   db
 }
@@ -128,6 +129,7 @@ fn close_elm(edit db: State, forgotten: Str) {
   if forgotten != "errands" { _ = db.errands.remove_range(:under("elm")) }
   if forgotten != "runs" { _ = db.runs.remove_range(:under("elm")) }
   if forgotten != "claims" { _ = db.claims.remove_range(:under("elm")) }
+  if forgotten != "turn_downs" { _ = db.turn_downs.remove_range(:under("elm")) }
   if forgotten != "history" { _ = db.history.remove_range(:under("elm")) }
   if forgotten != "ed" { db.memberships.remove("ed") }
   if forgotten != "invitation" { db.invitations.remove("open") }
@@ -137,7 +139,17 @@ fn close_elm(edit db: State, forgotten: Str) {
 }
 
 test "a household that's closed leaves nothing behind" {
-  forgotten = each("nothing", "places", "errands", "runs", "claims", "history", "ed", "invitation")
+  forgotten = each(
+    "nothing",
+    "places",
+    "errands",
+    "runs",
+    "claims",
+    "turn_downs",
+    "history",
+    "ed",
+    "invitation",
+  )
   before = sample_state()
   var after = copy before
   close_elm(edit after, forgotten)
@@ -368,15 +380,66 @@ test "the next date goes by the household's own day" {
   expect rules.done_errands_move_on(before, after, private_rows.read_as("elm"), at) == (day == 8)
 }
 
+fn turning_down(place_id: Str) -> TurnDowns {
+  TurnDowns { day: time.date(Moment.epoch()), place_ids: [place_id] }
+}
+
+test "you turn places down only for yourself, and that ends when you leave" {
+  rule = "you turn places down only for yourself, and that ends when you leave"
+  expect broken_by("cy", db => db.turn_downs.put(("elm", "cy"), turning_down("boots"))) is none
+  expect broken_by("cy", db => db.turn_downs.remove(("elm", "cy"))) is none
+  expect broken_by("mal", db => db.turn_downs.put(("elm", "mal"), turning_down("boots"))) == rule
+
+  other = each("ann", "bo")
+  expect broken_by(other, db => db.turn_downs.put(("elm", "cy"), turning_down("boots"))) == rule
+  expect broken_by(other, db => db.turn_downs.remove(("elm", "cy"))) == rule
+  expect broken_by("ed", db => {
+    db.turn_downs.put(("elm", "ed"), turning_down("boots"))
+    db.memberships.remove("ed")
+  }) == rule
+}
+
+test "no opening hours, time zone or “Not today” changes a run's stops, claims or ticks" {
+  (cause, effect) =
+    (each("hours", "zone", "turn_down", "start_over"), each("stop", "claim", "none"))
+  user_id = if cause == "hours" or cause == "zone" { "ann" } else { "cy" }
+  broken = broken_by(user_id, db => {
+    match cause {
+      "hours" => {
+        always_shut = Place {
+          name: "Boots",
+          kind: :pharmacy,
+          note: "",
+          hours: List.filled(7, none),
+        }
+
+        db.places.put(("elm", "boots"), Private("elm", always_shut))
+      }
+      "zone" => db.households.put("elm", elm_in("Asia/Tokyo"))
+      "turn_down" => db.turn_downs.put(("elm", "cy"), turning_down("boots"))
+      else => db.turn_downs.remove(("elm", "cy"))
+    }
+
+    if effect == "claim" { db.claims.remove(("elm", "held")) }
+    if effect == "stop" {
+      db.runs.put(("elm", user_id), Run { ..run_to("boots"), stops: ["boots", "park"] })
+    }
+  })
+
+  rule = "no opening hours, time zone or “Not today” changes a run's stops, claims or ticks"
+  expect broken == if effect == "none" { none } else { some(rule) }
+}
+
 // Other rules would stop most of these first, so this tries the one rule alone.
 test "nobody outside a household changes its places, errands, runs or history" {
   before = sample_state()
   var after = copy before
-  match each("places", "errands", "runs", "claims", "history") {
+  match each("places", "errands", "runs", "claims", "turn_downs", "history") {
     "places" => after.places.remove(("elm", "unused"))
     "errands" => after.errands.remove(("elm", "free"))
     "runs" => after.runs.remove(("elm", "bo"))
     "claims" => after.claims.remove(("elm", "held"))
+    "turn_downs" => after.turn_downs.remove(("elm", "cy"))
     else => after.history.remove(last_week)
   }
 

@@ -3,8 +3,9 @@ import icons { Icon }
 import locale
 import widgets/dialog
 import ../../src/errands { ListedErrand }
+import ../../src/not_today
 import ../../src/outings
-import ../../src/plan { Choice, Plan, Stop }
+import ../../src/plan { Choice, Obstacles, Plan, Stop }
 import ../../src/runs
 import ./coming_back { ComingBack, is_ticked }
 import ./due_dates { DueDate }
@@ -37,13 +38,10 @@ view RunScreen() at "/run" in Shell {
       <div class="advice">
         if @my_plan.extra_stop is some(stop) {
           <ExtraStop key={stop.place.id} stop={stop} is_first={@my_plan.stops.is_empty()}/>
-        } else if @my_plan.obstacles.closed {
-          <p class="alert">
-            "Nothing is suggested, since every place that would help is closed for today."
-          </p>
         } else {
-          <p class="alert success">"No other stop would clear any more errands."</p>
+          <NoSuggestion obstacles={@my_plan.obstacles}/>
         }
+        <TurnedDown choices={@my_plan.choices}/>
       </div>
       if @under_way.first_where(outing => outing.is_mine) is some(mine) {
         <ComingBack tally={mine.tally} claimed={@claimed}/>
@@ -161,11 +159,45 @@ view ExtraStop(stop: Stop, is_first: Bool) {
         </li>
       }
     </ul>
-    <button
-      aria-label="Add this stop: {@details.name}"
-      on.click={await Server.runs.set_stop(stop.place.id, true)}
-    >
-      <Icon name={icons.plus}/>"Add this stop"
-    </button>
+    <div class="row">
+      <button
+        aria-label="Add this stop: {@details.name}"
+        on.click={await Server.runs.set_stop(stop.place.id, true)}
+      >
+        <Icon name={icons.plus}/>"Add this stop"
+      </button>
+      <button
+        aria-label="Not today: {@details.name}"
+        on.click={await Server.not_today.turn_down(stop.place.id)}
+      >
+        "Not today"
+      </button>
+    </div>
   </aside>
+}
+
+table reason_for_none(closed: Bool, turned_down: Bool) -> Str? {
+  true  | true  => "every place that would help is closed for today or turned down"
+  true  | false => "every place that would help is closed for today"
+  false | true  => "you've turned down every place that would help"
+  false | false => none
+}
+
+view NoSuggestion(obstacles: Obstacles) {
+  if reason_for_none(obstacles.closed, obstacles.turned_down) is some(reason) {
+    <p class="alert">"Nothing is suggested, since {reason}."</p>
+  } else {
+    <p class="alert success">"No other stop would clear any more errands."</p>
+  }
+}
+
+view TurnedDown(choices: [Choice]) {
+  live names = choices.filter(it => it.is_turned_down).map(it => "{it.place.details.name}")
+
+  if not @names.is_empty() {
+    <div class="row turned-down">
+      <span class="muted">"Not today: {locale.list(@names)}"</span>
+      <button class="link" on.click={await Server.not_today.start_over()}>"Start over"</button>
+    </div>
+  }
 }
