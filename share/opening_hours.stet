@@ -13,7 +13,7 @@ pub ClockTime is Shown, FromText {
 
   fn read(text: Str) -> ClockTime? {
     if text == "24:00" { return ClockTime { minute: 24 * 60 } }
-    if text.size > 5 { return none }
+    if not 4 <= text.size <= 5 { return none }
     typed = try time.TimeOfDay.parse(text.pad_start(5, fill: '0'))
     ClockTime { minute: typed.hour * 60 + typed.minute }
   }
