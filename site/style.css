@@ -121,6 +121,8 @@ main:has(.people) > * { max-width: 44rem }
 .ruled .due { flex: none; font-size: .82rem }
 .extra-stop > .row > :first-child { flex: 1 }
 .turned-down { justify-content: space-between; margin-top: .75rem; font-size: .88rem }
+.extra-stop-link { display: flex; gap: .75rem; justify-content: space-between; align-items: center; padding-block: .6rem; color: var(--slip-ink); text-decoration: none }
+.extra-stop-link svg { flex: none }
 .route > .row { min-height: 1.9rem }
 .stops-in-order { gap: .75rem }
 .stops-in-order > li { position: relative; padding: 0 1rem }
@@ -140,6 +142,7 @@ main:has(.people) > * { max-width: 44rem }
   .run { grid-template: "picker back" min-content "picker route" auto "advice route" 1fr / 23rem minmax(0, 1fr); row-gap: 0 }
   .stop-picker { grid-area: picker; margin-bottom: 1.25rem }
   .advice { grid-area: advice }
+  .extra-stop-link { display: none }
   .route { grid-area: route }
   .coming-back { grid-area: back; margin-bottom: 1rem }
 }

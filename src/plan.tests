@@ -178,6 +178,22 @@ test "moving a stop to the front brings along the errands that it shares" {
   })
 }
 
+test "on a phone, the suggestion is named above the route" {
+  play(() => {
+    tab = elm_street().bo.open_tab("/run")
+    tab.resize(390, 800)
+    link = css(".extra-stop-link:has(+ .route)")
+    expect not tab.is_visible(link)
+    tab.click(role(:checkbox, "Library"))
+    expect tab.texts(link) == ["Boots would clear 2 more errands"]
+    tab.click(link)
+    tab.click("Not today: Boots")
+    expect tab.texts(link) == ["Lloyds would clear 2 more errands"]
+    tab.resize(1200, 800)
+    expect not tab.is_visible(link)
+  })
+}
+
 // ## Ready dates
 
 test "an errand is ready from midnight at home, whatever the device's zone" {

@@ -34,8 +34,11 @@ view RunScreen() at "/run" in Shell {
   } else {
     <div class="run">
       <StopPicker my_plan={@my_plan} starts_folded={not @claimed.is_empty()}/>
+      if not @my_plan.stops.is_empty() and @my_plan.extra_stop is some(stop) {
+        <ExtraStopLink stop={stop}/>
+      }
       <Route my_plan={@my_plan}/>
-      <div class="advice">
+      <div id="advice" class="advice">
         if @my_plan.extra_stop is some(stop) {
           <ExtraStop key={stop.place.id} stop={stop} is_first={@my_plan.stops.is_empty()}/>
         } else {
@@ -127,6 +130,17 @@ fn claimed_only_at(place_id: Str, my_plan: Plan) -> List<ListedErrand> {
       and place_ids.has(place_id)
       and not others.any(id => place_ids.has(id))
   })
+}
+
+// On a phone the suggestion is below the route, which pushes it out of sight.
+view ExtraStopLink(stop: Stop) {
+  <a class="slip extra-stop-link" href="#advice">
+    <span>
+      <strong>{stop.place.details.name}</strong>
+      " would clear {stop.errands.size.with_noun("more errand", "more errands")}"
+    </span>
+    <Icon name={icons.arrow_down}/>
+  </a>
 }
 
 view ExtraStop(stop: Stop, is_first: Bool) {
