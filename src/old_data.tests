@@ -1,4 +1,4 @@
-// The server starts on a data folder that was saved before there were time zones or chosen days.
+// The server starts on data folders that earlier releases saved.
 import time
 import server/scenarios { TestClient, anonymous, as_user, checkpoint, kill, start, wait }
 import ./account { mailed_code, signed_in }
@@ -10,12 +10,14 @@ import ./runs { head_out, who_has_what }
 import ./history
 import ./households
 import ./invitations
+import ./plan
 import ./reset
 
 with scenarios
 
-// The first release's built server wrote these in January 2027. Ann organizes Elm Street and has
-// invited Cy. Bo has fetched stamps, and is out again, with Milk ticked off and Tea still to get.
+// The first release's built server wrote these in January 2027, with no time zones or chosen days.
+// Ann organizes Elm Street and has invited Cy. Bo has fetched stamps, and is out again, with Milk
+// ticked off and Tea still to get.
 const first_log: [u8] = embed "../test/first_release/state.0"
 const second_log: [u8] = embed "../test/first_release/state.1"
 
@@ -62,6 +64,43 @@ test "old data is all there, in UTC, and a monthly errand takes its due date's d
     head_out(later, bank, ["Rent"])
     tick_off(later, "Rent")
     later.send(ending(later, "Ann"))
-    expect "{listed(later, "Rent").errand.details.due}" == "2029-03-28"
+    expect due_and_ready(later, "Rent") == "due 2029-03-28, ready 2029-03-26"
+  })
+}
+
+// The second release, which had no ready dates or hours, wrote these for much the same household.
+// Here Milk is weekly, and Bo has also paid the rent that was due on January 31, 2029.
+const later_first_log: [u8] = embed "../test/second_release/state.0"
+const later_second_log: [u8] = embed "../test/second_release/state.1"
+
+fn due_and_ready(member: TestClient, title: Str) -> Text {
+  details = listed(member, title).errand.details
+  "due {details.due}, ready {details.ready_from else never}"
+}
+
+test "old errands are ready, old places are open, and a repeat comes back 2 days before" {
+  play_on([("data/state.0", later_first_log), ("data/state.1", later_second_log)], () => {
+    (ann, bo) = (back_in("Ann"), back_in("Bo"))
+    expect ann.send(Server.households.mine()).people.map(it => it.name) == ["Ann", "Bo"]
+    expect ann.send(Server.invitations.list()).map(it => it.guest_name) == ["Cy"]
+    expect open_titles(ann) == ["Milk", "Tea", "Rent"]
+    expect done_by_whom(ann) == ["Rent: Bo", "Stamps: Bo"]
+    expect who_has_what(ann) == ["Milk: Bo", "Tea: Bo"]
+    expect place_named(ann, "Shop").details.note == "Park behind"
+    expect ann.send(Server.errands.list())
+      .all(it => it.is_ready and it.errand.details.ready_from is none)
+    expect bo.send(Server.plan.mine()).choices.map(it => it.opening) == [:always_open, :always_open]
+
+    wait(24h * 7, jumps: 3)
+    bo.send(ending(bo, "Bo"))
+    kill()
+    start([])
+    expect due_and_ready(ann, "Milk") == "due 2027-03-15, ready 2027-03-13"
+    expect done_by_whom(ann) == ["Milk: Bo", "Rent: Bo", "Stamps: Bo"]
+
+    head_out(ann, place_named(ann, "Bank").id, ["Rent"])
+    tick_off(ann, "Rent")
+    ann.send(ending(ann, "Ann"))
+    expect due_and_ready(ann, "Rent") == "due 2029-03-31, ready 2029-03-29"
   })
 }
