@@ -10,7 +10,7 @@ import ./invitations { housemate }
 import ./main { play }
 import ./not_today { say_not_today }
 import ./outings { ending, tick_off }
-import ./places { add_place, place_named }
+import ./places { add_place, all_week, place_named, PlaceDetails, set_hours }
 import ./runs { claiming, elm_street, head_out, Street }
 import ./reset
 
@@ -74,7 +74,12 @@ test "no outsider can tell who is out, or what has been done" {
 // two_worlds can't make up these calls, so each outsider is handed real ids to try them with.
 fn pry(outsiders: [TestClient], bo: TestClient, errand: errands.Errand) {
   about_members = [Server.households.remove_person(id_of(bo)), leaving(bo), closing(bo)]
+  boots = place_named(bo, "Boots")
+  closing_early =
+    Edit.of(boots.details, PlaceDetails { ..boots.details, hours: all_week("08:00", "09:00") })
   for outsider in outsiders {
+    _ = outsider.post_call(Server.places.update(boots.id, closing_early))
+    _ = outsider.post_call(Server.not_today.turn_down(boots.id))
     _ = outsider.post_call(moving(errand, errand.details.place_ids))
     for call in about_members { _ = outsider.post_call(call) }
     reset_password(outsider, "Bo")
@@ -127,7 +132,12 @@ fn set_up_household(name: Str) -> Customer {
 fn fill_in(name: Str, head: TestClient, member: TestClient) {
   shop = add_place(head, "shop-{name}")
   market = add_place(head, "market-{name}")
-  for place in ["annex", "removed"] { _ = add_place(head, "{place}-{name}") }
+  for place in ["annex", "removed"] {
+    hours = all_week("09:00", "17:00")
+    _ = head.send(Server.places.add(PlaceDetails { name: "{place}-{name}", hours }))
+  }
+
+  set_hours(head, "annex-{name}", all_week("00:00", "24:00"))
   head.send(Server.places.remove(Seen.of(place_named(head, "removed-{name}"))))
 
   for title in ["free", "claimed", "done"] { add_errand(member, "{title}-{name}", [shop]) }

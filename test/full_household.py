@@ -46,21 +46,33 @@ def join():
     call("account/join", code=code[1], **account)
 
 
+def zone_far_from_midnight():
+    """What's turned down would come back if the date changed during the test."""
+    return "America/Los_Angeles" if time.gmtime().tm_hour >= 12 else "Asia/Tokyo"
+
+
 def fill_household(letter):
     long_name = "A" * 1_900_000
     call("households/start", name="Elm Street", device_zone=long_name)
     expect_refusal("Choose a time zone", "households/set_time_zone",
                    change=dict(was="UTC", now=long_name))
-    call("households/set_time_zone", change=dict(was="UTC", now="America/Los_Angeles"))
+    call("households/set_time_zone", change=dict(was="UTC", now=zone_far_from_midnight()))
     for _ in range(20):
         call("invitations/create", guest_name="Bo")
     expect_refusal("20 unused", "invitations/create", guest_name="Bo")
 
-    place_ids = [call("places/add", details={"name": f"Place {n:02}"}) for n in range(50)]
+    all_day = dict(opens="00:00", closes="24:00")
+    for hours in [[dict(opens="17:00", closes="10:00")] * 7, [dict(opens="10:00", closes="10:00")] * 7,
+                  [dict(opens="10:00", closes="24:01")] * 7, [all_day] * 6, flood_of(None)]:
+        expect_refusal("got 400", "places/add", details=dict(name="Library", hours=hours))
+
+    place_ids = [call("places/add", details=dict(name=f"Place {n:02}", hours=[all_day] * 7))
+                 for n in range(50)]
     expect_refusal("50 places", "places/add", details={"name": "One too many"})
 
-    errand = dict(title=letter * 80, note=letter * 300, due="2027-03-01", repeat="weekly",
-                  place_ids=place_ids)
+    errand = dict(title=letter * 80, note=letter * 300, due="2027-03-01", ready_from="2020-01-01",
+                  repeat="every_two_weeks", days_before=30, place_ids=place_ids)
+    expect_refusal("0 to 30", "errands/add", details={**errand, "days_before": 31})
     expect_refusal("only once", "errands/add",
                    details={**errand, "place_ids": flood_of(place_ids[0])})
     for _ in range(500):
@@ -95,6 +107,15 @@ def send_long_lists(errand):
         expect_refusal("has changed", path, seen=household)
 
 
+def turn_down(place_ids):
+    for place_id in place_ids:
+        assert call("plan/mine")["extra_stop"]["place"]["id"] == place_id
+        call("not_today/turn_down", place_id=place_id)
+    plan = call("plan/mine")
+    assert not plan.get("extra_stop") and plan["obstacles"] == dict(closed=False, turned_down=True)
+    call("not_today/start_over")
+
+
 def run(place_ids, errands):
     for place_id in place_ids:
         call("runs/set_stop", place_id=place_id, is_planned=True)
@@ -115,6 +136,7 @@ try:
     join()
     place_ids = fill_household("🛒")
     errands = [listed["errand"] for listed in call("plan/mine")["extra_stop"]["errands"]]
+    turn_down(place_ids)
     send_long_lists(errands[0])
     run(place_ids, errands)
     history = call("history/recent")
