@@ -22,8 +22,32 @@ pub ClockTime is Shown, FromText {
 pub data Times { opens: ClockTime, closes: ClockTime }
   where opens.minute < closes.minute, "The closing time has to be later than the opening time."
 
-// From Monday to Sunday. A day that's none is closed.
-pub type Week = List<Times?> where it.size == 7, "Give the hours for all seven days."
+// A day that's none is closed.
+pub data Week {
+  monday: Times? = none,
+  tuesday: Times? = none,
+  wednesday: Times? = none,
+  thursday: Times? = none,
+  friday: Times? = none,
+  saturday: Times? = none,
+  sunday: Times? = none,
+}
+
+pub fn Week.days(self) -> [Times?; 7] {
+  [@monday, @tuesday, @wednesday, @thursday, @friday, @saturday, @sunday]
+}
+
+pub fn Week.every_day(times: Times) -> Week {
+  Week {
+    monday: times,
+    tuesday: times,
+    wednesday: times,
+    thursday: times,
+    friday: times,
+    saturday: times,
+    sunday: times,
+  }
+}
 
 // How a place stands for the rest of today.
 pub type Opening = always_open | opens(ClockTime) | open_until(ClockTime) | closed_for_today
@@ -32,7 +56,7 @@ pub fn opening_at(hours: Week?, date: time.Date, clock: time.TimeOfDay) -> Openi
   claim (result == :closed_for_today) == is_closed_for_today(hours, date, clock)
 
   week = hours else return :always_open
-  times = week[date.weekday() - 1] else return :closed_for_today
+  times = week.days()[date.weekday() - 1] else return :closed_for_today
   minute = clock.hour * 60 + clock.minute
   if minute < times.opens.minute { return :opens(times.opens) }
   if minute < times.closes.minute { :open_until(times.closes) } else { :closed_for_today }
@@ -40,7 +64,7 @@ pub fn opening_at(hours: Week?, date: time.Date, clock: time.TimeOfDay) -> Openi
 
 // The rule's words, for the claims: on a closed day, or from its closing time on.
 pub spec fn is_closed_for_today(hours: Week?, date: time.Date, clock: time.TimeOfDay) -> Bool {
-  hours is some(week) and match week[date.weekday() - 1] {
+  hours is some(week) and match week.days()[date.weekday() - 1] {
     none => true
     some(times) =>
       (clock.hour, clock.minute) >= (times.closes.minute / 60, times.closes.minute % 60)
@@ -58,9 +82,10 @@ expect ClockTime.read(each("", "9", ":30", "9:5", "9:60", "24:01", "25:00", "-1:
 
 test "a place opens at its opening time, and is closed from its closing time on" {
   (ten, midnight) = (ClockTime { minute: 600 }, ClockTime { minute: 1440 })
-  var week: List<Times?> = List.filled(7, none)
-  week[0] = Times { opens: ClockTime { minute: 0 }, closes: ten }
-  week[6] = Times { opens: ten, closes: midnight }
+  week = Week {
+    monday: Times { opens: ClockTime { minute: 0 }, closes: ten },
+    sunday: Times { opens: ten, closes: midnight },
+  }
 
   // March 1 is a Monday.
   (day, clock, opening) = each(

@@ -94,7 +94,9 @@ fn Twins.post(self, client: TestClient, request: Request) -> Reply {
 
 fn as_week(hours: Hours) -> Week {
   open = times("{hours.opens}:00", "{hours.closes}:00")
-  List.filled_by(7, i => if i + 1 == hours.shut_on { none } else { some(open) })
+  [monday, tuesday, wednesday, thursday, friday, saturday, sunday] =
+    List.filled_by(7, i => if i + 1 == hours.shut_on { none } else { some(open) }) else never
+  Week { monday, tuesday, wednesday, thursday, friday, saturday, sunday }
 }
 
 // Everyone signs in again, since enough of these would outlast a session.

@@ -25,7 +25,7 @@ pub fn set_hours(member: TestClient, name: Str, hours: Week?) {
   _ = member.send(Server.places.update(id, Edit.of(details, PlaceDetails { ..details, hours })))
 }
 
-pub fn all_week(opens: Str, closes: Str) -> Week { List.filled(7, some(times(opens, closes))) }
+pub fn all_week(opens: Str, closes: Str) -> Week { Week.every_day(times(opens, closes)) }
 
 test "the organizer adds, edits and removes places, which are listed by name" with test_tabs {
   play(() => {

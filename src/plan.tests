@@ -314,7 +314,7 @@ test "a place is suggested until it closes at home, and not on its closed day" {
     for title in ["Books", "Fine"] { add_errand(ann, title, [library]) }
     add_errand(ann, "Milk", [add_place(ann, "Shop")])
     var week = all_week("10:00", "17:00")
-    week[1] = none
+    week.tuesday = none
     set_hours(ann, "Library", week)
 
     wait_until("2027-07-05T06:00:00Z")

@@ -406,12 +406,7 @@ test "no opening hours, time zone or “Not today” changes a run's stops, clai
   broken = broken_by(user_id, db => {
     match cause {
       "hours" => {
-        always_shut = Place {
-          name: "Boots",
-          kind: :pharmacy,
-          note: "",
-          hours: List.filled(7, none),
-        }
+        always_shut = Place { name: "Boots", kind: :pharmacy, note: "", hours: Week {} }
 
         db.places.put(("elm", "boots"), Private("elm", always_shut))
       }

@@ -61,13 +61,13 @@ def fill_household(letter):
         call("invitations/create", guest_name="Bo")
     expect_refusal("20 unused", "invitations/create", guest_name="Bo")
 
-    all_day = dict(opens="00:00", closes="24:00")
-    for hours in [[dict(opens="17:00", closes="10:00")] * 7, [dict(opens="10:00", closes="10:00")] * 7,
-                  [dict(opens="10:00", closes="24:01")] * 7, [all_day] * 6, flood_of(None)]:
+    for opens, closes in [("17:00", "10:00"), ("10:00", "10:00"), ("10:00", "24:01"), ("9:00", long_name)]:
+        hours = dict(monday=dict(opens=opens, closes=closes))
         expect_refusal("got 400", "places/add", details=dict(name="Library", hours=hours))
 
-    place_ids = [call("places/add", details=dict(name=f"Place {n:02}", hours=[all_day] * 7))
-                 for n in range(50)]
+    days = "monday tuesday wednesday thursday friday saturday sunday".split()
+    hours = {day: dict(opens="00:00", closes="24:00") for day in days}
+    place_ids = [call("places/add", details=dict(name=f"Place {n:02}", hours=hours)) for n in range(50)]
     expect_refusal("50 places", "places/add", details={"name": "One too many"})
 
     errand = dict(title=letter * 80, note=letter * 300, due="2027-03-01", ready_from="2020-01-01",

@@ -13,7 +13,7 @@ data Line { days: Text, hours: Text }
 // Days in a row that have the same hours share a line.
 fn lines_for(week: Week) -> List<Line> {
   var lines = List<Line>(), first = ""
-  for day, times in week {
+  for day, times in week.days() {
     name = day_name(day).first_bytes(3)
     hours: Text = if times is some(open) { "{open.opens}–{open.closes}" } else { "Closed" }
     if lines.last()?.hours == hours {
@@ -53,14 +53,31 @@ const nine_to_five = Times {
 
 // The times are typed as text, since a time field can't hold 24:00.
 pub view HoursFields(edit hours: Draft<Week?>) {
-  live first_open = @hours.find_where(times => times.is_on())
+  live days = [
+    @hours.monday,
+    @hours.tuesday,
+    @hours.wednesday,
+    @hours.thursday,
+    @hours.friday,
+    @hours.saturday,
+    @hours.sunday,
+  ]
+  live first_open = @days.find_where(times => times.is_on())
 
   fn start_week() {
-    if @hours.is_on() and @hours.is_empty() { @hours.set(List.filled(7, some(nine_to_five))) }
+    if @hours.is_on() and @first_open is none { @hours.set(Week.every_day(nine_to_five)) }
   }
 
-  fn fill_week(model: Int) {
-    for day in 0..@hours.size { @hours[day] = @hours[model] }
+  // This copies what's typed, even if it doesn't fit yet.
+  fn fill_week() {
+    typed = copy @days.first_where(times => times.is_on()) else return
+    @hours.monday = typed
+    @hours.tuesday = typed
+    @hours.wednesday = typed
+    @hours.thursday = typed
+    @hours.friday = typed
+    @hours.saturday = typed
+    @hours.sunday = typed
   }
 
   <label>
@@ -68,12 +85,16 @@ pub view HoursFields(edit hours: Draft<Week?>) {
   </label>
   if @hours.is_on() {
     <div class="week">
-      for day, _ in @hours key day {
-        <DayFields name={day_name(day)} times={edit @hours[day]}/>
-      }
-      if @first_open is some(model) {
-        <button type="button" class="small" on.click={fill_week(model)}>
-          "Use {day_name(model)}'s times all week"
+      <DayFields name="Monday" times={edit @hours.monday}/>
+      <DayFields name="Tuesday" times={edit @hours.tuesday}/>
+      <DayFields name="Wednesday" times={edit @hours.wednesday}/>
+      <DayFields name="Thursday" times={edit @hours.thursday}/>
+      <DayFields name="Friday" times={edit @hours.friday}/>
+      <DayFields name="Saturday" times={edit @hours.saturday}/>
+      <DayFields name="Sunday" times={edit @hours.sunday}/>
+      if @first_open is some(day) {
+        <button type="button" class="small" on.click={fill_week()}>
+          "Use {day_name(day)}'s times all week"
         </button>
       }
     </div>
