@@ -1,9 +1,16 @@
 // The places that someone doesn't want suggested to them today.
 import server/backend { Tx, User }
 import ./access
+import ./run_proofs
 import ./state { State, TurnDowns }
 
 export mutation turn_down(user: User, edit db: State, edit tx: Tx, place_id: Text) {
+  claim if succeeds {
+    run_proofs.key_for(db, user.id, user.id) is some(key)
+      and db.turn_downs.row(key) is some(own)
+      and own.place_ids.has(place_id)
+  }
+
   me = access.member(db, user)
   _ = access.place(db, me, place_id)
   day = access.household(db, me).date_at(tx.now)
@@ -16,6 +23,10 @@ export mutation turn_down(user: User, edit db: State, edit tx: Tx, place_id: Tex
 }
 
 export mutation start_over(user: User, edit db: State) {
+  claim if run_proofs.key_for(old db, user.id, user.id) is some(key) {
+    succeeds and db.turn_downs.row(key) is none
+  }
+
   me = access.member(db, user)
   db.turn_downs.remove(me.key(me.id))
 }

@@ -28,6 +28,9 @@ fn details_of(saved: state.Place) -> PlaceDetails {
 }
 
 pub fn by_name(db: State, me: Member) -> List<Place> {
+  spec ids = plan_proofs.saved_place_ids(db, me.household_id)
+  claim is_permutation(result.map(place => place.id), ids)
+
   access.places(db, me)
     .map(((id, saved)) => Place { id, details: details_of(saved) })
     .sorted_by(place => text_search.fold(unicode.trim(place.details.name)))
@@ -41,9 +44,17 @@ pub fn opening(place: Place, local: LocalTime) -> Opening {
 pub fn closed_ids(db: State, me: Member, local: LocalTime) -> List<Text> {
   claim result == plan_proofs.saved_closed_ids(db, me.household_id, local)
 
-  access.places(db, me)
-    .filter(((_, saved)) => opening_at(saved.hours, local.date, local.time) == :closed_for_today)
-    .map(((id, _)) => id)
+  all_places = access.places(db, me)
+  var ids = List<Text>()
+  spec rows = access.rows_of(db.places, me.household_id)
+  for checked, (id, saved) in all_places {
+    invariant ids
+      == rows[..checked].filter(row => plan_proofs.is_closed(row.1, local)).map(row => row.0.1)
+
+    if opening_at(saved.hours, local.date, local.time) == :closed_for_today { ids.push(id) }
+  }
+
+  ids
 }
 
 export query list(user: User, db: State) -> List<Place> { by_name(db, access.member(db, user)) }

@@ -6,7 +6,7 @@ import ../share/opening_hours { Opening }
 import ./access
 import ./errands { as_need, ListedErrand }
 import ./places { Place }
-import ./plan_proofs { ids_at, is_route, is_suggestion }
+import ./plan_proofs { are_obstacles, ids_at, is_route, is_suggestion }
 import ./rules
 import ./state { State }
 import ./suggestion { covers, Need }
@@ -35,13 +35,13 @@ export query mine(user: User, db: State, now: Now) -> Plan {
   spec household_id = db.memberships.row(user.id)?.household_id else ""
   spec planned = db.runs.row((household_id, user.id))?.stops else []
   spec place_ids = plan_proofs.saved_place_ids(db, household_id)
-  spec at_home = (db.households.row(household_id) else never).time_at(now)
+  spec at_home = plan_proofs.time_at_home(db, household_id, now)
   spec needs = plan_proofs.saved_needs(db, household_id, at_home.date)
   spec closed = plan_proofs.saved_closed_ids(db, household_id, at_home)
   spec refused = plan_proofs.saved_turn_downs(db, (household_id, user.id), at_home.date)
   spec covering = planned.filter(id => not closed.has(id))
-  spec allowed =
-    place_ids.filter(id => not planned.has(id) and not closed.has(id) and not refused.has(id))
+  spec others = place_ids.filter(id => not planned.has(id))
+  spec allowed = others.filter(id => not closed.has(id) and not refused.has(id))
 
   claim succeeds == (db.memberships.row(user.id) is not none)
 
@@ -60,6 +60,21 @@ export query mine(user: User, db: State, now: Now) -> Plan {
   // Nobody is sent where they're already going, or for nothing.
   claim if succeeds and result.extra_stop is some(extra) {
     not planned.has(extra.place.id) and not extra.errands.is_empty()
+  }
+
+  // Nor are they sent to a place that's closed or that they've turned down, or too soon.
+  claim if succeeds and result.extra_stop is some(extra) {
+    db.places.row((household_id, extra.place.id)) is some(stored)
+      and not plan_proofs.is_closed(stored, at_home)
+      and not refused.has(extra.place.id)
+      and every id in ids_at(extra) {
+        any need in needs { need.id == id and need.is_ready }
+      }
+  }
+
+  // They're told just when a closed or turned-down place would have added something.
+  claim if succeeds {
+    are_obstacles(result.obstacles, others, covering, closed, refused, needs)
   }
 
   // `with_id` never panics on rows that the store can hold.
@@ -86,7 +101,11 @@ export query mine(user: User, db: State, now: Now) -> Plan {
   open_stops = stop_ids.filter(id => not closed_ids.has(id))
   unplanned = all_places.map(place => place.id).filter(id => not stop_ids.has(id))
   candidates = unplanned.filter(id => not closed_ids.has(id) and not turned_down.has(id))
-  helpful = suggestion.helpful(unplanned, open_stops, open.map(as_need))
+  prove stop_ids == planned and closed_ids == closed and turned_down == refused
+  prove open_stops == covering
+  prove every id: Text { sorted_ids.has(id) == place_ids.has(id) }
+  prove every id: Text { unplanned.has(id) == others.has(id) }
+  prove every id: Text { candidates.has(id) == allowed.has(id) }
   plan = Plan {
     choices: all_places.map(place => Choice {
       place,
@@ -99,10 +118,7 @@ export query mine(user: User, db: State, now: Now) -> Plan {
     }),
     stops: route(stop_ids, closed_ids, all_places, open, local),
     extra_stop: extra_stop(candidates, open_stops, all_places, open, local),
-    obstacles: Obstacles {
-      closed: helpful.any(id => closed_ids.has(id)),
-      turned_down: helpful.any(id => turned_down.has(id) and not closed_ids.has(id)),
-    },
+    obstacles: obstacles(unplanned, open_stops, closed_ids, turned_down, open),
   }
 
   spec sorted = open.map(as_need)
@@ -110,6 +126,10 @@ export query mine(user: User, db: State, now: Now) -> Plan {
   proof plan_proofs.route_has_each_once(plan.stops, planned, closed, needs)
   proof plan_proofs.suggestion_ignores_order(
     plan.extra_stop, covering, candidates, sorted, allowed, needs,
+  )
+  proof plan_proofs.suggestion_is_worth_making(plan.extra_stop, allowed, covering, needs)
+  proof plan_proofs.obstacles_ignore_order(
+    plan.obstacles, covering, closed, refused, unplanned, sorted, others, needs,
   )
   plan
 }
@@ -152,6 +172,13 @@ fn stop_at(
     place_ids = listed.errand.details.place_ids
     place_ids.has(id) and not covers(ahead, place_ids)
   })
+
+  prove every listed in open {
+    (listed.errand.details.place_ids.has(id) and not covers(ahead, listed.errand.details.place_ids))
+      == plan_proofs.is_first_stop_for(as_need(listed), position, stop_ids, closed_ids)
+  } by {
+    plan_proofs.first_has_none_ahead(as_need(listed), position, stop_ids, closed_ids, ahead)
+  }
 
   prove identical(
     here,
@@ -197,6 +224,22 @@ fn extra_stop(
   prove added.map(as_need).map(need => need.id) == added.map(listed => listed.errand.id)
   place = with_id(all_places, best.place_id)
   Stop { opening: places.opening(place, local), place, errands: added }
+}
+
+fn obstacles(
+  unplanned: [Text],
+  open_stops: [Text],
+  closed_ids: [Text],
+  turned_down: [Text],
+  open: [ListedErrand],
+) -> Obstacles {
+  claim are_obstacles(result, unplanned, open_stops, closed_ids, turned_down, open.map(as_need))
+
+  helpful = suggestion.helpful(unplanned, open_stops, open.map(as_need))
+  Obstacles {
+    closed: helpful.any(id => closed_ids.has(id)),
+    turned_down: helpful.any(id => turned_down.has(id) and not closed_ids.has(id)),
+  }
 }
 
 fn with_id(all_places: [Place], id: Str) -> Place {

@@ -1,13 +1,20 @@
 // The words that the claims of `plan.mine` are written in. They read the saved rows directly, and
 // call none of the code that gathers a plan, so that a slip there can't change them too.
 import time { Date }
+import tzdata
 import zone { LocalTime }
 import server/private_rows { Private }
 import ../share/opening_hours { is_closed_for_today }
 import ./access { rows_of }
-import ./plan { Stop }
+import ./plan { Obstacles, Stop }
 import ./state { Errand, Place, RowKey, State }
 import ./suggestion { gain, Need, would_add }
+
+pub spec fn time_at_home(db: State, household_id: Str, now: Moment) -> LocalTime {
+  household = db.households.row(household_id) else never
+  home = tzdata.load(household.time_zone) else never
+  home.to_local(now)
+}
 
 pub spec fn saved_place_ids(db: State, household_id: Str) -> [Text] {
   claim every id: Text {
@@ -18,6 +25,11 @@ pub spec fn saved_place_ids(db: State, household_id: Str) -> [Text] {
 }
 
 pub spec fn saved_closed_ids(db: State, household_id: Str, local: LocalTime) -> [Text] {
+  claim every id: Text {
+    result.has(id)
+      == (db.places.row((household_id, id)) is some(stored) and is_closed(stored, local))
+  }
+
   rows_of(db.places, household_id).filter(row => is_closed(row.1, local)).map(row => row.0.1)
 }
 
@@ -120,7 +132,42 @@ spec fn is_best_stop(extra: Stop, place_ids: [Text], stop_ids: [Text], needs: [N
     }
 }
 
+pub spec fn are_obstacles(
+  obstacles: Obstacles,
+  unplanned: [Text],
+  stop_ids: [Text],
+  closed: [Text],
+  refused: [Text],
+  needs: [Need],
+) -> Bool {
+  obstacles.closed == unplanned.any(id => gain(id, stop_ids, needs) > 0 and closed.has(id))
+    and obstacles.turned_down == unplanned.any(
+      id => gain(id, stop_ids, needs) > 0 and refused.has(id) and not closed.has(id)
+    )
+}
+
 // ## Lemmas
+
+pub proof fn first_has_none_ahead(
+  need: Need,
+  position: Int,
+  stop_ids: [Text],
+  closed: [Text],
+  ahead: [Text],
+) {
+  require 0 <= position < stop_ids.size
+  require every id: Text {
+    ahead.has(id)
+      == if closed.has(stop_ids[position]) {
+        stop_ids[..position].has(id) or (stop_ids.has(id) and not closed.has(id))
+      } else {
+        stop_ids[..position].has(id) and not closed.has(id)
+      }
+  }
+
+  claim is_first_stop_for(need, position, stop_ids, closed)
+    == (need.place_ids.has(stop_ids[position]) and not ahead.any(id => need.place_ids.has(id)))
+}
 
 pub proof fn route_ignores_order(
   route: [Stop],
@@ -204,15 +251,54 @@ pub proof fn suggestion_ignores_order(
   place_ids: [Text],
   needs: [Need],
 ) {
-  require is_permutation(sorted_ids, place_ids), is_permutation(sorted, needs)
+  require every id: Text { sorted_ids.has(id) == place_ids.has(id) }
+  require is_permutation(sorted, needs)
   require is_suggestion(extra, sorted_ids, stop_ids, sorted)
   claim is_suggestion(extra, place_ids, stop_ids, needs)
 
   prove every id: Text { gain(id, stop_ids, sorted) == gain(id, stop_ids, needs) }
 
   permutation_has_same_items(sorted, needs)
-  permutation_has_same_items(sorted_ids, place_ids)
   if extra is some(stop) {
     ids_ignore_order(ids_at(stop), sorted, needs, need => would_add(stop.place.id, stop_ids, need))
   }
+}
+
+pub proof fn suggestion_is_worth_making(
+  extra: Stop?,
+  place_ids: [Text],
+  stop_ids: [Text],
+  needs: [Need],
+) {
+  require is_suggestion(extra, place_ids, stop_ids, needs)
+  claim if extra is some(stop) {
+    place_ids.has(stop.place.id) and not stop.errands.is_empty() and every id in ids_at(stop) {
+      any need in needs { need.id == id and need.is_ready }
+    }
+  }
+
+  if extra is some(stop) {
+    permutation_has_same_items(
+      ids_at(stop),
+      needs.filter(need => would_add(stop.place.id, stop_ids, need)).map(need => need.id),
+    )
+  }
+}
+
+pub proof fn obstacles_ignore_order(
+  obstacles: Obstacles,
+  stop_ids: [Text],
+  closed: [Text],
+  refused: [Text],
+  sorted_ids: [Text],
+  sorted: [Need],
+  place_ids: [Text],
+  needs: [Need],
+) {
+  require every id: Text { sorted_ids.has(id) == place_ids.has(id) }
+  require is_permutation(sorted, needs)
+  require are_obstacles(obstacles, sorted_ids, stop_ids, closed, refused, sorted)
+  claim are_obstacles(obstacles, place_ids, stop_ids, closed, refused, needs)
+
+  prove every id: Text { gain(id, stop_ids, sorted) == gain(id, stop_ids, needs) }
 }

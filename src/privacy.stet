@@ -89,6 +89,14 @@ pub fn errands_list(user: User, a: State, b: State, now: Now) -> ProofOnly<Bool>
   claim result
 
   proof same_walks(user, a, b)
+  if outcome(() => access.member(a, user)) is :replied(me) {
+    today = access.household(a, me).date_at(now)
+    (saved_a, saved_b) = (errands.oldest_first(a, me, today), errands.oldest_first(b, me, today))
+    prove identical(saved_a, saved_b)
+    (errands_a, errands_b) = (errands.by_due_date(a, me, today), errands.by_due_date(b, me, today))
+    prove identical(errands_a, errands_b)
+  }
+
   are_alike(() => errands.list(user, a, now), () => errands.list(user, b, now))
 }
 

@@ -188,7 +188,7 @@ pub inline fn monthly_errands_keep_their_day(before: State, after: State, reader
 
 pub inline fn errands_are_ready_in_time(before: State, after: State, reader: Reader) -> Bool {
   after.errands.all_changes(before.errands, (key, _, now) => {
-    if now is none { return true }
+    if now is none or is_ticked_off(before, key) { return true }  // See `done_errands_move_on`.
     errand = errand_at(after, key, reader) else return false
     (errand.ready_from else errand.due) <= errand.due
   })
@@ -346,6 +346,7 @@ pub inline fn done_errands_move_on(
       and (next.due > done.due or done.due == repeats.last_day)
       and next.ready_from is some(ready)
       and ready == repeats.next_ready(next.due, done.days_before, today)
+      and ready <= next.due
       and (ready > today or today == repeats.last_day)
   })
 }

@@ -27,6 +27,12 @@ pub spec fn claims_are_only_removed(db: State, was: State, me: Member) -> Bool {
   }
 }
 
+pub spec fn claims_are_only_added(db: State, was: State) -> Bool {
+  every key: RowKey {
+    was.claims.row(key) is none or identical(db.claims.row(key), was.claims.row(key))
+  }
+}
+
 pub spec fn kept_covered_claims(db: State, was: State, me: Member, stops: [Text]) -> Bool {
   every key: RowKey {
     if was.claims.row(key) is some(held)

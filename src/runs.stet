@@ -88,6 +88,9 @@ fn save(edit db: State, me: Member, run: Run) {
 
 // Claims all of them, or else none.
 export mutation claim_errands(user: User, edit db: State, seen: Seen<List<Errand>>) {
+  // The proofs of `State.rules` need this.
+  claim run_proofs.claims_are_only_added(db, old db)
+
   me = access.member(db, user)
 
   // These are compared one at a time, since a short request can name a large errand many times.
@@ -95,7 +98,11 @@ export mutation claim_errands(user: User, edit db: State, seen: Seen<List<Errand
     Seen.of(wanted).check_unchanged(errands.shown(wanted.id, access.errand(db, me, wanted.id)))
   }
 
-  for wanted in seen.value { claim_one(edit db, me, wanted.id) }
+  for wanted in seen.value {
+    invariant run_proofs.claims_are_only_added(db, old db)
+
+    claim_one(edit db, me, wanted.id)
+  }
 }
 
 fn claim_one(edit db: State, me: Member, errand_id: Str) {
