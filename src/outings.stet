@@ -114,6 +114,7 @@ fn record_done(
 
   (household_id, errand_id) = key
   errand = access.claimed_errand(db, me, key)
+  prove identical(me.errand_at(db, key), some(errand))
   history_key = (household_id, now, errand_id)
 
   // Two runs can end at the same moment, since time stands still while a clock that was set back
@@ -126,7 +127,9 @@ fn record_done(
   match repeats.next_due(errand.repeat, errand.due, errand.chosen_day, today) {
     some(due) => {
       ready_from = repeats.next_ready(due, errand.days_before, today)
+      spec next = Errand { ..errand, due, ready_from }
       db.errands.put(key, Private(household_id, Errand { ..errand, due, ready_from }))
+      prove identical(me.errand_at(db, key), some(next))
     }
     none => db.errands.remove(key)
   }

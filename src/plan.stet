@@ -106,6 +106,11 @@ export query mine(user: User, db: State, now: Now) -> Plan {
   prove every id: Text { sorted_ids.has(id) == place_ids.has(id) }
   prove every id: Text { unplanned.has(id) == others.has(id) }
   prove every id: Text { candidates.has(id) == allowed.has(id) }
+  prove every id in candidates { all_places.any(place => place.id == id) }
+  prove if rules.all_stops_are_listed(db) {
+    every id in stop_ids { all_places.any(place => place.id == id) }
+  }
+
   plan = Plan {
     choices: all_places.map(place => Choice {
       place,

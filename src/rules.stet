@@ -214,6 +214,15 @@ pub spec fn all_stops_are_listed(db: State) -> Bool {
   }
 }
 
+// A step toward that. At a start `before` is empty, so there it's every run.
+pub spec fn new_runs_are_listed(before: State, after: State) -> Bool {
+  every key: RowKey {
+    if before.runs.row(key) is none and after.runs.row(key) is some(run) {
+      has_listed_stops(after, key.0, run)
+    }
+  }
+}
+
 fn has_listed_stops(db: State, household_id: Str, run: Run) -> Bool {
   not run.stops.is_empty()
     and run.stops.all(id => db.places.has((household_id, id)))

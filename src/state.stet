@@ -385,6 +385,7 @@ pub State is saved_state.Stored {
       rules.stops_are_listed(before, after),
     )
 
+    prove if checks.have_passed() { rules.new_runs_are_listed(before, after) }
     proved require if rules.all_stops_are_listed(before) and checks.have_passed() {
       rules.all_stops_are_listed(after)
     }
