@@ -42,7 +42,7 @@ These are proved of single functions:
 
 - A repeating errand's next date is the first on its schedule that's after both its due date and the day that it was done, or 9999-12-31 if the calendar has none. A monthly schedule is the chosen day, or the last day of a month that's too short.
 - Its ready date is the chosen number of days before that, or the day after it was done if that's later, and never after it's due.
-- A place counts as closed for today just when it has hours, and it's a closed day or its closing time has come.
+- A place counts as closed for today just when it has hours, and it's a closed day or its closing time has come. Picking that day's hours out of the week is only tested.
 - The step that decides who may end a run never refuses a member once it's 24 hours old.
 - Changing the time zone changes no errand and no record.
 - You can always tick off or untick an errand on your run, and release one that isn't ticked.

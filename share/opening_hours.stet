@@ -101,3 +101,13 @@ test "a place opens at its opening time, and is closed from its closing time on"
   (date, at) = (time.Date.of(2027, 3, day) else never, time.TimeOfDay.parse(clock) else never)
   expect opening_at(week, date, at) == opening and opening_at(none, date, at) == :always_open
 }
+
+// The claims read a week through `days` too, so they wouldn't notice a slip in it.
+test "a week's days run from Monday to Sunday" {
+  days = List.filled_by(7, day => {
+    some(Times { opens: ClockTime { minute: day }, closes: ClockTime { minute: 600 } })
+  })
+
+  [monday, tuesday, wednesday, thursday, friday, saturday, sunday] = days else never
+  expect Week { monday, tuesday, wednesday, thursday, friday, saturday, sunday }.days()[..] == days
+}
