@@ -1,7 +1,10 @@
 # Notes
 
 ## Open questions
-None.
+- Should anyone be able to mark an errand done while it's on someone else's run? "Done" was asked for
+  on every errand, for any member. But nobody can take an errand from its runner, only they can tick
+  it off, and its record names them. Those rules were kept, so for now only the runner has the
+  button there. The organizer, or after 24 hours anyone, can end the run and then mark it done.
 
 ## Rules that must always hold
 Who may see and do what:
@@ -35,14 +38,21 @@ Errands and runs:
   itself.
 - When a run ends, what was ticked off is recorded as done, and the rest goes back on the list. No
   errand is lost, and none stays claimed. One that's done leaves the list, unless it repeats.
+- Any member may mark an errand done from the list, whoever added it, ready or not, and whatever its
+  places' hours. If it's on a run, only its runner may. That starts no run and ends none.
+- Confirming makes one record at most, of the errand that was asked about, with the member who
+  confirmed and the time. It makes none if the errand has been edited, deleted or done since the
+  question was shown, and they're told so.
+- An errand is *done* when the run that it's ticked off on ends, however it ends, or when it's
+  marked done. A repeat always comes back, on the same dates either way.
 - A repeating errand comes back on the first day of its chosen schedule that's after both its due
-  date and the household's date when its run ended, however it ended. The calendar ends on
-  9999-12-31, so an errand that would come back later comes back on that day.
+  date and the household's date when it was done. The calendar ends on 9999-12-31, so an errand that
+  would come back later comes back on that day.
 - An errand may have a ready date, which is never after its due date. It's ready from the start of
   that day, or always if it has none.
 - A repeating errand comes back ready 0 to 30 days before it's due, and 2 unless that's changed. If
-  the day after its run ended is later, it's ready from then. So short of the calendar's end, it
-  never comes back ready on the day that its run ended.
+  the day after it was done is later, it's ready from then. So short of the calendar's end, it
+  never comes back ready on the day that it was done.
 - A household has a time zone, by a known name such as America/Los_Angeles. Its date and time are
   those in that zone by the server's clock, summer time included. Changing it moves no due date or
   ready date, and alters no record.
@@ -52,7 +62,8 @@ Errands and runs:
 - A monthly errand keeps the day of the month that was chosen for it, and uses a month's last day
   only where that month is too short. Changing its due date, or making it monthly, chooses the day
   anew from the date saved. No other edit does.
-- The record of a done errand names whoever had claimed it, and never changes.
+- The record of a done errand names whoever had claimed it, or if nobody had, whoever marked it
+  done. It never changes.
 - A run's route shows each errand that its stops cover exactly once.
 - The suggested stop is the one that covers the most ready, unclaimed errands that the planned stops
   don't, where a stop that's closed for today covers nothing. A tie goes to the earliest due date
@@ -68,7 +79,13 @@ Errands and runs:
   last stop ends it.
 - Unticking a stop releases the errands that no other stop covers. It's refused if one of them has
   been ticked off.
-- A tick can be taken back until the run ends. A ticked errand has to be unticked to be released.
+- A tick can be taken back until the run ends, or its errand is marked done. A ticked errand has to
+  be unticked to be released.
+- Marking one of your own run's errands done, ticked or not, records it at once and takes it off the
+  run. Your stops stay, and ending the run doesn't record it again.
+- "Done" asks first, and its question stays open if the errand changes meanwhile. Any saved edit
+  counts as a change, even one that's been undone. Claiming and releasing the errand doesn't.
+- The message after "Done" gives a repeat's next due date, as a date and never as "tomorrow".
 - "Claim all" counts the free errands that are ready, at stops that aren't closed for today. It
   claims every one that it counted, even if its stop has closed since the screen was drawn, or none
   if one has been taken or changed. Any free errand on the route can be claimed singly.
@@ -94,8 +111,9 @@ Errands and runs:
 - A household that was saved with no time zone has UTC, and a monthly errand that was saved with no
   chosen day has its due date's. An errand that was saved before there were ready dates has none,
   and comes back 2 days before it's due. A place that was saved before there were hours has none.
-- A run can't end while that would give an errand two records at the same moment, which takes a
-  clock that has been set back. The runner is asked to try again in a minute.
+- A run can't end, and an errand can't be marked done, while that would give the errand two records
+  at the same moment, which takes a clock that has been set back. The person is asked to try again
+  in a minute.
 - The button that ends someone's day-old run appears without a reload, and goes by the server's
   clock. Its question is withdrawn once the page hears that the run has ended.
 - If FOUNDERS has only commas and spaces, it lists nobody, and anyone may start a household.
