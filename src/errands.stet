@@ -28,6 +28,7 @@ pub data Runner { name: Text, is_me: Bool, has_done_it: Bool }
 // An errand, with the rest of what's shown for it.
 pub data ListedErrand {
   errand: Errand,
+  revision: Int,
   author: Text,
   runner: Runner?,
   is_ready: Bool,
@@ -62,6 +63,7 @@ pub fn by_due_date(db: State, me: Member, today: time.Date) -> List<ListedErrand
 pub fn oldest_first(db: State, me: Member, today: time.Date) -> List<ListedErrand> {
   access.errands(db, me).map(((id, saved)) => ListedErrand {
     errand: shown(id, saved),
+    revision: saved.revision,
     author: db.name_of(saved.author_id),
     runner: runner_of(db, me, id),
     is_ready: (saved.ready_from else today) <= today,
@@ -101,7 +103,8 @@ export mutation add(user: User, edit db: State, edit tx: Tx, details: ErrandDeta
     fail calls.invalid("The list is full, at {max_errands} errands. Do or delete some first.")
   }
 
-  db.errands.insert(me.key(tx.new_id()), checked_row(db, me, details, details.due.day, me.id))
+  row = checked_row(db, me, details, details.due.day, me.id, revision: 0)
+  db.errands.insert(me.key(tx.new_id()), row)
 }
 
 export mutation update(
@@ -115,7 +118,8 @@ export mutation update(
   details = change.over(shown(id, saved).details)
   has_same_schedule = details.due == saved.due and details.repeat == saved.repeat
   chosen_day = if has_same_schedule { saved.chosen_day } else { details.due.day }
-  db.errands.put(me.key(id), checked_row(db, me, details, chosen_day, saved.author_id))
+  row = checked_row(db, me, details, chosen_day, saved.author_id, revision: saved.revision + 1)
+  db.errands.put(me.key(id), row)
   details
 }
 
@@ -132,6 +136,7 @@ fn checked_row(
   details: ErrandDetails,
   chosen_day: time.Day,
   author_id: Str,
+  revision: Int,
 ) -> Private<state.Errand> {
   ErrandDetails { title, note, due, ready_from, repeat, days_before, place_ids } = details
   if ready_from is some(ready) and ready > due {
@@ -154,5 +159,6 @@ fn checked_row(
     chosen_day,
     place_ids,
     author_id,
+    revision,
   })
 }

@@ -127,8 +127,9 @@ fn record_done(
   match repeats.next_due(errand.repeat, errand.due, errand.chosen_day, today) {
     some(due) => {
       ready_from = repeats.next_ready(due, errand.days_before, today)
-      spec next = Errand { ..errand, due, ready_from }
-      db.errands.put(key, Private(household_id, Errand { ..errand, due, ready_from }))
+      revision = errand.revision + 1
+      spec next = Errand { ..errand, due, ready_from, revision }
+      db.errands.put(key, Private(household_id, Errand { ..errand, due, ready_from, revision }))
       prove identical(me.errand_at(db, key), some(next))
     }
     none => db.errands.remove(key)

@@ -194,6 +194,16 @@ pub inline fn errands_are_ready_in_time(before: State, after: State, reader: Rea
   })
 }
 
+// Otherwise an old question about an errand could pass for a new one.
+pub inline fn changes_raise_revisions(before: State, after: State, reader: Reader) -> Bool {
+  after.errands.all_changes(before.errands, (key, was, now) => {
+    if was is none or now is none { return true }
+    errand_at(before, key, reader) is some(previous)
+      and errand_at(after, key, reader) is some(errand)
+      and errand.revision > previous.revision
+  })
+}
+
 // ## Runs
 
 // This could be broken by saving a run, or by removing a place.
@@ -350,7 +360,9 @@ pub inline fn done_errands_move_on(
     today = household.date_at(at)
     if done.repeat == :once { return not after.errands.has(key) }
     errand_at(after, key, reader) is some(next)
-      and next == Errand { ..done, due: next.due, ready_from: next.ready_from }
+      and next
+        == Errand { ..done, due: next.due, ready_from: next.ready_from, revision: next.revision }
+      and next.revision > done.revision
       and next.due == repeats.next_due(done.repeat, done.due, done.chosen_day, today)
       and (next.due > done.due or done.due == repeats.last_day)
       and next.ready_from is some(ready)

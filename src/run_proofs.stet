@@ -100,7 +100,9 @@ pub spec fn has_moved_on(db: State, was: State, me: Member, key: RowKey, today: 
   match repeats.next_due(done.repeat, done.due, done.chosen_day, today) {
     some(due) => {
       ready_from = repeats.next_ready(due, done.days_before, today)
-      identical(me.errand_at(db, key), some(Errand { ..done, due, ready_from }))
+      me.errand_at(db, key) is some(next)
+        and identical(next, Errand { ..done, due, ready_from, revision: next.revision })
+        and next.revision > done.revision
     }
     none => db.errands.row(key) is none
   }

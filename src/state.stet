@@ -90,6 +90,9 @@ pub data Errand {
   chosen_day: time.Day,
   place_ids: PlaceIds,
   author_id: Text,
+
+  // This rises each time that it's edited or done, even if it ends up looking as it once did.
+  revision: Int = 0,
 }
 
 pub Errand is store.Row {
@@ -352,6 +355,12 @@ pub State is saved_state.Stored {
       rules.done_errands_move_on(before, after, reader, tx.now),
     )
     proved require kept_moving_on
+
+    kept_revisions = tx.keeps_rule(
+      "each change to an errand raises its revision",
+      rules.changes_raise_revisions(before, after, reader),
+    )
+    proved require kept_revisions
 
     kept_turn_downs = tx.keeps_rule(
       "you turn places down only for yourself, and that ends when you leave",

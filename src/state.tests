@@ -180,6 +180,10 @@ fn errand_by(author_id: Str, place_id: Str = "boots") -> Private<Errand> {
   })
 }
 
+fn revised(stored: Private<Errand>, revision: Int = 1) -> Private<Errand> {
+  Private("elm", Errand { ..opened(stored), revision })
+}
+
 test "a member adds errands in their own name, and only they or the organizer change them" {
   rule = "a member adds errands in their own name, and only they or the organizer change them"
   expect broken_by("cy", db => db.errands.put(("elm", "new"), errand_by("cy"))) is none
@@ -203,24 +207,35 @@ fn rent(day: time.Day, chosen_day: time.Day, note: Note = "") -> Private<Errand>
   Private("elm", Errand { ..opened(errand_by("bo")), due, chosen_day, note, repeat: :monthly })
 }
 
+fn broken_by_saving(id: Str, row: Private<Errand>, revision: Int = 1) -> Text? {
+  broken_by("bo", db => db.errands.put(("elm", id), revised(row, revision)))
+}
+
 test "a monthly errand keeps its day, until its date is changed or it's made monthly" {
   rule = "a monthly errand keeps its day, until its date is changed or it's made monthly"
-  expect broken_by("bo", db => db.errands.put(("elm", "rent"), rent(28, 31, note: "Cash"))) is none
-  expect broken_by("bo", db => db.errands.put(("elm", "rent"), rent(28, 28, note: "Cash"))) == rule
-  expect broken_by("bo", db => db.errands.put(("elm", "rent"), rent(27, 27))) is none
-  expect broken_by("bo", db => db.errands.put(("elm", "rent"), rent(27, 31))) == rule
+  expect broken_by_saving("rent", rent(28, 31, note: "Cash")) is none
+  expect broken_by_saving("rent", rent(28, 28, note: "Cash")) == rule
+  expect broken_by_saving("rent", rent(27, 27)) is none
+  expect broken_by_saving("rent", rent(27, 31)) == rule
 
   id = each("new", "free")
-  expect broken_by("bo", db => db.errands.put(("elm", id), rent(28, 28))) is none
-  expect broken_by("bo", db => db.errands.put(("elm", id), rent(28, 31))) == rule
+  expect broken_by_saving(id, rent(28, 28)) is none
+  expect broken_by_saving(id, rent(28, 31)) == rule
 }
 
 test "an errand's ready date isn't after its due date" {
   (id, days_late) = (each("new", "free"), each(-1, 0, 1))
   errand = opened(errand_by("bo"))
   row = Private("elm", Errand { ..errand, ready_from: errand.due.plus_days(days_late) })
-  expect broken_by("bo", db => db.errands.put(("elm", id), row))
+  expect broken_by_saving(id, row)
     == if days_late > 0 { some("an errand's ready date isn't after its due date") } else { none }
+}
+
+test "each change to an errand raises its revision" {
+  moved = errand_by("bo", "lloyds")
+  expect broken_by_saving("free", moved) is none
+  expect broken_by_saving("free", moved, revision: each(0, -1))
+    == "each change to an errand raises its revision"
 }
 
 fn run_to(place_id: Str) -> Run { Run { stops: [place_id], started: Moment.epoch() } }
@@ -343,11 +358,11 @@ fn weekly_errand(day: time.Day, ready_on: Int? = none, note: Note = "") -> Priva
 }
 
 // Cy records the errand as done, and leaves `next` in its place on the list.
-fn broken_by_doing(id: Str, next: Private<Errand>?) -> Text? {
+fn broken_by_doing(id: Str, next: Private<Errand>?, revision: Int = 1) -> Text? {
   broken_by("cy", db => {
     record_as_done(edit db, id)
     if next is some(row) {
-      db.errands.put(("elm", id), row)
+      db.errands.put(("elm", id), revised(row, revision))
     } else {
       db.errands.remove(("elm", id))
     }
@@ -359,6 +374,7 @@ test "an errand that's done leaves the list, or if it repeats, comes back on its
   expect broken_by_doing("ticked", none) is none
   expect broken_by_doing("ticked", errand_by("bo")) == rule
   expect broken_by_doing("weekly", weekly_errand(day: 8, ready_on: 6)) is none
+  expect broken_by_doing("weekly", weekly_errand(day: 8, ready_on: 6), revision: 0) == rule
   expect broken_by_doing("weekly", none) == rule
   expect broken_by_doing("weekly", weekly_errand(day: 8, ready_on: 6, note: "A crate")) == rule
 
@@ -376,7 +392,7 @@ test "the next date goes by the household's own day" {
   var after = copy before
   after.claims.remove(("elm", "weekly"))
   (day, ready_on): (time.Day, Int) = each((8, 8), (15, 13))
-  after.errands.put(("elm", "weekly"), weekly_errand(day, ready_on))
+  after.errands.put(("elm", "weekly"), revised(weekly_errand(day, ready_on)))
   expect rules.done_errands_move_on(before, after, private_rows.read_as("elm"), at) == (day == 8)
 }
 
