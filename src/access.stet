@@ -174,6 +174,19 @@ pub fn errand_to_change(db: State, me: Member, id: Str) -> Errand {
   saved
 }
 
+// Any member may mark an errand done, but not even the organizer can take one from its runner.
+pub fn refusal_to_mark_done(db: State, me: Member, id: Str) -> Text? {
+  held = try claim_on(db, me, id)
+  if held.runner_id == me.id { return none }
+  "That errand is on {db.name_of(held.runner_id)}'s run, so only they can mark it done."
+}
+
+pub fn errand_to_mark_done(db: State, me: Member, id: Str) -> Errand {
+  saved = errand(db, me, id)
+  if refusal_to_mark_done(db, me, id) is some(reason) { fail calls.forbidden(reason) }
+  saved
+}
+
 pub fn newest_done(db: State, me: Member, count: Int) -> List<(HistoryKey, DoneErrand)> {
   proved require 0 <= count <= 1_000_000  // This keeps well within what one walk can give.
   claim result.size == min(count, db.history.count_in(:under(me.household_id)))

@@ -4,10 +4,11 @@ import server/request_search
 import server/scenarios { anonymous, checkpoint, Reply, TestClient }
 import server/two_worlds
 import ./account { joined, mailed_code }
-import ./errands { add_errand, day, ErrandDetails, listed }
+import ./errands { add_errand, day, ErrandDetails, listed, Version }
 import ./households { closing, founder, id_of, leaving, set_zone }
 import ./invitations { housemate }
 import ./main { play }
+import ./mark_done { marking_done }
 import ./not_today { say_not_today }
 import ./outings { ending, tick_off }
 import ./places { add_place, all_week, place_named, PlaceDetails, set_hours }
@@ -81,6 +82,11 @@ fn pry(outsiders: [TestClient], bo: TestClient, errand: errands.Errand) {
     _ = outsider.post_call(Server.places.update(boots.id, closing_early))
     _ = outsider.post_call(Server.not_today.turn_down(boots.id))
     _ = outsider.post_call(moving(errand, errand.details.place_ids))
+    _ = outsider.post_call(Server.errands.mark_done(Seen.of(Version {
+      id: errand.id,
+      revision: 0,
+    })))
+
     for call in about_members { _ = outsider.post_call(call) }
     reset_password(outsider, "Bo")
 
@@ -140,8 +146,12 @@ fn fill_in(name: Str, head: TestClient, member: TestClient) {
   set_hours(head, "annex-{name}", all_week("00:00", "24:00"))
   head.send(Server.places.remove(Seen.of(place_named(head, "removed-{name}"))))
 
-  for title in ["free", "claimed", "done"] { add_errand(member, "{title}-{name}", [shop]) }
+  for title in ["free", "claimed", "done", "marked"] {
+    add_errand(member, "{title}-{name}", [shop])
+  }
+
   _ = member.send(moving(listed(member, "free-{name}").errand, [shop, market]))
+  _ = member.send(marking_done(member, "marked-{name}"))
   head_out(member, shop, ["done-{name}"])
   tick_off(member, "done-{name}")
   member.send(ending(member, "mate-{name}"))

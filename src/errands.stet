@@ -4,6 +4,7 @@ import time
 import server/backend { Now, Tx, User }
 import server/private_rows { Private }
 import ./access { Member }
+import ./outings
 import ./plan_proofs
 import ./repeats { DaysBefore, Repeat }
 import ./state { Note, PlaceIds, State, Title }
@@ -23,6 +24,9 @@ pub data ErrandDetails {
 // an errand that has changed since they read it.
 pub data Errand { key id: Text, details: ErrandDetails }
 
+// Names an errand only until it's next edited or done.
+pub data Version { id: Text, revision: Int }
+
 pub data Runner { name: Text, is_me: Bool, has_done_it: Bool }
 
 // An errand, with the rest of what's shown for it.
@@ -33,6 +37,7 @@ pub data ListedErrand {
   runner: Runner?,
   is_ready: Bool,
   may_change: Bool,
+  may_mark_done: Bool,
 }
 
 const max_errands = 500
@@ -68,6 +73,7 @@ pub fn oldest_first(db: State, me: Member, today: time.Date) -> List<ListedErran
     runner: runner_of(db, me, id),
     is_ready: (saved.ready_from else today) <= today,
     may_change: access.refusal_to_change(db, me, id, saved) is none,
+    may_mark_done: access.refusal_to_mark_done(db, me, id) is none,
   })
 }
 
@@ -128,6 +134,27 @@ export mutation delete(user: User, edit db: State, seen: Seen<Errand>) {
   id = seen.value.id
   seen.check_unchanged(shown(id, access.errand_to_change(db, me, id)))
   db.errands.remove(me.key(id))
+}
+
+// Records an errand as done, with no need for a run. Returns its next due date, if it repeats.
+export mutation mark_done(
+  user: User,
+  edit db: State,
+  edit tx: Tx,
+  seen: Seen<Version>,
+) -> time.Date? {
+  me = access.member(db, user)
+  id = seen.value.id
+  saved = access.errand_to_mark_done(db, me, id)
+  seen.check_unchanged(
+    Version { id, revision: saved.revision },
+    message: "That errand has changed since you were asked, so it wasn't marked done.",
+  )
+
+  // If it's on their own run, that mustn't record it again when it ends.
+  db.claims.remove(me.key(id))
+  today = access.household(db, me).date_at(tx.now)
+  outings.record_done(edit db, me, me.key(id), saved, me.id, tx.now, today)
 }
 
 fn checked_row(

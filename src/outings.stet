@@ -94,37 +94,40 @@ pub fn end_run(edit db: State, me: Member, runner_id: Str, now: Moment) {
     held = db.claims.get(key) else continue
     if held.runner_id != runner_id { continue }
     db.claims.remove(key)
-    if held.is_done { record_done(edit db, me, key, runner_id, now, today) }
+    if held.is_done {
+      _ = record_done(edit db, me, key, access.claimed_errand(db, me, key), runner_id, now, today)
+    }
   }
 
   db.runs.remove(me.key(runner_id))
 }
 
-fn record_done(
+// Returns the date that the errand is next due, if it repeats.
+pub fn record_done(
   edit db: State,
   me: Member,
   key: RowKey,
+  errand: Errand,
   runner_id: Str,
   now: Moment,
   today: time.Date,
-) {
-  proved require key.0 == me.household_id
+) -> time.Date? {
+  proved require key.0 == me.household_id and identical(me.errand_at(db, key), some(errand))
   claim if succeeds { run_proofs.has_moved_on(db, old db, me, key, today) }
   claim if succeeds { run_proofs.is_recorded(db, old db, me, key, runner_id, now) }
 
   (household_id, errand_id) = key
-  errand = access.claimed_errand(db, me, key)
-  prove identical(me.errand_at(db, key), some(errand))
   history_key = (household_id, now, errand_id)
 
-  // Two runs can end at the same moment, since time stands still while a clock that was set back
-  // catches up.
+  // It can be done twice at the same moment, since time stands still while a clock that was set
+  // back catches up.
   if db.history.has(history_key) {
     fail calls.invalid("“{errand.title}” was only just recorded as done. Try again in a minute.")
   }
 
   db.history.insert(history_key, Private(household_id, DoneErrand { errand, runner_id }))
-  match repeats.next_due(errand.repeat, errand.due, errand.chosen_day, today) {
+  next_due = repeats.next_due(errand.repeat, errand.due, errand.chosen_day, today)
+  match next_due {
     some(due) => {
       ready_from = repeats.next_ready(due, errand.days_before, today)
       revision = errand.revision + 1
@@ -134,4 +137,6 @@ fn record_done(
     }
     none => db.errands.remove(key)
   }
+
+  next_due
 }

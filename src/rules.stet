@@ -138,10 +138,11 @@ pub inline fn authors_keep_errands(
   after: State,
   user_id: Str,
   reader: Reader,
+  at: Moment,
 ) -> Bool {
   after.errands.all_changes(before.errands, (key, was, now) => {
     if not before.is_member(user_id, key.0) { return false }
-    if is_ticked_off(before, key) { return true }  // `done_errands_move_on` covers this.
+    if is_done(before, after, key, at) { return true }  // `done_errands_move_on` covers this.
     if now is none and before.is_organizer(user_id, key.0) { return true }
     stored = was else return now?.read(reader)?.author_id == user_id
     errand = stored.read(reader) else return false
@@ -171,9 +172,15 @@ pub inline fn errand_places_are_listed(before: State, after: State, reader: Read
     })
 }
 
-pub inline fn monthly_errands_keep_their_day(before: State, after: State, reader: Reader) -> Bool {
+pub inline fn monthly_errands_keep_their_day(
+  before: State,
+  after: State,
+  reader: Reader,
+  at: Moment,
+) -> Bool {
   after.errands.all_changes(before.errands, (key, _, now) => {
-    if now is none or is_ticked_off(before, key) { return true }  // See `done_errands_move_on`.
+    // See `done_errands_move_on`.
+    if now is none or is_done(before, after, key, at) { return true }
     errand = errand_at(after, key, reader) else return false
     if errand.repeat != :monthly { return true }
     if errand_at(before, key, reader) is some(was)
@@ -186,9 +193,15 @@ pub inline fn monthly_errands_keep_their_day(before: State, after: State, reader
   })
 }
 
-pub inline fn errands_are_ready_in_time(before: State, after: State, reader: Reader) -> Bool {
+pub inline fn errands_are_ready_in_time(
+  before: State,
+  after: State,
+  reader: Reader,
+  at: Moment,
+) -> Bool {
   after.errands.all_changes(before.errands, (key, _, now) => {
-    if now is none or is_ticked_off(before, key) { return true }  // See `done_errands_move_on`.
+    // See `done_errands_move_on`.
+    if now is none or is_done(before, after, key, at) { return true }
     errand = errand_at(after, key, reader) else return false
     (errand.ready_from else errand.due) <= errand.due
   })
@@ -305,40 +318,64 @@ fn is_on_the_way(db: State, errand_key: RowKey, runner_id: Str, reader: Reader) 
   stored.read(reader) is some(errand) and run.stops.any(stop => errand.place_ids.has(stop))
 }
 
-pub inline fn claimed_errands_are_fixed(before: State, after: State) -> Bool {
+pub inline fn claimed_errands_are_fixed(before: State, after: State, at: Moment) -> Bool {
   after.errands.all_changes(
     before.errands,
     (key, was, _) => was is none
       or not before.claims.has(key)
-      or (is_ticked_off(before, key) and not after.claims.has(key)),
+      or (is_done(before, after, key, at) and not after.claims.has(key)),
   )
+}
+
+// ## What's done
+
+fn is_done(before: State, after: State, errand_key: RowKey, at: Moment) -> Bool {
+  is_ticked_off(before, errand_key) or is_recorded(before, after, errand_key, at)
+}
+
+fn is_recorded(before: State, after: State, errand_key: RowKey, at: Moment) -> Bool {
+  key = (errand_key.0, at, errand_key.1)
+  after.history.has(key) and not before.history.has(key)
 }
 
 fn is_ticked_off(db: State, errand_key: RowKey) -> Bool {
   db.claims.get(errand_key) is some(held) and held.is_done
 }
 
-pub inline fn ticks_become_history(
+pub inline fn done_errands_are_recorded(
   before: State,
   after: State,
+  user_id: Str,
   reader: Reader,
   at: Moment,
 ) -> Bool {
   after.claims.all_changes(before.claims, (key, _, now) => {
-    now is not none
-      or not is_ticked_off(before, key)
-      or (after.history.has((key.0, at, key.1)) and not before.history.has((key.0, at, key.1)))
+    now is not none or not is_ticked_off(before, key) or is_recorded(before, after, key, at)
   })
     and after.history.all_changes(before.history, (key, _, now) => {
       stored = now else return true
       errand_key = (key.0, key.2)
       key.1 == at
-        and is_ticked_off(before, errand_key)
         and not after.claims.has(errand_key)
         and stored.read(reader) is some(record)
         and record.errand == errand_at(before, errand_key, reader)
-        and record.runner_id == before.claims.get(errand_key)?.runner_id
+        and record.runner_id == (before.claims.get(errand_key)?.runner_id else user_id)
     })
+}
+
+// A record that doesn't come from a tick at a run's end comes from marking an errand done.
+pub inline fn marking_done_is_personal(before: State, after: State, user_id: Str) -> Bool {
+  after.history.all_changes(before.history, (key, _, now) => {
+    if now is none { return true }
+    held = before.claims.get((key.0, key.2))
+    if held is some(own) and own.is_done and not after.runs.has((key.0, own.runner_id)) {
+      return true
+    }
+
+    (held is none or held?.runner_id == user_id)
+      and after.history.all_changes(before.history, (other, _, _) => other == key)
+      and after.runs.all_changes(before.runs, (_, _, _) => false)
+  })
 }
 
 pub inline fn history_is_kept(before: State, after: State) -> Bool {
@@ -353,8 +390,9 @@ pub inline fn done_errands_move_on(
   reader: Reader,
   at: Moment,
 ) -> Bool {
-  after.claims.all_changes(before.claims, (key, _, now) => {
-    if now is not none or not is_ticked_off(before, key) { return true }
+  after.history.all_changes(before.history, (record_key, _, now) => {
+    if now is none { return true }
+    key = (record_key.0, record_key.2)
     done = errand_at(before, key, reader) else return false
     household = before.households.get(key.0) else return false
     today = household.date_at(at)

@@ -126,13 +126,13 @@ pub data Claim { runner_id: Text, is_done: Bool = false }
 // The places that someone said "Not today" to. They only count while it's `day` at home.
 pub data TurnDowns { day: time.Date, place_ids: List<Text> }
 
-// The record of an errand that was done.
+// The record of an errand that was done. `runner_id` is whoever did it, even without a run.
 pub data DoneErrand { errand: Errand, runner_id: Text }
 
 // The key of a row that belongs to a household. It's the household's id and then the row's.
 pub type RowKey = (Text, Text)
 
-// The household, the time that the run ended, and the errand.
+// The household, the time that the run ended or the errand was marked done, and the errand.
 pub type HistoryKey = (Text, Moment, Text)
 
 pub type State {
@@ -286,7 +286,7 @@ pub State is saved_state.Stored {
 
     kept_authors = tx.keeps_rule(
       "a member adds errands in their own name, and only they or the organizer change them",
-      rules.authors_keep_errands(before, after, tx.user_id, reader),
+      rules.authors_keep_errands(before, after, tx.user_id, reader, tx.now),
     )
     proved require kept_authors
 
@@ -298,13 +298,13 @@ pub State is saved_state.Stored {
 
     kept_day = tx.keeps_rule(
       "a monthly errand keeps its day, until its date is changed or it's made monthly",
-      rules.monthly_errands_keep_their_day(before, after, reader),
+      rules.monthly_errands_keep_their_day(before, after, reader, tx.now),
     )
     proved require kept_day
 
     kept_ready = tx.keeps_rule(
       "an errand's ready date isn't after its due date",
-      rules.errands_are_ready_in_time(before, after, reader),
+      rules.errands_are_ready_in_time(before, after, reader, tx.now),
     )
     proved require kept_ready
 
@@ -334,7 +334,7 @@ pub State is saved_state.Stored {
 
     kept_fixed = tx.keeps_rule(
       "an errand isn't edited or deleted while it's on a run",
-      rules.claimed_errands_are_fixed(before, after),
+      rules.claimed_errands_are_fixed(before, after, tx.now),
     )
     proved require kept_fixed
 
@@ -345,10 +345,16 @@ pub State is saved_state.Stored {
     proved require kept_history
 
     kept_recording = tx.keeps_rule(
-      "just what was ticked off is recorded as done, with its runner and the time",
-      rules.ticks_become_history(before, after, reader, tx.now),
+      "an errand that's done is recorded as it was, with whoever did it and the time",
+      rules.done_errands_are_recorded(before, after, tx.user_id, reader, tx.now),
     )
     proved require kept_recording
+
+    kept_marking = tx.keeps_rule(
+      "you mark one errand done at a time, never on someone else's run, and that changes no run",
+      rules.marking_done_is_personal(before, after, tx.user_id),
+    )
+    proved require kept_marking
 
     kept_moving_on = tx.keeps_rule(
       "an errand that's done leaves the list, or if it repeats, comes back on its next date",

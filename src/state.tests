@@ -327,26 +327,64 @@ test "a record of what was done stays as it is until the household closes" {
   expect broken_by("cy", db => db.history.put(last_week, record_of(errand_by("cy")))) == rule
 }
 
-// Ann takes the errand that Cy ticked off from the run and the list, and saves this record of it.
+fn end_cys_run(edit db: State) {
+  db.runs.remove(("elm", "cy"))
+  db.claims.remove(("elm", "held"))
+  for id in ["ticked", "weekly"] { record_as_done(edit db, id) }
+  db.errands.remove(("elm", "ticked"))
+  db.errands.put(("elm", "weekly"), revised(weekly_errand(day: 8, ready_on: 6)))
+}
+
+// Ann ends Cy's run, and saves this record of an errand that he ticked off.
 fn broken_by_recording(record: Private<DoneErrand>, at: Moment = Moment.epoch()) -> Text? {
   broken_by("ann", db => {
-    record_as_done(edit db, "ticked")
-    db.errands.remove(("elm", "ticked"))
+    end_cys_run(edit db)
     db.history.put(("elm", at, "ticked"), record)
   })
 }
 
-test "just what was ticked off is recorded as done, with its runner and the time" {
-  rule = "just what was ticked off is recorded as done, with its runner and the time"
+// Takes an errand that doesn't repeat off the list, as done by `doer_id`.
+fn mark_done(edit db: State, id: Str, doer_id: Str) {
+  db.history.put(("elm", Moment.epoch(), id), record_of(errand_by("bo"), doer_id))
+  db.claims.remove(("elm", id))
+  db.errands.remove(("elm", id))
+}
+
+test "an errand that's done is recorded as it was, with whoever did it and the time" {
+  rule = "an errand that's done is recorded as it was, with whoever did it and the time"
   expect broken_by_recording(record_of(errand_by("bo"))) is none
   expect broken_by_recording(record_of(errand_by("bo"), runner_id: "ann")) == rule
   expect broken_by_recording(record_of(errand_by("bo", "lloyds"))) == rule
   expect broken_by_recording(record_of(errand_by("bo")), at: Moment.epoch() + 1h) == rule
 
-  expect broken_by("cy", db => record_as_done(edit db, "held")) == rule
+  expect broken_by("ed", db => mark_done(edit db, "free", "bo")) == rule
+  expect broken_by("ann", db => mark_done(edit db, each("held", "ticked"), "ann")) == rule
+  expect broken_by("ed", db => mark_done(edit db, "missing", "ed")) == rule
   expect broken_by("cy", db => {
     db.claims.remove(("elm", "ticked"))
     db.errands.remove(("elm", "ticked"))
+  }) == rule
+}
+
+test "you mark one errand done at a time, never on someone else's run, and that changes no run" {
+  rule = "you mark one errand done at a time, never on someone else's run, and that changes no run"
+  claimed = each("held", "ticked")
+  expect broken_by("ed", db => mark_done(edit db, "free", "ed")) is none
+  expect broken_by("cy", db => mark_done(edit db, claimed, "cy")) is none
+  expect broken_by("ann", db => mark_done(edit db, claimed, "cy")) == rule
+  expect broken_by("cy", db => {
+    for id in ["free", claimed] { mark_done(edit db, id, "cy") }
+  }) == rule
+
+  expect broken_by("bo", db => {
+    mark_done(edit db, "free", "bo")
+    db.runs.remove(("elm", "bo"))
+  }) == rule
+
+  // So the end of a run can't record an errand that wasn't ticked off.
+  expect broken_by(each("ann", "cy"), db => {
+    end_cys_run(edit db)
+    mark_done(edit db, "held", "cy")
   }) == rule
 }
 
@@ -371,8 +409,11 @@ fn broken_by_doing(id: Str, next: Private<Errand>?, revision: Int = 1) -> Text? 
 
 test "an errand that's done leaves the list, or if it repeats, comes back on its next date" {
   rule = "an errand that's done leaves the list, or if it repeats, comes back on its next date"
-  expect broken_by_doing("ticked", none) is none
-  expect broken_by_doing("ticked", errand_by("bo")) == rule
+  once = each("ticked", "held", "free")
+  expect broken_by_doing(once, none) is none
+  expect broken_by_doing(once, errand_by("bo")) == rule
+  expect broken_by("cy", db => record_as_done(edit db, once)) == rule
+  expect broken_by_doing("rent", each(none, some(rent(28, 31)))) == rule
   expect broken_by_doing("weekly", weekly_errand(day: 8, ready_on: 6)) is none
   expect broken_by_doing("weekly", weekly_errand(day: 8, ready_on: 6), revision: 0) == rule
   expect broken_by_doing("weekly", none) == rule
@@ -390,7 +431,7 @@ test "the next date goes by the household's own day" {
   var before = sample_state()
   before.households.put("elm", elm_in("Pacific/Honolulu"))
   var after = copy before
-  after.claims.remove(("elm", "weekly"))
+  after.history.put(("elm", at, "weekly"), record_of(weekly_errand(day: 1)))
   (day, ready_on): (time.Day, Int) = each((8, 8), (15, 13))
   after.errands.put(("elm", "weekly"), revised(weekly_errand(day, ready_on)))
   expect rules.done_errands_move_on(before, after, private_rows.read_as("elm"), at) == (day == 8)
