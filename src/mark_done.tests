@@ -1,14 +1,17 @@
 // Marking an errand done from the list, with no need for a run.
 import calls { ExportCall, Seen }
+import tasks
 import time { Date }
-import server/scenarios { TestClient, anonymous }
+import server/scenarios { TestClient, anonymous, move_clock, wait }
+import ./account { signed_in }
 import ./errands { add_errand, change_details, day, ErrandDetails, listed, open_titles, Version }
 import ./history
-import ./households { everything_shown, founder, leaving }
+import ./households { everything_shown, founder, leaving, set_zone }
 import ./main { play }
 import ./outings { ending, tick_off }
-import ./repeats { Repeat }
-import ./runs { elm_street, head_out, Street, who_has_what }
+import ./places { add_place }
+import ./repeats { DaysBefore, Repeat }
+import ./runs { claiming, elm_street, head_out, Street, who_has_what }
 
 with scenarios
 
@@ -123,5 +126,121 @@ test "a repeat on the calendar's last day comes back, and one question records i
     }
 
     expect records(ann).size == 2
+  })
+}
+
+// ## The dates that a repeat comes back on
+
+fn add_repeat(ann: TestClient, title: Str, repeat: Repeat, due: Str, days_before: DaysBefore) {
+  ann.send(Server.errands.add(ErrandDetails {
+    title,
+    due: Date.parse(due) else never,
+    repeat,
+    days_before,
+    place_ids: [add_place(ann, "{title} shop")],
+  }))
+}
+
+// Ann marks the errand done then, and this returns the dates that it comes back with.
+fn mark_done_at(then: Str, title: Str) -> Text {
+  wait((time.parse(then) else never) - Clock.now(), jumps: 3)
+  ann = signed_in("Ann")
+  next_due = ann.send(marking_done(ann, title))
+  ErrandDetails { due, ready_from, .. } = listed(ann, title).errand.details
+  expect next_due == due
+  "due {due}, ready {ready_from else never}"
+}
+
+test "a monthly errand that's marked done returns to its day after a short month" {
+  play(() => {
+    add_repeat(founder("Ann"), "Rent", :monthly, "2029-01-31", days_before: 5)
+    expect mark_done_at("2029-01-31T12:00:00Z", "Rent") == "due 2029-02-28, ready 2029-02-23"
+    expect mark_done_at("2029-02-28T12:00:00Z", "Rent") == "due 2029-03-31, ready 2029-03-26"
+  })
+}
+
+test "a repeat that's marked done comes back by the household's own day" {
+  play(() => {
+    ann = founder("Ann")
+    set_zone(ann, "America/Los_Angeles")
+    for title in ["Milk", "Bread"] {
+      add_repeat(ann, title, :weekly, "2027-03-01", days_before: 2)
+    }
+
+    expect mark_done_at("2027-03-08T07:30:00Z", "Milk") == "due 2027-03-08, ready 2027-03-08"
+    expect mark_done_at("2027-03-08T08:30:00Z", "Bread") == "due 2027-03-15, ready 2027-03-13"
+  })
+}
+
+// ## Races and faults
+
+test "of three people who mark a repeat done at once, one is recorded" {
+  play(() => {
+    Street { ann, bo, cy, .. } = elm_street()
+    make_milk_repeat(ann, :weekly, day(0))
+    marks = [copy ann, bo, cy].map(member => member.new_call(marking_done(member, "Milk")))
+    replies = simulate(only: [], () => tasks.map(marks, call => call.send()))
+    expect replies.count(reply => reply.contains("changed_elsewhere")) == 2
+    winner = ["Ann", "Bo", "Cy"][replies.find_where(reply => reply.status() == 200) else never]
+    expect records(ann) == ["Milk for Ann by {winner}"]
+    expect listed(ann, "Milk").errand.details.due == day(7)
+  })
+}
+
+test "if an errand is marked done just as someone claims it, only one of the two happens" {
+  play(() => {
+    Street { ann, bo, cy, shop, .. } = elm_street()
+    make_milk_repeat(ann, :weekly, day(0))
+    head_out(cy, shop, [])
+    both = [bo.new_call(marking_done(bo, "Milk")), cy.new_call(claiming(cy, ["Milk"]))]
+    replies = simulate(only: [], () => tasks.map(both, call => call.send()))
+    if replies[0].status() == 200 {
+      expect replies[1].contains("changed_elsewhere")
+      expect records(ann) == ["Milk for Ann by Bo"] and who_has_what(ann).is_empty()
+    } else {
+      expect replies.map(reply => reply.status()) == [403, 200]
+      expect records(ann).is_empty() and who_has_what(ann) == ["Milk: Cy"]
+    }
+  })
+}
+
+test "a ticked errand that's marked done just as its run is ended is recorded once" {
+  play(() => {
+    Street { ann, bo, shop, .. } = elm_street()
+    make_milk_repeat(ann, :weekly, day(0))
+    head_out(bo, shop, ["Milk"])
+    tick_off(bo, "Milk")
+    both = [bo.new_call(marking_done(bo, "Milk")), ann.new_call(ending(ann, "Bo"))]
+    replies = simulate(only: [], () => tasks.map(both, call => call.send()))
+    expect replies.count(reply => reply.contains("changed_elsewhere")) == 1
+    expect records(ann) == ["Milk for Ann by Bo"]
+    expect listed(ann, "Milk").errand.details.due == day(7)
+  })
+}
+
+test "an errand is marked done once, even if the server crashes or its disk fails meanwhile" {
+  set_time_limit(2m)
+  play(() => {
+    Street { ann, bo, .. } = elm_street()
+    make_milk_repeat(ann, :weekly, day(0))
+    (same_call, marking) = (bo.with_header("idempotency-key", "k1"), marking_done(bo, "Milk"))
+    _ = simulate(() => same_call.post_call(marking))
+    expect same_call.send(marking) == day(7)
+    expect records(ann) == ["Milk for Ann by Bo"]
+    expect listed(ann, "Milk").errand.details.due == day(7)
+  })
+}
+
+test "marking an errand done again doesn't replace its record, even if the clock was set back" {
+  play(() => {
+    Street { ann, bo, cy, .. } = elm_street()
+    make_milk_repeat(ann, :weekly, day(0))
+    move_clock(-50s)
+    _ = bo.send(marking_done(bo, "Milk"))
+    again = marking_done(cy, "Milk")
+    expect cy.send(again) fails e and e.message.contains("Try again in a minute.")
+    wait(1m)
+    expect cy.send(again) == day(14)
+    expect records(ann) == ["Milk for Ann by Cy", "Milk for Ann by Bo"]
   })
 }

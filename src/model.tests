@@ -5,7 +5,7 @@ import time
 import server/scenarios { Reply, TestClient, kill, start, wait }
 import ../share/opening_hours { Week }
 import ./account { signed_in }
-import ./errands { day, Errand, ErrandDetails, ListedErrand }
+import ./errands { day, Errand, ErrandDetails, ListedErrand, Version }
 import ./history
 import ./main { play }
 import ./not_today
@@ -31,7 +31,7 @@ data Twins {
   place_ids: List<Text>,
 
   // Each of the model's errands, as the server last listed it.
-  last_seen: Map<Text, Errand> = Map(),
+  last_seen: Map<Text, ListedErrand> = Map(),
 }
 
 fn new_twins() -> Twins {
@@ -63,6 +63,8 @@ fn Twins.post(self, client: TestClient, request: Request) -> Reply {
       Errand { id, details } = @errand(errand)
       return client.post_call(Server.errands.update(id, Edit.of(details, @details(job))))
     }
+    :mark_done(errand) =>
+      return client.post_call(Server.errands.mark_done(Seen.of(@version(errand))))
     :delete(errand) => Server.errands.delete(Seen.of(@errand(errand)))
     :set_stop(place, is_planned) => Server.runs.set_stop(@place_ids[place], is_planned)
     :move_stop(place, before) =>
@@ -106,7 +108,13 @@ fn Twins.sleep(edit self, length: Duration) {
   @clients = names.map(name => signed_in(name))
 }
 
-fn Twins.errand(self, errand: Int) -> Errand { @last_seen[@model.errands[errand].job.title] }
+fn Twins.listed(self, errand: Int) -> ListedErrand { @last_seen[@model.errands[errand].job.title] }
+
+fn Twins.errand(self, errand: Int) -> Errand { @listed(errand).errand }
+
+fn Twins.version(self, errand: Int) -> Version {
+  Version { id: @errand(errand).id, revision: @listed(errand).revision }
+}
 
 fn Twins.details(self, job: Job) -> ErrandDetails {
   Job { title, due, ready_from, places, repeat, days_before } = job
@@ -141,6 +149,7 @@ fn Twins.compare(edit self, person: Person) {
     errands: open.map(listed => @as_entry(listed)),
     ready: titles(open.filter(listed => listed.is_ready)),
     changeable: titles(open.filter(listed => listed.may_change)),
+    markable: titles(open.filter(listed => listed.may_mark_done)),
     waiting_by_place: my_plan.choices.map(choice => choice.waiting),
     route: my_plan.stops.map(stop => @as_stop(stop)),
     closed: my_plan.choices
@@ -158,7 +167,7 @@ fn Twins.compare(edit self, person: Person) {
   }
 
   expect shown == @model.screens(person)
-  for listed in open { @last_seen[listed.errand.details.title] = listed.errand }
+  for listed in open { @last_seen[listed.errand.details.title] = listed }
 }
 
 fn named(name: Str) -> Person { names.find(name) else never }
@@ -228,6 +237,7 @@ type Action =
   | add(Wish)
   | change(Pick, Wish)
   | delete(Pick)
+  | mark_done(Pick)
   | set_stop(Place, Bool)
   | move_stop(Place, Place?)
   | take_on(Pick, Pick?)
@@ -265,6 +275,7 @@ fn requests(model: Model, person: Person, action: Action) -> List<Request> {
       [:change(errand, wish.as_job(model.errands[errand].job.title))]
     }
     :delete(pick) => [:delete(picked(model, pick))]
+    :mark_done(pick) => [:mark_done(picked(model, pick))]
     :set_stop(place, is_planned) => [:set_stop(place, is_planned)]
     :move_stop(place, before) => [:move_stop(place, before)]
     :take_on(pick, none) => [:take_on([picked(model, pick)])]

@@ -41,6 +41,7 @@ pub type Request =
   | add(Job)
   | change(errand: Int, to: Job)
   | delete(errand: Int)
+  | mark_done(errand: Int)
   | set_stop(place: Place, is_planned: Bool)
   | move_stop(place: Place, before: Place?)
   | take_on(errands: List<Int>)
@@ -128,6 +129,10 @@ fn Model.apply(edit self, person: Person, request: Request) {
       only_if(@may_change(person, @errands[errand]))
       @errands[errand].status = :gone
     }
+    :mark_done(errand) => {
+      only_if(@errands[errand].is_open_to(person))
+      @record(errand, person)
+    }
     :set_stop(place, true) => {
       if @stops[person].is_empty() { @left_at[person] = @now }
       if not @stops[person].has(place) { @stops[person].push(place) }
@@ -206,6 +211,8 @@ pub fn Entry.runner(self) -> Person? {
   }
 }
 
+fn Entry.is_open_to(self, person: Person) -> Bool { @status == :waiting or @runner() == person }
+
 fn Model.may_change(self, person: Person, entry: Entry) -> Bool {
   entry.status == :waiting and (person == entry.author or person == @organizer)
 }
@@ -247,20 +254,22 @@ fn Model.drop_stop(edit self, person: Person, place: Place) {
 
 fn Model.end_run(edit self, runner: Person) {
   @stops[runner].clear()
+  for errand, entry in copy @errands {
+    if entry.status == :claimed(runner) { @errands[errand].status = :waiting }
+    if entry.status == :ticked(runner) { @record(errand, runner) }
+  }
+}
+
+fn Model.record(edit self, errand: Int, doer: Person) {
   today = @today()
-  for edit entry in @errands {
-    if entry.status == :claimed(runner) { entry.status = :waiting }
-    if entry.status != :ticked(runner) { continue }
-    @history.push(
-      "{entry.job.title} for {names[entry.author]} by {names[runner]} on {time.date(@now)}"
-    )
-    entry.status = :gone
-    if next_date(entry.job, @chosen_dates, today) is some(due) {
-      earlier = due.plus_days(-entry.job.days_before) else never
-      tomorrow = today.plus_days(1) else never
-      (entry.status, entry.job.due) = (:waiting, due)
-      entry.job.ready_from = min(max(earlier, tomorrow), due)
-    }
+  edit entry = @errands[errand]
+  @history.push("{entry.job.title} for {names[entry.author]} by {names[doer]} on {time.date(@now)}")
+  entry.status = :gone
+  if next_date(entry.job, @chosen_dates, today) is some(due) {
+    earlier = due.plus_days(-entry.job.days_before) else never
+    tomorrow = today.plus_days(1) else never
+    (entry.status, entry.job.due) = (:waiting, due)
+    entry.job.ready_from = min(max(earlier, tomorrow), due)
   }
 }
 
@@ -290,6 +299,7 @@ pub data Screens {
   errands: List<Entry>,
   ready: List<Text>,
   changeable: List<Text>,
+  markable: List<Text>,
   waiting_by_place: List<Int>,
   route: List<Stop>,
   closed: List<Place>,
@@ -322,6 +332,7 @@ pub fn Model.screens(self, person: Person) -> Screens {
     errands: open,
     ready: titles(ready),
     changeable: titles(open.filter(it => @may_change(person, it))),
+    markable: titles(open.filter(it => it.is_open_to(person))),
     waiting_by_place: places.map(place => Int(waiting.count(it => it.job.places.has(place)))),
     route: @stops[person].map(place => Stop {
       place,
