@@ -97,6 +97,7 @@ main:has(.people) > * { max-width: 44rem }
 .due-picker { display: flex; flex-wrap: wrap; gap: .5rem; align-items: end }
 .due-picker > :first-child { flex: 1 1 9rem }
 .runner { flex: none; align-self: center; max-width: 40% }
+.mark-done { flex: none; align-self: center; min-height: 44px }
 .runner:not(.success) { background: var(--slip); color: var(--slip-ink) }
 
 /* A run */
@@ -150,4 +151,10 @@ main:has(.people) > * { max-width: 44rem }
 @media not (min-width: 50rem) {
   .folded .unfold { display: flex }
   .folded .choices { display: none }
+
+  /* Side by side, a badge and a button would leave no room for the errand. */
+  li:has(> .runner + .mark-done) { display: grid; grid-template: auto 1fr / minmax(0, 1fr) auto }
+  li:has(> .runner + .mark-done) > .errand { grid-row: span 2 }
+  .runner:has(+ .mark-done) { justify-self: end; max-width: none }
+  .runner + .mark-done { place-self: start end }
 }

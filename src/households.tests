@@ -253,7 +253,16 @@ pub fn everything_shown(client: TestClient) -> List<Text> {
 }
 
 // Every question that the page asks before it acts.
-type Question = close | leave | hand_over | remove_person | remove_place | delete | end_run | skip
+type Question =
+  | close
+  | leave
+  | hand_over
+  | remove_person
+  | remove_place
+  | delete
+  | mark_done
+  | end_run
+  | skip
 
 // The screen, and what's pressed there to be asked it.
 fn way_to(question: Question) -> (Text, List<Text>) {
@@ -264,6 +273,7 @@ fn way_to(question: Question) -> (Text, List<Text>) {
     :remove_person => ("/household", ["Options for Bo", "Remove"])
     :remove_place => ("/places", ["Options for Park", "Remove"])
     :delete => ("/", ["Options for Tea", "Delete"])
+    :mark_done => ("/", ["Done: Tea"])
     :end_run => ("/", ["End the run for Bo"])
     :skip => ("/run", [role(:checkbox, "Shop")])
   }

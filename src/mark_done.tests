@@ -1,15 +1,17 @@
 // Marking an errand done from the list, with no need for a run.
 import calls { ExportCall, Seen }
 import tasks
+import test_tabs { css }
 import time { Date }
-import server/scenarios { TestClient, anonymous, move_clock, wait }
+import server/scenarios { TestClient, anonymous, becomes_true, kill, move_clock, start, wait }
 import ./account { signed_in }
 import ./errands { add_errand, change_details, day, ErrandDetails, listed, open_titles, Version }
 import ./history
 import ./households { everything_shown, founder, leaving, set_zone }
+import ./invitations { housemate }
 import ./main { play }
 import ./outings { ending, tick_off }
-import ./places { add_place }
+import ./places { add_place, all_week, set_hours }
 import ./repeats { DaysBefore, Repeat }
 import ./runs { claiming, elm_street, head_out, Street, who_has_what }
 
@@ -242,5 +244,156 @@ test "marking an errand done again doesn't replace its record, even if the clock
     wait(1m)
     expect cy.send(again) == day(14)
     expect records(ann) == ["Milk for Ann by Cy", "Milk for Ann by Bo"]
+  })
+}
+
+// ## Through the page
+
+test "someone with no run marks an errand done, once they've said that they mean it"
+    with test_tabs {
+  play(() => {
+    ann = founder("Ann")
+    add_errand(ann, "Stamps", [add_place(ann, "Post Office")])
+    (tab, phone) = (housemate(ann, "Bo").open_tab("/"), housemate(ann, "Cy").open_tab("/run"))
+    (home, untouched) = (ann.open_tab("/"), everything_shown(ann))
+    tab.click("Done: Stamps")
+    expect tab.is_visible("Mark “Stamps” as done?")
+    tab.click("Cancel")
+    expect tab.is_visible("1 waiting, 0 on a run") and everything_shown(ann) == untouched
+    expect phone.texts(css(".extra-stop h3")) == ["Post Office"]
+
+    tab.click("Done: Stamps")
+    tab.set_network(each(:ok, :lost_reply(1)))
+    tab.click("Mark as done")
+    expect becomes_true(5s, () => tab.is_visible("“Stamps” is done."))
+    for restarts in [false, true] {
+      if restarts {
+        kill()
+        start([])
+        for it in [tab, phone, home] { it.reload() }
+      }
+
+      wait(2s)
+      for it in [tab, home] {
+        expect it.is_visible("Nothing needs doing. Put your feet up.")
+        expect it.is_visible("0 waiting, 0 on a run") and it.count(css(".outing")) == 0
+      }
+
+      expect phone.is_visible("No other stop would clear any more errands.")
+      expect ann.open_tab("/done").texts(css("tbody td:not(:last-child)"))
+        == ["Stamps", "Bo", "Ann", "Mar 1, 2027"]
+    }
+  })
+}
+
+test "a repeat says when it's next due, and can be marked done before it's ready" with test_tabs {
+  play(() => {
+    Street { ann, bo, cy, .. } = elm_street()
+    make_milk_repeat(ann, :weekly, day(0))
+    for (member, due, ready) in [(bo, "Mar 8", "Mar 6"), (cy, "Mar 15", "Mar 13")] {
+      tab = member.open_tab("/")
+      tab.click("Done: Milk")
+      tab.click("Mark as done")
+      expect tab.is_visible("“Milk” is done. It's next due {due}.")
+      expect tab.texts(css(".group-not-ready :is(strong, .ready, .due)"))
+        == ["Milk", "Ready from {ready}", "Due {due}"]
+      tab.close()
+      wait(24h)
+    }
+
+    expect records(ann) == ["Milk for Ann by Cy", "Milk for Ann by Bo"]
+  })
+}
+
+test "a runner marks an errand done at a closed place, and their run stays as it is"
+    with test_tabs {
+  play(() => {
+    Street { ann, bo, cy, library, shop, .. } = elm_street()
+    add_errand(ann, "Eggs", [shop])
+    add_errand(ann, "Fine", [library])
+    set_hours(ann, "Library", all_week("07:00", "08:00"))
+    head_out(bo, shop, ["Eggs"])
+    (tab, out) = (bo.open_tab("/"), bo.send(Server.outings.list()))
+    tab.click("Done: Fine")
+    tab.click("Mark as done")
+    expect records(ann) == ["Fine for Ann by Bo"] and bo.send(Server.outings.list()) == out
+    expect tab.texts(css(".outing :is(button, .tally)")) == ["Shop", "0 of 1 done"]
+    expect who_has_what(ann) == ["Eggs: Bo"]
+    expect tab.is_visible("Done: Eggs") and not cy.open_tab("/").is_visible("Done: Eggs")
+  })
+}
+
+// What happens to the errand behind its question, and what the page then has to say.
+table Meanwhile | words: Str {
+  comes_back    | "has changed"
+  is_renamed    | "has changed"
+  is_put_off    | "has changed"
+  is_done       | "done or deleted"
+  is_deleted    | "done or deleted"
+  is_claimed    | "on Bo's run"
+}
+
+test "if an errand changes while its question is open, nothing is recorded, and the page says so"
+    with test_tabs {
+  play(() => {
+    Street { ann, bo, cy, shop, .. } = elm_street()
+    meanwhile = Meanwhile.all[each(0..Meanwhile.all.size)]
+    make_milk_repeat(ann, if meanwhile == :is_done { :once } else { :weekly }, day(0))
+    (first, second) = (bo.open_tab("/"), cy.open_tab("/"))
+    for tab in [first, second] { tab.click("Done: Milk") }
+    if each(false, true) { second.set_network(:offline) }
+    match meanwhile {
+      :comes_back | :is_done => first.click("Mark as done")
+      :is_renamed => change_details(ann, "Milk", details => { details.title = "Cream" })
+      :is_put_off => change_details(ann, "Milk", details => { details.due = day(30) })
+      :is_deleted => ann.send(Server.errands.delete(Seen.of(listed(ann, "Milk").errand)))
+      :is_claimed => head_out(bo, shop, ["Milk"])
+    }
+
+    wait(5s)
+    untouched = everything_shown(ann)
+    expect second.is_visible("Mark “Milk” as done?")
+    second.click("Mark as done")
+    second.set_network(:ok)
+    expect becomes_true(10s, () => second.has_text(css("body"), meanwhile.words))
+    expect everything_shown(ann) == untouched and not second.has_text(css("body"), "is done.")
+    if meanwhile == :comes_back {
+      expect records(ann) == ["Milk for Ann by Bo"]
+      expect listed(ann, "Milk").errand.details.due == day(7)
+    }
+  })
+}
+
+test "an errand that only moves, or is claimed and released, can still be confirmed"
+    with test_tabs {
+  play(() => {
+    Street { ann, bo, cy, shop, .. } = elm_street()
+    change_details(ann, "Milk", details => { details.ready_from = day(1) })
+    wait(day(1).start_of_day() - 10s - Clock.now(), jumps: 3)
+    tab = cy.open_tab("/")
+    expect tab.texts(css(".group-not-ready strong")) == ["Milk"]
+    tab.click("Done: Milk")
+    head_out(bo, shop, ["Milk"])
+    wait(2s)
+    bo.send(ending(bo, "Bo"))
+    wait(20s)
+    expect tab.count(css(".group-not-ready")) == 0
+    tab.click("Mark as done")
+    expect records(ann) == ["Milk for Ann by Cy"]
+  })
+}
+
+test "a second errand can be marked done while the first is still being saved" with test_tabs {
+  play(() => {
+    Street { ann, bo, .. } = elm_street()
+    tab = bo.open_tab("/")
+    tab.set_network(:late_request(5s))
+    for title in ["Milk", "Books"] {
+      tab.click("Done: {title}")
+      tab.click("Mark as done")
+    }
+
+    wait(20s)
+    expect records(ann).sorted() == ["Books for Ann by Bo", "Milk for Ann by Bo"]
   })
 }

@@ -1,4 +1,5 @@
-// Errands in groups by urgency. `on.open` is given the id of one that someone wants to edit.
+// Errands in groups by urgency. `on.open` is given the id of one that someone wants to edit, and
+// `on.done` one that they want to mark done.
 import calls
 import icons { Icon }
 import widgets/dialog
@@ -9,7 +10,12 @@ import ./due_dates { Urgency }
 import ./errand_text { ErrandText, RunnerBadge }
 
 // An errand stays listed until its run ends, but once it's ticked off it's no longer urgent.
-pub view ByUrgency(matching: [ListedErrand], all_places: [Place], on.open: Text) {
+pub view ByUrgency(
+  matching: [ListedErrand],
+  all_places: [Place],
+  on.open: Text,
+  on.done: ListedErrand,
+) {
   live to_do =
     matching.filter(listed => listed.runner?.has_done_it != true and not is_early(listed))
   live ticked = matching.filter(listed => listed.runner?.has_done_it == true)
@@ -22,6 +28,7 @@ pub view ByUrgency(matching: [ListedErrand], all_places: [Place], on.open: Text)
       heading={urgency.heading}
       rows={rows}
       on.open={on.open(value)}
+      on.done={on.done(value)}
       all_places={all_places}
     />
   }
@@ -30,6 +37,7 @@ pub view ByUrgency(matching: [ListedErrand], all_places: [Place], on.open: Text)
     heading="Just ticked off"
     rows={@ticked}
     on.open={on.open(value)}
+    on.done={on.done(value)}
     all_places={all_places}
   />
   <Group
@@ -37,6 +45,7 @@ pub view ByUrgency(matching: [ListedErrand], all_places: [Place], on.open: Text)
     heading="Not ready yet"
     rows={matching.filter(listed => is_early(listed))}
     on.open={on.open(value)}
+    on.done={on.done(value)}
     all_places={all_places}
   />
 }
@@ -44,20 +53,32 @@ pub view ByUrgency(matching: [ListedErrand], all_places: [Place], on.open: Text)
 // One that someone has claimed is being done, ready or not.
 fn is_early(listed: ListedErrand) -> Bool { not listed.is_ready and listed.runner is none }
 
-view Group(heading: Str, rows: [ListedErrand], all_places: [Place], on.open: Text, ...div) {
+view Group(
+  heading: Str,
+  rows: [ListedErrand],
+  all_places: [Place],
+  on.open: Text,
+  on.done: ListedErrand,
+  ...div,
+) {
   if not rows.is_empty() {
     <div class="group" ...>
       <h2 class="eyebrow">{heading}</h2>
       <ul class="list panel">
         for listed in rows key listed.errand.id {
-          <ErrandRow listed={listed} all_places={all_places} on.open={on.open(listed.errand.id)}/>
+          <ErrandRow
+            listed={listed}
+            all_places={all_places}
+            on.open={on.open(listed.errand.id)}
+            on.done={on.done(listed)}
+          />
         }
       </ul>
     </div>
   }
 }
 
-view ErrandRow(listed: ListedErrand, all_places: [Place], on.open) {
+view ErrandRow(listed: ListedErrand, all_places: [Place], on.open, on.done) {
   live title = listed.errand.details.title
   live decision = calls.deciding_on(listed.errand)
 
@@ -78,6 +99,11 @@ view ErrandRow(listed: ListedErrand, all_places: [Place], on.open) {
         <menus.MenuItem on.click={on.open()}>"Edit"</menus.MenuItem>
         <menus.MenuItem on.click={delete()}>"Delete"</menus.MenuItem>
       </menus.Menu>
+    }
+    if listed.may_mark_done {
+      <button class="mark-done" aria-label="Done: {@title}" on.click={on.done()}>
+        <Icon name={icons.check}/>"Done"
+      </button>
     }
   </li>
 }

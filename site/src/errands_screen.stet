@@ -6,6 +6,7 @@ import ../../src/places { Place }
 import ./errand_forms { EditErrandDialog, NewErrandDialog, Prefill }
 import ./errand_list { ByUrgency }
 import ./layout { Shell }
+import ./mark_done { MarkDoneDialog }
 import ../../src/outings
 import ./who_is_out { WhoIsOut }
 
@@ -18,8 +19,9 @@ view ErrandsScreen(edit search: Text = "", edit place_id: Text = "") at "/" in S
   live claimed = @all_errands.count(listed => listed.runner is not none)
   var adding: Prefill? = none
 
-  // The editor is drawn here and not in its row, which someone else's change may move.
+  // These dialogs are drawn here and not in their row, which someone else's change may move.
   var editing_id: Text? = none
+  var marking: ListedErrand? = none
 
   <title>"Errands"</title>
   <header>
@@ -44,6 +46,9 @@ view ErrandsScreen(edit search: Text = "", edit place_id: Text = "") at "/" in S
       on.close={@editing_id = none}
     />
   }
+  if @marking is some(listed) {
+    <MarkDoneDialog listed={listed} on.close={@marking = none}/>
+  }
   if @all_places.is_empty() {
     <div class="empty">
       <Icon name={icons.map_pin}/>
@@ -64,7 +69,12 @@ view ErrandsScreen(edit search: Text = "", edit place_id: Text = "") at "/" in S
           </div>
         } else {
           <Filters search={edit @search} place_id={edit @place_id} all_places={@all_places}/>
-          <ByUrgency matching={@matching} on.open={@editing_id = value} all_places={@all_places}/>
+          <ByUrgency
+            matching={@matching}
+            on.open={@editing_id = value}
+            on.done={@marking = value}
+            all_places={@all_places}
+          />
         }
       </div>
     </div>

@@ -26,9 +26,9 @@ view HistoryScreen() at "/done" in Shell {
       <h1>"Done"</h1>
       <p>
         if @past.has_more {
-          "The latest {@past.errands.size} errands that came home ticked off."
+          "The latest {@past.errands.size} errands that were done."
         } else {
-          "Every errand that came home ticked off."
+          "Every errand that's been done."
         }
       </p>
     </hgroup>
@@ -36,7 +36,7 @@ view HistoryScreen() at "/done" in Shell {
   <DataTable
     table={@table}
     label="Errands that are done"
-    empty="Nothing yet. Errands are listed here when a run ends."
+    empty="Nothing yet. Errands are listed here when they're marked done, or a run ends."
   >
     view cell(done, field) {
       match field {
