@@ -4,6 +4,7 @@ import server/scenarios { TestClient, anonymous, as_user, checkpoint, kill, star
 import ./account { mailed_code, signed_in }
 import ./errands { listed, open_titles }
 import ./main { play_on }
+import ./mark_done { marking_done }
 import ./outings { ending, tick_off }
 import ./places { place_named }
 import ./runs { head_out, who_has_what }
@@ -102,5 +103,27 @@ test "old errands are ready, old places are open, and a repeat comes back 2 days
     tick_off(ann, "Rent")
     ann.send(ending(ann, "Ann"))
     expect due_and_ready(ann, "Rent") == "due 2029-03-31, ready 2029-03-29"
+  })
+}
+
+// The third release, whose errands had no revisions, wrote these. Milk is weekly, and comes back 3
+// days before. Bo has fetched stamps, and is out again for Tea.
+const third_first_log: [u8] = embed "../test/third_release/state.0"
+const third_second_log: [u8] = embed "../test/third_release/state.1"
+
+test "errands that were saved with no revision can be marked done, once for each question" {
+  play_on([("data/state.0", third_first_log), ("data/state.1", third_second_log)], () => {
+    (ann, bo) = (back_in("Ann"), back_in("Bo"))
+    expect due_and_ready(ann, "Milk") == "due 2027-03-01, ready 2027-02-26"
+    expect done_by_whom(ann) == ["Stamps: Bo"] and who_has_what(ann) == ["Tea: Bo"]
+
+    marking_milk = marking_done(ann, "Milk")
+    _ = ann.send(marking_milk)
+    _ = bo.send(marking_done(bo, "Tea"))
+    kill()
+    start([])
+    expect bo.send(marking_milk) fails e and e.code == "changed_elsewhere"
+    expect due_and_ready(ann, "Milk") == "due 2027-03-08, ready 2027-03-05"
+    expect done_by_whom(ann) == ["Tea: Bo", "Milk: Ann", "Stamps: Bo"]
   })
 }

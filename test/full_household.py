@@ -1,5 +1,6 @@
 #!/usr/bin/env python3
-"""Fills a household to every limit on the built server, and does all its errands in one run."""
+"""Fills a household to every limit on the built server, and does all its errands, in one run
+and from the list."""
 import json, os, re, subprocess, time, urllib.error, urllib.request, uuid
 
 URL = os.environ["URL"]
@@ -127,6 +128,16 @@ def run(place_ids, errands):
     call("outings/finish", seen=call("outings/list")[0]["tally"])
 
 
+def mark_all_done():
+    versions = [dict(id=it["errand"]["id"], revision=it["revision"]) for it in call("errands/list")]
+    expect_refusal("done or deleted", "errands/mark_done", seen=dict(id="A" * 1_900_000, revision=0))
+    expect_refusal("has changed", "errands/mark_done", seen={**versions[0], "revision": 2**53 - 1})
+    next_due = {version["id"]: call("errands/mark_done", seen=version) for version in versions}
+    assert next_due == {it["errand"]["id"]: it["errand"]["details"]["due"] for it in call("errands/list")}
+    assert len(next_due) == 500
+    expect_refusal("has changed", "errands/mark_done", seen=versions[0])
+
+
 log = open("server.log", "w")
 server = subprocess.Popen([os.environ["PROGRAM"]], stdout=log, stderr=log,
                           env={**os.environ, "SMTP": "log", "STET_MEMORY": "128M",
@@ -146,6 +157,7 @@ try:
     history = call("history/recent")
     assert len(history["errands"]) == 500 and history["has_more"]
     assert history["errands"][0]["id"].startswith(errands[0]["id"])
+    mark_all_done()
     call("households/close", seen=call("households/mine"))
 
     # An emoji takes the most room to save, and a control character takes the most to send.
