@@ -7,6 +7,7 @@ import ./access { Member }
 import ./outings
 import ./plan_proofs
 import ./repeats { DaysBefore, Repeat }
+import ./run_proofs
 import ./state { Note, PlaceIds, State, Title }
 import ./suggestion { Need }
 
@@ -143,7 +144,32 @@ export mutation mark_done(
   edit tx: Tx,
   seen: Seen<Version>,
 ) -> time.Date? {
-  me = access.member(db, user)
+  // It makes one record, of the errand that was named, and touches no other errand and no run.
+  claim if succeeds {
+    run_proofs.key_for(old db, user.id, seen.value.id) is some(key)
+      and (old db).history.row((key.0, tx.now, key.1)) is none
+      and db.history.row((key.0, tx.now, key.1)) is not none
+      and db.history.differs_only_at((old db).history, (key.0, tx.now, key.1))
+      and db.errands.differs_only_at((old db).errands, key)
+      and db.claims.differs_only_at((old db).claims, key)
+      and identical(db.runs, (old db).runs)
+  }
+
+  mark_one(edit db, access.member(db, user), seen, tx.now)
+}
+
+fn mark_one(edit db: State, me: Member, seen: Seen<Version>, now: Moment) -> time.Date? {
+  // Nothing else refuses it, such as who added the errand, its ready date or its places' hours.
+  spec key = me.key(seen.value.id)
+  claim succeeds
+    == (me.errand_at(old db, key)?.revision == seen.value.revision
+      and ((old db).claims.row(key)?.runner_id else me.id) == me.id
+      and (old db).history.row((key.0, now, key.1)) is none)
+
+  // The same question can't be confirmed again, and nobody is told a date that wasn't saved.
+  claim if succeeds { me.errand_at(db, key)?.revision != seen.value.revision }
+  claim if succeeds { result == me.errand_at(db, key)?.due }
+
   id = seen.value.id
   saved = access.errand_to_mark_done(db, me, id)
   seen.check_unchanged(
@@ -153,8 +179,8 @@ export mutation mark_done(
 
   // If it's on their own run, that mustn't record it again when it ends.
   db.claims.remove(me.key(id))
-  today = access.household(db, me).date_at(tx.now)
-  outings.record_done(edit db, me, me.key(id), saved, me.id, tx.now, today)
+  today = access.household(db, me).date_at(now)
+  outings.record_done(edit db, me, me.key(id), saved, me.id, now, today)
 }
 
 fn checked_row(
