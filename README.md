@@ -1,6 +1,6 @@
 # While You Are Out
 
-A household's shared errand list. Everyone adds errands, with a due date and the places where they could be done. Whoever is heading out ticks their stops, claims what's on the way, and is shown the one extra stop that would clear the most today, going by ready dates, opening hours and what they've turned down. Back home, they tick off what got done, and the rest is released. [NOTES.md](NOTES.md) has the rules.
+A household's shared errand list. Everyone adds errands, with a due date and the places where they could be done. Whoever is heading out ticks their stops, claims what's on the way, and is shown the one extra stop that would clear the most today, going by ready dates, opening hours and what they've turned down. Back home, they tick off what got done, and the rest is released. An errand that gets done in passing can be marked done straight from the list. [NOTES.md](NOTES.md) has the rules.
 
     stet run --watch    # serves it at http://127.0.0.1:8081, and needs Node 22.15 or later
     stet test           # with --scripts, it also runs the built server, which takes Python and Chromium
@@ -19,8 +19,10 @@ No mutation can break these rules, and the server also checks them at every chan
 - A run has at least one stop. Its stops are on the household's list, and none comes twice. A new release checks this of the saved runs too, and won't start if it's false. The other rules only judge changes.
 - You claim and tick off errands only for yourself. A claimed errand can be done at one of its runner's stops, so a run that has ended leaves nothing claimed. Nobody but the runner or the organizer frees it, except a housemate who ends the whole run when it's at least 24 hours old.
 - A run's start time is when it began, and never changes.
-- When a ticked errand leaves a run it's recorded as done, and no other errand is. The record has the errand as it was, whoever had claimed it, and the time. It stays as it is until the household closes.
-- An errand that's done leaves the list, unless it repeats. Then it always comes back, changed only in its two dates. It's due on the next one after the household's own day, and short of the calendar's end, it isn't ready on that day. Finding that day from the time zone is only tested.
+- When a ticked errand leaves a run it's recorded as done. Any other record comes from a member marking one errand done, which is never on someone else's run, and starts no run, ends none and changes no stops.
+- A record has the errand as it was, the time, and whoever had claimed it, or else whoever marked it done. It stays as it is until the household closes.
+- An errand that's done leaves the list, unless it repeats. Then it always comes back, changed only in its two dates and its revision, and by the same rule whether it was ticked off or marked done. It's due on the next one after the household's own day, and short of the calendar's end, it isn't ready on that day. Finding that day from the time zone is only tested.
+- An errand's revision rises each time that it's edited or done.
 - No errand is saved with a ready date that's after its due date.
 - A monthly errand's day is chosen from its date when it's added, given a new date or made monthly, and nothing else changes it.
 - Apart from doing it, only its author or the organizer changes an errand. Its places are on the household's list.
@@ -49,6 +51,7 @@ These are proved of single functions:
 - The step that claims one errand never refuses a free one that's on your way. The checks before it, for a screen that's out of date, are only tested.
 - Ticking or unticking a stop adds or drops just that one. The step that saves your stops releases nobody else's errands, and none that's ticked or that they still cover.
 - "Start over" always clears all that you've turned down. That "Not today" is saved under today's date, and keeps today's others, is only tested.
+- Marking an errand done makes just one record, of the errand that the request names, and changes no other errand or claim. The step that does it accepts just when the errand still has the request's revision, isn't on someone else's run, and has no record at that very moment. So the same request can't succeed twice. It replies with the due date that it saved. That the page sends the errand and revision that it asked about, and nothing on Cancel, is only tested.
 - Finishing a run ends it, and leaves other people's runs alone. Handing over makes that person the organizer, and withdraws every invitation.
 - Closing removes the household that the request names, and no other. Leaving takes out only the caller, and only from the household that's named. That the page names the one that it asked about is only tested.
 
@@ -56,7 +59,7 @@ These are proved of single functions:
 - That a mutation's reply or refusal gives away nothing about another household. Places, errands and history are private rows, which the compiler lets only src/access.stet and the rules open. src/access.tests tries all of the app's routes for leaks, as a neighbor, a visitor and someone who has left.
 - That the other fair requests are accepted, and save just what was asked for. The rules only say who may make a change, so they'd let a slip delete the wrong errand or remove the wrong person for the organizer. src/model.tests compares the server with a plain model, while three people take generated steps with errands, runs, membership, the time zone, opening hours and "Not today". It has the same four places throughout, and adding or removing one has scenes of its own.
 - Everything else on the page, such as what "Claim all" counts and that open screens follow the clock. Also the accounts and the limits, and that no request panics.
-- That the two earlier releases' data still opens. src/old_data.tests starts on a folder that each saved.
+- That the three earlier releases' data still opens. src/old_data.tests starts on a folder that each saved.
 - People acting at once, screens that are out of date, lost replies, crashes and restarts. Each race is tried in only a few orders.
 
 ## Stet's page parts
@@ -64,6 +67,7 @@ The page uses the look, icons, avatar, dialog, toasts, menus and relative_time, 
 
 - data_table for the open errands, which are a to-do list with notes and badges, and have no columns.
 - MultiSelect for a run's stops, since the brief has people tick them, and each shows how many errands wait there.
+- `dialog.confirm` for "Done", since its question is withdrawn when the errand's row moves, even if the errand has only become ready. That one is a `dialog.AlertDialog`.
 - tabs, since each screen has its own address, and tooltips and shortcuts, since the app is mostly for phones.
 
 ## Putting it online
@@ -83,4 +87,4 @@ FOUNDERS only limits who starts a household. It doesn't bound the server's memor
 - An organizer can invite any number of people, and hand the household over to any of them.
 - Households that were started before you set it stay, whoever started them.
 
-Back up DATA before you upgrade from a release that had no ready dates or opening hours, since it can't start on what this one saves.
+Back up DATA before you upgrade from a release that had no "Done" button on the list, since it can't start on what this one saves.
