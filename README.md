@@ -11,53 +11,70 @@ Create an account, with the code that `stet run` prints in place of mailing it. 
 To read the code, start at src/state.stet and src/rules.stet, which have the data and its rules, then src/access.stet and src/suggestion.stet. The screens are in site/src/.
 
 ## What's proved
-Every proof takes Stet's store on trust, and that signing in found the right person. They leave out calls that panic, except that looking up a planned stop's place is proved not to. Of the page, it's only proved that its own code never overflows, indexes out of range or breaks a type's `where`.
+These gaps apply throughout:
 
-No mutation can break these rules, and the server also checks them at every change (src/rules.stet).
+- The proofs take on trust Stet's store, its time zone library, and that signing in found the right person.
+- They're about the server. Of the page, it's only proved that its own code never overflows, indexes out of range or breaks a limit on a type.
+- They leave out requests that panic, though looking up a planned stop's place is proved not to.
+- Most say what can't happen, and would hold if the server refused every request. That a fair request is accepted is only tested, except where a line says so.
+- Picking today's opening hours out of a place's week is only tested.
 
+### Rules that no request can break
+The server also checks these at every change (src/rules.stet). Only the rule on a run's stops is checked of what an earlier release saved, and the server won't start if it's broken there.
+
+Runs:
 - An errand is on at most one run, and never passes straight from one person's to another's. It isn't edited or deleted while it's there.
-- A run has at least one stop. Its stops are on the household's list, and none comes twice. A new release checks this of the saved runs too, and won't start if it's false. The other rules only judge changes.
-- You claim and tick off errands only for yourself. A claimed errand can be done at one of its runner's stops, so a run that has ended leaves nothing claimed. Nobody but the runner or the organizer frees it, except a housemate who ends the whole run when it's at least 24 hours old.
-- A run's start time is when it began, and never changes.
-- When a ticked errand leaves a run it's recorded as done. Any other record comes from a member marking one errand done, which is never on someone else's run, and starts no run, ends none and changes no stops.
+- A run has at least one stop. Its stops are on the household's list, and none comes twice.
+- You claim and tick off errands only for yourself, and only those that one of your stops covers. A run that has ended leaves nothing claimed.
+- Only the runner or the organizer frees a claimed errand, except that a housemate may end a whole run that's at least 24 hours old. A run's start time is when it began, and never changes.
+- Changing a place, the time zone or a "Not today" never changes a run's stops, claims or ticks, except that someone who leaves loses both their "Not today" and their run. That time passing changes no run is only tested.
+
+Errands:
+- Only its author or the organizer edits or deletes an errand. Its places are on the household's list, and its ready date is never after its due date.
+- When a ticked errand leaves a run, it's recorded as done. The only other way to make a record is for a member to mark one errand done. That errand is never on someone else's run, and no run starts, ends or changes its stops.
 - A record has the errand as it was, the time, and whoever had claimed it, or else whoever marked it done. It stays as it is until the household closes.
-- An errand that's done leaves the list, unless it repeats. Then it always comes back, changed only in its two dates and its revision, and by the same rule whether it was ticked off or marked done. It's due on the next one after the household's own day, and short of the calendar's end, it isn't ready on that day. Finding that day from the time zone is only tested.
-- An errand's revision rises each time that it's edited or done.
-- No errand is saved with a ready date that's after its due date.
-- A monthly errand's day is chosen from its date when it's added, given a new date or made monthly, and nothing else changes it.
-- Apart from doing it, only its author or the organizer changes an errand. Its places are on the household's list.
-- You say "Not today" only for yourself, and it's gone once you leave. Nobody else clears it, except the organizer by removing you or changing the time zone.
-- A change to a place, to the time zone or to what someone has turned down never changes a run's stops, claims or ticks, except that whoever leaves loses their run too. That time passing changes none is only tested.
+- An errand that's done leaves the list, unless it repeats. A repeat always comes back, with the same details and new dates, which are the same whether it was ticked off or marked done. They go by the household's date, and working that out from its time zone is only tested.
+- A monthly errand takes its day of the month from its due date when it's added, given a new due date or made monthly. Nothing else changes that day.
+- An errand has a revision number, which rises each time that it's changed or done.
+
+Households:
 - Nobody outside a household changes its places, errands, runs or history, or what its members have turned down.
-- Only the organizer changes the places, their hours or the household, invites people or removes others. The organizer is always a member, and a time zone that's saved is a known one.
-- While the server has a list of founders, no other account starts a household, and nobody who is signed in changes the list. Reading it from FOUNDERS, how an address is matched, and that a founder is let through are only tested.
-- Joining someone's household uses up an invitation that hasn't expired. One lasts a week, unless it's used or the organizer withdraws it. That only its code finds it is only tested.
-- A household that's closed leaves no places, errands, runs, history, members, invitations or turned-down places behind. That's about the app's tables. The store keeps its replies to people's changes for a day, in case one is sent again.
+- Only the organizer changes the household, its places or their hours, invites people or removes others. The organizer is always a member, and only a known time zone is saved.
+- You say "Not today" only for yourself, and it's gone once you leave. Nobody else clears it, except the organizer by removing you or changing the time zone.
+- Joining someone's household uses up an invitation that hasn't expired. One lasts a week, unless it's used or the organizer withdraws it. That it takes the right link to use one is only tested.
+- While the server has a list of founders, no other account starts a household. Nobody who is signed in changes that list, but the proof doesn't cover a visitor's request doing so. Reading the list from FOUNDERS, and matching an address to it, are only tested.
+- A household that's closed leaves no places, errands, runs, history, members, invitations or turned-down places in the app's tables. That nobody else is still in it when it's closed is only tested. The store keeps its replies to people's changes for a day, in case one is sent again.
 
-These are proved of what the server answers:
+### What the server answers
+- **The route** has your own stops, in your order. It lists each errand that they cover exactly once, and no others. Each is at the first of its stops that isn't closed for today, or at the first if all are (src/plan.stet).
+- **The suggested stop** adds the most ready, unclaimed errands that your stops don't cover, and comes with just those errands. A stop that's closed for today covers nothing. A tie goes to the place that adds the earliest due date.
+- **You're never sent** to a place that you've already planned, that's closed for today, that you've turned down today or that adds nothing. If any other place would add an errand, there's a suggestion. The reply also says, correctly, whether a closed or turned-down place would have added one.
+- Those three prove which places and errands are chosen, from the saved data and the server's clock. The names, hours, counts and details that come with them, the order of a stop's errands, and breaking a last tie by name are only tested.
+- **No query tells you anything about another household.** Its reply or refusal is the same whatever other households have saved, except that an invitation's link shows its household's name and organizer until it expires (src/privacy.stet). This covers today's eleven queries, though for "may I start a household?" it covers only the function that decides. It leaves out the names on people's accounts, how long a reply takes, when the page is told to refresh, and the counter in each id.
 
-- **The route** has your own stops, in your order. Each of the household's errands that they cover is listed exactly once, at the first stop that covers it and isn't closed for today, or the first if all are, and no other errand is (src/plan.stet).
-- **The suggested stop** is the household's place that adds the most ready, unclaimed errands that your stops don't cover, where a stop that's closed for today covers nothing. A tie goes to the earliest due date among them, and it comes with just those errands. It's never a planned stop, closed for today, turned down by you today or one that adds nothing, and there's a suggestion whenever any other place would add something. The reply also says just when a closed or turned-down place would have added something. This proof and the route's run from the saved rows and the server's clock to the ids in the reply, and take the time zone library on trust. The names, hours and details beside those ids, the order of a stop's errands, the counts by each place, and a tie that goes by name are only tested.
-- **No query tells you anything about another household.** Its reply or refusal is the same whatever the other households have saved (src/privacy.stet). The exception is an invitation's code, which shows its household's name and organizer until it expires. This covers the eleven queries that there are today, though of the one that says whether you may start a household, it covers just the function that decides. It leaves out the names on people's accounts, how long a reply takes, when the page is told to refresh, and the counter in each id.
+### Dates and hours
+- A repeat is next due on the first day of its schedule that's after both its due date and the day that it was done. A monthly one falls on its own day, or the last day of a month that's too short. If the calendar has no such day left, it's due on 9999-12-31.
+- It's ready the chosen number of days before that, or on the day after it was done if that's later, and never after it's due.
+- A place is closed for today only if it has hours, and then exactly when it's a closed day or its closing time has come.
 
-These are proved of single functions:
+### Single actions
+Where a line names a check, it's that check that's proved, and the rest of the request can still be refused.
 
-- A repeating errand's next date is the first on its schedule that's after both its due date and the day that it was done, or 9999-12-31 if the calendar has none. A monthly schedule is the chosen day, or the last day of a month that's too short.
-- Its ready date is the chosen number of days before that, or the day after it was done if that's later, and never after it's due.
-- A place counts as closed for today just when it has hours, and it's a closed day or its closing time has come. Picking that day's hours out of the week is only tested.
-- The step that decides who may end a run never refuses a member once it's 24 hours old.
-- Changing the time zone changes no errand and no record.
+- Marking an errand done makes one record, of the errand that the request names, and changes no other errand or claim.
+- Its check refuses in three cases only, and always in those: the errand has gone or has a different revision from the request's, it's on someone else's run, or it already has a record at that very moment. So one answer can't be recorded twice. The next due date that it gives is the one that was saved. That the page sends the errand and revision that it asked about, and nothing on Cancel, is only tested.
+- The check on claiming an errand never refuses a free one that's on your way.
 - You can always tick off or untick an errand on your run, and release one that isn't ticked.
-- The step that claims one errand never refuses a free one that's on your way. The checks before it, for a screen that's out of date, are only tested.
-- Ticking or unticking a stop adds or drops just that one. The step that saves your stops releases nobody else's errands, and none that's ticked or that they still cover.
+- Ticking or unticking a stop adds or drops just that one. Saving your stops never releases someone else's errand, a ticked one, or one that your stops still cover.
+- The check on who may end a run never refuses a member once the run is 24 hours old. Finishing a run ends it, and leaves other people's runs alone.
 - "Start over" always clears all that you've turned down. That "Not today" is saved under today's date, and keeps today's others, is only tested.
-- Marking an errand done makes just one record, of the errand that the request names, and changes no other errand or claim. The step that does it accepts just when the errand still has the request's revision, isn't on someone else's run, and has no record at that very moment. So the same request can't succeed twice. It replies with the due date that it saved. That the page sends the errand and revision that it asked about, and nothing on Cancel, is only tested.
-- Finishing a run ends it, and leaves other people's runs alone. Handing over makes that person the organizer, and withdraws every invitation.
-- Closing removes the household that the request names, and no other. Leaving takes out only the caller, and only from the household that's named. That the page names the one that it asked about is only tested.
+- Changing the time zone changes no errand and no record.
+- Handing over makes that person the organizer, and withdraws every invitation.
+- Closing removes only the household that the request names. Leaving takes out only you, and only from the household that the request names. That the page names the one that it asked about is only tested.
 
 ## What's only tested
 - That a mutation's reply or refusal gives away nothing about another household. Places, errands and history are private rows, which the compiler lets only src/access.stet and the rules open. src/access.tests tries all of the app's routes for leaks, as a neighbor, a visitor and someone who has left.
 - That the other fair requests are accepted, and save just what was asked for. The rules only say who may make a change, so they'd let a slip delete the wrong errand or remove the wrong person for the organizer. src/model.tests compares the server with a plain model, while three people take generated steps with errands, runs, membership, the time zone, opening hours and "Not today". It has the same four places throughout, and adding or removing one has scenes of its own.
+- That the server's other answers match what's saved, such as who the Done screen says did an errand, who is out, and the revision that the list gives each errand.
 - Everything else on the page, such as what "Claim all" counts and that open screens follow the clock. Also the accounts and the limits, and that no request panics.
 - That the three earlier releases' data still opens. src/old_data.tests starts on a folder that each saved.
 - People acting at once, screens that are out of date, lost replies, crashes and restarts. Each race is tried in only a few orders.
