@@ -1,11 +1,5 @@
 # Notes
 
-## Open questions
-- Should anyone be able to mark an errand done while it's on someone else's run? "Done" was asked for
-  on every errand, for any member. But nobody can take an errand from its runner, only they can tick
-  it off, and its record names them. Those rules were kept, so for now only the runner has the
-  button there. The organizer, or after 24 hours anyone, can end the run and then mark it done.
-
 ## Rules that must always hold
 Who may see and do what:
 
