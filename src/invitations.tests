@@ -1,8 +1,9 @@
 import tasks
 import test_tabs { css, open_tab }
-import server/scenarios { TestClient, wait }
+import server/scenarios { TestClient, kill, start, wait }
 import ./account { join_by_form, joined }
-import ./households { founder }
+import ./errands { open_titles }
+import ./households { founder, id_of, leaving }
 import ./main { play }
 
 with scenarios
@@ -80,12 +81,84 @@ test "withdrawing the link that Bo lost leaves his new one on the screen" with t
   })
 }
 
+fn code_in(link: Str) -> Text { Text(link.cut('#').1 else never) }
+
+test "removing someone withdraws every unused link of that household" with test_tabs {
+  play(() => {
+    (ann, dee, eve) = (founder("Ann"), joined("Dee"), joined("Eve"))
+    mals_code = founder("Mal").send(Server.invitations.create("Eve"))
+    tab = ann.open_tab("/household")
+    for name in ["Dee", "Dee", "Eve"] {
+      tab.type("Their name", name)
+      tab.click("Make a link")
+      wait(1s)
+    }
+
+    [first, spare, eves] = tab.texts(css(".invitation-link")).map(link => code_in(link)) else never
+    dee.send(Server.invitations.accept(first))
+    wait(2s)
+    tab.click("Options for Dee")
+    tab.click("Remove")
+    question = tab.texts(css("dialog"))[0]
+    tab.click("Remove")
+
+    if each(false, true) {
+      kill()
+      start([])
+    }
+
+    expect dee.send(Server.invitations.accept(spare)) fails e and e.message == dead_link
+    expect eve.send(Server.invitations.accept(eves)) fails e and e.message == dead_link
+    expect open_titles(dee) fails e and e.kind is :forbidden
+    expect question.contains("Your unused invitations will stop working.")
+    expect tab.count(css(".invitations li, .invitation-link")) == 0
+
+    eve.send(Server.invitations.accept(mals_code))
+    dee.send(Server.invitations.accept(ann.send(Server.invitations.create("Dee"))))
+    expect ann.send(Server.households.mine()).people.map(it => it.name) == ["Ann", "Dee"]
+  })
+}
+
+test "a link outlasts a removal that's canceled or refused, and a member's leaving" with test_tabs {
+  play(() => {
+    ann = founder("Ann")
+    (bo, cy) = (housemate(ann, "Bo"), housemate(ann, "Cy"))
+    tab = ann.open_tab("/household")
+    tab.type("Their name", "Eve")
+    for target in ["Make a link", "Options for Bo", "Remove", "Cancel"] { tab.click(target) }
+
+    removing_cy = Server.households.remove_person(id_of(cy))
+    expect bo.send(removing_cy) fails e and e.kind is :forbidden
+    cy.send(leaving(cy))
+    expect ann.send(removing_cy) fails e and e.kind is :not_found
+    expect ann.send(Server.households.remove_person(id_of(ann))) fails e
+      and e.message.contains("needs its organizer")
+
+    wait(2s)
+    joined("Eve").send(Server.invitations.accept(code_in(tab.texts(css(".invitation-link"))[0])))
+    expect ann.send(Server.households.mine()).people.map(it => it.name) == ["Ann", "Bo", "Eve"]
+  })
+}
+
+test "someone who opens a spare link just as they're removed doesn't get back in" {
+  play(() => {
+    ann = founder("Ann")
+    dee = housemate(ann, "Dee")
+    rejoining = dee.new_call(Server.invitations.accept(ann.send(Server.invitations.create("Dee"))))
+    removing = ann.new_call(Server.households.remove_person(id_of(dee)))
+    calls = [removing, copy rejoining]
+    replies = simulate(only: [], () => tasks.map(calls, call => call.send()))
+    expect replies[0].status() == 200 and replies[1].status() != 200
+    expect open_titles(dee) fails e and e.kind is :forbidden
+  })
+}
+
 type Guest = bo | cy
 type Step = make(Guest) | withdraw(row: u8)
 type Steps = List<Step> where it.size <= 10
 
 fn still_works(client: TestClient, link: Str) -> Bool {
-  client.post_call(Server.invitations.preview(link.cut('#').1 else never)).status() == 200
+  client.post_call(Server.invitations.preview(code_in(link))).status() == 200
 }
 
 test "each new link stays on the screen until it's withdrawn" (steps: Steps) with test_tabs {
