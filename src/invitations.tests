@@ -154,7 +154,7 @@ test "someone who opens a spare link just as they're removed doesn't get back in
 }
 
 type Guest = bo | cy
-type Step = make(Guest) | withdraw(row: u8)
+type Step = make(Guest) | withdraw(row: u8) | remove_elsewhere
 type Steps = List<Step> where it.size <= 10
 
 fn still_works(client: TestClient, link: Str) -> Bool {
@@ -163,7 +163,7 @@ fn still_works(client: TestClient, link: Str) -> Bool {
 
 test "each new link stays on the screen until it's withdrawn" (steps: Steps) with test_tabs {
   play(() => {
-    ann = founder("Ann")
+    (ann, lodger) = (founder("Ann"), joined("Di"))
     tab = ann.open_tab("/household")
     var links = List<Text>()
     for step in steps {
@@ -175,6 +175,12 @@ test "each new link stays on the screen until it's withdrawn" (steps: Steps) wit
         }
         :withdraw(row) => if rows > 0 {
           tab.click(css(".invitations li:nth-child({row % rows + 1}) button"))
+        }
+        :remove_elsewhere => {
+          lodger.send(Server.invitations.accept(ann.send(Server.invitations.create("Di"))))
+          ann.send(Server.households.remove_person(id_of(lodger)))
+          wait(1s)
+          expect not links.any(link => still_works(ann, link))
         }
       }
 

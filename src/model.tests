@@ -32,6 +32,9 @@ data Twins {
 
   // Each of the model's errands, as the server last listed it.
   last_seen: Map<Text, ListedErrand> = Map(),
+
+  // The code in each of the model's links.
+  codes: List<Text> = [],
 }
 
 fn new_twins() -> Twins {
@@ -49,9 +52,10 @@ fn new_twins() -> Twins {
 
 // Returns whether the request was accepted.
 fn Twins.ask(edit self, person: Person, request: Request) -> Bool {
-  status = @post(@clients[person], request).status()
+  reply = @post(@clients[person], request)
   is_accepted = @model.accepts(person, request)
-  expect if is_accepted { status == 200 } else { 400 <= status < 500 }
+  expect if is_accepted { reply.status() == 200 } else { 400 <= reply.status() < 500 }
+  if is_accepted and request is :make_link { @codes.push(reply.text_at("")) }
   @compare(person)
   is_accepted
 }
@@ -79,6 +83,8 @@ fn Twins.post(self, client: TestClient, request: Request) -> Reply {
       code = client.send(Server.invitations.create(names[guest])) catch _ { "a-guess" }
       return @clients[guest].post_call(Server.invitations.accept(code))
     }
+    :make_link => return client.post_call(Server.invitations.create("Spare"))
+    :open_link(link) => Server.invitations.accept(@codes[link])
     :hand_over(other) => Server.households.hand_over(@person_ids[other])
     :turn_down(place) => Server.not_today.turn_down(@place_ids[place])
     :start_over => Server.not_today.start_over()
@@ -250,6 +256,7 @@ type Action =
   | leave
   | remove(Person)
   | invite(Person)
+  | make_link
   | hand_over(Person)
   | set_zone(Zone)
   | set_hours(Place, Hours?)
@@ -309,6 +316,7 @@ fn requests(model: Model, person: Person, action: Action) -> List<Request> {
     :leave => [:leave]
     :remove(other) => [:remove(other)]
     :invite(guest) => [:invite(guest)]
+    :make_link => [:make_link]
     :hand_over(other) => [:hand_over(other)]
     :set_zone(zone) => [:set_zone(zone)]
     :set_hours(place, hours) => [:set_hours(place, hours)]
@@ -330,6 +338,7 @@ const opening: List<(Person, Request)> = [
   (0, :set_hours(1, :mornings)),
   (0, :set_hours(3, :not_mondays)),
   (2, :turn_down(1)),
+  (0, :make_link),
 ]
 
 test "the server agrees with the model" (steps: List<(Person, Action)>) {
@@ -341,8 +350,12 @@ test "the server agrees with the model" (steps: List<(Person, Action)>) {
       was_outside = not twins.model.members.has(person)
       for request in requests(twins.model, person, action) { _ = twins.ask(person, request) }
 
-      // Someone who has left tries one step from outside, and is then let back in.
-      if was_outside { _ = twins.ask(twins.model.organizer, :invite(person)) }
+      // Someone who has left tries one step from outside and every spare link, and is let back in.
+      if was_outside {
+        for link in 0..twins.codes.size { _ = twins.ask(person, :open_link(link)) }
+        _ = twins.ask(twins.model.organizer, :invite(person))
+      }
+
       if action is :nap {
         twins.sleep(12h)
       } else if action is :sleep {

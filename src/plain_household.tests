@@ -36,7 +36,7 @@ pub data Job {
   days_before: DaysBefore = 2,
 }
 
-// An errand goes by its position in `Model.errands`.
+// An errand goes by its position in `Model.errands`, and a link by its position in `Model.links`.
 pub type Request =
   | add(Job)
   | change(errand: Int, to: Job)
@@ -51,6 +51,8 @@ pub type Request =
   | leave
   | remove(Person)
   | invite(Person)
+  | make_link
+  | open_link(link: Int)
   | hand_over(Person)
   | set_zone(Zone)
   | set_hours(Place, Hours?)
@@ -71,6 +73,9 @@ pub data Model {
   turned_down: List<List<Place>> = [[], [], []],
   left_at: Map<Person, Moment> = Map(),
   history: List<Text> = [],
+
+  // When each spare link was made, or none once it's been used or withdrawn.
+  links: List<Moment?> = [],
 
   // The date that each errand was last given by a person, by title. Its months count from there.
   chosen_dates: Map<Text, Date> = Map(),
@@ -112,7 +117,7 @@ fn Model.notice_date(edit self, was: Date) {
 }
 
 fn Model.apply(edit self, person: Person, request: Request) {
-  only_if(@members.has(person))
+  only_if(@members.has(person) != (request is :open_link(_)))
   match request {
     :add(job) => {
       only_if(job.is_ready_on(job.due))
@@ -162,6 +167,7 @@ fn Model.apply(edit self, person: Person, request: Request) {
     :remove(other) => {
       only_if(person == @organizer)
       @move_out(other)
+      @links.fill(none)
     }
 
     // The guest opens the link at once.
@@ -169,9 +175,19 @@ fn Model.apply(edit self, person: Person, request: Request) {
       only_if(person == @organizer and not @members.has(guest))
       @members.push(guest)
     }
+    :make_link => {
+      only_if(person == @organizer)
+      @links.push(@now)
+    }
+    :open_link(link) => {
+      only_if(@links[link] is some(made) and @now - made < 24h * 7)
+      @links[link] = none
+      @members.push(person)
+    }
     :hand_over(other) => {
       only_if(person == @organizer and @members.has(other))
       @organizer = other
+      @links.fill(none)
     }
     :set_zone(zone) => {
       only_if(person == @organizer and zone.hours_ahead is not none)

@@ -86,6 +86,16 @@ pub inline fn leaving_is_allowed(before: State, after: State, user_id: Str) -> B
   })
 }
 
+// Nobody can tell who holds a link. Joining takes an invitation, so only a later one lets anyone
+// in.
+pub inline fn removal_leaves_no_invitation(before: State, after: State, user_id: Str) -> Bool {
+  after.memberships.all_changes(before.memberships, (id, was, _) => {
+    left = was else return true
+    id == user_id
+      or after.invitations.all_with_key(it => it.household, left.household_id).keys().is_empty()
+  })
+}
+
 pub inline fn invitations_last_a_week(
   before: State,
   after: State,

@@ -278,6 +278,12 @@ pub State is saved_state.Stored {
     )
     proved require kept_closing
 
+    kept_out = tx.keeps_rule(
+      "removing someone leaves the household with no invitation",
+      rules.removal_leaves_no_invitation(before, after, tx.user_id),
+    )
+    proved require kept_out
+
     kept_places = tx.keeps_rule(
       "only the organizer changes the list of places",
       rules.organizer_keeps_places(before, after, tx.user_id),

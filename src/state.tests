@@ -109,11 +109,23 @@ test "joining a household uses up an invitation that hasn't expired" {
   expect broken_by("ann", db => let_di_in(edit db, "elm", "open")) == rule
 }
 
+fn remove_ed(edit db: State, withdrawn: [Str]) {
+  db.memberships.remove("ed")
+  for id in withdrawn { db.invitations.remove(id) }
+}
+
 test "only the organizer removes someone else, and nobody leaves with a run under way" {
   rule = "only the organizer removes someone else, and nobody leaves with a run under way"
-  expect broken_by(each("ann", "ed"), db => db.memberships.remove("ed")) is none
+  expect broken_by("ed", db => db.memberships.remove("ed")) is none
+  expect broken_by("ann", db => remove_ed(edit db, withdrawn: ["open", "expired"])) is none
   expect broken_by(each("bo", "mal"), db => db.memberships.remove("ed")) == rule
   expect broken_by("bo", db => db.memberships.remove("bo")) == rule
+}
+
+test "removing someone leaves the household with no invitation" {
+  rule = "removing someone leaves the household with no invitation"
+  expect broken_by("ann", db => remove_ed(edit db, withdrawn: [])) == rule
+  expect broken_by("ann", db => remove_ed(edit db, withdrawn: [each("open", "expired")])) == rule
 }
 
 test "an invitation lasts a week, unless it's used or the organizer withdraws it" {
