@@ -8,6 +8,8 @@ Who may see and do what:
 - A visitor can create an account and sign in, and sees nothing else.
 - Someone with an account can join a household by an invitation. An invitation comes from the
   organizer, lets in one person, and lasts a week.
+- No link that was made before someone was removed lets anyone into that household afterwards.
+  Removing someone withdraws all of its unused invitations, and the question before it says so.
 - They can also start one, but while FOUNDERS lists anyone, no other account can.
 - Nobody outside a household can see or change its places, errands, runs or history.
 - A member sees all of their household's places, errands, runs and history, and its time zone. They
@@ -118,10 +120,12 @@ Errands and runs:
 - Two places can't share a name. A place can't be removed while an errand or a run lists it.
 - When someone leaves or is removed, their run ends. The errands that they added stay, and so does
   their name in the history.
+- A removal that's canceled or refused withdraws no invitation, and nor does a member's leaving. The
+  organizer can invite the same person again.
 - The organizer has to hand over before leaving, which withdraws all unused invitations. An
   organizer who is alone, and not on a run, can close the household, which deletes all that's in it.
 - Leaving or closing is refused once if the household, its name or its people aren't as they were
   shown.
-- A new invitation's link stays on the screen until it's withdrawn there, or the screen is left.
+- A new invitation's link stays on the screen until it's used or withdrawn, or the screen is left.
 - A household can have 50 places, 500 open errands and 20 unused invitations, counting expired ones.
   All history is kept, and the Done screen shows the latest 500 errands.

@@ -111,9 +111,24 @@ export mutation hand_over(user: User, edit db: State, person_id: Text) {
 }
 
 export mutation remove_person(user: User, edit db: State, edit tx: Tx, person_id: Text) {
+  // It withdraws all of this household's invitations, and nobody else's.
+  claim if succeeds and (old db).memberships.row(user.id) is some(own) {
+    every id: Text {
+      if (old db).invitations.row(id)?.household_id == own.household_id {
+        db.invitations.row(id) is none
+      } else {
+        identical(db.invitations.row(id), (old db).invitations.row(id))
+      }
+    }
+  }
+
   me = access.organizer(db, user, "remove someone")
   access.check_is_housemate(db, me, person_id)
   move_out(edit db, edit tx, me, person_id)
+
+  // They may hold any of the links, whoever it was made for.
+  withdraw_invitations(edit db, me)
+  proof no_invitation_is_listed(db, me.household_id)
 }
 
 export mutation leave(user: User, edit db: State, edit tx: Tx, seen: Seen<Household>) {
@@ -123,6 +138,8 @@ export mutation leave(user: User, edit db: State, edit tx: Tx, seen: Seen<Househ
       and db.memberships.row(user.id) is none
       and db.memberships.differs_only_at((old db).memberships, user.id)
   }
+
+  claim identical(db.invitations, (old db).invitations)
 
   me = access.member(db, user)
   seen.check_unchanged(shown(db, me))
@@ -168,13 +185,17 @@ export mutation close(user: User, edit db: State, seen: Seen<Household>) {
   db.memberships.remove(me.id)
   db.households.remove(id)
   proof nobody_is_listed(db, id)
+  proof no_invitation_is_listed(db, id)
 }
 
-// The rule about closing asks the indexes, where the code's claims are about rows.
+// The rules ask the indexes, where the code's claims are about rows.
 proof fn nobody_is_listed(db: State, household_id: Str) {
   require every id: Text { db.memberships.row(id)?.household_id != household_id }
-  require every id: Text { db.invitations.row(id)?.household_id != household_id }
   claim db.memberships.all_with_key(it => it.household, household_id).keys().is_empty()
+}
+
+proof fn no_invitation_is_listed(db: State, household_id: Str) {
+  require every id: Text { db.invitations.row(id)?.household_id != household_id }
   claim db.invitations.all_with_key(it => it.household, household_id).keys().is_empty()
 }
 

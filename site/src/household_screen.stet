@@ -56,7 +56,7 @@ view PersonRow(person: Person, may_manage: Bool) {
   action remove() {
     skip if running
 
-    detail = "If they're on a run, it ends. The errands that they added stay on the list."
+    detail = "If they're on a run, it ends. The errands that they added stay on the list. Your unused invitations will stop working."
     if await dialog.confirm(
       "Remove {person.name}?",
       detail: detail,

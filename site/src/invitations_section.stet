@@ -41,15 +41,13 @@ pub view Invitations() {
       </div>
       <button class="primary">"Make a link"</button>
     </form>
-    for link in @links { <LinkToSend link={link}/> }
+    // A link can't be shown again, so it's only hidden once it's known to have gone.
+    for link in @links if @unused?.any(invitation => invitation.id == link.id) != false {
+      <LinkToSend link={link}/>
+    }
     if @unused is some(unused) and not unused.is_empty() {
       <ul class="list panel invitations">
-        for invitation in unused {
-          <InvitationRow
-            invitation={invitation}
-            on.withdraw={@links.retain(link => link.id != invitation.id)}
-          />
-        }
+        for invitation in unused { <InvitationRow invitation={invitation}/> }
       </ul>
     }
   </section>
@@ -78,7 +76,7 @@ view LinkToSend(link: NewLink) {
   </div>
 }
 
-view InvitationRow(invitation: Invitation, on.withdraw) {
+view InvitationRow(invitation: Invitation) {
   <li>
     <Icon name={icons.mail}/>
     <div>
@@ -94,10 +92,7 @@ view InvitationRow(invitation: Invitation, on.withdraw) {
     <button
       class="ghost small"
       aria-label="Withdraw the invitation to {invitation.guest_name}"
-      on.click={
-        await Server.invitations.withdraw(invitation.id)
-        await on.withdraw()
-      }
+      on.click={await Server.invitations.withdraw(invitation.id)}
     >
       "Withdraw"
     </button>
