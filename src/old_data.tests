@@ -1,4 +1,5 @@
 // The server starts on data folders that earlier releases saved.
+import calls { Seen }
 import time
 import server/scenarios { TestClient, anonymous, as_user, checkpoint, kill, start, wait }
 import ./account { mailed_code, signed_in }
@@ -6,7 +7,7 @@ import ./errands { listed, open_titles }
 import ./main { play_on }
 import ./mark_done { marking_done }
 import ./outings { ending, tick_off }
-import ./places { place_named }
+import ./places { all_week, place_named, rename_place, set_hours }
 import ./runs { head_out, who_has_what }
 import ./history
 import ./households
@@ -125,5 +126,46 @@ test "errands that were saved with no revision can be marked done, once for each
     expect bo.send(marking_milk) fails e and e.code == "changed_elsewhere"
     expect due_and_ready(ann, "Milk") == "due 2027-03-08, ready 2027-03-05"
     expect done_by_whom(ann) == ["Tea: Bo", "Milk: Ann", "Stamps: Bo"]
+  })
+}
+
+// The fourth release let Ann list Post Office twice, with one space and with two. Stamps is at the
+// first, and Parcel at the second.
+const fourth_first_log: [u8] = embed "../test/fourth_release/state.0"
+const fourth_second_log: [u8] = embed "../test/fourth_release/state.1"
+
+fn with_both_post_offices(scene: fn(TestClient)) {
+  play_on([("data/state.0", fourth_first_log), ("data/state.1", fourth_second_log)], () => {
+    scene(back_in("Ann"))
+  })
+}
+
+test "two places that were saved with one name both stay, until one is renamed for good" {
+  with_both_post_offices(ann => {
+    expect listed(ann, "Stamps").errand.details.place_ids == [place_named(ann, "Post Office").id]
+    expect listed(ann, "Parcel").errand.details.place_ids == [place_named(ann, "Post  Office").id]
+
+    set_hours(ann, "Post  Office", all_week("09:00", "17:00"))
+    rename_place(ann, "Post  Office", "Post Office, High Street")
+    expect place_named(ann, "Post Office, High Street").details.hours == all_week("09:00", "17:00")
+    expect rename_place(ann, "Post Office, High Street", "Post  Office") fails e
+      and e.message == "Post Office is already on the list."
+  })
+}
+
+test "either of such a pair can be edited or removed, but not given the other's spelling" {
+  with_both_post_offices(ann => {
+    (name, capitals, errand, other) = each(
+      ("Post Office", "POST OFFICE", "Stamps", "Post  Office"),
+      ("Post  Office", "POST  OFFICE", "Parcel", "Post Office"),
+    )
+
+    set_hours(ann, name, all_week("09:00", "17:00"))
+    expect rename_place(ann, name, other) fails e and e.message.ends_with("already on the list.")
+    rename_place(ann, name, capitals)
+
+    _ = ann.send(marking_done(ann, errand))
+    ann.send(Server.places.remove(Seen.of(place_named(ann, capitals))))
+    expect ann.send(Server.places.list()).map(it => it.details.name) == [other]
   })
 }

@@ -16,6 +16,11 @@ pub fn place_named(member: TestClient, name: Str) -> Place {
   member.send(Server.places.list()).first_where(place => place.details.name == name) else never
 }
 
+pub fn rename_place(head: TestClient, old_name: Str, name: Str) {
+  Place { id, details } = place_named(head, old_name)
+  _ = head.send(Server.places.update(id, Edit.of(details, PlaceDetails { ..details, name })))
+}
+
 pub fn times(opens: Str, closes: Str) -> Times {
   Times { opens: ClockTime.read(opens) else never, closes: ClockTime.read(closes) else never }
 }
@@ -60,6 +65,29 @@ test "two places can't share a name, however it's typed" with test_tabs {
     tab.click("Add")
     expect tab.is_visible("Library is already on the list.")
     _ = add_place(founder("Mal"), "Library")
+  })
+}
+
+test "other spacing doesn't make a new name for a place" {
+  play(() => {
+    ann = founder("Ann")
+    for name in ["Post Office", "Boots"] { _ = add_place(ann, name) }
+    reason = "Post Office is already on the list."
+    for name in [
+      "Post  Office",
+      "Post\u{a0}Office",
+      "Post\tOffice",
+      "Post\u{200b} Office",
+      "Post Office\u{200b}",
+    ] {
+      expect add_place(ann, name) fails e and e.message == reason
+      expect rename_place(ann, "Boots", name) fails e and e.message == reason
+    }
+
+    for name in ["PostOffice", "Post Office 2"] { _ = add_place(ann, name) }
+    rename_place(ann, "Post Office", "POST OFFICE")
+    expect ann.send(Server.places.list()).map(it => it.details.name)
+      == ["Boots", "POST OFFICE", "Post Office 2", "PostOffice"]
   })
 }
 
