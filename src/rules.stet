@@ -2,10 +2,11 @@
 // State after it. `user_id` is whoever made the change, and `reader` opens their household's rows.
 //
 // They're `inline` so that the prover can follow them through the mutations' loops.
+import unicode
 import server/members { Members }
 import server/private_rows { Reader }
 import ./repeats
-import ./state { Errand, is_time_zone, RowKey, Run, State }
+import ./state { Errand, is_time_zone, place_name_key, RowKey, Run, State }
 
 // ## Households
 
@@ -139,6 +140,26 @@ pub inline fn outsiders_change_nothing(before: State, after: State, user_id: Str
 
 pub inline fn organizer_keeps_places(before: State, after: State, user_id: Str) -> Bool {
   after.places.all_changes(before.places, (key, _, _) => before.is_organizer(user_id, key.0))
+}
+
+// An earlier release may have saved two with one name. Each can keep its own, in any capitals.
+pub inline fn new_place_names_are_free(before: State, after: State, reader: Reader) -> Bool {
+  after.places.all_changes(before.places, (key, was, now) => {
+    stored = now else return true
+    place = stored.read(reader) else return false
+    if was is some(stored_before)
+        and stored_before.read(reader) is some(previous)
+        and unicode.name_key(previous.name) == unicode.name_key(place.name) {
+      return true
+    }
+
+    after.places.keys_in(:under(key.0)).all(other_key => {
+      other_key == key
+        or (after.places.get(other_key) is some(row)
+          and row.read(reader) is some(other)
+          and place_name_key(other.name) != place_name_key(place.name))
+    })
+  })
 }
 
 // ## Errands

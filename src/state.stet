@@ -2,6 +2,7 @@
 // and each change is synced to a log on disk before the reply is sent.
 import time
 import tzdata
+import unicode
 import zone { LocalTime }
 import server/members
 import server/private_rows { Private }
@@ -56,6 +57,14 @@ pub InvitationIndexes is store.Indexes<Text, Invitation> {
 
 pub type PlaceName = Text
   where not it.is_blank() and it.char_count() <= 40, "Name the place, in up to 40 characters."
+
+// Two places have the same name if their keys are equal.
+pub fn place_name_key(name: Str) -> Text {
+  // These are Unicode's zero-width spaces. The joiners stay, since they can change how a word
+  // looks.
+  visible = unicode.split_where(name, c => c is '\u{200b}' | '\u{2060}' | '\u{feff}').join("")
+  unicode.name_key(unicode.words(visible).join(" "))
+}
 
 pub type Note = Text where it.char_count() <= 300, "Keep the note to 300 characters."
 
@@ -289,6 +298,12 @@ pub State is saved_state.Stored {
       rules.organizer_keeps_places(before, after, tx.user_id),
     )
     proved require kept_places
+
+    kept_distinct = tx.keeps_rule(
+      "a place isn't given a name that another has",
+      rules.new_place_names_are_free(before, after, reader),
+    )
+    proved require kept_distinct
 
     kept_authors = tx.keeps_rule(
       "a member adds errands in their own name, and only they or the organizer change them",

@@ -14,7 +14,7 @@ fn sample_state() -> State {
   db.memberships.insert("mal", Membership { household_id: "oak" })
   db.invitations.insert("open", invitation_lasting(1h))
   db.invitations.insert("expired", invitation_lasting(0s))
-  for id in ["boots", "lloyds", "park", "unused"] { db.places.insert(("elm", id), pharmacy()) }
+  for id in ["boots", "lloyds", "park", "unused"] { list_place(edit db, id, name: id) }
   db.errands.insert(("elm", "free"), errand_by("bo"))
   db.errands.insert(("elm", "held"), errand_by("bo"))
   send_bo_to(edit db, ["boots", "park"])
@@ -170,14 +170,55 @@ test "a household that's closed leaves nothing behind" {
     == "a household that's closed leaves nothing behind"
 }
 
-fn pharmacy() -> Private<Place> {
-  Private("elm", Place { name: "Boots", kind: :pharmacy, note: "" })
+fn list_place(edit db: State, id: Str, name: Str) {
+  db.places.put(("elm", id), Private("elm", Place { name, kind: :pharmacy, note: "" }))
 }
 
 test "only the organizer changes the list of places" {
-  expect broken_by("ann", db => db.places.put(("elm", "new"), pharmacy())) is none
-  expect broken_by(each("bo", "mal"), db => db.places.put(("elm", "new"), pharmacy()))
+  expect broken_by("ann", db => list_place(edit db, "new", "Zoo")) is none
+  expect broken_by(each("bo", "mal"), db => list_place(edit db, "new", "Zoo"))
     == "only the organizer changes the list of places"
+}
+
+test "a place isn't given a name that another has" {
+  rule = "a place isn't given a name that another has"
+  expect broken_by("ann", db => list_place(edit db, "boots", "Boo\u{200b}ts")) is none
+  expect broken_by("ann", db => list_place(edit db, each("new", "park"), "Boo\u{200b}ts")) == rule
+  expect broken_by("ann", db => {
+    list_place(edit db, "new", "Post Office")
+    list_place(edit db, "newer", "Post  Office")
+  }) == rule
+}
+
+// No two of these are the same letter, though the last is Cyrillic and looks like the first.
+table Letter | small: Str | capital: Str | other_form: Str {
+  o          | "o"        | "O"          | "o"
+  e          | "e"        | "E"          | "e"
+  e_acute    | "é"        | "É"          | "e\u{301}"
+  cyrillic_o | "\u{43e}"  | "\u{41e}"    | "\u{43e}"
+}
+
+const spaces: [Char] = [' ', '\t', '\n', '\u{a0}', '\u{2003}', '\u{2009}', '\u{202f}', '\u{3000}']
+const zero_widths: [Char] = ['\u{200b}', '\u{2060}', '\u{feff}']
+
+type Keystroke = small(Letter) | capital(Letter) | other_form(Letter) | space(u8) | zero_width(u8)
+
+test "a name's key is its words, however they're typed and spaced" (keystrokes: List<Keystroke>) {
+  var typed = "", read_as = ""
+  for keystroke in keystrokes {
+    (entered, meant): (Text, Text) = match keystroke {
+      :small(letter) => (letter.small, letter.small)
+      :capital(letter) => (letter.capital, letter.small)
+      :other_form(letter) => (letter.other_form, letter.small)
+      :space(n) => ("{spaces[n % spaces.size]}", if read_as.ends_with(" ") { "" } else { " " })
+      :zero_width(n) => ("{zero_widths[n % zero_widths.size]}", "")
+    }
+
+    typed += entered
+    read_as += meant
+  }
+
+  expect place_name_key(typed) == read_as.trim()
 }
 
 fn errand_by(author_id: Str, place_id: Str = "boots") -> Private<Errand> {
