@@ -117,7 +117,12 @@ Errands and runs:
   as on a full disk, it doesn't start.
 - An account that FOUNDERS leaves out is told to ask for an invitation, and isn't shown the list.
   They can still be made a household's organizer, but if they close it, they can't start another.
-- Two places can't share a name. A place can't be removed while an errand or a run lists it.
+- A place can't be added or renamed with another's name. Any run of spaces counts as one, whatever
+  their kind, and a zero-width space counts as nothing. Capitals and spaces at either end don't
+  matter. The name is saved as it was typed.
+- Two places that were already saved with one name both stay. Either can be edited, renamed or
+  removed, and changing only its capitals or the spaces at its ends doesn't count as renaming it.
+- A place can't be removed while an errand or a run lists it.
 - When someone leaves or is removed, their run ends. The errands that they added stay, and so does
   their name in the history.
 - A removal that's canceled or refused withdraws no invitation, and nor does a member's leaving. The

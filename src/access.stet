@@ -272,6 +272,14 @@ pub spec fn Member.errand_at(self, db: State, key: RowKey) -> Errand? {
   }
 }
 
+pub spec fn Member.place_at(self, db: State, id: Str) -> Place? {
+  if db.places.row(@key(id)) is some(stored) and stored.read(@reader) is some(saved) {
+    some(saved)
+  } else {
+    none
+  }
+}
+
 pub spec fn Member.record_at(self, db: State, key: HistoryKey) -> DoneErrand? {
   if db.history.row(key) is some(stored) and stored.read(@reader) is some(saved) {
     some(saved)

@@ -8,7 +8,7 @@ import server/private_rows { Private }
 import ../share/opening_hours { Opening, opening_at, Week }
 import ./access { Member }
 import ./plan_proofs
-import ./state { Note, PlaceName, State }
+import ./state { Note, place_name_key, PlaceName, State }
 
 pub type PlaceKind = state.PlaceKind
 
@@ -66,6 +66,7 @@ export mutation add(user: User, edit db: State, edit tx: Tx, details: PlaceDetai
   }
 
   id = tx.new_id()
+  check_name_is_free(db, me, id, details.name)
   save(edit db, me, id, details)
   id
 }
@@ -77,7 +78,14 @@ export mutation update(
   change: Edit<PlaceDetails>,
 ) -> PlaceDetails {
   me = access.organizer(db, user, "edit a place")
-  details = change.over(details_of(access.place(db, me, id)))
+  saved = access.place(db, me, id)
+  details = change.over(details_of(saved))
+
+  // An earlier release may have saved two with one name, and either can still be edited.
+  if unicode.name_key(details.name) != unicode.name_key(saved.name) {
+    check_name_is_free(db, me, id, details.name)
+  }
+
   save(edit db, me, id, details)
   details
 }
@@ -101,13 +109,25 @@ export mutation remove(user: User, edit db: State, seen: Seen<Place>) {
   db.places.remove(me.key(id))
 }
 
-fn save(edit db: State, me: Member, id: Str, details: PlaceDetails) {
-  PlaceDetails { name, kind, note, hours } = details
-  for (other_id, other) in access.places(db, me) {
-    if other_id != id and unicode.name_key(other.name) == unicode.name_key(name) {
-      fail calls.invalid("{other.name} is already on the list.", field: "name")
+fn check_name_is_free(db: State, me: Member, id: Str, name: Str) {
+  // It refuses a name that another place has, and no other.
+  claim succeeds == every other_id: Text {
+    if other_id != id and db.places.has(me.key(other_id)) {
+      me.place_at(db, other_id) is some(other)
+        and place_name_key(other.name) != place_name_key(name)
     }
   }
 
+  namesake = access.places(db, me).first_where(((other_id, other)) => {
+    other_id != id and place_name_key(other.name) == place_name_key(name)
+  })
+
+  if namesake is some((_, other)) {
+    fail calls.invalid("{other.name} is already on the list.", field: "name")
+  }
+}
+
+fn save(edit db: State, me: Member, id: Str, details: PlaceDetails) {
+  PlaceDetails { name, kind, note, hours } = details
   db.places.put(me.key(id), Private(me.household_id, state.Place { name, kind, note, hours }))
 }
