@@ -1,0 +1,83 @@
+// The page's due dates go by the device's date, which may change at any moment.
+import test_tabs { BrowserTab, css, open_blank_tab, role }
+import time { Date }
+import server/scenarios { move_clock, wait }
+import ./account { sign_in_by_form }
+import ./errands { add_errand, day, listed }
+import ./households { founder }
+import ./invitations { housemate }
+import ./main { play }
+import ./places { add_place }
+
+with scenarios, test_tabs
+
+// Unlike `wait`, this runs none of the page's timers, as if the device had slept.
+fn jump_to(moment: Moment) { move_clock(moment - Clock.now()) }
+
+fn utc(text: Str) -> Moment { time.parse("{text}Z") else never }
+
+fn device_in(zone: Str, name: Str) -> BrowserTab {
+  tab = open_blank_tab()
+  tab.set_time_zone(zone)
+  tab.visit("/")
+  sign_in_by_form(tab, name, "a-password")
+  tab
+}
+
+fn date_after_pressing(tab: BrowserTab, label: Str) -> Text {
+  tab.click(role(:button, label))
+  tab.value("Due")
+}
+
+test "just after midnight, the list and a new errand's form go by the new day" {
+  play(() => {
+    ann = founder("Ann")
+    bo = housemate(ann, "Bo")
+    add_errand(ann, "Milk", [add_place(ann, "Shop")], due_in: 0)
+    jump_to(utc("2027-03-01T23:59:50"))
+    tab = bo.open_tab("/")
+    expect tab.texts(css(".group-today .due")) == ["Due today"]
+    wait(utc("2027-03-02T00:00:05") - Clock.now())
+    expect tab.texts(css(".group-overdue .due")) == ["Due yesterday"]
+
+    wait(5s)
+    tab.click("Add an errand")
+    expect tab.value("Due") == "2027-03-02"
+    expect date_after_pressing(tab, "Tomorrow") == "2027-03-03"
+    expect date_after_pressing(tab, "In a week") == "2027-03-09"
+    expect date_after_pressing(tab, "Today") == "2027-03-02"
+  })
+}
+
+test "an open form keeps its date at the device's midnight, but “Tomorrow” moves on" {
+  play(() => {
+    ann = founder("Ann")
+    (_, _) = (housemate(ann, "Cy"), add_place(ann, "Shop"))
+    jump_to(utc("2027-03-02T07:59:50"))
+    tab = device_in("America/Los_Angeles", "Cy")
+    tab.click("Add an errand")
+    expect tab.value("Due") == "2027-03-01"
+    wait(utc("2027-03-02T08:00:01") - Clock.now())
+    expect tab.value("Due") == "2027-03-01"
+    expect date_after_pressing(tab, "Tomorrow") == "2027-03-03"
+  })
+}
+
+test "on a device that has just woken, “Tomorrow” counts from the morning's date" {
+  play(() => {
+    jump_to(utc("2027-01-08T15:50:00"))
+    ann = founder("Ann")
+    _ = add_place(ann, "Curb")
+    tab = housemate(ann, "Bo").open_tab("/")
+    jump_to(utc("2027-01-09T07:50:00"))
+    tab.click("Add an errand")
+    tab.click("Tomorrow")
+    tab.type("What needs doing?", "Bins")
+    tab.type("Where can it be done?", "Curb")
+    tab.click(role(:option, "Curb"))
+    tab.type("How often?", "every week")
+    tab.click("Add")
+    bins = listed(ann, "Bins").errand.details
+    expect bins.due == Date { year: 2027, month: 1, day: 10 } and bins.repeat == :weekly
+  })
+}
