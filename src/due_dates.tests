@@ -3,7 +3,7 @@ import test_tabs { BrowserTab, css, open_blank_tab, role }
 import time { Date }
 import server/scenarios { move_clock, wait }
 import ./account { sign_in_by_form }
-import ./errands { add_errand, day, listed }
+import ./errands { add_errand, day, listed, open_titles }
 import ./households { founder }
 import ./invitations { housemate }
 import ./main { play }
@@ -79,5 +79,68 @@ test "on a device that has just woken, “Tomorrow” counts from the morning's 
     tab.click("Add")
     bins = listed(ann, "Bins").errand.details
     expect bins.due == Date { year: 2027, month: 1, day: 10 } and bins.repeat == :weekly
+  })
+}
+
+// None of these has summer time.
+table Zone   | zone_name: Str       | minutes_ahead: Int {
+  utc        | "UTC"                | 0
+  honolulu   | "Pacific/Honolulu"   | -600
+  kathmandu  | "Asia/Kathmandu"     | 345
+  kiritimati | "Pacific/Kiritimati" | 840
+}
+
+fn Zone.today(self) -> Date { time.date(Clock.now() + 1m * @minutes_ahead) }
+
+table Button | label: Str  | days: Int {
+  today      | "Today"     | 0
+  tomorrow   | "Tomorrow"  | 1
+  in_a_week  | "In a week" | 7
+}
+
+type Deed = open_form | press(Button) | read_list
+
+// Before each deed the device sleeps for this long, or its clock is set back.
+type Hours = Int where -24 <= it <= 48
+type Steps = List<(Hours, Deed)> where it.size <= 8
+
+test "however the device's clock moves, dates count from its date at that moment" (
+  zone: Zone,
+  steps: Steps,
+) {
+  set_time_limit(2m)
+  play(() => {
+    ann = founder("Ann")
+    shop = add_place(ann, "Shop")
+    for due_in in -2..6 { add_errand(ann, "{day(due_in)}", [shop], due_in) }
+    tab = device_in(zone.zone_name, "Ann")
+    tab.click("Add an errand")
+    var in_form = zone.today()
+
+    // Half past keeps each step well clear of midnight, where either date would be right.
+    move_clock(30m)
+    for (hours, deed) in steps {
+      move_clock(1h * hours)
+      today = zone.today()
+      match deed {
+        :open_form => {
+          for target in ["Cancel", "Add an errand"] { tab.click(target) }
+          in_form = today
+        }
+        :press(button) => {
+          tab.click(role(:button, button.label))
+          in_form = today.plus_days(button.days) else never
+          expect tab.texts(css("dialog [aria-pressed=true]")) == [button.label]
+        }
+        :read_list => {
+          wait(5s)
+          titles = open_titles(ann)
+          expect tab.texts(css(".group-overdue strong")) == titles.filter(due => due < "{today}")
+          expect tab.texts(css(".group-today strong")) == titles.filter(due => due == "{today}")
+        }
+      }
+
+      expect tab.value("Due") == "{in_form}"
+    }
   })
 }
