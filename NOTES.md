@@ -23,6 +23,7 @@ Who may see and do what:
 Errands and runs:
 
 - Every errand has a due date and at least one place, and its places are on the household's list.
+- "Today", "Tomorrow" and "In a week" always count from the device's date when they're pressed.
 - An errand is on only one person's run at a time. Nobody can take it from them.
 - A run has at least one stop. Its stops are on the household's list, and none comes twice.
 - You claim errands only for yourself, and only those that one of your stops covers.
@@ -101,7 +102,10 @@ Errands and runs:
   hours. Hours are typed and shown on the 24-hour clock. They go by the wall clock, so an hour that
   repeats when summer time ends counts twice.
 - Open screens follow the household's date and time without a reload.
-- A due date may be in the past. "Today" and "overdue" go by the date on the reader's device.
+- A due date may be in the past. "Today" and "overdue" go by the date on the reader's device. Due
+  dates' wording and groups catch up within 5 seconds of that date changing, or of the page waking.
+- A new errand's form opens on the device's date at that moment. A date that's in a form never
+  changes by itself.
 - A new household takes the zone of the device that starts it, or UTC if the device names none, or
   one that the server doesn't know.
 - A household that was saved with no time zone has UTC, and a monthly errand that was saved with no

@@ -2,19 +2,27 @@
 import locale
 import time
 
-pub var today = local_today()
+// Markup can't read the clock, so it goes by this. It's private since it can be a moment behind,
+// which won't do for a date that's saved.
+var drawn_today = today()
 
-// A tab may be left open overnight.
+// A tab may be left open overnight, and a device that sleeps stops its timers.
 task follow_the_date {
   loop {
-    await sleep(1m)
-    @today = local_today()
+    await sleep(1s)
+    @drawn_today = today()
   }
 }
 
-fn local_today() -> time.Date {
+pub fn today() -> time.Date {
   now = Clock.now()
   locale.local_date(now) else time.date(now)
+}
+
+// This also brings what's drawn up to date, so that it agrees with the answer.
+pub fn from_today(days: Int) -> time.Date? {
+  @drawn_today = today()
+  @drawn_today.plus_days(days)
 }
 
 pub table Urgency | heading: Str {
@@ -24,7 +32,7 @@ pub table Urgency | heading: Str {
   later           | "Later"
 }
 
-fn days_until(due: time.Date) -> Int { Int(due.day_number()) - @today.day_number() }
+pub fn days_until(due: time.Date) -> Int { Int(due.day_number()) - @drawn_today.day_number() }
 
 pub fn urgency(due: time.Date) -> Urgency {
   match days_until(due) {
@@ -46,7 +54,7 @@ pub fn day_name(due: time.Date) -> Text {
 }
 
 pub fn calendar_name(day: time.Date) -> Text {
-  locale.date(day, if day.year == @today.year { :month_and_day } else { :medium })
+  locale.date(day, if day.year == @drawn_today.year { :month_and_day } else { :medium })
 }
 
 pub view DueDate(due: time.Date) {

@@ -15,8 +15,9 @@ import ./layout { Field }
 pub data Prefill { title: Text = "", note: Text = "", place_ids: List<Text> = [] }
 
 pub view NewErrandDialog(all_places: [Place], prefill: Prefill, on.close) {
+  var opened_on = due_dates.today()
   var draft = Draft<ErrandDetails>.blank().preset((edit new) => {
-    new.due.set(due_dates.today)
+    new.due.set(@opened_on)
     editing.enter(edit new.title, prefill.title)
     editing.enter(edit new.note, prefill.note)
     for id in prefill.place_ids { new.place_ids.push(Draft.of(id)) }
@@ -111,11 +112,10 @@ view ErrandFields(edit errand: Draft<ErrandDetails>, all_places: [Place]) {
     <Field label="Due" type="date" value={edit @errand.due} required/>
     <div class="segmented">
       for quick in QuickDate.all {
-        day = due_dates.today.plus_days(quick.days_ahead) else continue
         <button
           type="button"
-          aria-pressed={@errand.due.value() == day}
-          on.click={@errand.due.set(day)}
+          aria-pressed={@errand.due.value().map(due => due_dates.days_until(due)) == quick.days_ahead}
+          on.click={if due_dates.from_today(quick.days_ahead) is some(day) { @errand.due.set(day) }}
         >
           {quick.label}
         </button>
