@@ -9,8 +9,8 @@ import ./main { play }
 with scenarios
 
 // Returns someone who has created an account and joined the household that `head` organizes.
-pub fn housemate(head: TestClient, name: Str) -> TestClient {
-  guest = joined(name)
+pub fn housemate(head: TestClient, name: Str, full_name: Text? = none) -> TestClient {
+  guest = joined(name, full_name)
   guest.send(Server.invitations.accept(head.send(Server.invitations.create(name))))
   guest
 }

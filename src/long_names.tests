@@ -1,0 +1,105 @@
+// Long names on small screens. These tests measure the page, so they run in Chromium.
+import test_tabs { BoundingBox, BrowserTab, css }
+import server/scenarios
+import ./errands { add_errand, day, ErrandDetails }
+import ./households { founder }
+import ./invitations { housemate }
+import ./main { play }
+import ./outings { ending, tick_off }
+import ./places { add_place }
+import ./runs { head_out }
+
+with scenarios, test_tabs
+
+const window_height = 800
+
+// Whatever has words of its own, or can be pressed.
+const parts = """
+  :is(h1, h2, h3, p, strong, small, td, label, button, a, input, select, [role=option], .badge,
+  :has(> table), .chip, .name, .note, .title, .due, .ready, .date, .repeat, .author)
+  """
+
+// Edges that are within a pixel only touch.
+fn inset(box: BoundingBox) -> BoundingBox {
+  BoundingBox { x: box.x + 1.0, y: box.y + 1.0, width: box.width - 2.0, height: box.height - 2.0 }
+}
+
+fn holds(outer: BoundingBox, box: BoundingBox) -> Bool {
+  inner = inset(box)
+  outer.x <= inner.x
+    and inner.x + inner.width <= outer.x + outer.width
+    and outer.y <= inner.y
+    and inner.y + inner.height <= outer.y + outer.height
+}
+
+fn boxes_of(tab: BrowserTab, selector: Str) -> List<BoundingBox> {
+  if tab.is_visible(css(selector)) { tab.bounding_boxes(css(selector)) } else { [] }
+}
+
+// Checks the layout of `region`, which is a selector.
+fn expect_readable(tab: BrowserTab, width: Int, region: Str = "main") {
+  window = BoundingBox { x: 0.0, y: 0.0, width: F64(width), height: F64(window_height) }
+  expect not tab.overflows_horizontally(css("html"))
+  expect boxes_of(tab, ".shell > header nav a").all(link => holds(window, link))
+
+  // No words spill out of their box or are cut off. A field's text can be scrolled through.
+  expect not tab.overflows_horizontally(css("{region}, {region} {parts}:not(input)"))
+
+  // Each part is on the screen, and is either inside an earlier one or clear of it.
+  boxes = boxes_of(tab, "{region} {parts}")
+  for i, box in boxes {
+    expect 0.0 <= box.x and box.x + box.width <= window.width
+    expect boxes[..i].all(other => holds(other, box) or not inset(other).overlaps(inset(box)))
+  }
+
+  // One line is under 24 px high.
+  expect boxes_of(tab, "{region} :is(.due, .date)").all(date => date.height < 24.0)
+}
+
+fn look_at_every_screen(tab: BrowserTab, widths: [Int]) {
+  for address in ["/", "/run", "/done", "/places", "/household"] {
+    tab.visit(address)
+    for width in widths {
+      tab.resize(width, window_height)
+      expect_readable(tab, width)
+    }
+  }
+}
+
+test "on a phone, runners' and places' long names can be read, and cover nothing" {
+  set_time_limit(5m)
+  play(() => {
+    (ann, widest) = (founder("Ann"), "W".repeat(40))
+    boots = add_place(ann, "Boots")
+    morrison = add_place(ann, "Wm Morrison Supermarket, Upper High Road")
+    add_errand(ann, "Eggs", [add_place(ann, "Sainsbury's Local, Station Road")])
+    add_errand(ann, "Tea", [add_place(ann, widest)])
+    add_errand(ann, "Soap", [boots, morrison])
+    ann.send(Server.errands.add(ErrandDetails {
+      title: "Bread",
+      due: day(7),
+      ready_from: day(5),
+      repeat: :weekly,
+      place_ids: [morrison],
+    }))
+
+    head_out(ann, boots, ["Soap"])
+    head_out(ann, morrison, [])
+    runners: List<(Text, Text, Text)> = [
+      ("Christopher Robinson", "Milk", "Plasters"),
+      (widest, "Aspirin", "Floss"),
+    ]
+    for i, (name, ticked, claimed) in runners {
+      runner = housemate(ann, "runner{i}", name)
+      for title in [ticked, claimed] { add_errand(runner, title, [boots]) }
+      head_out(runner, boots, [ticked, claimed])
+      tick_off(runner, ticked)
+    }
+
+    tab = ann.open_tab("/")
+    expect tab.is_visible("Done by Christopher Robinson") and tab.is_visible("Due Mar 8")
+    look_at_every_screen(tab, [320, 360, 390])
+    for (name, _, _) in runners { ann.send(ending(ann, name)) }
+    look_at_every_screen(tab, [320, 360, 390])
+  })
+}
