@@ -1,12 +1,15 @@
 // Long names on small screens. These tests measure the page, so they run in Chromium.
 import test_tabs { BoundingBox, BrowserTab, css }
-import server/scenarios
+import server/scenarios { TestClient, move_clock, wait }
+import ./account { joined }
+import ./mark_done { marking_done }
+import ./not_today
 import ./errands { add_errand, day, ErrandDetails }
 import ./households { founder }
 import ./invitations { housemate }
 import ./main { play }
 import ./outings { ending, tick_off }
-import ./places { add_place }
+import ./places { add_place, all_week, set_hours }
 import ./runs { head_out }
 
 with scenarios, test_tabs
@@ -101,5 +104,100 @@ test "on a phone, runners' and places' long names can be read, and cover nothing
     look_at_every_screen(tab, [320, 360, 390])
     for (name, _, _) in runners { ann.send(ending(ann, name)) }
     look_at_every_screen(tab, [320, 360, 390])
+  })
+}
+
+fn filled_with(pattern: Str, length: Int) -> Text {
+  var text = ""
+  for c in pattern.repeat(length).chars {
+    if text.char_count() < length { text.push_char(c) }
+  }
+
+  text
+}
+
+// A household where every name is as long as it can be. `name` is Bo's, a guest's, a place's and
+// an errand's, and the other places' names differ from it at their start.
+data Crowded { ann: TestClient, name: Text, place_id: Text, code: Text }
+
+fn crowded_household(pattern: Str) -> Crowded {
+  move_clock(24h * 80)  // May 20 is among the widest dates.
+  name = filled_with(pattern, 40)
+  ann = joined("Ann", filled_with("A{name}", 40))
+  ann.send(Server.households.start(filled_with(pattern, 60)))
+  bo = housemate(ann, "Bo", name)
+  ids = ["", "B", "C", "D"].map(start => add_place(ann, filled_with(start + name, 40)))
+  set_hours(ann, name, all_week("10:00", "17:00"))
+  for title in ["Done", "Ticked", "Claimed", "Mine"] { add_errand(bo, title, ids[..2]) }
+  for id in ids[2..] { add_errand(bo, filled_with(pattern, 80), [id], due_in: -400) }
+  ann.send(Server.errands.add(ErrandDetails {
+    title: name,
+    note: filled_with(pattern, 300),
+    due: day(637),
+    ready_from: day(635),
+    repeat: :every_two_weeks,
+    place_ids: ids[..2],
+  }))
+
+  _ = bo.send(marking_done(bo, "Done"))
+  head_out(bo, ids[0], ["Ticked", "Claimed"])
+  tick_off(bo, "Ticked")
+  head_out(ann, ids[0], ["Mine"])
+  head_out(ann, ids[1], [])
+  ann.send(Server.not_today.turn_down(ids[2]))
+  Crowded { code: ann.send(Server.invitations.create(name)), ann, name, place_id: ids[0] }
+}
+
+// One wide word, a wide word that no line may break in, many short words, and emoji.
+const patterns: [Str] = ["W", "Wm\u{a0}", "Wm-M, ij W", "🛒"]
+
+test "whatever the names, every screen fits, from 320 px wide" {
+  set_time_limit(5m)
+  play(() => {
+    Crowded { ann, place_id, code, .. } = crowded_household(patterns[each(0..patterns.size)])
+    tab = ann.open_tab("/")
+    look_at_every_screen(tab, [320, 390, 700, 769, 800, 1280])
+    tab.resize(320, window_height)
+    for address in ["/?place_id={place_id}", "/join#{code}"] {
+      tab.visit(address)
+      wait(1s)
+      expect_readable(tab, 320)
+    }
+  })
+}
+
+test "whatever the names, what's shown over a phone's screen fits too" {
+  set_time_limit(5m)
+  play(() => {
+    Crowded { ann, name, .. } = crowded_household(patterns[each(0..patterns.size)])
+    options: Text = "Options for {name}"
+
+    // A screen, what's pressed there, and what that shows.
+    ways: List<(Text, List<Text>, Text)> = [
+      ("/", ["End the run for {name}"], "dialog"),
+      ("/", ["Done: {name}"], "dialog"),
+      ("/", [options, "Delete"], "dialog"),
+      ("/", [options, "Edit"], "dialog"),
+      ("/", ["Add an errand", "Where can it be done?"], "[role=listbox]"),
+      ("/run", ["Change your stops"], "main"),
+      ("/done", ["Filter by Done by"], ":popover-open:has(label)"),
+      ("/done", ["Filter by For"], ":popover-open:has(label)"),
+      ("/places", [options, "Remove"], "dialog"),
+      ("/household", [options, "Make organizer"], "dialog"),
+      ("/household", [options, "Remove"], "dialog"),
+      ("/places", [options, "Remove", "Remove"], "[role=alert]"),
+      ("/", ["Done: {name}", "Mark as done"], ".toasts"),
+    ]
+
+    tab = ann.open_tab("/")
+    tab.resize(320, window_height)
+    for (address, presses, region) in ways {
+      tab.visit(address)
+      for target in presses { tab.click(target) }
+      wait(1s)
+      expect tab.has_text(css(region), name.trim())
+      expect_readable(tab, 320, region)
+      tab.press("escape")
+    }
   })
 }
