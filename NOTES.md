@@ -71,6 +71,11 @@ Errands and runs:
   leave or they start over.
 - No clock, opening hours or "Not today" ever changes a run's stops, claims or ticks.
 
+The page:
+
+- On every screen, from 320 px wide, any name can be read in full, on more lines if need be. It
+  covers no button or other text, and nothing scrolls sideways. A date isn't split over two lines.
+
 ## Other rules
 - A run starts when its first stop is ticked, and the household sees it from then on. Unticking the
   last stop ends it.

@@ -13,12 +13,20 @@
   --radius: 10px;
 }
 
-main { overflow-wrap: anywhere }
 .brand { font-family: var(--font-heading) }
 .brand svg { background: var(--slip); color: var(--slip-ink) }
 .card { border-radius: var(--radius) }
 dialog form > :is(p, ul) { margin-block: 0 }
 .short-form { max-width: 26rem }
+
+/* A name may be long and have no spaces, so whatever can hold one wraps, even if the look wouldn't. */
+body { overflow-wrap: anywhere }
+.shell > header { overflow-wrap: normal }
+.facts .badge, .runner, .stops button, .filters select, [role=option], .invitations small { max-width: 100%; white-space: normal }
+
+/* These move to the next line whole. A toast is plain text, so even lines keep the date at its end together. */
+.due, .ready, .date, .repeat, .author { display: inline-block }
+.toast { text-wrap: balance }
 
 /* A list on a card of its own. */
 .panel { padding-inline: 1rem; border: 1px solid var(--border); border-radius: var(--radius); background: var(--card) }
@@ -54,6 +62,9 @@ main section { border-top: 1px solid var(--border) }
 .people > li { gap: .75rem; align-items: center }
 .people > li > * { align-self: center; margin: 0 }
 main:has(.people) > * { max-width: 44rem }
+.invitations > li > div { min-width: min-content }
+.invitations > li > button { margin-inline-start: auto }
+.invitations .date { white-space: nowrap }
 .invitation-link { padding: .5rem .75rem; background: var(--card); user-select: all }
 
 /* Places */
@@ -80,7 +91,7 @@ main:has(.people) > * { max-width: 44rem }
 .who-is-out:has(.outing) { margin-bottom: 1.25rem }
 .outing, .who-is-out > .card { --gap: .65rem }
 .outing .stops { --gap: .35rem }
-.filters { display: grid; grid-template-columns: 1fr 1fr; gap: .5rem; max-width: 28rem }
+.filters { display: grid; grid-template-columns: 1fr 1fr; gap: .5rem; align-items: start; max-width: 28rem }
 .filters > * { width: 100%; min-width: 0 }
 .group { display: grid; gap: .5rem }
 .eyebrow { margin: 0; color: var(--muted-foreground); font: 700 .75rem/1.4 var(--font-sans); letter-spacing: .08em; text-transform: uppercase }

@@ -26,7 +26,7 @@ pub view ErrandText(listed: ListedErrand, shown_places: [Place], prefix: Str = "
       <span>
         // This never says "today", since the device's day may not be the household's.
         if not listed.is_ready and @details.ready_from is some(day) {
-          <span class="ready">"Ready from {calendar_name(day)}"</span>
+          <span class="ready">"Ready from " <span class="date">{calendar_name(day)}</span></span>
         }
         <DueDate due={@details.due}/>
         if @details.repeat != :once {

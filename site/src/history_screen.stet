@@ -12,8 +12,8 @@ view HistoryScreen() at "/done" in Shell {
   live all_places = await Server.places.list()
   live columns = [
     data_table.column("title", "Errand", cell_class: "wrap"),
-    data_table.column("runner", "Done by", filter: true),
-    data_table.column("author", "For", filter: true),
+    data_table.column("runner", "Done by", filter: true, cell_class: "wrap"),
+    data_table.column("author", "For", filter: true, cell_class: "wrap"),
     data_table.column("done_at", "When"),
     data_table.actions_column("Add again", width: 140),
   ]
@@ -41,7 +41,7 @@ view HistoryScreen() at "/done" in Shell {
     view cell(done, field) {
       match field {
         "title" => <strong>{done.title}</strong>
-        "done_at" => "{locale.moment_date(done.done_at)}"
+        "done_at" => <span class="date">{locale.moment_date(done.done_at)}</span>
         "actions" => <button
           class="ghost small"
           aria-label="Add again: {done.title}"

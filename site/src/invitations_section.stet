@@ -85,7 +85,7 @@ view InvitationRow(invitation: Invitation) {
         if invitation.is_expired {
           "Expired"
         } else {
-          "Valid until {locale.date_time(invitation.expires)}"
+          "Valid until " <span class="date">{locale.date_time(invitation.expires)}</span>
         }
       </small>
     </div>
