@@ -40,10 +40,11 @@ def wait_for(attempt):
     raise TimeoutError(open("server.log").read())
 
 
-def join():
-    account = dict(name="Ann", email="ann@example.com", password="a-long-password")
+def join(name):
+    account = dict(name=name, email=f"{name.lower()}@example.com", password="a-long-password")
+    start = len(open("server.log").read())
     call("account/join", **account)
-    code = wait_for(lambda: re.search(r"mail: +(\w+-\w+-\w+)\n", open("server.log").read()))
+    code = wait_for(lambda: re.search(r"mail: +(\w+-\w+-\w+)\n", open("server.log").read()[start:]))
     call("account/join", code=code[1], **account)
 
 
@@ -128,6 +129,35 @@ def run(place_ids, errands):
     call("outings/finish", seen=call("outings/list")[0]["tally"])
 
 
+def rename_places():
+    def renaming(place, name):
+        return dict(id=place["id"], change=dict(was=place["details"], now={**place["details"], "name": name}))
+
+    for n, place in enumerate(call("places/list")):
+        call("places/update", **renaming(place, f"{'🛒' * 35} {n:02}"))
+    spaced = f"{'🛒' * 35}\u00a0\u200b 49"
+    expect_refusal("already on the list", "places/update", **renaming(call("places/list")[0], spaced))
+
+
+def remove_someone():
+    """The household has all the invitations that it can when Dee is removed."""
+    global cookie
+    for invitation in call("invitations/list")[:2]:
+        call("invitations/withdraw", id=invitation["id"])
+    used, spare = [call("invitations/create", guest_name="Dee") for _ in range(2)]
+    ann, cookie = cookie, ""
+    join("Dee")
+    call("invitations/accept", code=used)
+    dee, cookie = cookie, ann
+    call("invitations/create", guest_name="Eve")
+    assert len(call("invitations/list")) == 20
+    call("households/remove_person", person_id=call("households/mine")["people"][1]["id"])
+    assert call("invitations/list") == []
+    cookie = dee
+    expect_refusal("expired or been used", "invitations/accept", code=spare)
+    cookie = ann
+
+
 def mark_all_done():
     versions = [dict(id=it["errand"]["id"], revision=it["revision"]) for it in call("errands/list")]
     expect_refusal("done or deleted", "errands/mark_done", seen=dict(id="A" * 1_900_000, revision=0))
@@ -144,7 +174,7 @@ server = subprocess.Popen([os.environ["PROGRAM"]], stdout=log, stderr=log,
                                "FOUNDERS": "bo@example.com, Ann@Example.com"})
 try:
     wait_for(lambda: urllib.request.urlopen(f"{URL}/healthz"))
-    join()
+    join("Ann")
     place_ids = fill_household("🛒")
     errands = [listed["errand"] for listed in call("plan/mine")["extra_stop"]["errands"]]
     turn_down(place_ids)
@@ -158,6 +188,8 @@ try:
     assert len(history["errands"]) == 500 and history["has_more"]
     assert history["errands"][0]["id"].startswith(errands[0]["id"])
     mark_all_done()
+    rename_places()
+    remove_someone()
     call("households/close", seen=call("households/mine"))
 
     # An emoji takes the most room to save, and a control character takes the most to send.
