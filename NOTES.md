@@ -1,5 +1,10 @@
 # Notes
 
+## Open questions
+- Should upgrading withdraw the invitations that are already saved? Earlier releases kept no record
+  of a removal, so a link from before one of theirs can't be told from any other. They were all kept,
+  so such a link works until its week is up, or the organizer withdraws it or removes someone.
+
 ## Rules that must always hold
 Who may see and do what:
 

@@ -42,6 +42,8 @@ Households:
 - Only the organizer changes the household, its places or their hours, invites people or removes others. The organizer is always a member, and only a known time zone is saved.
 - You say "Not today" only for yourself, and it's gone once you leave. Nobody else clears it, except the organizer by removing you or changing the time zone.
 - Joining someone's household uses up an invitation that hasn't expired. One lasts a week, unless it's used or the organizer withdraws it. That it takes the right link to use one is only tested.
+- Removing someone leaves the household with no invitation, so no link that was made before lets anyone in. That doesn't cover a removal that an earlier release made.
+- A place is never added or renamed with a name that another of the household's has. Which names count as the same is only tested (see "Places' names"). A pair that an earlier release saved can stay.
 - While the server has a list of founders, no other account starts a household. Nobody who is signed in changes that list, but the proof doesn't cover a visitor's request doing so. Reading the list from FOUNDERS, and matching an address to it, are only tested.
 - A household that's closed leaves no places, errands, runs, history, members, invitations or turned-down places in the app's tables. That nobody else is still in it when it's closed is only tested. The store keeps its replies to people's changes for a day, in case one is sent again.
 
@@ -69,15 +71,24 @@ Where a line names a check, it's that check that's proved, and the rest of the r
 - "Start over" always clears all that you've turned down. That "Not today" is saved under today's date, and keeps today's others, is only tested.
 - Changing the time zone changes no errand and no record.
 - Handing over makes that person the organizer, and withdraws every invitation.
+- Removing someone withdraws no other household's invitations, and leaving withdraws none.
+- The check on a place's name refuses it only if another of the household's places has it.
 - Closing removes only the household that the request names. Leaving takes out only you, and only from the household that the request names. That the page names the one that it asked about is only tested.
 
 ## What's only tested
 - That a mutation's reply or refusal gives away nothing about another household. Places, errands and history are private rows, which the compiler lets only src/access.stet and the rules open. src/access.tests tries all of the app's routes for leaks, as a neighbor, a visitor and someone who has left.
 - That the other fair requests are accepted, and save just what was asked for. The rules only say who may make a change, so they'd let a slip delete the wrong errand or remove the wrong person for the organizer. src/model.tests compares the server with a plain model, while three people take generated steps with errands, runs, membership, the time zone, opening hours and "Not today". It has the same four places throughout, and adding or removing one has scenes of its own.
 - That the server's other answers match what's saved, such as who the Done screen says did an errand, who is out, and the revision that the list gives each errand.
+- That a new errand's date, "Today", "Tomorrow" and "In a week" go by the device's date at that moment. src/due_dates.tests stands in for a sleeping phone by moving its clock.
+- That long names fit. src/long_names.tests measures the page from 320 px wide, in Chromium alone and in American English. It doesn't measure the date in the message after "Done", or the browser's own list for the Place box. A name that's being typed scrolls in its field.
 - Everything else on the page, such as what "Claim all" counts and that open screens follow the clock. Also the accounts and the limits, and that no request panics.
-- That the three earlier releases' data still opens. src/old_data.tests starts on a folder that each saved.
+- That the four earlier releases' data still opens. src/old_data.tests starts on a folder that each saved.
 - People acting at once, screens that are out of date, lost replies, crashes and restarts. Each race is tried in only a few orders.
+
+## Places' names
+Two names count as the same if they differ only in capitals, in spacing, or in whether an accented letter was typed as one character or two. Any run of spaces counts as one, and a zero-width space (U+200B, U+2060 or U+FEFF) as nothing.
+
+Letters that only look alike stay different, such as a Latin "o" and a Cyrillic "о". So do names that differ by another invisible character, such as a soft hyphen or a joiner. An organizer can therefore still list two places that look the same.
 
 ## Stet's page parts
 The page uses the look, icons, avatar, dialog, toasts, menus and relative_time, MultiSelect for an errand's places, Combobox for the time zone, sortable for a run's stops, and data_table for the history. It leaves these:
@@ -103,5 +114,7 @@ FOUNDERS only limits who starts a household. It doesn't bound the server's memor
 - All history is kept, in memory. Any member of any household can add to it without limit, until other households' requests fail.
 - An organizer can invite any number of people, and hand the household over to any of them.
 - Households that were started before you set it stay, whoever started them.
+
+Earlier releases left a household's invitations alone when someone was removed. An organizer who removed someone in the week before the upgrade should withdraw their unused ones.
 
 Back up DATA before you upgrade from a release that had no "Done" button on the list, since it can't start on what this one saves.
