@@ -6,10 +6,10 @@ import time
 // which won't do for a date that's saved.
 var drawn_today = today()
 
-// A tab may be left open overnight, and a device that sleeps stops its timers.
+// A device that sleeps stops its timers, so this can't just wait for midnight.
 task follow_the_date {
   loop {
-    await sleep(1s)
+    await sleep(2s)
     @drawn_today = today()
   }
 }

@@ -114,7 +114,9 @@ view ErrandFields(edit errand: Draft<ErrandDetails>, all_places: [Place]) {
       for quick in QuickDate.all {
         <button
           type="button"
-          aria-pressed={@errand.due.value().map(due => due_dates.days_until(due)) == quick.days_ahead}
+          aria-pressed={
+            @errand.due.value().map(due => due_dates.days_until(due)) == quick.days_ahead
+          }
           on.click={if due_dates.from_today(quick.days_ahead) is some(day) { @errand.due.set(day) }}
         >
           {quick.label}
