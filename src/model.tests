@@ -60,6 +60,11 @@ fn Twins.ask(edit self, person: Person, request: Request) -> Bool {
   is_accepted
 }
 
+// The guest opens the link at once.
+fn Twins.invite(edit self, host: Person, guest: Person) {
+  if @ask(host, :make_link) { _ = @ask(guest, :open_link(@codes.size - 1)) }
+}
+
 fn Twins.post(self, client: TestClient, request: Request) -> Reply {
   client.post_call(match request {
     :add(job) => Server.errands.add(@details(job))
@@ -79,11 +84,7 @@ fn Twins.post(self, client: TestClient, request: Request) -> Reply {
     :end_run(runner) => Server.outings.finish(Seen.of(@tally(runner)))
     :leave => leaving(client) catch _ { leaving(@clients[@model.organizer]) }
     :remove(other) => Server.households.remove_person(@person_ids[other])
-    :invite(guest) => {
-      code = client.send(Server.invitations.create(names[guest])) catch _ { "a-guess" }
-      return @clients[guest].post_call(Server.invitations.accept(code))
-    }
-    :make_link => return client.post_call(Server.invitations.create("Spare"))
+    :make_link => return client.post_call(Server.invitations.create("Guest"))
     :open_link(link) => Server.invitations.accept(@codes[link])
     :hand_over(other) => Server.households.hand_over(@person_ids[other])
     :turn_down(place) => Server.not_today.turn_down(@place_ids[place])
@@ -315,14 +316,13 @@ fn requests(model: Model, person: Person, action: Action) -> List<Request> {
     :end_run(runner) => [:end_run(runner)]
     :leave => [:leave]
     :remove(other) => [:remove(other)]
-    :invite(guest) => [:invite(guest)]
     :make_link => [:make_link]
     :hand_over(other) => [:hand_over(other)]
     :set_zone(zone) => [:set_zone(zone)]
     :set_hours(place, hours) => [:set_hours(place, hours)]
     :turn_down(place) => [:turn_down(place)]
     :start_over => [:start_over]
-    :nap | :sleep | :crash => []
+    :invite(_) | :nap | :sleep | :crash => []
   }
 }
 
@@ -353,10 +353,12 @@ test "the server agrees with the model" (steps: List<(Person, Action)>) {
       // Someone who has left tries one step from outside and every spare link, and is let back in.
       if was_outside {
         for link in 0..twins.codes.size { _ = twins.ask(person, :open_link(link)) }
-        _ = twins.ask(twins.model.organizer, :invite(person))
+        if not twins.model.members.has(person) { twins.invite(twins.model.organizer, person) }
       }
 
-      if action is :nap {
+      if action is :invite(guest) {
+        twins.invite(person, guest)
+      } else if action is :nap {
         twins.sleep(12h)
       } else if action is :sleep {
         twins.sleep(72h)
@@ -367,5 +369,14 @@ test "the server agrees with the model" (steps: List<(Person, Action)>) {
     }
 
     for person in 0..3 { twins.compare(person) }
+  })
+}
+
+test "they agree on a household that has all the links that it can" {
+  play(() => {
+    var twins = new_twins()
+    for made in 0..=20 { expect twins.ask(0, :make_link) == (made < 20) }
+    expect twins.ask(0, :remove(1)) and twins.ask(0, :make_link)
+    expect not twins.ask(1, :open_link(19)) and twins.ask(1, :open_link(20))
   })
 }

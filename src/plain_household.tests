@@ -50,7 +50,6 @@ pub type Request =
   | end_run(runner: Person)
   | leave
   | remove(Person)
-  | invite(Person)
   | make_link
   | open_link(link: Int)
   | hand_over(Person)
@@ -74,7 +73,7 @@ pub data Model {
   left_at: Map<Person, Moment> = Map(),
   history: List<Text> = [],
 
-  // When each spare link was made, or none once it's been used or withdrawn.
+  // When each link was made, or none once it's been used or withdrawn.
   links: List<Moment?> = [],
 
   // The date that each errand was last given by a person, by title. Its months count from there.
@@ -169,14 +168,8 @@ fn Model.apply(edit self, person: Person, request: Request) {
       @move_out(other)
       @links.fill(none)
     }
-
-    // The guest opens the link at once.
-    :invite(guest) => {
-      only_if(person == @organizer and not @members.has(guest))
-      @members.push(guest)
-    }
     :make_link => {
-      only_if(person == @organizer)
+      only_if(person == @organizer and @links.count(link => link is not none) < 20)
       @links.push(@now)
     }
     :open_link(link) => {
