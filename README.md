@@ -86,7 +86,9 @@ Where a line names a check, it's that check that's proved, and the rest of the r
 - People acting at once, screens that are out of date, lost replies, crashes and restarts. Each race is tried in only a few orders.
 
 ## Places' names
-Two names count as the same if they differ only in capitals, in spacing, or in whether an accented letter was typed as one character or two. Any run of spaces counts as one, and a zero-width space (U+200B, U+2060 or U+FEFF) as nothing.
+Two names count as the same if they differ only in capitals, in spacing, or in whether an accented letter was typed as one character or two. Any run of spaces counts as one, and a zero-width space (U+200B, U+2060 or U+FEFF) as nothing. A place can't be added or renamed with another's name, and a name is saved as it was typed.
+
+Two places that an earlier release saved with one name both stay. Either can be edited, renamed or removed, and changing only its capitals or the spaces at its ends doesn't count as renaming it.
 
 Letters that only look alike stay different, such as a Latin "o" and a Cyrillic "о". So do names that differ by another invisible character, such as a soft hyphen or a joiner. An organizer can therefore still list two places that look the same.
 
@@ -102,7 +104,7 @@ The page uses the look, icons, avatar, dialog, toasts, menus and relative_time, 
 Stet's pages are experimental, and `stet doc KNOWN.pages` lists their known bugs.
 
 For a hosting service, run `stet release --verify --target x86_64-linux-gnu` and then `stet deploy docker`, which adds a Dockerfile and out/backup. Ship everything in out/, and give it these settings. `stet doc DEPLOY BACKUPS` has the rest.
-- **Set FOUNDERS before strangers can reach the server.** It lists the email addresses of the accounts that may start a household, separated by commas, as in `FOUNDERS=ann@example.com,bo@example.com`. Capitals and spaces around an address don't matter. It's read at each start. If it's unset or blank, anyone may start one, and a single account can then use up a small server's memory in a minute.
+- **Set FOUNDERS before strangers can reach the server.** It lists the email addresses of the accounts that may start a household, separated by commas, as in `FOUNDERS=ann@example.com,bo@example.com`. Capitals and spaces around an address don't matter. It's read at each start, and saved with the data. If it has changed and can't be saved, as on a full disk, the server doesn't start. If it's unset, or has only commas and spaces, anyone may start one, and a single account can then use up a small server's memory in a minute.
 - HOST=0.0.0.0 serves other machines, and PORT is 8080 by default. HOSTS lists the names that people call it by, separated by commas, such as notes.example.com or a router's nas.lan or nas.fritz.box. The server refuses any other, apart from an address or a local name such as localhost.
 - STET_BEHIND_PROXY=https says that a proxy in front of it handles TLS. With no proxy, as on a local network, set it to `none`. Passwords and cookies then travel unencrypted.
 - DATA is the folder that it saves in, which has to be on a disk that lasts. After the first start, set DATA_THERE=1, so that it won't start empty if that disk is missing. Back it up with `out/backup --from FOLDER --to NEW_FOLDER`, and never with cp.
@@ -115,6 +117,6 @@ FOUNDERS only limits who starts a household. It doesn't bound the server's memor
 - An organizer can invite any number of people, and hand the household over to any of them.
 - Households that were started before you set it stay, whoever started them.
 
-Earlier releases left a household's invitations alone when someone was removed. An organizer who removed someone in the week before the upgrade should withdraw their unused ones.
+Upgrading keeps saved invitations, and earlier releases left those alone when someone was removed. An organizer who removed someone in the week before the upgrade should withdraw their unused ones.
 
 Back up DATA before you upgrade from a release that had no "Done" button on the list, since it can't start on what this one saves.
