@@ -4,15 +4,18 @@ import server/request_search
 import server/scenarios { anonymous, checkpoint, Reply, TestClient }
 import server/two_worlds
 import ./account { joined, mailed_code }
-import ./errands { add_errand, day, ErrandDetails, listed, Version }
-import ./households { closing, founder, id_of, leaving, set_zone }
-import ./invitations { housemate }
+import ./errands { ErrandDetails, Version }
+import ./helpers {
+  add_errand, add_place, all_week, claiming, closing, day, elm_street, ending, founder, head_out,
+  housemate, id_of, leaving, listed, marking_done, place_named, say_not_today, set_hours, set_zone,
+  Street, tick_off,
+}
+import ./households
+import ./invitations
 import ./main { play }
-import ./mark_done { marking_done }
-import ./not_today { say_not_today }
-import ./outings { ending, tick_off }
-import ./places { add_place, all_week, place_named, PlaceDetails, set_hours }
-import ./runs { claiming, elm_street, head_out, Street }
+import ./not_today
+import ./places { PlaceDetails }
+import ./runs
 import ./reset
 
 with scenarios

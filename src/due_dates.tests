@@ -3,11 +3,8 @@ import test_tabs { BrowserTab, css, open_blank_tab, role }
 import time { Date }
 import server/scenarios { move_clock, wait }
 import ./account { sign_in_by_form }
-import ./errands { add_errand, day, listed, open_titles }
-import ./households { founder }
-import ./invitations { housemate }
+import ./helpers { add_errand, add_place, day, founder, housemate, listed, open_titles }
 import ./main { play }
-import ./places { add_place }
 
 with scenarios, test_tabs
 

@@ -1,37 +1,14 @@
 import test_tabs { css, open_blank_tab, role }
 import server/scenarios { TestClient, kill, start, wait }
 import ./account { sign_in_by_form }
-import ./households { founder }
-import ./invitations { housemate }
+import ./helpers {
+  add_errand, add_place, change_details, day, elm_street, founder, housemate, listed, open_titles,
+  place_named, Street,
+}
 import ./main { play }
-import ./places { add_place, place_named }
-import ./runs { elm_street, Street }
+import ./places
 
 with scenarios
-
-// A scene starts on Monday, March 1.
-pub fn day(days_from_start: Int) -> time.Date {
-  time.Date { year: 2027, month: 3, day: 1 }.plus_days(days_from_start) else never
-}
-
-pub fn add_errand(member: TestClient, title: Str, place_ids: List<Text>, due_in: Int = 3) {
-  member.send(Server.errands.add(ErrandDetails { title, due: day(due_in), place_ids }))
-}
-
-pub fn change_details(member: TestClient, title: Str, change: fn(edit ErrandDetails)) {
-  errand = listed(member, title).errand
-  var details = copy errand.details
-  change(edit details)
-  _ = member.send(Server.errands.update(errand.id, Edit.of(errand.details, details)))
-}
-
-pub fn listed(member: TestClient, title: Str) -> ListedErrand {
-  member.send(Server.errands.list()).first_where(it => it.errand.details.title == title) else never
-}
-
-pub fn open_titles(member: TestClient) -> List<Text> {
-  member.send(Server.errands.list()).map(it => "{it.errand.details.title}")
-}
 
 test "errands are listed soonest first, even if their day has passed" {
   play(() => {

@@ -1,11 +1,13 @@
 import calls { Seen }
 import test_tabs { css }
 import server/scenarios { TestClient, move_clock, wait }
-import ./errands { day, ErrandDetails, listed, open_titles }
+import ./errands { ErrandDetails }
+import ./helpers {
+  day, elm_street, ending, head_out, listed, open_titles, place_named, Street, tick_off,
+  who_has_what,
+}
 import ./main { play }
-import ./outings { ending, tick_off }
-import ./places { place_named }
-import ./runs { elm_street, head_out, Street, who_has_what }
+import ./places
 
 with scenarios
 

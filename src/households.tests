@@ -2,23 +2,14 @@ import calls { ExportCall }
 import test_tabs { css, open_tab, role }
 import server/scenarios { TestClient, anonymous, becomes_true, start, stored_rows, wait }
 import ./account { join_by_form, joined, signed_in }
-import ./errands { add_errand, open_titles }
-import ./invitations { housemate }
+import ./helpers {
+  add_errand, add_place, closing, elm_street, ending, everything_shown, founder, head_out,
+  housemate, id_of, leaving, open_titles, set_zone, Street, tick_off, who_has_what,
+}
+import ./invitations
 import ./main { play }
-import ./outings { ending, tick_off }
-import ./places { add_place }
-import ./runs { elm_street, head_out, Street, who_has_what }
-import ./plan
-import ./history
 
 with scenarios
-
-// Returns someone who has just created an account and started a household.
-pub fn founder(name: Str) -> TestClient {
-  client = joined(name)
-  client.send(Server.households.start("{name}'s house"))
-  client
-}
 
 test "a newcomer starts a household, and is its organizer" with test_tabs {
   play(() => {
@@ -91,19 +82,6 @@ test "FOUNDERS is read at each start, and leaves the households that there are a
   })
 }
 
-pub fn id_of(member: TestClient) -> Text {
-  (member.send(Server.households.mine()).people.first_where(person => person.is_me) else never).id
-}
-
-// The calls that leave and close the household that `viewer` is in now.
-pub fn leaving(viewer: TestClient) -> ExportCall<()> {
-  Server.households.leave(Seen.of(viewer.send(Server.households.mine())))
-}
-
-pub fn closing(viewer: TestClient) -> ExportCall<()> {
-  Server.households.close(Seen.of(viewer.send(Server.households.mine())))
-}
-
 test "removing someone ends their run, and takes the household off their screen" with test_tabs {
   play(() => {
     Street { ann, bo, shop, .. } = elm_street()
@@ -159,11 +137,6 @@ test "a member can't do the organizer's jobs, and an organizer can't reach anoth
     expect bo.send(Server.households.rename(Edit.of("Ann's house", "Mine"))) fails e
       and e.kind is :forbidden
   })
-}
-
-pub fn set_zone(member: TestClient, zone: Str) {
-  saved = member.send(Server.households.time_zone())
-  _ = member.send(Server.households.set_time_zone(Edit.of(saved, zone)))
 }
 
 test "a household has UTC if its device's zone isn't known" {
@@ -235,21 +208,6 @@ test "a question about closing one household can't close the next" with test_tab
     tab.click("Delete everything")
     expect open_titles(ann) == ["Tea"]
   })
-}
-
-pub fn everything_shown(client: TestClient) -> List<Text> {
-  replies = [
-    client.post_call(Server.households.mine()),
-    client.post_call(Server.households.time_zone()),
-    client.post_call(Server.invitations.list()),
-    client.post_call(Server.places.list()),
-    client.post_call(Server.errands.list()),
-    client.post_call(Server.plan.mine()),
-    client.post_call(Server.outings.list()),
-    client.post_call(Server.history.recent()),
-  ]
-
-  replies.map(reply => reply.body)
 }
 
 // Every question that the page asks before it acts.

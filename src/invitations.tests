@@ -2,18 +2,11 @@ import tasks
 import test_tabs { css, open_tab }
 import server/scenarios { TestClient, kill, start, wait }
 import ./account { join_by_form, joined }
-import ./errands { open_titles }
-import ./households { founder, id_of, leaving }
+import ./helpers { founder, housemate, id_of, leaving, open_titles }
+import ./households
 import ./main { play }
 
 with scenarios
-
-// Returns someone who has created an account and joined the household that `head` organizes.
-pub fn housemate(head: TestClient, name: Str, full_name: Text? = none) -> TestClient {
-  guest = joined(name, full_name)
-  guest.send(Server.invitations.accept(head.send(Server.invitations.create(name))))
-  guest
-}
 
 const dead_link = "That invitation has expired or been used. Ask for a new link."
 

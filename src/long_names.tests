@@ -2,15 +2,15 @@
 import test_tabs { BoundingBox, BrowserTab, css }
 import server/scenarios { TestClient, move_clock, wait }
 import ./account { joined }
-import ./mark_done { marking_done }
+import ./helpers {
+  add_errand, add_place, all_week, day, ending, founder, head_out, housemate, marking_done,
+  set_hours, tick_off,
+}
 import ./not_today
-import ./errands { add_errand, day, ErrandDetails }
-import ./households { founder }
-import ./invitations { housemate }
+import ./errands { ErrandDetails }
+import ./households
+import ./invitations
 import ./main { play }
-import ./outings { ending, tick_off }
-import ./places { add_place, all_week, set_hours }
-import ./runs { head_out }
 
 with scenarios, test_tabs
 

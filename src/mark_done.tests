@@ -5,23 +5,18 @@ import test_tabs { css }
 import time { Date }
 import server/scenarios { TestClient, anonymous, becomes_true, kill, move_clock, start, wait }
 import ./account { signed_in }
-import ./errands { add_errand, change_details, day, ErrandDetails, listed, open_titles, Version }
+import ./errands { ErrandDetails, Version }
+import ./helpers {
+  add_errand, add_place, all_week, change_details, claiming, day, elm_street, ending,
+  everything_shown, founder, head_out, housemate, leaving, listed, marking_done, open_titles,
+  set_hours, set_zone, Street, tick_off, who_has_what,
+}
 import ./history
-import ./households { everything_shown, founder, leaving, set_zone }
-import ./invitations { housemate }
 import ./main { play }
-import ./outings { ending, tick_off }
-import ./places { add_place, all_week, set_hours }
+import ./outings
 import ./repeats { DaysBefore, Repeat }
-import ./runs { claiming, elm_street, head_out, Street, who_has_what }
 
 with scenarios
-
-// The call that marks an errand done, as `viewer` sees it now.
-pub fn marking_done(viewer: TestClient, title: Str) -> ExportCall<Date?> {
-  found = listed(viewer, title)
-  Server.errands.mark_done(Seen.of(Version { id: found.errand.id, revision: found.revision }))
-}
 
 fn records(member: TestClient) -> List<Text> {
   member.send(Server.history.recent()).errands

@@ -5,19 +5,22 @@ import time
 import server/scenarios { Reply, TestClient, kill, start, wait }
 import ../share/opening_hours { Week }
 import ./account { signed_in }
-import ./errands { day, Errand, ErrandDetails, ListedErrand, Version }
+import ./errands { Errand, ErrandDetails, ListedErrand, Version }
+import ./helpers {
+  day, elm_street, everything_shown, id_of, leaving, place_named, set_hours, set_zone, times,
+}
 import ./history
 import ./main { play }
 import ./not_today
 import ./outings { Tally }
-import ./households { everything_shown, id_of, leaving }
+import ./households
 import ./plain_household {
   Entry, Hours, Job, Model, names, Person, Place, place_names, Request, Screens, Stop, Trip, Zone,
 }
-import ./places { place_named, PlaceDetails, times }
+import ./places { PlaceDetails }
 import ./plan
 import ./repeats { DaysBefore, Repeat }
-import ./runs { elm_street }
+import ./runs
 import ./invitations
 
 with scenarios

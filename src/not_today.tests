@@ -3,20 +3,18 @@ import tasks
 import test_tabs { css, role }
 import server/scenarios { TestClient, kill, start, stored_rows, wait }
 import ./account { signed_in }
-import ./errands { add_errand }
-import ./households { closing, founder, id_of, leaving, set_zone }
-import ./invitations { housemate }
+import ./helpers {
+  add_errand, add_place, all_week, closing, elm_street, founder, head_out, housemate, id_of,
+  leaving, place_named, say_not_today, set_hours, set_zone, Street, suggested, tick_off, wait_until,
+}
+import ./households
+import ./invitations
 import ./main { play }
-import ./outings { tick_off }
-import ./places { add_place, all_week, place_named, set_hours }
-import ./plan { suggested, wait_until }
-import ./runs { elm_street, head_out, Street }
+import ./outings
+import ./places
+import ./plan
 
 with scenarios
-
-pub fn say_not_today(member: TestClient, name: Str) {
-  member.send(Server.not_today.turn_down(place_named(member, name).id))
-}
 
 fn turned_down_by(member: TestClient) -> List<Text> {
   member.send(Server.plan.mine()).choices

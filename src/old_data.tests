@@ -3,12 +3,13 @@ import calls { Seen }
 import time
 import server/scenarios { TestClient, anonymous, as_user, checkpoint, kill, start, wait }
 import ./account { mailed_code, signed_in }
-import ./errands { listed, open_titles }
+import ./errands
+import ./helpers {
+  all_week, ending, head_out, listed, marking_done, open_titles, place_named, rename_place,
+  set_hours, tick_off, who_has_what,
+}
 import ./main { play_on }
-import ./mark_done { marking_done }
-import ./outings { ending, tick_off }
-import ./places { all_week, place_named, rename_place, set_hours }
-import ./runs { head_out, who_has_what }
+import ./places
 import ./history
 import ./households
 import ./invitations

@@ -2,23 +2,16 @@ import calls { ExportCall }
 import tasks
 import test_tabs { css }
 import server/scenarios { TestClient, becomes_true, kill, move_clock, start, wait }
-import ./errands { ErrandDetails, listed, open_titles }
-import ./households { everything_shown, founder }
+import ./errands { ErrandDetails }
+import ./helpers {
+  claiming, elm_street, ending, everything_shown, founder, head_out, listed, open_titles, Street,
+  tick_off, who_has_what,
+}
 import ./main { play }
-import ./runs { claiming, elm_street, head_out, Street, who_has_what }
+import ./runs
 import ./history
 
 with scenarios
-
-pub fn tick_off(runner: TestClient, title: Str) {
-  runner.send(Server.runs.set_done(listed(runner, title).errand.id, true))
-}
-
-// The call that ends someone's run, as `viewer` sees it now.
-pub fn ending(viewer: TestClient, runner: Str) -> ExportCall<()> {
-  outing = viewer.send(Server.outings.list()).first_where(it => it.runner == runner) else never
-  Server.outings.finish(Seen.of(outing.tally))
-}
 
 test "coming back clears what was ticked off, releases the rest, and leaves other runs alone" {
   play(() => {

@@ -1,36 +1,11 @@
 import test_tabs { css }
 import server/scenarios { TestClient, wait }
-import ../share/opening_hours { ClockTime, Times }
-import ./households { founder }
-import ./invitations { housemate }
+import ./helpers {
+  add_place, all_week, elm_street, founder, housemate, place_named, rename_place, set_hours, Street,
+}
 import ./main { play }
-import ./runs { elm_street, Street }
 
 with scenarios
-
-pub fn add_place(head: TestClient, name: Str) -> Text {
-  head.send(Server.places.add(PlaceDetails { name }))
-}
-
-pub fn place_named(member: TestClient, name: Str) -> Place {
-  member.send(Server.places.list()).first_where(place => place.details.name == name) else never
-}
-
-pub fn rename_place(head: TestClient, old_name: Str, name: Str) {
-  Place { id, details } = place_named(head, old_name)
-  _ = head.send(Server.places.update(id, Edit.of(details, PlaceDetails { ..details, name })))
-}
-
-pub fn times(opens: Str, closes: Str) -> Times {
-  Times { opens: ClockTime.read(opens) else never, closes: ClockTime.read(closes) else never }
-}
-
-pub fn set_hours(member: TestClient, name: Str, hours: Week?) {
-  Place { id, details } = place_named(member, name)
-  _ = member.send(Server.places.update(id, Edit.of(details, PlaceDetails { ..details, hours })))
-}
-
-pub fn all_week(opens: Str, closes: Str) -> Week { Week.every_day(times(opens, closes)) }
 
 test "the organizer adds, edits and removes places, which are listed by name" with test_tabs {
   play(() => {

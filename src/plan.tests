@@ -2,25 +2,17 @@ import test_tabs { BrowserTab, css, open_blank_tab, role }
 import time
 import server/scenarios { TestClient, becomes_true, wait }
 import ./account { sign_in_by_form, signed_in }
-import ./errands { add_errand, change_details, day, ErrandDetails, listed }
-import ./households { founder, set_zone }
-import ./invitations { housemate }
+import ./errands { ErrandDetails }
+import ./helpers {
+  add_errand, add_place, all_week, change_details, day, elm_street, ending, founder, head_out,
+  housemate, listed, set_hours, set_zone, Street, suggested, tick_off, wait_until, who_has_what,
+}
 import ./main { play }
-import ./outings { ending, tick_off }
-import ./places { add_place, all_week, set_hours }
-import ./runs { elm_street, head_out, Street, who_has_what }
 
 with scenarios, test_tabs
 
-// The suggested place, what it would clear, and then those errands.
-pub fn suggested(tab: BrowserTab) -> List<Text> {
-  tab.texts(css(".extra-stop :is(h3, small, .title)"))
-}
-
 // Each stop, followed by its errands.
 fn route_shown(tab: BrowserTab) -> List<Text> { tab.texts(css(".stop :is(h3, strong)")) }
-
-pub fn wait_until(then: Str) { wait((time.parse(then) else never) - Clock.now()) }
 
 test "each ticked stop shows what it covers, and the suggestion follows" {
   play(() => {

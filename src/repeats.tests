@@ -3,12 +3,11 @@ import test_tabs { css, open_blank_tab }
 import server/scenarios { TestClient, kill, start, wait }
 import ./account { joined, sign_in_by_form, signed_in }
 import ./errands { ErrandDetails }
-import ./households { founder, id_of, leaving, set_zone }
-import ./invitations { housemate }
+import ./helpers {
+  add_place, ending, founder, head_out, housemate, id_of, leaving, set_zone, tick_off,
+}
+import ./households
 import ./main { play }
-import ./outings { ending, tick_off }
-import ./places { add_place }
-import ./runs { head_out }
 
 fn date(text: Str) -> Date { Date.parse(text) else never }
 

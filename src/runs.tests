@@ -1,51 +1,15 @@
 import calls { Edit, ExportCall }
 import tasks
 import server/scenarios { TestClient }
-import ./errands { add_errand, ErrandDetails, listed, ListedErrand }
-import ./households { founder }
-import ./invitations { housemate }
+import ./errands { ErrandDetails, ListedErrand }
+import ./helpers {
+  add_place, claiming, elm_street, head_out, listed, place_named, Street, who_has_what,
+}
 import ./main { play }
-import ./places { add_place, place_named }
+import ./places
 import ./plan
 
 with scenarios
-
-// A household whose organizer is Ann, and the ids of its places.
-pub data Street {
-  ann: TestClient,
-  bo: TestClient,
-  cy: TestClient,
-  boots: Text,
-  lloyds: Text,
-  library: Text,
-  shop: Text,
-}
-
-pub fn elm_street() -> Street {
-  ann = founder("Ann")
-  (boots, lloyds) = (add_place(ann, "Boots"), add_place(ann, "Lloyds"))
-  (library, shop) = (add_place(ann, "Library"), add_place(ann, "Shop"))
-  add_errand(ann, "Aspirin", [boots, lloyds], due_in: 2)
-  add_errand(ann, "Bandages", [boots, lloyds, shop], due_in: 3)
-  add_errand(ann, "Books", [library], due_in: 5)
-  add_errand(ann, "Milk", [shop], due_in: 4)
-  Street { bo: housemate(ann, "Bo"), cy: housemate(ann, "Cy"), ann, boots, lloyds, library, shop }
-}
-
-pub fn claiming(runner: TestClient, titles: [Str]) -> ExportCall<()> {
-  Server.runs.claim_errands(Seen.of(titles.map(title => listed(runner, title).errand)))
-}
-
-pub fn head_out(runner: TestClient, place_id: Str, titles: [Str]) {
-  runner.send(Server.runs.set_stop(place_id, true))
-  runner.send(claiming(runner, titles))
-}
-
-// Each claimed errand and its runner, as in "Milk: Bo".
-pub fn who_has_what(member: TestClient) -> List<Text> {
-  member.send(Server.errands.list())
-    .filter_map(it => it.runner.map(runner => "{it.errand.details.title}: {runner.name}"))
-}
 
 test "an errand is on one run at a time, and is free again once its runner releases it" {
   play(() => {

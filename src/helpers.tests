@@ -1,0 +1,192 @@
+// What scenes share. Most of these send the calls that the page would, as the client that they're
+// given, and name a place or an errand as its screen does. Accounts come from account.tests.
+import calls { Edit, ExportCall, Seen }
+import test_tabs { BrowserTab, css }
+import time { Date }
+import server/scenarios { TestClient, wait }
+import ../share/opening_hours { ClockTime, Times, Week }
+import ./account { joined }
+import ./errands { ErrandDetails, ListedErrand, Version }
+import ./history
+import ./households
+import ./invitations
+import ./not_today
+import ./outings
+import ./places { Place, PlaceDetails }
+import ./plan
+import ./runs
+
+// ## A household to start from
+
+// A household whose organizer is Ann, and the ids of its places.
+pub data Street {
+  ann: TestClient,
+  bo: TestClient,
+  cy: TestClient,
+  boots: Text,
+  lloyds: Text,
+  library: Text,
+  shop: Text,
+}
+
+pub fn elm_street() -> Street {
+  ann = founder("Ann")
+  (boots, lloyds) = (add_place(ann, "Boots"), add_place(ann, "Lloyds"))
+  (library, shop) = (add_place(ann, "Library"), add_place(ann, "Shop"))
+  add_errand(ann, "Aspirin", [boots, lloyds], due_in: 2)
+  add_errand(ann, "Bandages", [boots, lloyds, shop], due_in: 3)
+  add_errand(ann, "Books", [library], due_in: 5)
+  add_errand(ann, "Milk", [shop], due_in: 4)
+  Street { bo: housemate(ann, "Bo"), cy: housemate(ann, "Cy"), ann, boots, lloyds, library, shop }
+}
+
+// ## Dates and times
+
+// A scene starts on Monday, March 1.
+pub fn day(days_from_start: Int) -> time.Date {
+  time.Date { year: 2027, month: 3, day: 1 }.plus_days(days_from_start) else never
+}
+
+pub fn wait_until(then: Str) { wait((time.parse(then) else never) - Clock.now()) }
+
+// ## Households
+
+// Returns someone who has just created an account and started a household.
+pub fn founder(name: Str) -> TestClient {
+  client = joined(name)
+  client.send(Server.households.start("{name}'s house"))
+  client
+}
+
+// Returns someone who has created an account and joined the household that `head` organizes.
+pub fn housemate(head: TestClient, name: Str, full_name: Text? = none) -> TestClient {
+  guest = joined(name, full_name)
+  guest.send(Server.invitations.accept(head.send(Server.invitations.create(name))))
+  guest
+}
+
+pub fn id_of(member: TestClient) -> Text {
+  (member.send(Server.households.mine()).people.first_where(person => person.is_me) else never).id
+}
+
+// The calls that leave and close the household that `viewer` is in now.
+pub fn leaving(viewer: TestClient) -> ExportCall<()> {
+  Server.households.leave(Seen.of(viewer.send(Server.households.mine())))
+}
+
+pub fn closing(viewer: TestClient) -> ExportCall<()> {
+  Server.households.close(Seen.of(viewer.send(Server.households.mine())))
+}
+
+pub fn set_zone(member: TestClient, zone: Str) {
+  saved = member.send(Server.households.time_zone())
+  _ = member.send(Server.households.set_time_zone(Edit.of(saved, zone)))
+}
+
+pub fn everything_shown(client: TestClient) -> List<Text> {
+  replies = [
+    client.post_call(Server.households.mine()),
+    client.post_call(Server.households.time_zone()),
+    client.post_call(Server.invitations.list()),
+    client.post_call(Server.places.list()),
+    client.post_call(Server.errands.list()),
+    client.post_call(Server.plan.mine()),
+    client.post_call(Server.outings.list()),
+    client.post_call(Server.history.recent()),
+  ]
+
+  replies.map(reply => reply.body)
+}
+
+// ## Places
+
+pub fn add_place(head: TestClient, name: Str) -> Text {
+  head.send(Server.places.add(PlaceDetails { name }))
+}
+
+pub fn place_named(member: TestClient, name: Str) -> Place {
+  member.send(Server.places.list()).first_where(place => place.details.name == name) else never
+}
+
+pub fn rename_place(head: TestClient, old_name: Str, name: Str) {
+  Place { id, details } = place_named(head, old_name)
+  _ = head.send(Server.places.update(id, Edit.of(details, PlaceDetails { ..details, name })))
+}
+
+pub fn set_hours(member: TestClient, name: Str, hours: Week?) {
+  Place { id, details } = place_named(member, name)
+  _ = member.send(Server.places.update(id, Edit.of(details, PlaceDetails { ..details, hours })))
+}
+
+pub fn times(opens: Str, closes: Str) -> Times {
+  Times { opens: ClockTime.read(opens) else never, closes: ClockTime.read(closes) else never }
+}
+
+pub fn all_week(opens: Str, closes: Str) -> Week { Week.every_day(times(opens, closes)) }
+
+// ## Errands
+
+pub fn add_errand(member: TestClient, title: Str, place_ids: List<Text>, due_in: Int = 3) {
+  member.send(Server.errands.add(ErrandDetails { title, due: day(due_in), place_ids }))
+}
+
+pub fn change_details(member: TestClient, title: Str, change: fn(edit ErrandDetails)) {
+  errand = listed(member, title).errand
+  var details = copy errand.details
+  change(edit details)
+  _ = member.send(Server.errands.update(errand.id, Edit.of(errand.details, details)))
+}
+
+pub fn listed(member: TestClient, title: Str) -> ListedErrand {
+  member.send(Server.errands.list()).first_where(it => it.errand.details.title == title) else never
+}
+
+pub fn open_titles(member: TestClient) -> List<Text> {
+  member.send(Server.errands.list()).map(it => "{it.errand.details.title}")
+}
+
+// ## Runs
+
+pub fn claiming(runner: TestClient, titles: [Str]) -> ExportCall<()> {
+  Server.runs.claim_errands(Seen.of(titles.map(title => listed(runner, title).errand)))
+}
+
+pub fn head_out(runner: TestClient, place_id: Str, titles: [Str]) {
+  runner.send(Server.runs.set_stop(place_id, true))
+  runner.send(claiming(runner, titles))
+}
+
+// Each claimed errand and its runner, as in "Milk: Bo".
+pub fn who_has_what(member: TestClient) -> List<Text> {
+  member.send(Server.errands.list())
+    .filter_map(it => it.runner.map(runner => "{it.errand.details.title}: {runner.name}"))
+}
+
+pub fn say_not_today(member: TestClient, name: Str) {
+  member.send(Server.not_today.turn_down(place_named(member, name).id))
+}
+
+// ## Getting errands done
+
+pub fn tick_off(runner: TestClient, title: Str) {
+  runner.send(Server.runs.set_done(listed(runner, title).errand.id, true))
+}
+
+// The call that ends someone's run, as `viewer` sees it now.
+pub fn ending(viewer: TestClient, runner: Str) -> ExportCall<()> {
+  outing = viewer.send(Server.outings.list()).first_where(it => it.runner == runner) else never
+  Server.outings.finish(Seen.of(outing.tally))
+}
+
+// The call that marks an errand done, as `viewer` sees it now.
+pub fn marking_done(viewer: TestClient, title: Str) -> ExportCall<Date?> {
+  found = listed(viewer, title)
+  Server.errands.mark_done(Seen.of(Version { id: found.errand.id, revision: found.revision }))
+}
+
+// ## The page
+
+// The suggested place, what it would clear, and then those errands.
+pub fn suggested(tab: BrowserTab) -> List<Text> {
+  tab.texts(css(".extra-stop :is(h3, small, .title)"))
+}
