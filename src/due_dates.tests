@@ -2,24 +2,16 @@
 import test_tabs { BrowserTab, css, open_blank_tab, role }
 import time { Date }
 import server/scenarios { move_clock, wait }
-import ./account { sign_in_by_form }
-import ./helpers { add_errand, add_place, day, founder, housemate, listed, open_titles }
+import ./helpers {
+  add_errand, add_place, day, device_in, founder, housemate, listed, moment, open_titles,
+  wait_until,
+}
 import ./main { play }
 
 with scenarios, test_tabs
 
 // Unlike `wait`, this runs none of the page's timers, as if the device had slept.
-fn jump_to(moment: Moment) { move_clock(moment - Clock.now()) }
-
-fn utc(text: Str) -> Moment { time.parse("{text}Z") else never }
-
-fn device_in(zone: Str, name: Str) -> BrowserTab {
-  tab = open_blank_tab()
-  tab.set_time_zone(zone)
-  tab.visit("/")
-  sign_in_by_form(tab, name, "a-password")
-  tab
-}
+fn jump_to(then: Moment) { move_clock(then - Clock.now()) }
 
 fn date_after_pressing(tab: BrowserTab, label: Str) -> Text {
   tab.click(role(:button, label))
@@ -31,10 +23,10 @@ test "just after midnight, the list and a new errand's form go by the new day" {
     ann = founder("Ann")
     bo = housemate(ann, "Bo")
     add_errand(ann, "Milk", [add_place(ann, "Shop")], due_in: 0)
-    jump_to(utc("2027-03-01T23:59:50"))
+    jump_to(moment("2027-03-01T23:59:50Z"))
     tab = bo.open_tab("/")
     expect tab.texts(css(".group-today .due")) == ["Due today"]
-    wait(utc("2027-03-02T00:00:05") - Clock.now())
+    wait_until(moment("2027-03-02T00:00:05Z"))
     expect tab.texts(css(".group-overdue .due")) == ["Due yesterday"]
 
     wait(5s)
@@ -50,11 +42,11 @@ test "an open form keeps its date at the device's midnight, but “Tomorrow” m
   play(() => {
     ann = founder("Ann")
     (_, _) = (housemate(ann, "Cy"), add_place(ann, "Shop"))
-    jump_to(utc("2027-03-02T07:59:50"))
+    jump_to(moment("2027-03-02T07:59:50Z"))
     tab = device_in("America/Los_Angeles", "Cy")
     tab.click("Add an errand")
     expect tab.value("Due") == "2027-03-01"
-    wait(utc("2027-03-02T08:00:01") - Clock.now())
+    wait_until(moment("2027-03-02T08:00:01Z"))
     expect tab.value("Due") == "2027-03-01"
     expect date_after_pressing(tab, "Tomorrow") == "2027-03-03"
   })
@@ -62,11 +54,11 @@ test "an open form keeps its date at the device's midnight, but “Tomorrow” m
 
 test "on a device that has just woken, “Tomorrow” counts from the morning's date" {
   play(() => {
-    jump_to(utc("2027-01-08T15:50:00"))
+    jump_to(moment("2027-01-08T15:50:00Z"))
     ann = founder("Ann")
     _ = add_place(ann, "Curb")
     tab = housemate(ann, "Bo").open_tab("/")
-    jump_to(utc("2027-01-09T07:50:00"))
+    jump_to(moment("2027-01-09T07:50:00Z"))
     tab.click("Add an errand")
     tab.click("Tomorrow")
     tab.type("What needs doing?", "Bins")

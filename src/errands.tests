@@ -1,9 +1,8 @@
 import test_tabs { css, open_blank_tab, role }
 import server/scenarios { TestClient, kill, start, wait }
-import ./account { sign_in_by_form }
 import ./helpers {
-  add_errand, add_place, change_details, day, elm_street, founder, housemate, listed, open_titles,
-  place_named, Street,
+  add_errand, add_place, change_details, day, device_in, elm_street, founder, housemate, listed,
+  open_titles, place_named, Street,
 }
 import ./main { play }
 import ./places
@@ -188,10 +187,7 @@ test "errands are grouped by the reader's own date, which moves on at midnight" 
     for due_in in [-1, 0, 1, 7, 8, 400] { add_errand(ann, "Day {due_in}", [shop], due_in) }
 
     // It's just after 11 at night there.
-    tab = open_blank_tab()
-    tab.set_time_zone("Pacific/Kiritimati")
-    tab.visit("/")
-    sign_in_by_form(tab, "Ann", "a-password")
+    tab = device_in("Pacific/Kiritimati", "Ann")
     expect tab.texts(css(".group-overdue strong")) == ["Day -1"]
     expect tab.texts(css(".group-today strong")) == ["Day 0"]
     expect tab.texts(css(".group-soon strong")) == ["Day 1", "Day 7"]

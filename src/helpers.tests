@@ -1,11 +1,11 @@
 // What scenes share. Most of these send the calls that the page would, as the client that they're
 // given, and name a place or an errand as its screen does. Accounts come from account.tests.
 import calls { Edit, ExportCall, Seen }
-import test_tabs { BrowserTab, css }
+import test_tabs { BrowserTab, css, open_blank_tab }
 import time { Date }
 import server/scenarios { TestClient, wait }
 import ../share/opening_hours { ClockTime, Times, Week }
-import ./account { joined }
+import ./account { joined, sign_in_by_form }
 import ./errands { ErrandDetails, ListedErrand, Version }
 import ./history
 import ./households
@@ -43,11 +43,17 @@ pub fn elm_street() -> Street {
 // ## Dates and times
 
 // A scene starts on Monday, March 1.
-pub fn day(days_from_start: Int) -> time.Date {
-  time.Date { year: 2027, month: 3, day: 1 }.plus_days(days_from_start) else never
+pub fn day(days_from_start: Int) -> Date {
+  Date { year: 2027, month: 3, day: 1 }.plus_days(days_from_start) else never
 }
 
-pub fn wait_until(then: Str) { wait((time.parse(then) else never) - Clock.now()) }
+pub fn date(text: Str) -> Date { Date.parse(text) else never }
+
+pub fn moment(text: Str) -> Moment { time.parse(text) else never }
+
+// A long wait moves the clock in `jumps` steps. A few are much quicker, and will do unless an open
+// page has to keep up.
+pub fn wait_until(then: Moment, jumps: Int = 100) { wait(then - Clock.now(), jumps: jumps) }
 
 // ## Households
 
@@ -186,7 +192,19 @@ pub fn marking_done(viewer: TestClient, title: Str) -> ExportCall<Date?> {
 
 // ## The page
 
+// Signs someone in on a device that's set to `zone`.
+pub fn device_in(zone: Str, name: Str, address: Str = "/") -> BrowserTab {
+  tab = open_blank_tab()
+  tab.set_time_zone(zone)
+  tab.visit(address)
+  sign_in_by_form(tab, name, "a-password")
+  tab
+}
+
 // The suggested place, what it would clear, and then those errands.
 pub fn suggested(tab: BrowserTab) -> List<Text> {
   tab.texts(css(".extra-stop :is(h3, small, .title)"))
 }
+
+// Each stop, followed by its errands.
+pub fn route_shown(tab: BrowserTab) -> List<Text> { tab.texts(css(".stop :is(h3, strong)")) }

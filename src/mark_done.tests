@@ -7,9 +7,9 @@ import server/scenarios { TestClient, anonymous, becomes_true, kill, move_clock,
 import ./account { signed_in }
 import ./errands { ErrandDetails, Version }
 import ./helpers {
-  add_errand, add_place, all_week, change_details, claiming, day, elm_street, ending,
-  everything_shown, founder, head_out, housemate, leaving, listed, marking_done, open_titles,
-  set_hours, set_zone, Street, tick_off, who_has_what,
+  add_errand, add_place, all_week, change_details, claiming, date, day, elm_street, ending,
+  everything_shown, founder, head_out, housemate, leaving, listed, marking_done, moment,
+  open_titles, set_hours, set_zone, Street, tick_off, wait_until, who_has_what,
 }
 import ./history
 import ./main { play }
@@ -131,7 +131,7 @@ test "a repeat on the calendar's last day comes back, and one question records i
 fn add_repeat(ann: TestClient, title: Str, repeat: Repeat, due: Str, days_before: DaysBefore) {
   ann.send(Server.errands.add(ErrandDetails {
     title,
-    due: Date.parse(due) else never,
+    due: date(due),
     repeat,
     days_before,
     place_ids: [add_place(ann, "{title} shop")],
@@ -140,7 +140,7 @@ fn add_repeat(ann: TestClient, title: Str, repeat: Repeat, due: Str, days_before
 
 // Ann marks the errand done then, and this returns the dates that it comes back with.
 fn mark_done_at(then: Str, title: Str) -> Text {
-  wait((time.parse(then) else never) - Clock.now(), jumps: 3)
+  wait_until(moment(then), jumps: 3)
   ann = signed_in("Ann")
   next_due = ann.send(marking_done(ann, title))
   ErrandDetails { due, ready_from, .. } = listed(ann, title).errand.details
@@ -364,7 +364,7 @@ test "an errand that only moves, or is claimed and released, can still be confir
   play(() => {
     Street { ann, bo, cy, shop, .. } = elm_street()
     change_details(ann, "Milk", details => { details.ready_from = day(1) })
-    wait(day(1).start_of_day() - 10s - Clock.now(), jumps: 3)
+    wait_until(day(1).start_of_day() - 10s, jumps: 3)
     tab = cy.open_tab("/")
     expect tab.texts(css(".group-not-ready strong")) == ["Milk"]
     tab.click("Done: Milk")

@@ -5,7 +5,8 @@ import server/scenarios { TestClient, kill, start, stored_rows, wait }
 import ./account { signed_in }
 import ./helpers {
   add_errand, add_place, all_week, closing, elm_street, founder, head_out, housemate, id_of,
-  leaving, place_named, say_not_today, set_hours, set_zone, Street, suggested, tick_off, wait_until,
+  leaving, moment, place_named, route_shown, say_not_today, set_hours, set_zone, Street, suggested,
+  tick_off, wait_until,
 }
 import ./households
 import ./invitations
@@ -51,7 +52,7 @@ test "a place is turned down for one person, until they start over or the day en
     tab.click("Start over")
     expect suggested(tab)[0] == "Shop" and not tab.is_visible("Start over")
     tab.click("Not today: Shop")
-    wait_until("2027-03-01T23:59:57Z")
+    wait_until(moment("2027-03-01T23:59:57Z"))
     expect suggested(tab)[0] == "Library"
     wait(6s)
     expect suggested(tab)[0] == "Shop" and not tab.is_visible("Start over")
@@ -79,8 +80,7 @@ test "a runner turns places down, can still tick one, and keeps their run" with 
     expect bo.send(Server.outings.list()) == run
     wait(2s)
     tab.click(role(:checkbox, "Shop"))
-    expect tab.texts(css(".stop :is(h3, strong)"))
-      == ["Boots", "Aspirin", "Bandages", "Shop", "Milk"]
+    expect route_shown(tab) == ["Boots", "Aspirin", "Bandages", "Shop", "Milk"]
     expect tab.is_visible(
       "Nothing is suggested, since every place that would help is closed for today."
     )

@@ -1,12 +1,11 @@
 // The server starts on data folders that earlier releases saved.
 import calls { Seen }
-import time
 import server/scenarios { TestClient, anonymous, as_user, checkpoint, kill, start, wait }
 import ./account { mailed_code, signed_in }
 import ./errands
 import ./helpers {
-  all_week, ending, head_out, listed, marking_done, open_titles, place_named, rename_place,
-  set_hours, tick_off, who_has_what,
+  all_week, date, ending, head_out, listed, marking_done, open_titles, place_named, rename_place,
+  set_hours, tick_off, wait_until, who_has_what,
 }
 import ./main { play_on }
 import ./places
@@ -46,7 +45,7 @@ test "old data is all there, in UTC, and a monthly errand takes its due date's d
     expect open_titles(ann) == ["Milk", "Tea", "Rent"] and done_by_whom(ann) == ["Stamps: Bo"]
     expect who_has_what(ann) == ["Milk: Bo", "Tea: Bo"]
 
-    (bank, due) = (place_named(ann, "Bank").id, time.Date { year: 2029, month: 2, day: 28 })
+    (bank, due) = (place_named(ann, "Bank").id, date("2029-02-28"))
     rent = errands.ErrandDetails {
       title: "Rent",
       note: "Cash",
@@ -62,7 +61,7 @@ test "old data is all there, in UTC, and a monthly errand takes its due date's d
 
     kill()
     start([])
-    wait(due.start_of_day() + 12h - Clock.now(), jumps: 3)
+    wait_until(due.start_of_day() + 12h, jumps: 3)
     later = signed_in("Ann")
     head_out(later, bank, ["Rent"])
     tick_off(later, "Rent")

@@ -5,7 +5,7 @@ import server/scenarios { TestClient, becomes_true, kill, move_clock, start, wai
 import ./errands { ErrandDetails }
 import ./helpers {
   claiming, elm_street, ending, everything_shown, founder, head_out, listed, open_titles, Street,
-  tick_off, who_has_what,
+  tick_off, wait_until, who_has_what,
 }
 import ./main { play }
 import ./runs
@@ -215,12 +215,12 @@ test "from 24 hours on, a member can end the organizer's run, and do no more" wi
     wait(9h)
     head_out(ann, shop, [])
 
-    wait(day_on - 1m - Clock.now())
+    wait_until(day_on - 1m)
     tab = bo.open_tab("/")
     expect tab.is_visible("While Ann is out") and not tab.is_visible("End the run for Ann")
     expect bo.send(ending(bo, "Ann")) fails e and e.kind is :forbidden
 
-    wait(day_on - Clock.now())
+    wait_until(day_on)
     expect becomes_true(3s, () => tab.is_visible("End the run for Ann"))
     expect tick_off(bo, "Bandages") fails e and e.kind is :forbidden
     expect bo.send(Server.runs.release(listed(bo, "Bandages").errand.id)) fails e

@@ -4,15 +4,13 @@ import server/scenarios { TestClient, becomes_true, wait }
 import ./account { sign_in_by_form, signed_in }
 import ./errands { ErrandDetails }
 import ./helpers {
-  add_errand, add_place, all_week, change_details, day, elm_street, ending, founder, head_out,
-  housemate, listed, set_hours, set_zone, Street, suggested, tick_off, wait_until, who_has_what,
+  add_errand, add_place, all_week, change_details, day, device_in, elm_street, ending, founder,
+  head_out, housemate, listed, moment, route_shown, set_hours, set_zone, Street, suggested,
+  tick_off, wait_until, who_has_what,
 }
 import ./main { play }
 
 with scenarios, test_tabs
-
-// Each stop, followed by its errands.
-fn route_shown(tab: BrowserTab) -> List<Text> { tab.texts(css(".stop :is(h3, strong)")) }
 
 test "each ticked stop shows what it covers, and the suggestion follows" {
   play(() => {
@@ -195,18 +193,15 @@ test "an errand is ready from midnight at home, whatever the device's zone" {
     add_errand(ann, "Suit", [add_place(ann, "Cleaner")], due_in: 5)
     change_details(ann, "Suit", details => { details.ready_from = day(3) })
 
-    wait_until("2027-03-04T07:59:00Z")
-    tab = open_blank_tab()
-    tab.set_time_zone(each("Pacific/Auckland", "Pacific/Honolulu"))
-    tab.visit("/run")
-    sign_in_by_form(tab, "Ann", "a-password")
+    wait_until(moment("2027-03-04T07:59:00Z"))
+    tab = device_in(each("Pacific/Auckland", "Pacific/Honolulu"), "Ann", "/run")
     list = ann.open_tab("/")
     expect tab.is_visible("No other stop would clear any more errands.")
     expect tab.texts(css(".waiting")).is_empty() and list.is_visible("0 waiting, 0 on a run")
     expect list.texts(css(".group :is(h2, strong, .ready)"))
       == ["Not ready yet", "Suit", "Ready from Mar 4"]
 
-    wait_until("2027-03-04T08:00:03Z")
+    wait_until(moment("2027-03-04T08:00:03Z"))
     expect suggested(tab) == ["Cleaner", "would clear 1 errand", "Suit"]
     expect tab.texts(css(".waiting")) == ["1 unclaimed"]
       and list.is_visible("1 waiting, 0 on a run")
@@ -270,9 +265,9 @@ test "after the weekly shop, the next runner is sent for the prescription, and n
     tab.visit("/run")
     tab.click(role(:checkbox, "Post Office"))
     expect tab.texts(css(".choice > span")) == ["Chemist", "1 unclaimed", "Post Office", "Shop"]
-    wait_until("2027-03-05T23:59:00Z")
+    wait_until(moment("2027-03-05T23:59:00Z"))
     expect suggested(tab) == ["Chemist", "would clear 1 more errand", "Prescription"]
-    wait_until("2027-03-06T00:00:03Z")
+    wait_until(moment("2027-03-06T00:00:03Z"))
     expect suggested(tab) == ["Shop", "would clear 2 more errands", "Milk", "Bread"]
   })
 }
@@ -309,7 +304,7 @@ test "a place is suggested until it closes at home, and not on its closed day" {
     week.tuesday = none
     set_hours(ann, "Library", week)
 
-    wait_until("2027-07-05T06:00:00Z")
+    wait_until(moment("2027-07-05T06:00:00Z"))
     tab = signed_in("Ann").open_tab("/run")
     for (then, place, note) in [
       ("2027-07-05T07:00:03Z", "Library", "Opens 10:00"),
@@ -320,7 +315,7 @@ test "a place is suggested until it closes at home, and not on its closed day" {
       ("2027-07-06T22:59:57Z", "Shop", "Closed for today"),
       ("2027-07-06T23:00:03Z", "Library", "Opens 10:00"),
     ] {
-      wait_until(then)
+      wait_until(moment(then))
       expect suggested(tab)[0] == place and tab.texts(css(".choice .opening")) == [note]
       expect tab.texts(css(".extra-stop .opening")).has(note) == (place == "Library")
     }
@@ -337,10 +332,10 @@ test "when a stop closes, another is suggested, and the run stays as it was" {
     add_errand(ann, "Bandages", [boots])
     head_out(bo, boots, ["Bandages"])
     tab = bo.open_tab("/run")
-    wait_until("2027-03-01T17:59:00Z")
+    wait_until(moment("2027-03-01T17:59:00Z"))
     expect tab.is_visible("No other stop would clear any more errands.")
 
-    wait_until("2027-03-01T18:00:03Z")
+    wait_until(moment("2027-03-01T18:00:03Z"))
     expect tab.texts(css(".stop .opening")) == ["Closed for today"]
     expect suggested(tab) == ["Lloyds", "would clear 1 more errand", "Aspirin"]
     expect route_shown(tab) == ["Boots", "Aspirin", "Bandages"]
@@ -349,7 +344,7 @@ test "when a stop closes, another is suggested, and the run stays as it was" {
     tab.click("Done: Bandages")
     expect who_has_what(ann) == ["Bandages: Bo"] and tab.is_visible("1 of 1 done")
 
-    wait_until("2027-03-01T22:00:03Z")
+    wait_until(moment("2027-03-01T22:00:03Z"))
     expect route_shown(tab) == ["Boots", "Aspirin", "Bandages", "Lloyds"]
     expect tab.is_visible("1 of 1 done")
   })

@@ -4,12 +4,11 @@ import server/scenarios { TestClient, kill, start, wait }
 import ./account { joined, sign_in_by_form, signed_in }
 import ./errands { ErrandDetails }
 import ./helpers {
-  add_place, ending, founder, head_out, housemate, id_of, leaving, set_zone, tick_off,
+  add_place, date, device_in, ending, founder, head_out, housemate, id_of, leaving, moment,
+  set_zone, tick_off, wait_until,
 }
 import ./households
 import ./main { play }
-
-fn date(text: Str) -> Date { Date.parse(text) else never }
 
 fn next(repeat: Repeat, due: Str, done_on: Str) -> Text? {
   next_due(repeat, date(due), date(due).day, date(done_on)).map(day => "{day}")
@@ -86,13 +85,11 @@ fn fetch(runner: TestClient) {
   tick_off(runner, details.title)
 }
 
-fn wait_until(then: Moment) { wait(then - Clock.now(), jumps: 3) }
-
 fn do_on(day: Date) -> Date { do_at(day.start_of_day() + 12h) }
 
 // Ann does the errand then, and this returns the date that it comes back for.
 fn do_at(then: Moment) -> Date {
-  wait_until(then)
+  wait_until(then, jumps: 3)
   ann = signed_in("Ann")
   fetch(ann)
   ann.send(ending(ann, "Ann"))
@@ -165,7 +162,7 @@ test "an errand that's done the day before its next date is ready only then" wit
     bo = housemate(ann, "Bo")
     add_repeating(ann, :weekly, date("2027-03-08"))
     fetch(bo)
-    wait_until(moment("2027-03-14T12:00:00Z"))
+    wait_until(moment("2027-03-14T12:00:00Z"), jumps: 3)
     ann.send(Server.households.remove_person(id_of(bo)))
     expect due_and_ready(ann) == "due 2027-03-15, ready 2027-03-15"
     _ = do_on(date("2027-03-15"))
@@ -264,13 +261,9 @@ test "a monthly errand comes back on the day that was last chosen, whatever else
 
 // ## The household's own day
 
-fn moment(text: Str) -> Moment { time.parse(text) else never }
-
 fn founder_in(zone: Str) -> TestClient {
-  (ann, tab) = (joined("Ann"), open_blank_tab())
-  tab.set_time_zone(zone)
-  tab.visit("/household")
-  sign_in_by_form(tab, "Ann", "a-password")
+  ann = joined("Ann")
+  tab = device_in(zone, "Ann", "/household")
   tab.type("Household name", "Elm Street")
   tab.click("Start the household")
   expect tab.texts(css(".time-zone strong")) == [zone]
@@ -300,7 +293,7 @@ test "a new time zone moves no date, and counts for a run that's under way" with
     fetch(bo)
     set_zone(ann, "Pacific/Auckland")
     expect only_errand(ann).details.due == date("2027-03-01")
-    wait_until(moment("2027-03-07T20:00:00Z"))
+    wait_until(moment("2027-03-07T20:00:00Z"), jumps: 3)
     bo.send(leaving(bo))
     expect only_errand(ann).details.due == date("2027-03-15")
   })
@@ -336,7 +329,7 @@ test "however a run ends, its errand is next due after the day that it is at hom
     bo = housemate(ann, "Bo")
     add_repeating(ann, repeat, date(due))
     fetch(bo)
-    wait_until(date("2027-03-08").start_of_day() + 1m * (minutes - home.minutes_ahead))
+    wait_until(date("2027-03-08").start_of_day() + 1m * (minutes - home.minutes_ahead), jumps: 3)
     match way {
       :by_runner => bo.send(ending(bo, "Bo"))
       :by_organizer => ann.send(ending(ann, "Bo"))
