@@ -14,6 +14,7 @@ import ./not_today
 import ./outings
 import ./places { Place, PlaceDetails }
 import ./plan
+import ./repeats { DaysBefore, Repeat }
 import ./runs
 
 // ## A household to start from
@@ -114,14 +115,19 @@ pub fn place_named(member: TestClient, name: Str) -> Place {
   member.send(Server.places.list()).first_where(place => place.details.name == name) else never
 }
 
-pub fn rename_place(head: TestClient, old_name: Str, name: Str) {
-  Place { id, details } = place_named(head, old_name)
-  _ = head.send(Server.places.update(id, Edit.of(details, PlaceDetails { ..details, name })))
+fn change_place(member: TestClient, name: Str, change: fn(edit PlaceDetails)) {
+  place = place_named(member, name)
+  var details = copy place.details
+  change(edit details)
+  _ = member.send(Server.places.update(place.id, Edit.of(place.details, details)))
+}
+
+pub fn rename_place(member: TestClient, old_name: Str, name: Str) {
+  change_place(member, old_name, details => { details.name = name })
 }
 
 pub fn set_hours(member: TestClient, name: Str, hours: Week?) {
-  Place { id, details } = place_named(member, name)
-  _ = member.send(Server.places.update(id, Edit.of(details, PlaceDetails { ..details, hours })))
+  change_place(member, name, details => { details.hours = hours })
 }
 
 pub fn times(opens: Str, closes: Str) -> Times {
@@ -134,6 +140,22 @@ pub fn all_week(opens: Str, closes: Str) -> Week { Week.every_day(times(opens, c
 
 pub fn add_errand(member: TestClient, title: Str, place_ids: List<Text>, due_in: Int = 3) {
   member.send(Server.errands.add(ErrandDetails { title, due: day(due_in), place_ids }))
+}
+
+// With no `days_before`, the errand has the app's own default.
+pub fn add_repeat(
+  member: TestClient,
+  title: Str,
+  place_ids: List<Text>,
+  repeat: Repeat,
+  due: Date,
+  ready_from: Date? = none,
+  days_before: DaysBefore? = none,
+  note: Str = "",
+) {
+  var details = ErrandDetails { title, note, due, ready_from, repeat, place_ids }
+  if days_before is some(days) { details.days_before = days }
+  member.send(Server.errands.add(details))
 }
 
 pub fn change_details(member: TestClient, title: Str, change: fn(edit ErrandDetails)) {
@@ -149,6 +171,11 @@ pub fn listed(member: TestClient, title: Str) -> ListedErrand {
 
 pub fn open_titles(member: TestClient) -> List<Text> {
   member.send(Server.errands.list()).map(it => "{it.errand.details.title}")
+}
+
+pub fn due_and_ready(member: TestClient, title: Str) -> Text {
+  ErrandDetails { due, ready_from, .. } = listed(member, title).errand.details
+  "due {due}, ready {ready_from else never}"
 }
 
 // ## Runs

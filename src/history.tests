@@ -1,9 +1,8 @@
 import calls { Seen }
 import test_tabs { css }
 import server/scenarios { TestClient, move_clock, wait }
-import ./errands { ErrandDetails }
 import ./helpers {
-  day, elm_street, ending, head_out, listed, open_titles, place_named, Street, tick_off,
+  add_repeat, day, elm_street, ending, head_out, listed, open_titles, place_named, Street, tick_off,
   who_has_what,
 }
 import ./main { play }
@@ -52,13 +51,7 @@ test "a run is recorded once, even if the server crashes or its disk fails as it
 test "doing an errand again doesn't replace its record, even if the clock has been set back" {
   play(() => {
     Street { bo, shop, .. } = elm_street()
-    bo.send(Server.errands.add(ErrandDetails {
-      title: "Bread",
-      due: day(0),
-      repeat: :weekly,
-      place_ids: [shop],
-    }))
-
+    add_repeat(bo, "Bread", [shop], :weekly, day(0))
     move_clock(-50s)
     fetch_bread(bo, shop)
     expect fetch_bread(bo, shop) fails e and e.message.contains("Try again in a minute.")

@@ -3,11 +3,10 @@ import test_tabs { BoundingBox, BrowserTab, css }
 import server/scenarios { TestClient, move_clock, wait }
 import ./account { joined }
 import ./helpers {
-  add_errand, add_place, all_week, day, ending, founder, head_out, housemate, marking_done,
-  set_hours, tick_off,
+  add_errand, add_place, add_repeat, all_week, day, ending, founder, head_out, housemate,
+  marking_done, set_hours, tick_off,
 }
 import ./not_today
-import ./errands { ErrandDetails }
 import ./households
 import ./invitations
 import ./main { play }
@@ -78,13 +77,7 @@ test "on a phone, runners' and places' long names can be read, and cover nothing
     add_errand(ann, "Eggs", [add_place(ann, "Sainsbury's Local, Station Road")])
     add_errand(ann, "Tea", [add_place(ann, widest)])
     add_errand(ann, "Soap", [boots, morrison])
-    ann.send(Server.errands.add(ErrandDetails {
-      title: "Bread",
-      due: day(7),
-      ready_from: day(5),
-      repeat: :weekly,
-      place_ids: [morrison],
-    }))
+    add_repeat(ann, "Bread", [morrison], :weekly, day(7), ready_from: day(5))
 
     head_out(ann, boots, ["Soap"])
     head_out(ann, morrison, [])
@@ -130,14 +123,8 @@ fn crowded_household(pattern: Str) -> Crowded {
   set_hours(ann, name, all_week("10:00", "17:00"))
   for title in ["Done", "Ticked", "Claimed", "Mine"] { add_errand(bo, title, ids[..2]) }
   for id in ids[2..] { add_errand(bo, filled_with(pattern, 80), [id], due_in: -400) }
-  ann.send(Server.errands.add(ErrandDetails {
-    title: name,
-    note: filled_with(pattern, 300),
-    due: day(637),
-    ready_from: day(635),
-    repeat: :every_two_weeks,
-    place_ids: ids[..2],
-  }))
+  note = filled_with(pattern, 300)
+  add_repeat(ann, name, ids[..2], :every_two_weeks, day(637), ready_from: day(635), note: note)
 
   _ = bo.send(marking_done(bo, "Done"))
   head_out(bo, ids[0], ["Ticked", "Claimed"])

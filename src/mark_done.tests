@@ -7,9 +7,9 @@ import server/scenarios { TestClient, anonymous, becomes_true, kill, move_clock,
 import ./account { signed_in }
 import ./errands { ErrandDetails, Version }
 import ./helpers {
-  add_errand, add_place, all_week, change_details, claiming, date, day, elm_street, ending,
-  everything_shown, founder, head_out, housemate, leaving, listed, marking_done, moment,
-  open_titles, set_hours, set_zone, Street, tick_off, wait_until, who_has_what,
+  add_errand, add_place, add_repeat, all_week, change_details, claiming, date, day, due_and_ready,
+  elm_street, ending, everything_shown, founder, head_out, housemate, leaving, listed, marking_done,
+  moment, open_titles, set_hours, set_zone, Street, tick_off, wait_until, who_has_what,
 }
 import ./history
 import ./main { play }
@@ -128,29 +128,19 @@ test "a repeat on the calendar's last day comes back, and one question records i
 
 // ## The dates that a repeat comes back on
 
-fn add_repeat(ann: TestClient, title: Str, repeat: Repeat, due: Str, days_before: DaysBefore) {
-  ann.send(Server.errands.add(ErrandDetails {
-    title,
-    due: date(due),
-    repeat,
-    days_before,
-    place_ids: [add_place(ann, "{title} shop")],
-  }))
-}
-
 // Ann marks the errand done then, and this returns the dates that it comes back with.
 fn mark_done_at(then: Str, title: Str) -> Text {
   wait_until(moment(then), jumps: 3)
   ann = signed_in("Ann")
   next_due = ann.send(marking_done(ann, title))
-  ErrandDetails { due, ready_from, .. } = listed(ann, title).errand.details
-  expect next_due == due
-  "due {due}, ready {ready_from else never}"
+  expect next_due == listed(ann, title).errand.details.due
+  due_and_ready(ann, title)
 }
 
 test "a monthly errand that's marked done returns to its day after a short month" {
   play(() => {
-    add_repeat(founder("Ann"), "Rent", :monthly, "2029-01-31", days_before: 5)
+    ann = founder("Ann")
+    add_repeat(ann, "Rent", [add_place(ann, "Bank")], :monthly, date("2029-01-31"), days_before: 5)
     expect mark_done_at("2029-01-31T12:00:00Z", "Rent") == "due 2029-02-28, ready 2029-02-23"
     expect mark_done_at("2029-02-28T12:00:00Z", "Rent") == "due 2029-03-31, ready 2029-03-26"
   })
@@ -160,10 +150,8 @@ test "a repeat that's marked done comes back by the household's own day" {
   play(() => {
     ann = founder("Ann")
     set_zone(ann, "America/Los_Angeles")
-    for title in ["Milk", "Bread"] {
-      add_repeat(ann, title, :weekly, "2027-03-01", days_before: 2)
-    }
-
+    shop = add_place(ann, "Shop")
+    for title in ["Milk", "Bread"] { add_repeat(ann, title, [shop], :weekly, date("2027-03-01")) }
     expect mark_done_at("2027-03-08T07:30:00Z", "Milk") == "due 2027-03-08, ready 2027-03-08"
     expect mark_done_at("2027-03-08T08:30:00Z", "Bread") == "due 2027-03-15, ready 2027-03-13"
   })

@@ -4,8 +4,8 @@ import server/scenarios { TestClient, anonymous, as_user, checkpoint, kill, star
 import ./account { mailed_code, signed_in }
 import ./errands
 import ./helpers {
-  all_week, date, ending, head_out, listed, marking_done, open_titles, place_named, rename_place,
-  set_hours, tick_off, wait_until, who_has_what,
+  all_week, date, due_and_ready, ending, head_out, listed, marking_done, open_titles, place_named,
+  rename_place, set_hours, tick_off, wait_until, who_has_what,
 }
 import ./main { play_on }
 import ./places
@@ -74,11 +74,6 @@ test "old data is all there, in UTC, and a monthly errand takes its due date's d
 // Here Milk is weekly, and Bo has also paid the rent that was due on January 31, 2029.
 const later_first_log: [u8] = embed "../test/second_release/state.0"
 const later_second_log: [u8] = embed "../test/second_release/state.1"
-
-fn due_and_ready(member: TestClient, title: Str) -> Text {
-  details = listed(member, title).errand.details
-  "due {details.due}, ready {details.ready_from else never}"
-}
 
 test "old errands are ready, old places are open, and a repeat comes back 2 days before" {
   play_on([("data/state.0", later_first_log), ("data/state.1", later_second_log)], () => {

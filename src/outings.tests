@@ -4,8 +4,8 @@ import test_tabs { css }
 import server/scenarios { TestClient, becomes_true, kill, move_clock, start, wait }
 import ./errands { ErrandDetails }
 import ./helpers {
-  claiming, elm_street, ending, everything_shown, founder, head_out, listed, open_titles, Street,
-  tick_off, wait_until, who_has_what,
+  add_repeat, claiming, elm_street, ending, everything_shown, founder, head_out, listed,
+  open_titles, Street, tick_off, wait_until, who_has_what,
 }
 import ./main { play }
 import ./runs
@@ -104,20 +104,18 @@ test "a screen that's out of date can't end a run that has grown, or a later one
 test "a repeating errand isn't lost if it's due on the calendar's last day" {
   play(() => {
     Street { bo, shop, .. } = elm_street()
-    details = ErrandDetails {
-      title: "Someday",
-      due: repeats.last_day,
-      repeat: :weekly,
-      place_ids: [shop],
-    }
-
-    bo.send(Server.errands.add(details))
+    add_repeat(bo, "Someday", [shop], :weekly, repeats.last_day)
     head_out(bo, shop, ["Someday"])
     tick_off(bo, "Someday")
     bo.send(ending(bo, "Bo"))
     expect open_titles(bo).has("Someday")
-      and listed(bo, "Someday").errand.details
-        == ErrandDetails { ..details, ready_from: repeats.last_day.plus_days(-2) }
+    expect listed(bo, "Someday").errand.details == ErrandDetails {
+      title: "Someday",
+      due: repeats.last_day,
+      ready_from: repeats.last_day.plus_days(-2),
+      repeat: :weekly,
+      place_ids: [shop],
+    }
   })
 }
 

@@ -1,11 +1,9 @@
 import test_tabs { BrowserTab, css, open_blank_tab, role }
-import time
 import server/scenarios { TestClient, becomes_true, wait }
 import ./account { sign_in_by_form, signed_in }
-import ./errands { ErrandDetails }
 import ./helpers {
-  add_errand, add_place, all_week, change_details, day, device_in, elm_street, ending, founder,
-  head_out, housemate, listed, moment, route_shown, set_hours, set_zone, Street, suggested,
+  add_errand, add_place, add_repeat, all_week, change_details, day, device_in, elm_street, ending,
+  founder, head_out, housemate, listed, moment, route_shown, set_hours, set_zone, Street, suggested,
   tick_off, wait_until, who_has_what,
 }
 import ./main { play }
@@ -234,16 +232,6 @@ test "an errand that isn't ready goes last, until someone claims it singly" {
   })
 }
 
-fn add_weekly(member: TestClient, title: Str, place_id: Str, due_in: Int, ready_from: time.Date?) {
-  member.send(Server.errands.add(ErrandDetails {
-    title,
-    due: day(due_in),
-    ready_from,
-    repeat: :weekly,
-    place_ids: [place_id],
-  }))
-}
-
 test "after the weekly shop, the next runner is sent for the prescription, and not for more milk" {
   play(() => {
     ann = founder("Ann")
@@ -251,7 +239,7 @@ test "after the weekly shop, the next runner is sent for the prescription, and n
     _ = add_place(ann, "Post Office")
     add_errand(ann, "Prescription", [add_place(ann, "Chemist")], due_in: -1)
     for title in ["Milk", "Bread"] {
-      add_weekly(ann, title, shop, 0, none)
+      add_repeat(ann, title, [shop], :weekly, day(0))
       head_out(ann, shop, [title])
       tick_off(ann, title)
     }
@@ -277,7 +265,7 @@ test "claiming all leaves an errand that isn't ready, which can still be done ea
     ann = founder("Ann")
     (bo, shop) = (housemate(ann, "Bo"), add_place(ann, "Shop"))
     for title in ["Eggs", "Limes"] { add_errand(ann, title, [shop]) }
-    add_weekly(ann, "Milk", shop, 7, day(5))
+    add_repeat(ann, "Milk", [shop], :weekly, day(7), ready_from: day(5))
     tab = bo.open_tab("/run")
     tab.click(role(:checkbox, "Shop"))
     expect route_shown(tab) == ["Shop", "Eggs", "Limes", "Milk"]

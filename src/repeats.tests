@@ -1,11 +1,10 @@
-import calls { Edit }
 import test_tabs { css, open_blank_tab }
 import server/scenarios { TestClient, kill, start, wait }
 import ./account { joined, sign_in_by_form, signed_in }
 import ./errands { ErrandDetails }
 import ./helpers {
-  add_place, date, device_in, ending, founder, head_out, housemate, id_of, leaving, moment,
-  set_zone, tick_off, wait_until,
+  add_place, add_repeat, change_details, date, device_in, due_and_ready, ending, founder, head_out,
+  housemate, id_of, leaving, moment, set_zone, tick_off, wait_until,
 }
 import ./households
 import ./main { play }
@@ -68,10 +67,9 @@ test "an errand comes back ready early, but not until the day after it's done" {
 
 // ## On the server
 
-// The errand is called "Rent".
-fn add_repeating(member: TestClient, repeat: Repeat, due: Date) {
-  place_ids = [add_place(member, "Bank")]
-  member.send(Server.errands.add(ErrandDetails { title: "Rent", due, repeat, place_ids }))
+// These scenes have just this one errand, though some give it another title.
+fn add_rent(member: TestClient, repeat: Repeat, due: Date) {
+  add_repeat(member, "Rent", [add_place(member, "Bank")], repeat, due)
 }
 
 fn only_errand(member: TestClient) -> errands.Errand {
@@ -106,7 +104,7 @@ test "a monthly errand returns to its day after a short month" with scenarios {
       .list()
       .map(word => date(word))
 
-    add_repeating(founder("Ann"), :monthly, dates[0])
+    add_rent(founder("Ann"), :monthly, dates[0])
     restarts = each(false, true)
     for i in 1..dates.size {
       expect do_on(dates[i - 1]) == dates[i]
@@ -118,16 +116,9 @@ test "a monthly errand returns to its day after a short month" with scenarios {
   })
 }
 
-fn change_errand(member: TestClient, change: fn(edit ErrandDetails)) {
-  errand = only_errand(member)
-  var details = copy errand.details
-  change(edit details)
-  _ = member.send(Server.errands.update(errand.id, Edit.of(errand.details, details)))
-}
-
 test "an errand in a short month keeps its day, unless it's given a new date" with scenarios {
   play(() => {
-    add_repeating(founder("Ann"), :monthly, date("2029-01-31"))
+    add_rent(founder("Ann"), :monthly, date("2029-01-31"))
     expect do_on(date("2029-01-31")) == date("2029-02-28")
     (title, due, done_on, back_on) = each(
       ("The rent", "2029-02-28", "2029-02-28", "2029-03-31"),
@@ -136,7 +127,7 @@ test "an errand in a short month keeps its day, unless it's given a new date" wi
       ("Rent", "2029-02-28", "2029-03-31", "2029-04-30"),
     )
 
-    change_errand(signed_in("Ann"), details => {
+    change_details(signed_in("Ann"), "Rent", details => {
       (details.title, details.due) = (title, date(due))
     })
 
@@ -146,40 +137,35 @@ test "an errand in a short month keeps its day, unless it's given a new date" wi
 
 test "an errand that's added for the last day of February keeps to the 28th" with scenarios {
   play(() => {
-    add_repeating(founder("Ann"), :monthly, date("2029-02-28"))
+    add_rent(founder("Ann"), :monthly, date("2029-02-28"))
     expect do_on(date("2029-02-28")) == date("2029-03-28")
   })
-}
-
-fn due_and_ready(member: TestClient) -> Text {
-  ErrandDetails { due, ready_from, .. } = only_errand(member).details
-  "due {due}, ready {ready_from else never}"
 }
 
 test "an errand that's done the day before its next date is ready only then" with scenarios {
   play(() => {
     ann = founder("Ann")
     bo = housemate(ann, "Bo")
-    add_repeating(ann, :weekly, date("2027-03-08"))
+    add_rent(ann, :weekly, date("2027-03-08"))
     fetch(bo)
     wait_until(moment("2027-03-14T12:00:00Z"), jumps: 3)
     ann.send(Server.households.remove_person(id_of(bo)))
-    expect due_and_ready(ann) == "due 2027-03-15, ready 2027-03-15"
+    expect due_and_ready(ann, "Rent") == "due 2027-03-15, ready 2027-03-15"
     _ = do_on(date("2027-03-15"))
-    expect due_and_ready(signed_in("Ann")) == "due 2027-03-22, ready 2027-03-20"
+    expect due_and_ready(signed_in("Ann"), "Rent") == "due 2027-03-22, ready 2027-03-20"
   })
 }
 
 test "a monthly errand keeps its day when only its ready date is edited" with scenarios {
   play(() => {
     ann = founder("Ann")
-    add_repeating(ann, :monthly, date("2029-01-31"))
-    change_errand(ann, details => { details.days_before = 5 })
+    add_rent(ann, :monthly, date("2029-01-31"))
+    change_details(ann, "Rent", details => { details.days_before = 5 })
     _ = do_on(date("2029-01-31"))
-    expect due_and_ready(signed_in("Ann")) == "due 2029-02-28, ready 2029-02-23"
-    change_errand(signed_in("Ann"), details => { details.ready_from = date("2029-02-10") })
+    expect due_and_ready(signed_in("Ann"), "Rent") == "due 2029-02-28, ready 2029-02-23"
+    change_details(signed_in("Ann"), "Rent", details => { details.ready_from = date("2029-02-10") })
     _ = do_on(date("2029-02-28"))
-    expect due_and_ready(signed_in("Ann")) == "due 2029-03-31, ready 2029-03-26"
+    expect due_and_ready(signed_in("Ann"), "Rent") == "due 2029-03-31, ready 2029-03-26"
   })
 }
 
@@ -187,7 +173,7 @@ test "a repeat comes back 2 days before, or as many as are typed, up to 30"
     with scenarios, test_tabs {
   play(() => {
     ann = founder("Ann")
-    add_repeating(ann, :weekly, date("2027-03-08"))
+    add_rent(ann, :weekly, date("2027-03-08"))
     (tab, field) = (ann.open_tab("/"), "Comes back how many days before it's due?")
     tab.click("Options for Rent")
     tab.click("Edit")
@@ -227,15 +213,15 @@ test "a monthly errand comes back on the day that was last chosen, whatever else
   set_time_limit(5m)
   play(() => {
     ann = founder("Ann")
-    add_repeating(ann, :monthly, Date.of(2028, 1, first) else never)
+    add_rent(ann, :monthly, Date.of(2028, 1, first) else never)
     var chosen: Int = first
     for step in [Step.do_it] + turns[..] + [Step.set_repeat(:monthly), :do_it] {
-      ErrandDetails { due, repeat, .. } = only_errand(ann).details
+      ErrandDetails { title, due, repeat, .. } = only_errand(ann).details
       match step {
-        :retitle => change_errand(ann, details => { details.title = "Rent for {due}" })
+        :retitle => change_details(ann, title, details => { details.title = "Rent for {due}" })
         :move_by(days) => {
           moved = due.plus_days(days) else never
-          change_errand(ann, details => {
+          change_details(ann, title, details => {
             details.due = moved
             details.ready_from = details.ready_from.map(ready => min(ready, moved))
           })
@@ -243,7 +229,7 @@ test "a monthly errand comes back on the day that was last chosen, whatever else
           if moved != due { chosen = moved.day }
         }
         :set_repeat(new) => {
-          change_errand(ann, details => { details.repeat = new })
+          change_details(ann, title, details => { details.repeat = new })
           if repeat != :monthly { chosen = due.day }
         }
         :do_it => {
@@ -280,7 +266,7 @@ test "Monday's errand, done on Sunday night in California, is back on Monday"
       ("2027-07-05", "2027-07-12T07:00:00Z", "2027-07-19"),
     )
 
-    add_repeating(founder_in("America/Los_Angeles"), :weekly, date(due))
+    add_rent(founder_in("America/Los_Angeles"), :weekly, date(due))
     expect do_at(moment(ends)) == date(back_on)
   })
 }
@@ -289,7 +275,7 @@ test "a new time zone moves no date, and counts for a run that's under way" with
   play(() => {
     ann = founder("Ann")
     bo = housemate(ann, "Bo")
-    add_repeating(ann, :weekly, date("2027-03-01"))
+    add_rent(ann, :weekly, date("2027-03-01"))
     fetch(bo)
     set_zone(ann, "Pacific/Auckland")
     expect only_errand(ann).details.due == date("2027-03-01")
@@ -327,7 +313,7 @@ test "however a run ends, its errand is next due after the day that it is at hom
     ann = joined("Ann")
     ann.send(Server.households.start("Elm Street", home.zone))
     bo = housemate(ann, "Bo")
-    add_repeating(ann, repeat, date(due))
+    add_rent(ann, repeat, date(due))
     fetch(bo)
     wait_until(date("2027-03-08").start_of_day() + 1m * (minutes - home.minutes_ahead), jumps: 3)
     match way {
