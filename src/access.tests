@@ -1,14 +1,14 @@
 import calls { Edit, ExportCall, Seen }
 import server/access_test { Customer }
 import server/request_search
-import server/scenarios { anonymous, checkpoint, Reply, TestClient }
+import server/scenarios { anonymous, Reply, TestClient }
 import server/two_worlds
-import ./account { joined, mailed_code }
+import ./account { joined, reset_password }
 import ./errands { ErrandDetails, Version }
 import ./helpers {
-  add_errand, add_place, all_week, claiming, closing, day, elm_street, ending, founder, head_out,
-  housemate, id_of, leaving, listed, marking_done, place_named, say_not_today, set_hours, set_zone,
-  Street, tick_off,
+  add_errand, add_place, all_week, claiming, closing, day, elm_street, fetch, founder, head_out,
+  housemate, id_of, leaving, let_in, listed, marking_done, place_named, say_not_today, set_hours,
+  set_zone, Street,
 }
 import ./households
 import ./invitations
@@ -16,7 +16,6 @@ import ./main { play }
 import ./not_today
 import ./places { PlaceDetails }
 import ./runs
-import ./reset
 
 with scenarios
 
@@ -63,9 +62,7 @@ test "no outsider can tell who is out, or what has been done" {
     outsiders = [cy, founder("Mal"), anonymous()]
     aspirin = listed(ann, "Aspirin").errand
     _ = worlds.secretly(owner: ann, outsiders: outsiders, () => {
-      head_out(bo, library, ["Books"])
-      tick_off(bo, "Books")
-      bo.send(ending(bo, "Bo"))
+      fetch(bo, library, "Books")
       say_not_today(bo, "Shop")
       bo.send(Server.runs.set_stop(boots, true))
       bo.post_call(claiming(bo, ["Aspirin"]))
@@ -91,7 +88,7 @@ fn pry(outsiders: [TestClient], bo: TestClient, errand: errands.Errand) {
     })))
 
     for call in about_members { _ = outsider.post_call(call) }
-    reset_password(outsider, "Bo")
+    reset_password(outsider, "Bo", "another-password")
 
     own = outsider.send(Server.households.mine()) catch _ { continue }
     _ = outsider.send(Server.households.rename(Edit.of(own.name, "Ann's house")))
@@ -118,13 +115,13 @@ fn set_up_household(name: Str) -> Customer {
   expect signed_out.post("/_calls/sign_out", "").status() == 204
   (member, leaver) = (housemate(head, "mate-{name}"), housemate(head, "left-{name}"))
   member.send(leaving(member))
-  member.send(Server.invitations.accept(head.send(Server.invitations.create("mate-{name}"))))
+  let_in(head, member, "mate-{name}")
   code = head.send(Server.invitations.create("guest-{name}"))
   _ = member.send(Server.invitations.preview(code))
   fill_in(name, head, member)
 
   removing = head.new_call(Server.households.remove_person(id_of(leaver)))
-  reset_password(anonymous(), "old-{name}")
+  reset_password(anonymous(), "old-{name}", "another-password")
 
   // Only an organizer who is alone can close a household.
   loner = founder("solo-{name}")
@@ -155,9 +152,7 @@ fn fill_in(name: Str, head: TestClient, member: TestClient) {
 
   _ = member.send(moving(listed(member, "free-{name}").errand, [shop, market]))
   _ = member.send(marking_done(member, "marked-{name}"))
-  head_out(member, shop, ["done-{name}"])
-  tick_off(member, "done-{name}")
-  member.send(ending(member, "mate-{name}"))
+  fetch(member, shop, "done-{name}")
   head_out(member, shop, ["claimed-{name}"])
   say_not_today(member, "market-{name}")
 }
@@ -167,12 +162,6 @@ fn moving(errand: errands.Errand, place_ids: List<Text>) -> ExportCall<ErrandDet
     ..errand.details,
     place_ids,
   }))
-}
-
-fn reset_password(client: TestClient, name: Str) {
-  since = checkpoint()
-  client.send(Server.reset.send_link("{name}@example.com"))
-  client.send(Server.reset.set_password(mailed_code(name, since), "another-password"))
 }
 
 // What a member may use is listed after `except`, so a route that's added later has to refuse them.

@@ -5,6 +5,7 @@ import server/scenarios {
   last_as_reply,
 }
 import ./main { play }
+import ./reset
 
 // `Server.FILE.NAME(…)` makes the call that the page would. A client's `send` sends it and returns
 // the result, or fails as it would on the page. `post_call` returns the whole reply.
@@ -36,6 +37,12 @@ fn mail_to(name: Str, since: Checkpoint) -> List<OutgoingCall> {
 pub fn signed_in(name: Str) -> TestClient {
   signing_in = Server.account.sign_in("{name}@example.com", "a-password")
   as_user(name).with_login(anonymous().post_call(signing_in))
+}
+
+pub fn reset_password(client: TestClient, name: Str, password: Str) {
+  since = checkpoint()
+  client.send(Server.reset.send_link("{name}@example.com"))
+  client.send(Server.reset.set_password(mailed_code(name, since), password))
 }
 
 pub fn join_by_form(tab: BrowserTab, name: Str) {

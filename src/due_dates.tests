@@ -1,5 +1,5 @@
 // The page's due dates go by the device's date, which may change at any moment.
-import test_tabs { BrowserTab, css, open_blank_tab, role }
+import test_tabs { BrowserTab, css, role }
 import time { Date }
 import server/scenarios { move_clock, wait }
 import ./helpers {

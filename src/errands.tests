@@ -1,5 +1,5 @@
-import test_tabs { css, open_blank_tab, role }
-import server/scenarios { TestClient, kill, start, wait }
+import test_tabs { css, role }
+import server/scenarios { kill, start, wait }
 import ./helpers {
   add_errand, add_place, change_details, day, device_in, elm_street, founder, housemate, listed,
   open_titles, place_named, Street,

@@ -68,8 +68,13 @@ pub fn founder(name: Str) -> TestClient {
 // Returns someone who has created an account and joined the household that `head` organizes.
 pub fn housemate(head: TestClient, name: Str, full_name: Text? = none) -> TestClient {
   guest = joined(name, full_name)
-  guest.send(Server.invitations.accept(head.send(Server.invitations.create(name))))
+  let_in(head, guest, name)
   guest
+}
+
+// The guest uses a new invitation, which is made out to `name`.
+pub fn let_in(head: TestClient, guest: TestClient, name: Str) {
+  guest.send(Server.invitations.accept(head.send(Server.invitations.create(name))))
 }
 
 pub fn id_of(member: TestClient) -> Text {
@@ -211,10 +216,23 @@ pub fn ending(viewer: TestClient, runner: Str) -> ExportCall<()> {
   Server.outings.finish(Seen.of(outing.tally))
 }
 
+// A whole run, on which `runner` does one errand.
+pub fn fetch(runner: TestClient, place_id: Str, title: Str) {
+  head_out(runner, place_id, [title])
+  tick_off(runner, title)
+  own = runner.send(Server.outings.list()).first_where(outing => outing.is_mine) else never
+  runner.send(Server.outings.finish(Seen.of(own.tally)))
+}
+
 // The call that marks an errand done, as `viewer` sees it now.
 pub fn marking_done(viewer: TestClient, title: Str) -> ExportCall<Date?> {
   found = listed(viewer, title)
   Server.errands.mark_done(Seen.of(Version { id: found.errand.id, revision: found.revision }))
+}
+
+// The history, newest first, as in "Milk: Bo".
+pub fn done_by_whom(member: TestClient) -> List<Text> {
+  member.send(Server.history.recent()).errands.map(done => "{done.title}: {done.runner}")
 }
 
 // ## The page

@@ -1,9 +1,9 @@
 import calls { Seen }
 import test_tabs { css }
-import server/scenarios { TestClient, move_clock, wait }
+import server/scenarios { move_clock, wait }
 import ./helpers {
-  add_repeat, day, elm_street, ending, head_out, listed, open_titles, place_named, Street, tick_off,
-  who_has_what,
+  add_repeat, day, elm_street, ending, fetch, head_out, listed, open_titles, place_named, Street,
+  tick_off, who_has_what,
 }
 import ./main { play }
 import ./places
@@ -53,17 +53,11 @@ test "doing an errand again doesn't replace its record, even if the clock has be
     Street { bo, shop, .. } = elm_street()
     add_repeat(bo, "Bread", [shop], :weekly, day(0))
     move_clock(-50s)
-    fetch_bread(bo, shop)
-    expect fetch_bread(bo, shop) fails e and e.message.contains("Try again in a minute.")
+    fetch(bo, shop, "Bread")
+    expect fetch(bo, shop, "Bread") fails e and e.message.contains("Try again in a minute.")
 
     wait(1m)
     bo.send(ending(bo, "Bo"))
     expect bo.send(Server.history.recent()).errands.map(done => done.title) == ["Bread", "Bread"]
   })
-}
-
-fn fetch_bread(bo: TestClient, shop: Str) {
-  head_out(bo, shop, ["Bread"])
-  tick_off(bo, "Bread")
-  bo.send(ending(bo, "Bo"))
 }

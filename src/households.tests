@@ -1,10 +1,10 @@
-import calls { ExportCall }
+import calls
 import test_tabs { css, open_tab, role }
 import server/scenarios { TestClient, anonymous, becomes_true, start, stored_rows, wait }
 import ./account { join_by_form, joined, signed_in }
 import ./helpers {
   add_errand, add_place, closing, elm_street, ending, everything_shown, founder, head_out,
-  housemate, id_of, leaving, open_titles, set_zone, Street, tick_off, who_has_what,
+  housemate, id_of, leaving, let_in, open_titles, set_zone, Street, tick_off, who_has_what,
 }
 import ./invitations
 import ./main { play }
@@ -48,7 +48,7 @@ test "only a founder starts a household, but anyone can join one and be its orga
     expect refusal.status() == 403 and refusal.contains("Ask for an invitation")
     expect not refusal.contains("@") and not tab.screen().contains("@")
 
-    third.send(Server.invitations.accept(first.send(Server.invitations.create("Third"))))
+    let_in(first, third, "Third")
     add_errand(third, "Tea", [add_place(first, "Shop")])
     first.send(Server.households.hand_over(id_of(third)))
     expect third.send(Server.households.mine()).may_manage and open_titles(first) == ["Tea"]
@@ -243,7 +243,7 @@ fn move_in(ann: TestClient, mate: TestClient, question: Question) {
   head.send(Server.households.start("Home"))
   (shop, _) = (add_place(head, "Shop"), add_place(head, "Park"))
   if question != :close {
-    guest.send(Server.invitations.accept(head.send(Server.invitations.create("Guest"))))
+    let_in(head, guest, "Guest")
     head_out(mate, shop, [])
   }
 

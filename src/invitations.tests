@@ -2,7 +2,7 @@ import tasks
 import test_tabs { css, open_tab }
 import server/scenarios { TestClient, kill, start, wait }
 import ./account { join_by_form, joined }
-import ./helpers { founder, housemate, id_of, leaving, open_titles }
+import ./helpers { founder, housemate, id_of, leaving, let_in, open_titles }
 import ./households
 import ./main { play }
 
@@ -107,7 +107,7 @@ test "removing someone withdraws every unused link of that household" with test_
     expect tab.count(css(".invitations li, .invitation-link")) == 0
 
     eve.send(Server.invitations.accept(mals_code))
-    dee.send(Server.invitations.accept(ann.send(Server.invitations.create("Dee"))))
+    let_in(ann, dee, "Dee")
     expect ann.send(Server.households.mine()).people.map(it => it.name) == ["Ann", "Dee"]
   })
 }
@@ -170,7 +170,7 @@ test "each new link stays on the screen until it's withdrawn" (steps: Steps) wit
           tab.click(css(".invitations li:nth-child({row % rows + 1}) button"))
         }
         :remove_elsewhere => {
-          lodger.send(Server.invitations.accept(ann.send(Server.invitations.create("Di"))))
+          let_in(ann, lodger, "Di")
           ann.send(Server.households.remove_person(id_of(lodger)))
           wait(1s)
           expect not links.any(link => still_works(ann, link))

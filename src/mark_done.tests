@@ -1,20 +1,21 @@
 // Marking an errand done from the list, with no need for a run.
-import calls { ExportCall, Seen }
+import calls { Seen }
 import tasks
 import test_tabs { css }
 import time { Date }
 import server/scenarios { TestClient, anonymous, becomes_true, kill, move_clock, start, wait }
 import ./account { signed_in }
-import ./errands { ErrandDetails, Version }
+import ./errands
 import ./helpers {
   add_errand, add_place, add_repeat, all_week, change_details, claiming, date, day, due_and_ready,
-  elm_street, ending, everything_shown, founder, head_out, housemate, leaving, listed, marking_done,
-  moment, open_titles, set_hours, set_zone, Street, tick_off, wait_until, who_has_what,
+  elm_street, ending, everything_shown, fetch, founder, head_out, housemate, leaving, listed,
+  marking_done, moment, open_titles, set_hours, set_zone, Street, tick_off, wait_until,
+  who_has_what,
 }
 import ./history
 import ./main { play }
 import ./outings
-import ./repeats { DaysBefore, Repeat }
+import ./repeats { Repeat }
 
 with scenarios
 
@@ -95,11 +96,7 @@ test "an errand that's been edited or done since isn't recorded, even if it look
     match each("edited", "marked", "fetched") {
       "edited" => change_details(ann, "Milk", details => { details.note = "Oat" })
       "marked" => { _ = bo.send(marking_done(bo, "Milk")) }
-      else => {
-        head_out(bo, shop, ["Milk"])
-        tick_off(bo, "Milk")
-        bo.send(ending(bo, "Bo"))
-      }
+      else => fetch(bo, shop, "Milk")
     }
 
     if each(false, true) {

@@ -7,7 +7,7 @@ import ../share/opening_hours { Week }
 import ./account { signed_in }
 import ./errands { Errand, ErrandDetails, ListedErrand, Version }
 import ./helpers {
-  day, elm_street, everything_shown, id_of, leaving, place_named, set_hours, set_zone, times,
+  day, elm_street, everything_shown, fetch, id_of, leaving, place_named, set_hours, set_zone, times,
 }
 import ./history
 import ./main { play }

@@ -5,11 +5,10 @@ import server/scenarios { TestClient, kill, start, stored_rows, wait }
 import ./account { signed_in }
 import ./helpers {
   add_errand, add_place, all_week, closing, elm_street, founder, head_out, housemate, id_of,
-  leaving, moment, place_named, route_shown, say_not_today, set_hours, set_zone, Street, suggested,
-  tick_off, wait_until,
+  leaving, let_in, moment, place_named, route_shown, say_not_today, set_hours, set_zone, Street,
+  suggested, tick_off, wait_until,
 }
 import ./households
-import ./invitations
 import ./main { play }
 import ./outings
 import ./places
@@ -111,7 +110,7 @@ test "what was turned down goes with whoever leaves, and with a household that's
       ann.send(Server.households.remove_person(id_of(bo)))
     }
 
-    bo.send(Server.invitations.accept(ann.send(Server.invitations.create("Bo"))))
+    let_in(ann, bo, "Bo")
     expect turned_down_by(bo).is_empty() and turned_down_by(cy) == ["Shop"]
 
     for member in [bo, cy] { member.send(leaving(member)) }

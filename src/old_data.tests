@@ -1,19 +1,17 @@
 // The server starts on data folders that earlier releases saved.
 import calls { Seen }
-import server/scenarios { TestClient, anonymous, as_user, checkpoint, kill, start, wait }
-import ./account { mailed_code, signed_in }
+import server/scenarios { TestClient, anonymous, kill, start, wait }
+import ./account { reset_password, signed_in }
 import ./errands
 import ./helpers {
-  all_week, date, due_and_ready, ending, head_out, listed, marking_done, open_titles, place_named,
-  rename_place, set_hours, tick_off, wait_until, who_has_what,
+  all_week, date, done_by_whom, due_and_ready, ending, fetch, listed, marking_done, open_titles,
+  place_named, rename_place, set_hours, wait_until, who_has_what,
 }
 import ./main { play_on }
 import ./places
-import ./history
 import ./households
 import ./invitations
 import ./plan
-import ./reset
 
 with scenarios
 
@@ -25,14 +23,8 @@ const second_log: [u8] = embed "../test/first_release/state.1"
 
 // A scene's quick hashes don't match the saved passwords.
 fn back_in(name: Str) -> TestClient {
-  since = checkpoint()
-  anonymous().send(Server.reset.send_link("{name}@example.com"))
-  anonymous().send(Server.reset.set_password(mailed_code(name, since), "a-password"))
+  reset_password(anonymous(), name, "a-password")
   signed_in(name)
-}
-
-fn done_by_whom(member: TestClient) -> List<Text> {
-  member.send(Server.history.recent()).errands.map(done => "{done.title}: {done.runner}")
 }
 
 test "old data is all there, in UTC, and a monthly errand takes its due date's day" {
@@ -63,9 +55,7 @@ test "old data is all there, in UTC, and a monthly errand takes its due date's d
     start([])
     wait_until(due.start_of_day() + 12h, jumps: 3)
     later = signed_in("Ann")
-    head_out(later, bank, ["Rent"])
-    tick_off(later, "Rent")
-    later.send(ending(later, "Ann"))
+    fetch(later, bank, "Rent")
     expect due_and_ready(later, "Rent") == "due 2029-03-28, ready 2029-03-26"
   })
 }
@@ -95,9 +85,7 @@ test "old errands are ready, old places are open, and a repeat comes back 2 days
     expect due_and_ready(ann, "Milk") == "due 2027-03-15, ready 2027-03-13"
     expect done_by_whom(ann) == ["Milk: Bo", "Rent: Bo", "Stamps: Bo"]
 
-    head_out(ann, place_named(ann, "Bank").id, ["Rent"])
-    tick_off(ann, "Rent")
-    ann.send(ending(ann, "Ann"))
+    fetch(ann, place_named(ann, "Bank").id, "Rent")
     expect due_and_ready(ann, "Rent") == "due 2029-03-31, ready 2029-03-29"
   })
 }

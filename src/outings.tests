@@ -1,11 +1,11 @@
-import calls { ExportCall }
+import calls
 import tasks
 import test_tabs { css }
-import server/scenarios { TestClient, becomes_true, kill, move_clock, start, wait }
+import server/scenarios { becomes_true, kill, move_clock, start, wait }
 import ./errands { ErrandDetails }
 import ./helpers {
-  add_repeat, claiming, elm_street, ending, everything_shown, founder, head_out, listed,
-  open_titles, Street, tick_off, wait_until, who_has_what,
+  add_repeat, claiming, done_by_whom, elm_street, ending, everything_shown, fetch, founder,
+  head_out, listed, open_titles, Street, tick_off, wait_until, who_has_what,
 }
 import ./main { play }
 import ./runs
@@ -53,8 +53,7 @@ test "a day-old run that two housemates end at once is recorded once" {
     endings = [bo, cy].map(member => member.new_call(ending(member, "Ann")))
     replies = simulate(only: [], () => tasks.map(endings, call => call.send()))
     expect replies.map(reply => reply.status()).sorted() == [200, 404]
-    expect ann.send(Server.history.recent()).errands.map(done => "{done.title}: {done.runner}")
-      == ["Milk: Ann"]
+    expect done_by_whom(ann) == ["Milk: Ann"]
     expect open_titles(ann) == ["Aspirin", "Bandages", "Books"] and who_has_what(ann).is_empty()
   })
 }
@@ -67,8 +66,7 @@ test "a run that its runner and the organizer end at once is recorded once" {
     endings = [copy ann, bo].map(member => member.new_call(ending(member, "Bo")))
     replies = simulate(only: [], () => tasks.map(endings, call => call.send()))
     expect replies.map(reply => reply.status()).sorted() == [200, 404]
-    expect ann.send(Server.history.recent()).errands.map(done => "{done.title}: {done.runner}")
-      == ["Milk: Bo"]
+    expect done_by_whom(ann) == ["Milk: Bo"]
     expect open_titles(ann) == ["Aspirin", "Bandages", "Books"] and who_has_what(ann).is_empty()
   })
 }
@@ -105,9 +103,7 @@ test "a repeating errand isn't lost if it's due on the calendar's last day" {
   play(() => {
     Street { bo, shop, .. } = elm_street()
     add_repeat(bo, "Someday", [shop], :weekly, repeats.last_day)
-    head_out(bo, shop, ["Someday"])
-    tick_off(bo, "Someday")
-    bo.send(ending(bo, "Bo"))
+    fetch(bo, shop, "Someday")
     expect open_titles(bo).has("Someday")
     expect listed(bo, "Someday").errand.details == ErrandDetails {
       title: "Someday",
@@ -230,8 +226,7 @@ test "from 24 hours on, a member can end the organizer's run, and do no more" wi
     tab.click("End the run for Ann")
     expect tab.is_visible("End Ann's run?") and tab.is_visible("1 done, 1 back on the list.")
     tab.click("End it")
-    expect bo.send(Server.history.recent()).errands.map(done => "{done.title}: {done.runner}")
-      == ["Aspirin: Ann"]
+    expect done_by_whom(bo) == ["Aspirin: Ann"]
     bo.send(claiming(bo, ["Bandages"]))
     expect who_has_what(bo) == ["Bandages: Bo"]
   })
@@ -278,9 +273,7 @@ test "a weekly errand comes back unclaimed for next week, once it's done" with t
     tab.click("Edit")
     tab.type("How often?", "every week")
     tab.click("Save")
-    head_out(bo, shop, ["Milk"])
-    tick_off(bo, "Milk")
-    bo.send(ending(bo, "Bo"))
+    fetch(bo, shop, "Milk")
     expect becomes_true(
       2s,
       () => tab.texts(css(".facts :is(.badge, .due, .repeat, .author), .runner"))

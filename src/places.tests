@@ -1,5 +1,5 @@
 import test_tabs { css }
-import server/scenarios { TestClient, wait }
+import server/scenarios { wait }
 import ./helpers {
   add_place, all_week, elm_street, founder, housemate, place_named, rename_place, set_hours, Street,
 }

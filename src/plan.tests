@@ -1,6 +1,6 @@
-import test_tabs { BrowserTab, css, open_blank_tab, role }
-import server/scenarios { TestClient, becomes_true, wait }
-import ./account { sign_in_by_form, signed_in }
+import test_tabs { css, role }
+import server/scenarios { becomes_true, wait }
+import ./account { signed_in }
 import ./helpers {
   add_errand, add_place, add_repeat, all_week, change_details, day, device_in, elm_street, ending,
   founder, head_out, housemate, listed, moment, route_shown, set_hours, set_zone, Street, suggested,

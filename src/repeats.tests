@@ -1,6 +1,6 @@
-import test_tabs { css, open_blank_tab }
-import server/scenarios { TestClient, kill, start, wait }
-import ./account { joined, sign_in_by_form, signed_in }
+import test_tabs { css }
+import server/scenarios { TestClient, kill, start }
+import ./account { joined, signed_in }
 import ./errands { ErrandDetails }
 import ./helpers {
   add_place, add_repeat, change_details, date, device_in, due_and_ready, ending, founder, head_out,
@@ -77,7 +77,8 @@ fn only_errand(member: TestClient) -> errands.Errand {
   only.errand
 }
 
-fn fetch(runner: TestClient) {
+// The errand is left ticked off, on a run that hasn't ended.
+fn pick_up(runner: TestClient) {
   details = only_errand(runner).details
   head_out(runner, details.place_ids[0], [details.title])
   tick_off(runner, details.title)
@@ -89,7 +90,7 @@ fn do_on(day: Date) -> Date { do_at(day.start_of_day() + 12h) }
 fn do_at(then: Moment) -> Date {
   wait_until(then, jumps: 3)
   ann = signed_in("Ann")
-  fetch(ann)
+  pick_up(ann)
   ann.send(ending(ann, "Ann"))
   only_errand(ann).details.due
 }
@@ -147,7 +148,7 @@ test "an errand that's done the day before its next date is ready only then" wit
     ann = founder("Ann")
     bo = housemate(ann, "Bo")
     add_rent(ann, :weekly, date("2027-03-08"))
-    fetch(bo)
+    pick_up(bo)
     wait_until(moment("2027-03-14T12:00:00Z"), jumps: 3)
     ann.send(Server.households.remove_person(id_of(bo)))
     expect due_and_ready(ann, "Rent") == "due 2027-03-15, ready 2027-03-15"
@@ -234,7 +235,7 @@ test "a monthly errand comes back on the day that was last chosen, whatever else
         }
         :do_it => {
           if repeat == :once { continue }
-          fetch(ann)
+          pick_up(ann)
           ann.send(ending(ann, "Ann"))
           if repeat == :monthly {
             expect only_errand(ann).details.due == next_with_day(chosen, due)
@@ -276,7 +277,7 @@ test "a new time zone moves no date, and counts for a run that's under way" with
     ann = founder("Ann")
     bo = housemate(ann, "Bo")
     add_rent(ann, :weekly, date("2027-03-01"))
-    fetch(bo)
+    pick_up(bo)
     set_zone(ann, "Pacific/Auckland")
     expect only_errand(ann).details.due == date("2027-03-01")
     wait_until(moment("2027-03-07T20:00:00Z"), jumps: 3)
@@ -314,7 +315,7 @@ test "however a run ends, its errand is next due after the day that it is at hom
     ann.send(Server.households.start("Elm Street", home.zone))
     bo = housemate(ann, "Bo")
     add_rent(ann, repeat, date(due))
-    fetch(bo)
+    pick_up(bo)
     wait_until(date("2027-03-08").start_of_day() + 1m * (minutes - home.minutes_ahead), jumps: 3)
     match way {
       :by_runner => bo.send(ending(bo, "Bo"))

@@ -1,6 +1,6 @@
-import calls { Edit, ExportCall }
+import calls { Edit }
 import tasks
-import server/scenarios { TestClient }
+import server/scenarios
 import ./errands { ErrandDetails, ListedErrand }
 import ./helpers {
   add_place, claiming, elm_street, head_out, listed, place_named, Street, who_has_what,
