@@ -15,11 +15,10 @@ import ./plan
 
 with scenarios
 
-// The first release's built server wrote these in January 2027, with no time zones or chosen days.
-// Ann organizes Elm Street and has invited Cy. Bo has fetched stamps, and is out again, with Milk
-// ticked off and Tea still to get.
-const first_log: [u8] = embed "../test/first_release/state.0"
-const second_log: [u8] = embed "../test/first_release/state.1"
+fn play_on_data(folder: [(Str, [u8])], scene: fn()) {
+  paths: List<Text> = folder.map(((name, _)) => "data/{name}")
+  play_on(List.filled_by(folder.size, i => (paths[i][..], folder[i].1)), scene)
+}
 
 // A scene's quick hashes don't match the saved passwords.
 fn back_in(name: Str) -> TestClient {
@@ -27,8 +26,13 @@ fn back_in(name: Str) -> TestClient {
   signed_in(name)
 }
 
+// The first release's built server wrote this in January 2027, with no time zones or chosen days.
+// Ann organizes Elm Street and has invited Cy. Bo has fetched stamps, and is out again, with Milk
+// ticked off and Tea still to get.
+const first_release = embed "../test/first_release/"
+
 test "old data is all there, in UTC, and a monthly errand takes its due date's day" {
-  play_on([("data/state.0", first_log), ("data/state.1", second_log)], () => {
+  play_on_data(first_release, () => {
     (ann, bo) = (back_in("Ann"), back_in("Bo"))
     household = ann.send(Server.households.mine())
     expect household.name == "Elm Street" and household.people.map(it => it.name) == ["Ann", "Bo"]
@@ -60,13 +64,12 @@ test "old data is all there, in UTC, and a monthly errand takes its due date's d
   })
 }
 
-// The second release, which had no ready dates or hours, wrote these for much the same household.
+// The second release, which had no ready dates or hours, wrote this for much the same household.
 // Here Milk is weekly, and Bo has also paid the rent that was due on January 31, 2029.
-const later_first_log: [u8] = embed "../test/second_release/state.0"
-const later_second_log: [u8] = embed "../test/second_release/state.1"
+const second_release = embed "../test/second_release/"
 
 test "old errands are ready, old places are open, and a repeat comes back 2 days before" {
-  play_on([("data/state.0", later_first_log), ("data/state.1", later_second_log)], () => {
+  play_on_data(second_release, () => {
     (ann, bo) = (back_in("Ann"), back_in("Bo"))
     expect ann.send(Server.households.mine()).people.map(it => it.name) == ["Ann", "Bo"]
     expect ann.send(Server.invitations.list()).map(it => it.guest_name) == ["Cy"]
@@ -90,13 +93,12 @@ test "old errands are ready, old places are open, and a repeat comes back 2 days
   })
 }
 
-// The third release, whose errands had no revisions, wrote these. Milk is weekly, and comes back 3
+// The third release, whose errands had no revisions, wrote this. Milk is weekly, and comes back 3
 // days before. Bo has fetched stamps, and is out again for Tea.
-const third_first_log: [u8] = embed "../test/third_release/state.0"
-const third_second_log: [u8] = embed "../test/third_release/state.1"
+const third_release = embed "../test/third_release/"
 
 test "errands that were saved with no revision can be marked done, once for each question" {
-  play_on([("data/state.0", third_first_log), ("data/state.1", third_second_log)], () => {
+  play_on_data(third_release, () => {
     (ann, bo) = (back_in("Ann"), back_in("Bo"))
     expect due_and_ready(ann, "Milk") == "due 2027-03-01, ready 2027-02-26"
     expect done_by_whom(ann) == ["Stamps: Bo"] and who_has_what(ann) == ["Tea: Bo"]
@@ -114,13 +116,10 @@ test "errands that were saved with no revision can be marked done, once for each
 
 // The fourth release let Ann list Post Office twice, with one space and with two. Stamps is at the
 // first, and Parcel at the second.
-const fourth_first_log: [u8] = embed "../test/fourth_release/state.0"
-const fourth_second_log: [u8] = embed "../test/fourth_release/state.1"
+const fourth_release = embed "../test/fourth_release/"
 
 fn with_both_post_offices(scene: fn(TestClient)) {
-  play_on([("data/state.0", fourth_first_log), ("data/state.1", fourth_second_log)], () => {
-    scene(back_in("Ann"))
-  })
+  play_on_data(fourth_release, () => scene(back_in("Ann")))
 }
 
 test "two places that were saved with one name both stay, until one is renamed for good" {
