@@ -180,6 +180,29 @@ test "an errand's only place can be taken off, and another chosen" with test_tab
   })
 }
 
+test "if a place is removed while a new errand lists it, the form says so and keeps the rest"
+    with test_tabs {
+  play(() => {
+    Street { ann, bo, .. } = elm_street()
+    _ = add_place(ann, "Market")
+    tab = bo.open_tab("/")
+    tab.click("Add an errand")
+    tab.type("What needs doing?", "Leeks")
+    tab.type("Where can it be done?", "zzz")
+    expect tab.is_visible("No such place. The organizer can add it.")
+    tab.type("Where can it be done?", "Market")
+    tab.click(role(:option, "Market"))
+
+    ann.send(Server.places.remove(Seen.of(place_named(ann, "Market"))))
+    wait(2s)
+    expect tab.has_text(css(".place-picker"), "A removed place")
+    tab.click("Add")
+    expect tab.is_visible("One of those places has been removed. Choose the places again.")
+    expect tab.value("What needs doing?") == "Leeks"
+    expect open_titles(ann) == ["Aspirin", "Bandages", "Milk", "Books"]
+  })
+}
+
 test "errands are grouped by the reader's own date, which moves on at midnight" with test_tabs {
   play(() => {
     ann = founder("Ann")
@@ -213,6 +236,21 @@ test "the list can be narrowed by a search and by a place" with test_tabs {
     expect tab.texts(css(".errand strong")) == ["Goat milk"]
     tab.type("Search", "caviar")
     expect tab.is_visible("No errand matches that.")
+  })
+}
+
+test "a search finds notes and authors but not places, and leaves the counts alone" with test_tabs {
+  play(() => {
+    Street { ann, cy, shop, .. } = elm_street()
+    change_details(ann, "Milk", details => { details.note = "Semi-skimmed" })
+    add_errand(cy, "Stamps", [shop])
+    tab = ann.open_tab("/")
+    tab.type("Search", "skimmed")
+    expect tab.texts(css(".errand strong")) == ["Milk"]
+    tab.type("Search", "cy")
+    expect tab.texts(css(".errand strong")) == ["Stamps"]
+    tab.type("Search", "Boots")
+    expect tab.is_visible("No errand matches that.") and tab.is_visible("5 waiting, 0 on a run")
   })
 }
 

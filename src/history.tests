@@ -2,8 +2,8 @@ import calls { Seen }
 import test_tabs { css }
 import server/scenarios { move_clock, wait }
 import ./helpers {
-  add_repeat, day, elm_street, ending, fetch, head_out, listed, open_titles, place_named, Street,
-  tick_off, who_has_what,
+  add_repeat, day, elm_street, ending, fetch, head_out, listed, marking_done, open_titles,
+  place_named, Street, tick_off, who_has_what,
 }
 import ./main { play }
 import ./places
@@ -30,6 +30,25 @@ test "the history says who did what and when, and an errand can be added again" 
     again = listed(ann, "Aspirin")
     expect again.author == "Bo" and again.errand.details.due == day(1)
     expect again.errand.details.place_ids == [boots]
+  })
+}
+
+test "an open Done screen says when it no longer has every errand" with test_tabs {
+  set_time_limit(5m)
+  play(() => {
+    Street { ann, bo, cy, shop, .. } = elm_street()
+    add_repeat(ann, "Bread", [shop], :weekly, day(0))
+    for _ in 0..500 {
+      _ = bo.send(marking_done(bo, "Bread"))
+      wait(1s)
+    }
+
+    tab = bo.open_tab("/done")
+    expect tab.is_visible("Every errand that's been done.")
+    _ = cy.send(marking_done(cy, "Milk"))
+    wait(2s)
+    expect tab.is_visible("The latest 500 errands that were done.")
+    expect tab.texts(css("tbody strong"))[..2] == ["Milk", "Bread"]
   })
 }
 

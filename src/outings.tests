@@ -137,6 +137,26 @@ test "a runner ticks one errand off in the shop, and another on coming back" wit
   })
 }
 
+test "a runner who has claimed nothing can stay out, or finish with nothing recorded"
+    with test_tabs {
+  play(() => {
+    Street { ann, bo, boots, lloyds, .. } = elm_street()
+    for id in [boots, lloyds] { head_out(bo, id, []) }
+    tab = bo.open_tab("/run")
+    expect tab.texts(css(".stop :is(h3, strong, li.muted)"))
+      == ["Boots", "Aspirin", "Bandages", "Lloyds", "This stop adds no errands."]
+
+    tab.click("I'm back")
+    expect tab.is_visible("You haven't claimed any errands on this run.")
+    tab.click("Not yet")
+    expect ann.send(Server.outings.list()).map(outing => outing.runner) == ["Bo"]
+
+    for target in ["I'm back", "Finish the run"] { tab.click(target) }
+    expect tab.is_visible("Your run is over. 0 done, 0 back on the list.")
+    expect tab.is_visible("4 waiting, 0 on a run") and done_by_whom(ann).is_empty()
+  })
+}
+
 test "two people at the same stop each see their own share" with test_tabs {
   play(() => {
     Street { ann, bo, boots, library, shop, .. } = elm_street()

@@ -30,6 +30,22 @@ test "each ticked stop shows what it covers, and the suggestion follows" {
   })
 }
 
+test "a last tie goes by the places' names, whatever their capitals and accents" {
+  play(() => {
+    ann = founder("Ann")
+    tab = ann.open_tab("/run")
+    expect tab.is_visible("There's nowhere to go until the organizer lists some places.")
+
+    add_errand(ann, "Eggs", ["Zoo Shop", "farm shop", "Épicerie"].map(name => add_place(ann, name)))
+    wait(2s)
+    expect suggested(tab) == ["Épicerie", "would clear 1 errand", "Eggs"]
+    tab.click("Not today: Épicerie")
+    expect suggested(tab)[0] == "farm shop"
+    tab.click("Not today: farm shop")
+    expect suggested(tab)[0] == "Zoo Shop"
+  })
+}
+
 test "the counts and the suggestion follow what other people claim and add" {
   play(() => {
     Street { ann, bo, cy, boots, library, .. } = elm_street()

@@ -3,9 +3,10 @@ import tasks
 import server/scenarios
 import ./errands { ErrandDetails, ListedErrand }
 import ./helpers {
-  add_place, claiming, elm_street, head_out, listed, place_named, Street, who_has_what,
+  add_place, claiming, elm_street, ending, head_out, listed, place_named, Street, who_has_what,
 }
 import ./main { play }
+import ./outings
 import ./places
 import ./plan
 
@@ -76,6 +77,21 @@ test "dropping a stop releases just the runner's errands that no other stop cove
     head_out(cy, library, ["Books"])
     bo.send(Server.runs.set_stop(boots, false))
     expect who_has_what(bo) == ["Bandages: Bo", "Milk: Bo", "Books: Cy"]
+  })
+}
+
+test "moving a stop doesn't bring back one that was dropped, or a run that has ended" {
+  play(() => {
+    Street { bo, boots, shop, .. } = elm_street()
+    for id in [boots, shop] { head_out(bo, id, []) }
+    bo.send(Server.runs.set_stop(shop, false))
+    expect bo.send(Server.runs.move_stop(shop, boots)) fails e
+      and e.message == "That's no longer one of your stops."
+
+    bo.send(ending(bo, "Bo"))
+    expect bo.send(Server.runs.move_stop(boots, none)) fails e
+      and e.message == "That run has already ended."
+    expect bo.send(Server.outings.list()).is_empty()
   })
 }
 
