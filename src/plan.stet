@@ -11,7 +11,7 @@ import ./rules
 import ./state { State }
 import ./suggestion { covers, Need }
 
-// A place to tick, and how many ready, unclaimed errands can be done there.
+// A place to tick, and how many of the errands that are waiting can be done there.
 pub data Choice {
   place: Place,
   opening: Opening,
@@ -111,15 +111,14 @@ export query mine(user: User, db: State, now: Now) -> Plan {
     every id in stop_ids { all_places.any(place => place.id == id) }
   }
 
+  open_needs = open.map(as_need)
   plan = Plan {
     choices: all_places.map(place => Choice {
       place,
       opening: places.opening(place, local),
       is_planned: stop_ids.has(place.id),
       is_turned_down: turned_down.has(place.id),
-      waiting: open.count(
-        it => it.is_ready and it.runner is none and it.errand.details.place_ids.has(place.id)
-      ),
+      waiting: open_needs.count(need => need.is_waiting() and need.place_ids.has(place.id)),
     }),
     stops: route(stop_ids, closed_ids, all_places, open, local),
     extra_stop: extra_stop(candidates, open_stops, all_places, open, local),

@@ -4,6 +4,10 @@ import time
 // All that the choice needs to know about an errand.
 pub data Need { id: Text, due: time.Date, place_ids: List<Text>, is_ready: Bool, is_claimed: Bool }
 
+// Only an errand that's waiting counts toward a place. The page has its own `is_waiting`, since it
+// can't call this.
+pub fn Need.is_waiting(self) -> Bool { @is_ready and not @is_claimed }
+
 // `errand_ids` are those that the stop would add, and `first_due` is the earliest of their dates.
 pub data Suggestion { place_id: Text, errand_ids: List<Text>, first_due: time.Date }
 
@@ -69,9 +73,7 @@ pub fn helpful(place_ids: [Text], stops: [Text], needs: [Need]) -> List<Text> {
     result.has(id) == (place_ids.has(id) and gain(id, stops, needs) > 0)
   }
 
-  wanted = needs.filter(
-    need => need.is_ready and not need.is_claimed and not covers(stops, need.place_ids)
-  )
+  wanted = needs.filter(need => need.is_waiting() and not covers(stops, need.place_ids))
   place_ids.filter(id => wanted.any(need => need.place_ids.has(id)))
 }
 
@@ -91,10 +93,7 @@ fn extra_stop(place_id: Str, stops: [Text], needs: [Need]) -> Suggestion? {
   }
 
   added = needs.filter(need => {
-    need.is_ready
-      and not need.is_claimed
-      and need.place_ids.has(place_id)
-      and not covers(stops, need.place_ids)
+    need.is_waiting() and need.place_ids.has(place_id) and not covers(stops, need.place_ids)
   })
 
   first = try added.min_by(need => need.due)

@@ -12,6 +12,9 @@ pub table repeat_label(repeat: Repeat) -> Str {
   :monthly         => "every month"
 }
 
+// This is the page's side of the server's `Need.is_waiting`.
+pub fn is_waiting(listed: ListedErrand) -> Bool { listed.is_ready and listed.runner is none }
+
 // Of the errand's places, this shows those that are among `shown_places`, each after `prefix`.
 pub view ErrandText(listed: ListedErrand, shown_places: [Place], prefix: Str = "") {
   live details = listed.errand.details

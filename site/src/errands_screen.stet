@@ -5,6 +5,7 @@ import ../../src/errands { ListedErrand }
 import ../../src/places { Place }
 import ./errand_forms { EditErrandDialog, NewErrandDialog, Prefill }
 import ./errand_list { ByUrgency }
+import ./errand_text { is_waiting }
 import ./layout { Shell }
 import ./mark_done { MarkDoneDialog }
 import ../../src/outings
@@ -15,7 +16,7 @@ view ErrandsScreen(edit search: Text = "", edit place_id: Text = "") at "/" in S
   live all_places = await Server.places.list()
   live under_way = await Server.outings.list()
   live matching = @all_errands.filter(listed => is_match(listed, @search, @place_id))
-  live waiting = @all_errands.count(listed => listed.is_ready and listed.runner is none)
+  live waiting = @all_errands.count(listed => is_waiting(listed))
   live claimed = @all_errands.count(listed => listed.runner is not none)
   var adding: Prefill? = none
 

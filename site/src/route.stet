@@ -8,7 +8,7 @@ import ../../src/places { Place }
 import ../../src/plan { Plan, Stop }
 import ../../src/runs
 import ./coming_back { TickBox }
-import ./errand_text { ErrandText, RunnerBadge }
+import ./errand_text { ErrandText, is_waiting, RunnerBadge }
 import ./hours { OpeningNote }
 import ./place_icon { PlaceIcon }
 
@@ -17,7 +17,7 @@ pub view Route(my_plan: Plan) {
   live unclaimed = my_plan.stops
     .filter(stop => stop.opening != :closed_for_today)
     .flat_map(stop => stop.errands)
-    .filter(listed => listed.is_ready and listed.runner is none)
+    .filter(listed => is_waiting(listed))
     .map(listed => listed.errand)
 
   <div class="stack route">
