@@ -108,7 +108,10 @@ pub fn plan_mine(user: User, a: State, b: State, now: Now) -> ProofOnly<Bool> fa
   if outcome(() => access.member(a, user)) is :replied(me) {
     (places_a, places_b) = (places.by_name(a, me), places.by_name(b, me))
     prove identical(places_a, places_b)
-    today = access.household(a, me).date_at(now)
+    at_home = access.household(a, me).time_at(now)
+    (closed_a, closed_b) = (places.closed_ids(a, me, at_home), places.closed_ids(b, me, at_home))
+    prove identical(closed_a, closed_b)
+    today = at_home.date
     (saved_a, saved_b) = (errands.oldest_first(a, me, today), errands.oldest_first(b, me, today))
     prove identical(saved_a, saved_b)
     (errands_a, errands_b) = (errands.by_due_date(a, me, today), errands.by_due_date(b, me, today))
