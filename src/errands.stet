@@ -4,7 +4,7 @@ import time
 import server/backend { Now, Tx, User }
 import server/private_rows { Private }
 import ./access { Member }
-import ./outings
+import ./done_errands
 import ./plan_proofs
 import ./repeats { DaysBefore, Repeat }
 import ./run_proofs
@@ -155,32 +155,7 @@ export mutation mark_done(
       and identical(db.runs, (old db).runs)
   }
 
-  mark_one(edit db, access.member(db, user), seen, tx.now)
-}
-
-fn mark_one(edit db: State, me: Member, seen: Seen<Version>, now: Moment) -> time.Date? {
-  // Nothing else refuses it, such as who added the errand, its ready date or its places' hours.
-  spec key = me.key(seen.value.id)
-  claim succeeds
-    == (me.errand_at(old db, key)?.revision == seen.value.revision
-      and ((old db).claims.row(key)?.runner_id else me.id) == me.id
-      and (old db).history.row((key.0, now, key.1)) is none)
-
-  // The same question can't be confirmed again, and nobody is told a date that wasn't saved.
-  claim if succeeds { me.errand_at(db, key)?.revision != seen.value.revision }
-  claim if succeeds { result == me.errand_at(db, key)?.due }
-
-  id = seen.value.id
-  saved = access.errand_to_mark_done(db, me, id)
-  seen.check_unchanged(
-    Version { id, revision: saved.revision },
-    message: "That errand has changed since you were asked, so it wasn't marked done.",
-  )
-
-  // If it's on their own run, that mustn't record it again when it ends.
-  db.claims.remove(me.key(id))
-  today = access.household(db, me).date_at(now)
-  outings.record_done(edit db, me, me.key(id), saved, me.id, now, today)
+  done_errands.mark(edit db, access.member(db, user), seen, tx.now)
 }
 
 fn checked_row(

@@ -1,12 +1,10 @@
 // The runs that are under way, as the whole household sees them, and what happens when one ends.
 import calls { Seen }
-import time
 import server/backend { Now, Tx, User }
-import server/private_rows { Private }
 import ./access { Member }
-import ./repeats
+import ./done_errands { Occasion }
 import ./run_proofs
-import ./state { DoneErrand, Errand, RowKey, Run, State }
+import ./state { RowKey, Run, State }
 
 // What ending a run would do. The page passes back the one that it showed, so a screen that's out
 // of date can't release an errand that it didn't show, or end a later run.
@@ -82,61 +80,22 @@ pub fn end_run(edit db: State, me: Member, runner_id: Str, now: Moment) {
       }
   }
 
-  today = access.household(db, me).date_at(now)
+  occasion = Occasion.of(db, me, runner_id, now)
   keys = access.claimed_keys(db, me)
   for checked, key in keys {
     invariant every i in 0..checked { db.claims.row(keys[i])?.runner_id != runner_id }
     invariant run_proofs.claims_are_only_removed(db, old db, me)
     invariant run_proofs.kept_others_claims(db, old db, runner_id)
-    invariant run_proofs.only_done_errands_changed(db, old db, me, today)
+    invariant run_proofs.only_done_errands_changed(db, old db, me, occasion.today)
     invariant run_proofs.just_done_errands_were_recorded(db, old db, me, now)
 
     held = db.claims.get(key) else continue
     if held.runner_id != runner_id { continue }
     db.claims.remove(key)
     if held.is_done {
-      _ = record_done(edit db, me, key, access.claimed_errand(db, me, key), runner_id, now, today)
+      _ = done_errands.record(edit db, me, key, access.claimed_errand(db, me, key), occasion)
     }
   }
 
   db.runs.remove(me.key(runner_id))
-}
-
-// Returns the date that the errand is next due, if it repeats.
-pub fn record_done(
-  edit db: State,
-  me: Member,
-  key: RowKey,
-  errand: Errand,
-  runner_id: Str,
-  now: Moment,
-  today: time.Date,
-) -> time.Date? {
-  proved require key.0 == me.household_id and identical(me.errand_at(db, key), some(errand))
-  claim if succeeds { run_proofs.has_moved_on(db, old db, me, key, today) }
-  claim if succeeds { run_proofs.is_recorded(db, old db, me, key, runner_id, now) }
-
-  (household_id, errand_id) = key
-  history_key = (household_id, now, errand_id)
-
-  // It can be done twice at the same moment, since time stands still while a clock that was set
-  // back catches up.
-  if db.history.has(history_key) {
-    fail calls.invalid("“{errand.title}” was only just recorded as done. Try again in a minute.")
-  }
-
-  db.history.insert(history_key, Private(household_id, DoneErrand { errand, runner_id }))
-  next_due = repeats.next_due(errand.repeat, errand.due, errand.chosen_day, today)
-  match next_due {
-    some(due) => {
-      ready_from = repeats.next_ready(due, errand.days_before, today)
-      revision = errand.revision + 1
-      spec next = Errand { ..errand, due, ready_from, revision }
-      db.errands.put(key, Private(household_id, Errand { ..errand, due, ready_from, revision }))
-      prove identical(me.errand_at(db, key), some(next))
-    }
-    none => db.errands.remove(key)
-  }
-
-  next_due
 }

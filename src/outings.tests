@@ -10,6 +10,7 @@ import ./helpers {
 import ./main { play }
 import ./runs
 import ./history
+import ./repeats
 
 with scenarios
 

@@ -2,8 +2,8 @@
 // errands off a run, and there `was` is the State from before the loop. None of this ever runs.
 import time { Date }
 import ./access { Member }
-import ./repeats
-import ./state { Errand, HistoryKey, RowKey, State }
+import ./done_proofs { has_moved_on, is_recorded }
+import ./state { HistoryKey, RowKey, State }
 
 // The key that `id` has in this person's household.
 pub spec fn key_for(db: State, user_id: Str, id: Str) -> RowKey? {
@@ -77,33 +77,6 @@ pub spec fn just_done_errands_were_recorded(
     }
 }
 
-pub spec fn is_recorded(
-  db: State,
-  was: State,
-  me: Member,
-  key: RowKey,
-  runner_id: Str,
-  now: Moment,
-) -> Bool {
-  was.history.row((key.0, now, key.1)) is none
-    and me.record_at(db, (key.0, now, key.1)) is some(record)
-    and identical(some(record.errand), me.errand_at(was, key))
-    and record.runner_id == runner_id
-}
-
 spec fn is_done(db: State, was: State, key: RowKey) -> Bool {
   was.claims.row(key) is some(held) and held.is_done and db.claims.row(key) is none
-}
-
-pub spec fn has_moved_on(db: State, was: State, me: Member, key: RowKey, today: Date) -> Bool {
-  done = me.errand_at(was, key) else return false
-  match repeats.next_due(done.repeat, done.due, done.chosen_day, today) {
-    some(due) => {
-      ready_from = repeats.next_ready(due, done.days_before, today)
-      me.errand_at(db, key) is some(next)
-        and identical(next, Errand { ..done, due, ready_from, revision: next.revision })
-        and next.revision > done.revision
-    }
-    none => db.errands.row(key) is none
-  }
 }

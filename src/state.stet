@@ -135,7 +135,8 @@ pub data Claim { runner_id: Text, is_done: Bool = false }
 // The places that someone said "Not today" to. They only count while it's `day` at home.
 pub data TurnDowns { day: time.Date, place_ids: List<Text> }
 
-// The record of an errand that was done. `runner_id` is whoever did it, even without a run.
+// The record of an errand that was done. `runner_id` is whoever did it, even without a run. It has
+// that name in saved data.
 pub data DoneErrand { errand: Errand, runner_id: Text }
 
 // The key of a row that belongs to a household. It's the household's id and then the row's.
