@@ -187,6 +187,8 @@ pub fn errand_to_mark_done(db: State, me: Member, id: Str) -> Errand {
   saved
 }
 
+// ## History
+
 pub fn newest_done(db: State, me: Member, count: Int) -> List<(HistoryKey, DoneErrand)> {
   proved require 0 <= count <= 1_000_000  // This keeps well within what one walk can give.
   claim result.size == min(count, db.history.count_in(:under(me.household_id)))
@@ -263,7 +265,15 @@ pub fn run_to_end(db: State, me: Member, runner_id: Str, now: Moment) -> Run {
   run
 }
 
-// `claimed_errand`, as a proof can call it.
+// ## For claims
+
+// The key that `id` has in this person's household.
+pub spec fn key_for(db: State, user_id: Str, id: Str) -> RowKey? {
+  membership = try db.memberships.row(user_id)
+  (membership.household_id, id)
+}
+
+// These three open a private row, as a proof can. Each is none if the member has no such row.
 pub spec fn Member.errand_at(self, db: State, key: RowKey) -> Errand? {
   if db.errands.row(key) is some(stored) and stored.read(@reader) is some(saved) {
     some(saved)

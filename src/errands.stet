@@ -7,7 +7,6 @@ import ./access { Member }
 import ./done_errands
 import ./plan_proofs
 import ./repeats { DaysBefore, Repeat }
-import ./run_proofs
 import ./state { Note, PlaceIds, State, Title }
 import ./suggestion { Need }
 
@@ -146,7 +145,7 @@ export mutation mark_done(
 ) -> time.Date? {
   // It makes one record, of the errand that was named, and touches no other errand and no run.
   claim if succeeds {
-    run_proofs.key_for(old db, user.id, seen.value.id) is some(key)
+    access.key_for(old db, user.id, seen.value.id) is some(key)
       and (old db).history.row((key.0, tx.now, key.1)) is none
       and db.history.row((key.0, tx.now, key.1)) is not none
       and db.history.differs_only_at((old db).history, (key.0, tx.now, key.1))

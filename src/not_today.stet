@@ -1,12 +1,11 @@
 // The places that someone doesn't want suggested to them today.
 import server/backend { Tx, User }
 import ./access
-import ./run_proofs
 import ./state { State, TurnDowns }
 
 export mutation turn_down(user: User, edit db: State, edit tx: Tx, place_id: Text) {
   claim if succeeds {
-    run_proofs.key_for(db, user.id, user.id) is some(key)
+    access.key_for(db, user.id, user.id) is some(key)
       and db.turn_downs.row(key) is some(own)
       and own.place_ids.has(place_id)
   }
@@ -23,7 +22,7 @@ export mutation turn_down(user: User, edit db: State, edit tx: Tx, place_id: Tex
 }
 
 export mutation start_over(user: User, edit db: State) {
-  claim if run_proofs.key_for(old db, user.id, user.id) is some(key) {
+  claim if access.key_for(old db, user.id, user.id) is some(key) {
     succeeds and db.turn_downs.row(key) is none
   }
 

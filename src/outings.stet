@@ -45,7 +45,7 @@ fn tally_of(db: State, me: Member, runner_id: Str, run: Run) -> Tally {
 export mutation finish(user: User, edit db: State, edit tx: Tx, seen: Seen<Tally>) {
   // It ends the run that was asked for, and touches nobody else's.
   claim if succeeds {
-    run_proofs.key_for(old db, user.id, seen.value.runner_id) is some(key)
+    access.key_for(old db, user.id, seen.value.runner_id) is some(key)
       and db.runs.row(key) is none
       and db.runs.differs_only_at((old db).runs, key)
       and run_proofs.kept_others_claims(db, old db, seen.value.runner_id)

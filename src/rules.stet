@@ -173,7 +173,9 @@ pub inline fn authors_keep_errands(
 ) -> Bool {
   after.errands.all_changes(before.errands, (key, was, now) => {
     if not before.is_member(user_id, key.0) { return false }
-    if is_done(before, after, key, at) { return true }  // `done_errands_move_on` covers this.
+
+    // `done_errands_move_on` covers this.
+    if is_ticked_or_recorded(before, after, key, at) { return true }
     if now is none and before.is_organizer(user_id, key.0) { return true }
     stored = was else return now?.read(reader)?.author_id == user_id
     errand = stored.read(reader) else return false
@@ -211,7 +213,7 @@ pub inline fn monthly_errands_keep_their_day(
 ) -> Bool {
   after.errands.all_changes(before.errands, (key, _, now) => {
     // See `done_errands_move_on`.
-    if now is none or is_done(before, after, key, at) { return true }
+    if now is none or is_ticked_or_recorded(before, after, key, at) { return true }
     errand = errand_at(after, key, reader) else return false
     if errand.repeat != :monthly { return true }
     if errand_at(before, key, reader) is some(was)
@@ -232,7 +234,7 @@ pub inline fn errands_are_ready_in_time(
 ) -> Bool {
   after.errands.all_changes(before.errands, (key, _, now) => {
     // See `done_errands_move_on`.
-    if now is none or is_done(before, after, key, at) { return true }
+    if now is none or is_ticked_or_recorded(before, after, key, at) { return true }
     errand = errand_at(after, key, reader) else return false
     (errand.ready_from else errand.due) <= errand.due
   })
@@ -354,13 +356,16 @@ pub inline fn claimed_errands_are_fixed(before: State, after: State, at: Moment)
     before.errands,
     (key, was, _) => was is none
       or not before.claims.has(key)
-      or (is_done(before, after, key, at) and not after.claims.has(key)),
+      or (is_ticked_or_recorded(before, after, key, at) and not after.claims.has(key)),
   )
 }
 
 // ## What's done
 
-fn is_done(before: State, after: State, errand_key: RowKey, at: Moment) -> Bool {
+// An errand that's only ticked isn't done. But `claimed_errands_are_fixed` lets it change only as
+// it leaves its run, which has to record it. So for an errand that has changed, this means it's
+// done.
+fn is_ticked_or_recorded(before: State, after: State, errand_key: RowKey, at: Moment) -> Bool {
   is_ticked_off(before, errand_key) or is_recorded(before, after, errand_key, at)
 }
 

@@ -1,15 +1,9 @@
 // The words that the claims about runs are written in. Most say what stays true while a loop takes
 // errands off a run, and there `was` is the State from before the loop. None of this ever runs.
 import time { Date }
-import ./access { Member }
+import ./access { key_for, Member }
 import ./done_proofs { has_moved_on, is_recorded }
 import ./state { HistoryKey, RowKey, State }
-
-// The key that `id` has in this person's household.
-pub spec fn key_for(db: State, user_id: Str, id: Str) -> RowKey? {
-  membership = try db.memberships.row(user_id)
-  (membership.household_id, id)
-}
 
 pub spec fn stops_of(db: State, user_id: Str) -> [Text] {
   key = key_for(db, user_id, user_id) else return []
@@ -52,7 +46,7 @@ pub spec fn kept_others_claims(db: State, was: State, runner_id: Str) -> Bool {
 
 pub spec fn only_done_errands_changed(db: State, was: State, me: Member, today: Date) -> Bool {
   every key: RowKey {
-    if is_done(db, was, key) {
+    if left_run_ticked(db, was, key) {
       has_moved_on(db, was, me, key, today)
     } else {
       identical(db.errands.row(key), was.errands.row(key))
@@ -67,16 +61,17 @@ pub spec fn just_done_errands_were_recorded(
   now: Moment,
 ) -> Bool {
   every key: HistoryKey {
-    (key.1 == now and is_done(db, was, (key.0, key.2)))
+    (key.1 == now and left_run_ticked(db, was, (key.0, key.2)))
       or identical(db.history.row(key), was.history.row(key))
   }
     and every key: RowKey {
-      if is_done(db, was, key) and was.claims.row(key) is some(held) {
+      if left_run_ticked(db, was, key) and was.claims.row(key) is some(held) {
         is_recorded(db, was, me, key, held.runner_id, now)
       }
     }
 }
 
-spec fn is_done(db: State, was: State, key: RowKey) -> Bool {
+// Whether the errand was ticked off, and the loop has since taken it off its run.
+spec fn left_run_ticked(db: State, was: State, key: RowKey) -> Bool {
   was.claims.row(key) is some(held) and held.is_done and db.claims.row(key) is none
 }

@@ -2,10 +2,10 @@
 import calls { Seen }
 import server/backend { Tx, User }
 import ../share/stop_order
-import ./access { Member }
+import ./access { key_for, Member }
 import ./errands { Errand }
 import ./rules
-import ./run_proofs { key_for, stops_of }
+import ./run_proofs { stops_of }
 import ./state { Claim, RowKey, Run, State }
 import ./suggestion { covers }
 

@@ -129,7 +129,8 @@ pub ErrandV1 is store.Row
 // the order that they'll be visited.
 pub data Run { stops: List<Text>, started: Moment }
 
-// Puts an errand on someone's run.
+// Puts an errand on someone's run. `is_done` is their tick, and the errand isn't really done until
+// it's recorded.
 pub data Claim { runner_id: Text, is_done: Bool = false }
 
 // The places that someone said "Not today" to. They only count while it's `day` at home.
