@@ -3,6 +3,7 @@ import calls { Edit, Seen }
 import time
 import server/backend { Now, Tx, User }
 import server/private_rows { Private }
+import ../share/defaults { default_days_before }
 import ./access { Member }
 import ./done_errands
 import ./plan_proofs
@@ -16,7 +17,7 @@ pub data ErrandDetails {
   due: time.Date,
   ready_from: time.Date? = none,
   repeat: Repeat = :once,
-  days_before: DaysBefore = 2,
+  days_before: DaysBefore = default_days_before,
   place_ids: PlaceIds,
 }
 

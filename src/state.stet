@@ -8,6 +8,7 @@ import server/members
 import server/private_rows { Private }
 import server/saved_state
 import server/store
+import ../share/defaults { default_days_before }
 import ../share/opening_hours { Week }
 import ./repeats { DaysBefore, Repeat }
 import ./rules
@@ -95,7 +96,7 @@ pub data Errand {
   due: time.Date,
   ready_from: time.Date? = none,
   repeat: Repeat = :once,
-  days_before: DaysBefore = 2,
+  days_before: DaysBefore = default_days_before,
   chosen_day: time.Day,
   place_ids: PlaceIds,
   author_id: Text,

@@ -4,6 +4,7 @@ import text_search
 import widgets/combobox
 import widgets/dialog
 import widgets/toasts
+import ../../share/defaults { default_days_before }
 import ../../src/errands { Errand, ErrandDetails }
 import ../../src/places { Place }
 import ../../src/repeats { Repeat }
@@ -15,6 +16,8 @@ import ./layout { Field }
 pub data Prefill { title: Text = "", note: Text = "", place_ids: List<Text> = [] }
 
 pub view NewErrandDialog(all_places: [Place], prefill: Prefill, on.close) {
+  // The preset is worked out again as the form is drawn, where the clock can't be read. Keeping the
+  // date here also stops it changing in a form that's open at midnight.
   var opened_on = due_dates.today()
   var draft = Draft<ErrandDetails>.blank().preset((edit new) => {
     new.due.set(@opened_on)
@@ -80,7 +83,7 @@ view ErrandFields(edit errand: Draft<ErrandDetails>, all_places: [Place]) {
   // A field that's hidden would still stop the form.
   fn forget_invalid_days() {
     if @errand.repeat.value() == :once and @errand.days_before.value() is none {
-      @errand.days_before.set(2)
+      @errand.days_before.set(default_days_before)
     }
   }
 
