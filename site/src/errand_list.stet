@@ -1,5 +1,4 @@
-// Errands in groups by urgency. `on.open` is given the id of one that someone wants to edit, and
-// `on.done` one that they want to mark done.
+// Errands in groups by urgency.
 import calls
 import icons { Icon }
 import widgets/dialog
@@ -9,68 +8,57 @@ import ../../src/places { Place }
 import ./due_dates { Urgency }
 import ./errand_text { ErrandText, RunnerBadge }
 
-// An errand stays listed until its run ends, but once it's ticked off it's no longer urgent.
-pub view ByUrgency(
-  matching: [ListedErrand],
-  all_places: [Place],
-  on.open: Text,
-  on.done: ListedErrand,
-) {
-  live to_do =
-    matching.filter(listed => listed.runner?.has_done_it != true and not is_early(listed))
-  live ticked = matching.filter(listed => listed.runner?.has_done_it == true)
+data Group { key name: Literal, heading: Text, rows: List<ListedErrand> }
 
-  if matching.is_empty() { <p class="empty">"No errand matches that."</p> }
-  for urgency in Urgency.all {
-    rows = @to_do.filter(listed => due_dates.urgency(listed.errand.details.due) == urgency)
-    <Group
-      class="group-{urgency.name}"
-      heading={urgency.heading}
-      rows={rows}
-      on.open={on.open(value)}
-      on.done={on.done(value)}
-      all_places={all_places}
-    />
-  }
-  <Group
-    class="group-ticked"
-    heading="Just ticked off"
-    rows={@ticked}
-    on.open={on.open(value)}
-    on.done={on.done(value)}
-    all_places={all_places}
-  />
-  <Group
-    class="group-not-ready"
-    heading="Not ready yet"
-    rows={matching.filter(listed => is_early(listed))}
-    on.open={on.open(value)}
-    on.done={on.done(value)}
-    all_places={all_places}
-  />
+// An errand stays listed until its run ends, but once it's ticked off it's no longer urgent.
+fn groups_of(matching: [ListedErrand]) -> List<Group> {
+  to_do = matching.filter(listed => not is_ticked_off(listed) and not is_early(listed))
+  var groups = Urgency.all.map(urgency => Group {
+    name: urgency.name,
+    heading: urgency.heading,
+    rows: to_do.filter(listed => due_dates.urgency(listed.errand.details.due) == urgency),
+  })
+
+  groups.push(Group {
+    name: "ticked",
+    heading: "Just ticked off",
+    rows: matching.filter(is_ticked_off),
+  })
+
+  groups.push(Group {
+    name: "not-ready",
+    heading: "Not ready yet",
+    rows: matching.filter(is_early),
+  })
+
+  groups
 }
+
+fn is_ticked_off(listed: ListedErrand) -> Bool { listed.runner?.has_done_it == true }
 
 // One that someone has claimed is being done, ready or not.
 fn is_early(listed: ListedErrand) -> Bool { not listed.is_ready and listed.runner is none }
 
-view Group(
-  heading: Str,
-  rows: [ListedErrand],
+// `on.edit_errand` is given an errand's id.
+pub view ByUrgency(
+  matching: [ListedErrand],
   all_places: [Place],
-  on.open: Text,
-  on.done: ListedErrand,
-  ...div,
+  on.edit_errand: Text,
+  on.mark_done: ListedErrand,
 ) {
-  if not rows.is_empty() {
-    <div class="group" ...>
-      <h2 class="eyebrow">{heading}</h2>
+  live groups = groups_of(matching)
+
+  if matching.is_empty() { <p class="empty">"No errand matches that."</p> }
+  for group in @groups if not group.rows.is_empty() {
+    <div class="group group-{group.name}">
+      <h2 class="eyebrow">{group.heading}</h2>
       <ul class="list panel">
-        for listed in rows key listed.errand.id {
+        for listed in group.rows key listed.errand.id {
           <ErrandRow
             listed={listed}
             all_places={all_places}
-            on.open={on.open(listed.errand.id)}
-            on.done={on.done(listed)}
+            on.edit_errand={on.edit_errand(listed.errand.id)}
+            on.mark_done={on.mark_done(listed)}
           />
         }
       </ul>
@@ -78,7 +66,7 @@ view Group(
   }
 }
 
-view ErrandRow(listed: ListedErrand, all_places: [Place], on.open, on.done) {
+view ErrandRow(listed: ListedErrand, all_places: [Place], on.edit_errand, on.mark_done) {
   live title = listed.errand.details.title
   live decision = calls.deciding_on(listed.errand)
 
@@ -96,12 +84,12 @@ view ErrandRow(listed: ListedErrand, all_places: [Place], on.open, on.done) {
     if listed.may_change {
       <menus.Menu aria-label="Options for {@title}" class="ghost icon">
         view label() { <Icon name={icons.ellipsis}/> }
-        <menus.MenuItem on.click={on.open()}>"Edit"</menus.MenuItem>
+        <menus.MenuItem on.click={on.edit_errand()}>"Edit"</menus.MenuItem>
         <menus.MenuItem on.click={delete()}>"Delete"</menus.MenuItem>
       </menus.Menu>
     }
     if listed.may_mark_done {
-      <button class="mark-done" aria-label="Done: {@title}" on.click={on.done()}>
+      <button class="mark-done" aria-label="Done: {@title}" on.click={on.mark_done()}>
         <Icon name={icons.check}/>"Done"
       </button>
     }

@@ -72,8 +72,8 @@ view ErrandsScreen(edit search: Text = "", edit place_id: Text = "") at "/" in S
           <Filters search={edit @search} place_id={edit @place_id} all_places={@all_places}/>
           <ByUrgency
             matching={@matching}
-            on.open={@editing_id = value}
-            on.done={@marking = value}
+            on.edit_errand={@editing_id = value}
+            on.mark_done={@marking = value}
             all_places={@all_places}
           />
         }
