@@ -1,14 +1,13 @@
 // The household's list of places, which the organizer keeps.
 import calls { Edit, Seen }
-import text_search
-import unicode
 import zone { LocalTime }
 import server/backend { Tx, User }
 import server/private_rows { Private }
 import ../share/opening_hours { Opening, opening_at, Week }
 import ./access { Member }
+import ./place_names { duplicate_key }
 import ./plan_proofs
-import ./state { Note, place_name_key, PlaceName, State }
+import ./state { Note, PlaceName, State }
 
 pub type PlaceKind = state.PlaceKind
 
@@ -33,7 +32,7 @@ pub fn by_name(db: State, me: Member) -> List<Place> {
 
   access.places(db, me)
     .map(((id, saved)) => Place { id, details: details_of(saved) })
-    .sorted_by(place => text_search.fold(unicode.trim(place.details.name)))
+    .sorted_by(place => place_names.sort_key(place.details.name))
 }
 
 pub fn opening(place: Place, local: LocalTime) -> Opening {
@@ -80,9 +79,7 @@ export mutation update(
   me = access.organizer(db, user, "edit a place")
   saved = access.place(db, me, id)
   details = change.over(details_of(saved))
-
-  // An earlier release may have saved two with one name, and either can still be edited.
-  if unicode.name_key(details.name) != unicode.name_key(saved.name) {
+  if place_names.is_rename(saved.name, details.name) {
     check_name_is_free(db, me, id, details.name)
   }
 
@@ -113,13 +110,12 @@ fn check_name_is_free(db: State, me: Member, id: Str, name: Str) {
   // It refuses a name that another place has, and no other.
   claim succeeds == every other_id: Text {
     if other_id != id and db.places.has(me.key(other_id)) {
-      me.place_at(db, other_id) is some(other)
-        and place_name_key(other.name) != place_name_key(name)
+      me.place_at(db, other_id) is some(other) and duplicate_key(other.name) != duplicate_key(name)
     }
   }
 
   namesake = access.places(db, me).first_where(((other_id, other)) => {
-    other_id != id and place_name_key(other.name) == place_name_key(name)
+    other_id != id and duplicate_key(other.name) == duplicate_key(name)
   })
 
   if namesake is some((_, other)) {

@@ -5,8 +5,9 @@
 import unicode
 import server/members { Members }
 import server/private_rows { Reader }
+import ./place_names { duplicate_key }
 import ./repeats
-import ./state { Errand, is_time_zone, place_name_key, RowKey, Run, State }
+import ./state { Errand, is_time_zone, RowKey, Run, State }
 
 // ## Households
 
@@ -147,6 +148,8 @@ pub inline fn new_place_names_are_free(before: State, after: State, reader: Read
   after.places.all_changes(before.places, (key, was, now) => {
     stored = now else return true
     place = stored.read(reader) else return false
+
+    // It hasn't been renamed. `place_names.is_rename` says why this doesn't use `duplicate_key`.
     if was is some(stored_before)
         and stored_before.read(reader) is some(previous)
         and unicode.name_key(previous.name) == unicode.name_key(place.name) {
@@ -157,7 +160,7 @@ pub inline fn new_place_names_are_free(before: State, after: State, reader: Read
       other_key == key
         or (after.places.get(other_key) is some(row)
           and row.read(reader) is some(other)
-          and place_name_key(other.name) != place_name_key(place.name))
+          and duplicate_key(other.name) != duplicate_key(place.name))
     })
   })
 }

@@ -2,7 +2,6 @@
 // and each change is synced to a log on disk before the reply is sent.
 import time
 import tzdata
-import unicode
 import zone { LocalTime }
 import server/members
 import server/private_rows { Private }
@@ -58,14 +57,6 @@ pub InvitationIndexes is store.Indexes<Text, Invitation> {
 
 pub type PlaceName = Text
   where not it.is_blank() and it.char_count() <= 40, "Name the place, in up to 40 characters."
-
-// Two places have the same name if their keys are equal.
-pub fn place_name_key(name: Str) -> Text {
-  // These are Unicode's zero-width spaces. The joiners stay, since they can change how a word
-  // looks.
-  visible = unicode.split_where(name, c => c is '\u{200b}' | '\u{2060}' | '\u{feff}').join("")
-  unicode.name_key(unicode.words(visible).join(" "))
-}
 
 pub type Note = Text where it.char_count() <= 300, "Keep the note to 300 characters."
 
