@@ -30,7 +30,7 @@ Errands and runs:
   errands only for yourself, and only those that one of your stops covers. Only you can tick them
   off, and short of ending your run, nobody but you or the organizer frees one.
 - Only the runner or the organizer may end a run in its first 24 hours. From then on any member may
-  end the whole of it. The hours count from its first stop, by the server's clock.
+  end the whole of it. The hours count from when it started, by the server's clock.
 - No clock, opening hours or "Not today" ever ends a run, or changes its stops, claims or ticks.
 
 Getting an errand done:
@@ -123,6 +123,9 @@ Households:
 - A new household takes the zone of the device that starts it, or UTC if the device names none, or
   one that the server doesn't know.
 - A new invitation's link stays on the screen until it's used or withdrawn, or the screen is left.
+- A place can't be added or renamed with another's name. Names are the same if they differ only in
+  capitals, in spacing, or in whether an accented letter is one character or two. Any run of spaces
+  counts as one, and a zero-width space as nothing. A name is saved as it was typed.
 - When someone leaves or is removed, their run ends. The errands that they added stay, and so does
   their name in the history.
 - An organizer who is alone, and not on a run, can close the household, which deletes all that's in
@@ -135,3 +138,5 @@ What earlier releases saved:
 - A household that was saved with no time zone has UTC, and a place with no hours has none.
 - A monthly errand that was saved with no chosen day has its due date's. An errand that was saved
   before there were ready dates has none, and comes back 2 days before it's due.
+- Two places that were saved with one name both stay. Either can be edited, renamed or removed, and
+  changing only its capitals or the spaces at its ends doesn't count as renaming it.
