@@ -1,4 +1,3 @@
-import calls
 import test_tabs { css, open_tab, role }
 import server/scenarios { TestClient, anonymous, becomes_true, start, stored_rows, wait }
 import ./account { join_by_form, joined, signed_in }

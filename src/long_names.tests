@@ -6,10 +6,10 @@ import ./helpers {
   add_errand, add_place, add_repeat, all_week, day, ending, founder, head_out, housemate,
   marking_done, set_hours, tick_off,
 }
-import ./not_today
 import ./households
 import ./invitations
 import ./main { play }
+import ./not_today
 
 with scenarios, test_tabs
 

@@ -6,22 +6,20 @@ import server/scenarios { Reply, TestClient, kill, start, wait }
 import ../share/opening_hours { Week }
 import ./account { signed_in }
 import ./errands { Errand, ErrandDetails, ListedErrand, Version }
-import ./helpers {
-  day, elm_street, everything_shown, fetch, id_of, leaving, place_named, set_hours, set_zone, times,
-}
+import ./helpers { day, elm_street, everything_shown, id_of, leaving, place_named, times }
 import ./history
+import ./households
+import ./invitations
 import ./main { play }
 import ./not_today
 import ./outings { Tally }
-import ./households
+import ./places { PlaceDetails }
 import ./plain_household {
   Entry, Hours, Job, Model, names, Person, Place, place_names, Request, Screens, Stop, Trip, Zone,
 }
-import ./places { PlaceDetails }
 import ./plan
 import ./repeats { DaysBefore, Repeat }
 import ./runs
-import ./invitations
 
 with scenarios
 

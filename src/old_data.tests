@@ -7,10 +7,10 @@ import ./helpers {
   all_week, date, done_by_whom, due_and_ready, ending, fetch, listed, marking_done, open_titles,
   place_named, rename_place, set_hours, wait_until, who_has_what,
 }
-import ./main { play_on }
-import ./places
 import ./households
 import ./invitations
+import ./main { play_on }
+import ./places
 import ./plan
 
 with scenarios

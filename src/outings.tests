@@ -1,4 +1,3 @@
-import calls
 import tasks
 import test_tabs { css }
 import server/scenarios { becomes_true, kill, move_clock, start, wait }
@@ -7,10 +6,10 @@ import ./helpers {
   add_repeat, claiming, done_by_whom, elm_street, ending, everything_shown, fetch, founder,
   head_out, listed, open_titles, Street, tick_off, wait_until, who_has_what,
 }
-import ./main { play }
-import ./runs
 import ./history
+import ./main { play }
 import ./repeats
+import ./runs
 
 with scenarios
 

@@ -1,7 +1,7 @@
 // A plain model of one household, which model.tests compares the server with. It's written from
 // SPEC.md and NOTES.md, and calls none of the server's code.
 import time { Date }
-import ./helpers { day, set_hours, set_zone }
+import ./helpers { day }
 import ./repeats { DaysBefore, Repeat }
 
 // These are Elm Street's people, and its places by name.
